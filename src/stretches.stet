@@ -1,0 +1,76 @@
+// Positions along an element, and how much of a stretch an inspection examined.
+
+// A distance along an element. The limit of 1,000 km keeps the arithmetic in range.
+pub type Millimetres = Int where 0 <= it <= 1_000_000_000
+
+// A part of an element, measured from its start. It's a single point if `from == to`, as for a
+// crack that runs straight across.
+pub data Stretch { from: Millimetres, to: Millimetres } where from <= to
+
+Stretch is Shown {
+  fn text(self) -> Text {
+    if @from == @to { "{@from}" } else { "{@from}..{@to}" }
+  }
+}
+
+// Returns the shortest stretch that holds both.
+pub fn Stretch.joined(self, other: Stretch) -> Stretch {
+  Stretch { from: min(@from, other.from), to: max(@to, other.to) }
+}
+
+pub fn Stretch.is_near(self, other: Stretch, tolerance: Millimetres) -> Bool {
+  @from <= other.to + tolerance and other.from <= @to + tolerance
+}
+
+// Whether `examined` shows any of this stretch. Merely touching one end doesn't count.
+fn Stretch.is_shown_by(self, examined: Stretch) -> Bool {
+  if @from == @to { return examined.from <= @from <= examined.to }
+  max(@from, examined.from) < min(@to, examined.to)
+}
+
+// Whether somebody looked at the millimetre from `position` to `position + 1`.
+pub spec fn looked_at(examined: [Stretch], position: Int) -> Bool {
+  any part in examined { part.from <= position < part.to }
+}
+
+pub spec fn looked_at_all(examined: [Stretch], stretch: Stretch) -> Bool {
+  if stretch.from == stretch.to {
+    return any part in examined { part.from <= stretch.from <= part.to }
+  }
+
+  every position in stretch.from..stretch.to { looked_at(examined, position) }
+}
+
+// The examined stretches may be in any order, and may touch or overlap.
+pub fn Stretch.is_wholly_in(self, examined: [Stretch]) -> Bool {
+  claim result == looked_at_all(examined, self)
+
+  if @from == @to { return examined.any(part => @is_shown_by(part)) }
+
+  var reached = @from
+  while reached < @to {
+    invariant @from <= reached
+    invariant every position in @from..reached { looked_at(examined, position) }
+
+    next = examined.first_where(part => part.from <= reached < part.to) else {
+      prove not looked_at(examined, reached)
+      return false
+    }
+
+    reached = next.to
+  }
+
+  true
+}
+
+pub fn Stretch.is_partly_in(self, examined: [Stretch]) -> Bool {
+  examined.any(part => @is_shown_by(part))
+}
+
+// Returns this stretch without its unexamined ends, or none if nobody looked at any of it.
+pub fn Stretch.visible_part(self, examined: [Stretch]) -> Stretch? {
+  parts = examined.filter(part => @is_shown_by(part))
+  first = try parts.min_by(part => part.from)
+  last = try parts.max_by(part => part.to)
+  Stretch { from: max(@from, first.from), to: min(@to, last.to) }
+}
