@@ -1,0 +1,130 @@
+// One inspection of a bridge, and the text format that it's read from. README.md has the format.
+import time
+import unicode
+import ./stretches { Millimetres, Stretch }
+
+// A crack's size is its length, and corrosion's is its area.
+pub table Kind | unit: Str {
+  crack        | "mm"
+  corrosion    | "cm2"
+}
+
+// One defect, as one inspection recorded it. The label is only ever shown.
+pub data Finding { kind: Kind, stretch: Stretch, size: Int, label: Text = "" }
+
+pub data Element { name: Text, examined: List<Stretch> = [], findings: List<Finding> = [] }
+pub data Inspection { bridge: Text, date: time.Date, elements: List<Element> }
+
+pub table Problem  | message: Str {
+  no_bridge        | "expected the bridge's name first, as in `bridge Mill Lane`"
+  no_date          | "expected the date after the bridge's name, as in `date 2025-06-30`"
+  no_element       | "expected an element first, as in `element Beam 1`"
+  no_name          | "the element needs a name"
+  repeated_element | "this element is already in the file"
+  unknown_keyword  | "expected `element`, `examined`, `crack` or `corrosion`"
+  bad_examined     | "expected one stretch in whole mm, as in `examined 0..12000`"
+  bad_position     | "expected a position in whole mm, as in `1200` or `1200..1450`"
+  backward         | "the stretch ends before it starts"
+  bad_size         | "expected a whole size above 0, such as `260mm` (crack) or `90cm2` (corrosion)"
+  too_large        | "a number is above 1,000,000,000"
+  not_examined     | "this defect isn't wholly inside the element's `examined` stretches"
+}
+
+pub data Mistake { line_number: Int, problem: Problem }
+
+// Two names of a bridge or an element are the same if only their case and spacing differ.
+pub fn name_key(name: Str) -> Text { unicode.name_key(unicode.words(name).join(" ")) }
+
+// A line that isn't blank or a comment.
+type Line { number: Int, keyword: Str, values: List<Str> }
+
+fn Line.mistake(self, problem: Problem) -> Mistake { Mistake { line_number: @number, problem } }
+
+fn split_lines(text: Str) -> List<Line> {
+  var lines = List<Line>()
+  for index, line in text.lines() {
+    words = line.words().list()
+    keyword = words.first() else continue
+    if keyword.starts_with("#") { continue }
+    lines.push(Line { number: index + 1, keyword, values: copy words[1..] })
+  }
+
+  lines
+}
+
+fn Line.parse_number(self, digits: Str, if_malformed: Problem) -> Millimetres {
+  if digits.is_empty() or not digits.bytes.all(byte => byte.is_digit()) {
+    fail @mistake(if_malformed)
+  }
+
+  number = digits.parse_digits(10) else fail @mistake(:too_large)
+  Millimetres.of(number) else fail @mistake(:too_large)
+}
+
+fn Line.parse_stretch(self, word: Str, if_malformed: Problem) -> Stretch {
+  (start, end) = word.cut_text("..")
+  from = @parse_number(start, if_malformed)
+  to = @parse_number(end else start, if_malformed)
+  if to < from { fail @mistake(:backward) }
+  Stretch { from, to }
+}
+
+fn Line.parse_examined(self) -> Stretch {
+  [word] = @values else fail @mistake(:bad_examined)
+  stretch = @parse_stretch(word, :bad_examined)
+  if stretch.from == stretch.to { fail @mistake(:bad_examined) }
+  stretch
+}
+
+fn Line.parse_finding(self, kind: Kind) -> Finding {
+  position = @values.get(0) else fail @mistake(:bad_position)
+  stretch = @parse_stretch(position, :bad_position)
+  digits = @values.get(1)?.strip_suffix(kind.unit) else fail @mistake(:bad_size)
+  size = @parse_number(digits, :bad_size)
+  if size == 0 { fail @mistake(:bad_size) }
+  Finding { kind, stretch, size, label: @values[2..].join(" ") }
+}
+
+// Reads the lines below an `element` line, which may be in any order.
+fn parse_element(take name: Text, lines: [Line]) -> Element {
+  examined = lines.filter(line => line.keyword == "examined").map(line => line.parse_examined())
+  var findings = List<Finding>()
+  for line in lines {
+    if line.keyword == "examined" { continue }
+    kind = Kind.from_name(line.keyword) else fail line.mistake(:unknown_keyword)
+    finding = line.parse_finding(kind)
+    if not finding.stretch.is_wholly_in(examined) { fail line.mistake(:not_examined) }
+    findings.push(finding)
+  }
+
+  Element { name, examined, findings }
+}
+
+fn parse_elements(lines: [Line]) -> List<Element> {
+  var elements = List<Element>(), keys = Set<Text>(), rest = lines
+  while rest.first() is some(heading) {
+    if heading.keyword != "element" { fail heading.mistake(:no_element) }
+    name = heading.values.join(" ")
+    if name.is_empty() { fail heading.mistake(:no_name) }
+    if not keys.add(name_key(name)) { fail heading.mistake(:repeated_element) }
+
+    body = rest[1..]
+    end = body.find_where(line => line.keyword == "element") else body.size
+    elements.push(parse_element(name, body[..end]))
+    rest = body[end..]
+  }
+
+  elements
+}
+
+pub fn parse(text: Str) -> Inspection {
+  lines = split_lines(text)
+  first = lines.get(0) else fail Mistake { line_number: 1, problem: :no_bridge }
+  if first.keyword != "bridge" or first.values.is_empty() { fail first.mistake(:no_bridge) }
+
+  second = lines.get(1) else fail first.mistake(:no_date)
+  if second.keyword != "date" { fail second.mistake(:no_date) }
+  date = time.Date.parse(second.values.join(" ")) else fail second.mistake(:no_date)
+
+  Inspection { bridge: first.values.join(" "), date, elements: parse_elements(lines[2..]) }
+}
