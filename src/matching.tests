@@ -1,0 +1,41 @@
+import ./helpers { span }
+
+// A crack that runs along the element.
+fn along(from: Millimetres, to: Millimetres) -> Outline {
+  Outline { stretch: span(from, to), size: to - from }
+}
+
+// A crack that runs straight across it.
+fn across(at: Millimetres, size: Int = 300) -> Outline { Outline { stretch: span(at, at), size } }
+
+fn fates(defects: [Outline], findings: [Outline], tolerance: Millimetres = 50) -> List<Fate> {
+  match_up(defects, findings, [span(0, 10_000)], tolerance)
+}
+
+expect score(span(100, 200), span(100, 200), 50) == 100
+expect score(span(100, 100), span(150, 150), 50) == 51
+expect score(span(0, 0), span(0, 1_000_000), 0) == 1
+
+test "a match may be off by the tolerance, and no more" {
+  expect fates([across(1000)], [across(each(950, 1050))]) == [:matched(0)]
+  expect fates([across(1000)], [across(each(949, 1051))]) == [:unmatched]
+  expect fates([across(1000)], [across(999), across(1000)], tolerance: 0) == [:matched(1)]
+}
+
+test "a crack is matched however much it has grown" {
+  expect fates([along(1000, 1100)], [along(200, 9000)]) == [:matched(0)]
+}
+
+test "an offset tape doesn't swap neighbors" {
+  expect fates([across(1000), across(1060)], [across(1040), across(1100)])
+    == [:matched(0), :matched(1)]
+}
+
+test "a short crack beside a long one keeps its own history" {
+  expect fates([along(0, 5000), along(3000, 3100)], [along(2990, 3120), along(0, 8000)])
+    == [:matched(1), :matched(0)]
+}
+
+test "a defect that nobody looked at isn't matched, even within the tolerance" {
+  expect match_up([across(1020)], [across(990)], [span(0, 1000)], 50) == [:unmatched]
+}
