@@ -1,0 +1,78 @@
+// One defect's history. Only this module can add to it, so the rules on closing a defect and on
+// counting its growth are all here.
+import time
+import ./growth { Growth }
+import ./inspections { Finding, Kind }
+import ./stretches { Stretch }
+
+// Defects are numbered from 1 as they're first seen.
+pub type Id = Int
+
+// What one inspection showed of a defect.
+pub type Event =
+  | first_seen(Finding)
+  | found_again(Reading)
+  | unseen           // Nobody looked at any of its stretch.
+  | partly_examined  // It wasn't recorded, but nobody looked at some of its stretch.
+  | repaired         // It wasn't recorded, and all of its stretch was examined.
+
+pub data Reading { finding: Finding, growth: Growth }
+pub data Entry { date: time.Date, event: Event }
+
+// Growth up to the latest measurement, from the one before it and from the first.
+pub data Trend { latest: Growth, overall: Growth }
+
+pub type Defect {
+  pub readonly id: Id,
+  pub readonly kind: Kind,
+  pub readonly stretch: Stretch,
+  pub readonly size: Int,
+  pub readonly measured_on: time.Date,
+  pub readonly first_size: Int,
+  pub readonly trend: Trend? = none,
+  pub readonly history: List<Entry>,
+} where history.size > 0
+
+pub fn Defect.new(id: Id, date: time.Date, finding: Finding) -> Defect {
+  Defect {
+    id,
+    kind: finding.kind,
+    stretch: finding.stretch,
+    size: finding.size,
+    measured_on: date,
+    first_size: finding.size,
+    history: [Entry { date, event: :first_seen(finding) }],
+  }
+}
+
+pub fn Defect.latest(self) -> read Event { @history[@history.size - 1].event }
+
+pub fn Defect.is_open(self) -> Bool { @latest() is not :repaired }
+
+// Adds an inspection that recorded the defect as `finding`.
+pub fn Defect.record_finding(edit self, date: time.Date, finding: Finding) {
+  claim @is_open()
+
+  latest = Growth { amount: finding.size - @size, since: @measured_on, until: date }
+  overall = Growth { amount: finding.size - @first_size, since: @history[0].date, until: date }
+  @trend = Trend { latest, overall }
+  @stretch = finding.stretch
+  @size = finding.size
+  @measured_on = date
+  @history.push(Entry { date, event: :found_again(Reading { finding, growth: latest }) })
+}
+
+// Adds an inspection that didn't record the defect.
+pub fn Defect.record_absence(edit self, date: time.Date, examined: [Stretch]) {
+  claim (@latest() is :repaired) == stretches.looked_at_all(examined, @stretch)
+
+  event: Event = if @stretch.is_wholly_in(examined) {
+    :repaired
+  } else if @stretch.is_partly_in(examined) {
+    :partly_examined
+  } else {
+    :unseen
+  }
+
+  @history.push(Entry { date, event })
+}

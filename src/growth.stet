@@ -1,0 +1,14 @@
+// How much a defect grew between two dates, and how fast.
+import time
+
+// Growth in a year, in the unit of the defect's size.
+pub type Rate = Decimal(1)
+
+// The amount is negative if the defect was measured smaller.
+pub data Growth { amount: Int, since: time.Date, until: time.Date } where since < until
+
+// A year is 365.25 days, which is 1,461 days in four years.
+pub fn Growth.rate(self) -> Rate {
+  Rate.from_ratio(@amount * 1461, time.days_between(@since, @until) * 4, :half_up)
+    else panic("a growth spans at least a day, and sizes are limited")
+}

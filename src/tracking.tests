@@ -1,0 +1,68 @@
+import ./defects { Event }
+import ./helpers { beam_series }
+
+fn summary(event: Event) -> Text {
+  match event {
+    :first_seen(finding) => "new {finding.size}"
+    :found_again(reading) => "grew {reading.growth.amount}"
+    else => "{event}"
+  }
+}
+
+// Returns a line for each defect, with a tolerance of 50 mm.
+fn stories_of(series: [Inspection]) -> List<Text> {
+  track(series, 50)
+    .flat_map(element => element.defects)
+    .map(defect => defect.history.map(entry => summary(entry.event)).join(", "))
+}
+
+fn stories(visits: [Str]) -> List<Text> { stories_of(beam_series(visits)) }
+
+test "position decides a match, even when the labels have been swapped" {
+  expect stories([
+    "examined 0..9000; crack 100..200 100mm A; crack 900..950 50mm B",
+    "examined 0..9000; crack 890..960 70mm A; crack 100..230 130mm B",
+  ]) == ["new 100, grew 30", "new 50, grew 20"]
+}
+
+test "a defect isn't matched to another kind, or on another element" {
+  expect stories([
+    "examined 0..9000; crack 100..200 100mm",
+    "examined 0..9000; corrosion 100..200 9cm2; element Pier; examined 0..900; crack 100..200 8mm",
+  ]) == ["new 100, repaired", "new 9", "new 8"]
+}
+
+test "a defect that nobody looked at stays open, and is matched later" {
+  expect stories([
+    "examined 0..9000; crack 100..200 100mm",
+    each("examined 200..9000", ""),
+    "examined 0..199",
+    "examined 0..9000; crack 100..260 160mm",
+  ]) == ["new 100, unseen, partly_examined, grew 60"]
+}
+
+test "a defect is unseen if its element is left out of the file" {
+  var series = beam_series(["examined 0..9000; crack 100 100mm", ""])
+  series[1].elements.clear()
+  expect stories_of(series) == ["new 100, unseen"]
+}
+
+test "a repaired defect stays closed" {
+  expect stories([
+    "examined 0..9000; crack 100..200 100mm",
+    "examined 100..200",
+    "",
+    "examined 0..9000; crack 100..200 100mm",
+  ]) == ["new 100, repaired", "new 100"]
+}
+
+test "a rate spans the inspections that missed the defect" {
+  series = beam_series([
+    "examined 0..900; crack 100 100mm",
+    "examined 0..900; crack 100 140mm",
+    "",
+    "examined 0..900; crack 100 340mm",
+  ])
+  trend = track(series, 50)[0].defects[0].trend else panic("it was measured again")
+  expect trend.latest.rate() == 25 and trend.overall.rate() == 20
+}
