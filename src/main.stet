@@ -8,6 +8,7 @@ import ./inspections
 import ./report
 import ./series { InspectionFile }
 import ./stretches { Millimetres }
+import ./tracking
 
 type Files = List<cli.File> where it.size > 0
 
@@ -34,7 +35,7 @@ fn read_inspection(file: cli.File) -> InspectionFile {
 fn run(options: Options) {
   files = options.files.map(read_inspection)
   ordered = series.in_order(files) catch conflict { fail Failure.invalid_input(conflict.message()) }
-  output = report.heading(ordered, options.tolerance)
+  output = report.render(ordered, options.tolerance, tracking.track(ordered, options.tolerance))
   io.with_stdout(add => add(output)) catch e {
     fail Failure.write_failed("the report is incomplete: {e.text()}")
   }

@@ -1,0 +1,43 @@
+import ./helpers { beam_series }
+
+fn report_on(visits: [Str]) -> Text {
+  series = beam_series(visits)
+  render(series, 50, tracking.track(series, 50))
+}
+
+// Returns what's between a section's title and the next, without its indent.
+fn section_of(report: Str, title: Str) -> Text {
+  rest = report.cut_text("\n{title}").1 else panic("no {title} in {report}")
+  lines = rest.lines()[1..]
+  end = lines.find_where(line => not line.is_empty() and not line.starts_with(" ")) else lines.size
+  lines[..end].map(line => line.trim_prefix("  ")).join("\n").trim_end()
+}
+
+test "a history has a line for each inspection" {
+  report = report_on([
+    "examined 0..900; crack 100..200 100mm C1; corrosion 700 90cm2",
+    "examined 0..900; crack 100..240 140mm C7",
+    "",
+    "examined 0..900; crack 100..230 132mm",
+    "examined 0..150",
+  ])
+  expect section_of(report, "HISTORIES") == """
+    D1  Beam, crack: open, partly unseen
+      2000-01-01  100..200  100 mm  C1  first seen
+      2004-01-01  100..240  140 mm  C7  +40 mm since 2000-01-01 (+10.0 mm/yr)
+      2008-01-01                        unseen: its stretch wasn't examined
+      2012-01-01  100..230  132 mm      -8 mm since 2004-01-01 (-1.0 mm/yr)
+      2016-01-01                        not recorded, but its stretch was only partly examined
+      overall +32 mm since 2000-01-01 (+2.7 mm/yr)
+
+    D2  Beam, corrosion: presumed repaired
+      2000-01-01  700  90 cm2    first seen
+      2004-01-01                 not recorded, though its stretch was examined
+    """
+}
+
+test "a file can't send control characters to the terminal" {
+  var series = beam_series(["element \u{1b}[2J; examined 0..9; crack 5 5mm \u{1b}[2J"])
+  series[0].bridge = "\u{1b}[2J"
+  expect not render(series, 50, tracking.track(series, 50)).contains("\u{1b}")
+}
