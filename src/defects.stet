@@ -16,7 +16,9 @@ pub type Event =
   | partly_examined  // It wasn't recorded, but nobody looked at some of its stretch.
   | repaired         // It wasn't recorded, and all of its stretch was examined.
 
-pub data Reading { finding: Finding, growth: Growth }
+// A merger is a reading that has absorbed other defects. It holds them, with their histories.
+pub data Reading { finding: Finding, growth: Growth, absorbed: List<Defect> }
+
 pub data Entry { date: time.Date, event: Event }
 
 // Growth up to the latest measurement, from the one before it and from the first.
@@ -28,7 +30,7 @@ pub type Defect {
   pub readonly stretch: Stretch,
   pub readonly size: Int,
   pub readonly measured_on: time.Date,
-  pub readonly first_size: Int,
+  pub readonly first_size: Int,  // with the first sizes of all that it has absorbed
   pub readonly trend: Trend? = none,
   pub readonly history: List<Entry>,
 } where history.size > 0
@@ -49,17 +51,32 @@ pub fn Defect.latest(self) -> read Event { @history[@history.size - 1].event }
 
 pub fn Defect.is_open(self) -> Bool { @latest() is not :repaired }
 
-// Adds an inspection that recorded the defect as `finding`.
-pub fn Defect.record_finding(edit self, date: time.Date, finding: Finding) {
+// Adds an inspection that recorded the defect as `finding`, with any younger ones that it absorbed.
+pub fn Defect.record_finding(
+  edit self,
+  date: time.Date,
+  finding: Finding,
+  take absorbed: List<Defect>,
+) {
   claim @is_open()
+  claim @latest() is :found_again(reading)
+    and reading.growth.amount == finding.size - old @size - (old absorbed).sum(part => part.size)
 
-  latest = Growth { amount: finding.size - @size, since: @measured_on, until: date }
+  for part in absorbed {
+    @size += part.size
+    @first_size += part.first_size
+
+    // If they were last measured on different dates, the latest errs toward a faster rate.
+    @measured_on = max(@measured_on, part.measured_on)
+  }
+
+  growth = Growth { amount: finding.size - @size, since: @measured_on, until: date }
   overall = Growth { amount: finding.size - @first_size, since: @history[0].date, until: date }
-  @trend = Trend { latest, overall }
+  @trend = Trend { latest: growth, overall }
   @stretch = finding.stretch
   @size = finding.size
   @measured_on = date
-  @history.push(Entry { date, event: :found_again(Reading { finding, growth: latest }) })
+  @history.push(Entry { date, event: :found_again(Reading { finding, growth, absorbed }) })
 }
 
 // Adds an inspection that didn't record the defect.

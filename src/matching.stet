@@ -6,7 +6,7 @@ import ./stretches { Millimetres, Stretch }
 pub data Outline { stretch: Stretch, size: Int }
 
 // What became of a defect. The number is a finding's index.
-pub type Fate = matched(Size) | unmatched
+pub type Fate = matched(Size) | absorbed(Size) | unmatched
 
 // How much two stretches overlap once each is widened by the tolerance, as a percentage of their
 // mean length, rounded up. Both ends count, so that a point has a length.
@@ -17,6 +17,10 @@ fn score(a: Stretch, b: Stretch, tolerance: Millimetres) -> Score {
   overlap = min(a.to, b.to) - max(a.from, b.from) + widening
   lengths = a.to - a.from + b.to - b.from + 2 * widening
   (2 * pairing.max_score * overlap).ceil_div(lengths)
+}
+
+fn reaches_middle(stretch: Stretch, of: Stretch, tolerance: Millimetres) -> Bool {
+  2 * (stretch.from - tolerance) <= of.from + of.to <= 2 * (stretch.to + tolerance)
 }
 
 // Returns the findings that could be the defect, whose visible part is `stretch`.
@@ -32,7 +36,25 @@ fn candidates(
     links.push(Link { defect, finding: index, score: score(stretch, finding.stretch, tolerance) })
   }
 
-  links
+  // A finding at the defect's tip is a last resort. Otherwise a small new crack there could take
+  // the history of one that has merged, and the merger would look like growth.
+  central = links.filter(link => reaches_middle(findings[link.finding].stretch, stretch, tolerance))
+  if central.is_empty() { links } else { central }
+}
+
+// Whether `finding`, which is matched to `partner`, has taken in `defect` too. Being near isn't
+// enough, since a repaired neighbor would then cancel out real growth. The finding has to have
+// spread over the defect, or have grown by at least half of the defect's size.
+fn has_absorbed(
+  finding: Outline,
+  partner: Outline,
+  defect: Outline,
+  tolerance: Millimetres,
+) -> Bool {
+  has_spread = reaches_middle(finding.stretch, defect.stretch, 0)
+    and not reaches_middle(partner.stretch, defect.stretch, 0)
+  has_grown = 2 * (finding.size - partner.size) >= defect.size
+  has_spread or (has_grown and reaches_middle(finding.stretch, defect.stretch, tolerance))
 }
 
 // Returns a fate for each defect.
@@ -42,13 +64,33 @@ pub fn match_up(
   examined: [Stretch],
   tolerance: Millimetres,
 ) -> List<Fate> {
-  var links = List<Link>()
+  var visible = Map<Size, Outline>(), links = List<Link>()
   for index, defect in defects {
-    visible = defect.stretch.visible_part(examined) else continue
-    links.append(candidates(index, visible, findings, tolerance))
+    stretch = defect.stretch.visible_part(examined) else continue
+    visible[index] = Outline { stretch, size: defect.size }
+    links.append(candidates(index, stretch, findings, tolerance))
   }
 
-  var fates = List.filled(defects.size, Fate.unmatched)
-  for pair in pairing.best_pairs(links) { fates[pair.defect] = :matched(pair.finding) }
+  var fates = List.filled(defects.size, Fate.unmatched), partners = Map<Size, Outline>()
+  for pair in pairing.best_pairs(links) {
+    fates[pair.defect] = :matched(pair.finding)
+    partners[pair.finding] = visible[pair.defect]
+  }
+
+  // Each of these links has a partner, or the pairing would have used it.
+  mergers = links.filter(
+    link => fates[link.defect] is :unmatched
+      and has_absorbed(
+        findings[link.finding],
+        partners[link.finding],
+        visible[link.defect],
+        tolerance,
+      )
+  )
+  for defect, hosts in mergers.group_by(link => link.defect) {
+    host = hosts.max_by(link => link.score) else panic("a group isn't empty")
+    fates[defect] = :absorbed(host.finding)
+  }
+
   fates
 }

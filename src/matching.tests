@@ -39,3 +39,34 @@ test "a short crack beside a long one keeps its own history" {
 test "a defect that nobody looked at isn't matched, even within the tolerance" {
   expect match_up([across(1020)], [across(990)], [span(0, 1000)], 50) == [:unmatched]
 }
+
+test "cracks that have grown together have merged" {
+  expect fates([along(1000, 1300), along(1400, 1500), along(1700, 1800)], [along(990, 1790)])
+    == [:matched(0), :absorbed(0), :absorbed(0)]
+}
+
+test "cracks across the element have merged if the size shows it" {
+  expect fates([across(1000), across(1040)], [across(1005, size: 450)])
+    == [:matched(0), :absorbed(0)]
+  expect fates([across(1000), across(1040)], [across(1005, size: 449)]) == [:matched(0), :unmatched]
+}
+
+test "a neighbor that's gone hasn't merged" {
+  expect fates([along(1000, 1200), along(1240, 1500)], [along(800, 1210)])
+    == [:matched(0), :unmatched]
+  expect fates([along(0, 5000), along(3000, 3200)], [along(0, 5050)]) == [:matched(0), :unmatched]
+}
+
+test "a small new crack at the tip doesn't hide a merger" {
+  expect fates([along(1000, 1300), along(1400, 1600)], [along(1000, 1620), along(1630, 1650)])
+    == [:matched(0), :absorbed(0)]
+}
+
+test "a crack that has shrunk to one end is still matched" {
+  expect fates([along(1000, 2000)], [along(1000, 1200)]) == [:matched(0)]
+}
+
+test "a defect that nobody looked at isn't absorbed" {
+  expect match_up([across(980), across(1020)], [across(990, size: 900)], [span(0, 1000)], 50)
+    == [:matched(0), :unmatched]
+}

@@ -1,7 +1,7 @@
 // The text that the engineer reads.
 import printf
 import unicode
-import ./defects { Defect, Entry, Id }
+import ./defects { Defect, Entry, Id, Reading }
 import ./growth { Growth }
 import ./inspections { Finding, Inspection, Kind }
 import ./stretches { Millimetres }
@@ -45,10 +45,17 @@ fn finding_cells(finding: Finding) -> List<Text> {
   ["{finding.stretch}", size_text(finding.size, finding.kind), finding.label]
 }
 
-fn history_row(entry: Entry, kind: Kind) -> List<Text> {
+fn reading_text(reading: Reading) -> Text {
+  growth = growth_text(reading.growth, reading.finding.kind)
+  if reading.absorbed.is_empty() { return growth }
+  parts = reading.absorbed.map(part => "{name_of(part.id)} ({size_text(part.size, part.kind)})")
+  "merged with {parts.join(", ")}; fresh growth {growth}"
+}
+
+fn history_row(entry: Entry) -> List<Text> {
   cells: List<Text> = match entry.event {
     :first_seen(finding) => finding_cells(finding) + ["first seen"]
-    :found_again(reading) => finding_cells(reading.finding) + [growth_text(reading.growth, kind)]
+    :found_again(reading) => finding_cells(reading.finding) + [reading_text(reading)]
     :unseen => ["", "", "", "unseen: its stretch wasn't examined"]
     :partly_examined => ["", "", "", "not recorded, but its stretch was only partly examined"]
     :repaired => ["", "", "", "not recorded, though its stretch was examined"]
@@ -57,15 +64,21 @@ fn history_row(entry: Entry, kind: Kind) -> List<Text> {
   ["{entry.date}"] + cells
 }
 
-fn history(listed: Listed) -> Text {
-  defect = listed.defect
-  rows = defect.history.map(entry => history_row(entry, defect.kind))
-  var body = unicode.format_table(rows, [:left, :left, :right])
+// The histories of the defects that this one absorbed follow its own, indented.
+fn history(defect: Defect, element: Str, state: Str) -> Text {
+  var body = unicode.format_table(defect.history.map(history_row), [:left, :left, :right])
   if defect.trend is some(trend) {
     body.add("overall {growth_text(trend.overall, defect.kind)}\n")
   }
 
-  "{name_of(defect.id)}  {listed.element}, {defect.kind}: {status(defect)}\n{indented(body)}"
+  for entry in defect.history {
+    :found_again(reading) = entry.event else continue
+    for part in reading.absorbed {
+      body.add(history(part, element, "merged into {name_of(defect.id)} by {entry.date}"))
+    }
+  }
+
+  "{name_of(defect.id)}  {element}, {defect.kind}: {state}\n{indented(body)}"
 }
 
 // Returns nothing for a section that has nothing in it.
@@ -90,5 +103,6 @@ pub fn render(series: [Inspection], tolerance: Millimetres, elements: [ElementHi
     for defect in element.defects { all.push(Listed { element: name, defect }) }
   }
 
-  heading(series, tolerance) + section("HISTORIES", all.map(history).join("\n"))
+  histories = all.map(listed => history(listed.defect, listed.element, status(listed.defect)))
+  heading(series, tolerance) + section("HISTORIES", histories.join("\n"))
 }

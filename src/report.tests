@@ -41,3 +41,22 @@ test "a file can't send control characters to the terminal" {
   series[0].bridge = "\u{1b}[2J"
   expect not render(series, 50, tracking.track(series, 50)).contains("\u{1b}")
 }
+
+test "a merger shows both histories" {
+  report = report_on([
+    "examined 0..900; crack 100..200 100mm; crack 400..500 100mm",
+    "examined 0..900; crack 100..220 120mm; crack 360..500 140mm",
+    "examined 0..900; crack 100..500 400mm",
+  ])
+  expect section_of(report, "HISTORIES") == """
+    D1  Beam, crack: open
+      2000-01-01  100..200  100 mm    first seen
+      2004-01-01  100..220  120 mm    +20 mm since 2000-01-01 (+5.0 mm/yr)
+      2008-01-01  100..500  400 mm    merged with D2 (140 mm); fresh growth +140 mm since 2004-01-01 (+35.0 mm/yr)
+      overall +200 mm since 2000-01-01 (+25.0 mm/yr)
+      D2  Beam, crack: merged into D1 by 2008-01-01
+        2000-01-01  400..500  100 mm    first seen
+        2004-01-01  360..500  140 mm    +40 mm since 2000-01-01 (+10.0 mm/yr)
+        overall +40 mm since 2000-01-01 (+10.0 mm/yr)
+    """
+}

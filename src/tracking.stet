@@ -5,7 +5,8 @@ import ./inspections { Element, Finding, Inspection, Kind }
 import ./matching { Outline }
 import ./stretches { Millimetres, Stretch }
 
-// All the defects that one element has ever had, oldest first.
+// All the defects that one element has ever had, oldest first. One that was absorbed is inside the
+// history of the defect that absorbed it.
 pub data ElementHistory { name: Text, defects: List<Defect> = [] }
 
 // What one inspection recorded of one kind of defect on one element.
@@ -19,36 +20,59 @@ fn Visit.of(date: time.Date, kind: Kind, element: Element) -> Visit {
   Visit { date, kind, examined: element.examined, findings }
 }
 
-fn ElementHistory.add_visit(edit self, visit: Visit, tolerance: Millimetres, edit next_id: Id) {
-  var open = List<Size>()
-  for index, defect in @defects {
-    if defect.kind == visit.kind and defect.is_open() { open.push(index) }
-  }
-
+// Takes the open defects, oldest first, and returns them as they are after the visit, with new
+// ones.
+fn follow(
+  take open: List<Defect>,
+  visit: Visit,
+  tolerance: Millimetres,
+  edit next_id: Id,
+) -> List<Defect> {
   fates = matching.match_up(
-    open.map(index => Outline { stretch: @defects[index].stretch, size: @defects[index].size }),
+    open.map(defect => Outline { stretch: defect.stretch, size: defect.size }),
     visit.findings.map(finding => Outline { stretch: finding.stretch, size: finding.size }),
     visit.examined,
     tolerance,
   )
 
-  // For each finding, the known defect that it continues.
-  var sources = List<Size?>.filled(visit.findings.size, none)
-  for position, fate in fates {
-    match fate {
-      :matched(finding) => sources[finding] = open[position]
-      :unmatched => @defects[open[position]].record_absence(visit.date, visit.examined)
+  // Each finding's sources are the known defects that it continues.
+  var followed = List<Defect>(), sources = List.filled(visit.findings.size, List<Defect>())
+  for index, defect in take open {
+    match fates[index] {
+      :matched(finding) | :absorbed(finding) => sources[finding].push(defect)
+      :unmatched => followed.push(defect)
     }
   }
 
-  for position, finding in visit.findings {
-    if sources[position] is some(index) {
-      @defects[index].record_finding(visit.date, finding)
-    } else {
-      @defects.push(Defect(next_id, visit.date, finding))
+  for edit defect in followed { defect.record_absence(visit.date, visit.examined) }
+
+  for index, finding in visit.findings {
+    var parts = replace(edit sources[index], [])
+    if parts.is_empty() {
+      followed.push(Defect(next_id, visit.date, finding))
       next_id += 1
+    } else {
+      var oldest = parts.remove(0)
+      oldest.record_finding(visit.date, finding, parts)
+      followed.push(oldest)
     }
   }
+
+  followed
+}
+
+fn ElementHistory.add_visit(edit self, visit: Visit, tolerance: Millimetres, edit next_id: Id) {
+  var open = List<Defect>()
+  for defect in replace(edit @defects, []) {
+    if defect.kind == visit.kind and defect.is_open() {
+      open.push(defect)
+    } else {
+      @defects.push(defect)
+    }
+  }
+
+  @defects.append(follow(open, visit, tolerance, edit next_id))
+  @defects.sort_by(defect => defect.id)
 }
 
 // The series has to be in order of date. Elements are returned in the order that they first appear.

@@ -4,16 +4,21 @@ import ./helpers { beam_series }
 fn summary(event: Event) -> Text {
   match event {
     :first_seen(finding) => "new {finding.size}"
-    :found_again(reading) => "grew {reading.growth.amount}"
-    else => "{event}"
+    :found_again(reading) => {
+      merged = reading.absorbed.map(part => "absorbed [{story(part)}] ").join("")
+      "{merged}grew {reading.growth.amount}"
+    }
+    :unseen => "unseen"
+    :partly_examined => "partly_examined"
+    :repaired => "repaired"
   }
 }
 
+fn story(defect: Defect) -> Text { defect.history.map(entry => summary(entry.event)).join(", ") }
+
 // Returns a line for each defect, with a tolerance of 50 mm.
 fn stories_of(series: [Inspection]) -> List<Text> {
-  track(series, 50)
-    .flat_map(element => element.defects)
-    .map(defect => defect.history.map(entry => summary(entry.event)).join(", "))
+  track(series, 50).flat_map(element => element.defects).map(story)
 }
 
 fn stories(visits: [Str]) -> List<Text> { stories_of(beam_series(visits)) }
@@ -65,4 +70,25 @@ test "a rate spans the inspections that missed the defect" {
   ])
   trend = track(series, 50)[0].defects[0].trend else panic("it was measured again")
   expect trend.latest.rate() == 25 and trend.overall.rate() == 20
+}
+
+test "the older crack absorbs the younger, and only the gap between them is growth" {
+  expect stories([
+    "examined 0..900; crack 100..150 50mm",
+    "examined 0..900; crack 100..160 60mm; crack 300..600 300mm",
+    "examined 0..900; crack 100..600 500mm",
+    "examined 0..900; crack 100..610 510mm",
+  ]) == ["new 50, grew 10, absorbed [new 300] grew 140, grew 10"]
+}
+
+test "overall growth leaves out the first size of every crack in a merger of mergers" {
+  series = beam_series([
+    "examined 0..900; crack 0..100 100mm; crack 300..400 100mm; crack 500..600 100mm",
+    "examined 200..900; crack 300..600 300mm",
+    "examined 0..900; crack 0..600 600mm",
+  ])
+  expect stories_of(series)
+    == ["new 100, unseen, absorbed [new 100, absorbed [new 100] grew 100] grew 200"]
+  trend = track(series, 50)[0].defects[0].trend else panic("it was measured again")
+  expect trend.overall.amount == 300 and trend.latest.rate() == 50
 }
