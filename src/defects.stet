@@ -14,6 +14,7 @@ pub type Event =
   | found_again(Reading)
   | unseen           // Nobody looked at any of its stretch.
   | partly_examined  // It wasn't recorded, but nobody looked at some of its stretch.
+  | contested        // It lost a tie for a finding, so it may have been recorded.
   | repaired         // It wasn't recorded, and all of its stretch was examined.
 
 // A merger is a reading that has absorbed other defects. It holds them, with their histories.
@@ -79,12 +80,12 @@ pub fn Defect.record_finding(
   @history.push(Entry { date, event: :found_again(Reading { finding, growth, absorbed }) })
 }
 
-// Adds an inspection that didn't record the defect.
-pub fn Defect.record_absence(edit self, date: time.Date, examined: [Stretch]) {
-  claim (@latest() is :repaired) == stretches.looked_at_all(examined, @stretch)
+// Adds an inspection in which no finding was matched to the defect.
+pub fn Defect.record_absence(edit self, date: time.Date, examined: [Stretch], lost_tie: Bool) {
+  claim (@latest() is :repaired) == (stretches.looked_at_all(examined, @stretch) and not lost_tie)
 
   event: Event = if @stretch.is_wholly_in(examined) {
-    :repaired
+    if lost_tie { :contested } else { :repaired }
   } else if @stretch.is_partly_in(examined) {
     :partly_examined
   } else {

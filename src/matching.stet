@@ -8,6 +8,11 @@ pub data Outline { stretch: Stretch, size: Int }
 // What became of a defect. The number is a finding's index.
 pub type Fate = matched(Size) | absorbed(Size) | unmatched
 
+pub data Matches {
+  fates: List<Fate>,   // one for each defect
+  rivals: List<Link>,  // matches that weren't made, but are as plausible as those that were
+}
+
 // How much two stretches overlap once each is widened by the tolerance, as a percentage of their
 // mean length, rounded up. Both ends count, so that a point has a length.
 fn score(a: Stretch, b: Stretch, tolerance: Millimetres) -> Score {
@@ -57,13 +62,12 @@ fn has_absorbed(
   has_spread or (has_grown and reaches_middle(finding.stretch, defect.stretch, tolerance))
 }
 
-// Returns a fate for each defect.
 pub fn match_up(
   defects: [Outline],
   findings: [Outline],
   examined: [Stretch],
   tolerance: Millimetres,
-) -> List<Fate> {
+) -> Matches {
   var visible = Map<Size, Outline>(), links = List<Link>()
   for index, defect in defects {
     stretch = defect.stretch.visible_part(examined) else continue
@@ -72,7 +76,8 @@ pub fn match_up(
   }
 
   var fates = List.filled(defects.size, Fate.unmatched), partners = Map<Size, Outline>()
-  for pair in pairing.best_pairs(links) {
+  best = pairing.pair_up(links)
+  for pair in best.pairs {
     fates[pair.defect] = :matched(pair.finding)
     partners[pair.finding] = visible[pair.defect]
   }
@@ -87,10 +92,17 @@ pub fn match_up(
         tolerance,
       )
   )
+
+  var rivals = best.rivals
   for defect, hosts in mergers.group_by(link => link.defect) {
     host = hosts.max_by(link => link.score) else panic("a group isn't empty")
     fates[defect] = :absorbed(host.finding)
+    for other in hosts {
+      if host.score - other.score <= pairing.tie_margin { rivals.push_unique(other) }
+    }
   }
 
-  fates
+  // It doesn't matter which part of a merger was the one that was paired.
+  rivals.retain(link => fates[link.defect] != :absorbed(link.finding))
+  Matches { fates, rivals }
 }

@@ -9,7 +9,18 @@ fn along(from: Millimetres, to: Millimetres) -> Outline {
 fn across(at: Millimetres, size: Int = 300) -> Outline { Outline { stretch: span(at, at), size } }
 
 fn fates(defects: [Outline], findings: [Outline], tolerance: Millimetres = 50) -> List<Fate> {
-  match_up(defects, findings, [span(0, 10_000)], tolerance)
+  match_up(defects, findings, [span(0, 10_000)], tolerance).fates
+}
+
+// Returns every plausible match of a defect and a finding, or nothing if there's no tie.
+fn tied(defects: [Outline], findings: [Outline]) -> List<(Int, Int)> {
+  matches = match_up(defects, findings, [span(0, 10_000)], 50)
+  var pairs: List<(Int, Int)> = matches.rivals.map(link => (link.defect, link.finding))
+  for defect, fate in matches.fates {
+    if fate is :matched(finding) | :absorbed(finding) { pairs.push((defect, finding)) }
+  }
+
+  if matches.rivals.is_empty() { [] } else { pairs.sorted() }
 }
 
 expect score(span(100, 200), span(100, 200), 50) == 100
@@ -37,7 +48,7 @@ test "a short crack beside a long one keeps its own history" {
 }
 
 test "a defect that nobody looked at isn't matched, even within the tolerance" {
-  expect match_up([across(1020)], [across(990)], [span(0, 1000)], 50) == [:unmatched]
+  expect match_up([across(1020)], [across(990)], [span(0, 1000)], 50).fates == [:unmatched]
 }
 
 test "cracks that have grown together have merged" {
@@ -67,6 +78,28 @@ test "a crack that has shrunk to one end is still matched" {
 }
 
 test "a defect that nobody looked at isn't absorbed" {
-  expect match_up([across(980), across(1020)], [across(990, size: 900)], [span(0, 1000)], 50)
+  expect match_up([across(980), across(1020)], [across(990, size: 900)], [span(0, 1000)], 50).fates
     == [:matched(0), :unmatched]
+}
+
+test "a tie is found whichever side it's on, and when it's only nearly exact" {
+  expect tied([across(1000)], [across(980), across(each(1020, 1024))]) == [(0, 0), (0, 1)]
+  expect tied([across(980), across(1020)], [across(1000)]) == [(0, 0), (1, 0)]
+  expect tied([across(1000)], [across(980), across(1030)]) == []
+}
+
+test "if any crack in a row could be the missing one, all of them are in doubt" {
+  expect tied([across(1000), across(1080), across(1160)], [across(1040), across(1120)])
+    == [(0, 0), (1, 0), (1, 1), (2, 1)]
+}
+
+test "an even merger isn't a tie" {
+  expect tied([along(1000, 1200), along(1300, 1500)], [along(1000, 1500)]) == []
+}
+
+test "a crack that either neighbor could have absorbed is a tie" {
+  expect tied(
+    [along(0, 900), along(990, 1010), along(1100, 2000)],
+    [along(0, 1000), along(1000, 2000)],
+  ) == [(0, 0), (1, 0), (1, 1), (2, 1)]
 }

@@ -5,6 +5,9 @@ import graph
 pub const max_score = 100
 pub type Score = Int where 1 <= it <= max_score
 
+// Scores, or totals, that differ by no more than this are equally plausible.
+pub const tie_margin = 5
+
 // A candidate match. There's at most one for each defect and finding.
 pub data Link { defect: Size, finding: Size, score: Score }
 
@@ -43,14 +46,61 @@ fn Cluster.best_cells(self) -> List<Bool> {
   @cells.map(cell => assigned[cell.row] is some(column) and Int(column) == cell.column)
 }
 
-// Returns the links with the highest total score that use no defect or finding twice.
-pub fn best_pairs(links: [Link]) -> List<Link> {
-  var pairs = List<Link>()
-  for cluster in clusters(links) {
-    for index, is_best in cluster.best_cells() {
-      if is_best { pairs.push(cluster.cells[index].link) }
+// Returns the links that aren't in the best pairing, but are in one that ties with it.
+//
+// Any other pairing differs from the best by cycles that take up and drop links in turn. So the
+// least that's lost by using a link is the cost of the cheapest such cycle through it. An extra
+// node, `unpaired`, closes the chains that free a defect or a finding, or take up a free one.
+fn Cluster.rivals(self, is_best: [Bool]) -> List<Link> {
+  unpaired = @rows + @columns
+  var edges = List<(Int, Int)>(), costs = List<i32>(), is_paired = List.filled(unpaired, false)
+  for index, cell in @cells {
+    column = @rows + cell.column
+    if is_best[index] {
+      is_paired[cell.row] = true
+      is_paired[column] = true
+      edges.push((column, cell.row))
+      costs.push(i32(cell.link.score))
+    } else {
+      edges.push((cell.row, column))
+      costs.push(-i32(cell.link.score))
     }
   }
 
-  pairs
+  for node in 0..unpaired {
+    is_row = node < @rows
+    edges.push(if is_row == is_paired[node] { (node, unpaired) } else { (unpaired, node) })
+    costs.push(0)
+  }
+
+  network = graph.Network.from_edges(unpaired + 1, edges) else panic("every edge joins two nodes")
+  paths = network.all_pairs_shortest_paths(costs) catch _ { panic("no pairing beats the best") }
+
+  var rivals = List<Link>()
+  for index, cell in @cells {
+    if is_best[index] { continue }
+    way_back = paths[@rows + cell.column].cost(cell.row) else panic("any link can be taken up")
+    if way_back - cell.link.score <= tie_margin { rivals.push(cell.link) }
+  }
+
+  rivals
+}
+
+pub data Pairing {
+  pairs: List<Link> = [],   // the links with the highest total that use no defect or finding twice
+  rivals: List<Link> = [],  // the other links that are in a pairing that's equally plausible
+}
+
+pub fn pair_up(links: [Link]) -> Pairing {
+  var pairing = Pairing {}
+  for cluster in clusters(links) {
+    is_best = cluster.best_cells()
+    for index, cell in cluster.cells {
+      if is_best[index] { pairing.pairs.push(cell.link) }
+    }
+
+    pairing.rivals.append(cluster.rivals(is_best))
+  }
+
+  pairing
 }

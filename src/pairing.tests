@@ -30,7 +30,7 @@ test "the pairs use nothing twice, and no pairing has a better total" (
   cells: List<(Index, Index, Grade)>,
 ) {
   links = links_of(cells)
-  pairs = best_pairs(links)
+  pairs = pair_up(links).pairs
   for pair in pairs {
     expect links.has(pair) and compatible_with(pair, pairs).size == pairs.size - 1
   }
@@ -39,8 +39,24 @@ test "the pairs use nothing twice, and no pairing has a better total" (
 }
 
 test "two fair matches beat one good one, and one exact match beats two poor ones" {
-  expect best_pairs(links_of([(0, 0, :half), (1, 0, :good), (1, 1, :half)]))
+  expect pair_up(links_of([(0, 0, :half), (1, 0, :good), (1, 1, :half)])).pairs
     == links_of([(0, 0, :half), (1, 1, :half)])
-  expect best_pairs(links_of([(0, 0, :low), (1, 0, :exact), (1, 1, :low)]))
+  expect pair_up(links_of([(0, 0, :low), (1, 0, :exact), (1, 1, :low)])).pairs
     == links_of([(1, 0, :exact)])
+}
+
+test "a link is a rival just when some pairing with it comes within 5 of the best" (
+  cells: List<(Index, Index, Grade)>,
+) {
+  links = links_of(cells)
+  pairing = pair_up(links)
+  for link in links {
+    is_plausible = link.score + best_total(compatible_with(link, links)) >= best_total(links) - 5
+    expect pairing.rivals.has(link) == (is_plausible and not pairing.pairs.has(link))
+  }
+}
+
+test "the margin for a tie is exact" {
+  expect pair_up(links_of([(0, 0, :half), (0, 1, :fair)])).rivals == links_of([(0, 0, :half)])
+  expect pair_up(links_of([(0, 0, :half), (0, 1, :good)])).rivals == []
 }

@@ -1,14 +1,18 @@
 // The text that the engineer reads.
 import printf
+import time
 import unicode
 import ./defects { Defect, Entry, Id, Reading }
 import ./growth { Growth }
 import ./inspections { Finding, Inspection, Kind }
 import ./stretches { Millimetres }
-import ./tracking { ElementHistory }
+import ./tracking { Doubt, ElementHistory }
 
 // A defect, with the name of its element.
 type Listed { element: Text, defect: read Defect }
+
+// The defects on either side of each doubt, with its date.
+type Ties = Set<(Id, time.Date)>
 
 fn name_of(id: Id) -> Text { "D{id}" }
 
@@ -37,6 +41,7 @@ fn status(defect: Defect) -> Text {
     :first_seen(_) | :found_again(_) => "open"
     :unseen => "open, unseen"
     :partly_examined => "open, partly unseen"
+    :contested => "open, ambiguous"
     :repaired => "presumed repaired"
   }
 }
@@ -52,21 +57,24 @@ fn reading_text(reading: Reading) -> Text {
   "merged with {parts.join(", ")}; fresh growth {growth}"
 }
 
-fn history_row(entry: Entry) -> List<Text> {
-  cells: List<Text> = match entry.event {
+fn history_row(entry: Entry, is_in_doubt: Bool) -> List<Text> {
+  var cells: List<Text> = match entry.event {
     :first_seen(finding) => finding_cells(finding) + ["first seen"]
     :found_again(reading) => finding_cells(reading.finding) + [reading_text(reading)]
     :unseen => ["", "", "", "unseen: its stretch wasn't examined"]
     :partly_examined => ["", "", "", "not recorded, but its stretch was only partly examined"]
+    :contested => ["", "", "", "not matched, but may have been recorded"]
     :repaired => ["", "", "", "not recorded, though its stretch was examined"]
   }
 
+  if is_in_doubt { cells[3].add(" [ambiguous]") }
   ["{entry.date}"] + cells
 }
 
 // The histories of the defects that this one absorbed follow its own, indented.
-fn history(defect: Defect, element: Str, state: Str) -> Text {
-  var body = unicode.format_table(defect.history.map(history_row), [:left, :left, :right])
+fn history(defect: Defect, element: Str, state: Str, ties: Ties) -> Text {
+  rows = defect.history.map(entry => history_row(entry, ties.has((defect.id, entry.date))))
+  var body = unicode.format_table(rows, [:left, :left, :right])
   if defect.trend is some(trend) {
     body.add("overall {growth_text(trend.overall, defect.kind)}\n")
   }
@@ -74,11 +82,23 @@ fn history(defect: Defect, element: Str, state: Str) -> Text {
   for entry in defect.history {
     :found_again(reading) = entry.event else continue
     for part in reading.absorbed {
-      body.add(history(part, element, "merged into {name_of(defect.id)} by {entry.date}"))
+      body.add(history(part, element, "merged into {name_of(defect.id)} by {entry.date}", ties))
     }
   }
 
   "{name_of(defect.id)}  {element}, {defect.kind}: {state}\n{indented(body)}"
+}
+
+fn doubt_row(element: Str, doubt: Doubt) -> List<Text> {
+  finding = doubt.finding
+  label = if finding.label.is_empty() { "" } else { ", {finding.label}" }
+  recorded = "{finding.kind} at {finding.stretch} ({size_text(finding.size, finding.kind)}{label})"
+  [
+    name_of(doubt.defect),
+    element,
+    "{doubt.date}",
+    "could equally be the {recorded}, which is listed as {name_of(doubt.listed_as)}",
+  ]
 }
 
 // Returns nothing for a section that has nothing in it.
@@ -97,12 +117,18 @@ fn heading(series: [Inspection], tolerance: Millimetres) -> Text {
 }
 
 pub fn render(series: [Inspection], tolerance: Millimetres, elements: [ElementHistory]) -> Text {
-  var all = List<Listed>()
+  var all = List<Listed>(), ties: Ties = Set(), doubt_rows = List<List<Text>>()
   for element in elements {
     name = printf.replace_control_chars(element.name)
     for defect in element.defects { all.push(Listed { element: name, defect }) }
+    for doubt in element.doubts {
+      ties.extend([(doubt.defect, doubt.date), (doubt.listed_as, doubt.date)])
+      doubt_rows.push(doubt_row(name, doubt))
+    }
   }
 
-  histories = all.map(listed => history(listed.defect, listed.element, status(listed.defect)))
-  heading(series, tolerance) + section("HISTORIES", histories.join("\n"))
+  histories = all.map(listed => history(listed.defect, listed.element, status(listed.defect), ties))
+  heading(series, tolerance)
+    + section("AMBIGUOUS MATCHES", unicode.format_table(doubt_rows, []))
+    + section("HISTORIES", histories.join("\n"))
 }

@@ -60,3 +60,21 @@ test "a merger shows both histories" {
         overall +40 mm since 2000-01-01 (+10.0 mm/yr)
     """
 }
+
+test "a tie is listed, and marked in the histories on both sides" {
+  report = report_on([
+    "examined 0..2000; crack 1000 300mm",
+    "examined 0..2000; crack 980 300mm A; crack 1021 340mm B",
+  ])
+  expect section_of(report, "AMBIGUOUS MATCHES")
+    == "D1  Beam  2004-01-01  could equally be the crack at 1021 (340 mm, B), which is listed as D2"
+  expect section_of(report, "HISTORIES") == """
+    D1  Beam, crack: open
+      2000-01-01  1000  300 mm     first seen
+      2004-01-01  980   300 mm  A  0 mm since 2000-01-01 (0.0 mm/yr) [ambiguous]
+      overall 0 mm since 2000-01-01 (0.0 mm/yr)
+
+    D2  Beam, crack: open
+      2004-01-01  1021  340 mm  B  first seen [ambiguous]
+    """
+}

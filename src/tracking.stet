@@ -5,9 +5,20 @@ import ./inspections { Element, Finding, Inspection, Kind }
 import ./matching { Outline }
 import ./stretches { Millimetres, Stretch }
 
-// All the defects that one element has ever had, oldest first. One that was absorbed is inside the
-// history of the defect that absorbed it.
-pub data ElementHistory { name: Text, defects: List<Defect> = [] }
+// A match that the report doesn't use, though it's as plausible as what the report says.
+pub data Doubt {
+  date: time.Date,
+  defect: Id,
+  finding: Finding,
+  listed_as: Id,  // the defect whose history has that finding
+}
+
+pub data ElementHistory {
+  name: Text,
+  // Oldest first. One that was absorbed is inside the history of the defect that absorbed it.
+  defects: List<Defect> = [],
+  doubts: List<Doubt> = [],
+}
 
 // What one inspection recorded of one kind of defect on one element.
 type Visit { date: time.Date, kind: Kind, examined: [Stretch], findings: List<Finding> }
@@ -20,58 +31,71 @@ fn Visit.of(date: time.Date, kind: Kind, element: Element) -> Visit {
   Visit { date, kind, examined: element.examined, findings }
 }
 
-// Takes the open defects, oldest first, and returns them as they are after the visit, with new
-// ones.
-fn follow(
-  take open: List<Defect>,
-  visit: Visit,
-  tolerance: Millimetres,
+// Removes the open defects of one kind, and returns them oldest first.
+fn ElementHistory.take_open(edit self, kind: Kind) -> List<Defect> {
+  var open = List<Defect>()
+  for defect in replace(edit @defects, []) {
+    if defect.kind == kind and defect.is_open() { open.push(defect) } else { @defects.push(defect) }
+  }
+
+  open
+}
+
+// Returns the defect that a finding is. `sources` are the known ones it continues, oldest first.
+fn defect_for(
+  finding: Finding,
+  date: time.Date,
+  take sources: List<Defect>,
   edit next_id: Id,
-) -> List<Defect> {
-  fates = matching.match_up(
+) -> Defect {
+  if sources.is_empty() {
+    next_id += 1
+    return Defect(next_id - 1, date, finding)
+  }
+
+  var oldest = sources.remove(0)
+  oldest.record_finding(date, finding, sources)
+  oldest
+}
+
+fn ElementHistory.add_visit(edit self, visit: Visit, tolerance: Millimetres, edit next_id: Id) {
+  open = @take_open(visit.kind)
+  open_ids = open.map(defect => defect.id)
+  matches = matching.match_up(
     open.map(defect => Outline { stretch: defect.stretch, size: defect.size }),
     visit.findings.map(finding => Outline { stretch: finding.stretch, size: finding.size }),
     visit.examined,
     tolerance,
   )
 
-  // Each finding's sources are the known defects that it continues.
-  var followed = List<Defect>(), sources = List.filled(visit.findings.size, List<Defect>())
+  tied = Set.of(matches.rivals.map(rival => rival.defect))
+  var sources = List.filled(visit.findings.size, List<Defect>())
   for index, defect in take open {
-    match fates[index] {
+    match matches.fates[index] {
       :matched(finding) | :absorbed(finding) => sources[finding].push(defect)
-      :unmatched => followed.push(defect)
+      :unmatched => {
+        var absent = defect
+        absent.record_absence(visit.date, visit.examined, tied.has(index))
+        @defects.push(absent)
+      }
     }
   }
 
-  for edit defect in followed { defect.record_absence(visit.date, visit.examined) }
-
-  for index, finding in visit.findings {
-    var parts = replace(edit sources[index], [])
-    if parts.is_empty() {
-      followed.push(Defect(next_id, visit.date, finding))
-      next_id += 1
-    } else {
-      var oldest = parts.remove(0)
-      oldest.record_finding(visit.date, finding, parts)
-      followed.push(oldest)
-    }
+  var found = List<Defect>()
+  for index, known in take sources {
+    found.push(defect_for(visit.findings[index], visit.date, known, edit next_id))
   }
 
-  followed
-}
-
-fn ElementHistory.add_visit(edit self, visit: Visit, tolerance: Millimetres, edit next_id: Id) {
-  var open = List<Defect>()
-  for defect in replace(edit @defects, []) {
-    if defect.kind == visit.kind and defect.is_open() {
-      open.push(defect)
-    } else {
-      @defects.push(defect)
-    }
+  for rival in matches.rivals.sorted_by(rival => (rival.defect, rival.finding)) {
+    @doubts.push(Doubt {
+      date: visit.date,
+      defect: open_ids[rival.defect],
+      finding: visit.findings[rival.finding],
+      listed_as: found[rival.finding].id,
+    })
   }
 
-  @defects.append(follow(open, visit, tolerance, edit next_id))
+  @defects.append(found)
   @defects.sort_by(defect => defect.id)
 }
 

@@ -10,6 +10,7 @@ fn summary(event: Event) -> Text {
     }
     :unseen => "unseen"
     :partly_examined => "partly_examined"
+    :contested => "contested"
     :repaired => "repaired"
   }
 }
@@ -91,4 +92,15 @@ test "overall growth leaves out the first size of every crack in a merger of mer
     == ["new 100, unseen, absorbed [new 100, absorbed [new 100] grew 100] grew 200"]
   trend = track(series, 50)[0].defects[0].trend else panic("it was measured again")
   expect trend.overall.amount == 300 and trend.latest.rate() == 50
+}
+
+test "a defect that loses a tie stays open until an inspection settles it" {
+  series = beam_series([
+    "examined 0..2000; crack 980 300mm; crack 1021 300mm",
+    "examined 0..2000; crack 1000 300mm",
+    "examined 0..2000; crack 1000 300mm; crack 1021 320mm",
+  ])
+  expect stories_of(series) == ["new 300, grew 0, grew 0", "new 300, contested, grew 20"]
+  expect track(series, 50)[0].doubts.map(doubt => (doubt.date.year, doubt.defect, doubt.listed_as))
+    == [(2004, 2, 1)]
 }
