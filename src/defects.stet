@@ -17,8 +17,12 @@ pub type Event =
   | contested        // It lost a tie for a finding, so it may have been recorded.
   | repaired         // It wasn't recorded, and all of its stretch was examined.
 
-// A merger is a reading that has absorbed other defects. It holds them, with their histories.
-pub data Reading { finding: Finding, growth: Growth, absorbed: List<Defect> }
+pub data Reading {
+  finding: Finding,
+  is_partial: Bool,        // Nobody looked at some of the defect's stretch.
+  growth: Growth?,         // none if a partial reading is no larger than what was already known
+  absorbed: List<Defect>,  // the other defects in a merger, with their histories
+}
 
 pub data Entry { date: time.Date, event: Event }
 
@@ -29,6 +33,8 @@ pub type Defect {
   pub readonly id: Id,
   pub readonly kind: Kind,
   pub readonly stretch: Stretch,
+  // What the next growth is counted from: the size when all of it was last measured, with the sizes
+  // of any that it has absorbed since.
   pub readonly size: Int,
   pub readonly measured_on: time.Date,
   pub readonly first_size: Int,  // with the first sizes of all that it has absorbed
@@ -56,12 +62,23 @@ pub fn Defect.is_open(self) -> Bool { @latest() is not :repaired }
 pub fn Defect.record_finding(
   edit self,
   date: time.Date,
+  examined: [Stretch],
   finding: Finding,
   take absorbed: List<Defect>,
 ) {
   claim @is_open()
   claim @latest() is :found_again(reading)
-    and reading.growth.amount == finding.size - old @size - (old absorbed).sum(part => part.size)
+    and if reading.growth is some(growth) {
+      growth.amount == finding.size - old @size - (old absorbed).sum(part => part.size)
+    }
+
+  // Whatever ran out of sight may still be there, so it stays in the defect's stretch.
+  out_of_sight = ([@stretch] + absorbed.map(part => part.stretch)).filter(
+    stretch => not stretch.is_wholly_in(examined)
+  )
+  is_partial = not out_of_sight.is_empty()
+  @stretch = finding.stretch
+  for stretch in out_of_sight { @stretch = @stretch.joined(stretch) }
 
   for part in absorbed {
     @size += part.size
@@ -71,13 +88,28 @@ pub fn Defect.record_finding(
     @measured_on = max(@measured_on, part.measured_on)
   }
 
-  growth = Growth { amount: finding.size - @size, since: @measured_on, until: date }
-  overall = Growth { amount: finding.size - @first_size, since: @history[0].date, until: date }
-  @trend = Trend { latest: growth, overall }
-  @stretch = finding.stretch
-  @size = finding.size
-  @measured_on = date
-  @history.push(Entry { date, event: :found_again(Reading { finding, growth, absorbed }) })
+  var growth: Growth? = none
+  if not is_partial or finding.size > @size {
+    latest = Growth {
+      amount: finding.size - @size,
+      since: @measured_on,
+      until: date,
+      is_at_least: is_partial,
+    }
+
+    overall = Growth { ..latest, amount: finding.size - @first_size, since: @history[0].date }
+    @trend = Trend { latest, overall }
+    growth = latest
+  }
+
+  // Counting from a partial size would make the rest of the defect look like growth next time.
+  if not is_partial {
+    @size = finding.size
+    @measured_on = date
+  }
+
+  reading = Reading { finding, is_partial, growth, absorbed }
+  @history.push(Entry { date, event: :found_again(reading) })
 }
 
 // Adds an inspection in which no finding was matched to the defect.

@@ -4,8 +4,12 @@ import time
 // Growth in a year, in the unit of the defect's size.
 pub type Rate = Decimal(1)
 
-// The amount is negative if the defect was measured smaller.
-pub data Growth { amount: Int, since: time.Date, until: time.Date } where since < until
+pub data Growth {
+  amount: Int,  // negative if the defect was measured smaller
+  since: time.Date,
+  until: time.Date,
+  is_at_least: Bool = false,  // Only part of the defect was measured, so it may have grown more.
+} where since < until
 
 // A year is 365.25 days, which is 1,461 days in four years.
 pub fn Growth.rate(self) -> Rate {

@@ -22,22 +22,24 @@ fn plus_sign(growth: Growth) -> Str {
   if growth.amount > 0 { "+" } else { "" }
 }
 
-fn amount_text(growth: Growth, kind: Kind) -> Text {
-  "{plus_sign(growth)}{size_text(growth.amount, kind)}"
+fn at_least(growth: Growth) -> Str {
+  if growth.is_at_least { "at least " } else { "" }
 }
 
 fn rate_text(growth: Growth, kind: Kind) -> Text {
-  "{plus_sign(growth)}{growth.rate()} {kind.unit}/yr"
+  "{at_least(growth)}{plus_sign(growth)}{growth.rate()} {kind.unit}/yr"
 }
 
 fn growth_text(growth: Growth, kind: Kind) -> Text {
-  "{amount_text(growth, kind)} since {growth.since} ({rate_text(growth, kind)})"
+  amount = "{at_least(growth)}{plus_sign(growth)}{size_text(growth.amount, kind)}"
+  "{amount} since {growth.since} ({rate_text(growth, kind)})"
 }
 
 fn indented(text: Str) -> Text { text.lines().map(line => "  {line}\n").join("") }
 
 fn status(defect: Defect) -> Text {
   match defect.latest() {
+    :found_again(reading) if reading.is_partial => "open, partly unseen"
     :first_seen(_) | :found_again(_) => "open"
     :unseen => "open, unseen"
     :partly_examined => "open, partly unseen"
@@ -51,10 +53,16 @@ fn finding_cells(finding: Finding) -> List<Text> {
 }
 
 fn reading_text(reading: Reading) -> Text {
-  growth = growth_text(reading.growth, reading.finding.kind)
-  if reading.absorbed.is_empty() { return growth }
-  parts = reading.absorbed.map(part => "{name_of(part.id)} ({size_text(part.size, part.kind)})")
-  "merged with {parts.join(", ")}; fresh growth {growth}"
+  kind = reading.finding.kind
+  var text = if reading.is_partial { "only partly examined; " } else { "" }
+  if not reading.absorbed.is_empty() {
+    parts = reading.absorbed.map(part => "{name_of(part.id)} ({size_text(part.size, kind)})")
+    text.add("merged with {parts.join(", ")}; ")
+  }
+
+  growth = reading.growth else return text + "growth unknown"
+  if not reading.absorbed.is_empty() { text.add("fresh growth ") }
+  text + growth_text(growth, kind)
 }
 
 fn history_row(entry: Entry, is_in_doubt: Bool) -> List<Text> {

@@ -78,3 +78,18 @@ test "a tie is listed, and marked in the histories on both sides" {
       2004-01-01  1021  340 mm  B  first seen [ambiguous]
     """
 }
+
+test "a partial measurement gives at most a lower bound on growth" {
+  report = report_on([
+    "examined 0..900; crack 500..800 300mm",
+    "examined 0..700; crack 500..700 200mm",
+    "examined 0..700; crack 320..700 380mm",
+  ])
+  expect section_of(report, "HISTORIES") == """
+    D1  Beam, crack: open, partly unseen
+      2000-01-01  500..800  300 mm    first seen
+      2004-01-01  500..700  200 mm    only partly examined; growth unknown
+      2008-01-01  320..700  380 mm    only partly examined; at least +80 mm since 2000-01-01 (at least +10.0 mm/yr)
+      overall at least +80 mm since 2000-01-01 (at least +10.0 mm/yr)
+    """
+}

@@ -44,17 +44,17 @@ fn ElementHistory.take_open(edit self, kind: Kind) -> List<Defect> {
 // Returns the defect that a finding is. `sources` are the known ones it continues, oldest first.
 fn defect_for(
   finding: Finding,
-  date: time.Date,
+  visit: Visit,
   take sources: List<Defect>,
   edit next_id: Id,
 ) -> Defect {
   if sources.is_empty() {
     next_id += 1
-    return Defect(next_id - 1, date, finding)
+    return Defect(next_id - 1, visit.date, finding)
   }
 
   var oldest = sources.remove(0)
-  oldest.record_finding(date, finding, sources)
+  oldest.record_finding(visit.date, visit.examined, finding, sources)
   oldest
 }
 
@@ -83,7 +83,7 @@ fn ElementHistory.add_visit(edit self, visit: Visit, tolerance: Millimetres, edi
 
   var found = List<Defect>()
   for index, known in take sources {
-    found.push(defect_for(visit.findings[index], visit.date, known, edit next_id))
+    found.push(defect_for(visit.findings[index], visit, known, edit next_id))
   }
 
   for rival in matches.rivals.sorted_by(rival => (rival.defect, rival.finding)) {

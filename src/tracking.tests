@@ -6,7 +6,8 @@ fn summary(event: Event) -> Text {
     :first_seen(finding) => "new {finding.size}"
     :found_again(reading) => {
       merged = reading.absorbed.map(part => "absorbed [{story(part)}] ").join("")
-      "{merged}grew {reading.growth.amount}"
+      growth = reading.growth.map(growth => "grew {growth.amount}") else "seen"
+      "{merged}{growth}{if reading.is_partial { " in part" } else { "" }}"
     }
     :unseen => "unseen"
     :partly_examined => "partly_examined"
@@ -103,4 +104,28 @@ test "a defect that loses a tie stays open until an inspection settles it" {
   expect stories_of(series) == ["new 300, grew 0, grew 0", "new 300, contested, grew 20"]
   expect track(series, 50)[0].doubts.map(doubt => (doubt.date.year, doubt.defect, doubt.listed_as))
     == [(2004, 2, 1)]
+}
+
+test "seeing part of a crack isn't shrinkage, and seeing the rest again isn't growth" {
+  expect stories([
+    "examined 0..9000; crack 1000..3000 2000mm",
+    "examined 0..1500; crack 1000..1500 500mm",
+    "examined 0..9000; crack 1000..3100 2100mm",
+  ]) == ["new 2000, seen in part, grew 100"]
+}
+
+test "the part of a crack that ran out of sight keeps it open" {
+  expect stories([
+    "examined 0..9000; crack 1000..3000 2000mm",
+    "examined 0..1500; crack 1000..1500 500mm",
+    "examined 0..1500",
+  ]) == ["new 2000, seen in part, partly_examined"]
+}
+
+test "a crack that merged while partly out of sight isn't counted as growth later" {
+  expect stories([
+    "examined 0..9000; crack 1000..1200 200mm; crack 1300..3000 1700mm",
+    "examined 0..1500; crack 1000..1500 500mm",
+    "examined 0..9000; crack 1000..3000 2000mm",
+  ]) == ["new 200, absorbed [new 1700] seen in part, grew 100"]
 }
