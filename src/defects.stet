@@ -73,7 +73,7 @@ pub fn Defect.record_finding(
     }
 
   // Whatever ran out of sight may still be there, so it stays in the defect's stretch.
-  out_of_sight = ([@stretch] + absorbed.map(part => part.stretch)).filter(
+  out_of_sight = ([finding.stretch, @stretch] + absorbed.map(part => part.stretch)).filter(
     stretch => not stretch.is_wholly_in(examined)
   )
   is_partial = not out_of_sight.is_empty()

@@ -74,3 +74,16 @@ pub fn Stretch.visible_part(self, examined: [Stretch]) -> Stretch? {
   last = try parts.max_by(part => part.to)
   Stretch { from: max(@from, first.from), to: min(@to, last.to) }
 }
+
+// Returns the stretches that lie between the examined ones, in order.
+pub fn gaps(examined: [Stretch]) -> List<Stretch> {
+  ordered = examined.sorted_by(part => part.from)
+  first = ordered.first() else return []
+  var gaps = List<Stretch>(), reached = first.to
+  for part in ordered {
+    if part.from > reached { gaps.push(Stretch { from: reached, to: part.from }) }
+    reached = max(reached, part.to)
+  }
+
+  gaps
+}

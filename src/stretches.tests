@@ -25,3 +25,6 @@ test "the tolerance is the widest gap that's still near" {
   expect not span(0, 100).is_near(span(151, 200), 50)
   expect not span(151, 200).is_near(span(0, 100), 50)
 }
+
+expect gaps([span(700, 800), span(0, 500), span(100, 200), span(500, 600)]) == [span(600, 700)]
+expect gaps([]) == []

@@ -3,6 +3,7 @@ import time
 import ./defects { Defect, Id }
 import ./inspections { Element, Finding, Inspection, Kind }
 import ./matching { Outline }
+import ./pieces
 import ./stretches { Millimetres, Stretch }
 
 // A match that the report doesn't use, though it's as plausible as what the report says.
@@ -58,9 +59,20 @@ fn defect_for(
   oldest
 }
 
-fn ElementHistory.add_visit(edit self, visit: Visit, tolerance: Millimetres, edit next_id: Id) {
+fn ElementHistory.add_visit(
+  edit self,
+  take visit: Visit,
+  tolerance: Millimetres,
+  edit next_id: Id,
+) {
   open = @take_open(visit.kind)
   open_ids = open.map(defect => defect.id)
+  pieces.join_across_gaps(
+    edit visit.findings,
+    open.map(defect => defect.stretch),
+    visit.examined,
+    tolerance,
+  )
   matches = matching.match_up(
     open.map(defect => Outline { stretch: defect.stretch, size: defect.size }),
     visit.findings.map(finding => Outline { stretch: finding.stretch, size: finding.size }),

@@ -129,3 +129,27 @@ test "a crack that merged while partly out of sight isn't counted as growth late
     "examined 0..9000; crack 1000..3000 2000mm",
   ]) == ["new 200, absorbed [new 1700] seen in part, grew 100"]
 }
+
+test "the pieces of a crack that runs behind obstacles are one defect" {
+  expect stories([
+    "examined 0..9000; crack 1000..3000 2000mm",
+    "examined 0..1500; examined 1600..2000; examined 2100..9000;"
+      + "crack 2100..3400 1300mm; crack 1000..1480 480mm; crack 1610..2000 390mm",
+    "examined 0..9000; crack 1000..3400 2400mm",
+  ]) == ["new 2000, grew 170 in part, grew 400"]
+}
+
+test "cracks on each side of a gap stay apart if no known crack runs through it" {
+  expect stories([
+    "examined 0..9000; crack 1000..1500 500mm; crack 1600..2000 400mm",
+    "examined 0..1500; examined 1600..9000; crack 1000..1500 500mm; crack 1600..2000 400mm",
+  ]) == ["new 500, grew 0", "new 400, grew 0"]
+}
+
+test "a small crack beside the gap isn't taken for a piece" {
+  expect stories([
+    "examined 0..9000; crack 1000..3000 2000mm; crack 1490 80mm",
+    "examined 0..1500; examined 1600..9000;"
+      + "crack 1000..1500 500mm; crack 1490 90mm; crack 1600..3000 1400mm",
+  ]) == ["new 2000, seen in part", "new 80, grew 10"]
+}
