@@ -56,6 +56,9 @@ pub fn Defect.new(id: Id, date: time.Date, finding: Finding) -> Defect {
 
 pub fn Defect.latest(self) -> read Event { @history[@history.size - 1].event }
 
+// The date of the latest entry, which is the last inspection's unless the defect was closed before.
+pub fn Defect.updated_on(self) -> time.Date { @history[@history.size - 1].date }
+
 pub fn Defect.is_open(self) -> Bool { @latest() is not :repaired }
 
 // Adds an inspection that recorded the defect as `finding`, with any younger ones that it absorbed.

@@ -5,14 +5,15 @@ import unicode
 import ./defects { Defect, Entry, Id, Reading }
 import ./growth { Growth }
 import ./inspections { Finding, Inspection, Kind }
+import ./remarks { Remark }
 import ./stretches { Millimetres }
 import ./tracking { Doubt, ElementHistory }
 
 // A defect, with the name of its element.
 type Listed { element: Text, defect: read Defect }
 
-// The defects on either side of each doubt, with its date.
-type Ties = Set<(Id, time.Date)>
+// What's added in brackets to a defect's line for a date.
+type Notes = Map<(Id, time.Date), List<Text>>
 
 fn name_of(id: Id) -> Text { "D{id}" }
 
@@ -65,7 +66,35 @@ fn reading_text(reading: Reading) -> Text {
   text + growth_text(growth, kind)
 }
 
-fn history_row(entry: Entry, is_in_doubt: Bool) -> List<Text> {
+fn remark_text(remark: Remark) -> Text {
+  match remark {
+    :absent_on(date) => "not there on {date}"
+    :first_look => "stretch not fully examined before"
+    :new_ground(date) => "partly where nobody looked on {date}"
+    :near(ids) => "near {ids.map(name_of).join(", ")}"
+  }
+}
+
+fn notes_on(elements: [ElementHistory]) -> Notes {
+  var notes: Notes = Map()
+  for element in elements {
+    for line, remarks in element.remarks { notes[line] = remarks.map(remark_text) }
+    for doubt in element.doubts {
+      for id in [doubt.defect, doubt.listed_as] {
+        notes.get_or_insert((id, doubt.date), []).push_unique("ambiguous")
+      }
+    }
+  }
+
+  notes
+}
+
+fn bracketed(notes: Notes, id: Id, date: time.Date) -> Text {
+  texts = notes.get((id, date)) else return ""
+  texts.map(text => " [{text}]").join("")
+}
+
+fn history_row(entry: Entry, notes: Str) -> List<Text> {
   var cells: List<Text> = match entry.event {
     :first_seen(finding) => finding_cells(finding) + ["first seen"]
     :found_again(reading) => finding_cells(reading.finding) + [reading_text(reading)]
@@ -75,13 +104,13 @@ fn history_row(entry: Entry, is_in_doubt: Bool) -> List<Text> {
     :repaired => ["", "", "", "not recorded, though its stretch was examined"]
   }
 
-  if is_in_doubt { cells[3].add(" [ambiguous]") }
+  cells[3].add(notes)
   ["{entry.date}"] + cells
 }
 
 // The histories of the defects that this one absorbed follow its own, indented.
-fn history(defect: Defect, element: Str, state: Str, ties: Ties) -> Text {
-  rows = defect.history.map(entry => history_row(entry, ties.has((defect.id, entry.date))))
+fn history(defect: Defect, element: Str, state: Str, notes: Notes) -> Text {
+  rows = defect.history.map(entry => history_row(entry, bracketed(notes, defect.id, entry.date)))
   var body = unicode.format_table(rows, [:left, :left, :right])
   if defect.trend is some(trend) {
     body.add("overall {growth_text(trend.overall, defect.kind)}\n")
@@ -90,7 +119,7 @@ fn history(defect: Defect, element: Str, state: Str, ties: Ties) -> Text {
   for entry in defect.history {
     :found_again(reading) = entry.event else continue
     for part in reading.absorbed {
-      body.add(history(part, element, "merged into {name_of(defect.id)} by {entry.date}", ties))
+      body.add(history(part, element, "merged into {name_of(defect.id)} by {entry.date}", notes))
     }
   }
 
@@ -125,17 +154,16 @@ fn heading(series: [Inspection], tolerance: Millimetres) -> Text {
 }
 
 pub fn render(series: [Inspection], tolerance: Millimetres, elements: [ElementHistory]) -> Text {
-  var all = List<Listed>(), ties: Ties = Set(), doubt_rows = List<List<Text>>()
+  var all = List<Listed>(), doubt_rows = List<List<Text>>()
   for element in elements {
     name = printf.replace_control_chars(element.name)
     for defect in element.defects { all.push(Listed { element: name, defect }) }
-    for doubt in element.doubts {
-      ties.extend([(doubt.defect, doubt.date), (doubt.listed_as, doubt.date)])
-      doubt_rows.push(doubt_row(name, doubt))
-    }
+    for doubt in element.doubts { doubt_rows.push(doubt_row(name, doubt)) }
   }
 
-  histories = all.map(listed => history(listed.defect, listed.element, status(listed.defect), ties))
+  notes = notes_on(elements)
+  histories =
+    all.map(listed => history(listed.defect, listed.element, status(listed.defect), notes))
   heading(series, tolerance)
     + section("AMBIGUOUS MATCHES", unicode.format_table(doubt_rows, []))
     + section("HISTORIES", histories.join("\n"))

@@ -75,7 +75,7 @@ test "a tie is listed, and marked in the histories on both sides" {
       overall 0 mm since 2000-01-01 (0.0 mm/yr)
 
     D2  Beam, crack: open
-      2004-01-01  1021  340 mm  B  first seen [ambiguous]
+      2004-01-01  1021  340 mm  B  first seen [not there on 2000-01-01] [near D1] [ambiguous]
     """
 }
 
@@ -92,4 +92,32 @@ test "a partial measurement gives at most a lower bound on growth" {
       2008-01-01  320..700  380 mm    only partly examined; at least +80 mm since 2000-01-01 (at least +10.0 mm/yr)
       overall at least +80 mm since 2000-01-01 (at least +10.0 mm/yr)
     """
+}
+
+test "a defect is only called new if its stretch was examined before" {
+  report = report_on([
+    "examined 0..1000",
+    "examined 2000..3000",
+    "examined 0..3000; crack 500 10mm; crack 900..1100 200mm",
+  ])
+  expect report.contains("10 mm    first seen [not there on 2000-01-01]\n")
+  expect report.contains("200 mm    first seen [stretch not fully examined before]\n")
+}
+
+test "growth into a stretch that wasn't examined before is marked" {
+  report = report_on([
+    "examined 0..1000; crack 800..1000 200mm",
+    "examined 0..3000; crack 800..1400 600mm",
+  ])
+  expect report.contains("(+100.0 mm/yr) [partly where nobody looked on 2000-01-01]\n")
+}
+
+test "a defect that vanishes beside another, or comes back, points to its neighbors" {
+  report = report_on([
+    "examined 0..900; crack 100 50mm; crack 140 50mm; corrosion 100 5cm2",
+    "examined 0..900; crack 100 50mm; corrosion 100 5cm2",
+    "examined 0..900; crack 100 50mm; crack 180 60mm; corrosion 100 5cm2",
+  ])
+  expect report.contains("though its stretch was examined [near D1]\n")
+  expect report.contains("60 mm    first seen [not there on 2004-01-01] [near D2]\n")
 }

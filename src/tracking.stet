@@ -4,6 +4,7 @@ import ./defects { Defect, Id }
 import ./inspections { Element, Finding, Inspection, Kind }
 import ./matching { Outline }
 import ./pieces
+import ./remarks { Coverage, Remark }
 import ./stretches { Millimetres, Stretch }
 
 // A match that the report doesn't use, though it's as plausible as what the report says.
@@ -19,6 +20,8 @@ pub data ElementHistory {
   // Oldest first. One that was absorbed is inside the history of the defect that absorbed it.
   defects: List<Defect> = [],
   doubts: List<Doubt> = [],
+  remarks: Map<(Id, time.Date), List<Remark>> = Map(),
+  coverage: Coverage = Map(),
 }
 
 // What one inspection recorded of one kind of defect on one element.
@@ -111,6 +114,25 @@ fn ElementHistory.add_visit(
   @defects.sort_by(defect => defect.id)
 }
 
+fn ElementHistory.add_inspection(
+  edit self,
+  date: time.Date,
+  element: Element,
+  tolerance: Millimetres,
+  edit next_id: Id,
+) {
+  for kind in Kind.all {
+    @add_visit(Visit.of(date, kind, element), tolerance, edit next_id)
+  }
+
+  for defect in @defects {
+    if defect.updated_on() != date { continue }
+    @remarks[(defect.id, date)] = remarks.on_latest(defect, @defects, @coverage, tolerance)
+  }
+
+  @coverage[date] = element.examined
+}
+
 // The series has to be in order of date. Elements are returned in the order that they first appear.
 pub fn track(series: [Inspection], tolerance: Millimetres) -> List<ElementHistory> {
   var histories = Map<Text, ElementHistory>(), next_id = 1
@@ -125,9 +147,7 @@ pub fn track(series: [Inspection], tolerance: Millimetres) -> List<ElementHistor
     for key, edit history in histories {
       // An element that the file leaves out wasn't examined at all.
       element = inspected.swap_remove(key) else Element { name: history.name }
-      for kind in Kind.all {
-        history.add_visit(Visit.of(inspection.date, kind, element), tolerance, edit next_id)
-      }
+      history.add_inspection(inspection.date, element, tolerance, edit next_id)
     }
   }
 

@@ -1,0 +1,64 @@
+// What the engineer should know before trusting a line of a history. A remark never changes a
+// match.
+import time
+import ./defects { Defect, Id }
+import ./stretches { Millimetres, Stretch }
+
+pub type Remark =
+  | absent_on(time.Date)  // It's new, and this is when its stretch was last examined.
+  | first_look  // It may be old, since no earlier inspection examined all of its stretch.
+  | new_ground(time.Date)  // It now reaches where nobody looked on the date its growth counts from.
+  | near(List<Id>)  // It appeared or vanished within the tolerance of these defects.
+
+// The stretches of an element that each inspection so far has examined, in order of date.
+pub type Coverage = Map<time.Date, List<Stretch>>
+
+fn neighbors(
+  defect: Defect,
+  others: [Defect],
+  tolerance: Millimetres,
+  qualifies: fn(Defect) -> Bool,
+) -> List<Remark> {
+  var ids = List<Id>()
+  for other in others {
+    if other.kind == defect.kind
+        and other.stretch.is_near(defect.stretch, tolerance)
+        and qualifies(other) {
+      ids.push(other.id)
+    }
+  }
+
+  if ids.is_empty() { [] } else { [:near(ids)] }
+}
+
+fn origin(stretch: Stretch, earlier: Coverage) -> Remark {
+  var remark = Remark.first_look
+  for date, examined in earlier {
+    if stretch.is_wholly_in(examined) { remark = :absent_on(date) }
+  }
+
+  remark
+}
+
+// Returns the remarks on a defect's latest entry. `all` are the defects on its element, and
+// `earlier` covers the inspections before that entry.
+pub fn on_latest(
+  defect: Defect,
+  all: [Defect],
+  earlier: Coverage,
+  tolerance: Millimetres,
+) -> List<Remark> {
+  match defect.latest() {
+    :first_seen(_) if earlier.is_empty() => []
+    :first_seen(finding) => [origin(finding.stretch, earlier)]
+      + neighbors(defect, all, tolerance, other => other.latest() is not :first_seen(_))
+    :found_again(reading) => {
+      growth = reading.growth else return []
+      is_new_ground =
+        growth.amount > 0 and not reading.finding.stretch.is_wholly_in(earlier[growth.since])
+      if is_new_ground { [:new_ground(growth.since)] } else { [] }
+    }
+    :repaired => neighbors(defect, all, tolerance, other => other.is_open())
+    :unseen | :partly_examined | :contested => []
+  }
+}
