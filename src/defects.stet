@@ -59,6 +59,15 @@ pub fn Defect.latest(self) -> read Event { @history[@history.size - 1].event }
 // The date of the latest entry, which is the last inspection's unless the defect was closed before.
 pub fn Defect.updated_on(self) -> time.Date { @history[@history.size - 1].date }
 
+// Whether the last inspection left all or some of the defect unexamined.
+pub fn Defect.is_unseen(self) -> Bool {
+  match @latest() {
+    :unseen | :partly_examined => true
+    :found_again(reading) => reading.is_partial
+    :first_seen(_) | :contested | :repaired => false
+  }
+}
+
 pub fn Defect.is_open(self) -> Bool { @latest() is not :repaired }
 
 // Adds an inspection that recorded the defect as `finding`, with any younger ones that it absorbed.

@@ -61,3 +61,13 @@ test "a reader that goes away ends the tool with 141" with scenarios {
     expect process.wait_for_exit(1m) == 141
   })
 }
+
+const example: [(Str, [u8])] = embed "../example/"
+const example_report: [u8] = embed "../test/example.out"
+
+test "the example's whole report" with scenarios {
+  scenarios.run(main, autostart: false, files: example, () => {
+    result = run_command("--tolerance 50 2025.txt 2021.txt 2023.txt")
+    expect result == CommandResult { stdout: example_report.utf8_lossy() }
+  })
+}

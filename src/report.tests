@@ -121,3 +121,57 @@ test "a defect that vanishes beside another, or comes back, points to its neighb
   expect report.contains("though its stretch was examined [near D1]\n")
   expect report.contains("60 mm    first seen [not there on 2004-01-01] [near D2]\n")
 }
+
+test "only open defects that have grown are ranked, by their latest rate" {
+  report = report_on([
+    "examined 0..900; crack 100 10mm; crack 300 10mm; crack 500 10mm; crack 700 10mm",
+    "examined 0..900; crack 100 90mm; crack 300 10mm; crack 500 10mm; crack 700 99mm",
+    "examined 0..900; crack 100 90mm; crack 300 18mm; crack 500 10mm",
+  ])
+  expect section_of(report, "GROWING").lines()[1..] == [
+    "D2  Beam  crack at 300  +2.0 mm/yr   +1.0 mm/yr  2008-01-01",
+    "D1  Beam  crack at 100   0.0 mm/yr  +10.0 mm/yr  2008-01-01",
+  ]
+}
+
+test "a rate stays marked after the inspection that had the tie" {
+  report = report_on([
+    "examined 0..900; crack 100 10mm",
+    "examined 0..900; crack 90 10mm; crack 111 10mm",
+    "examined 0..900; crack 90 50mm; crack 111 10mm",
+  ])
+  expect section_of(report, "GROWING").ends_with("+5.0 mm/yr  2008-01-01  [ambiguous]")
+}
+
+test "the unseen list has every defect that wasn't wholly examined" {
+  report = report_on([
+    "examined 0..3000; crack 100 9mm; crack 900..1100 200mm; crack 1900..2100 200mm; crack 1500 9mm",
+    "examined 1000..2000; crack 1900..2000 100mm; crack 1500 9mm",
+  ])
+  expect section_of(report, "UNSEEN") == """
+    D1  Beam  crack at 100         not examined; last recorded 2000-01-01
+    D2  Beam  crack at 900..1100   only partly examined; last recorded 2000-01-01
+    D4  Beam  crack at 1900..2100  only partly examined; last recorded 2004-01-01
+    """
+}
+
+test "a merger stays listed after its survivor is absorbed" {
+  report = report_on([
+    "examined 0..900; crack 0..100 100mm; crack 300..400 100mm; crack 500..600 100mm",
+    "examined 0..900; crack 0..100 100mm; crack 300..600 300mm",
+    "examined 0..900; crack 0..600 600mm",
+  ])
+  expect report.lines()[1].starts_with("1 open defect (0 wholly or partly unseen), 2 merged")
+  expect section_of(report, "MERGERS") == """
+    D2  Beam  2004-01-01  merged with D3 (100 mm); fresh growth +100 mm since 2000-01-01 (+25.0 mm/yr)
+    D1  Beam  2008-01-01  merged with D2 (300 mm); fresh growth +200 mm since 2004-01-01 (+50.0 mm/yr)
+    """
+}
+
+test "a sound bridge gets a short report" {
+  expect report_on(["examined 0..900"]) == """
+    B: 1 inspection on 2000-01-01, tolerance 50 mm
+    0 open defects (0 wholly or partly unseen), 0 merged into others, 0 presumed repaired, 0 ambiguous matches
+
+    """
+}

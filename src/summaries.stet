@@ -1,0 +1,100 @@
+// The lists at the top of the report.
+part of report
+
+type Row = List<Text>
+
+// Returns the ids of a defect and of all that are merged into it.
+fn family(defect: Defect) -> List<Id> {
+  var ids: List<Id> = [defect.id]
+  for entry in defect.history {
+    if entry.event is :found_again(reading) { ids.append(reading.absorbed.flat_map(family)) }
+  }
+
+  ids
+}
+
+fn totals(all: [Listed], doubts: Int) -> Text {
+  open = all.count(listed => listed.defect.is_open())
+  unseen = all.count(listed => listed.defect.is_unseen())
+  merged = all.sum(listed => family(listed.defect).size - 1)
+  "{open.with_noun("open defect")} ({unseen} wholly or partly unseen), {merged} merged into others, "
+    + "{all.size - open} presumed repaired, {doubts.with_noun("ambiguous match", "ambiguous matches")}\n"
+}
+
+fn Listed.cells(self) -> Row {
+  [name_of(@defect.id), @element, "{@defect.kind} at {@defect.stretch}"]
+}
+
+// Lengths and areas don't compare, so cracks come first and then corrosion.
+fn growing_table(all: [Listed], notes: Notes, doubted: Set<Id>) -> Text {
+  var ranked = List<((Int, growth.Rate), Row)>()
+  for listed in all {
+    defect = listed.defect
+    trend = defect.trend else continue
+    if not defect.is_open() or max(trend.latest.amount, trend.overall.amount) <= 0 { continue }
+
+    // A tie anywhere in its past may have changed the overall rate.
+    var cautions = copy notes_for(notes, defect.id, trend.latest.until)
+    if family(defect).any(id => doubted.has(id)) { cautions.push_unique("ambiguous") }
+    if defect.is_unseen() { cautions.push("unseen") }
+
+    row = listed.cells() + [
+      rate_text(trend.latest, defect.kind),
+      rate_text(trend.overall, defect.kind),
+      "{trend.latest.until}",
+      bracketed(cautions).trim_start(),
+    ]
+    ranked.push(((Int(defect.kind), -trend.latest.rate()), row))
+  }
+
+  if ranked.is_empty() { return "" }
+  ranked.sort_by(((rank, _)) => rank)
+  header: Row = ["", "", "", "latest", "overall", "measured"]
+  unicode.format_table([header] + ranked.map(((_, row)) => row), [
+    :left,
+    :left,
+    :left,
+    :right,
+    :right,
+  ])
+}
+
+fn new_row(listed: Listed, notes: Notes) -> Row? {
+  :first_seen(finding) = listed.defect.latest() else return none
+  remarks = bracketed(notes_for(notes, listed.defect.id, listed.defect.updated_on()))
+  listed.cells() + [size_text(finding.size, finding.kind) + remarks]
+}
+
+fn unseen_row(listed: Listed) -> Row? {
+  defect = listed.defect
+  if not defect.is_unseen() { return none }
+  last = defect.history.last_where(entry => entry.event is :first_seen(_) | :found_again(_))
+    else panic("a history begins with a finding")
+  coverage = if defect.latest() is :unseen { "not examined" } else { "only partly examined" }
+  listed.cells() + ["{coverage}; last recorded {last.date}"]
+}
+
+// Returns a row for each merger in a defect's family, each after those that led up to it.
+fn merger_rows(defect: Defect, element: Str) -> List<Row> {
+  var rows = List<Row>()
+  for entry in defect.history {
+    :found_again(reading) = entry.event else continue
+    if reading.absorbed.is_empty() { continue }
+    for part in reading.absorbed { rows.append(merger_rows(part, element)) }
+    rows.push([name_of(defect.id), element, "{entry.date}", reading_text(reading)])
+  }
+
+  rows
+}
+
+fn doubt_row(element: Str, doubt: Doubt) -> Row {
+  finding = doubt.finding
+  label = if finding.label.is_empty() { "" } else { ", {finding.label}" }
+  recorded = "{finding.kind} at {finding.stretch} ({size_text(finding.size, finding.kind)}{label})"
+  [
+    name_of(doubt.defect),
+    element,
+    "{doubt.date}",
+    "could equally be the {recorded}, which is listed as {name_of(doubt.listed_as)}",
+  ]
+}
