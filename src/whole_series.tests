@@ -1,0 +1,207 @@
+// Checks the rules in NOTES.md on generated series of inspections.
+import ./defects { Defect, Event }
+import ./helpers { new_year, span }
+import ./inspections { Element, Finding, Inspection, Kind }
+import ./report
+import ./stretches { Stretch }
+import ./tracking { ElementHistory, track }
+
+fn inspection(
+  index: Int,
+  take examined: List<Stretch>,
+  take findings: List<Finding>,
+) -> Inspection {
+  Inspection {
+    bridge: "B",
+    date: new_year(2000 + index),
+    elements: [Element { name: "Beam", examined, findings }],
+  }
+}
+
+// Returns these defects and all that they've absorbed.
+fn with_absorbed(defects: [Defect]) -> List<Defect> {
+  var all = copy defects
+  for defect in defects {
+    for entry in defect.history {
+      if entry.event is :found_again(reading) { all.append(with_absorbed(reading.absorbed)) }
+    }
+  }
+
+  all
+}
+
+fn finding_in(event: Event) -> Finding? {
+  match event {
+    :first_seen(finding) => finding
+    :found_again(reading) => reading.finding
+    else => none
+  }
+}
+
+// A beam of 16 cells, each 100 mm long. Bit n of a mask stands for cell n.
+fn runs(mask: u16) -> List<Stretch> {
+  var runs = List<Stretch>()
+  for cell in 0..16 {
+    if ((mask >> cell) & 1) == 0 { continue }
+    if runs.last()?.to == cell * 100 {
+      runs[runs.size - 1] = span(runs[runs.size - 1].from, cell * 100 + 100)
+    } else {
+      runs.push(span(cell * 100, cell * 100 + 100))
+    }
+  }
+
+  runs
+}
+
+fn cracked_length(mask: u16, within: Stretch) -> Int {
+  runs(mask).sum(run => max(0, min(run.to, within.to) - max(run.from, within.from)))
+}
+
+// An inspector who records exactly the cracks in the cells that are examined.
+fn faithful_inspection(index: Int, cracked: u16, examined: u16) -> Inspection {
+  findings = runs(cracked & examined)
+    .map(run => Finding { kind: :crack, stretch: run, size: run.to - run.from })
+  inspection(index, runs(examined), findings)
+}
+
+// Cells crack and never heal. Two masks are combined so that only about a quarter crack each year.
+type Year { cracks: u16, also: u16, examined: u16 }
+type Years = List<Year> where 1 <= it.size <= 6
+
+test "on a beam that's fully examined, growth is exactly the length that has newly cracked" (
+  years: Years,
+) {
+  var states = List<u16>(), cracked: u16 = 0
+  for year in years {
+    cracked |= year.cracks & year.also
+    states.push(cracked)
+  }
+
+  beam = track(List.filled_by(states.size, i => faithful_inspection(i, states[i], 0xffff)), 30)[0]
+  expect beam.doubts == [] and beam.defects.size == runs(cracked).size
+  for defect in with_absorbed(beam.defects) {
+    for entry in defect.history {
+      finding = finding_in(entry.event) else panic("a crack went missing")
+      index = entry.date.year - 2000
+      earlier = if index == 0 { 0 } else { cracked_length(states[index - 1], finding.stretch) }
+      if entry.event is :found_again(reading) {
+        expect reading.growth?.amount == finding.size - earlier
+      } else {
+        expect earlier == 0
+      }
+    }
+  }
+}
+
+test "whatever goes unexamined, a crack that's still there is neither repaired nor new again" (
+  years: Years,
+) {
+  var series = List<Inspection>(), cracked: u16 = 0, recorded: List<u16> = [0]
+  for index, year in years {
+    cracked |= year.cracks & year.also
+    series.push(faithful_inspection(index, cracked, year.examined))
+    recorded.push(recorded[index] | (cracked & year.examined))
+  }
+
+  for defect in with_absorbed(track(series, 30)[0].defects) {
+    expect defect.is_open()
+    first = defect.history[0]
+    finding = finding_in(first.event) else panic("a history begins with a finding")
+    expect cracked_length(recorded[first.date.year - 2000], finding.stretch) == 0
+  }
+}
+
+// Arbitrary records on a short beam, which are crowded, overlap and contradict each other.
+type Step = Int where 0 <= it <= 12
+type Mark { is_crack: Bool, from: Step, length: Step, size: Step }
+type Marks = List<Mark> where it.size <= 8
+type Visits = List<(u16, Marks)> where 1 <= it.size <= 5
+
+fn arbitrary_series(visits: Visits) -> List<Inspection> {
+  List.filled_by(visits.size, index => {
+    (skipped, marks) = visits[index]
+    examined = runs(~skipped)
+    findings = List.filled_by(marks.size, number => {
+      mark = marks[number]
+      Finding {
+        kind: if mark.is_crack { :crack } else { :corrosion },
+        stretch: span(mark.from * 40, mark.from * 40 + mark.length * 30),
+        size: 1 + mark.size * 50,
+        label: "{index}.{number}",
+      }
+    })
+
+    inspection(index, examined, findings.filter(finding => finding.stretch.is_wholly_in(examined)))
+  })
+}
+
+test "every finding is in exactly one history, of its own kind" (visits: Visits) {
+  series = arbitrary_series(visits)
+  var labels = List<Text>()
+  all = with_absorbed(track(series, 50)[0].defects)
+  for defect in all {
+    for finding in defect.history.filter_map(entry => finding_in(entry.event)) {
+      expect finding.kind == defect.kind
+      labels.append(finding.label.split_text(" + ").map(label => copy label))
+    }
+  }
+
+  expect all.map(defect => defect.id).sorted() == List.filled_by(all.size, index => index + 1)
+  expect labels.sorted()
+    == series
+      .flat_map(each_one => each_one.elements[0].findings.map(finding => finding.label))
+      .sorted()
+}
+
+// Returns whether each millimetre of the stretch was examined.
+fn examined_points(stretch: Stretch, examined: [Stretch]) -> List<Bool> {
+  if stretch.from == stretch.to {
+    return [examined.any(part => part.from <= stretch.from <= part.to)]
+  }
+
+  List.filled_by(
+    stretch.to - stretch.from,
+    offset => examined.any(part => part.from <= stretch.from + offset < part.to),
+  )
+}
+
+test "each inspection closes only what it examined, and matches only what's near" (visits: Visits) {
+  series = arbitrary_series(visits)
+  for count in 1..series.size {
+    examined = series[count].elements[0].examined
+    after = track(series[..count + 1], 50)[0]
+    for before in track(series[..count], 50)[0].defects.filter(defect => defect.is_open()) {
+      now = after.defects.first_where(
+        defect => with_absorbed([defect]).any(part => part.id == before.id)
+      ) else panic("a defect was lost")
+      seen = examined_points(before.stretch, examined)
+      expect (now.latest() is :unseen) == not seen.has(true)
+      if seen.has(false) { expect now.is_open() and now.is_unseen() }
+      if after.doubts.any(doubt => doubt.defect == before.id and doubt.date == series[count].date) {
+        expect now.is_open()
+      }
+
+      if finding_in(now.latest()) is some(finding) {
+        expect finding.stretch.from - before.stretch.to <= 50
+        expect before.stretch.from - finding.stretch.to <= 50
+      }
+    }
+  }
+}
+
+fn report_with(series: [Inspection]) -> Text { report.render(series, 50, track(series, 50)) }
+
+test "the order of a file's lines doesn't change the report" (visits: Visits) {
+  var series = arbitrary_series(visits)
+  for edit visit in series {
+    for edit finding in visit.elements[0].findings { finding.label = "" }
+  }
+
+  expected = report_with(series)
+  for edit visit in series {
+    visit.elements[0].findings.reverse()
+    visit.elements[0].examined.reverse()
+  }
+
+  expect report_with(series) == expected
+}
