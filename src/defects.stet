@@ -78,11 +78,42 @@ pub fn Defect.record_finding(
   finding: Finding,
   take absorbed: List<Defect>,
 ) {
-  claim @is_open()
+  // The defect stays open, and no history is lost.
   claim @latest() is :found_again(reading)
-    and if reading.growth is some(growth) {
-      growth.amount == finding.size - old @size - (old absorbed).sum(part => part.size)
+    and reading.finding == finding
+    and reading.absorbed == old absorbed
+  claim @history[..@history.size - 1] == old @history
+
+  // Growth leaves out all that was there before, both since the last measurement and overall.
+  claim if @latest() is :found_again(reading) and reading.growth is some(growth) {
+    growth.amount == finding.size - old @size - (old absorbed).sum(part => part.size)
+      and @trend is some(trend)
+      and trend.latest == growth
+      and trend.overall.amount == finding.size - @first_size
+  }
+
+  claim @first_size == old @first_size + (old absorbed).sum(part => part.first_size)
+
+  // A full measurement always gives a growth, and a partial one never becomes the next baseline.
+  claim if @latest() is :found_again(reading) {
+    reading.is_partial
+      == not (stretches.looked_at_all(examined, finding.stretch)
+        and stretches.looked_at_all(examined, old @stretch)
+        and every part in old absorbed { stretches.looked_at_all(examined, part.stretch) })
+  }
+
+  claim if @latest() is :found_again(reading) {
+    if reading.is_partial {
+      @size == old @size + (old absorbed).sum(part => part.size)
+    } else {
+      @size == finding.size and reading.growth is not none
     }
+  }
+
+  // Whatever the matching decides, cracks that merely add up never show as having grown.
+  claim if finding.size <= old @size + (old absorbed).sum(part => part.size) {
+    @latest() is :found_again(reading) and (reading.growth?.amount else 0) <= 0
+  }
 
   // Whatever ran out of sight may still be there, so it stays in the defect's stretch.
   out_of_sight = ([finding.stretch, @stretch] + absorbed.map(part => part.stretch)).filter(
@@ -127,6 +158,11 @@ pub fn Defect.record_finding(
 // Adds an inspection in which no finding was matched to the defect.
 pub fn Defect.record_absence(edit self, date: time.Date, examined: [Stretch], lost_tie: Bool) {
   claim (@latest() is :repaired) == (stretches.looked_at_all(examined, @stretch) and not lost_tie)
+  claim if not stretches.looked_at_any(examined, @stretch) { @latest() is :unseen and @is_open() }
+
+  // Nothing that's known of the defect changes.
+  claim self == Defect { ..old self, history: @history }
+  claim @history[..@history.size - 1] == old @history
 
   event: Event = if @stretch.is_wholly_in(examined) {
     if lost_tie { :contested } else { :repaired }

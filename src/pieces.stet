@@ -7,9 +7,17 @@ import ./stretches { Millimetres, Stretch }
 fn overlap(a: Stretch, b: Stretch) -> Int { min(a.to, b.to) - max(a.from, b.from) }
 
 // Returns the index of the finding that has most in common with `known`, among those that qualify.
-fn best_piece(findings: [Finding], known: Stretch, qualifies: fn(Stretch) -> Bool) -> Int? {
+fn best_piece(findings: [Finding], known: Stretch, qualifies: pure fn(Stretch) -> Bool) -> Int? {
+  claim if result is some(index) {
+    0 <= index < findings.size and qualifies(findings[index].stretch)
+  }
+
   var indexes = List<Int>()
   for index, finding in findings {
+    invariant every kept in indexes {
+      0 <= kept < findings.size and qualifies(findings[kept].stretch)
+    }
+
     if qualifies(finding.stretch) { indexes.push(index) }
   }
 

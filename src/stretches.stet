@@ -41,6 +41,11 @@ pub spec fn looked_at_all(examined: [Stretch], stretch: Stretch) -> Bool {
   every position in stretch.from..stretch.to { looked_at(examined, position) }
 }
 
+pub spec fn looked_at_any(examined: [Stretch], stretch: Stretch) -> Bool {
+  if stretch.from == stretch.to { return looked_at_all(examined, stretch) }
+  any position in stretch.from..stretch.to { looked_at(examined, position) }
+}
+
 // The examined stretches may be in any order, and may touch or overlap.
 pub fn Stretch.is_wholly_in(self, examined: [Stretch]) -> Bool {
   claim result == looked_at_all(examined, self)
@@ -64,11 +69,20 @@ pub fn Stretch.is_wholly_in(self, examined: [Stretch]) -> Bool {
 }
 
 pub fn Stretch.is_partly_in(self, examined: [Stretch]) -> Bool {
+  claim result == looked_at_any(examined, self)
+
+  prove every part in examined {
+    if @from < @to and @is_shown_by(part) { looked_at(examined, max(@from, part.from)) }
+  }
+
   examined.any(part => @is_shown_by(part))
 }
 
 // Returns this stretch without its unexamined ends, or none if nobody looked at any of it.
 pub fn Stretch.visible_part(self, examined: [Stretch]) -> Stretch? {
+  claim (result is not none) == looked_at_any(examined, self)
+
+  prove @is_partly_in(examined) == looked_at_any(examined, self)
   parts = examined.filter(part => @is_shown_by(part))
   first = try parts.min_by(part => part.from)
   last = try parts.max_by(part => part.to)
@@ -77,6 +91,8 @@ pub fn Stretch.visible_part(self, examined: [Stretch]) -> Stretch? {
 
 // Returns the stretches that lie between the examined ones, in order.
 pub fn gaps(examined: [Stretch]) -> List<Stretch> {
+  claim every gap in result { gap.from < gap.to }
+
   ordered = examined.sorted_by(part => part.from)
   first = ordered.first() else return []
   var gaps = List<Stretch>(), reached = first.to
