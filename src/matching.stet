@@ -28,6 +28,11 @@ fn reaches_middle(stretch: Stretch, of: Stretch, tolerance: Millimetres) -> Bool
   2 * (stretch.from - tolerance) <= of.from + of.to <= 2 * (stretch.to + tolerance)
 }
 
+// Whether the gap between two stretches, if there is one, is no wider than the tolerance.
+spec fn within(a: Stretch, b: Stretch, tolerance: Int) -> Bool {
+  max(a.from, b.from) - min(a.to, b.to) <= tolerance
+}
+
 // Returns the findings that could be the defect, whose visible part is `stretch`.
 fn candidates(
   defect: Size,
@@ -35,6 +40,12 @@ fn candidates(
   findings: [Outline],
   tolerance: Millimetres,
 ) -> List<Link> {
+  claim every link in result {
+    link.defect == defect
+      and link.finding < findings.size
+      and within(stretch, findings[link.finding].stretch, tolerance)
+  }
+
   var links = List<Link>()
   for index, finding in findings {
     if not stretch.is_near(finding.stretch, tolerance) { continue }
@@ -62,14 +73,40 @@ fn has_absorbed(
   has_spread or (has_grown and reaches_middle(finding.stretch, defect.stretch, tolerance))
 }
 
+spec fn may_be(
+  defect: Outline,
+  finding: Int,
+  findings: [Outline],
+  examined: [Stretch],
+  tolerance: Int,
+) -> Bool {
+  stretches.looked_at_any(examined, defect.stretch)
+    and 0 <= finding < findings.size
+    and within(defect.stretch, findings[finding].stretch, tolerance)
+}
+
 pub fn match_up(
   defects: [Outline],
   findings: [Outline],
   examined: [Stretch],
   tolerance: Millimetres,
 ) -> Matches {
+  claim result.fates.size == defects.size
+
+  // Only a defect that somebody looked at is matched or merged, and only within the tolerance.
+  claim every index, fate in result.fates {
+    if fate is :matched(finding) | :absorbed(finding) {
+      may_be(defects[index], finding, findings, examined, tolerance)
+    }
+  }
+
   var visible = Map<Size, Outline>(), links = List<Link>()
   for index, defect in defects {
+    invariant every link in links {
+      link.defect < defects.size
+        and may_be(defects[link.defect], link.finding, findings, examined, tolerance)
+    }
+
     stretch = defect.stretch.visible_part(examined) else continue
     visible[index] = Outline { stretch, size: defect.size }
     links.append(candidates(index, stretch, findings, tolerance))

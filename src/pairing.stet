@@ -17,6 +17,8 @@ type Cluster { rows: Size, columns: Size, cells: List<Cell> }
 type Cell { row: Size, column: Size, link: Link }
 
 fn Cluster.of(links: [Link]) -> Cluster {
+  claim every cell in result.cells { links.has(cell.link) }
+
   var rows = Map<Size, Size>(), columns = Map<Size, Size>(), cells = List<Cell>()
   for link in links {
     row = rows.get_or_insert(link.defect, rows.size)
@@ -28,10 +30,24 @@ fn Cluster.of(links: [Link]) -> Cluster {
 }
 
 fn clusters(links: [Link]) -> List<Cluster> {
+  claim every cluster in result {
+    every cell in cluster.cells { links.has(cell.link) }
+  }
+
   // Defects take the even numbers and findings the odd ones.
   var sets = graph.UnionFind.new()
   for link in links { _ = sets.union(2 * link.defect, 2 * link.finding + 1) }
-  links.group_by(link => sets.find(2 * link.defect)).map((_, group) => Cluster.of(group))
+
+  var groups = Map<Size, List<Link>>()
+  for link in links {
+    invariant every _, group in groups {
+      every member in group { links.has(member) }
+    }
+
+    groups.get_or_insert(sets.find(2 * link.defect), []).push(link)
+  }
+
+  groups.values().map(group => Cluster.of(group))
 }
 
 // Returns a flag for each cell, which is set if the cell is in the best pairing.
@@ -92,6 +108,8 @@ pub data Pairing {
 }
 
 pub fn pair_up(links: [Link]) -> Pairing {
+  claim every pair in result.pairs { links.has(pair) }
+
   var pairing = Pairing {}
   for cluster in clusters(links) {
     is_best = cluster.best_cells()

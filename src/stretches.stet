@@ -81,6 +81,7 @@ pub fn Stretch.is_partly_in(self, examined: [Stretch]) -> Bool {
 // Returns this stretch without its unexamined ends, or none if nobody looked at any of it.
 pub fn Stretch.visible_part(self, examined: [Stretch]) -> Stretch? {
   claim (result is not none) == looked_at_any(examined, self)
+  claim if result is some(part) { @from <= part.from and part.to <= @to }
 
   prove @is_partly_in(examined) == looked_at_any(examined, self)
   parts = examined.filter(part => @is_shown_by(part))
