@@ -37,6 +37,7 @@ fn remark_text(remark: Remark) -> Text {
     :absent_on(date) => "not there on {date}"
     :first_look => "stretch not fully examined before"
     :new_ground(date) => "partly where nobody looked on {date}"
+    :below_parts => "smaller than its parts"
     :near(ids) => "near {ids.map(name_of).join(", ")}"
   }
 }

@@ -8,6 +8,7 @@ pub type Remark =
   | absent_on(time.Date)  // It's new, and this is when its stretch was last examined.
   | first_look  // It may be old, since no earlier inspection examined all of its stretch.
   | new_ground(time.Date)  // It now reaches where nobody looked on the date its growth counts from.
+  | below_parts  // A merger is smaller than its parts were, so one may have been repaired instead.
   | near(List<Id>)  // It appeared or vanished within the tolerance of these defects.
 
 // The stretches of an element that each inspection so far has examined, in order of date.
@@ -54,6 +55,7 @@ pub fn on_latest(
       + neighbors(defect, all, tolerance, other => other.latest() is not :first_seen(_))
     :found_again(reading) => {
       growth = reading.growth else return []
+      if growth.amount < 0 and not reading.absorbed.is_empty() { return [:below_parts] }
       is_new_ground =
         growth.amount > 0 and not reading.finding.stretch.is_wholly_in(earlier[growth.since])
       if is_new_ground { [:new_ground(growth.since)] } else { [] }

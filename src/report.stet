@@ -42,6 +42,8 @@ fn section(title: Str, body: Str) -> Text {
   if body.is_empty() { "" } else { "\n{title}\n{indented(body).replace("\n  \n", "\n\n")}" }
 }
 
+fn list_section(title: Str, rows: [Row]) -> Text { section(title, unicode.format_table(rows, [])) }
+
 fn heading(series: [Inspection], tolerance: Millimetres) -> Text {
   require series.size > 0
 
@@ -66,21 +68,19 @@ pub fn render(series: [Inspection], tolerance: Millimetres, elements: [ElementHi
   notes = notes_on(elements)
   histories =
     all.map(listed => history(listed.defect, listed.element, status(listed.defect), notes))
+  last_date = series[series.size - 1].date
   new_rows = if series.size > 1 { all.filter_map(listed => new_row(listed, notes)) } else { [] }
+  repaired_rows = all.filter_map(listed => repaired_row(listed, notes, last_date))
+  mergers = all.flat_map(listed => merger_rows(listed.defect, listed.element, notes))
   [
     heading(series, tolerance),
     totals(all, doubt_rows.size),
     section("GROWING, FASTEST FIRST", growing_table(all, notes, doubted)),
-    section("FIRST SEEN AT THE LAST INSPECTION", unicode.format_table(new_rows, [])),
-    section(
-      "UNSEEN AT THE LAST INSPECTION, STILL OPEN",
-      unicode.format_table(all.filter_map(unseen_row), []),
-    ),
-    section(
-      "MERGERS",
-      unicode.format_table(all.flat_map(listed => merger_rows(listed.defect, listed.element)), []),
-    ),
-    section("AMBIGUOUS MATCHES", unicode.format_table(doubt_rows, [])),
+    list_section("FIRST SEEN AT THE LAST INSPECTION", new_rows),
+    list_section("UNSEEN AT THE LAST INSPECTION, STILL OPEN", all.filter_map(unseen_row)),
+    list_section("GONE AT THE LAST INSPECTION, PRESUMED REPAIRED", repaired_rows),
+    list_section("MERGERS", mergers),
+    list_section("AMBIGUOUS MATCHES", doubt_rows),
     section("HISTORIES", histories.join("\n")),
   ].join("")
 }

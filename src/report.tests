@@ -175,3 +175,21 @@ test "a sound bridge gets a short report" {
 
     """
 }
+
+test "a merger that's smaller than its parts is marked" {
+  report = report_on([
+    "examined 0..900; crack 100 300mm; crack 130 50mm",
+    "examined 0..900; crack 100 330mm",
+  ])
+  expect section_of(report, "MERGERS")
+    .ends_with("fresh growth -20 mm since 2000-01-01 (-5.0 mm/yr) [smaller than its parts]")
+}
+
+test "the defects that the last inspection closed are listed" {
+  report = report_on([
+    "examined 0..900; crack 100 300mm; crack 130 50mm; crack 500 70mm; crack 800 20mm",
+    "examined 0..900; crack 100 300mm; crack 130 50mm; crack 800 20mm",
+    "examined 0..700; crack 100 300mm",
+  ])
+  expect section_of(report, "GONE") == "D2  Beam  crack at 130  was 50 mm [near D1]"
+}

@@ -74,14 +74,22 @@ fn unseen_row(listed: Listed) -> Row? {
   listed.cells() + ["{coverage}; last recorded {last.date}"]
 }
 
+fn repaired_row(listed: Listed, notes: Notes, last_date: time.Date) -> Row? {
+  defect = listed.defect
+  if defect.is_open() or defect.updated_on() != last_date { return none }
+  remarks = bracketed(notes_for(notes, defect.id, last_date))
+  listed.cells() + ["was {size_text(defect.size, defect.kind)}{remarks}"]
+}
+
 // Returns a row for each merger in a defect's family, each after those that led up to it.
-fn merger_rows(defect: Defect, element: Str) -> List<Row> {
+fn merger_rows(defect: Defect, element: Str, notes: Notes) -> List<Row> {
   var rows = List<Row>()
   for entry in defect.history {
     :found_again(reading) = entry.event else continue
     if reading.absorbed.is_empty() { continue }
-    for part in reading.absorbed { rows.append(merger_rows(part, element)) }
-    rows.push([name_of(defect.id), element, "{entry.date}", reading_text(reading)])
+    for part in reading.absorbed { rows.append(merger_rows(part, element, notes)) }
+    text = reading_text(reading) + bracketed(notes_for(notes, defect.id, entry.date))
+    rows.push([name_of(defect.id), element, "{entry.date}", text])
   }
 
   rows
