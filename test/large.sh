@@ -1,0 +1,39 @@
+#!/bin/sh
+# Runs the built program, $PROGRAM, on a long viaduct and on one densely cracked beam.
+set -eu
+
+# Writes an inspection for each year. Every crack grows by 1 mm a year.
+generate() {
+  mkdir "$1"
+  awk -v folder="$1" -v years="$2" -v elements="$3" -v cracks="$4" -v spacing="$5" 'BEGIN {
+    for (year = 0; year < years; year++) {
+      file = folder "/" year ".txt"
+      printf "bridge B\ndate %d-01-01\n", 1990 + year > file
+      for (element = 0; element < elements; element++) {
+        printf "element E%d\nexamined 0..1000000\n", element > file
+        for (crack = 0; crack < cracks; crack++) {
+          printf "crack %d %dmm\n", crack * spacing + (year % 2) * 5, 100 + year > file
+        }
+      }
+      close(file)
+    }
+  }'
+}
+
+expect_count() {
+  count=$(grep -cF -- "$2" out || true)
+  [ "$count" = "$1" ] || { echo "expected $1 lines with '$2', but got $count"; exit 1; }
+}
+
+nothing_else='(0 wholly or partly unseen), 0 merged into others, 0 presumed repaired, 0 ambiguous'
+
+generate viaduct 30 1000 20 500
+"$PROGRAM" --tolerance 50 viaduct/*.txt > out
+expect_count 1 "20,000 open defects $nothing_else"
+expect_count 20000 'overall +29 mm since 1990-01-01 (+1.0 mm/yr)'
+
+# Each crack is within the tolerance of its neighbors, so all of them compete at once.
+generate dense 2 1 2000 40
+"$PROGRAM" --tolerance 50 dense/*.txt > out
+expect_count 1 "2,000 open defects $nothing_else"
+expect_count 2000 'overall +1 mm since 1990-01-01'
