@@ -60,7 +60,7 @@ fn candidates(
 
 // Whether `finding`, which is matched to `partner`, has taken in `defect` too. Being near isn't
 // enough, since a repaired neighbor would then cancel out real growth. The finding has to have
-// spread over the defect, or have grown by at least half of the defect's size.
+// spread over the defect, or be nearer in size to the two together than to the larger alone.
 fn has_absorbed(
   finding: Outline,
   partner: Outline,
@@ -69,7 +69,7 @@ fn has_absorbed(
 ) -> Bool {
   has_spread = reaches_middle(finding.stretch, defect.stretch, 0)
     and not reaches_middle(partner.stretch, defect.stretch, 0)
-  has_grown = 2 * (finding.size - partner.size) >= defect.size
+  has_grown = 2 * (finding.size - max(partner.size, defect.size)) >= min(partner.size, defect.size)
   has_spread or (has_grown and reaches_middle(finding.stretch, defect.stretch, tolerance))
 }
 
@@ -130,16 +130,26 @@ pub fn match_up(
       )
   )
 
-  var rivals = best.rivals
+  var rivals = Set<Link>()
   for defect, hosts in mergers.group_by(link => link.defect) {
     host = hosts.max_by(link => link.score) else panic("a group isn't empty")
     fates[defect] = :absorbed(host.finding)
-    for other in hosts {
-      if host.score - other.score <= pairing.tie_margin { rivals.push_unique(other) }
-    }
+    rivals.extend(
+      hosts.filter(other => other != host and host.score - other.score <= pairing.tie_margin)
+    )
   }
 
-  // It doesn't matter which part of a merger was the one that was paired.
-  rivals.retain(link => fates[link.defect] != :absorbed(link.finding))
-  Matches { fates, rivals }
+  for link in best.rivals {
+    // Which part of a merger was paired doesn't matter, if it's a merger either way round.
+    is_same_merger = fates[link.defect] == :absorbed(link.finding)
+      and has_absorbed(
+        findings[link.finding],
+        visible[link.defect],
+        partners[link.finding],
+        tolerance,
+      )
+    if not is_same_merger { rivals.add(link) }
+  }
+
+  Matches { fates, rivals: rivals.keys() }
 }

@@ -103,3 +103,17 @@ test "a crack that either neighbor could have absorbed is a tie" {
     [along(0, 1000), along(1000, 2000)],
   ) == [(0, 0), (1, 0), (1, 1), (2, 1)]
 }
+
+test "a tie between a short crack and a long one isn't mistaken for a merger" {
+  (first, second) = each((150, 300), (300, 150))
+  defects = [across(980, size: first), across(1020, size: second)]
+  expect fates(defects, [across(1000, size: 310)]).has(:unmatched)
+  expect tied(defects, [across(1000, size: 310)]) == [(0, 0), (1, 0)]
+}
+
+test "a merger that depends on how a tie was broken is in doubt" {
+  matches =
+    match_up([along(1000, 1220), along(1000, 1720)], [along(1000, 1410)], [span(0, 9000)], 50)
+  expect matches.fates == [:matched(0), :absorbed(0)]
+  expect matches.rivals.map(link => (link.defect, link.finding)) == [(1, 0)]
+}

@@ -193,3 +193,12 @@ test "the defects that the last inspection closed are listed" {
   ])
   expect section_of(report, "GONE") == "D2  Beam  crack at 130  was 50 mm [near D1]"
 }
+
+test "a doubtful merger is listed as ambiguous" {
+  report = report_on([
+    "examined 0..2000; crack 1000..1220 220mm; crack 1000..1720 720mm",
+    "examined 0..2000; crack 1000..1410 410mm",
+  ])
+  expect section_of(report, "AMBIGUOUS")
+    == "D2  Beam  2004-01-01  could equally be the crack at 1000..1410 (410 mm), which is listed as a merger"
+}

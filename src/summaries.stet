@@ -99,10 +99,7 @@ fn doubt_row(element: Str, doubt: Doubt) -> Row {
   finding = doubt.finding
   label = if finding.label.is_empty() { "" } else { ", {finding.label}" }
   recorded = "{finding.kind} at {finding.stretch} ({size_text(finding.size, finding.kind)}{label})"
-  [
-    name_of(doubt.defect),
-    element,
-    "{doubt.date}",
-    "could equally be the {recorded}, which is listed as {name_of(doubt.listed_as)}",
-  ]
+  listed = if doubt.is_merged { "a merger" } else { name_of(doubt.listed_as) }
+  text = "could equally be the {recorded}, which is listed as {listed}"
+  [name_of(doubt.defect), element, "{doubt.date}", text]
 }

@@ -12,7 +12,8 @@ pub data Doubt {
   date: time.Date,
   defect: Id,
   finding: Finding,
-  listed_as: Id,  // the defect whose history has that finding
+  listed_as: Id,    // the defect whose history has that finding
+  is_merged: Bool,  // The report has the defect as part of that finding, and not as all of it.
 }
 
 pub data ElementHistory {
@@ -107,6 +108,7 @@ fn ElementHistory.add_visit(
       defect: open_ids[rival.defect],
       finding: visit.findings[rival.finding],
       listed_as: found[rival.finding].id,
+      is_merged: matches.fates[rival.defect] == :absorbed(rival.finding),
     })
   }
 
