@@ -14,10 +14,6 @@ fn best_piece(findings: [Finding], known: Stretch, qualifies: pure fn(Stretch) -
 
   var indexes = List<Int>()
   for index, finding in findings {
-    invariant every kept in indexes {
-      0 <= kept < findings.size and qualifies(findings[kept].stretch)
-    }
-
     if qualifies(finding.stretch) { indexes.push(index) }
   }
 

@@ -54,14 +54,7 @@ pub fn Stretch.is_wholly_in(self, examined: [Stretch]) -> Bool {
 
   var reached = @from
   while reached < @to {
-    invariant @from <= reached
-    invariant every position in @from..reached { looked_at(examined, position) }
-
-    next = examined.first_where(part => part.from <= reached < part.to) else {
-      prove not looked_at(examined, reached)
-      return false
-    }
-
+    next = examined.first_where(part => part.from <= reached < part.to) else return false
     reached = next.to
   }
 

@@ -17,8 +17,13 @@ fn totals(all: [Listed], doubts: Int) -> Text {
   open = all.count(listed => listed.defect.is_open())
   unseen = all.count(listed => listed.defect.is_unseen())
   merged = all.sum(listed => family(listed.defect).size - 1)
-  "{open.with_noun("open defect")} ({unseen} wholly or partly unseen), {merged} merged into others, "
-    + "{all.size - open} presumed repaired, {doubts.with_noun("ambiguous match", "ambiguous matches")}\n"
+  counts: List<Text> = [
+    "{open.with_noun("open defect")} ({unseen} wholly or partly unseen)",
+    "{merged} merged into others",
+    "{all.size - open} presumed repaired",
+    doubts.with_noun("ambiguous match", "ambiguous matches"),
+  ]
+  "{counts.join(", ")}\n"
 }
 
 fn Listed.cells(self) -> Row {
