@@ -7,6 +7,8 @@
   enough that all of the defect's last known stretch was examined.
 - **What is a defect's size?** We take a crack's length and a corroded patch's area. Crack width
   and section loss aren't tracked.
+- **How close is "equally plausible"?** We say within 5 points of the best total score, since a
+  millimetre shouldn't settle a match.
 
 ## Rules that must always hold
 1. A defect in a stretch nobody examined stays open and is marked as unseen. It's never reported as
@@ -17,3 +19,26 @@
 4. A defect is only matched to one of its own kind, on its own element, within my tolerance.
 5. Inspectors' labels, and the order in which I name the files, never change a match.
 6. Nothing that an inspector recorded is lost or counted twice.
+
+## Other rules
+- Names of bridges and elements are compared without regard to case or spacing. A misspelled element
+  is a different one, so its old defects are unseen and its findings are new.
+- Files for different bridges, two files with one date, and an element that's twice in a file are
+  refused. Any mistake in a file stops the whole report.
+- Positions, sizes and the tolerance are whole numbers up to 1,000,000,000, and a size is above 0.
+- An examined stretch that only touches one end of a defect doesn't show any of it.
+- A defect that's wholly unexamined isn't matched even to a finding within the tolerance. That
+  finding is a new defect, marked as near the old one.
+- Defects are numbered as they're first seen, so adding a later inspection renumbers none.
+- A repaired defect stays closed. Damage that comes back is a new defect, marked as near the old one.
+- There are no splits. If a defect is recorded in two parts, one continues it and the other is new,
+  unless the parts end within the tolerance of an unexamined gap that the defect ran through. Then
+  they're one partial measurement.
+- A defect that's measured smaller has negative growth. A merger that's smaller than its parts is
+  marked.
+- A year is 365.25 days. The latest rate runs from the last full measurement, and for a merger from
+  the most recent of its parts'. The overall rate runs from the first sighting.
+- A defect is listed as growing if it's open and its latest or overall growth is above 0. Cracks come
+  before corrosion, and each is ranked by its latest rate.
+- Growth that reaches into a stretch that wasn't examined at the last measurement is counted, and
+  marked, since some of it may be older.
