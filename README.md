@@ -81,7 +81,7 @@ These are proved of the functions that match defects and add to their histories:
   a tie. If none of it was examined, it stays open and is marked as unseen.
 - A merger keeps every history that it's given. Its growth is the new size less the sizes of all its
   parts, so cracks that merely add up show no growth.
-- A partial measurement never becomes the size that later growth is counted from.
+- A partial measurement of a known defect never becomes the size that later growth is counted from.
 - Joining the pieces of a defect across an unexamined gap doesn't change the total recorded size.
 
 The rest is only tested: reading the files, passing each element's defects to those functions,
