@@ -153,3 +153,11 @@ test "a small crack beside the gap isn't taken for a piece" {
       + "crack 1000..1500 500mm; crack 1490 90mm; crack 1600..3000 1400mm",
   ]) == ["new 2000, seen in part", "new 80, grew 10"]
 }
+
+test "a crack that's recorded in two parts keeps its growth" {
+  expect stories([
+    "examined 0..6000; crack 1000..1600 600mm",
+    "examined 0..6000; crack 980..1290 310mm; crack 1310..1640 330mm",
+    "examined 0..6000; crack 950..1700 750mm",
+  ]) == ["new 600, grew 40, grew 110"]
+}
