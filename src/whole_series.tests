@@ -111,6 +111,63 @@ test "whatever goes unexamined, a crack that's still there is neither repaired n
   }
 }
 
+// An inspector who may start a new length in each cell of `cells`, after a space of `space` mm.
+type Space = Int where 0 <= it <= 90
+type Habit { cells: u16, space: Space }
+type YearsInLengths = List<(Year, Habit)> where 2 <= it.size <= 6
+
+// Writes a defect down in lengths that add up to its size. It's left whole unless they're all
+// centred on one of the `known` defects, since the files couldn't tell them from new damage.
+fn in_lengths(whole: Finding, habit: Habit, known: [Stretch]) -> List<Finding> {
+  var lengths = List<Finding>(), rest = whole
+  for cell in whole.stretch.from / 100..whole.stretch.to / 100 {
+    if ((habit.cells >> cell) & 1) == 0 { continue }
+    cut = cell * 100 + 5
+    size = cut - rest.stretch.from
+    lengths.push(Finding { ..rest, stretch: span(rest.stretch.from, cut), size })
+    rest = Finding {
+      ..rest,
+      stretch: span(cut + habit.space, rest.stretch.to),
+      size: rest.size - size,
+    }
+  }
+
+  lengths.push(rest)
+  middles = lengths.map(length => F64(length.stretch.from + length.stretch.to) / 2.0)
+  is_on_one = known.any(run => middles.all(middle => F64(run.from) <= middle <= F64(run.to)))
+  if is_on_one { lengths } else { [whole] }
+}
+
+// Returns all that's reported of each defect's position, size and growth.
+fn progress(series: [Inspection]) -> List<Text> {
+  with_absorbed(track(series, 30)[0].defects).map(defect => {
+    entries = defect.history.map(entry => {
+      finding = finding_in(entry.event)
+      growth = if entry.event is :found_again(reading) { reading.growth } else { none }
+      (entry.date, finding?.stretch, finding?.size, growth)
+    })
+
+    "{(defect.id, entries, defect.trend)}"
+  })
+}
+
+test "a defect's growth is the same whether it's written down whole or in lengths" (
+  kind: Kind,
+  years: YearsInLengths,
+) {
+  var whole = List<Inspection>(), divided = List<Inspection>(), damaged: u16 = 0
+  for index, (year, habit) in years {
+    known = runs(damaged)
+    damaged |= year.cracks & year.also
+    findings = runs(damaged).map(run => Finding { kind, stretch: run, size: run.to - run.from })
+    lengths = findings.flat_map(finding => in_lengths(finding, habit, known))
+    whole.push(inspection(index, runs(0xffff), findings))
+    divided.push(inspection(index, runs(0xffff), lengths))
+  }
+
+  expect progress(divided) == progress(whole)
+}
+
 // Arbitrary records on a short beam, which are crowded, overlap and contradict each other.
 type Step = Int where 0 <= it <= 12
 type Mark { is_crack: Bool, from: Step, length: Step, size: Step }
