@@ -24,10 +24,6 @@ fn score(a: Stretch, b: Stretch, tolerance: Millimetres) -> Score {
   (2 * pairing.max_score * overlap).ceil_div(lengths)
 }
 
-fn reaches_middle(stretch: Stretch, of: Stretch, tolerance: Millimetres) -> Bool {
-  2 * (stretch.from - tolerance) <= of.from + of.to <= 2 * (stretch.to + tolerance)
-}
-
 // Whether the gap between two stretches, if there is one, is no wider than the tolerance.
 spec fn within(a: Stretch, b: Stretch, tolerance: Int) -> Bool {
   max(a.from, b.from) - min(a.to, b.to) <= tolerance
@@ -54,7 +50,7 @@ fn candidates(
 
   // A finding at the defect's tip is a last resort. Otherwise a small new crack there could take
   // the history of one that has merged, and the merger would look like growth.
-  central = links.filter(link => reaches_middle(findings[link.finding].stretch, stretch, tolerance))
+  central = links.filter(link => findings[link.finding].stretch.reaches_middle(stretch, tolerance))
   if central.is_empty() { links } else { central }
 }
 
@@ -67,10 +63,10 @@ fn has_absorbed(
   defect: Outline,
   tolerance: Millimetres,
 ) -> Bool {
-  has_spread = reaches_middle(finding.stretch, defect.stretch, 0)
-    and not reaches_middle(partner.stretch, defect.stretch, 0)
+  has_spread = finding.stretch.reaches_middle(defect.stretch, 0)
+    and not partner.stretch.reaches_middle(defect.stretch, 0)
   has_grown = 2 * (finding.size - max(partner.size, defect.size)) >= min(partner.size, defect.size)
-  has_spread or (has_grown and reaches_middle(finding.stretch, defect.stretch, tolerance))
+  has_spread or (has_grown and finding.stretch.reaches_middle(defect.stretch, tolerance))
 }
 
 spec fn may_be(

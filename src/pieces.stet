@@ -1,53 +1,152 @@
-// A defect that runs behind something, such as a drainpipe, is recorded as a piece on each side.
-// If one piece were taken for a new defect, its size would be counted twice once they were seen
-// together again.
+// One defect may be recorded as several findings: an inspector writes it down in lengths, or it
+// runs behind something, such as a drainpipe. If one of them were taken for a new defect, the known
+// one would seem to shrink, and that size would be counted twice once they were seen together
+// again.
 import ./inspections { Finding }
 import ./stretches { Millimetres, Stretch }
 
+// Recorded findings that count as one. If they're a known defect's parts, and already lie on both
+// sides of an unexamined gap, `owner` is that defect's index.
+type Group { parts: List<Finding>, owner: Size? = none } where parts.size > 0
+
+fn position(finding: Finding) -> (Int, Int, Int) {
+  (finding.stretch.from, finding.stretch.to, finding.size)
+}
+
+// Returns the stretch from the first start to the last end.
+fn extent(parts: [Finding]) -> Stretch {
+  require parts.size > 0
+
+  var stretch = parts[0].stretch
+  for part in parts { stretch = stretch.joined(part.stretch) }
+  stretch
+}
+
+fn Group.size(self) -> Int { @parts.sum(part => part.size) }
+
+fn Group.joined(self) -> Finding {
+  labels = @parts.sorted_by(position).map(part => part.label)
+  Finding {
+    kind: @parts[0].kind,
+    stretch: extent(@parts),
+    size: @size(),
+    label: labels.filter(label => not label.is_empty()).join(" + "),
+  }
+}
+
+// Returns the index of the known defect that a finding at `stretch` is a possible part of.
+fn owner_of(stretch: Stretch, known: [Stretch], tolerance: Millimetres) -> Size? {
+  if stretch.from == stretch.to { return none }
+  owner = try known.find_where(defect => defect.reaches_middle(stretch, 0))
+  for index, other in known {
+    if index != owner and other.reaches_middle(stretch, tolerance) { return none }
+  }
+
+  owner
+}
+
+// Makes one group of each known defect's possible parts, unless any two of them overlap.
+fn group_parts(
+  findings: [Finding],
+  known: [Stretch],
+  examined: [Stretch],
+  tolerance: Millimetres,
+) -> List<Group> {
+  var groups = List<Group>()
+  ordered = findings.sorted_by(position)
+  for owner, parts in ordered.group_by(finding => owner_of(finding.stretch, known, tolerance)) {
+    if owner is not none and are_apart(parts) {
+      spans_gap = not extent(parts).is_wholly_in(examined)
+      groups.push(Group { parts, owner: if spans_gap { owner } else { none } })
+    } else {
+      for part in parts { groups.push(Group { parts: [part] }) }
+    }
+  }
+
+  groups
+}
+
+// The parts have to be in order of position. They may touch.
+fn are_apart(parts: [Finding]) -> Bool {
+  for index in 1..parts.size {
+    if parts[index].stretch.from < parts[index - 1].stretch.to { return false }
+  }
+
+  true
+}
+
+// Returns what a group offers as a piece of a known defect, on one side of a gap. The defect's own
+// parts may be on both sides already, and then those on each side are a piece.
+fn Group.piece(self, defect: Size, is_on_side: fn(Stretch) -> Bool) -> Stretch? {
+  if @owner != defect { return extent(@parts) }
+  parts = @parts.filter(part => is_on_side(part.stretch))
+  if parts.is_empty() { none } else { extent(parts) }
+}
+
 fn overlap(a: Stretch, b: Stretch) -> Int { min(a.to, b.to) - max(a.from, b.from) }
 
-// Returns the index of the finding that has most in common with `known`, among those that qualify.
-fn best_piece(findings: [Finding], known: Stretch, qualifies: pure fn(Stretch) -> Bool) -> Int? {
-  claim if result is some(index) {
-    0 <= index < findings.size and qualifies(findings[index].stretch)
+// Returns the index of the group whose piece has most in common with the defect, among those that
+// end within the tolerance of a gap. `distance` from the gap is negative on the wrong side of it.
+fn best_piece(
+  groups: [Group],
+  defect: Size,
+  known: Stretch,
+  tolerance: Millimetres,
+  distance: fn(Stretch) -> Int,
+) -> Size? {
+  claim if result is some(index) { index < groups.size }
+
+  var overlaps = List<(Size, Int)>()
+  for index, group in groups {
+    piece = group.piece(defect, part => distance(part) >= 0) else continue
+    if 0 <= distance(piece) <= tolerance { overlaps.push((index, overlap(piece, known))) }
   }
 
-  var indexes = List<Int>()
-  for index, finding in findings {
-    if qualifies(finding.stretch) { indexes.push(index) }
-  }
-
-  indexes.max_by(index => overlap(findings[index].stretch, known))
+  overlaps.max_by(((_, length)) => length)?.0
 }
 
-fn joined(before: Finding, after: Finding) -> Finding {
-  Finding {
-    kind: before.kind,
-    stretch: before.stretch.joined(after.stretch),
-    size: before.size + after.size,
-    label: [before.label, after.label].filter(label => not label.is_empty()).join(" + "),
-  }
-}
-
-// Wherever a known defect runs right through a gap in what was examined, makes one finding of the
+// Wherever a known defect runs right through a gap in what was examined, makes one group of the
 // pieces that reach the gap's two edges.
-pub fn join_across_gaps(
-  edit findings: List<Finding>,
+fn join_across_gaps(
+  edit groups: List<Group>,
   known: [Stretch],
   examined: [Stretch],
   tolerance: Millimetres,
 ) {
-  claim findings.sum(finding => finding.size) == (old findings).sum(finding => finding.size)
+  claim groups.sum(group => group.size()) == (old groups).sum(group => group.size())
 
   for gap in stretches.gaps(examined) {
-    for defect in known {
+    for index, defect in known {
       if gap.from <= defect.from or defect.to <= gap.to { continue }
       before =
-        best_piece(findings, defect, piece => 0 <= gap.from - piece.to <= tolerance) else continue
+        best_piece(groups, index, defect, tolerance, piece => gap.from - piece.to) else continue
       after =
-        best_piece(findings, defect, piece => 0 <= piece.from - gap.to <= tolerance) else continue
-      findings[before] = joined(findings[before], findings[after])
-      _ = findings.remove(after)
+        best_piece(groups, index, defect, tolerance, piece => piece.from - gap.to) else continue
+      if before == after { continue }
+      other = groups[after]
+      edit group = groups[before]
+      group.parts.extend(other.parts)
+      group.owner = group.owner else other.owner
+      _ = groups.remove(after)
     }
   }
+}
+
+// Returns the findings, with those that are one defect joined. `known` has the last known stretch
+// of each open defect of their kind.
+pub fn join(
+  findings: [Finding],
+  known: [Stretch],
+  examined: [Stretch],
+  tolerance: Millimetres,
+) -> List<Finding> {
+  claim result.sum(finding => finding.size) == findings.sum(finding => finding.size)
+
+  var groups = group_parts(findings, known, examined, tolerance)
+
+  // Sorting keeps a tie from being settled by the order of a file's lines, or by how they're
+  // divided.
+  groups.sort_by(group => (extent(group.parts).from, extent(group.parts).to, group.size()))
+  join_across_gaps(edit groups, known, examined, tolerance)
+  groups.map(group => group.joined())
 }

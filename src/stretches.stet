@@ -22,6 +22,10 @@ pub fn Stretch.is_near(self, other: Stretch, tolerance: Millimetres) -> Bool {
   @from <= other.to + tolerance and other.from <= @to + tolerance
 }
 
+pub fn Stretch.reaches_middle(self, of: Stretch, tolerance: Millimetres) -> Bool {
+  2 * (@from - tolerance) <= of.from + of.to <= 2 * (@to + tolerance)
+}
+
 // Whether `examined` shows any of this stretch. Merely touching one end doesn't count.
 fn Stretch.is_shown_by(self, examined: Stretch) -> Bool {
   if @from == @to { return examined.from <= @from <= examined.to }

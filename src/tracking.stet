@@ -29,10 +29,7 @@ pub data ElementHistory {
 type Visit { date: time.Date, kind: Kind, examined: [Stretch], findings: List<Finding> }
 
 fn Visit.of(date: time.Date, kind: Kind, element: Element) -> Visit {
-  // Sorting keeps the order of a file's lines from settling a tie.
-  findings = element.findings
-    .filter(finding => finding.kind == kind)
-    .sorted_by(finding => (finding.stretch.from, finding.stretch.to, finding.size))
+  findings = element.findings.filter(finding => finding.kind == kind)
   Visit { date, kind, examined: element.examined, findings }
 }
 
@@ -71,12 +68,8 @@ fn ElementHistory.add_visit(
 ) {
   open = @take_open(visit.kind)
   open_ids = open.map(defect => defect.id)
-  pieces.join_across_gaps(
-    edit visit.findings,
-    open.map(defect => defect.stretch),
-    visit.examined,
-    tolerance,
-  )
+  visit.findings =
+    pieces.join(visit.findings, open.map(defect => defect.stretch), visit.examined, tolerance)
   matches = matching.match_up(
     open.map(defect => Outline { stretch: defect.stretch, size: defect.size }),
     visit.findings.map(finding => Outline { stretch: finding.stretch, size: finding.size }),

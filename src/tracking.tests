@@ -161,3 +161,18 @@ test "a crack that's recorded in two parts keeps its growth" {
     "examined 0..6000; crack 950..1700 750mm",
   ]) == ["new 600, grew 40, grew 110"]
 }
+
+test "only an open defect of the same kind keeps parts from being joined" {
+  expect stories([
+    "examined 0..9000; crack 1000..2000 1000mm; crack 1200 80mm; corrosion 1700..1800 9cm2",
+    "examined 0..9000; crack 1000..2000 1000mm; corrosion 1700..1800 9cm2",
+    "examined 0..9000; crack 1000..1400 400mm; crack 1400..2100 700mm; corrosion 1700..1800 9cm2",
+  ]) == ["new 1000, grew 0, grew 100", "new 80, repaired", "new 9, grew 0, grew 0"]
+}
+
+test "a defect that's unexamined between another's parts stays unseen" {
+  expect stories([
+    "examined 0..9000; crack 1000..2000 1000mm; crack 1500 80mm",
+    "examined 0..1400; examined 1600..9000; crack 1000..1200 200mm; crack 1700..2000 300mm",
+  ]) == ["new 1000, seen in part", "new 80, unseen"]
+}
