@@ -34,6 +34,7 @@ fn reading_text(reading: Reading) -> Text {
 
 fn remark_text(remark: Remark) -> Text {
   match remark {
+    :in_parts(count) => "in {count} parts"
     :absent_on(date) => "not there on {date}"
     :first_look => "stretch not fully examined before"
     :new_ground(date) => "partly where nobody looked on {date}"

@@ -10,7 +10,13 @@ pub table Kind | unit: Str {
 }
 
 // One defect, as one inspection recorded it. The label is only ever shown.
-pub data Finding { kind: Kind, stretch: Stretch, size: Int, label: Text = "" }
+pub data Finding {
+  kind: Kind,
+  stretch: Stretch,
+  size: Int,
+  label: Text = "",
+  part_count: Int = 1,  // how many lines of the file it was joined from
+}
 
 pub data Element { name: Text, examined: List<Stretch> = [], findings: List<Finding> = [] }
 pub data Inspection { bridge: Text, date: time.Date, elements: List<Element> }

@@ -31,6 +31,7 @@ fn Group.joined(self) -> Finding {
     stretch: extent(@parts),
     size: @size(),
     label: labels.filter(label => not label.is_empty()).join(" + "),
+    part_count: @parts.size,
   }
 }
 

@@ -138,6 +138,7 @@ fn plain_join(findings: [Finding], known: [Stretch]) -> List<Finding> {
       kind: :crack,
       stretch: span(ends[0], ends[ends.size - 1]),
       size: parts.sum(part => part.size),
+      part_count: parts.size,
     })
   }
 

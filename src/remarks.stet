@@ -1,10 +1,12 @@
 // What the engineer should know before trusting a line of a history. A remark never changes a
 // match.
 import time
-import ./defects { Defect, Id }
+import ./defects { Defect, Id, Reading }
+import ./inspections { Finding }
 import ./stretches { Millimetres, Stretch }
 
 pub type Remark =
+  | in_parts(Int)  // It was recorded in this many parts, which were joined.
   | absent_on(time.Date)  // It's new, and this is when its stretch was last examined.
   | first_look  // It may be old, since no earlier inspection examined all of its stretch.
   | new_ground(time.Date)  // It now reaches where nobody looked on the date its growth counts from.
@@ -41,6 +43,18 @@ fn origin(stretch: Stretch, earlier: Coverage) -> Remark {
   remark
 }
 
+fn parts_of(finding: Finding) -> List<Remark> {
+  if finding.part_count > 1 { [:in_parts(finding.part_count)] } else { [] }
+}
+
+fn on_growth(reading: Reading, earlier: Coverage) -> List<Remark> {
+  growth = reading.growth else return []
+  if growth.amount < 0 and not reading.absorbed.is_empty() { return [:below_parts] }
+  is_new_ground =
+    growth.amount > 0 and not reading.finding.stretch.is_wholly_in(earlier[growth.since])
+  if is_new_ground { [:new_ground(growth.since)] } else { [] }
+}
+
 // Returns the remarks on a defect's latest entry. `all` are the defects on its element, and
 // `earlier` covers the inspections before that entry.
 pub fn on_latest(
@@ -51,15 +65,10 @@ pub fn on_latest(
 ) -> List<Remark> {
   match defect.latest() {
     :first_seen(_) if earlier.is_empty() => []
-    :first_seen(finding) => [origin(finding.stretch, earlier)]
+    :first_seen(finding) => parts_of(finding)
+      + [origin(finding.stretch, earlier)]
       + neighbors(defect, all, tolerance, other => other.latest() is not :first_seen(_))
-    :found_again(reading) => {
-      growth = reading.growth else return []
-      if growth.amount < 0 and not reading.absorbed.is_empty() { return [:below_parts] }
-      is_new_ground =
-        growth.amount > 0 and not reading.finding.stretch.is_wholly_in(earlier[growth.since])
-      if is_new_ground { [:new_ground(growth.since)] } else { [] }
-    }
+    :found_again(reading) => parts_of(reading.finding) + on_growth(reading, earlier)
     :repaired => neighbors(defect, all, tolerance, other => other.is_open())
     :unseen | :partly_examined | :contested => []
   }

@@ -202,3 +202,32 @@ test "a doubtful merger is listed as ambiguous" {
   expect section_of(report, "AMBIGUOUS")
     == "D2  Beam  2004-01-01  could equally be the crack at 1000..1410 (410 mm), which is listed as a merger"
 }
+
+test "the mark for parts comes before any other" {
+  report = report_on([
+    "examined 0..2000; crack 1000..2000 1000mm",
+    "examined 0..9000; crack 1000..1500 500mm; crack 1600..2100 540mm",
+    "",
+  ])
+  marks = "[in 2 parts] [partly where nobody looked on 2000-01-01]"
+  expect section_of(report, "GROWING").ends_with("2004-01-01  {marks} [unseen]")
+  expect section_of(report, "HISTORIES").contains("(+10.0 mm/yr) {marks}\n")
+}
+
+test "parts that are joined and then not matched are one new defect" {
+  report = report_on([
+    "examined 0..9000; crack 1000..2000 1000mm",
+    "examined 0..9000; crack 1000..3100 2100mm; crack 1100..1200 100mm; crack 1300..1400 100mm",
+  ])
+  expect section_of(report, "FIRST SEEN")
+    == "D2  Beam  crack at 1100..1400  200 mm [in 2 parts] [not there on 2000-01-01] [near D1]"
+}
+
+test "the mark counts every recorded part, on both sides of a gap" {
+  report = report_on([
+    "examined 0..9000; crack 1000..1700 700mm",
+    "examined 0..1500; examined 1600..9000;"
+      + "crack 1000..1300 300mm; crack 1300..1500 200mm; crack 1600..2000 400mm",
+  ])
+  expect report.contains("at least +200 mm since 2000-01-01 (at least +50.0 mm/yr) [in 3 parts]\n")
+}

@@ -199,6 +199,7 @@ test "every finding is in exactly one history, of its own kind" (visits: Visits)
   for defect in all {
     for finding in defect.history.filter_map(entry => finding_in(entry.event)) {
       expect finding.kind == defect.kind
+      expect finding.part_count == finding.label.count(" + ") + 1
       labels.append(finding.label.split_text(" + ").map(label => copy label))
     }
   }
