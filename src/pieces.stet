@@ -24,6 +24,10 @@ fn extent(parts: [Finding]) -> Stretch {
 
 fn Group.size(self) -> Int { @parts.sum(part => part.size) }
 
+spec fn total_size(groups: [Group]) -> Int {
+  groups.sum(group => group.parts.sum(part => part.size))
+}
+
 fn Group.joined(self) -> Finding {
   labels = @parts.sorted_by(position).map(part => part.label)
   Finding {
@@ -35,8 +39,23 @@ fn Group.joined(self) -> Finding {
   }
 }
 
+// Twice the distance from a finding's middle to the nearest point of a defect, so that it's whole.
+spec fn twice_distance(finding: Stretch, defect: Stretch) -> Int {
+  twice_middle = finding.from + finding.to
+  max(0, max(2 * defect.from - twice_middle, twice_middle - 2 * defect.to))
+}
+
 // Returns the index of the known defect that a finding at `stretch` is a possible part of.
 fn owner_of(stretch: Stretch, known: [Stretch], tolerance: Millimetres) -> Size? {
+  claim every index, defect in known {
+    (result == index)
+      == (stretch.from < stretch.to
+        and twice_distance(stretch, defect) == 0
+        and every other in 0..known.size {
+          other == index or twice_distance(stretch, known[other]) > 2 * tolerance
+        })
+  }
+
   if stretch.from == stretch.to { return none }
   owner = try known.find_where(defect => defect.reaches_middle(stretch, 0))
   for index, other in known {
@@ -53,14 +72,29 @@ fn group_parts(
   examined: [Stretch],
   tolerance: Millimetres,
 ) -> List<Group> {
-  var groups = List<Group>()
+  claim total_size(result) == findings.sum(finding => finding.size)
+
   ordered = findings.sorted_by(position)
-  for owner, parts in ordered.group_by(finding => owner_of(finding.stretch, known, tolerance)) {
+  by_owner = ordered.group_by(finding => owner_of(finding.stretch, known, tolerance))
+  proof sum_by_groups(
+    ordered,
+    finding => owner_of(finding.stretch, known, tolerance),
+    by_owner,
+    finding => finding.size,
+  )
+
+  var groups = List<Group>()
+  entries = by_owner.entry_list()
+  for index, entry in entries {
+    invariant total_size(groups) == entries[..index].sum(done => done.value.sum(part => part.size))
+
+    owner = entry.key
+    parts = entry.value
     if owner is not none and are_apart(parts) {
       spans_gap = not extent(parts).is_wholly_in(examined)
       groups.push(Group { parts, owner: if spans_gap { owner } else { none } })
     } else {
-      for part in parts { groups.push(Group { parts: [part] }) }
+      groups.append(parts.map(part => Group { parts: [part] }))
     }
   }
 
@@ -114,7 +148,7 @@ fn join_across_gaps(
   examined: [Stretch],
   tolerance: Millimetres,
 ) {
-  claim groups.sum(group => group.size()) == (old groups).sum(group => group.size())
+  claim total_size(groups) == total_size(old groups)
 
   for gap in stretches.gaps(examined) {
     for index, defect in known {
