@@ -29,6 +29,8 @@ spec fn total_size(groups: [Group]) -> Int {
 }
 
 fn Group.joined(self) -> Finding {
+  if @parts is [only] { return only }
+
   labels = @parts.sorted_by(position).map(part => part.label)
   Finding {
     kind: @parts[0].kind,
@@ -57,9 +59,16 @@ fn owner_of(stretch: Stretch, known: [Stretch], tolerance: Millimetres) -> Size?
   }
 
   if stretch.from == stretch.to { return none }
-  owner = try known.find_where(defect => defect.reaches_middle(stretch, 0))
-  for index, other in known {
-    if index != owner and other.reaches_middle(stretch, tolerance) { return none }
+
+  var owner: Size? = none
+  for index, defect in known {
+    invariant every other in 0..index {
+      owner == other or twice_distance(stretch, known[other]) > 2 * tolerance
+    }
+
+    if not defect.reaches_middle(stretch, tolerance) { continue }
+    if owner is not none or not defect.reaches_middle(stretch, 0) { return none }
+    owner = index
   }
 
   owner
@@ -112,7 +121,7 @@ fn are_apart(parts: [Finding]) -> Bool {
 
 // Returns what a group offers as a piece of a known defect, on one side of a gap. The defect's own
 // parts may be on both sides already, and then those on each side are a piece.
-fn Group.piece(self, defect: Size, is_on_side: fn(Stretch) -> Bool) -> Stretch? {
+fn Group.piece(self, defect: Size, is_on_side: pure fn(Stretch) -> Bool) -> Stretch? {
   if @owner != defect { return extent(@parts) }
   parts = @parts.filter(part => is_on_side(part.stretch))
   if parts.is_empty() { none } else { extent(parts) }
@@ -127,9 +136,13 @@ fn best_piece(
   defect: Size,
   known: Stretch,
   tolerance: Millimetres,
-  distance: fn(Stretch) -> Int,
+  distance: pure fn(Stretch) -> Int,
 ) -> Size? {
-  claim if result is some(index) { index < groups.size }
+  claim if result is some(index) {
+    index < groups.size
+      and groups[index].piece(defect, part => distance(part) >= 0) is some(piece)
+      and 0 <= distance(piece) <= tolerance
+  }
 
   var overlaps = List<(Size, Int)>()
   for index, group in groups {
