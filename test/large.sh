@@ -1,5 +1,5 @@
 #!/bin/sh
-# Runs the built program, $PROGRAM, on a long viaduct and on one densely cracked beam.
+# Runs the built program, $PROGRAM, on a long viaduct, a densely cracked beam and a crack in parts.
 set -eu
 
 # Writes an inspection for each year. Every crack grows by 1 mm a year.
@@ -37,3 +37,17 @@ generate dense 2 1 2000 40
 "$PROGRAM" --tolerance 50 dense/*.txt > out
 expect_count 1 "2,000 open defects $nothing_else"
 expect_count 2000 'overall +1 mm since 1990-01-01'
+
+# One long crack is written down in 200,000 lengths of 1 mm, and then whole again.
+awk 'BEGIN {
+  for (year = 0; year < 3; year++) {
+    file = "lengths" year ".txt"
+    printf "bridge B\ndate %d-01-01\nelement E\nexamined 0..1000000\n", 1990 + year > file
+    if (year != 1) printf "crack 0..400000 %dmm\n", 199990 + 10 * year > file
+    else for (part = 0; part < 200000; part++) printf "crack %d..%d 1mm\n", 2 * part, 2 * part + 1 > file
+  }
+}'
+"$PROGRAM" --tolerance 50 lengths*.txt > out
+expect_count 1 "1 open defect $nothing_else"
+expect_count 1 '+10 mm since 1990-01-01 (+10.0 mm/yr) [in 200000 parts]'
+expect_count 1 'overall +20 mm since 1990-01-01'
