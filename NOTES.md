@@ -1,14 +1,10 @@
 # Notes
 
 ## Open questions
-- **Is a defect repaired when its stretch was examined and it wasn't recorded?** The files can't
-  tell a repair from an oversight. The report closes it as "presumed repaired".
-- **Must the examined stretch reach past a defect by the tolerance to close it?** We say no. It's
-  enough that all of the defect's last known stretch was examined.
-- **What is a defect's size?** We take a crack's length and a corroded patch's area. Crack width
-  and section loss aren't tracked.
-- **How close is "equally plausible"?** We say within 5 points of the best total score, since a
-  millimetre shouldn't settle a match.
+- **Is a new defect partial if it was joined across an unexamined gap?** This happens only when
+  another finding is a better match for the known defect. We show it as first seen, like any new
+  defect, and count later growth from its recorded total. That growth is marked as partly where
+  nobody looked.
 
 ## Rules that must always hold
 1. A defect in a stretch nobody examined stays open and is marked as unseen. It's never reported as
@@ -19,6 +15,8 @@
 4. A defect is only matched to one of its own kind, on its own element, within my tolerance.
 5. Inspectors' labels, and the order in which I name the files, never change a match.
 6. Nothing that an inspector recorded is lost or counted twice.
+7. Parts that are joined give the same growth as one finding with their total size, at that
+   inspection and every later one.
 
 ## Other rules
 - Names of bridges and elements are compared without regard to case or spacing. A misspelled element
@@ -26,14 +24,19 @@
 - Files for different bridges, two files with one date, and an element that's twice in a file are
   refused. Any mistake in a file stops the whole report.
 - Positions, sizes and the tolerance are whole numbers up to 1,000,000,000, and a size is above 0.
+- Crack width and section loss aren't tracked.
+- The files can't tell a repair from an oversight, so both are "presumed repaired". The examined
+  stretch needn't reach past the defect by the tolerance.
 - An examined stretch that only touches one end of a defect doesn't show any of it.
 - A defect that's wholly unexamined isn't matched even to a finding within the tolerance. That
   finding is a new defect, marked as near the old one.
 - Defects are numbered as they're first seen, so adding a later inspection renumbers none.
 - A repaired defect stays closed. Damage that comes back is a new defect, marked as near the old one.
-- There are no splits. If a defect is recorded in two parts, one continues it and the other is new,
-  unless the parts end within the tolerance of an unexamined gap that the defect ran through. Then
-  they're one partial measurement.
+- There are no splits. If a defect's parts aren't joined, one continues it and the others are new.
+- Where several findings reach one edge of an unexamined gap, the piece is the one that has most in
+  common with the defect. Its joined parts on that side of the gap count as one finding.
+- `[in 2 parts]` comes before a line's other marks, wherever those are shown. It counts every
+  recorded part, including pieces that were joined across a gap. Empty labels are left out.
 - A defect that's measured smaller has negative growth. A merger that's smaller than its parts is
   marked.
 - A year is 365.25 days. The latest rate runs from the last full measurement, and for a merger from

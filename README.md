@@ -57,6 +57,31 @@ Each inspection is a UTF-8 text file, with its own date.
 - A crack's size is its length in `mm`, and corrosion's is its area in `cm2`. The rest of the line
   is the inspector's label, which is only shown.
 
+## A defect that's recorded in parts
+Inspectors may write one crack, or one patch of corrosion, down in lengths. These are joined before
+anything is matched.
+- A finding is a **possible part** of a known open defect of its kind if it's a stretch, not a point,
+  and its middle lies in that defect's last known stretch, ends included. Its middle must also be
+  further than the tolerance from every other open defect of that kind on the element.
+- If a defect has two or more possible parts and no two overlap, they're one finding. They may touch,
+  or be any distance apart. If any two overlap, this rule joins none of them.
+- Then, where a known defect runs right through an unexamined gap, the pieces that end within the
+  tolerance of the gap's two edges are joined, whether or not they're possible parts.
+
+The joined finding runs from the first start to the last end. Its size is the total, and its labels
+are joined by ` + ` in order of position. It's matched, merged and measured like any other, and is
+partial if some of it wasn't examined. Its line is marked with the number of recorded parts:
+
+    2021-06-01  980..1640   640 mm  a + b  +40 mm since 2019-06-01 (+20.0 mm/yr) [in 2 parts]
+
+**The rule's limit.** The files can't always tell one defect in parts from two defects, so it can be
+wrong either way.
+- Separate defects within a known one's stretch are joined if they don't overlap, as when the middle
+  of a crack was repaired. A new one there then counts as the old one's growth.
+- True parts stay apart if they overlap. So does one that's a point, or whose middle is beyond the
+  last known stretch or near another defect, and so do the parts of a defect that's seen for the
+  first time. The report may then show shrinkage and a new defect, and later a merger.
+
 ## How defects are matched
 1. **Candidates.** A finding may be a known defect if they're the same kind, on the same element,
    and no further apart than the tolerance. Only the examined part of the defect counts. If some
@@ -82,11 +107,14 @@ These are proved of the functions that match defects and add to their histories:
 - A merger keeps every history that it's given. Its growth is the new size less the sizes of all its
   parts, so cracks that merely add up show no growth.
 - A partial measurement of a known defect never becomes the size that later growth is counted from.
-- Joining the pieces of a defect across an unexamined gap doesn't change the total recorded size.
+- The test for a possible part accepts exactly the findings that the rule above describes.
+- Joining parts, and pieces across an unexamined gap, doesn't change the total recorded size.
 
 The rest is only tested: reading the files, passing each element's defects to those functions,
-choosing the best pairing, finding ties and mergers, the rates, and the report's text. Pairings and
-ties are compared with a search of every pairing, and whole series with a simulated cracking beam.
+choosing which possible parts and pieces to join, choosing the best pairing, finding ties and
+mergers, the rates, and the report's text. Joining is compared with a plain version of the rule,
+pairings and ties with a search of every pairing, and whole series with a simulated cracking beam.
+That beam has to show the same growth whether its defects are written down whole or in parts.
 
 Thirty inspections of 20,000 defects take about 2 seconds and 600 MB. Memory grows with the square
 of the longest chain of defects that are each within the tolerance of the next: 2,000 take 400 MB.
