@@ -69,8 +69,9 @@ anything is matched.
   tolerance of the gap's two edges are joined, whether or not they're possible parts.
 
 The joined finding runs from the first start to the last end. Its size is the total, and its labels
-are joined by ` + ` in order of position. It's matched, merged and measured like any other, and is
-partial if some of it wasn't examined. Its line is marked with the number of recorded parts:
+are joined by ` + ` in order of position. It's matched, merged and measured like any other, and is a
+partial measurement of its known defect if some of it wasn't examined. Its line is marked with the
+number of recorded parts:
 
     2021-06-01  980..1640   640 mm  a + b  +40 mm since 2019-06-01 (+20.0 mm/yr) [in 2 parts]
 
