@@ -1,4 +1,5 @@
 // Checks the rules in NOTES.md on generated series of inspections.
+import random
 import ./defects { Defect, Event }
 import ./helpers { new_year, span }
 import ./inspections { Element, Finding, Inspection, Kind }
@@ -57,11 +58,13 @@ fn cracked_length(mask: u16, within: Stretch) -> Int {
   runs(mask).sum(run => max(0, min(run.to, within.to) - max(run.from, within.from)))
 }
 
+fn cracks_in(mask: u16) -> List<Finding> {
+  runs(mask).map(run => Finding { kind: :crack, stretch: run, size: run.to - run.from })
+}
+
 // An inspector who records exactly the cracks in the cells that are examined.
 fn faithful_inspection(index: Int, cracked: u16, examined: u16) -> Inspection {
-  findings = runs(cracked & examined)
-    .map(run => Finding { kind: :crack, stretch: run, size: run.to - run.from })
-  inspection(index, runs(examined), findings)
+  inspection(index, runs(examined), cracks_in(cracked & examined))
 }
 
 // Cells crack and never heal. Two masks are combined so that only about a quarter crack each year.
@@ -108,6 +111,81 @@ test "whatever goes unexamined, a crack that's still there is neither repaired n
     first = defect.history[0]
     finding = finding_in(first.event) else panic("a history begins with a finding")
     expect cracked_length(recorded[first.date.year - 2000], finding.stretch) == 0
+  }
+}
+
+// Returns a finding as it's written down, with each end up to `error` mm off, and often by just
+// that much. Its label says where it really is.
+fn misplaced(finding: Finding, examined: [Stretch], error: Int, edit rng: random.Rng) -> Finding {
+  truth = finding.stretch
+  seen = examined.first_where(part => truth.is_wholly_in([part])) else panic("it was examined")
+  ends = [truth.from, truth.to].map(end => {
+    offset = rng.between(-2 * error, 2 * error).clamp(-error, error)
+    (end + offset).clamp(seen.from, seen.to)
+  })
+
+  Finding { ..finding, stretch: span(ends[0], ends[1]), label: "{truth}" }
+}
+
+// Checks each line of every history against the real cracks, which `truth` has for each year.
+fn expect_true_growth(beam: ElementHistory, truth: [List<Finding>]) {
+  expect beam.defects.size == truth[truth.size - 1].size
+  for defect in with_absorbed(beam.defects) {
+    for entry in defect.history {
+      finding = finding_in(entry.event) else panic("a crack went missing")
+      index = entry.date.year - 2000
+      real = truth[index].first_where(crack => "{crack.stretch}" == finding.label)
+        else panic("cracks were joined")
+      earlier = truth.get(index - 1) else []
+      parts = earlier.filter(crack => crack.stretch.is_wholly_in([real.stretch]))
+      if entry.event is :found_again(reading) {
+        expect reading.absorbed.size + 1 == parts.size
+        expect reading.growth?.amount == real.size - parts.sum(part => part.size)
+      } else {
+        expect parts == []
+      }
+    }
+  }
+}
+
+// Two records of a position are then up to the whole tolerance apart.
+test "positions that are off by half the tolerance change no growth and no merger" (
+  years: Years,
+  seed: u64,
+) {
+  var truth = List<List<Finding>>(), series = List<Inspection>()
+  var cracked: u16 = 0, rng = random.new(seed)
+  for index, year in years {
+    cracked |= year.cracks & year.also
+    cracks = cracks_in(cracked)
+    recorded = cracks.map(crack => misplaced(crack, runs(0xffff), 15, edit rng))
+    series.push(inspection(index, runs(0xffff), recorded))
+    truth.push(cracks)
+  }
+
+  beam = track(series, 30)[0]
+  expect beam.doubts == []
+  expect_true_growth(beam, truth)
+}
+
+test "with positions off and stretches unexamined, no crack is closed or seems to shrink" (
+  years: Years,
+  seed: u64,
+) {
+  var series = List<Inspection>(), cracked: u16 = 0, rng = random.new(seed)
+  for index, year in years {
+    cracked |= year.cracks & year.also
+    examined = runs(year.examined)
+    cracks = cracks_in(cracked & year.examined)
+    recorded = cracks.map(crack => misplaced(crack, examined, 15, edit rng))
+    series.push(inspection(index, examined, recorded))
+  }
+
+  for defect in with_absorbed(track(series, 30)[0].defects) {
+    expect defect.is_open()
+    for entry in defect.history {
+      if entry.event is :found_again(reading) { expect (reading.growth?.amount else 0) >= 0 }
+    }
   }
 }
 
