@@ -86,7 +86,9 @@ wrong either way.
 ## How defects are matched
 1. **Candidates.** A finding may be a known defect if they're the same kind, on the same element,
    and no further apart than the tolerance. Only the examined part of the defect counts. If some
-   candidates come within the tolerance of its middle, the others are dropped.
+   candidates come within the tolerance of its middle, the others are dropped. If one covers it from
+   end to end, within the tolerance, so are those that don't and are under half its length, unless
+   another known defect already covered it.
 2. **Scores.** Both stretches are widened by the tolerance, and a candidate scores the percentage by
    which they overlap. The one-to-one pairing with the highest total wins.
 3. **Mergers.** A defect that's left over has merged into a finding that has spread over its middle.

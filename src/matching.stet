@@ -33,6 +33,7 @@ spec fn within(a: Stretch, b: Stretch, tolerance: Int) -> Bool {
 fn candidates(
   defect: Size,
   stretch: Stretch,
+  defects: [Outline],
   findings: [Outline],
   tolerance: Millimetres,
 ) -> List<Link> {
@@ -51,7 +52,35 @@ fn candidates(
   // A finding at the defect's tip is a last resort. Otherwise a small new crack there could take
   // the history of one that has merged, and the merger would look like growth.
   central = links.filter(link => findings[link.finding].stretch.reaches_middle(stretch, tolerance))
-  if central.is_empty() { links } else { central }
+  if central.is_empty() { return links }
+
+  // A new crack on its middle, such as one that runs across, could do the same. So a fragment isn't
+  // the defect if some finding covers it, unless that may be a longer defect that always did.
+  whole =
+    central.filter(link => not is_fragment(findings[link.finding].stretch, stretch, tolerance))
+  is_covered = whole.any(link => findings[link.finding].stretch.covers(stretch, tolerance))
+  if whole.size == central.size or not is_covered { return central }
+  if lies_alongside(defect, stretch, defects, tolerance) { central } else { whole }
+}
+
+// Whether a finding is far too short to be all of a defect.
+fn is_fragment(finding: Stretch, defect: Stretch, tolerance: Millimetres) -> Bool {
+  2 * (finding.to - finding.from) < defect.to - defect.from
+    and not finding.covers(defect, tolerance)
+}
+
+// Whether another known defect already covered this one, whose visible part is `stretch`.
+fn lies_alongside(
+  defect: Size,
+  stretch: Stretch,
+  defects: [Outline],
+  tolerance: Millimetres,
+) -> Bool {
+  for index, other in defects {
+    if index != defect and other.stretch.covers(stretch, tolerance) { return true }
+  }
+
+  false
 }
 
 // Whether `finding`, which is matched to `partner`, has taken in `defect` too. Being near isn't
@@ -105,7 +134,7 @@ pub fn match_up(
 
     stretch = defect.stretch.visible_part(examined) else continue
     visible[index] = Outline { stretch, size: defect.size }
-    links.append(candidates(index, stretch, findings, tolerance))
+    links.append(candidates(index, stretch, defects, findings, tolerance))
   }
 
   var fates = List.filled(defects.size, Fate.unmatched), partners = Map<Size, Outline>()

@@ -73,6 +73,29 @@ test "a small new crack at the tip doesn't hide a merger" {
     == [:matched(0), :absorbed(0)]
 }
 
+test "a new crack on the middle of an absorbed one doesn't hide the merger" {
+  new = each(across(1500), along(1480, 1520))
+  expect fates([along(1000, 1300), along(1400, 1600)], [along(1000, 1620), new])
+    == [:matched(0), :absorbed(0)]
+}
+
+test "a new crack across one that has grown a lot doesn't take its history" {
+  expect fates([along(1000, 1200)], [along(500, 1800), across(1100)]) == [:matched(0)]
+}
+
+test "a fragment is under half a defect's length, and short of an end by over the tolerance" {
+  expect fates([along(1000, 1400)], [along(0, 9000), along(1100, 1299)]) == [:matched(0)]
+  expect fates([along(1000, 1400)], [along(0, 9000), along(1100, 1300)]) == [:matched(1)]
+  expect fates([along(1000, 1101)], [along(0, 9000), across(1050)]) == [:matched(0)]
+  expect fates([along(1000, 1100)], [along(0, 9000), across(1050)]) == [:matched(1)]
+}
+
+test "a fragment is still matched if nothing covers the defect, or a longer one always did" {
+  expect fates([along(1000, 1400)], [along(1150, 9000), along(1150, 1250)]) == [:matched(1)]
+  expect fates([along(0, 5000), along(3000, 3200)], [along(0, 5000), across(3100)])
+    == [:matched(0), :matched(1)]
+}
+
 test "a crack that has shrunk to one end is still matched" {
   expect fates([along(1000, 2000)], [along(1000, 1200)]) == [:matched(0)]
 }

@@ -26,6 +26,11 @@ pub fn Stretch.reaches_middle(self, of: Stretch, tolerance: Millimetres) -> Bool
   2 * (@from - tolerance) <= of.from + of.to <= 2 * (@to + tolerance)
 }
 
+// Whether this stretch runs from one end of the other to the other end, within the tolerance.
+pub fn Stretch.covers(self, other: Stretch, tolerance: Millimetres) -> Bool {
+  @from <= other.from + tolerance and other.to <= @to + tolerance
+}
+
 // Whether `examined` shows any of this stretch. Merely touching one end doesn't count.
 fn Stretch.is_shown_by(self, examined: Stretch) -> Bool {
   if @from == @to { return examined.from <= @from <= examined.to }

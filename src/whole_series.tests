@@ -124,8 +124,11 @@ fn misplaced(finding: Finding, examined: [Stretch], error: Int, edit rng: random
     (end + offset).clamp(seen.from, seen.to)
   })
 
-  Finding { ..finding, stretch: span(ends[0], ends[1]), label: "{truth}" }
+  stretch = span(ends[0], if runs_across(finding) { ends[0] } else { ends[1] })
+  Finding { ..finding, stretch, label: "{truth}" }
 }
+
+fn runs_across(crack: Finding) -> Bool { crack.stretch.from == crack.stretch.to }
 
 // Checks each line of every history against the real cracks, which `truth` has for each year.
 fn expect_true_growth(beam: ElementHistory, truth: [List<Finding>]) {
@@ -137,7 +140,10 @@ fn expect_true_growth(beam: ElementHistory, truth: [List<Finding>]) {
       real = truth[index].first_where(crack => "{crack.stretch}" == finding.label)
         else panic("cracks were joined")
       earlier = truth.get(index - 1) else []
-      parts = earlier.filter(crack => crack.stretch.is_wholly_in([real.stretch]))
+      parts = earlier.filter(
+        crack => runs_across(crack) == runs_across(real)
+          and crack.stretch.is_wholly_in([real.stretch])
+      )
       if entry.event is :found_again(reading) {
         expect reading.absorbed.size + 1 == parts.size
         expect reading.growth?.amount == real.size - parts.sum(part => part.size)
@@ -187,6 +193,38 @@ test "with positions off and stretches unexamined, no crack is closed or seems t
       if entry.event is :found_again(reading) { expect (reading.growth?.amount else 0) >= 0 }
     }
   }
+}
+
+// Returns about a quarter of the cells. Generated masks tend to be nearly empty or nearly full, and
+// then two things seldom happen to one crack in one year.
+fn some_cells(edit rng: random.Rng) -> u16 { u16.wrap(rng.next() & rng.next()) }
+
+// Returns a crack that runs straight across each of these cells, `offset` mm into it.
+fn cracks_across(mask: u16, offset: Int, size: Int) -> List<Finding> {
+  var cracks = List<Finding>()
+  for cell in 0..16 {
+    if ((mask >> cell) & 1) == 0 { continue }
+    at = cell * 100 + offset
+    cracks.push(Finding { kind: :crack, stretch: span(at, at), size: size + cell })
+  }
+
+  cracks
+}
+
+test "cracks that run across change no growth and no merger, and keep their own" (seed: u64) {
+  var truth = List<List<Finding>>(), series = List<Inspection>()
+  var cracked: u16 = 0, crossed: u16 = 0, rng = random.new(seed)
+  offset = rng.below(100)
+  for index in 0..6 {
+    cracked |= some_cells(edit rng)
+    crossed |= some_cells(edit rng)
+    cracks = cracks_in(cracked) + cracks_across(crossed, offset, 50 + 7 * index)
+    recorded = cracks.map(crack => misplaced(crack, runs(0xffff), 0, edit rng))
+    series.push(inspection(index, runs(0xffff), recorded))
+    truth.push(cracks)
+  }
+
+  expect_true_growth(track(series, 30)[0], truth)
 }
 
 // An inspector who may start a new length in each cell of `cells`, after a space of `space` mm.
