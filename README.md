@@ -90,7 +90,8 @@ wrong either way.
    end to end, within the tolerance, so are those that don't and are under half its length, unless
    another known defect already covered it.
 2. **Scores.** Both stretches are widened by the tolerance, and a candidate scores the percentage by
-   which they overlap. The one-to-one pairing with the highest total wins.
+   which they overlap. A point and a stretch that's over twice the tolerance long score at most 50,
+   which is less than any two points do. The one-to-one pairing with the highest total wins.
 3. **Mergers.** A defect that's left over has merged into a finding that has spread over its middle.
    It has also merged if the finding comes within the tolerance of its middle, and is nearer in size
    to the two defects together than to the larger one. The oldest defect keeps its number, and fresh

@@ -21,7 +21,12 @@ fn score(a: Stretch, b: Stretch, tolerance: Millimetres) -> Score {
   widening = 2 * tolerance + 1
   overlap = min(a.to, b.to) - max(a.from, b.from) + widening
   lengths = a.to - a.from + b.to - b.from + 2 * widening
-  (2 * pairing.max_score * overlap).ceil_div(lengths)
+  percentage = (2 * pairing.max_score * overlap).ceil_div(lengths)
+
+  // Two points always score over half. So a crack that runs across keeps its history, even if it's
+  // recorded a little off and a new one runs along the element just where it was.
+  is_crossing = (a.from == a.to or b.from == b.to) and lengths - 2 * widening > 2 * tolerance
+  if is_crossing { min(percentage, pairing.max_score / 2) } else { percentage }
 }
 
 // Whether the gap between two stretches, if there is one, is no wider than the tolerance.

@@ -26,6 +26,9 @@ fn tied(defects: [Outline], findings: [Outline]) -> List<(Int, Int)> {
 expect score(span(100, 200), span(100, 200), 50) == 100
 expect score(span(100, 100), span(150, 150), 50) == 51
 expect score(span(0, 0), span(0, 1_000_000), 0) == 1
+expect score(span(100, 100), span(50, 150), 50) == 67
+expect score(span(100, 100), span(50, 151), 50) == 50
+expect score(span(50, 151), span(100, 100), 50) == 50
 
 test "a match may be off by the tolerance, and no more" {
   expect fates([across(1000)], [across(each(950, 1050))]) == [:matched(0)]
@@ -81,6 +84,12 @@ test "a new crack on the middle of an absorbed one doesn't hide the merger" {
 
 test "a new crack across one that has grown a lot doesn't take its history" {
   expect fates([along(1000, 1200)], [along(500, 1800), across(1100)]) == [:matched(0)]
+}
+
+test "a new crack along the element doesn't take the history of one that runs across" {
+  expect fates([across(1000)], [along(940, 1060), across(1050)]) == [:matched(1)]
+  expect tied([across(1000)], [along(940, 1060), across(1050)]) == [(0, 0), (0, 1)]
+  expect fates([across(1000)], [along(940, 1060)]) == [:matched(0)]
 }
 
 test "a fragment is under half a defect's length, and short of an end by over the tolerance" {

@@ -219,7 +219,7 @@ test "cracks that run across change no growth and no merger, and keep their own"
     cracked |= some_cells(edit rng)
     crossed |= some_cells(edit rng)
     cracks = cracks_in(cracked) + cracks_across(crossed, offset, 50 + 7 * index)
-    recorded = cracks.map(crack => misplaced(crack, runs(0xffff), 0, edit rng))
+    recorded = cracks.map(crack => misplaced(crack, runs(0xffff), 15, edit rng))
     series.push(inspection(index, runs(0xffff), recorded))
     truth.push(cracks)
   }
