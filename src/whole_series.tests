@@ -254,17 +254,19 @@ fn in_lengths(whole: Finding, habit: Habit, known: [Stretch]) -> List<Finding> {
   if is_on_one { lengths } else { [whole] }
 }
 
-// Returns all that's reported of each defect's position, size and growth.
-fn progress(series: [Inspection]) -> List<Text> {
-  with_absorbed(track(series, 30)[0].defects).map(defect => {
-    entries = defect.history.map(entry => {
-      finding = finding_in(entry.event)
-      growth = if entry.event is :found_again(reading) { reading.growth } else { none }
-      (entry.date, finding?.stretch, finding?.size, growth)
-    })
-
-    "{(defect.id, entries, defect.trend)}"
+// Returns all that's reported of a defect's position, size and growth.
+fn measurements(defect: Defect) -> Text {
+  entries = defect.history.map(entry => {
+    finding = finding_in(entry.event)
+    growth = if entry.event is :found_again(reading) { reading.growth } else { none }
+    (entry.date, finding?.stretch, finding?.size, growth)
   })
+
+  "{(entries, defect.trend)}"
+}
+
+fn progress(series: [Inspection]) -> List<Text> {
+  with_absorbed(track(series, 30)[0].defects).map(defect => "{defect.id} {measurements(defect)}")
 }
 
 test "a defect's growth is the same whether it's written down whole or in lengths" (
@@ -290,6 +292,21 @@ type Mark { is_crack: Bool, from: Step, length: Step, size: Step }
 type Marks = List<Mark> where it.size <= 8
 type Visits = List<(u16, Marks)> where 1 <= it.size <= 5
 
+// Generated visits tend to be quiet, so each test also gets five that are as crowded as can be.
+fn busy_visits(seed: u64) -> Visits {
+  var rng = random.new(seed)
+  List.filled_by(5, _ => {
+    marks = List.filled_by(8, _ => Mark {
+      is_crack: rng.chance(0.8),
+      from: rng.below(13),
+      length: max(0, rng.between(-4, 12)),
+      size: rng.below(13),
+    })
+
+    (some_cells(edit rng) & some_cells(edit rng), marks)
+  })
+}
+
 fn arbitrary_series(visits: Visits) -> List<Inspection> {
   List.filled_by(visits.size, index => {
     (skipped, marks) = visits[index]
@@ -300,7 +317,7 @@ fn arbitrary_series(visits: Visits) -> List<Inspection> {
         kind: if mark.is_crack { :crack } else { :corrosion },
         stretch: span(mark.from * 40, mark.from * 40 + mark.length * 30),
         size: 1 + mark.size * 50,
-        label: "{index}.{number}",
+        label: "F{index}.{number}",
       }
     })
 
@@ -308,8 +325,8 @@ fn arbitrary_series(visits: Visits) -> List<Inspection> {
   })
 }
 
-test "every finding is in exactly one history, of its own kind" (visits: Visits) {
-  series = arbitrary_series(visits)
+test "every finding is in exactly one history, of its own kind" (visits: Visits, seed: u64) {
+  series = arbitrary_series(each(visits, busy_visits(seed)))
   var labels = List<Text>()
   all = with_absorbed(track(series, 50)[0].defects)
   for defect in all {
@@ -339,8 +356,11 @@ fn examined_points(stretch: Stretch, examined: [Stretch]) -> List<Bool> {
   )
 }
 
-test "each inspection closes only what it examined, and matches only what's near" (visits: Visits) {
-  series = arbitrary_series(visits)
+test "each inspection closes only what it examined, and matches only what's near" (
+  visits: Visits,
+  seed: u64,
+) {
+  series = arbitrary_series(each(visits, busy_visits(seed)))
   for count in 1..series.size {
     examined = series[count].elements[0].examined
     after = track(series[..count + 1], 50)[0]
@@ -365,8 +385,8 @@ test "each inspection closes only what it examined, and matches only what's near
 
 fn report_with(series: [Inspection]) -> Text { report.render(series, 50, track(series, 50)) }
 
-test "the order of a file's lines doesn't change the report" (visits: Visits) {
-  var series = arbitrary_series(visits)
+test "the order of a file's lines doesn't change the report" (visits: Visits, seed: u64) {
+  var series = arbitrary_series(each(visits, busy_visits(seed)))
   for edit visit in series {
     for edit finding in visit.elements[0].findings { finding.label = "" }
   }
@@ -378,4 +398,95 @@ test "the order of a file's lines doesn't change the report" (visits: Visits) {
   }
 
   expect report_with(series) == expected
+}
+
+// Returns all that's decided of each defect, with no labels or numbers.
+fn decisions(history: ElementHistory) -> List<Text> {
+  all = with_absorbed(history.defects)
+  places = Map.of_pairs(List.filled_by(all.size, index => (all[index].id, index)))
+  doubts = history.doubts.map(
+    doubt => "{(doubt.date, places[doubt.defect], doubt.finding.stretch, places[doubt.listed_as])}"
+  )
+
+  doubts + all.map(defect => "{(defect.kind, defect.is_open(), measurements(defect))}")
+}
+
+test "labels never change a match, even if they're reused for other defects" (
+  visits: Visits,
+  seed: u64,
+) {
+  var series = arbitrary_series(each(visits, busy_visits(seed))), rng = random.new(seed)
+  expected = decisions(track(series, 50)[0])
+  for edit visit in series {
+    for edit finding in visit.elements[0].findings { finding.label = "C{rng.below(4)}" }
+  }
+
+  expect decisions(track(series, 50)[0]) == expected
+}
+
+test "an element's defects are the same whatever is on the others" (seed: u64) {
+  var rng = random.new(seed), together = List.filled_by(5, index => inspection(index, [], []))
+  var alone = List<List<Inspection>>()
+  for name in ["Pier 1", "Pier 2", "Deck"] {
+    var series = arbitrary_series(busy_visits(rng.next()))
+    for index, edit visit in series {
+      if index > 0 and rng.chance(0.3) {
+        visit.elements[0] = Element { name: "Beam" }
+        continue
+      }
+
+      spelling = if rng.chance(0.5) { name.upper_ascii() } else { copy name }
+      together[index].elements.push(Element { ..visit.elements[0], name: spelling })
+    }
+
+    alone.push(series)
+  }
+
+  for edit visit in together[1..] { rng.shuffle(edit visit.elements) }
+  expect track(together, 50)[1..].map(decisions)
+    == alone.map(series => decisions(track(series, 50)[0]))
+}
+
+test "the report shows every finding, unseen defect, merger and tie once" (
+  visits: Visits,
+  seed: u64,
+) {
+  series = arbitrary_series(each(visits, busy_visits(seed)))
+  beam = track(series, 50)[0]
+  text = report_with(series)
+  histories = rows_under(text, "HISTORIES")
+  for visit in series {
+    for finding in visit.elements[0].findings {
+      rows = histories.filter(row => row.has(finding.label))
+      expect rows.size == 1 and rows[0][0] == "{visit.date}"
+    }
+  }
+
+  all = with_absorbed(beam.defects)
+  for defect in all { expect histories.count(row => row[0] == "D{defect.id}") == 1 }
+
+  var mergers = List<Text>()
+  for defect in all {
+    for entry in defect.history {
+      :found_again(reading) = entry.event else continue
+      if not reading.absorbed.is_empty() { mergers.push("D{defect.id}") }
+    }
+  }
+
+  unseen = beam.defects.filter(defect => defect.is_unseen()).map(defect => "D{defect.id}")
+  closed = beam.defects.filter(defect => not defect.is_open()).map(defect => "D{defect.id}")
+  expect rows_under(text, "MERGERS").map(row => row[0]).sorted() == mergers.sorted()
+  expect rows_under(text, "UNSEEN").map(row => row[0]) == unseen
+  expect histories.filter(row => row.has("repaired")).map(row => row[0]) == closed
+  expect rows_under(text, "GONE").all(row => closed.has(row[0]))
+  expect rows_under(text, "AMBIGUOUS").map(row => row[0])
+    == beam.doubts.map(doubt => "D{doubt.defect}")
+}
+
+// Returns the words of each line in the section whose title starts with `title`.
+fn rows_under(report: Str, title: Str) -> List<List<Text>> {
+  rest = report.cut_text("\n{title}").1 else return []
+  lines = rest.lines()[1..].filter(line => not line.is_empty())
+  end = lines.find_where(line => not line.starts_with(" ")) else lines.size
+  lines[..end].map(line => line.words().map(word => copy word))
 }
