@@ -5,9 +5,10 @@
 import ./inspections { Finding }
 import ./stretches { Millimetres, Stretch }
 
-// Recorded findings that count as one. If they're a known defect's parts, and already lie on both
-// sides of an unexamined gap, `owner` is that defect's index.
-type Group { parts: List<Finding>, owner: Size? = none } where parts.size > 0
+// Recorded findings that count as one. If a known defect's parts are among them, and already lie on
+// both sides of an unexamined gap, `owners` has that defect's index. It has several once defects
+// have grown together.
+type Group { parts: List<Finding>, owners: List<Size> = [] } where parts.size > 0
 
 fn position(finding: Finding) -> (Int, Int, Int) {
   (finding.stretch.from, finding.stretch.to, finding.size)
@@ -97,11 +98,10 @@ fn group_parts(
   for index, entry in entries {
     invariant total_size(groups) == entries[..index].sum(done => done.value.sum(part => part.size))
 
-    owner = entry.key
     parts = entry.value
-    if owner is not none and are_apart(parts) {
+    if entry.key is some(owner) and are_apart(parts) {
       spans_gap = not extent(parts).is_wholly_in(examined)
-      groups.push(Group { parts, owner: if spans_gap { owner } else { none } })
+      groups.push(Group { parts, owners: if spans_gap { [owner] } else { [] } })
     } else {
       groups.append(parts.map(part => Group { parts: [part] }))
     }
@@ -122,7 +122,7 @@ fn are_apart(parts: [Finding]) -> Bool {
 // Returns what a group offers as a piece of a known defect, on one side of a gap. The defect's own
 // parts may be on both sides already, and then those on each side are a piece.
 fn Group.piece(self, defect: Size, is_on_side: pure fn(Stretch) -> Bool) -> Stretch? {
-  if @owner != defect { return extent(@parts) }
+  if not @owners.has(defect) { return extent(@parts) }
   parts = @parts.filter(part => is_on_side(part.stretch))
   if parts.is_empty() { none } else { extent(parts) }
 }
@@ -174,7 +174,7 @@ fn join_across_gaps(
       other = groups[after]
       edit group = groups[before]
       group.parts.extend(other.parts)
-      group.owner = group.owner else other.owner
+      group.owners.extend(other.owners)
       _ = groups.remove(after)
     }
   }

@@ -92,6 +92,17 @@ test "two cracks that run through one gap each keep their pieces" {
   ) == ["a + b", "c + d"]
 }
 
+test "cracks that have grown together still take in a piece that's between the second one's parts" {
+  // The middle of e is on a crack that runs across, so e is only joined at its gaps.
+  expect labels(
+    [span(0, 600), span(700, 1600), span(1350, 1350)],
+    "examined 0..200; examined 300..400; examined 500..800; examined 900..1200;"
+      + "examined 1300..1400; examined 1500..1600;"
+      + "crack 0..200 9mm a; crack 300..400 9mm b; crack 500..800 9mm c;"
+      + "crack 900..1200 9mm d; crack 1300..1400 9mm e; crack 1500..1600 9mm f",
+  ) == ["a + b + c + d + e + f"]
+}
+
 // Short stretches on a coarse grid, so that they often touch, overlap and share their ends.
 type Start = Int where 0 <= it <= 40
 type Length = Int where 0 <= it <= 8

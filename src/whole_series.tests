@@ -233,7 +233,8 @@ type Habit { cells: u16, space: Space }
 type YearsInLengths = List<(Year, Habit)> where 2 <= it.size <= 6
 
 // Writes a defect down in lengths that add up to its size. It's left whole unless they're all
-// centred on one of the `known` defects, since the files couldn't tell them from new damage.
+// centred on one of the `known` defects and clear of the rest, since the files couldn't tell them
+// from other damage.
 fn in_lengths(whole: Finding, habit: Habit, known: [Stretch]) -> List<Finding> {
   var lengths = List<Finding>(), rest = whole
   for cell in whole.stretch.from / 100..whole.stretch.to / 100 {
@@ -251,7 +252,8 @@ fn in_lengths(whole: Finding, habit: Habit, known: [Stretch]) -> List<Finding> {
   lengths.push(rest)
   middles = lengths.map(length => F64(length.stretch.from + length.stretch.to) / 2.0)
   is_on_one = known.any(run => middles.all(middle => F64(run.from) <= middle <= F64(run.to)))
-  if is_on_one { lengths } else { [whole] }
+  near = known.count(run => middles.any(middle => F64(run.from - 30) <= middle <= F64(run.to + 30)))
+  if is_on_one and near == 1 { lengths } else { [whole] }
 }
 
 // Returns all that's reported of a defect's position, size and growth.
@@ -281,6 +283,28 @@ test "a defect's growth is the same whether it's written down whole or in length
     lengths = findings.flat_map(finding => in_lengths(finding, habit, known))
     whole.push(inspection(index, runs(0xffff), findings))
     divided.push(inspection(index, runs(0xffff), lengths))
+  }
+
+  expect progress(divided) == progress(whole)
+}
+
+test "growth is the same in lengths too where stretches are skipped, and cracks run across" (
+  seed: u64,
+) {
+  var whole = List<Inspection>(), divided = List<Inspection>()
+  var cracked: u16 = 0, crossed: u16 = 0, rng = random.new(seed)
+  offset = rng.below(100)
+  for index in 0..6 {
+    open = track(whole, 30).flat_map(beam => beam.defects).filter(defect => defect.is_open())
+    known = open.map(defect => defect.stretch)
+    cracked |= some_cells(edit rng) | some_cells(edit rng)
+    crossed |= some_cells(edit rng) & some_cells(edit rng)
+    examined = ~some_cells(edit rng)
+    findings = cracks_in(cracked & examined) + cracks_across(crossed & examined, offset, 50)
+    habit = Habit { cells: u16.wrap(rng.next()), space: rng.below(91) }
+    lengths = findings.flat_map(finding => in_lengths(finding, habit, known))
+    whole.push(inspection(index, runs(examined), findings))
+    divided.push(inspection(index, runs(examined), lengths))
   }
 
   expect progress(divided) == progress(whole)
