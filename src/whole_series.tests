@@ -227,6 +227,36 @@ test "cracks that run across change no growth and no merger, and keep their own"
   expect_true_growth(track(series, 30)[0], truth)
 }
 
+test "where stretches are skipped, cracks that run across and along are still kept apart" (
+  seed: u64,
+) {
+  var series = List<Inspection>(), cracked: u16 = 0, crossed: u16 = 0, rng = random.new(seed)
+  var recorded: List<u16> = [0]
+  offset = rng.between(1, 99)
+  for index in 0..6 {
+    cracked |= some_cells(edit rng)
+    crossed |= some_cells(edit rng)
+    examined = ~some_cells(edit rng)
+    across = cracks_across(crossed & examined, offset, 50 + 7 * index)
+    series.push(inspection(index, runs(examined), cracks_in(cracked & examined) + across))
+    recorded.push(recorded[index] | (cracked & examined))
+  }
+
+  for defect in with_absorbed(track(series, 30)[0].defects) {
+    expect defect.is_open()
+    first = finding_in(defect.history[0].event) else panic("a history begins with a finding")
+    expect cracked_length(recorded[defect.history[0].date.year - 2000], first.stretch) == 0
+    for entry in defect.history {
+      :found_again(reading) = entry.event else continue
+      expect runs_across(reading.finding) == runs_across(first)
+      expect (reading.growth?.amount else 0) >= 0
+      if runs_across(first) {
+        expect reading.finding.stretch == first.stretch and reading.absorbed == []
+      }
+    }
+  }
+}
+
 // An inspector who may start a new length in each cell of `cells`, after a space of `space` mm.
 type Space = Int where 0 <= it <= 90
 type Habit { cells: u16, space: Space }
