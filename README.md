@@ -86,9 +86,10 @@ wrong either way.
 ## How defects are matched
 1. **Candidates.** A finding may be a known defect if they're the same kind, on the same element,
    and no further apart than the tolerance. Only the examined part of the defect counts. If some
-   candidates come within the tolerance of its middle, the others are dropped. If one covers it from
-   end to end, within the tolerance, so are those that don't and are under half its length, unless
-   another known defect already covered it.
+   candidates come within the tolerance of its middle, the others are dropped. A fragment, which is
+   under half the length of a defect that's over twice the tolerance long, is dropped too if another
+   candidate covers the defect from end to end, within the tolerance. It's kept if some other known
+   defect that isn't a fragment already lay on the middle.
 2. **Scores.** Both stretches are widened by the tolerance, and a candidate scores the percentage by
    which they overlap. A point and a stretch that's over twice the tolerance long score at most 50,
    which is less than any two points do. The one-to-one pairing with the highest total wins.

@@ -60,29 +60,30 @@ fn candidates(
   if central.is_empty() { return links }
 
   // A new crack on its middle, such as one that runs across, could do the same. So a fragment isn't
-  // the defect if some finding covers it, unless that may be a longer defect that always did.
+  // the defect if some finding covers it, unless that may be a neighbor that was there already.
   whole =
     central.filter(link => not is_fragment(findings[link.finding].stretch, stretch, tolerance))
   is_covered = whole.any(link => findings[link.finding].stretch.covers(stretch, tolerance))
   if whole.size == central.size or not is_covered { return central }
-  if lies_alongside(defect, stretch, defects, tolerance) { central } else { whole }
+  if has_neighbor_on_middle(defect, stretch, defects, tolerance) { central } else { whole }
 }
 
-// Whether a finding is far too short to be all of a defect.
-fn is_fragment(finding: Stretch, defect: Stretch, tolerance: Millimetres) -> Bool {
-  2 * (finding.to - finding.from) < defect.to - defect.from
-    and not finding.covers(defect, tolerance)
+// Whether `part` is far too short to be all of a defect. Positions can't show that of a short one.
+fn is_fragment(part: Stretch, defect: Stretch, tolerance: Millimetres) -> Bool {
+  defect.to - defect.from > 2 * max(part.to - part.from, tolerance)
 }
 
-// Whether another known defect already covered this one, whose visible part is `stretch`.
-fn lies_alongside(
+// Whether another known defect, and not just a fragment, lies on the middle of this one's
+// `stretch`.
+fn has_neighbor_on_middle(
   defect: Size,
   stretch: Stretch,
   defects: [Outline],
   tolerance: Millimetres,
 ) -> Bool {
   for index, other in defects {
-    if index != defect and other.stretch.covers(stretch, tolerance) { return true }
+    if index == defect or is_fragment(other.stretch, stretch, tolerance) { continue }
+    if other.stretch.reaches_middle(stretch, 0) { return true }
   }
 
   false

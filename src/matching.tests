@@ -92,16 +92,18 @@ test "a new crack along the element doesn't take the history of one that runs ac
   expect fates([across(1000)], [along(940, 1060)]) == [:matched(0)]
 }
 
-test "a fragment is under half a defect's length, and short of an end by over the tolerance" {
+test "a fragment is under half the length of a defect that's over twice the tolerance long" {
   expect fates([along(1000, 1400)], [along(0, 9000), along(1100, 1299)]) == [:matched(0)]
   expect fates([along(1000, 1400)], [along(0, 9000), along(1100, 1300)]) == [:matched(1)]
   expect fates([along(1000, 1101)], [along(0, 9000), across(1050)]) == [:matched(0)]
   expect fates([along(1000, 1100)], [along(0, 9000), across(1050)]) == [:matched(1)]
 }
 
-test "a fragment is still matched if nothing covers the defect, or a longer one always did" {
+test "a fragment is still matched if nothing covers the defect, or that may be a neighbor" {
   expect fates([along(1000, 1400)], [along(1150, 9000), along(1150, 1250)]) == [:matched(1)]
   expect fates([along(0, 5000), along(3000, 3200)], [along(0, 5000), across(3100)])
+    == [:matched(0), :matched(1)]
+  expect fates([along(0, 1300), along(1000, 1400)], [along(0, 1400), along(1150, 1250)])
     == [:matched(0), :matched(1)]
 }
 
