@@ -107,7 +107,7 @@ pub data Pairing {
   rivals: List<Link> = [],  // the other links that are in a pairing that's equally plausible
 }
 
-pub fn pair_up(links: [Link]) -> Pairing {
+fn search(links: [Link]) -> Pairing {
   claim every pair in result.pairs { links.has(pair) }
 
   var pairing = Pairing {}
@@ -121,4 +121,50 @@ pub fn pair_up(links: [Link]) -> Pairing {
   }
 
   pairing
+}
+
+// Returns the pairs by one of their ends. The library's solver has no proof, so this is where its
+// answer is checked.
+fn index_by(pairs: [Link], end: pure fn(Link) -> Size) -> Map<Size, Link> {
+  claim every pair in pairs { result.get(end(pair)) == pair }
+  claim every key, pair in result { pairs.has(pair) and end(pair) == key }
+
+  var index = Map<Size, Link>()
+  for pair in pairs {
+    if index.put(end(pair), pair) is not none { panic("a pairing uses nothing twice") }
+  }
+
+  index
+}
+
+// Whether putting `link` in place of the pairs that have its defect or its finding would lose no
+// more than the margin.
+pub spec fn ties_directly(link: Link, pairs: [Link]) -> Bool {
+  link.score + tie_margin
+    >= (pairs.first_where(pair => pair.defect == link.defect)?.score else 0)
+      + (pairs.first_where(pair => pair.finding == link.finding)?.score else 0)
+}
+
+pub fn pair_up(links: [Link]) -> Pairing {
+  claim every pair in result.pairs { links.has(pair) }
+  claim every a in result.pairs {
+    every b in result.pairs { a == b or (a.defect != b.defect and a.finding != b.finding) }
+  }
+
+  claim every link in links {
+    if ties_directly(link, result.pairs) { result.pairs.has(link) or result.rivals.has(link) }
+  }
+
+  Pairing { pairs, rivals } = search(links)
+  by_defect = index_by(pairs, pair => pair.defect)
+  by_finding = index_by(pairs, pair => pair.finding)
+
+  // The search finds these too, but a direct tie is then reported whatever the search does.
+  direct = links.filter(link => {
+    displaced =
+      (by_defect.get(link.defect)?.score else 0) + (by_finding.get(link.finding)?.score else 0)
+    link.score + tie_margin >= displaced and by_defect.get(link.defect) != link
+  })
+
+  Pairing { pairs, rivals: Set.of(rivals + direct).keys() }
 }
