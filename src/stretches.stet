@@ -85,6 +85,15 @@ pub fn Stretch.visible_part(self, examined: [Stretch]) -> Stretch? {
   claim (result is not none) == looked_at_any(examined, self)
   claim if result is some(part) { @from <= part.from and part.to <= @to }
 
+  // It runs from the first millimetre that somebody looked at to the last.
+  claim if result is some(part) and @from < @to {
+    looked_at(examined, part.from)
+      and looked_at(examined, part.to - 1)
+      and every position in @from..@to {
+        if looked_at(examined, position) { part.from <= position < part.to }
+      }
+  }
+
   prove @is_partly_in(examined) == looked_at_any(examined, self)
   parts = examined.filter(part => @is_shown_by(part))
   first = try parts.min_by(part => part.from)
