@@ -13,6 +13,10 @@ pub data Matches {
   rivals: List<Link>,  // matches that weren't made, but are as plausible as those that were
 }
 
+pub spec fn Matches.lists(self, defect: Int, finding: Int) -> Bool {
+  any rival in @rivals { rival.defect == defect and rival.finding == finding }
+}
+
 // How much two stretches overlap once each is widened by the tolerance, as a percentage of their
 // mean length, rounded up. Both ends count, so that a point has a length.
 fn score(a: Stretch, b: Stretch, tolerance: Millimetres) -> Score {
@@ -194,6 +198,46 @@ fn all_candidates(
   (visible, links)
 }
 
+// Marks each pair's defect as matched. Returns the defect that each of their findings has.
+fn pair_off(
+  edit fates: List<Fate>,
+  pairs: [Link],
+  visible: Map<Size, Outline>,
+) -> Map<Size, Outline> {
+  proved require pairing.is_one_to_one(pairs)
+  claim fates.size == old fates.size
+  claim every index, fate in fates {
+    fate == (old fates)[index]
+      or any pair in pairs { pair.defect == index and fate == :matched(pair.finding) }
+  }
+
+  claim every pair in pairs {
+    fates[pair.defect] == :matched(pair.finding)
+      and result.get(pair.finding) == visible[pair.defect]
+  }
+
+  claim every finding, _ in result {
+    any pair in pairs { pair.finding == finding }
+  }
+
+  var partners = Map<Size, Outline>()
+  for pair in pairs {
+    fates[pair.defect] = :matched(pair.finding)
+    partners[pair.finding] = visible[pair.defect]
+  }
+
+  partners
+}
+
+// Whether a possible merger was made, lost clearly to the one that was, or is among the `ties`.
+spec fn is_settled(link: Link, mergers: [Link], fates: [Fate], ties: [Link]) -> Bool {
+  any host in mergers {
+    host.defect == link.defect
+      and fates.get(link.defect) == :absorbed(host.finding)
+      and (link == host or link.score + 5 < host.score or ties.has(link))
+  }
+}
+
 // Gives each defect that has a possible merger to its best host. Returns the mergers that tie with
 // those.
 fn absorb(edit fates: List<Fate>, mergers: [Link]) -> List<Link> {
@@ -203,10 +247,15 @@ fn absorb(edit fates: List<Fate>, mergers: [Link]) -> List<Link> {
       or any link in mergers { link.defect == index and fate == :absorbed(link.finding) }
   }
 
-  claim every link in mergers { fates[link.defect] is :absorbed(_) }
+  claim every link in mergers { is_settled(link, mergers, fates, result) }
 
   var rivals = List<Link>()
-  for defect, hosts in mergers.group_by(link => link.defect) {
+  by_defect = mergers.group_by(link => link.defect)
+  for defect, hosts in by_defect {
+    invariant every link in mergers {
+      _rest.has(link.defect) or is_settled(link, mergers, fates, rivals)
+    }
+
     host = hosts.max_by(link => link.score) else panic("a group isn't empty")
     fates[defect] = :absorbed(host.finding)
     rivals.extend(
@@ -262,28 +311,79 @@ pub fn match_up(
     }
   }
 
-  (visible, links) = all_candidates(defects, findings, examined, tolerance)
-
-  var fates = List.filled(defects.size, Fate.unmatched), partners = Map<Size, Outline>()
-  best = pairing.pair_up(links)
-  for done, pair in best.pairs {
-    invariant every index, fate in fates {
-      fate is :unmatched or any made in best.pairs[..done] {
-        made.defect == index and fate == :matched(made.finding)
+  // Where two defects tie for a finding, the loser is listed, unless it has merged into the
+  // finding.
+  claim every index, fate in result.fates {
+    every winner, won in result.fates {
+      if fate is not :matched(_)
+          and won is :matched(finding)
+          and defects[index].visible(examined) is some(loser)
+          and defects[winner].visible(examined) is some(partner)
+          and is_contender(finding, loser.stretch, findings, tolerance)
+          and score(loser.stretch, findings[finding].stretch, tolerance) + 5
+            >= score(partner.stretch, findings[finding].stretch, tolerance) {
+        result.lists(index, finding)
+          or (fate == :absorbed(finding)
+            and is_merger(findings[finding], loser, partner, tolerance))
       }
     }
+  }
 
-    invariant every made in best.pairs[..done] {
-      fates[made.defect] == :matched(made.finding)
-        and partners.get(made.finding) == visible.get(made.defect)
+  // Where two findings tie for a defect, the one that's left as new is listed.
+  claim every index, fate in result.fates {
+    every other in 0..findings.size {
+      if fate is :matched(finding)
+          and not result.fates.has(:matched(other))
+          and defects[index].visible(examined) is some(defect)
+          and is_contender(other, defect.stretch, findings, tolerance)
+          and score(defect.stretch, findings[other].stretch, tolerance) + 5
+            >= score(defect.stretch, findings[finding].stretch, tolerance) {
+        result.lists(index, other)
+      }
     }
+  }
 
-    invariant every finding, _ in partners {
-      any made in best.pairs[..done] { made.finding == finding }
+  // Where two findings tie to have absorbed a defect, the one that didn't is listed.
+  claim every index, fate in result.fates {
+    every neighbor, theirs in result.fates {
+      if fate is :absorbed(host)
+          and theirs is :matched(other)
+          and other != host
+          and defects[index].visible(examined) is some(defect)
+          and defects[neighbor].visible(examined) is some(partner)
+          and is_contender(other, defect.stretch, findings, tolerance)
+          and is_merger(findings[other], partner, defect, tolerance)
+          and score(defect.stretch, findings[other].stretch, tolerance) + 5
+            >= score(defect.stretch, findings[host].stretch, tolerance) {
+        result.lists(index, other)
+      }
     }
+  }
 
-    fates[pair.defect] = :matched(pair.finding)
-    partners[pair.finding] = visible[pair.defect]
+  (visible, links) = all_candidates(defects, findings, examined, tolerance)
+
+  best = pairing.pair_up(links)
+  var fates = List.filled(defects.size, Fate.unmatched)
+  partners = pair_off(edit fates, best.pairs, visible)
+
+  prove every link in links {
+    every made in best.pairs {
+      if fates[link.defect] is :unmatched
+          and made.finding == link.finding
+          and link.score + 5 >= made.score {
+        pairing.ties_directly(link, best.pairs) and best.rivals.has(link)
+      }
+    }
+  }
+
+  prove every link in links {
+    every made in best.pairs {
+      if made.defect == link.defect
+          and not partners.has(link.finding)
+          and link.score + 5 >= made.score {
+        pairing.ties_directly(link, best.pairs) and best.rivals.has(link)
+      }
+    }
   }
 
   // Each of these links has a partner, or the pairing would have used it.
@@ -305,19 +405,45 @@ pub fn match_up(
     }
   }
 
-  var rivals = Set.of(absorb(edit fates, mergers))
+  host_ties = absorb(edit fates, mergers)
   prove every made in best.pairs { fates[made.defect] == :matched(made.finding) }
-  for link in best.rivals {
-    // Which part of a merger was paired doesn't matter, if it's a merger either way round.
-    is_same_merger = fates[link.defect] == :absorbed(link.finding)
-      and has_absorbed(
+
+  // Which part of a merger was paired doesn't matter, if it's a merger either way round.
+  pair_ties = best.rivals.filter(
+    link => fates[link.defect] != :absorbed(link.finding)
+      or not has_absorbed(
         findings[link.finding],
         visible[link.defect],
         partners[link.finding],
         tolerance,
       )
-    if not is_same_merger { rivals.add(link) }
+  )
+
+  var rivals = Set.of(host_ties)
+  rivals.extend(pair_ties)
+  matches = Matches { fates, rivals: rivals.keys() }
+  prove every link in pair_ties { matches.lists(link.defect, link.finding) }
+  prove every link in host_ties { matches.lists(link.defect, link.finding) }
+  prove every link in links {
+    every made in best.pairs {
+      if made.defect == link.defect
+          and not matches.fates.has(:matched(link.finding))
+          and link.score + 5 >= made.score {
+        matches.lists(link.defect, link.finding)
+      }
+    }
   }
 
-  Matches { fates, rivals: rivals.keys() }
+  prove every link in mergers {
+    every host in links {
+      if host.defect == link.defect
+          and matches.fates[link.defect] == :absorbed(host.finding)
+          and host.finding != link.finding
+          and link.score + 5 >= host.score {
+        matches.lists(link.defect, link.finding)
+      }
+    }
+  }
+
+  matches
 }

@@ -137,6 +137,12 @@ fn index_by(pairs: [Link], end: pure fn(Link) -> Size) -> Map<Size, Link> {
   index
 }
 
+pub spec fn is_one_to_one(pairs: [Link]) -> Bool {
+  every a in pairs {
+    every b in pairs { a == b or (a.defect != b.defect and a.finding != b.finding) }
+  }
+}
+
 // Whether putting `link` in place of the pairs that have its defect or its finding would lose no
 // more than the margin.
 pub spec fn ties_directly(link: Link, pairs: [Link]) -> Bool {
@@ -147,10 +153,7 @@ pub spec fn ties_directly(link: Link, pairs: [Link]) -> Bool {
 
 pub fn pair_up(links: [Link]) -> Pairing {
   claim every pair in result.pairs { links.has(pair) }
-  claim every a in result.pairs {
-    every b in result.pairs { a == b or (a.defect != b.defect and a.finding != b.finding) }
-  }
-
+  claim is_one_to_one(result.pairs)
   claim every link in links {
     if ties_directly(link, result.pairs) { result.pairs.has(link) or result.rivals.has(link) }
   }
