@@ -42,7 +42,38 @@ pub type Defect {
   pub readonly history: List<Entry>,
 } where history.size > 0
 
+// Something that can be added up over histories, to show that none of it is lost or counted twice.
+pub type Tally = defects_numbered(Id) | size_recorded(Kind, time.Date)
+
+pub spec fn Tally.of_id(self, id: Int) -> Int {
+  if self is :defects_numbered(wanted) and wanted == id { 1 } else { 0 }
+}
+
+pub spec fn Tally.of_finding(self, date: time.Date, finding: Finding) -> Int {
+  if self == :size_recorded(finding.kind, date) { finding.size } else { 0 }
+}
+
+// This takes in the histories of all that the defect has absorbed.
+pub spec fn Tally.of_defect(self, defect: Defect) -> Int {
+  @of_id(defect.id) + defect.history.sum(entry => @of_entry(entry))
+}
+
+spec fn Tally.of_entry(self, entry: Entry) -> Int {
+  match entry.event {
+    :first_seen(finding) => @of_finding(entry.date, finding)
+    :found_again(reading) =>
+      @of_finding(entry.date, reading.finding) + reading.absorbed.sum(part => @of_defect(part))
+    :unseen | :partly_examined | :contested | :repaired => 0
+  }
+}
+
+pub spec fn Tally.of_defects(self, all: [Defect]) -> Int { all.sum(defect => @of_defect(defect)) }
+
 pub fn Defect.new(id: Id, date: time.Date, finding: Finding) -> Defect {
+  claim every tally: Tally {
+    tally.of_defect(result) == tally.of_id(id) + tally.of_finding(date, finding)
+  }
+
   Defect {
     id,
     kind: finding.kind,
@@ -83,6 +114,13 @@ pub fn Defect.record_finding(
     and reading.finding == finding
     and reading.absorbed == old absorbed
   claim @history[..@history.size - 1] == old @history
+  claim @id == old @id and @kind == old @kind and @updated_on() == date
+  claim every tally: Tally {
+    tally.of_defect(self)
+      == tally.of_defect(old self)
+        + tally.of_defects(old absorbed)
+        + tally.of_finding(date, finding)
+  }
 
   // Growth leaves out all that was there before, both since the last measurement and overall.
   claim if @latest() is :found_again(reading) and reading.growth is some(growth) {
@@ -162,7 +200,8 @@ pub fn Defect.record_absence(edit self, date: time.Date, examined: [Stretch], lo
 
   // Nothing that's known of the defect changes.
   claim self == Defect { ..old self, history: @history }
-  claim @history[..@history.size - 1] == old @history
+  claim @history[..@history.size - 1] == old @history and @updated_on() == date
+  claim every tally: Tally { tally.of_defect(self) == tally.of_defect(old self) }
 
   event: Event = if @stretch.is_wholly_in(examined) {
     if lost_tie { :contested } else { :repaired }

@@ -83,6 +83,7 @@ fn group_parts(
   tolerance: Millimetres,
 ) -> List<Group> {
   claim total_size(result) == findings.sum(finding => finding.size)
+  claim every group in result { findings.has(group.parts[0]) }
 
   ordered = findings.sorted_by(position)
   by_owner = ordered.group_by(finding => owner_of(finding.stretch, known, tolerance))
@@ -162,6 +163,9 @@ fn join_across_gaps(
   tolerance: Millimetres,
 ) {
   claim total_size(groups) == total_size(old groups)
+  claim every group in groups {
+    any was in old groups { was.parts[0] == group.parts[0] }
+  }
 
   for gap in stretches.gaps(examined) {
     for index, defect in known {
@@ -189,6 +193,9 @@ pub fn join(
   tolerance: Millimetres,
 ) -> List<Finding> {
   claim result.sum(finding => finding.size) == findings.sum(finding => finding.size)
+  claim every joined in result {
+    any finding in findings { finding.kind == joined.kind }
+  }
 
   var groups = group_parts(findings, known, examined, tolerance)
 

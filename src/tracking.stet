@@ -1,8 +1,8 @@
 // Follows every defect through a series of inspections.
 import time
-import ./defects { Defect, Id }
+import ./defects { Defect, Id, Tally }
 import ./inspections { Element, Finding, Inspection, Kind }
-import ./matching { Outline }
+import ./matching { Fate, Matches, Outline }
 import ./pieces
 import ./remarks { Coverage, Remark }
 import ./stretches { Millimetres, Stretch }
@@ -35,12 +35,27 @@ fn Visit.of(date: time.Date, kind: Kind, element: Element) -> Visit {
 
 // Removes the open defects of one kind, and returns them oldest first.
 fn ElementHistory.take_open(edit self, kind: Kind) -> List<Defect> {
+  claim result == (old @defects).filter(defect => defect.kind == kind and defect.is_open())
+  claim @defects == (old @defects).filter(defect => not (defect.kind == kind and defect.is_open()))
+  claim every tally: Tally {
+    tally.of_defects(@defects) + tally.of_defects(result) == tally.of_defects(old @defects)
+  }
+
   var open = List<Defect>()
   for defect in replace(edit @defects, []) {
     if defect.kind == kind and defect.is_open() { open.push(defect) } else { @defects.push(defect) }
   }
 
   open
+}
+
+// How many of the numbers in `first..next` a tally counts.
+spec fn numbered(tally: Tally, first: Int, next: Int) -> Int {
+  if tally is :defects_numbered(id) and first <= id < next { 1 } else { 0 }
+}
+
+spec fn recorded(tally: Tally, date: time.Date, findings: [Finding]) -> Int {
+  findings.sum(finding => tally.of_finding(date, finding))
 }
 
 // Returns the defect that a finding is. `sources` are the known ones it continues, oldest first.
@@ -50,6 +65,14 @@ fn defect_for(
   take sources: List<Defect>,
   edit next_id: Id,
 ) -> Defect {
+  claim next_id >= old next_id
+  claim every tally: Tally {
+    tally.of_defect(result)
+      == tally.of_defects(old sources)
+        + numbered(tally, old next_id, next_id)
+        + tally.of_finding(visit.date, finding)
+  }
+
   if sources.is_empty() {
     next_id += 1
     return Defect(next_id - 1, visit.date, finding)
@@ -60,41 +83,86 @@ fn defect_for(
   oldest
 }
 
-fn ElementHistory.add_visit(
-  edit self,
-  take visit: Visit,
-  tolerance: Millimetres,
-  edit next_id: Id,
-) {
-  open = @take_open(visit.kind)
-  open_ids = open.map(defect => defect.id)
-  visit.findings =
-    pieces.join(visit.findings, open.map(defect => defect.stretch), visit.examined, tolerance)
-  matches = matching.match_up(
-    open.map(defect => Outline { stretch: defect.stretch, size: defect.size }),
-    visit.findings.map(finding => Outline { stretch: finding.stretch, size: finding.size }),
-    visit.examined,
-    tolerance,
-  )
-
-  tied = Set.of(matches.rivals.map(rival => rival.defect))
-  var sources = List.filled(visit.findings.size, List<Defect>())
-  for index, defect in take open {
-    match matches.fates[index] {
-      :matched(finding) | :absorbed(finding) => sources[finding].push(defect)
-      :unmatched => {
-        var absent = defect
-        absent.record_absence(visit.date, visit.examined, tied.has(index))
-        @defects.push(absent)
-      }
-    }
+// Returns a defect for each of the visit's findings, given the known defects that each continues.
+fn defects_for(visit: Visit, take sources: List<List<Defect>>, edit next_id: Id) -> List<Defect> {
+  require sources.size == visit.findings.size
+  claim next_id >= old next_id
+  claim every tally: Tally {
+    tally.of_defects(result)
+      == (old sources).sum(known => tally.of_defects(known))
+        + numbered(tally, old next_id, next_id)
+        + recorded(tally, visit.date, visit.findings)
   }
 
   var found = List<Defect>()
   for index, known in take sources {
+    invariant next_id >= old next_id
+    invariant every tally: Tally {
+      tally.of_defects(found)
+        == (old sources)[..index].sum(done => tally.of_defects(done))
+          + numbered(tally, old next_id, next_id)
+          + recorded(tally, visit.date, visit.findings[..index])
+    }
+
     found.push(defect_for(visit.findings[index], visit, known, edit next_id))
   }
 
+  found
+}
+
+// Returns the open defects that each finding continues, and the rest, with their absence recorded.
+fn share_out(
+  take open: List<Defect>,
+  visit: Visit,
+  matches: Matches,
+) -> (List<List<Defect>>, List<Defect>) {
+  claim result.0.size == visit.findings.size
+  claim every tally: Tally {
+    result.0.sum(known => tally.of_defects(known)) + tally.of_defects(result.1)
+      == tally.of_defects(old open)
+  }
+
+  tied = Set.of(matches.rivals.map(rival => rival.defect))
+  var sources = List.filled(visit.findings.size, List<Defect>()), absent = List<Defect>()
+  for index, defect in take open {
+    invariant every tally: Tally {
+      sources.sum(known => tally.of_defects(known)) + tally.of_defects(absent)
+        == tally.of_defects((old open)[..index])
+    }
+
+    match matches.fates[index] {
+      :matched(finding) | :absorbed(finding) => sources[finding].push(defect)
+      :unmatched => {
+        var missing = defect
+        missing.record_absence(visit.date, visit.examined, tied.has(index))
+        absent.push(missing)
+      }
+    }
+  }
+
+  (sources, absent)
+}
+
+// Puts the open defects back, and adds the new ones, once matching has decided which is which.
+fn ElementHistory.apply(
+  edit self,
+  take open: List<Defect>,
+  visit: Visit,
+  matches: Matches,
+  edit next_id: Id,
+) {
+  claim next_id >= old next_id
+  claim every tally: Tally {
+    tally.of_defects(@defects)
+      == tally.of_defects(old @defects)
+        + tally.of_defects(old open)
+        + numbered(tally, old next_id, next_id)
+        + recorded(tally, visit.date, visit.findings)
+  }
+
+  open_ids = open.map(defect => defect.id)
+  (sources, absent) = share_out(open, visit, matches)
+  found = defects_for(visit, sources, edit next_id)
   for rival in matches.rivals.sorted_by(rival => (rival.defect, rival.finding)) {
     @doubts.push(Doubt {
       date: visit.date,
@@ -105,8 +173,52 @@ fn ElementHistory.add_visit(
     })
   }
 
+  @defects.append(absent)
   @defects.append(found)
   @defects.sort_by(defect => defect.id)
+}
+
+fn ElementHistory.add_visit(
+  edit self,
+  take visit: Visit,
+  tolerance: Millimetres,
+  edit next_id: Id,
+) {
+  proved require every finding in visit.findings { finding.kind == visit.kind }
+  claim next_id >= old next_id
+  claim every tally: Tally {
+    tally.of_defects(@defects)
+      == tally.of_defects(old @defects)
+        + numbered(tally, old next_id, next_id)
+        + recorded(tally, old visit.date, old visit.findings)
+  }
+
+  open = @take_open(visit.kind)
+  visit.findings =
+    pieces.join(visit.findings, open.map(defect => defect.stretch), visit.examined, tolerance)
+  prove every finding in visit.findings { finding.kind == visit.kind }
+  prove every tally: Tally {
+    recorded(tally, visit.date, visit.findings) == recorded(tally, visit.date, old visit.findings)
+  } by {
+    all_or_nothing(tally, visit.date, visit.kind, visit.findings)
+    all_or_nothing(tally, visit.date, visit.kind, old visit.findings)
+  }
+
+  matches = matching.match_up(
+    open.map(defect => Outline { stretch: defect.stretch, size: defect.size }),
+    visit.findings.map(finding => Outline { stretch: finding.stretch, size: finding.size }),
+    visit.examined,
+    tolerance,
+  )
+
+  @apply(open, visit, matches, edit next_id)
+}
+
+// A tally counts all of the findings of one kind and date, or none of them.
+proof fn all_or_nothing(tally: Tally, date: time.Date, kind: Kind, findings: [Finding]) {
+  require every finding in findings { finding.kind == kind }
+  claim recorded(tally, date, findings)
+    == if tally == :size_recorded(kind, date) { findings.sum(finding => finding.size) } else { 0 }
 }
 
 fn ElementHistory.add_inspection(
