@@ -41,6 +41,10 @@ pub data Mistake { line_number: Int, problem: Problem }
 // Two names of a bridge or an element are the same if only their case and spacing differ.
 pub fn name_key(name: Str) -> Text { unicode.name_key(unicode.words(name).join(" ")) }
 
+pub spec fn Inspection.has_distinct_elements(self) -> Bool {
+  @elements.all_distinct(element => name_key(element.name))
+}
+
 // A line that isn't blank or a comment.
 type Line { number: Int, keyword: Str, values: List<Str> }
 
@@ -93,6 +97,8 @@ fn Line.parse_finding(self, kind: Kind) -> Finding {
 
 // Reads the lines below an `element` line, which may be in any order.
 fn parse_element(take name: Text, lines: [Line]) -> Element {
+  claim if succeeds { result.name == old name }
+
   examined = lines.filter(line => line.keyword == "examined").map(line => line.parse_examined())
   var findings = List<Finding>()
   for line in lines {
@@ -107,8 +113,13 @@ fn parse_element(take name: Text, lines: [Line]) -> Element {
 }
 
 fn parse_elements(lines: [Line]) -> List<Element> {
+  claim if succeeds { result.all_distinct(element => name_key(element.name)) }
+
   var elements = List<Element>(), keys = Set<Text>(), rest = lines
   while rest.first() is some(heading) {
+    invariant elements.all_distinct(element => name_key(element.name))
+    invariant every element in elements { keys.has(name_key(element.name)) }
+
     if heading.keyword != "element" { fail heading.mistake(:no_element) }
     name = heading.values.join(" ")
     if name.is_empty() { fail heading.mistake(:no_name) }
@@ -124,6 +135,8 @@ fn parse_elements(lines: [Line]) -> List<Element> {
 }
 
 pub fn parse(text: Str) -> Inspection {
+  claim if succeeds { result.has_distinct_elements() }
+
   lines = split_lines(text)
   first = lines.get(0) else fail Mistake { line_number: 1, problem: :no_bridge }
   if first.keyword != "bridge" or first.values.is_empty() { fail first.mistake(:no_bridge) }

@@ -24,6 +24,8 @@ Options is cli.Cli { files as "FILE", tolerance as "-t --tolerance MM" }
 type Failure = invalid_input(Text) | read_failed(Text) | write_failed(Text)
 
 fn read_inspection(file: cli.File) -> InspectionFile {
+  claim if succeeds { result.inspection.has_distinct_elements() }
+
   text = io.read_text(file.path()) catch e { fail Failure.read_failed(e.unquoted()) }
   inspection = inspections.parse(text) catch mistake {
     fail Failure.invalid_input("{file.text()}:{mistake.line_number}: {mistake.problem.message}")

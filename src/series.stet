@@ -13,6 +13,21 @@ pub fn Conflict.message(self) -> Text {
 }
 
 pub fn in_order(take files: List<InspectionFile>) -> List<Inspection> {
+  // Only one list meets these, so the order in which the files are named doesn't matter.
+  claim if succeeds {
+    is_permutation(result, (old files).map(file => file.inspection))
+  }
+
+  claim if succeeds {
+    every index in 1..result.size { result[index - 1].date < result[index].date }
+  }
+
+  claim if succeeds {
+    every inspection in result {
+      any file in old files { file.inspection == inspection }
+    }
+  }
+
   files.sort_by(file => file.inspection.date)
   for index in 1..files.size {
     earlier = files[index - 1]

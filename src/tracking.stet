@@ -228,6 +228,14 @@ fn ElementHistory.add_inspection(
   tolerance: Millimetres,
   edit next_id: Id,
 ) {
+  claim next_id >= old next_id
+  claim every tally: Tally {
+    tally.of_defects(@defects)
+      == tally.of_defects(old @defects)
+        + numbered(tally, old next_id, next_id)
+        + recorded(tally, date, element.findings)
+  }
+
   for kind in Kind.all {
     @add_visit(Visit.of(date, kind, element), tolerance, edit next_id)
   }
@@ -240,22 +248,96 @@ fn ElementHistory.add_inspection(
   @coverage[date] = element.examined
 }
 
-// The series has to be in order of date. Elements are returned in the order that they first appear.
-pub fn track(series: [Inspection], tolerance: Millimetres) -> List<ElementHistory> {
-  var histories = Map<Text, ElementHistory>(), next_id = 1
-  for inspection in series {
-    var inspected = Map<Text, Element>()
-    for element in inspection.elements {
-      key = inspections.name_key(element.name)
-      inspected[key] = element
-      if not histories.has(key) { histories[key] = ElementHistory { name: element.name } }
+spec fn in_histories(tally: Tally, histories: [ElementHistory]) -> Int {
+  histories.sum(history => tally.of_defects(history.defects))
+}
+
+spec fn in_elements(tally: Tally, date: time.Date, elements: [Element]) -> Int {
+  elements.sum(element => recorded(tally, date, element.findings))
+}
+
+spec fn in_file(tally: Tally, inspection: Inspection) -> Int {
+  in_elements(tally, inspection.date, inspection.elements)
+}
+
+// Adds an inspection to the history of every element, whether or not it's in the file.
+fn add_to_all(
+  edit histories: Map<Text, ElementHistory>,
+  inspection: Inspection,
+  tolerance: Millimetres,
+  edit next_id: Id,
+) {
+  proved require inspection.has_distinct_elements()
+  claim next_id >= old next_id
+  claim every tally: Tally {
+    in_histories(tally, histories.values())
+      == in_histories(tally, (old histories).values())
+        + numbered(tally, old next_id, next_id)
+        + in_file(tally, inspection)
+  }
+
+  var inspected = Map<Text, Element>()
+  for index, element in inspection.elements {
+    invariant every key, _ in inspected {
+      histories.has(key)
+        and any done in inspection.elements[..index] { inspections.name_key(done.name) == key }
     }
 
-    for key, edit history in histories {
-      // An element that the file leaves out wasn't examined at all.
-      element = inspected.swap_remove(key) else Element { name: history.name }
-      history.add_inspection(inspection.date, element, tolerance, edit next_id)
+    invariant every tally: Tally {
+      in_histories(tally, histories.values()) == in_histories(tally, (old histories).values())
     }
+
+    invariant every tally: Tally {
+      in_elements(tally, inspection.date, inspected.values())
+        == in_elements(tally, inspection.date, inspection.elements[..index])
+    }
+
+    key = inspections.name_key(element.name)
+    inspected[key] = element
+    if not histories.has(key) { histories[key] = ElementHistory { name: element.name } }
+  }
+
+  for key, edit history in histories {
+    invariant next_id >= old next_id
+    invariant every left, _ in inspected { _rest.has(left) }
+    invariant every tally: Tally {
+      in_histories(tally, histories.values())
+          + in_elements(tally, inspection.date, inspected.values())
+        == in_histories(tally, (old histories).values())
+          + numbered(tally, old next_id, next_id)
+          + in_file(tally, inspection)
+    }
+
+    // An element that the file leaves out wasn't examined at all.
+    element = inspected.swap_remove(key) else Element { name: history.name }
+    history.add_inspection(inspection.date, element, tolerance, edit next_id)
+  }
+}
+
+// The series has to be in order of date. Elements are returned in the order that they first appear.
+pub fn track(series: [Inspection], tolerance: Millimetres) -> List<ElementHistory> {
+  proved require every inspection in series { inspection.has_distinct_elements() }
+
+  // For each kind and date, the histories hold just the size that was recorded.
+  claim every kind: Kind {
+    every date: time.Date {
+      in_histories(:size_recorded(kind, date), result)
+        == series.sum(inspection => in_file(:size_recorded(kind, date), inspection))
+    }
+  }
+
+  // No defect is there twice.
+  claim every id: Id { in_histories(:defects_numbered(id), result) <= 1 }
+
+  var histories = Map<Text, ElementHistory>(), next_id = 1
+  for index, inspection in series {
+    invariant next_id >= 1
+    invariant every tally: Tally {
+      in_histories(tally, histories.values())
+        == numbered(tally, 1, next_id) + series[..index].sum(done => in_file(tally, done))
+    }
+
+    add_to_all(edit histories, inspection, tolerance, edit next_id)
   }
 
   histories.values()
