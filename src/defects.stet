@@ -101,6 +101,44 @@ pub fn Defect.is_unseen(self) -> Bool {
 
 pub fn Defect.is_open(self) -> Bool { @latest() is not :repaired }
 
+// Whether this is `before`, with one more entry for `date`.
+pub spec fn Defect.continues(self, before: Defect, date: time.Date) -> Bool {
+  @id == before.id
+    and @kind == before.kind
+    and @history[..@history.size - 1] == before.history
+    and @updated_on() == date
+}
+
+// Whether `before` was recorded as `finding` on `date`, and this defect has its history. It either
+// continues it, with growth that leaves out every earlier size, or has absorbed it.
+pub spec fn Defect.has_found(self, before: Defect, date: time.Date, finding: Finding) -> Bool {
+  :found_again(reading) = @latest() else return false
+  fresh = finding.size - before.size - reading.absorbed.sum(part => part.size)
+  reading.finding == finding
+    and @updated_on() == date
+    and (reading.absorbed.has(before)
+      or (@continues(before, date) and (reading.growth?.amount else fresh) == fresh))
+}
+
+// Whether this is `before` after an inspection that didn't record it, with the right status.
+pub spec fn Defect.has_missed(
+  self,
+  before: Defect,
+  date: time.Date,
+  examined: [Stretch],
+  lost_tie: Bool,
+) -> Bool {
+  seen_all = stretches.looked_at_all(examined, before.stretch)
+  seen_any = stretches.looked_at_any(examined, before.stretch)
+  @continues(before, date) and match @latest() {
+    :repaired => seen_all and not lost_tie
+    :contested => seen_all and lost_tie
+    :partly_examined => seen_any and not seen_all
+    :unseen => not seen_any
+    :first_seen(_) | :found_again(_) => false
+  }
+}
+
 // Adds an inspection that recorded the defect as `finding`, with any younger ones that it absorbed.
 pub fn Defect.record_finding(
   edit self,
@@ -114,7 +152,8 @@ pub fn Defect.record_finding(
     and reading.finding == finding
     and reading.absorbed == old absorbed
   claim @history[..@history.size - 1] == old @history
-  claim @id == old @id and @kind == old @kind and @updated_on() == date
+  claim @continues(old self, date) and @has_found(old self, date, finding)
+  claim every part in old absorbed { @has_found(part, date, finding) }
   claim every tally: Tally {
     tally.of_defect(self)
       == tally.of_defect(old self)
@@ -200,7 +239,8 @@ pub fn Defect.record_absence(edit self, date: time.Date, examined: [Stretch], lo
 
   // Nothing that's known of the defect changes.
   claim self == Defect { ..old self, history: @history }
-  claim @history[..@history.size - 1] == old @history and @updated_on() == date
+  claim @history[..@history.size - 1] == old @history
+  claim @has_missed(old self, date, examined, lost_tie)
   claim every tally: Tally { tally.of_defect(self) == tally.of_defect(old self) }
 
   event: Event = if @stretch.is_wholly_in(examined) {

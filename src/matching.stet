@@ -17,6 +17,10 @@ pub spec fn Matches.lists(self, defect: Int, finding: Int) -> Bool {
   any rival in @rivals { rival.defect == defect and rival.finding == finding }
 }
 
+pub spec fn Matches.is_tied(self, defect: Int) -> Bool {
+  any rival in @rivals { rival.defect == defect }
+}
+
 // How much two stretches overlap once each is widened by the tolerance, as a percentage of their
 // mean length, rounded up. Both ends count, so that a point has a length.
 fn score(a: Stretch, b: Stretch, tolerance: Millimetres) -> Score {
@@ -34,7 +38,7 @@ fn score(a: Stretch, b: Stretch, tolerance: Millimetres) -> Score {
 }
 
 // Whether the gap between two stretches, if there is one, is no wider than the tolerance.
-spec fn within(a: Stretch, b: Stretch, tolerance: Int) -> Bool {
+pub spec fn within(a: Stretch, b: Stretch, tolerance: Int) -> Bool {
   max(a.from, b.from) - min(a.to, b.to) <= tolerance
 }
 

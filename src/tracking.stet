@@ -58,6 +58,17 @@ spec fn recorded(tally: Tally, date: time.Date, findings: [Finding]) -> Int {
   findings.sum(finding => tally.of_finding(date, finding))
 }
 
+// Whether `defect` is a finding that continues all of `sources`, or is new if there are none.
+spec fn stands_for(defect: Defect, finding: Finding, date: time.Date, sources: [Defect]) -> Bool {
+  if sources.size == 0 {
+    return defect.kind == finding.kind
+      and defect.history == [defects.Entry { date, event: :first_seen(finding) }]
+  }
+
+  defect.kind == sources[0].kind
+    and every known in sources { defect.has_found(known, date, finding) }
+}
+
 // Returns the defect that a finding is. `sources` are the known ones it continues, oldest first.
 fn defect_for(
   finding: Finding,
@@ -65,6 +76,7 @@ fn defect_for(
   take sources: List<Defect>,
   edit next_id: Id,
 ) -> Defect {
+  claim stands_for(result, finding, visit.date, old sources)
   claim next_id >= old next_id
   claim every tally: Tally {
     tally.of_defect(result)
@@ -86,6 +98,11 @@ fn defect_for(
 // Returns a defect for each of the visit's findings, given the known defects that each continues.
 fn defects_for(visit: Visit, take sources: List<List<Defect>>, edit next_id: Id) -> List<Defect> {
   require sources.size == visit.findings.size
+  claim result.size == visit.findings.size
+  claim every index, defect in result {
+    stands_for(defect, visit.findings[index], visit.date, (old sources)[index])
+  }
+
   claim next_id >= old next_id
   claim every tally: Tally {
     tally.of_defects(result)
@@ -96,6 +113,11 @@ fn defects_for(visit: Visit, take sources: List<List<Defect>>, edit next_id: Id)
 
   var found = List<Defect>()
   for index, known in take sources {
+    invariant found.size == index
+    invariant every done, defect in found {
+      stands_for(defect, visit.findings[done], visit.date, (old sources)[done])
+    }
+
     invariant next_id >= old next_id
     invariant every tally: Tally {
       tally.of_defects(found)
@@ -110,6 +132,25 @@ fn defects_for(visit: Visit, take sources: List<List<Defect>>, edit next_id: Id)
   found
 }
 
+// Whether the open defect at `index` is among its finding's sources, or else is marked as absent.
+spec fn is_shared_out(
+  defect: Defect,
+  index: Int,
+  visit: Visit,
+  matches: Matches,
+  sources: [List<Defect>],
+  absent: [Defect],
+) -> Bool {
+  fate = matches.fates.get(index) else return false
+  match fate {
+    :matched(finding) | :absorbed(finding) =>
+      finding < sources.size and sources[finding].has(defect)
+    :unmatched => any after in absent {
+      after.has_missed(defect, visit.date, visit.examined, matches.is_tied(index))
+    }
+  }
+}
+
 // Returns the open defects that each finding continues, and the rest, with their absence recorded.
 fn share_out(
   take open: List<Defect>,
@@ -117,6 +158,14 @@ fn share_out(
   matches: Matches,
 ) -> (List<List<Defect>>, List<Defect>) {
   claim result.0.size == visit.findings.size
+  claim every index, defect in old open {
+    is_shared_out(defect, index, visit, matches, result.0, result.1)
+  }
+
+  claim every known in result.0 {
+    every defect in known { (old open).has(defect) }
+  }
+
   claim every tally: Tally {
     result.0.sum(known => tally.of_defects(known)) + tally.of_defects(result.1)
       == tally.of_defects(old open)
@@ -125,6 +174,14 @@ fn share_out(
   tied = Set.of(matches.rivals.map(rival => rival.defect))
   var sources = List.filled(visit.findings.size, List<Defect>()), absent = List<Defect>()
   for index, defect in take open {
+    invariant every done in 0..index {
+      is_shared_out((old open)[done], done, visit, matches, sources, absent)
+    }
+
+    invariant every known in sources {
+      every source in known { (old open).has(source) }
+    }
+
     invariant every tally: Tally {
       sources.sum(known => tally.of_defects(known)) + tally.of_defects(absent)
         == tally.of_defects((old open)[..index])
@@ -151,6 +208,32 @@ fn ElementHistory.apply(
   matches: Matches,
   edit next_id: Id,
 ) {
+  proved require matches.fates.size == open.size
+  proved require every defect in open { defect.kind == visit.kind }
+
+  // Each open defect meets the fate that matching gave it, and no other defect is touched.
+  claim every index, before in old open {
+    any after in @defects {
+      after.kind == before.kind and match matches.fates[index] {
+        :matched(finding) | :absorbed(finding) => finding < visit.findings.size
+          and after.has_found(before, visit.date, visit.findings[finding])
+        :unmatched => after.has_missed(before, visit.date, visit.examined, matches.is_tied(index))
+      }
+    }
+  }
+
+  claim every defect in old @defects { @defects.has(defect) }
+
+  // Every tie is added to the doubts, and no earlier one is dropped.
+  claim (old @doubts).is_prefix_of(@doubts)
+  claim every rival in matches.rivals {
+    any doubt in @doubts {
+      doubt.date == visit.date
+        and doubt.defect == (old open).get(rival.defect)?.id
+        and doubt.finding == visit.findings.get(rival.finding)
+    }
+  }
+
   claim next_id >= old next_id
   claim every tally: Tally {
     tally.of_defects(@defects)
@@ -178,6 +261,25 @@ fn ElementHistory.apply(
   @defects.sort_by(defect => defect.id)
 }
 
+// Whether `after` is what an inspection may make of the open defect `before`. It's only found if
+// somebody looked at it, as a finding of its own kind within the tolerance, and is only closed if
+// all of it was examined.
+spec fn follows(
+  after: Defect,
+  before: Defect,
+  date: time.Date,
+  examined: [Stretch],
+  tolerance: Int,
+) -> Bool {
+  after.kind == before.kind and match after.latest() {
+    :found_again(reading) => after.has_found(before, date, reading.finding)
+      and reading.finding.kind == before.kind
+      and stretches.looked_at_any(examined, before.stretch)
+      and matching.within(before.stretch, reading.finding.stretch, tolerance)
+    else => after.has_missed(before, date, examined, lost_tie: after.latest() is :contested)
+  }
+}
+
 fn ElementHistory.add_visit(
   edit self,
   take visit: Visit,
@@ -185,6 +287,21 @@ fn ElementHistory.add_visit(
   edit next_id: Id,
 ) {
   proved require every finding in visit.findings { finding.kind == visit.kind }
+  claim every before in old @defects {
+    if before.kind == visit.kind and before.is_open() {
+      any after in @defects {
+        follows(after, before, visit.date, visit.examined, tolerance)
+      }
+    } else {
+      @defects.has(before)
+    }
+  }
+
+  claim before ElementHistory.apply(matches: applied) {
+    last matching.match_up returned decided and applied == decided
+  }
+
+  claim (old @doubts).is_prefix_of(@doubts)
   claim next_id >= old next_id
   claim every tally: Tally {
     tally.of_defects(@defects)
@@ -221,6 +338,23 @@ proof fn all_or_nothing(tally: Tally, date: time.Date, kind: Kind, findings: [Fi
     == if tally == :size_recorded(kind, date) { findings.sum(finding => finding.size) } else { 0 }
 }
 
+// Whether an inspection has followed every open defect, and kept the closed ones and the doubts.
+spec fn is_carried_on(
+  now: ElementHistory,
+  was: ElementHistory,
+  date: time.Date,
+  examined: [Stretch],
+  tolerance: Int,
+) -> Bool {
+  was.doubts.is_prefix_of(now.doubts) and every before in was.defects {
+    if before.is_open() {
+      any after in now.defects { follows(after, before, date, examined, tolerance) }
+    } else {
+      now.defects.has(before)
+    }
+  }
+}
+
 fn ElementHistory.add_inspection(
   edit self,
   date: time.Date,
@@ -228,6 +362,7 @@ fn ElementHistory.add_inspection(
   tolerance: Millimetres,
   edit next_id: Id,
 ) {
+  claim is_carried_on(self, old self, date, element.examined, tolerance)
   claim next_id >= old next_id
   claim every tally: Tally {
     tally.of_defects(@defects)
@@ -260,6 +395,11 @@ spec fn in_file(tally: Tally, inspection: Inspection) -> Int {
   in_elements(tally, inspection.date, inspection.elements)
 }
 
+// What a file lists as examined of the element with this key, which is nothing if it's left out.
+spec fn examined_in(elements: [Element], key: Str) -> [Stretch] {
+  elements.first_where(element => inspections.name_key(element.name) == key)?.examined else []
+}
+
 // Adds an inspection to the history of every element, whether or not it's in the file.
 fn add_to_all(
   edit histories: Map<Text, ElementHistory>,
@@ -268,6 +408,11 @@ fn add_to_all(
   edit next_id: Id,
 ) {
   proved require inspection.has_distinct_elements()
+  claim every key, was in old histories {
+    histories.get(key) is some(now)
+      and is_carried_on(now, was, inspection.date, examined_in(inspection.elements, key), tolerance)
+  }
+
   claim next_id >= old next_id
   claim every tally: Tally {
     in_histories(tally, histories.values())
@@ -278,6 +423,14 @@ fn add_to_all(
 
   var inspected = Map<Text, Element>()
   for index, element in inspection.elements {
+    invariant every key, was in old histories {
+      histories.has(key) and identical(histories[key], was)
+    }
+
+    invariant every done in inspection.elements[..index] {
+      inspected.get(inspections.name_key(done.name)) == done
+    }
+
     invariant every key, _ in inspected {
       histories.has(key)
         and any done in inspection.elements[..index] { inspections.name_key(done.name) == key }
@@ -297,7 +450,27 @@ fn add_to_all(
     if not histories.has(key) { histories[key] = ElementHistory { name: element.name } }
   }
 
+  spec listed = inspected
+  prove every key, _ in histories {
+    (listed.get(key)?.examined else []) == examined_in(inspection.elements, key)
+  }
+
   for key, edit history in histories {
+    invariant every name, was in old histories {
+      histories.get(name) is some(now)
+        and if _rest.has(name) {
+          identical(now, was) and inspected.get(name) == listed.get(name)
+        } else {
+          is_carried_on(
+            now,
+            was,
+            inspection.date,
+            examined_in(inspection.elements, name),
+            tolerance,
+          )
+        }
+    }
+
     invariant next_id >= old next_id
     invariant every left, _ in inspected { _rest.has(left) }
     invariant every tally: Tally {
@@ -318,6 +491,12 @@ fn add_to_all(
 pub fn track(series: [Inspection], tolerance: Millimetres) -> List<ElementHistory> {
   proved require every inspection in series { inspection.has_distinct_elements() }
 
+  // Each inspection is added once, in order.
+  claim add_to_all.calls.size == series.size
+  claim before add_to_all(inspection: added, tolerance: used) {
+    series.get(add_to_all.calls.size) == added and used == tolerance
+  }
+
   // For each kind and date, the histories hold just the size that was recorded.
   claim every kind: Kind {
     every date: time.Date {
@@ -331,12 +510,13 @@ pub fn track(series: [Inspection], tolerance: Millimetres) -> List<ElementHistor
 
   var histories = Map<Text, ElementHistory>(), next_id = 1
   for index, inspection in series {
-    invariant next_id >= 1
+    invariant next_id >= 1 and add_to_all.calls.size == index
     invariant every tally: Tally {
       in_histories(tally, histories.values())
         == numbered(tally, 1, next_id) + series[..index].sum(done => in_file(tally, done))
     }
 
+    prove inspection.has_distinct_elements()
     add_to_all(edit histories, inspection, tolerance, edit next_id)
   }
 
