@@ -270,6 +270,40 @@ fn absorb(edit fates: List<Fate>, mergers: [Link]) -> List<Link> {
   rivals
 }
 
+// Returns the mergers that would be made, or wouldn't, if one of the pairing's ties had gone the
+// other way.
+fn mergers_in_doubt(
+  links: [Link],
+  ties: [Link],
+  fates: [Fate],
+  findings: [Outline],
+  visible: Map<Size, Outline>,
+  partners: Map<Size, Outline>,
+  tolerance: Millimetres,
+) -> List<Link> {
+  losers = ties.group_by(tie => tie.finding)
+  links.filter(link => {
+    defect = visible[link.defect]
+    finding = findings[link.finding]
+    partner = partners.get(link.finding) else return false
+    is_merger_now = has_absorbed(finding, partner, defect, tolerance)
+    if fates[link.defect] is :matched(own) {
+      // Had it lost its own finding, this one would be as good a host.
+      return own != link.finding
+        and losers.has(own)
+        and is_merger_now
+        and link.score + pairing.tie_margin
+          >= score(defect.stretch, findings[own].stretch, tolerance)
+    }
+
+    // The finding would have had another partner to be compared with.
+    (losers.get(link.finding) else []).any(
+      loser => loser.defect != link.defect
+        and has_absorbed(finding, visible[loser.defect], defect, tolerance) != is_merger_now
+    )
+  })
+}
+
 pub fn match_up(
   defects: [Outline],
   findings: [Outline],
@@ -425,6 +459,7 @@ pub fn match_up(
 
   var rivals = Set.of(host_ties)
   rivals.extend(pair_ties)
+  rivals.extend(mergers_in_doubt(links, best.rivals, fates, findings, visible, partners, tolerance))
   matches = Matches { fates, rivals: rivals.keys() }
   prove every link in pair_ties { matches.lists(link.defect, link.finding) }
   prove every link in host_ties { matches.lists(link.defect, link.finding) }

@@ -1,3 +1,4 @@
+import random
 import ./helpers { span }
 
 // A crack that runs along the element.
@@ -150,4 +151,50 @@ test "a merger that depends on how a tie was broken is in doubt" {
     match_up([along(1000, 1220), along(1000, 1720)], [along(1000, 1410)], [span(0, 9000)], 50)
   expect matches.fates == [:matched(0), :absorbed(0)]
   expect matches.rivals.map(link => (link.defect, link.finding)) == [(1, 0)]
+}
+
+test "a crack is in doubt if its merger depends on which of two others won a tie" {
+  (first, second) =
+    each((along(1000, 1200), along(1300, 1500)), (along(1300, 1500), along(1000, 1200)))
+  matches =
+    match_up([first, second, across(1100, size: 450)], [along(1000, 1500)], [span(0, 9000)], 50)
+  expect matches.rivals.map(link => (link.defect, link.finding)) == [(2, 0)]
+}
+
+test "the winner of a tie is in doubt if it would otherwise have merged elsewhere" {
+  defects = [across(200, size: 150), along(280, 320), across(280, size: 50)]
+  findings = [Outline { stretch: span(120, 280), size: 200 }, along(280, 360)]
+  expect tied(defects, findings) == [(0, 0), (1, 1), (2, 0), (2, 1)]
+}
+
+// Returns a few cracks on a coarse grid, so that their scores are often equal.
+fn crowded(edit rng: random.Rng) -> List<Outline> {
+  List.filled_by(rng.between(1, 4), _ => {
+    from = rng.below(8) * 40
+    stretch = span(from, from + max(0, rng.between(-2, 6)) * 40)
+    Outline { stretch, size: rng.between(1, 6) * 50 }
+  })
+}
+
+fn finding_of(fate: Fate) -> Size? {
+  if fate is :matched(finding) | :absorbed(finding) { finding } else { none }
+}
+
+// Whatever settles a tie has to favor some order, so this finds ties without using the scores.
+test "if the order of the cracks decides what becomes of one, a tie is listed" (seed: u64) {
+  var rng = random.new(seed)
+  for _ in 0..20 {
+    defects = crowded(edit rng)
+    findings = crowded(edit rng)
+    forward = match_up(defects, findings, [span(0, 10_000)], 50)
+    backward = match_up(defects.reversed(), findings.reversed(), [span(0, 10_000)], 50)
+    for index, fate in forward.fates {
+      other = finding_of(backward.fates[defects.size - 1 - index]).map(at => findings.size - 1 - at)
+      if finding_of(fate) == other { continue }
+      expect not forward.rivals.is_empty()
+
+      // It would otherwise be closed.
+      if fate is :unmatched { expect forward.rivals.any(rival => rival.defect == index) }
+    }
+  }
 }
