@@ -187,6 +187,16 @@ pub fn Defect.record_finding(
     }
   }
 
+  // If some of it was out of sight, it's marked as unseen, and that part stays in its stretch.
+  claim every part in [old self] + old absorbed {
+    if not stretches.looked_at_all(examined, part.stretch) {
+      @is_unseen() and @stretch.from <= part.stretch.from and part.stretch.to <= @stretch.to
+    }
+  }
+
+  claim @stretch.from <= finding.stretch.from and finding.stretch.to <= @stretch.to
+  claim @is_unseen() or (@stretch == finding.stretch and @measured_on == date)
+
   // Whatever the matching decides, cracks that merely add up never show as having grown.
   claim if finding.size <= old @size + (old absorbed).sum(part => part.size) {
     @latest() is :found_again(reading) and (reading.growth?.amount else 0) <= 0
@@ -198,7 +208,17 @@ pub fn Defect.record_finding(
   )
   is_partial = not out_of_sight.is_empty()
   @stretch = finding.stretch
-  for stretch in out_of_sight { @stretch = @stretch.joined(stretch) }
+  prove every part in [old self] + absorbed {
+    stretches.looked_at_all(examined, part.stretch) or out_of_sight.has(part.stretch)
+  }
+
+  for index, stretch in out_of_sight {
+    invariant every done in out_of_sight[..index] {
+      @stretch.from <= done.from and done.to <= @stretch.to
+    }
+
+    @stretch = @stretch.joined(stretch)
+  }
 
   for part in absorbed {
     @size += part.size
@@ -241,6 +261,7 @@ pub fn Defect.record_absence(edit self, date: time.Date, examined: [Stretch], lo
   claim self == Defect { ..old self, history: @history }
   claim @history[..@history.size - 1] == old @history
   claim @has_missed(old self, date, examined, lost_tie)
+  claim @is_unseen() == not stretches.looked_at_all(examined, @stretch)
   claim every tally: Tally { tally.of_defect(self) == tally.of_defect(old self) }
 
   event: Event = if @stretch.is_wholly_in(examined) {

@@ -25,6 +25,8 @@ pub spec fn Matches.is_tied(self, defect: Int) -> Bool {
 // mean length, rounded up. Both ends count, so that a point has a length.
 fn score(a: Stretch, b: Stretch, tolerance: Millimetres) -> Score {
   require a.is_near(b, tolerance)
+  claim if a == b { result == 100 }
+  claim if a.from == a.to and b.from == b.to { result > 50 }
 
   widening = 2 * tolerance + 1
   overlap = min(a.to, b.to) - max(a.from, b.from) + widening
@@ -35,6 +37,19 @@ fn score(a: Stretch, b: Stretch, tolerance: Millimetres) -> Score {
   // recorded a little off and a new one runs along the element just where it was.
   is_crossing = (a.from == a.to or b.from == b.to) and lengths - 2 * widening > 2 * tolerance
   if is_crossing { min(percentage, pairing.max_score / 2) } else { percentage }
+}
+
+// Neither side is favored, so findings that are equally far to each side of a defect do tie.
+pub proof fn mirrored_findings_tie(
+  defect: Stretch,
+  left: Stretch,
+  right: Stretch,
+  tolerance: Millimetres,
+) {
+  require within(defect, left, tolerance)
+  require defect.from - left.from == right.to - defect.to
+  require defect.to - left.to == right.from - defect.from
+  claim score(defect, left, tolerance) == score(defect, right, tolerance)
 }
 
 // Whether the gap between two stretches, if there is one, is no wider than the tolerance.

@@ -105,10 +105,33 @@ pub fn Stretch.visible_part(self, examined: [Stretch]) -> Stretch? {
 pub fn gaps(examined: [Stretch]) -> List<Stretch> {
   claim every gap in result { gap.from < gap.to }
 
+  // Nobody looked at any of a gap, and no gap is left out.
+  claim every gap in result {
+    every part in examined { part.to <= gap.from or gap.to <= part.from }
+  }
+
+  claim every position: Millimetres {
+    if not looked_at(examined, position)
+        and examined.any(part => part.from <= position)
+        and examined.any(part => position < part.from) {
+      any gap in result { gap.from <= position < gap.to }
+    }
+  }
+
   ordered = examined.sorted_by(part => part.from)
   first = ordered.first() else return []
   var gaps = List<Stretch>(), reached = first.to
-  for part in ordered {
+  for index, part in ordered {
+    invariant reached >= first.to
+    invariant every done in ordered[..index] { done.to <= reached }
+    invariant every gap in gaps {
+      every other in ordered { other.to <= gap.from or gap.to <= other.from }
+    }
+
+    invariant every position in first.from..reached {
+      looked_at(examined, position) or any gap in gaps { gap.from <= position < gap.to }
+    }
+
     if part.from > reached { gaps.push(Stretch { from: reached, to: part.from }) }
     reached = max(reached, part.to)
   }
