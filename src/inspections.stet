@@ -117,7 +117,6 @@ fn parse_elements(lines: [Line]) -> List<Element> {
 
   var elements = List<Element>(), keys = Set<Text>(), rest = lines
   while rest.first() is some(heading) {
-    invariant elements.all_distinct(element => name_key(element.name))
     invariant every element in elements { keys.has(name_key(element.name)) }
 
     if heading.keyword != "element" { fail heading.mistake(:no_element) }

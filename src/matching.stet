@@ -206,7 +206,6 @@ fn all_candidates(
 
   var visible = Map<Size, Outline>(), links = List<Link>()
   for index, defect in defects {
-    invariant every done in 0..index { visible.get(done) == defects[done].visible(examined) }
     invariant every done, _ in visible { done < index }
 
     outline = defect.visible(examined) else continue

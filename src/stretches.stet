@@ -122,11 +122,7 @@ pub fn gaps(examined: [Stretch]) -> List<Stretch> {
   first = ordered.first() else return []
   var gaps = List<Stretch>(), reached = first.to
   for index, part in ordered {
-    invariant reached >= first.to
     invariant every done in ordered[..index] { done.to <= reached }
-    invariant every gap in gaps {
-      every other in ordered { other.to <= gap.from or gap.to <= other.from }
-    }
 
     invariant every position in first.from..reached {
       looked_at(examined, position) or any gap in gaps { gap.from <= position < gap.to }

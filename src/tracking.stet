@@ -114,9 +114,6 @@ fn defects_for(visit: Visit, take sources: List<List<Defect>>, edit next_id: Id)
   var found = List<Defect>()
   for index, known in take sources {
     invariant found.size == index
-    invariant every done, defect in found {
-      stands_for(defect, visit.findings[done], visit.date, (old sources)[done])
-    }
 
     invariant next_id >= old next_id
     invariant every tally: Tally {
@@ -316,9 +313,6 @@ fn ElementHistory.add_visit(
   prove every finding in visit.findings { finding.kind == visit.kind }
   prove every tally: Tally {
     recorded(tally, visit.date, visit.findings) == recorded(tally, visit.date, old visit.findings)
-  } by {
-    all_or_nothing(tally, visit.date, visit.kind, visit.findings)
-    all_or_nothing(tally, visit.date, visit.kind, old visit.findings)
   }
 
   matches = matching.match_up(
@@ -329,13 +323,6 @@ fn ElementHistory.add_visit(
   )
 
   @apply(open, visit, matches, edit next_id)
-}
-
-// A tally counts all of the findings of one kind and date, or none of them.
-proof fn all_or_nothing(tally: Tally, date: time.Date, kind: Kind, findings: [Finding]) {
-  require every finding in findings { finding.kind == kind }
-  claim recorded(tally, date, findings)
-    == if tally == :size_recorded(kind, date) { findings.sum(finding => finding.size) } else { 0 }
 }
 
 // Whether an inspection has followed every open defect, and kept the closed ones and the doubts.
