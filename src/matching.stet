@@ -295,6 +295,8 @@ fn mergers_in_doubt(
   partners: Map<Size, Outline>,
   tolerance: Millimetres,
 ) -> List<Link> {
+  if ties.is_empty() { return [] }
+
   losers = ties.group_by(tie => tie.finding)
   links.filter(link => {
     defect = visible[link.defect]

@@ -112,6 +112,12 @@ fn search(links: [Link]) -> Pairing {
 
   var pairing = Pairing {}
   for cluster in clusters(links) {
+    // Most links have no competitor.
+    if cluster.cells is [only] {
+      pairing.pairs.push(only.link)
+      continue
+    }
+
     is_best = cluster.best_cells()
     for index, cell in cluster.cells {
       if is_best[index] { pairing.pairs.push(cell.link) }
