@@ -365,8 +365,8 @@ pub fn match_up(
     }
   }
 
-  // Where two defects tie for a finding, the loser is listed, unless it has merged into the
-  // finding.
+  // Where two defects tie for a finding, the loser is listed, unless it's a merger whichever of
+  // them wins.
   claim every index, fate in result.fates {
     every winner, won in result.fates {
       if fate is not :matched(_)

@@ -2,7 +2,7 @@
 import time
 import ./defects { Defect, Id, Tally }
 import ./inspections { Element, Finding, Inspection, Kind }
-import ./matching { Fate, Matches, Outline }
+import ./matching { Matches, Outline }
 import ./pieces
 import ./remarks { Coverage, Remark }
 import ./stretches { Millimetres, Stretch }
@@ -113,9 +113,7 @@ fn defects_for(visit: Visit, take sources: List<List<Defect>>, edit next_id: Id)
 
   var found = List<Defect>()
   for index, known in take sources {
-    invariant found.size == index
-
-    invariant next_id >= old next_id
+    invariant found.size == index and next_id >= old next_id
     invariant every tally: Tally {
       tally.of_defects(found)
         == (old sources)[..index].sum(done => tally.of_defects(done))
@@ -294,8 +292,15 @@ fn ElementHistory.add_visit(
     }
   }
 
-  claim before ElementHistory.apply(matches: applied) {
-    last matching.match_up returned decided and applied == decided
+  // What's applied is matching's answer for just these defects and findings, so its claims on
+  // mergers and ties hold of the histories.
+  claim before ElementHistory.apply(open: known, visit: joined, matches: applied) {
+    applied == matching.match_up(
+      known.map(defect => Outline { stretch: defect.stretch, size: defect.size }),
+      joined.findings.map(finding => Outline { stretch: finding.stretch, size: finding.size }),
+      joined.examined,
+      tolerance,
+    )
   }
 
   claim (old @doubts).is_prefix_of(@doubts)
