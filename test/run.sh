@@ -28,5 +28,11 @@ expect_text err 'have the same date'
 expect_exit 2 "$PROGRAM" -t 50 missing
 expect_text err 'no such file or folder'
 
+# A report that was cut short mustn't pass for a whole one.
+if [ -w /dev/full ]; then
+  expect_exit 3 sh -c '"$PROGRAM" -t 50 in > /dev/full'
+  expect_text err 'the report is incomplete'
+fi
+
 expect_exit 0 "$PROGRAM" --help
 expect_text out usage
