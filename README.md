@@ -98,8 +98,9 @@ wrong either way.
    to the two defects together than to the larger one. The oldest defect keeps its number, and fresh
    growth is the new size less all the earlier sizes.
 4. **Ties.** If another pairing comes within 5 points, its matches are listed as ambiguous. So is
-   a merger that only one of the two pairings would give. The histories follow the best pairing and
-   mark the lines in doubt, and a defect that lost stays open.
+   a merger that only one of the two pairings would give, or that would be made if the defect weren't
+   matched to a finding under half its length. The histories follow the best pairing and mark the
+   lines in doubt, and a defect that lost stays open.
 5. **The rest.** A defect that wasn't recorded is presumed repaired only if all of its stretch was
    examined. Otherwise it stays open, as unseen. If only part of a defect could be measured, its
    growth is given as "at least" or as unknown.

@@ -284,8 +284,7 @@ fn absorb(edit fates: List<Fate>, mergers: [Link]) -> List<Link> {
   rivals
 }
 
-// Returns the mergers that would be made, or wouldn't, if one of the pairing's ties had gone the
-// other way.
+// Returns the mergers that would be made, or wouldn't, if a doubtful match had gone the other way.
 fn mergers_in_doubt(
   links: [Link],
   ties: [Link],
@@ -295,21 +294,20 @@ fn mergers_in_doubt(
   partners: Map<Size, Outline>,
   tolerance: Millimetres,
 ) -> List<Link> {
-  if ties.is_empty() { return [] }
-
   losers = ties.group_by(tie => tie.finding)
   links.filter(link => {
+    if fates[link.defect] == :matched(link.finding) { return false }
     defect = visible[link.defect]
     finding = findings[link.finding]
     partner = partners.get(link.finding) else return false
     is_merger_now = has_absorbed(finding, partner, defect, tolerance)
     if fates[link.defect] is :matched(own) {
-      // Had it lost its own finding, this one would be as good a host.
-      return own != link.finding
-        and losers.has(own)
-        and is_merger_now
-        and link.score + pairing.tie_margin
-          >= score(defect.stretch, findings[own].stretch, tolerance)
+      // Its own finding may be a new crack, if that's so much shorter. Or it may have lost that in
+      // a tie, and then this one would be as good a host.
+      matched = findings[own].stretch
+      is_as_good = link.score + pairing.tie_margin >= score(defect.stretch, matched, tolerance)
+      return is_merger_now
+        and (is_fragment(matched, defect.stretch, 0) or (losers.has(own) and is_as_good))
     }
 
     // The finding would have had another partner to be compared with.

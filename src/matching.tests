@@ -167,6 +167,13 @@ test "the winner of a tie is in doubt if it would otherwise have merged elsewher
   expect tied(defects, findings) == [(0, 0), (1, 1), (2, 0), (2, 1)]
 }
 
+test "a short crack is in doubt if a neighbor has grown over it, and its match is far shorter" {
+  defects = [along(1000, 1300), along(1400, 1500)]
+  expect tied(defects, [along(1000, 1520), across(1450)]) == [(0, 0), (1, 0), (1, 1)]
+  expect tied(defects, [along(1000, 1520), along(1425, 1475)]) == []
+  expect tied(defects, [along(1000, 1350), across(1450)]) == []
+}
+
 // Returns a few cracks on a coarse grid, so that their scores are often equal.
 fn crowded(edit rng: random.Rng) -> List<Outline> {
   List.filled_by(rng.between(1, 4), _ => {
