@@ -105,23 +105,52 @@ wrong either way.
    examined. Otherwise it stays open, as unseen. If only part of a defect could be measured, its
    growth is given as "at least" or as unknown.
 
-## What's proved, and what's tested
-These are proved of the functions that match defects and add to their histories:
-- A defect that nobody looked at is never matched or merged. One that is matched or merged is within
-  the tolerance of its finding.
-- An unmatched defect is closed exactly when every millimetre of it was examined and it didn't lose
-  a tie. If none of it was examined, it stays open and is marked as unseen.
-- A merger keeps every history that it's given. Its growth is the new size less the sizes of all its
-  parts, so cracks that merely add up show no growth.
-- A partial measurement of a known defect never becomes the size that later growth is counted from.
-- The test for a possible part accepts exactly the findings that the rule above describes.
-- Joining parts, and pieces across an unexamined gap, doesn't change the total recorded size.
+Position can't always tell a new crack from a known one. If a crack is absorbed just as a new one
+that's at least half as long appears on its middle, the new one takes its history, and the merger is
+missed.
 
-The rest is only tested: reading the files, passing each element's defects to those functions,
-choosing which possible parts and pieces to join, choosing the best pairing, finding ties and
-mergers, the rates, and the report's text. Joining is compared with a plain version of the rule,
-pairings and ties with a search of every pairing, and whole series with a simulated cracking beam.
-That beam has to show the same growth whether its defects are written down whole or in parts.
+## What's proved, and what's tested
+The numbers are those of the rules in NOTES.md. The proofs run from the inspections as they were
+read to the histories and doubts that the report is made from, and cover the runs that finish.
+
+**Proved, for every inspection of any series:**
+- Each open defect is found again, absorbed or recorded as absent, and keeps its history. A closed
+  one is left alone (6).
+- A defect is only closed if the file lists every millimetre of it as examined, and it isn't in a
+  tie. If none of it was examined, or its element is left out, it stays open as unseen (1, 3).
+- A defect is only matched or merged if somebody looked at it, and with a finding of its own kind
+  that's within the tolerance (1, 4).
+- For each kind and date, the sizes in the histories add up to the sizes in the files, and no defect
+  is in the histories twice (6).
+- Growth is the new size less the sizes of all of a merger's parts, so cracks that merely add up
+  show none. A partial measurement of a known defect never becomes the size that later growth is
+  counted from (2).
+- The inspections are sorted into one order, by date, however the files are named (5).
+
+**Proved of matching:**
+- A defect is absorbed only by the rule in step 3, and isn't left over where that rule holds (2).
+- A direct tie is listed as ambiguous. That's two defects that score within 5 for one finding, or
+  two findings for one defect, where the loser is left unmatched, or two findings that score within
+  5 to have absorbed one defect. The exception is two defects that have merged whichever wins (3).
+- Those two leave out a finding that's a fragment of the defect, or is at its tip while another is
+  on its middle. They take the scores as given, of which it's only proved that equal stretches score
+  100, two points score over 50, and neither side is favored.
+- The test for a possible part accepts exactly the findings that the rule above describes, and
+  joining doesn't change the total recorded size (6, 7).
+
+**Checked on every call:** a finding has at most one matched defect, and a defect at most one
+matched finding. A library's solver gives the pairing, and the program stops if it breaks that.
+
+**Only tested:**
+- That the pairing is the best one, and the ties that run through a chain of matches, against a
+  search of every pairing. Mergers that depend on a tie, by matching the same cracks in both orders.
+- That the rules for matching give the true growth and mergers, on a simulated cracking beam. It has
+  positions that are off by up to half the tolerance, and cracks that run across it. Where stretches
+  are skipped, the test is only that no crack is closed, shrinks or is new twice.
+- Which possible parts and pieces are joined, against a plain version of the rule. The beam has to
+  show the same growth whole or in parts, with and without unexamined stretches (7).
+- That labels, the order of a file's lines and the other elements change nothing (4, 5).
+- Reading the files, comparing names, the rates, the marks and the report's text.
 
 Thirty inspections of 20,000 defects take about 2 seconds and 600 MB. Memory grows with the square
 of the longest chain of defects that are each within the tolerance of the next: 2,000 take 400 MB.
