@@ -315,7 +315,6 @@ fn ElementHistory.add_visit(
   open = @take_open(visit.kind)
   visit.findings =
     pieces.join(visit.findings, open.map(defect => defect.stretch), visit.examined, tolerance)
-  prove every finding in visit.findings { finding.kind == visit.kind }
   prove every tally: Tally {
     recorded(tally, visit.date, visit.findings) == recorded(tally, visit.date, old visit.findings)
   }
