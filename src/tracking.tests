@@ -176,3 +176,40 @@ test "a defect that's unexamined between another's parts stays unseen" {
     "examined 0..1400; examined 1600..9000; crack 1000..1200 200mm; crack 1700..2000 300mm",
   ]) == ["new 1000, seen in part", "new 80, unseen"]
 }
+
+const behind_pipe = "examined 0..1500; examined 1600..9000;"
+
+test "a crack that runs across beside a gap isn't a piece of the one that runs through it" {
+  pieces = behind_pipe + "crack 1000..1400 400mm; crack 1480 300mm; crack 1600..3000 1400mm"
+  expect stories(["examined 0..9000; crack 1000..3000 2000mm; crack 1480 300mm", pieces])
+    == ["new 2000, seen in part", "new 300, grew 0"]
+  expect stories(["examined 0..9000; crack 1000..3000 2000mm", pieces])
+    == ["new 2000, seen in part", "new 300"]
+}
+
+test "a crack that ends in a gap isn't a piece of the one beside it" {
+  expect stories([
+    "examined 0..9000; crack 500..1550 1050mm; crack 1200..1700 500mm",
+    behind_pipe + "crack 500..1500 1000mm; crack 1200..1500 300mm; crack 1600..1700 100mm",
+    "examined 0..9000; crack 500..1550 1050mm; crack 1200..1700 500mm",
+  ]) == ["new 1050, seen in part, grew 0", "new 500, seen in part, grew 0"]
+}
+
+test "cracks that run side by side through a gap don't swap pieces" {
+  expect stories([
+    "examined 0..9000; crack 1200..2000 800mm",
+    "examined 0..9000; crack 1200..2000 800mm; crack 1000..3000 2000mm",
+    behind_pipe
+      + "crack 1200..1500 300mm; crack 1600..2000 400mm;"
+      + "crack 1000..1500 500mm; crack 1600..3000 1400mm",
+  ]) == ["new 800, grew 0, seen in part", "new 2000, seen in part"]
+}
+
+test "a tie for a piece at a gap is listed" {
+  series = beam_series([
+    "examined 0..9000; crack 1000..1490 900mm; crack 1010..3000 2000mm",
+    behind_pipe + "crack 1000..1500 500mm; crack 1010..1490 900mm; crack 1600..3000 1400mm",
+  ])
+  expect track(series, 50)[0].doubts.map(doubt => (doubt.defect, doubt.listed_as))
+    == [(1, 2), (2, 1)]
+}
