@@ -257,6 +257,46 @@ test "where stretches are skipped, cracks that run across and along are still ke
   }
 }
 
+// Returns a few cracks that may run side by side or across. Each has a label of its own.
+fn overlapping_cracks(edit rng: random.Rng) -> List<Finding> {
+  List.filled_by(rng.between(2, 4), number => {
+    from = rng.below(100) * 10
+    length = max(0, rng.between(-15, 60)) * 10
+    size = if length == 0 { 300 } else { length }
+    Finding { kind: :crack, stretch: span(from, from + length), size, label: "{number}" }
+  })
+}
+
+// Returns what an inspector sees of a crack.
+fn examined_pieces(crack: Finding, examined: [Stretch]) -> List<Finding> {
+  examined.filter_map(run => {
+    stretch = try crack.stretch.visible_part([run])
+    size = if runs_across(crack) { crack.size } else { stretch.to - stretch.from }
+    Finding { ..crack, stretch, size }
+  })
+}
+
+test "whatever is skipped, a crack gets all of its own pieces and no others, or is in doubt" (
+  seed: u64,
+) {
+  var rng = random.new(seed)
+  for _ in 0..20 {
+    cracks = overlapping_cracks(edit rng)
+    examined = runs(~some_cells(edit rng))
+    pieces = cracks.flat_map(crack => examined_pieces(crack, examined))
+    beam = track([inspection(0, runs(0xffff), cracks), inspection(1, examined, pieces)], 30)[0]
+    doubted = beam.doubts.flat_map(doubt => [doubt.defect, doubt.listed_as])
+    for defect in with_absorbed(beam.defects) {
+      if doubted.has(defect.id) { continue }
+      first = finding_in(defect.history[0].event) else panic("a history begins with a finding")
+      own = pieces.filter(piece => piece.label == first.label)
+      expect defect.history.size == 2 and defect.is_open()
+      expect (finding_in(defect.latest())?.label else "")
+        == own.map(piece => piece.label).join(" + ")
+    }
+  }
+}
+
 // An inspector who may start a new length in each cell of `cells`, after a space of `space` mm.
 type Space = Int where 0 <= it <= 90
 type Habit { cells: u16, space: Space }
