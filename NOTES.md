@@ -41,8 +41,9 @@
 - Defects are numbered as they're first seen, so adding a later inspection renumbers none.
 - A repaired defect stays closed. Damage that comes back is a new defect, marked as near the old one.
 - There are no splits. If a defect's parts aren't joined, one continues it and the others are new.
-- Where several findings reach one edge of an unexamined gap, the piece is the one that has most in
-  common with the defect. Its joined parts on that side of the gap count as one finding.
+- Each side of an unexamined gap is matched by itself, by position alone, and a tie for a piece is
+  listed as ambiguous. A defect whose own finding doesn't reach the gap gets the unmatched one there
+  that has most in common with it. Its joined parts on that side of the gap count as one finding.
 - `[in 2 parts]` comes before a line's other marks, wherever those are shown. It counts every
   recorded part, including pieces that were joined across a gap. Empty labels are left out.
 - A defect that's measured smaller has negative growth. A merger that's smaller than its parts is

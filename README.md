@@ -65,8 +65,9 @@ anything is matched.
   further than the tolerance from every other open defect of that kind on the element.
 - If a defect has two or more possible parts and no two overlap, they're one finding. They may touch,
   or be any distance apart. If any two overlap, this rule joins none of them.
-- Then, where a known defect runs right through an unexamined gap, the pieces that end within the
-  tolerance of the gap's two edges are joined, whether or not they're possible parts.
+- Then, where a known defect runs right through an unexamined gap, its pieces that end within the
+  tolerance of the gap's two edges are joined, whether or not they're possible parts. A point is
+  never such a piece, and neither is a finding that belongs to another defect.
 
 The joined finding runs from the first start to the last end. Its size is the total, and its labels
 are joined by ` + ` in order of position. It's matched, merged and measured like any other, and is a

@@ -8,6 +8,10 @@ pub data Outline { stretch: Stretch, size: Int }
 // What became of a defect. The number is a finding's index.
 pub type Fate = matched(Size) | absorbed(Size) | unmatched
 
+pub fn Fate.finding(self) -> Size? {
+  if self is :matched(finding) | :absorbed(finding) { finding } else { none }
+}
+
 pub data Matches {
   fates: List<Fate>,   // one for each defect
   rivals: List<Link>,  // matches that weren't made, but are as plausible as those that were
@@ -19,6 +23,18 @@ pub spec fn Matches.lists(self, defect: Int, finding: Int) -> Bool {
 
 pub spec fn Matches.is_tied(self, defect: Int) -> Bool {
   any rival in @rivals { rival.defect == defect }
+}
+
+// Adds ties that were found elsewhere, unless the match was made or is listed already.
+pub fn Matches.add_ties(edit self, ties: [Link]) {
+  claim @fates == old @fates and (old @rivals).is_prefix_of(@rivals)
+
+  var listed = Set.of(@rivals.map(rival => (rival.defect, rival.finding)))
+  for tie in ties {
+    if @fates[tie.defect].finding() != tie.finding and listed.add((tie.defect, tie.finding)) {
+      @rivals.push(tie)
+    }
+  }
 }
 
 // How much two stretches overlap once each is widened by the tolerance, as a percentage of their

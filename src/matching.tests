@@ -183,10 +183,6 @@ fn crowded(edit rng: random.Rng) -> List<Outline> {
   })
 }
 
-fn finding_of(fate: Fate) -> Size? {
-  if fate is :matched(finding) | :absorbed(finding) { finding } else { none }
-}
-
 // Whatever settles a tie has to favor some order, so this finds ties without using the scores.
 test "if the order of the cracks decides what becomes of one, a tie is listed" (seed: u64) {
   var rng = random.new(seed)
@@ -196,8 +192,8 @@ test "if the order of the cracks decides what becomes of one, a tie is listed" (
     forward = match_up(defects, findings, [span(0, 10_000)], 50)
     backward = match_up(defects.reversed(), findings.reversed(), [span(0, 10_000)], 50)
     for index, fate in forward.fates {
-      other = finding_of(backward.fates[defects.size - 1 - index]).map(at => findings.size - 1 - at)
-      if finding_of(fate) == other { continue }
+      other = backward.fates[defects.size - 1 - index].finding().map(at => findings.size - 1 - at)
+      if fate.finding() == other { continue }
       expect not forward.rivals.is_empty()
 
       // It would otherwise be closed.

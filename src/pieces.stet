@@ -2,13 +2,14 @@
 // runs behind something, such as a drainpipe. If one of them were taken for a new defect, the known
 // one would seem to shrink, and that size would be counted twice once they were seen together
 // again.
+import graph
 import ./inspections { Finding }
+import ./matching { Fate, Outline }
+import ./pairing { Link }
 import ./stretches { Millimetres, Stretch }
 
-// Recorded findings that count as one. If a known defect's parts are among them, and already lie on
-// both sides of an unexamined gap, `owners` has that defect's index. It has several once defects
-// have grown together.
-type Group { parts: List<Finding>, owners: List<Size> = [] } where parts.size > 0
+// Recorded findings that count as one.
+type Group { parts: List<Finding> } where parts.size > 0
 
 fn position(finding: Finding) -> (Int, Int, Int) {
   (finding.stretch.from, finding.stretch.to, finding.size)
@@ -76,12 +77,7 @@ fn owner_of(stretch: Stretch, known: [Stretch], tolerance: Millimetres) -> Size?
 }
 
 // Makes one group of each known defect's possible parts, unless any two of them overlap.
-fn group_parts(
-  findings: [Finding],
-  known: [Stretch],
-  examined: [Stretch],
-  tolerance: Millimetres,
-) -> List<Group> {
+fn group_parts(findings: [Finding], known: [Stretch], tolerance: Millimetres) -> List<Group> {
   claim total_size(result) == findings.sum(finding => finding.size)
   claim every group in result { findings.has(group.parts[0]) }
 
@@ -100,9 +96,8 @@ fn group_parts(
     invariant total_size(groups) == entries[..index].sum(done => done.value.sum(part => part.size))
 
     parts = entry.value
-    if entry.key is some(owner) and are_apart(parts) {
-      spans_gap = not extent(parts).is_wholly_in(examined)
-      groups.push(Group { parts, owners: if spans_gap { [owner] } else { [] } })
+    if entry.key is not none and are_apart(parts) {
+      groups.push(Group { parts })
     } else {
       groups.append(parts.map(part => Group { parts: [part] }))
     }
@@ -120,68 +115,138 @@ fn are_apart(parts: [Finding]) -> Bool {
   true
 }
 
-// Returns what a group offers as a piece of a known defect, on one side of a gap. The defect's own
-// parts may be on both sides already, and then those on each side are a piece.
-fn Group.piece(self, defect: Size, is_on_side: pure fn(Stretch) -> Bool) -> Stretch? {
-  if not @owners.has(defect) { return extent(@parts) }
-  parts = @parts.filter(part => is_on_side(part.stretch))
-  if parts.is_empty() { none } else { extent(parts) }
+// What a group has on one side of a gap, as far as the next gap.
+type Piece { group: Size, stretch: Stretch }
+
+// A point is a crack that runs across, so it doesn't carry on into the gap.
+fn Piece.reaches(self, gap: Stretch, tolerance: Millimetres) -> Bool {
+  @stretch.from < @stretch.to and @stretch.is_near(gap, tolerance)
+}
+
+// The examined stretch on one side of a gap. It's matched by itself, so that a piece that belongs
+// to one known defect isn't joined to another.
+type Side {
+  gap: Stretch,
+  tolerance: Millimetres,
+  pieces: List<Piece>,
+  fates: List<Fate>,   // which piece each known defect is
+  spare: List<Piece>,  // those that reach the gap and are no known defect's
+  ties: List<Link>,    // the other groups that a defect could equally have had at the gap
+}
+  claim every piece in @spare { piece.reaches(@gap, @tolerance) }
+
+fn Side.of(
+  gap: Stretch,
+  run: Stretch,
+  groups: [Group],
+  known: [Stretch],
+  tolerance: Millimetres,
+) -> Side {
+  var pieces = List<Piece>()
+  for index, group in groups {
+    parts = group.parts.filter(part => run.covers(part.stretch, 0))
+    if not parts.is_empty() { pieces.push(Piece { group: index, stretch: extent(parts) }) }
+  }
+
+  // The files don't say how much of a defect's size is on this side, so only position counts.
+  matches = matching.match_up(
+    known.map(stretch => Outline { stretch, size: 1 }),
+    pieces.map(piece => Outline { stretch: piece.stretch, size: 1 }),
+    [run],
+    tolerance,
+  )
+
+  var spare = List<Piece>()
+  for index, piece in pieces {
+    if piece.reaches(gap, tolerance) and not matches.fates.has(:matched(index)) {
+      spare.push(piece)
+    }
+  }
+
+  // A tie matters here if either of the defect's choices reaches the gap.
+  var ties = List<Link>()
+  for tie in matches.rivals {
+    other = pieces[tie.finding]
+    if other.reaches(gap, tolerance)
+        or (matches.fates[tie.defect].finding() is some(own)
+          and pieces[own].reaches(gap, tolerance)) {
+      ties.push(Link { ..tie, finding: other.group })
+    }
+  }
+
+  Side { gap, tolerance, pieces, fates: matches.fates, spare, ties }
 }
 
 fn overlap(a: Stretch, b: Stretch) -> Int { min(a.to, b.to) - max(a.from, b.from) }
 
-// Returns the index of the group whose piece has most in common with the defect, among those that
-// end within the tolerance of a gap. `distance` from the gap is negative on the wrong side of it.
-fn best_piece(
-  groups: [Group],
-  defect: Size,
-  known: Stretch,
-  tolerance: Millimetres,
-  distance: pure fn(Stretch) -> Int,
-) -> Size? {
-  claim if result is some(index) {
-    index < groups.size
-      and groups[index].piece(defect, part => distance(part) >= 0) is some(piece)
-      and 0 <= distance(piece) <= tolerance
+// Returns a known defect's own piece if that reaches the gap, or else takes the spare one that has
+// most in common with the defect.
+fn Side.take_piece(edit self, defect: Size, known: Stretch) -> Piece? {
+  claim if result is some(piece) { piece.reaches(@gap, @tolerance) }
+
+  if @fates[defect].finding() is some(own) and @pieces[own].reaches(@gap, @tolerance) {
+    return @pieces[own]
   }
 
-  var overlaps = List<(Size, Int)>()
-  for index, group in groups {
-    piece = group.piece(defect, part => distance(part) >= 0) else continue
-    if 0 <= distance(piece) <= tolerance { overlaps.push((index, overlap(piece, known))) }
-  }
-
-  overlaps.max_by(((_, length)) => length)?.0
+  best = try @spare.find_max_by(piece => overlap(piece.stretch, known))
+  @spare.remove(best)
 }
 
-// Wherever a known defect runs right through a gap in what was examined, makes one group of the
-// pieces that reach the gap's two edges.
-fn join_across_gaps(
-  edit groups: List<Group>,
+// Wherever a known defect runs right through a gap in what was examined, links the groups that have
+// its pieces at the gap's two edges. Returns a number for each group, which linked groups share,
+// and the ties for those pieces.
+fn link_across_gaps(
+  groups: [Group],
   known: [Stretch],
   examined: [Stretch],
   tolerance: Millimetres,
-) {
-  claim total_size(groups) == total_size(old groups)
-  claim every group in groups {
-    any was in old groups { was.parts[0] == group.parts[0] }
-  }
+) -> (List<Size>, List<Link>) {
+  var linked = graph.UnionFind.new(), ties = List<Link>()
+  runs = stretches.runs(examined)
+  for at, gap in stretches.gaps(examined) {
+    if not known.any(defect => runs_through(defect, gap)) { continue }
 
-  for gap in stretches.gaps(examined) {
+    var before = Side.of(gap, runs[at], groups, known, tolerance)
+    var after = Side.of(gap, runs[at + 1], groups, known, tolerance)
+    ties.append(before.ties + after.ties)
     for index, defect in known {
-      if gap.from <= defect.from or defect.to <= gap.to { continue }
-      before =
-        best_piece(groups, index, defect, tolerance, piece => gap.from - piece.to) else continue
-      after =
-        best_piece(groups, index, defect, tolerance, piece => piece.from - gap.to) else continue
-      if before == after { continue }
-      other = groups[after]
-      edit group = groups[before]
-      group.parts.extend(other.parts)
-      group.owners.extend(other.owners)
-      _ = groups.remove(after)
+      if not runs_through(defect, gap) { continue }
+      first = before.take_piece(index, defect) else continue
+      second = after.take_piece(index, defect) else continue
+      _ = linked.union(first.group, second.group)
     }
   }
+
+  var numbers = Map<Size, Size>()
+  (linked.labels(groups.size).map(root => numbers.get_or_insert(root, numbers.size)), ties)
+}
+
+fn runs_through(defect: Stretch, gap: Stretch) -> Bool {
+  defect.from < gap.from and gap.to < defect.to
+}
+
+// Makes one group of those that have the same number. Numbers count up from 0 as they first appear.
+fn combine(groups: [Group], numbers: [Size]) -> List<Group> {
+  claim total_size(result) == total_size(groups)
+  claim every group in result {
+    any was in groups { was.parts[0] == group.parts[0] }
+  }
+
+  var combined = List<Group>()
+  for index, group in groups {
+    if numbers[index] == combined.size {
+      combined.push(group)
+    } else {
+      combined[numbers[index]].parts.extend(group.parts)
+    }
+  }
+
+  combined
+}
+
+pub data Joined {
+  findings: List<Finding>,
+  ties: List<Link>,  // A defect could equally have had a piece that's in this finding.
 }
 
 // Returns the findings, with those that are one defect joined. `known` has the last known stretch
@@ -191,17 +256,20 @@ pub fn join(
   known: [Stretch],
   examined: [Stretch],
   tolerance: Millimetres,
-) -> List<Finding> {
-  claim result.sum(finding => finding.size) == findings.sum(finding => finding.size)
-  claim every joined in result {
+) -> Joined {
+  claim result.findings.sum(finding => finding.size) == findings.sum(finding => finding.size)
+  claim every joined in result.findings {
     any finding in findings { finding.kind == joined.kind }
   }
 
-  var groups = group_parts(findings, known, examined, tolerance)
+  var groups = group_parts(findings, known, tolerance)
 
   // Sorting keeps a tie from being settled by the order of a file's lines, or by how they're
   // divided.
   groups.sort_by(group => (extent(group.parts).from, extent(group.parts).to, group.size()))
-  join_across_gaps(edit groups, known, examined, tolerance)
-  groups.map(group => group.joined())
+  (numbers, ties) = link_across_gaps(groups, known, examined, tolerance)
+  Joined {
+    findings: combine(groups, numbers).map(group => group.joined()),
+    ties: ties.map(tie => Link { ..tie, finding: numbers[tie.finding] }),
+  }
 }

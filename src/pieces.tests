@@ -3,7 +3,7 @@ import ./helpers { beam_series, span }
 // Returns what a visit's findings become, given the known defects, with a tolerance of 50 mm.
 fn joins(known: [Stretch], visit: Str) -> List<Text> {
   beam = beam_series([visit])[0].elements[0]
-  join(beam.findings, known, beam.examined, 50)
+  join(beam.findings, known, beam.examined, 50).findings
     .map(finding => "{finding.stretch} {finding.size} {finding.label}")
 }
 
@@ -80,6 +80,16 @@ test "small cracks at a gap aren't taken for pieces of a crack whose parts are j
       + "crack 1000..1200 9mm a; crack 1220..1500 9mm b; crack 1600..3000 9mm c;"
       + "crack 1400..1495 9mm left; crack 1610 9mm right",
   ) == ["a + b + c", "left", "right"]
+}
+
+test "a piece that's no defect's match is joined if the defect's own doesn't reach the gap" {
+  // The middle of b is on a crack that runs across, so b isn't a possible part.
+  expect labels(
+    [span(1000, 3000), span(1450, 1450)],
+    behind_pipe
+      + "crack 1000..1400 9mm a; crack 1400..1500 9mm b; crack 1600..3000 9mm c;"
+      + "crack 1450 9mm across",
+  ) == ["a + b + c", "across"]
 }
 
 test "two cracks that run through one gap each keep their pieces" {
@@ -162,7 +172,7 @@ test "where all was examined, exactly the rule's parts are joined" (
 ) {
   known = known_at(defects)
   findings = findings_at(places)
-  expect join(findings, known, [span(0, 9000)], 20) == plain_join(findings, known)
+  expect join(findings, known, [span(0, 9000)], 20).findings == plain_join(findings, known)
 }
 
 test "a gap never separates the rule's parts, and no finding is lost or counted twice" (
@@ -175,7 +185,7 @@ test "a gap never separates the rule's parts, and no finding is lost or counted 
   examined = [span(0, first), span(first + 10, second), span(second + 10, 9000)]
   known = known_at(defects)
   findings = findings_at(places).filter(finding => finding.stretch.is_wholly_in(examined))
-  joined = join(findings, known, examined, 20)
+  joined = join(findings, known, examined, 20).findings
   for one in findings + plain_join(findings, known) {
     expect joined.count(finding => (finding.size & one.size) != 0) == 1
     expect joined.any(finding => (finding.size & one.size) == one.size)

@@ -134,3 +134,16 @@ pub fn gaps(examined: [Stretch]) -> List<Stretch> {
 
   gaps
 }
+
+// Returns the unbroken examined stretches, in order. There's one on each side of every gap.
+pub fn runs(examined: [Stretch]) -> List<Stretch> {
+  var from = examined.map(part => part.from).min() else return []
+  var runs = List<Stretch>()
+  for gap in gaps(examined) {
+    runs.push(Stretch { from, to: gap.from })
+    from = gap.to
+  }
+
+  to = examined.map(part => part.to).max() else panic("something was examined")
+  runs + [Stretch { from, to }]
+}

@@ -28,3 +28,8 @@ test "the tolerance is the widest gap that's still near" {
 
 expect gaps([span(700, 800), span(0, 500), span(100, 200), span(500, 600)]) == [span(600, 700)]
 expect gaps([]) == []
+
+expect runs([span(700, 800), span(50, 500), span(100, 200), span(500, 600)])
+  == [span(50, 600), span(700, 800)]
+
+expect runs([]) == []

@@ -293,14 +293,15 @@ fn ElementHistory.add_visit(
   }
 
   // What's applied is matching's answer for just these defects and findings, so its claims on
-  // mergers and ties hold of the histories.
+  // mergers and ties hold of the histories. Joining only adds ties.
   claim before ElementHistory.apply(open: known, visit: joined, matches: applied) {
-    applied == matching.match_up(
+    answer = matching.match_up(
       known.map(defect => Outline { stretch: defect.stretch, size: defect.size }),
       joined.findings.map(finding => Outline { stretch: finding.stretch, size: finding.size }),
       joined.examined,
       tolerance,
     )
+    applied.fates == answer.fates and answer.rivals.is_prefix_of(applied.rivals)
   }
 
   claim (old @doubts).is_prefix_of(@doubts)
@@ -313,19 +314,21 @@ fn ElementHistory.add_visit(
   }
 
   open = @take_open(visit.kind)
-  visit.findings =
+  pieces.Joined { findings, ties } =
     pieces.join(visit.findings, open.map(defect => defect.stretch), visit.examined, tolerance)
+  visit.findings = findings
   prove every tally: Tally {
     recorded(tally, visit.date, visit.findings) == recorded(tally, visit.date, old visit.findings)
   }
 
-  matches = matching.match_up(
+  var matches = matching.match_up(
     open.map(defect => Outline { stretch: defect.stretch, size: defect.size }),
     visit.findings.map(finding => Outline { stretch: finding.stretch, size: finding.size }),
     visit.examined,
     tolerance,
   )
 
+  matches.add_ties(ties)
   @apply(open, visit, matches, edit next_id)
 }
 
