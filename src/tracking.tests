@@ -213,3 +213,18 @@ test "a tie for a piece at a gap is listed" {
   expect track(series, 50)[0].doubts.map(doubt => (doubt.defect, doubt.listed_as))
     == [(1, 2), (2, 1)]
 }
+
+test "a crack that's left at one end keeps its history when another runs across its old middle" {
+  remnant = "examined 0..9000; crack 1000..1400 400mm; crack 1500 80mm"
+  expect stories(["examined 0..9000; crack 1000..2000 1000mm; crack 1500 80mm", remnant])
+    == ["new 1000, grew -600", "new 80, grew 0"]
+  expect stories(["examined 0..9000; crack 1000..2000 1000mm", remnant])
+    == ["new 1000, grew -600", "new 80"]
+}
+
+test "a crack that's left at one end isn't closed because another runs beside it" {
+  expect stories([
+    "examined 0..9000; crack 500..2500 2000mm; crack 1000..2000 1000mm",
+    "examined 0..9000; crack 500..2500 2000mm; crack 1000..1400 400mm",
+  ]) == ["new 2000, grew 0", "new 1000, contested", "new 400"]
+}
