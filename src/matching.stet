@@ -379,6 +379,18 @@ pub fn match_up(
     }
   }
 
+  // Whatever the scores, a defect isn't quietly left over while a finding near it is left as new.
+  claim every index, fate in result.fates {
+    every other, finding in findings {
+      if fate is :unmatched
+          and not result.fates.has(:matched(other))
+          and defects[index].visible(examined) is some(defect)
+          and within(defect.stretch, finding.stretch, tolerance) {
+        result.lists(index, other)
+      }
+    }
+  }
+
   // Where two defects tie for a finding, the loser is listed, unless it's a merger whichever of
   // them wins.
   claim every index, fate in result.fates {
