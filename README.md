@@ -86,11 +86,12 @@ wrong either way.
 
 ## How defects are matched
 1. **Candidates.** A finding may be a known defect if they're the same kind, on the same element,
-   and no further apart than the tolerance. Only the examined part of the defect counts. If some
-   candidates come within the tolerance of its middle, the others are dropped. A fragment, which is
-   under half the length of a defect that's over twice the tolerance long, is dropped too if another
-   candidate covers the defect from end to end, within the tolerance. It's kept if some other known
-   defect that isn't a fragment already lay on the middle.
+   and no further apart than the tolerance. Only the examined part of the defect counts. A fragment
+   is a finding under half the length of a defect that's over twice the tolerance long. If a
+   candidate that isn't a fragment comes within the tolerance of the defect's middle, those that
+   don't come that near are dropped. Fragments are dropped too if it covers the defect from end to
+   end, within the tolerance, unless another known defect that isn't a fragment already lay on the
+   middle.
 2. **Scores.** Both stretches are widened by the tolerance, and a candidate scores the percentage by
    which they overlap. A point and a stretch that's over twice the tolerance long score at most 50,
    which is less than any two points do. The one-to-one pairing with the highest total wins.
@@ -100,8 +101,9 @@ wrong either way.
    growth is the new size less all the earlier sizes.
 4. **Ties.** If another pairing comes within 5 points, its matches are listed as ambiguous. So is
    a merger that only one of the two pairings would give, or that would be made if the defect weren't
-   matched to a finding under half its length. The histories follow the best pairing and mark the
-   lines in doubt, and a defect that lost stays open.
+   matched to a finding under half its length. So is a new finding within the tolerance of a defect
+   that's left over. The histories follow the best pairing and mark the lines in doubt, and a defect
+   that lost stays open.
 5. **The rest.** A defect that wasn't recorded is presumed repaired only if all of its stretch was
    examined. Otherwise it stays open, as unseen. If only part of a defect could be measured, its
    growth is given as "at least" or as unknown.

@@ -25,12 +25,21 @@ pub spec fn Matches.is_tied(self, defect: Int) -> Bool {
   any rival in @rivals { rival.defect == defect }
 }
 
-// Adds ties that were found elsewhere, unless the match was made or is listed already.
+// Lists each of these ties, unless that match was made or is listed already.
 pub fn Matches.add_ties(edit self, ties: [Link]) {
   claim @fates == old @fates and (old @rivals).is_prefix_of(@rivals)
+  claim every rival in old @rivals { @lists(rival.defect, rival.finding) }
+  claim every tie in ties {
+    @fates[tie.defect].finding() == tie.finding or @lists(tie.defect, tie.finding)
+  }
 
   var listed = Set.of(@rivals.map(rival => (rival.defect, rival.finding)))
-  for tie in ties {
+  for index, tie in ties {
+    invariant every pair in listed { @lists(pair.0, pair.1) }
+    invariant every done in ties[..index] {
+      @fates[done.defect].finding() == done.finding or listed.has((done.defect, done.finding))
+    }
+
     if @fates[tie.defect].finding() != tie.finding and listed.add((tie.defect, tie.finding)) {
       @rivals.push(tie)
     }
@@ -92,6 +101,35 @@ spec fn is_contender(index: Int, defect: Stretch, findings: [Outline], tolerance
     and every other in findings { not is_on_middle(other.stretch, defect, tolerance) }
 }
 
+// Returns a link to each finding that's within the tolerance of the defect's `stretch`.
+fn near_links(
+  defect: Size,
+  stretch: Stretch,
+  findings: [Outline],
+  tolerance: Millimetres,
+) -> List<Link> {
+  claim every link in result {
+    link.defect == defect
+      and link.finding < findings.size
+      and within(stretch, findings[link.finding].stretch, tolerance)
+      and link.score == score(stretch, findings[link.finding].stretch, tolerance)
+  }
+
+  claim every index, finding in findings {
+    if within(stretch, finding.stretch, tolerance) {
+      any link in result { link.finding == index }
+    }
+  }
+
+  var links = List<Link>()
+  for index, finding in findings {
+    if not stretch.is_near(finding.stretch, tolerance) { continue }
+    links.push(Link { defect, finding: index, score: score(stretch, finding.stretch, tolerance) })
+  }
+
+  links
+}
+
 // Returns the findings that could be the defect, whose visible part is `stretch`.
 fn candidates(
   defect: Size,
@@ -113,21 +151,18 @@ fn candidates(
     }
   }
 
-  var links = List<Link>()
-  for index, finding in findings {
-    if not stretch.is_near(finding.stretch, tolerance) { continue }
-    links.push(Link { defect, finding: index, score: score(stretch, finding.stretch, tolerance) })
-  }
+  links = near_links(defect, stretch, findings, tolerance)
 
   // A finding at the defect's tip is a last resort. Otherwise a small new crack there could take
-  // the history of one that has merged, and the merger would look like growth.
+  // the history of one that has merged, and the merger would look like growth. A mere fragment on
+  // the middle, such as a crack that runs across, is no better than that.
   central = links.filter(link => findings[link.finding].stretch.reaches_middle(stretch, tolerance))
-  if central.is_empty() { return links }
-
-  // A new crack on its middle, such as one that runs across, could do the same. So a fragment isn't
-  // the defect if some finding covers it, unless that may be a neighbor that was there already.
   whole =
     central.filter(link => not is_fragment(findings[link.finding].stretch, stretch, tolerance))
+  if whole.is_empty() { return links }
+
+  // A new crack on its middle could take the history too. So a fragment isn't the defect if some
+  // finding covers it, unless that may be a neighbor that was there already.
   is_covered = whole.any(link => findings[link.finding].stretch.covers(stretch, tolerance))
   if whole.size == central.size or not is_covered { return central }
   if has_neighbor_on_middle(defect, stretch, defects, tolerance) { central } else { whole }
@@ -334,6 +369,38 @@ fn mergers_in_doubt(
   })
 }
 
+// Returns a link from each defect that's left over to each new finding that's near it. That finding
+// wasn't a candidate, but those that were turned out to be other defects.
+fn stranded(
+  fates: [Fate],
+  findings: [Outline],
+  visible: Map<Size, Outline>,
+  tolerance: Millimetres,
+) -> List<Link> {
+  claim every index, fate in fates {
+    every other, finding in findings {
+      if fate is :unmatched
+          and not fates.has(:matched(other))
+          and visible.get(index) is some(defect)
+          and within(defect.stretch, finding.stretch, tolerance) {
+        any link in result { link.defect == index and link.finding == other }
+      }
+    }
+  }
+
+  var links = List<Link>()
+  for index, fate in fates {
+    if fate is not :unmatched { continue }
+    defect = visible.get(index) else continue
+    links.append(
+      near_links(index, defect.stretch, findings, tolerance)
+        .filter(link => not fates.has(:matched(link.finding)))
+    )
+  }
+
+  links
+}
+
 pub fn match_up(
   defects: [Outline],
   findings: [Outline],
@@ -502,7 +569,7 @@ pub fn match_up(
   var rivals = Set.of(host_ties)
   rivals.extend(pair_ties)
   rivals.extend(mergers_in_doubt(links, best.rivals, fates, findings, visible, partners, tolerance))
-  matches = Matches { fates, rivals: rivals.keys() }
+  var matches = Matches { fates, rivals: rivals.keys() }
   prove every link in pair_ties { matches.lists(link.defect, link.finding) }
   prove every link in host_ties { matches.lists(link.defect, link.finding) }
   prove every link in links {
@@ -526,5 +593,6 @@ pub fn match_up(
     }
   }
 
+  matches.add_ties(stranded(matches.fates, findings, visible, tolerance))
   matches
 }
