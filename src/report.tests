@@ -231,3 +231,17 @@ test "the mark counts every recorded part, on both sides of a gap" {
   ])
   expect report.contains("at least +200 mm since 2000-01-01 (at least +50.0 mm/yr) [in 3 parts]\n")
 }
+
+test "a growing crack stays listed until the merger that took it in has been measured" {
+  visits: List<Str> = [
+    "examined 0..9000; crack 1000..1200 200mm; crack 1400..2000 600mm",
+    "examined 0..9000; crack 1000..1200 200mm; crack 1300..3000 1700mm",
+    "examined 0..1500; crack 1000..1500 500mm",
+    "examined 0..9000; crack 1000..3100 2100mm",
+  ]
+  expect section_of(report_on(visits[..3]), "GROWING").lines()[1..] == [
+    "D2  Beam  crack at 1300..3000  +275.0 mm/yr  +275.0 mm/yr  2004-01-01  [merged into D1] [unseen]",
+  ]
+  expect section_of(report_on(visits), "GROWING").lines()[1..]
+    == ["D1  Beam  crack at 1000..3100  +25.0 mm/yr  +108.3 mm/yr  2012-01-01"]
+}
