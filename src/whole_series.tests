@@ -584,3 +584,28 @@ fn rows_under(report: Str, title: Str) -> List<List<Text>> {
   end = lines.find_where(line => not line.starts_with(" ")) else lines.size
   lines[..end].map(line => line.words().map(word => copy word))
 }
+
+// Returns a series in which cracks spread and merge, and some stretches are skipped each year.
+fn patchy_series(seed: u64) -> List<Inspection> {
+  var cracked: u16 = 0, rng = random.new(seed)
+  List.filled_by(6, index => {
+    cracked |= some_cells(edit rng)
+    faithful_inspection(index, cracked, ~some_cells(edit rng))
+  })
+}
+
+fn growing_in(series: [Inspection]) -> List<List<Text>> {
+  rows_under(report_with(series), "GROWING")
+}
+
+test "a crack that has grown stays listed as growing, by itself or in a merger" (seed: u64) {
+  series = patchy_series(seed)
+  for count in 1..series.size {
+    listed = growing_in(series[..count + 1]).map(row => row[0])
+    before = growing_in(series[..count]).map(row => row[0])
+    for defect in track(series[..count + 1], 50)[0].defects {
+      family = with_absorbed([defect]).map(part => "D{part.id}")
+      if family.any(id => before.has(id)) { expect family.any(id => listed.has(id)) }
+    }
+  }
+}
