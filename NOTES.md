@@ -51,6 +51,7 @@
 - A year is 365.25 days. The latest rate runs from the last full measurement, and for a merger from
   the most recent of its parts'. The overall rate runs from the first sighting.
 - A defect is listed as growing if it's open and its latest or overall growth is above 0. Cracks come
-  before corrosion, and each is ranked by its latest rate.
+  before corrosion, and each is ranked by its latest rate. Until a merger's growth is known, each of
+  its parts is listed by its own rates, and an absorbed one is marked as merged.
 - Growth that reaches into a stretch that wasn't examined at the last measurement is counted, and
   marked, since some of it may be older.

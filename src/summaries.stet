@@ -30,26 +30,43 @@ fn Listed.cells(self) -> Row {
   [name_of(@defect.id), @element, "{@defect.kind} at {@defect.stretch}"]
 }
 
+// Returns the defects whose rates stand for this one: itself, and any that it has absorbed since
+// its growth was last known, which its own rates leave out.
+fn with_unmeasured_parts(defect: Defect) -> List<read Defect> {
+  var found: List<read Defect> = [defect]
+  for entry in reverse defect.history {
+    :found_again(reading) = entry.event else continue
+    if reading.growth is not none { break }
+    for part in reading.absorbed { found.append(with_unmeasured_parts(part)) }
+  }
+
+  found
+}
+
 // Lengths and areas don't compare, so cracks come first and then corrosion.
 fn growing_table(all: [Listed], notes: Notes, doubted: Set<Id>) -> Text {
   var ranked = List<((Int, growth.Rate), Row)>()
   for listed in all {
-    defect = listed.defect
-    trend = defect.trend else continue
-    if not defect.is_open() or max(trend.latest.amount, trend.overall.amount) <= 0 { continue }
+    whole = listed.defect
+    if not whole.is_open() { continue }
+    for defect in with_unmeasured_parts(whole) {
+      trend = defect.trend else continue
+      if max(trend.latest.amount, trend.overall.amount) <= 0 { continue }
 
-    // A tie anywhere in its past may have changed the overall rate.
-    var cautions = copy notes_for(notes, defect.id, trend.latest.until)
-    if family(defect).any(id => doubted.has(id)) { cautions.push_unique("ambiguous") }
-    if defect.is_unseen() { cautions.push("unseen") }
+      // A tie anywhere in its past may have changed the overall rate.
+      var cautions = copy notes_for(notes, defect.id, trend.latest.until)
+      if family(defect).any(id => doubted.has(id)) { cautions.push_unique("ambiguous") }
+      if defect.id != whole.id { cautions.push("merged into {name_of(whole.id)}") }
+      if whole.is_unseen() { cautions.push("unseen") }
 
-    row = listed.cells() + [
-      rate_text(trend.latest, defect.kind),
-      rate_text(trend.overall, defect.kind),
-      "{trend.latest.until}",
-      bracketed(cautions).trim_start(),
-    ]
-    ranked.push(((Int(defect.kind), -trend.latest.rate()), row))
+      row = Listed { element: listed.element, defect }.cells() + [
+        rate_text(trend.latest, defect.kind),
+        rate_text(trend.overall, defect.kind),
+        "{trend.latest.until}",
+        bracketed(cautions).trim_start(),
+      ]
+      ranked.push(((Int(defect.kind), -trend.latest.rate()), row))
+    }
   }
 
   if ranked.is_empty() { return "" }
