@@ -245,3 +245,13 @@ test "a growing crack stays listed until the merger that took it in has been mea
   expect section_of(report_on(visits), "GROWING").lines()[1..]
     == ["D1  Beam  crack at 1000..3100  +25.0 mm/yr  +108.3 mm/yr  2012-01-01"]
 }
+
+test "a rate stays marked after the inspection that first saw the rest of the crack" {
+  report = report_on([
+    "examined 0..1000; crack 800..1000 200mm",
+    "examined 0..9000; crack 800..3000 2200mm",
+    "examined 0..9000; crack 800..3000 2200mm",
+  ])
+  expect section_of(report, "GROWING")
+    .ends_with("0.0 mm/yr  +250.0 mm/yr  2008-01-01  [partly where nobody looked on 2000-01-01]")
+}
