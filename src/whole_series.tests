@@ -609,3 +609,14 @@ test "a crack that has grown stays listed as growing, by itself or in a merger" 
     }
   }
 }
+
+test "a crack that never changes isn't listed as growing without a warning" (seed: u64) {
+  var rng = random.new(seed)
+  cracked = ~some_cells(edit rng)
+  series = List.filled_by(4, index => faithful_inspection(index, cracked, ~some_cells(edit rng)))
+  for count in 1..=series.size {
+    for row in growing_in(series[..count]) {
+      expect row[0] == "latest" or row.join(" ").contains("[partly where nobody looked on ")
+    }
+  }
+}
