@@ -54,4 +54,5 @@
   before corrosion, and each is ranked by its latest rate. Until a merger's growth is known, each of
   its parts is listed by its own rates, and an absorbed one is marked as merged.
 - Growth that reaches into a stretch that wasn't examined at the last measurement is counted, and
-  marked, since some of it may be older.
+  marked, since some of it may be older. That mark, and `[ambiguous]`, stay on the defect in the
+  list of growing ones, because its overall rate still depends on them.

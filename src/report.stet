@@ -55,14 +55,11 @@ fn heading(series: [Inspection], tolerance: Millimetres) -> Text {
 }
 
 pub fn render(series: [Inspection], tolerance: Millimetres, elements: [ElementHistory]) -> Text {
-  var all = List<Listed>(), doubt_rows = List<Row>(), doubted = Set<Id>()
+  var all = List<Listed>(), doubt_rows = List<Row>()
   for element in elements {
     name = printf.replace_control_chars(element.name)
     for defect in element.defects { all.push(Listed { element: name, defect }) }
-    for doubt in element.doubts {
-      doubt_rows.push(doubt_row(name, doubt))
-      doubted.extend([doubt.defect, doubt.listed_as])
-    }
+    for doubt in element.doubts { doubt_rows.push(doubt_row(name, doubt)) }
   }
 
   notes = notes_on(elements)
@@ -75,7 +72,7 @@ pub fn render(series: [Inspection], tolerance: Millimetres, elements: [ElementHi
   [
     heading(series, tolerance),
     totals(all, doubt_rows.size),
-    section("GROWING, FASTEST FIRST", growing_table(all, notes, doubted)),
+    section("GROWING, FASTEST FIRST", growing_table(all, notes, lasting_cautions(elements))),
     list_section("FIRST SEEN AT THE LAST INSPECTION", new_rows),
     list_section("UNSEEN AT THE LAST INSPECTION, STILL OPEN", all.filter_map(unseen_row)),
     list_section("GONE AT THE LAST INSPECTION, PRESUMED REPAIRED", repaired_rows),

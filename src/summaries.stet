@@ -43,8 +43,28 @@ fn with_unmeasured_parts(defect: Defect) -> List<read Defect> {
   found
 }
 
+// Returns the marks from anywhere in each defect's past that still bear on its overall rate.
+fn lasting_cautions(elements: [ElementHistory]) -> Map<Id, List<Text>> {
+  var lasting = Map<Id, List<Text>>()
+  for element in elements {
+    for (id, _), remarks in element.remarks {
+      for remark in remarks {
+        if remark is :new_ground(_) { lasting.get_or_insert(id, []).push(remark_text(remark)) }
+      }
+    }
+
+    for doubt in element.doubts {
+      for id in [doubt.defect, doubt.listed_as] {
+        lasting.get_or_insert(id, []).push_unique("ambiguous")
+      }
+    }
+  }
+
+  lasting
+}
+
 // Lengths and areas don't compare, so cracks come first and then corrosion.
-fn growing_table(all: [Listed], notes: Notes, doubted: Set<Id>) -> Text {
+fn growing_table(all: [Listed], notes: Notes, lasting: Map<Id, List<Text>>) -> Text {
   var ranked = List<((Int, growth.Rate), Row)>()
   for listed in all {
     whole = listed.defect
@@ -53,9 +73,11 @@ fn growing_table(all: [Listed], notes: Notes, doubted: Set<Id>) -> Text {
       trend = defect.trend else continue
       if max(trend.latest.amount, trend.overall.amount) <= 0 { continue }
 
-      // A tie anywhere in its past may have changed the overall rate.
       var cautions = copy notes_for(notes, defect.id, trend.latest.until)
-      if family(defect).any(id => doubted.has(id)) { cautions.push_unique("ambiguous") }
+      for id in family(defect) {
+        for caution in lasting.get(id) else [] { cautions.push_unique(caution) }
+      }
+
       if defect.id != whole.id { cautions.push("merged into {name_of(whole.id)}") }
       if whole.is_unseen() { cautions.push("unseen") }
 
