@@ -255,3 +255,9 @@ test "a rate stays marked after the inspection that first saw the rest of the cr
   expect section_of(report, "GROWING")
     .ends_with("0.0 mm/yr  +250.0 mm/yr  2008-01-01  [partly where nobody looked on 2000-01-01]")
 }
+
+test "a defect on an element that's inspected for the first time may be old" {
+  report = report_on(["examined 0..900", "element Pier; examined 0..900; crack 100 50mm"])
+  expect section_of(report, "FIRST SEEN")
+    == "D1  Pier  crack at 100  50 mm [stretch not fully examined before]"
+}
