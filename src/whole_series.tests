@@ -620,3 +620,15 @@ test "a crack that never changes isn't listed as growing without a warning" (see
     }
   }
 }
+
+test "leaving an element out gives the same report as examining none of it" (seed: u64) {
+  var named = arbitrary_series(busy_visits(seed)), rng = random.new(seed)
+  var left_out = copy named
+  for index in 0..named.size {
+    if rng.chance(0.5) { continue }
+    named[index].elements = [Element { name: "Beam" }]
+    left_out[index].elements.clear()
+  }
+
+  expect report_with(left_out) == report_with(named)
+}
