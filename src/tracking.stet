@@ -394,10 +394,12 @@ spec fn examined_in(elements: [Element], key: Str) -> [Stretch] {
   elements.first_where(element => inspections.name_key(element.name) == key)?.examined else []
 }
 
-// Adds an inspection to the history of every element, whether or not it's in the file.
+// Adds an inspection to the history of every element, whether or not it's in the file. `earlier`
+// are the inspections before it.
 fn add_to_all(
   edit histories: Map<Text, ElementHistory>,
   inspection: Inspection,
+  earlier: [Inspection],
   tolerance: Millimetres,
   edit next_id: Id,
 ) {
@@ -441,7 +443,11 @@ fn add_to_all(
 
     key = inspections.name_key(element.name)
     inspected[key] = element
-    if not histories.has(key) { histories[key] = ElementHistory { name: element.name } }
+    if not histories.has(key) {
+      // The earlier files left it out, so they examined none of it.
+      coverage: Coverage = Map.of(earlier, done => (done.date, List<Stretch>()))
+      histories[key] = ElementHistory { name: element.name, coverage }
+    }
   }
 
   spec listed = inspected
@@ -511,7 +517,7 @@ pub fn track(series: [Inspection], tolerance: Millimetres) -> List<ElementHistor
     }
 
     prove inspection.has_distinct_elements()
-    add_to_all(edit histories, inspection, tolerance, edit next_id)
+    add_to_all(edit histories, inspection, series[..index], tolerance, edit next_id)
   }
 
   histories.values()
