@@ -27,8 +27,9 @@
    inspection and every later one.
 
 ## Other rules
-- Names of bridges and elements are compared without regard to case or spacing. A misspelled element
-  is a different one, so its old defects are unseen and its findings are new.
+- Names of bridges and elements are compared without regard to case or extra spaces. A misspelled
+  element, even `Pier1` for `Pier 1`, is a different one, so its old defects are unseen and its
+  findings are new.
 - Files for different bridges, two files with one date, and an element that's twice in a file are
   refused. Any mistake in a file stops the whole report.
 - Positions, sizes and the tolerance are whole numbers up to 1,000,000,000, and a size is above 0.

@@ -7,8 +7,9 @@ damage that nobody went back to look at.
     stet build -o tmp/defects
     tmp/defects --tolerance 50 example/*.txt
 
-The tolerance is how far a recorded position may be off, in mm. Name the files in any order. The
-report begins like this, and ends with every defect's history (test/example.out has all of it):
+The tolerance is how far two records of one position may differ, in mm. So if each may be 25 mm off
+either way, give 50. Name the files in any order. The report begins like this, and ends with every
+defect's history (test/example.out has all of it):
 
     Mill Lane: 3 inspections from 2021-05-12 to 2025-05-20, tolerance 50 mm
     5 open defects (1 wholly or partly unseen), 1 merged into others, 1 presumed repaired, 1 ambiguous match

@@ -15,7 +15,7 @@ type Files = List<cli.File> where it.size > 0
 // Follows cracks and corrosion through a bridge's inspection files, given in any order.
 data Options {
   files: Files,
-  tolerance: Millimetres,  // how far a recorded position may be off, in mm
+  tolerance: Millimetres,  // how far two records of one position may differ, in mm
 }
 
 Options is cli.Cli { files as "FILE", tolerance as "-t --tolerance MM" }
