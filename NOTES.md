@@ -1,6 +1,13 @@
 # Notes
 
 ## Open questions
+REVIEWS.md has an example of each.
+- **Should a file have to end with an `end` line?** We ask for none. So a file that's cut short at
+  the end of a line is accepted, and defects that are lost from its last element are presumed
+  repaired. Requiring the line would refuse every file that's been written so far.
+- **Should a defect be absorbed when only a sliver of it was examined?** We go by the part that was
+  examined, however short. So a neighbor that's recorded a little off can absorb it for good. The
+  alternative is to leave it open and in doubt until more of it is seen.
 - **Should every match be in doubt when a neighbor has grown right over the defect?** If a finding
   that's at least half as long lies on the defect's middle, we match the two, and count the
   neighbor's new length as growth. That's right for cracks that run side by side. If the defect was
