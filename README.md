@@ -114,33 +114,40 @@ that's at least half as long appears on its middle, the new one takes its histor
 missed.
 
 ## What's proved, and what's tested
-The numbers are those of the rules in NOTES.md. The proofs run from the inspections as they were
-read to the histories and doubts that the report is made from, and cover the runs that finish.
+The numbers are those of the rules in NOTES.md. The proofs start from the inspections as they were
+read, and end at the histories and doubts that the report is made from. They don't show that a run
+finishes.
 
 **Proved, for every inspection of any series:**
 - Each open defect is found again, absorbed or recorded as absent, and keeps its history. A closed
   one is left alone (6).
-- A defect is only closed if the file lists every millimetre of it as examined, and it isn't in a
-  tie. If none of it was examined, or its element is left out, it stays open as unseen (1, 3).
-- A defect is only matched or merged if somebody looked at it, and with a finding of its own kind
-  that's within the tolerance (1, 4).
+- A defect is only closed if the file lists all of its last known stretch as examined, and it isn't
+  listed as ambiguous. If none of it was examined, or its element is left out, it stays open as
+  unseen (1, 3).
+- A defect is only matched or merged if somebody looked at some of it, and with a finding of its own
+  kind that's within the tolerance (1, 4).
 - For each kind and date, the sizes in the histories add up to the sizes in the files, and no defect
   is in the histories twice (6).
-- Growth is the new size less the sizes of all of a merger's parts, so cracks that merely add up
-  show none. A partial measurement of a known defect never becomes the size that later growth is
-  counted from (2).
+- Growth is the new size less the earlier sizes of all the defects that were found to have merged.
+  A partial measurement of a known defect never becomes the size that later growth is counted
+  from (2).
 - The inspections are sorted into one order, by date, however the files are named (5).
 
-**Proved of matching:**
-- A defect is absorbed only by the rule in step 3, and isn't left over where that rule holds (2).
-- A direct tie is listed as ambiguous. That's two defects that score within 5 for one finding, or
-  two findings for one defect, where the loser is left unmatched, or two findings that score within
-  5 to have absorbed one defect. The exception is two defects that have merged whichever wins (3).
-- Those two leave out a finding that's a fragment of the defect, or is at its tip while another is
-  on its middle. They take the scores as given, of which it's only proved that equal stretches score
-  100, two points score over 50, and neither side is favored.
-- The test for a possible part accepts exactly the findings that the rule above describes, and
-  joining doesn't change the total recorded size (6, 7).
+**Proved of matching, once parts have been joined:**
+- A defect isn't closed while a finding within the tolerance of it is listed as new. That's listed
+  as ambiguous instead (3).
+- A defect is only absorbed by the rule in step 3. Where that rule holds, the defect is absorbed
+  unless it was matched to some other finding (2).
+- Ambiguity is listed if two defects score within 5 for one finding, or two findings for one defect,
+  and the loser is left unmatched. So it is if two findings score within 5 to have absorbed one
+  defect. Two defects that have merged whichever wins aren't listed (3).
+
+The last two don't cover a finding that's a fragment of the defect, or one that's at its tip while
+another is on its middle. They also take the scores as given. Of those, it's only proved that equal
+stretches score 100, two points score over 50, and neither side is favored.
+
+**Proved of joining:** the possible parts are exactly those that the rule describes, and joining
+doesn't change the total size (6, 7). That the right findings are joined is only tested.
 
 **Checked on every call:** a finding has at most one matched defect, and a defect at most one
 matched finding. A library's solver gives the pairing, and the program stops if it breaks that.
@@ -153,8 +160,12 @@ matched finding. A library's solver gives the pairing, and the program stops if 
   are skipped, the test is only that no crack is closed, shrinks or is new twice.
 - Which possible parts and pieces are joined, against a plain version of the rule. The beam has to
   show the same growth whole or in parts, with and without unexamined stretches (7).
+- That cracks which run side by side through an unexamined gap keep their own pieces, or are listed
+  as ambiguous (3). That test has exact positions and no growth.
 - That labels, the order of a file's lines and the other elements change nothing (4, 5).
-- Reading the files, comparing names, the rates, the marks and the report's text.
+- Reading the files, comparing names, the rates, the marks, which defects are listed as growing,
+  and the report's text.
 
 Thirty inspections of 20,000 defects take about 2 seconds and 600 MB. Memory grows with the square
-of the longest chain of defects that are each within the tolerance of the next: 2,000 take 400 MB.
+of the largest group of defects that are linked by being within the tolerance of one another, such
+as a long crack and all that cross it. 2,000 take 400 MB, and 5,000 take 2 GB.
