@@ -1,6 +1,8 @@
 import time
 import ./inspections { Inspection }
+import ./report
 import ./stretches { Millimetres, Stretch }
+import ./tracking
 
 pub fn span(from: Millimetres, to: Millimetres) -> Stretch { Stretch { from, to } }
 
@@ -17,4 +19,18 @@ pub fn beam_series(visits: [Str]) -> List<Inspection> {
       panic("the test's input is wrong: {mistake}")
     }
   })
+}
+
+// Beam 1 is inspected every two years from 2019. A visit's lines are separated by semicolons.
+pub fn report_on(visits: [Str]) -> Text {
+  series = List.filled_by(visits.size, index => {
+    lines = visits[index].replace(";", "\n")
+    inspections.parse(
+      "bridge B\ndate {2019 + 2 * index}-06-01\nelement Beam 1\n{lines}"
+    ) catch mistake {
+      panic("the test's input is wrong: {mistake}")
+    }
+  })
+
+  report.render(series, 50, tracking.track(series, 50))
 }

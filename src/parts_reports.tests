@@ -1,21 +1,5 @@
 // Whole reports on defects that are recorded in parts, or only look as if they were.
-import ./inspections
-import ./report
-import ./tracking
-
-// Beam 1 is inspected every two years from 2019. A visit's lines are separated by semicolons.
-fn report_on(visits: [Str]) -> Text {
-  series = List.filled_by(visits.size, index => {
-    lines = visits[index].replace(";", "\n")
-    inspections.parse(
-      "bridge B\ndate {2019 + 2 * index}-06-01\nelement Beam 1\n{lines}"
-    ) catch mistake {
-      panic("the test's input is wrong: {mistake}")
-    }
-  })
-
-  report.render(series, 50, tracking.track(series, 50))
-}
+import ./helpers { report_on }
 
 test "a crack that was once recorded in two parts" {
   expect report_on([
