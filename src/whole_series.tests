@@ -632,3 +632,46 @@ test "leaving an element out gives the same report as examining none of it" (see
 
   expect report_with(left_out) == report_with(named)
 }
+
+// Returns arbitrary cracks, in examined stretches that may overlap and often end near one of them.
+fn ragged_series(seed: u64) -> List<Inspection> {
+  var rng = random.new(seed)
+  List.filled_by(8, index => {
+    examined = List.filled_by(rng.between(1, 6), _ => {
+      from = rng.below(80) * 10 + rng.below(2)
+      span(from, from + rng.between(1, 50) * 10)
+    })
+
+    cracks = overlapping_cracks(edit rng)
+    pieces = cracks.flat_map(crack => examined_pieces(crack, stretches.runs(examined)))
+    inspection(index, examined, pieces)
+  })
+}
+
+// Whether some millimetre within 50 mm of the stretch was examined `then`, and isn't `now`.
+fn skips_ground_near(stretch: Stretch, then: [Stretch], now: [Stretch]) -> Bool {
+  ground = span(max(0, stretch.from - 50), stretch.to + 50)
+  seen_now = examined_points(ground, now)
+  for index, was_seen in examined_points(ground, then) {
+    if was_seen and not seen_now[index] { return true }
+  }
+
+  false
+}
+
+test "a missing defect is closed just when the ground around it is examined again" (seed: u64) {
+  series = each(arbitrary_series(busy_visits(seed)), ragged_series(seed))
+  for count in 1..series.size {
+    now = series[count].elements[0].examined
+    for defect in track(series[..count + 1], 50)[0].defects {
+      if defect.updated_on() != series[count].date { continue }
+      if defect.latest() is not :repaired | :partly_examined { continue }
+      last = defect.history.last_where(entry => finding_in(entry.event) is not none)
+        else panic("a history begins with a finding")
+      then = series[last.date.year - 2000].elements[0].examined
+      expect defect.is_open()
+        == (examined_points(defect.stretch, now).has(false)
+          or skips_ground_near(defect.stretch, then, now))
+    }
+  }
+}
