@@ -23,7 +23,8 @@ REVIEWS.md has an example of each.
 
 ## Rules that must always hold
 1. A defect in a stretch nobody examined stays open and is marked as unseen. It's never reported as
-   repaired unless all of its stretch was examined.
+   repaired unless all of its stretch was examined, and so was all the ground within my tolerance of
+   it that was examined when it was last recorded.
 2. When cracks grow into one, I see both histories, and the absorbed crack's length isn't counted as
    fresh growth.
 3. If two matches are equally plausible, I'm told so, and a defect isn't closed for losing the tie.
@@ -41,8 +42,10 @@ REVIEWS.md has an example of each.
   refused. Any mistake in a file stops the whole report.
 - Positions, sizes and the tolerance are whole numbers up to 1,000,000,000, and a size is above 0.
 - Crack width and section loss aren't tracked.
-- The files can't tell a repair from an oversight, so both are "presumed repaired". The examined
-  stretch needn't reach past the defect by the tolerance.
+- The files can't tell a repair from an oversight, so both are "presumed repaired".
+- A partial measurement counts as a defect's last record, for which ground has to be examined again.
+- A wholly examined defect that loses a tie is shown as ambiguous, and not as partly unseen, even if
+  the ground around it was skipped.
 - An examined stretch that only touches one end of a defect doesn't show any of it.
 - A defect that's wholly unexamined isn't matched even to a finding within the tolerance. That
   finding is a new defect, marked as near the old one.

@@ -106,8 +106,10 @@ wrong either way.
    that's left over. The histories follow the best pairing and mark the lines in doubt, and a defect
    that lost stays open.
 5. **The rest.** A defect that wasn't recorded is presumed repaired only if all of its stretch was
-   examined. Otherwise it stays open, as unseen. If only part of a defect could be measured, its
-   growth is given as "at least" or as unknown.
+   examined, and so was the ground within the tolerance of it. Only ground that was examined when it
+   was last recorded counts, so a defect at an element's end can still close. Otherwise it stays
+   open, as wholly or partly unseen. If only part of a defect could be measured, its growth is given
+   as "at least" or as unknown.
 
 Position can't always tell a new crack from a known one. If a crack is absorbed just as a new one
 that's at least half as long appears on its middle, the new one takes its history, and the merger is

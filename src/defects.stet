@@ -3,19 +3,23 @@
 import time
 import ./growth { Growth }
 import ./inspections { Finding, Kind }
-import ./stretches { Stretch }
+import ./stretches { Millimetres, Stretch }
 
 // Defects are numbered from 1 as they're first seen.
 pub type Id = Int
+
+// The stretches of an element that each inspection so far has examined, in order of date.
+pub type Coverage = Map<time.Date, List<Stretch>>
 
 // What one inspection showed of a defect.
 pub type Event =
   | first_seen(Finding)
   | found_again(Reading)
-  | unseen           // Nobody looked at any of its stretch.
-  | partly_examined  // It wasn't recorded, but nobody looked at some of its stretch.
-  | contested        // It lost a tie for a finding, so it may have been recorded.
-  | repaired         // It wasn't recorded, and all of its stretch was examined.
+  | unseen  // Nobody looked at any of its stretch.
+  // It wasn't recorded, but nobody looked at some of its stretch or surroundings.
+  | partly_examined
+  | contested  // It lost a tie for a finding, so it may have been recorded.
+  | repaired   // It wasn't recorded, and its stretch and surroundings were examined.
 
 pub data Reading {
   finding: Finding,
@@ -37,7 +41,8 @@ pub type Defect {
   // of any that it has absorbed since.
   pub readonly size: Int,
   pub readonly measured_on: time.Date,
-  pub readonly first_size: Int,  // with the first sizes of all that it has absorbed
+  pub readonly recorded_on: time.Date,  // when it was last recorded, even if only in part
+  pub readonly first_size: Int,         // with the first sizes of all that it has absorbed
   pub readonly trend: Trend? = none,
   pub readonly history: List<Entry>,
 } where history.size > 0
@@ -80,6 +85,7 @@ pub fn Defect.new(id: Id, date: time.Date, finding: Finding) -> Defect {
     stretch: finding.stretch,
     size: finding.size,
     measured_on: date,
+    recorded_on: date,
     first_size: finding.size,
     history: [Entry { date, event: :first_seen(finding) }],
   }
@@ -90,7 +96,7 @@ pub fn Defect.latest(self) -> read Event { @history[@history.size - 1].event }
 // The date of the latest entry, which is the last inspection's unless the defect was closed before.
 pub fn Defect.updated_on(self) -> time.Date { @history[@history.size - 1].date }
 
-// Whether the last inspection left all or some of the defect unexamined.
+// Whether the last inspection left all or some of where the defect may be unexamined.
 pub fn Defect.is_unseen(self) -> Bool {
   match @latest() {
     :unseen | :partly_examined => true
@@ -116,8 +122,21 @@ pub spec fn Defect.has_found(self, before: Defect, date: time.Date, finding: Fin
   fresh = finding.size - before.size - reading.absorbed.sum(part => part.size)
   reading.finding == finding
     and @updated_on() == date
+    and @recorded_on == date
     and (reading.absorbed.has(before)
       or (@continues(before, date) and (reading.growth?.amount else fresh) == fresh))
+}
+
+// Whether somebody looked at all the ground within the tolerance of the defect that was examined
+// when it was last recorded. The files don't say where an element ends, so no more can be asked.
+spec fn Defect.has_surroundings_in(
+  self,
+  examined: [Stretch],
+  earlier: Coverage,
+  tolerance: Int,
+) -> Bool {
+  then = earlier.get(@recorded_on) else return false
+  stretches.looked_again_around(examined, then, @stretch, tolerance)
 }
 
 // Whether this is `before` after an inspection that didn't record it, with the right status.
@@ -126,14 +145,17 @@ pub spec fn Defect.has_missed(
   before: Defect,
   date: time.Date,
   examined: [Stretch],
+  earlier: Coverage,
+  tolerance: Int,
   lost_tie: Bool,
 ) -> Bool {
   seen_all = stretches.looked_at_all(examined, before.stretch)
   seen_any = stretches.looked_at_any(examined, before.stretch)
-  @continues(before, date) and match @latest() {
-    :repaired => seen_all and not lost_tie
+  seen_around = before.has_surroundings_in(examined, earlier, tolerance)
+  @continues(before, date) and @recorded_on == before.recorded_on and match @latest() {
+    :repaired => seen_all and seen_around and not lost_tie
     :contested => seen_all and lost_tie
-    :partly_examined => seen_any and not seen_all
+    :partly_examined => if seen_all { not seen_around and not lost_tie } else { seen_any }
     :unseen => not seen_any
     :first_seen(_) | :found_again(_) => false
   }
@@ -248,28 +270,44 @@ pub fn Defect.record_finding(
     @measured_on = date
   }
 
+  @recorded_on = date
   reading = Reading { finding, is_partial, growth, absorbed }
   @history.push(Entry { date, event: :found_again(reading) })
 }
 
-// Adds an inspection in which no finding was matched to the defect.
-pub fn Defect.record_absence(edit self, date: time.Date, examined: [Stretch], lost_tie: Bool) {
-  claim (@latest() is :repaired) == (stretches.looked_at_all(examined, @stretch) and not lost_tie)
+// Adds an inspection in which no finding was matched to the defect. `earlier` covers the
+// inspections before it.
+pub fn Defect.record_absence(
+  edit self,
+  date: time.Date,
+  examined: [Stretch],
+  earlier: Coverage,
+  tolerance: Millimetres,
+  lost_tie: Bool,
+) {
+  claim (@latest() is :repaired)
+    == (stretches.looked_at_all(examined, @stretch)
+      and @has_surroundings_in(examined, earlier, tolerance)
+      and not lost_tie)
   claim if not stretches.looked_at_any(examined, @stretch) { @latest() is :unseen and @is_open() }
 
   // Nothing that's known of the defect changes.
   claim self == Defect { ..old self, history: @history }
   claim @history[..@history.size - 1] == old @history
-  claim @has_missed(old self, date, examined, lost_tie)
-  claim @is_unseen() == not stretches.looked_at_all(examined, @stretch)
+  claim @has_missed(old self, date, examined, earlier, tolerance, lost_tie)
+  claim @is_unseen()
+    == not (stretches.looked_at_all(examined, @stretch)
+      and (lost_tie or @has_surroundings_in(examined, earlier, tolerance)))
   claim every tally: Tally { tally.of_defect(self) == tally.of_defect(old self) }
 
-  event: Event = if @stretch.is_wholly_in(examined) {
-    if lost_tie { :contested } else { :repaired }
-  } else if @stretch.is_partly_in(examined) {
-    :partly_examined
+  event: Event = if not @stretch.is_wholly_in(examined) {
+    if @stretch.is_partly_in(examined) { :partly_examined } else { :unseen }
+  } else if lost_tie {
+    :contested
+  } else if @stretch.is_reexamined_around(examined, earlier[@recorded_on], tolerance) {
+    :repaired
   } else {
-    :unseen
+    :partly_examined
   }
 
   @history.push(Entry { date, event })

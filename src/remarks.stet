@@ -1,7 +1,7 @@
 // What the engineer should know before trusting a line of a history. A remark never changes a
 // match.
 import time
-import ./defects { Defect, Id, Reading }
+import ./defects { Coverage, Defect, Id, Reading }
 import ./inspections { Finding }
 import ./stretches { Millimetres, Stretch }
 
@@ -12,9 +12,6 @@ pub type Remark =
   | new_ground(time.Date)  // It now reaches where nobody looked on the date its growth counts from.
   | below_parts  // A merger is smaller than its parts were, so one may have been repaired instead.
   | near(List<Id>)  // It appeared or vanished within the tolerance of these defects.
-
-// The stretches of an element that each inspection so far has examined, in order of date.
-pub type Coverage = Map<time.Date, List<Stretch>>
 
 fn neighbors(
   defect: Defect,

@@ -80,6 +80,35 @@ pub fn Stretch.is_partly_in(self, examined: [Stretch]) -> Bool {
   examined.any(part => @is_shown_by(part))
 }
 
+// Whether each millimetre within the tolerance of `stretch` that was examined `then` is again.
+pub spec fn looked_again_around(
+  examined: [Stretch],
+  then: [Stretch],
+  stretch: Stretch,
+  tolerance: Int,
+) -> Bool {
+  every position in stretch.from - tolerance..stretch.to + tolerance {
+    if looked_at(then, position) { looked_at(examined, position) }
+  }
+}
+
+pub fn Stretch.is_reexamined_around(
+  self,
+  examined: [Stretch],
+  then: [Stretch],
+  tolerance: Millimetres,
+) -> Bool {
+  claim result == looked_again_around(examined, then, self, tolerance)
+
+  for part in then {
+    from = max(part.from, @from - tolerance)
+    to = min(part.to, @to + tolerance)
+    if from < to and not Stretch { from, to }.is_wholly_in(examined) { return false }
+  }
+
+  true
+}
+
 // Returns this stretch without its unexamined ends, or none if nobody looked at any of it.
 pub fn Stretch.visible_part(self, examined: [Stretch]) -> Stretch? {
   claim (result is not none) == looked_at_any(examined, self)

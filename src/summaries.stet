@@ -112,10 +112,8 @@ fn new_row(listed: Listed, notes: Notes) -> Row? {
 fn unseen_row(listed: Listed) -> Row? {
   defect = listed.defect
   if not defect.is_unseen() { return none }
-  last = defect.history.last_where(entry => entry.event is :first_seen(_) | :found_again(_))
-    else panic("a history begins with a finding")
   coverage = if defect.latest() is :unseen { "not examined" } else { "only partly examined" }
-  listed.cells() + ["{coverage}; last recorded {last.date}"]
+  listed.cells() + ["{coverage}; last recorded {defect.recorded_on}"]
 }
 
 fn repaired_row(listed: Listed, notes: Notes, last_date: time.Date) -> Row? {

@@ -1,10 +1,10 @@
 // Follows every defect through a series of inspections.
 import time
-import ./defects { Defect, Id, Tally }
+import ./defects { Coverage, Defect, Id, Tally }
 import ./inspections { Element, Finding, Inspection, Kind }
 import ./matching { Matches, Outline }
 import ./pieces
-import ./remarks { Coverage, Remark }
+import ./remarks { Remark }
 import ./stretches { Millimetres, Stretch }
 
 // A match that the report doesn't use, though it's as plausible as what the report says.
@@ -62,6 +62,7 @@ spec fn recorded(tally: Tally, date: time.Date, findings: [Finding]) -> Int {
 spec fn stands_for(defect: Defect, finding: Finding, date: time.Date, sources: [Defect]) -> Bool {
   if sources.size == 0 {
     return defect.kind == finding.kind
+      and defect.recorded_on == date
       and defect.history == [defects.Entry { date, event: :first_seen(finding) }]
   }
 
@@ -133,6 +134,8 @@ spec fn is_shared_out(
   index: Int,
   visit: Visit,
   matches: Matches,
+  earlier: Coverage,
+  tolerance: Int,
   sources: [List<Defect>],
   absent: [Defect],
 ) -> Bool {
@@ -141,7 +144,14 @@ spec fn is_shared_out(
     :matched(finding) | :absorbed(finding) =>
       finding < sources.size and sources[finding].has(defect)
     :unmatched => any after in absent {
-      after.has_missed(defect, visit.date, visit.examined, matches.is_tied(index))
+      after.has_missed(
+        defect,
+        visit.date,
+        visit.examined,
+        earlier,
+        tolerance,
+        matches.is_tied(index),
+      )
     }
   }
 }
@@ -151,10 +161,12 @@ fn share_out(
   take open: List<Defect>,
   visit: Visit,
   matches: Matches,
+  earlier: Coverage,
+  tolerance: Millimetres,
 ) -> (List<List<Defect>>, List<Defect>) {
   claim result.0.size == visit.findings.size
   claim every index, defect in old open {
-    is_shared_out(defect, index, visit, matches, result.0, result.1)
+    is_shared_out(defect, index, visit, matches, earlier, tolerance, result.0, result.1)
   }
 
   claim every known in result.0 {
@@ -170,7 +182,7 @@ fn share_out(
   var sources = List.filled(visit.findings.size, List<Defect>()), absent = List<Defect>()
   for index, defect in take open {
     invariant every done in 0..index {
-      is_shared_out((old open)[done], done, visit, matches, sources, absent)
+      is_shared_out((old open)[done], done, visit, matches, earlier, tolerance, sources, absent)
     }
 
     invariant every known in sources {
@@ -186,7 +198,7 @@ fn share_out(
       :matched(finding) | :absorbed(finding) => sources[finding].push(defect)
       :unmatched => {
         var missing = defect
-        missing.record_absence(visit.date, visit.examined, tied.has(index))
+        missing.record_absence(visit.date, visit.examined, earlier, tolerance, tied.has(index))
         absent.push(missing)
       }
     }
@@ -201,6 +213,7 @@ fn ElementHistory.apply(
   take open: List<Defect>,
   visit: Visit,
   matches: Matches,
+  tolerance: Millimetres,
   edit next_id: Id,
 ) {
   proved require matches.fates.size == open.size
@@ -212,12 +225,20 @@ fn ElementHistory.apply(
       after.kind == before.kind and match matches.fates[index] {
         :matched(finding) | :absorbed(finding) => finding < visit.findings.size
           and after.has_found(before, visit.date, visit.findings[finding])
-        :unmatched => after.has_missed(before, visit.date, visit.examined, matches.is_tied(index))
+        :unmatched => after.has_missed(
+          before,
+          visit.date,
+          visit.examined,
+          old @coverage,
+          tolerance,
+          matches.is_tied(index),
+        )
       }
     }
   }
 
   claim every defect in old @defects { @defects.has(defect) }
+  claim identical(@coverage, old @coverage)
 
   // Every tie is added to the doubts, and no earlier one is dropped.
   claim (old @doubts).is_prefix_of(@doubts)
@@ -239,7 +260,7 @@ fn ElementHistory.apply(
   }
 
   open_ids = open.map(defect => defect.id)
-  (sources, absent) = share_out(open, visit, matches)
+  (sources, absent) = share_out(open, visit, matches, @coverage, tolerance)
   found = defects_for(visit, sources, edit next_id)
   for rival in matches.rivals.sorted_by(rival => (rival.defect, rival.finding)) {
     @doubts.push(Doubt {
@@ -258,12 +279,13 @@ fn ElementHistory.apply(
 
 // Whether `after` is what an inspection may make of the open defect `before`. It's only found if
 // somebody looked at it, as a finding of its own kind within the tolerance, and is only closed if
-// all of it was examined.
+// all of it and its surroundings were examined.
 spec fn follows(
   after: Defect,
   before: Defect,
   date: time.Date,
   examined: [Stretch],
+  earlier: Coverage,
   tolerance: Int,
 ) -> Bool {
   after.kind == before.kind and match after.latest() {
@@ -271,7 +293,14 @@ spec fn follows(
       and reading.finding.kind == before.kind
       and stretches.looked_at_any(examined, before.stretch)
       and matching.within(before.stretch, reading.finding.stretch, tolerance)
-    else => after.has_missed(before, date, examined, lost_tie: after.latest() is :contested)
+    else => after.has_missed(
+      before,
+      date,
+      examined,
+      earlier,
+      tolerance,
+      lost_tie: after.latest() is :contested,
+    )
   }
 }
 
@@ -285,7 +314,7 @@ fn ElementHistory.add_visit(
   claim every before in old @defects {
     if before.kind == visit.kind and before.is_open() {
       any after in @defects {
-        follows(after, before, visit.date, visit.examined, tolerance)
+        follows(after, before, visit.date, visit.examined, old @coverage, tolerance)
       }
     } else {
       @defects.has(before)
@@ -305,6 +334,7 @@ fn ElementHistory.add_visit(
   }
 
   claim (old @doubts).is_prefix_of(@doubts)
+  claim identical(@coverage, old @coverage)
   claim next_id >= old next_id
   claim every tally: Tally {
     tally.of_defects(@defects)
@@ -329,10 +359,11 @@ fn ElementHistory.add_visit(
   )
 
   matches.add_ties(ties)
-  @apply(open, visit, matches, edit next_id)
+  @apply(open, visit, matches, tolerance, edit next_id)
 }
 
-// Whether an inspection has followed every open defect, and kept the closed ones and the doubts.
+// Whether an inspection has followed every open defect, kept the closed ones and the doubts, and
+// noted what it examined.
 spec fn is_carried_on(
   now: ElementHistory,
   was: ElementHistory,
@@ -340,9 +371,19 @@ spec fn is_carried_on(
   examined: [Stretch],
   tolerance: Int,
 ) -> Bool {
-  was.doubts.is_prefix_of(now.doubts) and every before in was.defects {
+  is_noted = every day: time.Date {
+    if day == date {
+      now.coverage.get(day) == examined
+    } else {
+      now.coverage.get(day) == was.coverage.get(day)
+    }
+  }
+
+  is_noted and was.doubts.is_prefix_of(now.doubts) and every before in was.defects {
     if before.is_open() {
-      any after in now.defects { follows(after, before, date, examined, tolerance) }
+      any after in now.defects {
+        follows(after, before, date, examined, was.coverage, tolerance)
+      }
     } else {
       now.defects.has(before)
     }

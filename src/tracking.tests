@@ -57,7 +57,7 @@ test "a defect is unseen if its element is left out of the file" {
 test "a repaired defect stays closed" {
   expect stories([
     "examined 0..9000; crack 100..200 100mm",
-    "examined 100..200",
+    "examined 50..250",
     "",
     "examined 0..9000; crack 100..200 100mm",
   ]) == ["new 100, repaired", "new 100"]
@@ -227,4 +227,33 @@ test "a crack that's left at one end isn't closed because another runs beside it
     "examined 0..9000; crack 500..2500 2000mm; crack 1000..2000 1000mm",
     "examined 0..9000; crack 500..2500 2000mm; crack 1000..1400 400mm",
   ]) == ["new 2000, grew 0", "new 1000, contested", "new 400"]
+}
+
+test "the ground around a defect counts as far as the tolerance, on both sides" {
+  first = "examined 0..9000; crack 1000..1200 200mm"
+  expect stories([first, "examined 950..1250"]) == ["new 200, repaired"]
+  expect stories([first, each("examined 951..9000", "examined 0..1249")])
+    == ["new 200, partly_examined"]
+  expect stories([first, "examined 0..1220; examined 1221..9000"]) == ["new 200, partly_examined"]
+}
+
+test "the ground that counts is what was examined when the defect was last recorded" {
+  whole = "examined 0..9000; crack 990 200mm"
+  near_end = "examined 0..1000"
+  expect stories([whole, near_end, "", near_end, "examined 0..1040"])
+    == ["new 200, partly_examined, unseen, partly_examined, repaired"]
+  expect stories([whole, "examined 0..1000; crack 990 200mm", near_end])
+    == ["new 200, grew 0, repaired"]
+  expect stories([
+    "examined 0..9000; crack 1000..3000 2000mm",
+    "examined 0..1500; crack 1000..1500 500mm",
+    "examined 0..3000",
+  ]) == ["new 2000, seen in part, repaired"]
+}
+
+test "a defect that loses a tie near the edge of what was examined is still shown as in doubt" {
+  expect stories([
+    "examined 0..2000; crack 980 300mm; crack 1021 300mm",
+    "examined 0..1030; crack 1000 300mm",
+  ]) == ["new 300, grew 0", "new 300, contested"]
 }
