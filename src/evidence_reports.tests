@@ -54,3 +54,77 @@ test "a crack is closed once the ground around it is examined, as far as the ele
 
     """
 }
+
+test "a crack of which only a sliver was examined isn't absorbed" {
+  expect report_on([
+    "examined 0..6000; crack 800..980 180mm; crack 1000..3000 2000mm",
+    "examined 0..1010; crack 820..1008 180mm",
+    "examined 0..6000; crack 800..980 180mm; crack 1000..3100 2100mm",
+  ]) == """
+    B: 3 inspections from 2019-06-01 to 2023-06-01, tolerance 50 mm
+    2 open defects (0 wholly or partly unseen), 0 merged into others, 0 presumed repaired, 1 ambiguous match
+
+    GROWING, FASTEST FIRST
+                                            latest      overall  measured
+      D2  Beam 1  crack at 1000..3100  +25.0 mm/yr  +25.0 mm/yr  2023-06-01  [ambiguous]
+
+    AMBIGUOUS MATCHES
+      D2  Beam 1  2021-06-01  could equally be the crack at 820..1008 (180 mm), which is listed as D1
+
+    HISTORIES
+      D1  Beam 1, crack: open
+        2019-06-01  800..980   180 mm    first seen
+        2021-06-01  820..1008  180 mm    0 mm since 2019-06-01 (0.0 mm/yr) [ambiguous]
+        2023-06-01  800..980   180 mm    0 mm since 2021-06-01 (0.0 mm/yr)
+        overall 0 mm since 2019-06-01 (0.0 mm/yr)
+
+      D2  Beam 1, crack: open
+        2019-06-01  1000..3000  2000 mm    first seen
+        2021-06-01                         not recorded, but its stretch was only partly examined [ambiguous]
+        2023-06-01  1000..3100  2100 mm    +100 mm since 2019-06-01 (+25.0 mm/yr)
+        overall +100 mm since 2019-06-01 (+25.0 mm/yr)
+
+    """
+}
+
+test "a sliver is at most the tolerance long" {
+  expect report_on([
+    "examined 0..6000; crack 800..980 180mm; crack 1000..2000 1000mm;"
+      + "crack 3800..3980 180mm; crack 4000..5000 1000mm",
+    "examined 0..1050; examined 3000..4051; crack 800..1050 250mm; crack 3800..4051 251mm",
+  ]) == """
+    B: 2 inspections from 2019-06-01 to 2021-06-01, tolerance 50 mm
+    3 open defects (2 wholly or partly unseen), 1 merged into others, 0 presumed repaired, 1 ambiguous match
+
+    GROWING, FASTEST FIRST
+                                           latest      overall  measured
+      D1  Beam 1  crack at 800..1050  +35.0 mm/yr  +35.0 mm/yr  2021-06-01  [ambiguous]
+
+    UNSEEN AT THE LAST INSPECTION, STILL OPEN
+      D2  Beam 1  crack at 1000..2000  only partly examined; last recorded 2019-06-01
+      D3  Beam 1  crack at 3800..5000  only partly examined; last recorded 2021-06-01
+
+    MERGERS
+      D3  Beam 1  2021-06-01  only partly examined; merged with D4 (1000 mm); growth unknown
+
+    AMBIGUOUS MATCHES
+      D2  Beam 1  2021-06-01  could equally be the crack at 800..1050 (250 mm), which is listed as D1
+
+    HISTORIES
+      D1  Beam 1, crack: open
+        2019-06-01  800..980   180 mm    first seen
+        2021-06-01  800..1050  250 mm    +70 mm since 2019-06-01 (+35.0 mm/yr) [ambiguous]
+        overall +70 mm since 2019-06-01 (+35.0 mm/yr)
+
+      D2  Beam 1, crack: open, partly unseen
+        2019-06-01  1000..2000  1000 mm    first seen
+        2021-06-01                         not recorded, but its stretch was only partly examined [ambiguous]
+
+      D3  Beam 1, crack: open, partly unseen
+        2019-06-01  3800..3980  180 mm    first seen
+        2021-06-01  3800..4051  251 mm    only partly examined; merged with D4 (1000 mm); growth unknown
+        D4  Beam 1, crack: merged into D3 by 2021-06-01
+          2019-06-01  4000..5000  1000 mm    first seen
+
+    """
+}

@@ -257,3 +257,20 @@ test "a defect that loses a tie near the edge of what was examined is still show
     "examined 0..1030; crack 1000 300mm",
   ]) == ["new 300, grew 0", "new 300, contested"]
 }
+
+test "a sliver doesn't absorb its neighbor" {
+  expect stories([
+    "examined 0..9000; crack 960..980 20mm; crack 1000..3000 2000mm",
+    "examined 0..1050; crack 965..1050 85mm",
+  ]) == ["new 20, contested", "new 2000, seen in part"]
+}
+
+test "a sliver that runs through a gap doesn't merge the cracks on its two sides" {
+  series = beam_series([
+    "examined 0..9000; crack 1000..1470 470mm; crack 1490..1610 120mm; crack 1630..2000 370mm",
+    behind_pipe + "crack 1000..1500 470mm; crack 1600..2000 370mm",
+  ])
+  expect stories_of(series) == ["new 470, grew 0", "new 120, partly_examined", "new 370, grew 0"]
+  expect track(series, 50)[0].doubts.map(doubt => (doubt.defect, doubt.listed_as))
+    == [(2, 1), (2, 3)]
+}
