@@ -675,3 +675,18 @@ test "a missing defect is closed just when the ground around it is examined agai
     }
   }
 }
+
+test "every defect in a merger was seen whole, or for more than the tolerance" (seed: u64) {
+  series = each(arbitrary_series(busy_visits(seed)), ragged_series(seed))
+  for count in 1..series.size {
+    known = track(series[..count], 50)[0].defects
+    for defect in track(series[..count + 1], 50)[0].defects {
+      :found_again(reading) = defect.latest() else continue
+      if reading.absorbed.is_empty() { continue }
+      for part in known.filter(before => before.id == defect.id) + reading.absorbed {
+        seen = examined_points(part.stretch, series[count].elements[0].examined)
+        expect not seen.has(false) or seen.count(is_seen => is_seen) > 50
+      }
+    }
+  }
+}
