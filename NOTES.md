@@ -5,9 +5,6 @@ REVIEWS.md has an example of each.
 - **Should a file have to end with an `end` line?** We ask for none. So a file that's cut short at
   the end of a line is accepted, and defects that are lost from its last element are presumed
   repaired. Requiring the line would refuse every file that's been written so far.
-- **Should a defect be absorbed when only a sliver of it was examined?** We go by the part that was
-  examined, however short. So a neighbor that's recorded a little off can absorb it for good. The
-  alternative is to leave it open and in doubt until more of it is seen.
 - **Should every match be in doubt when a neighbor has grown right over the defect?** If a finding
   that's at least half as long lies on the defect's middle, we match the two, and count the
   neighbor's new length as growth. That's right for cracks that run side by side. If the defect was
@@ -33,6 +30,7 @@ REVIEWS.md has an example of each.
 6. Nothing that an inspector recorded is lost or counted twice.
 7. Parts that are joined give the same growth as one finding with their total size, at that
    inspection and every later one.
+8. No merger rests on a partly examined defect of which at most the tolerance was seen.
 
 ## Other rules
 - Names of bridges and elements are compared without regard to case or extra spaces. A misspelled
@@ -55,7 +53,11 @@ REVIEWS.md has an example of each.
 - Each side of an unexamined gap is matched by itself, by position alone, and a tie for a piece is
   listed as ambiguous. A defect whose own finding doesn't reach the gap gets the unmatched one there
   that has most in common with it. Its joined parts on that side of the gap count as one finding.
-- `[in 2 parts]` comes before a line's other marks, wherever those are shown. It counts every
+- A defect that a sliver would have absorbed stays open even if a finding with a lower score could
+  have absorbed it too. A sliver doesn't stop other defects from merging with one another.
+- A sliver is judged by all that was examined of it, on both sides of any gap. It doesn't share
+  another defect's piece at a gap, and is listed as ambiguous with that instead.
+ before a line's other marks, wherever those are shown. It counts every
   recorded part, including pieces that were joined across a gap. Empty labels are left out.
 - A defect that's measured smaller has negative growth. A merger that's smaller than its parts is
   marked.

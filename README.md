@@ -99,7 +99,10 @@ wrong either way.
 3. **Mergers.** A defect that's left over has merged into a finding that has spread over its middle.
    It has also merged if the finding comes within the tolerance of its middle, and is nearer in size
    to the two defects together than to the larger one. The oldest defect keeps its number, and fresh
-   growth is the new size less all the earlier sizes.
+   growth is the new size less all the earlier sizes. A sliver is a partly examined defect whose
+   examined lengths total at most the tolerance. It may be matched, but it neither absorbs nor is
+   absorbed at that inspection. The defect that would have been absorbed stays open, and that match
+   is listed as ambiguous.
 4. **Ties.** If another pairing comes within 5 points, its matches are listed as ambiguous. So is
    a merger that only one of the two pairings would give, or that would be made if the defect weren't
    matched to a finding under half its length. So is a new finding within the tolerance of a defect

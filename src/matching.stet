@@ -226,6 +226,20 @@ spec fn is_merger(finding: Outline, partner: Outline, defect: Outline, tolerance
       and together - finding.size <= finding.size - larger)
 }
 
+// Whether some of a defect went unexamined, and no more of it than the tolerance was seen.
+spec fn is_barely_seen(defect: Outline, examined: [Stretch], tolerance: Int) -> Bool {
+  not stretches.looked_at_all(examined, defect.stretch)
+    and stretches.length_looked_at(examined, defect.stretch.from, defect.stretch.to) <= tolerance
+}
+
+// Whether so little of a defect was examined that a neighbor that's recorded a little off could
+// seem to have grown over it.
+fn Outline.is_sliver(self, examined: [Stretch], tolerance: Millimetres) -> Bool {
+  claim result == is_barely_seen(self, examined, tolerance)
+
+  not @stretch.is_wholly_in(examined) and @stretch.examined_length(examined) <= tolerance
+}
+
 // Returns a defect without its unexamined ends, or none if nobody looked at any of it.
 fn Outline.visible(self, examined: [Stretch]) -> Outline? {
   Outline { stretch: try @stretch.visible_part(examined), size: @size }
@@ -335,6 +349,26 @@ fn absorb(edit fates: List<Fate>, mergers: [Link]) -> List<Link> {
   rivals
 }
 
+// Undoes each merger in which the absorbed defect or the finding's partner is a sliver, and returns
+// those mergers.
+fn withhold_mergers(
+  edit fates: List<Fate>,
+  mergers: [Link],
+  pairs: [Link],
+  defects: [Outline],
+  examined: [Stretch],
+  tolerance: Millimetres,
+) -> List<Link> {
+  partner_of = Map.of(pairs, pair => (pair.finding, pair.defect))
+  withheld = mergers.filter(
+    link => fates[link.defect] == :absorbed(link.finding)
+      and (defects[link.defect].is_sliver(examined, tolerance)
+        or defects[partner_of[link.finding]].is_sliver(examined, tolerance))
+  )
+  for link in withheld { fates[link.defect] = :unmatched }
+  withheld
+}
+
 // Returns the mergers that would be made, or wouldn't, if a doubtful match had gone the other way.
 fn mergers_in_doubt(
   links: [Link],
@@ -401,9 +435,11 @@ fn stranded(
   links
 }
 
-pub fn match_up(
+// Matches what's `in_view`, which is all or some of what was `examined`.
+pub fn match_in_view(
   defects: [Outline],
   findings: [Outline],
+  in_view: [Stretch],
   examined: [Stretch],
   tolerance: Millimetres,
 ) -> Matches {
@@ -412,7 +448,7 @@ pub fn match_up(
   // Only a defect that somebody looked at is matched or merged, and only within the tolerance.
   claim every index, fate in result.fates {
     if fate is :matched(finding) | :absorbed(finding) {
-      may_be(defects[index], finding, findings, examined, tolerance)
+      may_be(defects[index], finding, findings, in_view, tolerance)
     }
   }
 
@@ -426,22 +462,39 @@ pub fn match_up(
     if fate is :absorbed(finding) {
       any other in 0..defects.size {
         result.fates[other] == :matched(finding)
-          and defects[index].visible(examined) is some(defect)
-          and defects[other].visible(examined) is some(partner)
+          and defects[index].visible(in_view) is some(defect)
+          and defects[other].visible(in_view) is some(partner)
           and is_merger(findings[finding], partner, defect, tolerance)
       }
     }
   }
 
-  // No merger is missed.
+  // No merger has a defect in it that was barely seen.
+  claim every index, fate in result.fates {
+    every other, theirs in result.fates {
+      if fate is :absorbed(finding) and theirs == :matched(finding) {
+        not is_barely_seen(defects[index], examined, tolerance)
+          and not is_barely_seen(defects[other], examined, tolerance)
+      }
+    }
+  }
+
+  // No merger is missed, unless one with a barely seen defect is listed in its place.
   claim every index in 0..defects.size {
     every other, fate in result.fates {
       if fate is :matched(finding)
-          and defects[index].visible(examined) is some(defect)
-          and defects[other].visible(examined) is some(partner)
+          and defects[index].visible(in_view) is some(defect)
+          and defects[other].visible(in_view) is some(partner)
           and is_contender(finding, defect.stretch, findings, tolerance)
           and is_merger(findings[finding], partner, defect, tolerance) {
-        result.fates[index] is not :unmatched
+        result.fates[index] is not :unmatched or any neighbor, theirs in result.fates {
+          theirs is :matched(host)
+            and result.lists(index, host)
+            and defects[neighbor].visible(in_view) is some(outline)
+            and is_merger(findings[host], outline, defect, tolerance)
+            and (is_barely_seen(defects[index], examined, tolerance)
+              or is_barely_seen(defects[neighbor], examined, tolerance))
+        }
       }
     }
   }
@@ -451,7 +504,7 @@ pub fn match_up(
     every other, finding in findings {
       if fate is :unmatched
           and not result.fates.has(:matched(other))
-          and defects[index].visible(examined) is some(defect)
+          and defects[index].visible(in_view) is some(defect)
           and within(defect.stretch, finding.stretch, tolerance) {
         result.lists(index, other)
       }
@@ -464,8 +517,8 @@ pub fn match_up(
     every winner, won in result.fates {
       if fate is not :matched(_)
           and won is :matched(finding)
-          and defects[index].visible(examined) is some(loser)
-          and defects[winner].visible(examined) is some(partner)
+          and defects[index].visible(in_view) is some(loser)
+          and defects[winner].visible(in_view) is some(partner)
           and is_contender(finding, loser.stretch, findings, tolerance)
           and score(loser.stretch, findings[finding].stretch, tolerance) + 5
             >= score(partner.stretch, findings[finding].stretch, tolerance) {
@@ -481,7 +534,7 @@ pub fn match_up(
     every other in 0..findings.size {
       if fate is :matched(finding)
           and not result.fates.has(:matched(other))
-          and defects[index].visible(examined) is some(defect)
+          and defects[index].visible(in_view) is some(defect)
           and is_contender(other, defect.stretch, findings, tolerance)
           and score(defect.stretch, findings[other].stretch, tolerance) + 5
             >= score(defect.stretch, findings[finding].stretch, tolerance) {
@@ -496,8 +549,8 @@ pub fn match_up(
       if fate is :absorbed(host)
           and theirs is :matched(other)
           and other != host
-          and defects[index].visible(examined) is some(defect)
-          and defects[neighbor].visible(examined) is some(partner)
+          and defects[index].visible(in_view) is some(defect)
+          and defects[neighbor].visible(in_view) is some(partner)
           and is_contender(other, defect.stretch, findings, tolerance)
           and is_merger(findings[other], partner, defect, tolerance)
           and score(defect.stretch, findings[other].stretch, tolerance) + 5
@@ -507,7 +560,7 @@ pub fn match_up(
     }
   }
 
-  (visible, links) = all_candidates(defects, findings, examined, tolerance)
+  (visible, links) = all_candidates(defects, findings, in_view, tolerance)
 
   best = pairing.pair_up(links)
   var fates = List.filled(defects.size, Fate.unmatched)
@@ -553,6 +606,7 @@ pub fn match_up(
   }
 
   host_ties = absorb(edit fates, mergers)
+  withheld = withhold_mergers(edit fates, mergers, best.pairs, defects, examined, tolerance)
   prove every made in best.pairs { fates[made.defect] == :matched(made.finding) }
 
   // Which part of a merger was paired doesn't matter, if it's a merger either way round.
@@ -567,6 +621,7 @@ pub fn match_up(
   )
 
   var rivals = Set.of(host_ties)
+  rivals.extend(withheld)
   rivals.extend(pair_ties)
   rivals.extend(mergers_in_doubt(links, best.rivals, fates, findings, visible, partners, tolerance))
   var matches = Matches { fates, rivals: rivals.keys() }
@@ -595,4 +650,13 @@ pub fn match_up(
 
   matches.add_ties(stranded(matches.fates, findings, visible, tolerance))
   matches
+}
+
+pub fn match_up(
+  defects: [Outline],
+  findings: [Outline],
+  examined: [Stretch],
+  tolerance: Millimetres,
+) -> Matches {
+  match_in_view(defects, findings, examined, examined, tolerance)
 }

@@ -174,6 +174,34 @@ test "a short crack is in doubt if a neighbor has grown over it, and its match i
   expect tied(defects, [along(1000, 1350), across(1450)]) == []
 }
 
+test "a sliver's examined lengths are added up, and ground that's listed twice counts once" {
+  defects = [along(0, 980), along(1000, 1200)]
+  findings = [along(0, 1200)]
+  expect match_up(defects, findings, [span(0, 1025), span(1174, 9000)], 50).fates
+    == [:matched(0), :absorbed(0)]
+  expect match_up(defects, findings, [span(0, 1025), span(1175, 9000), span(900, 1020)], 50).fates
+    == [:matched(0), :unmatched]
+}
+
+test "a short crack that's wholly examined isn't a sliver" {
+  expect match_up([along(0, 980), along(1000, 1010)], [along(0, 1010)], [span(0, 1010)], 50).fates
+    == [:matched(0), :absorbed(0)]
+}
+
+test "a sliver doesn't stop two other cracks from merging" {
+  defects = [along(0, 700), along(800, 980), along(1000, 3000)]
+  matches = match_up(defects, [along(0, 1010)], [span(0, 1010)], 50)
+  expect matches.fates == [:matched(0), :absorbed(0), :unmatched]
+  expect matches.rivals.map(link => (link.defect, link.finding)) == [(2, 0)]
+}
+
+test "a crack that a sliver would have absorbed stays open, and doesn't go to a worse host" {
+  defects = [along(0, 900), along(960, 980), along(1000, 3000)]
+  matches = match_up(defects, [along(0, 975), along(965, 1050)], [span(0, 1050)], 50)
+  expect matches.fates == [:matched(0), :unmatched, :matched(1)]
+  expect matches.rivals.map(link => (link.defect, link.finding)) == [(1, 1)]
+}
+
 // Returns a few cracks on a coarse grid, so that their scores are often equal.
 fn crowded(edit rng: random.Rng) -> List<Outline> {
   List.filled_by(rng.between(1, 4), _ => {

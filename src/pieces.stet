@@ -140,6 +140,7 @@ fn Side.of(
   run: Stretch,
   groups: [Group],
   known: [Stretch],
+  examined: [Stretch],
   tolerance: Millimetres,
 ) -> Side {
   var pieces = List<Piece>()
@@ -149,10 +150,11 @@ fn Side.of(
   }
 
   // The files don't say how much of a defect's size is on this side, so only position counts.
-  matches = matching.match_up(
+  matches = matching.match_in_view(
     known.map(stretch => Outline { stretch, size: 1 }),
     pieces.map(piece => Outline { stretch: piece.stretch, size: 1 }),
     [run],
+    examined,
     tolerance,
   )
 
@@ -206,8 +208,8 @@ fn link_across_gaps(
   for at, gap in stretches.gaps(examined) {
     if not known.any(defect => runs_through(defect, gap)) { continue }
 
-    var before = Side.of(gap, runs[at], groups, known, tolerance)
-    var after = Side.of(gap, runs[at + 1], groups, known, tolerance)
+    var before = Side.of(gap, runs[at], groups, known, examined, tolerance)
+    var after = Side.of(gap, runs[at + 1], groups, known, examined, tolerance)
     ties.append(before.ties + after.ties)
     for index, defect in known {
       if not runs_through(defect, gap) { continue }

@@ -80,6 +80,48 @@ pub fn Stretch.is_partly_in(self, examined: [Stretch]) -> Bool {
   examined.any(part => @is_shown_by(part))
 }
 
+// How many of the millimetres in `from..to` somebody looked at.
+pub spec fn length_looked_at(examined: [Stretch], from: Int, to: Int) -> Int {
+  decreases max(0, to - from)
+
+  if to <= from { return 0 }
+  length_looked_at(examined, from, to - 1) + if looked_at(examined, to - 1) { 1 } else { 0 }
+}
+
+// A length that was all looked at adds all of itself, and one that nobody looked at adds nothing.
+proof fn length_extends(examined: [Stretch], from: Int, middle: Int, to: Int, is_seen: Bool) {
+  require from <= middle <= to
+  require every position in middle..to { looked_at(examined, position) == is_seen }
+  claim length_looked_at(examined, from, to)
+    == length_looked_at(examined, from, middle) + if is_seen { to - middle } else { 0 }
+  decreases to - middle
+
+  if middle < to { length_extends(examined, from, middle, to - 1, is_seen) }
+}
+
+// Ground that's in several of the examined stretches counts once.
+pub fn Stretch.examined_length(self, examined: [Stretch]) -> Int {
+  claim result == length_looked_at(examined, @from, @to)
+
+  ordered = examined.sorted_by(part => part.from)
+  var length = 0, reached = @from
+  for index, part in ordered {
+    invariant @from <= reached <= @to and length == length_looked_at(examined, @from, reached)
+    invariant every done in ordered[..index] { min(@to, done.to) <= max(reached, done.from) }
+
+    from = max(reached, part.from)
+    to = min(@to, part.to)
+    if to <= from { continue }
+    proof length_extends(examined, @from, reached, from, false)
+    proof length_extends(examined, @from, from, to, true)
+    length += to - from
+    reached = to
+  }
+
+  proof length_extends(examined, @from, reached, @to, false)
+  length
+}
+
 // Whether each millimetre within the tolerance of `stretch` that was examined `then` is again.
 pub spec fn looked_again_around(
   examined: [Stretch],

@@ -274,3 +274,10 @@ test "a sliver that runs through a gap doesn't merge the cracks on its two sides
   expect track(series, 50)[0].doubts.map(doubt => (doubt.defect, doubt.listed_as))
     == [(2, 1), (2, 3)]
 }
+
+test "a crack isn't a sliver just because little of it is on one side of a gap" {
+  expect stories([
+    "examined 0..9000; crack 1000..1470 470mm; crack 1490..3000 1510mm",
+    behind_pipe + "crack 1000..1500 500mm; crack 1600..3000 1400mm",
+  ]) == ["new 470, absorbed [new 1510] seen in part"]
+}
