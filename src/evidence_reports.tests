@@ -128,3 +128,61 @@ test "a sliver is at most the tolerance long" {
 
     """
 }
+
+test "a matched crack is in doubt once, when a neighbor grows over its middle" {
+  expect report_on([
+    "examined 0..6000; crack 1000..1300 300mm; crack 1400..1600 200mm",
+    "examined 0..6000; crack 1000..1620 620mm; crack 1450..1560 110mm",
+    "examined 0..6000; crack 1000..1620 620mm; crack 1450..1560 110mm",
+  ]) == """
+    B: 3 inspections from 2019-06-01 to 2023-06-01, tolerance 50 mm
+    2 open defects (0 wholly or partly unseen), 0 merged into others, 0 presumed repaired, 1 ambiguous match
+
+    GROWING, FASTEST FIRST
+                                          latest      overall  measured
+      D1  Beam 1  crack at 1000..1620  0.0 mm/yr  +80.0 mm/yr  2023-06-01  [ambiguous]
+
+    AMBIGUOUS MATCHES
+      D2  Beam 1  2021-06-01  could equally be the crack at 1000..1620 (620 mm), which is listed as D1
+
+    HISTORIES
+      D1  Beam 1, crack: open
+        2019-06-01  1000..1300  300 mm    first seen
+        2021-06-01  1000..1620  620 mm    +320 mm since 2019-06-01 (+159.9 mm/yr) [ambiguous]
+        2023-06-01  1000..1620  620 mm    0 mm since 2021-06-01 (0.0 mm/yr)
+        overall +320 mm since 2019-06-01 (+80.0 mm/yr)
+
+      D2  Beam 1, crack: open
+        2019-06-01  1400..1600  200 mm    first seen
+        2021-06-01  1450..1560  110 mm    -90 mm since 2019-06-01 (-45.0 mm/yr) [ambiguous]
+        2023-06-01  1450..1560  110 mm    0 mm since 2021-06-01 (0.0 mm/yr)
+        overall -90 mm since 2019-06-01 (-22.5 mm/yr)
+
+    """
+}
+
+test "a crack that runs across isn't in doubt when a neighbor grows past it" {
+  expect report_on([
+    "examined 0..6000; crack 1000..1300 300mm; crack 1500 200mm",
+    "examined 0..6000; crack 1000..1620 620mm; crack 1500 200mm",
+  ]) == """
+    B: 2 inspections from 2019-06-01 to 2021-06-01, tolerance 50 mm
+    2 open defects (0 wholly or partly unseen), 0 merged into others, 0 presumed repaired, 0 ambiguous matches
+
+    GROWING, FASTEST FIRST
+                                             latest       overall  measured
+      D1  Beam 1  crack at 1000..1620  +159.9 mm/yr  +159.9 mm/yr  2021-06-01
+
+    HISTORIES
+      D1  Beam 1, crack: open
+        2019-06-01  1000..1300  300 mm    first seen
+        2021-06-01  1000..1620  620 mm    +320 mm since 2019-06-01 (+159.9 mm/yr)
+        overall +320 mm since 2019-06-01 (+159.9 mm/yr)
+
+      D2  Beam 1, crack: open
+        2019-06-01  1500  200 mm    first seen
+        2021-06-01  1500  200 mm    0 mm since 2019-06-01 (0.0 mm/yr)
+        overall 0 mm since 2019-06-01 (0.0 mm/yr)
+
+    """
+}
