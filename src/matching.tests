@@ -229,3 +229,29 @@ test "if the order of the cracks decides what becomes of one, a tie is listed" (
     }
   }
 }
+
+fn covers_middle(stretch: Stretch, of: Stretch) -> Bool {
+  F64(stretch.from) <= F64(of.from + of.to) / 2.0 <= F64(stretch.to)
+}
+
+test "a matched crack is listed with each neighbor that has newly covered its middle" (seed: u64) {
+  var rng = random.new(seed)
+  for _ in 0..20 {
+    examined = [span(0, rng.between(6, 14) * 40)]
+    defects = crowded(edit rng)
+    findings = crowded(edit rng).filter(finding => finding.stretch.is_wholly_in(examined))
+    matches = match_up(defects, findings, examined, 50)
+    for index, fate in matches.fates {
+      for neighbor, theirs in matches.fates {
+        (:matched(_), :matched(finding)) = (fate, theirs) else continue
+        seen = defects[index].stretch.visible_part(examined) else panic("it was matched")
+        was = defects[neighbor].stretch
+        now = findings[finding].stretch
+        if seen.from == seen.to or now.from == now.to { continue }
+        if covers_middle(now, seen) and not covers_middle(was, seen) {
+          expect matches.rivals.count(tie => tie.defect == index and tie.finding == finding) == 1
+        }
+      }
+    }
+  }
+}
