@@ -5,11 +5,6 @@ REVIEWS.md has an example of each.
 - **Should a file have to end with an `end` line?** We ask for none. So a file that's cut short at
   the end of a line is accepted, and defects that are lost from its last element are presumed
   repaired. Requiring the line would refuse every file that's been written so far.
-- **Should every match be in doubt when a neighbor has grown right over the defect?** If a finding
-  that's at least half as long lies on the defect's middle, we match the two, and count the
-  neighbor's new length as growth. That's right for cracks that run side by side. If the defect was
-  really absorbed, and the finding is a new crack, the merger is missed with no warning. A doubt
-  would cover that, but would also be listed whenever one crack grows past another.
 - **Is the tolerance how far one record may be off, or how far two records may differ?** We take the
   second. A crack that runs across, and is recorded off by the whole tolerance one way and then the
   other, is presumed repaired and seen as new.

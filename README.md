@@ -106,8 +106,10 @@ wrong either way.
 4. **Ties.** If another pairing comes within 5 points, its matches are listed as ambiguous. So is
    a merger that only one of the two pairings would give, or that would be made if the defect weren't
    matched to a finding under half its length. So is a new finding within the tolerance of a defect
-   that's left over. The histories follow the best pairing and mark the lines in doubt, and a defect
-   that lost stays open.
+   that's left over. A matched defect is also listed with a neighbor's finding that covers its
+   middle, if the neighbor's last known stretch didn't. Ends count as covering, and only examined
+   parts count. That doesn't apply if the defect or that finding is a point. The histories follow the
+   best pairing and mark the lines in doubt, and a defect that lost stays open.
 5. **The rest.** A defect that wasn't recorded is presumed repaired only if all of its stretch was
    examined, and so was the ground within the tolerance of it. Only ground that was examined when it
    was last recorded counts, so a defect at an element's end can still close. Otherwise it stays
@@ -115,8 +117,8 @@ wrong either way.
    as "at least" or as unknown.
 
 Position can't always tell a new crack from a known one. If a crack is absorbed just as a new one
-that's at least half as long appears on its middle, the new one takes its history, and the merger is
-missed.
+that's at least half as long appears on its middle, the new one takes its history. The merger is then
+only listed as ambiguous, where step 4 says so.
 
 ## What's proved, and what's tested
 The numbers are those of the rules in NOTES.md. The proofs start from the inspections as they were

@@ -189,6 +189,11 @@ fn has_neighbor_on_middle(
   false
 }
 
+// Whether `finding` covers the middle of `defect`, and the `partner` that it's matched to didn't.
+fn has_spread_over(finding: Stretch, partner: Stretch, defect: Stretch) -> Bool {
+  finding.reaches_middle(defect, 0) and not partner.reaches_middle(defect, 0)
+}
+
 // Whether `finding`, which is matched to `partner`, has taken in `defect` too. Being near isn't
 // enough, since a repaired neighbor would then cancel out real growth. The finding has to have
 // spread over the defect, or be nearer in size to the two together than to the larger alone.
@@ -198,8 +203,7 @@ fn has_absorbed(
   defect: Outline,
   tolerance: Millimetres,
 ) -> Bool {
-  has_spread = finding.stretch.reaches_middle(defect.stretch, 0)
-    and not partner.stretch.reaches_middle(defect.stretch, 0)
+  has_spread = has_spread_over(finding.stretch, partner.stretch, defect.stretch)
   has_grown = 2 * (finding.size - max(partner.size, defect.size)) >= min(partner.size, defect.size)
   has_spread or (has_grown and finding.stretch.reaches_middle(defect.stretch, tolerance))
 }
@@ -652,11 +656,52 @@ pub fn match_in_view(
   matches
 }
 
+// A match, with the visible part of the defect and the stretch of its finding.
+type Spread { defect: Size, finding: Size, was: Stretch, now: Stretch }
+
+// Returns a link from each matched defect to each neighbor's finding that has spread over its
+// middle. The defect may have merged into that, and its own finding may be a new crack.
+fn overgrown(
+  fates: [Fate],
+  defects: [Outline],
+  findings: [Outline],
+  examined: [Stretch],
+  tolerance: Millimetres,
+) -> List<Link> {
+  var spreads = List<Spread>()
+  for defect, fate in fates {
+    :matched(finding) = fate else continue
+    seen = defects[defect].visible(examined) else panic("a matched defect was looked at")
+    spreads.push(Spread { defect, finding, was: seen.stretch, now: findings[finding].stretch })
+  }
+
+  // A point is a crack that runs across, which others grow past without merging.
+  along = spreads.filter(spread => spread.now.from < spread.now.to)
+  var links = List<Link>()
+  for own in spreads {
+    if own.was.from == own.was.to { continue }
+    for neighbor in along {
+      if not has_spread_over(neighbor.now, neighbor.was, own.was) { continue }
+      links.push(Link {
+        defect: own.defect,
+        finding: neighbor.finding,
+        score: score(own.was, neighbor.now, tolerance),
+      })
+    }
+  }
+
+  links
+}
+
+// Matches all that was examined. Only this looks for defects that a neighbor has grown over, since
+// a narrower view would put their middles elsewhere.
 pub fn match_up(
   defects: [Outline],
   findings: [Outline],
   examined: [Stretch],
   tolerance: Millimetres,
 ) -> Matches {
-  match_in_view(defects, findings, examined, examined, tolerance)
+  var matches = match_in_view(defects, findings, examined, examined, tolerance)
+  matches.add_ties(overgrown(matches.fates, defects, findings, examined, tolerance))
+  matches
 }

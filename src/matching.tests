@@ -167,11 +167,22 @@ test "the winner of a tie is in doubt if it would otherwise have merged elsewher
   expect tied(defects, findings) == [(0, 0), (1, 1), (2, 0), (2, 1)]
 }
 
-test "a short crack is in doubt if a neighbor has grown over it, and its match is far shorter" {
+test "a short crack is in doubt if a neighbor has grown over it, however long its match is" {
   defects = [along(1000, 1300), along(1400, 1500)]
   expect tied(defects, [along(1000, 1520), across(1450)]) == [(0, 0), (1, 0), (1, 1)]
-  expect tied(defects, [along(1000, 1520), along(1425, 1475)]) == []
+  expect tied(defects, [along(1000, 1520), along(1425, 1475)]) == [(0, 0), (1, 0), (1, 1)]
   expect tied(defects, [along(1000, 1350), across(1450)]) == []
+}
+
+test "a neighbor's end counts as covering a crack's middle, both now and before" {
+  crack = along(1400, 1600)
+  expect tied([along(1000, 1499), crack], [along(1000, 1500), crack]) == [(0, 0), (1, 0), (1, 1)]
+  expect tied([along(1000, 1300), crack], [along(1000, 1499), crack]) == []
+  expect tied([along(1000, 1500), crack], [along(1000, 1620), crack]) == []
+}
+
+test "a crack isn't in doubt because one that runs across is now recorded on its middle" {
+  expect tied([along(1400, 1600), across(1480)], [along(1400, 1600), across(1500)]) == []
 }
 
 test "a sliver's examined lengths are added up, and ground that's listed twice counts once" {

@@ -281,3 +281,13 @@ test "a crack isn't a sliver just because little of it is on one side of a gap" 
     behind_pipe + "crack 1000..1500 500mm; crack 1600..3000 1400mm",
   ]) == ["new 470, absorbed [new 1510] seen in part"]
 }
+
+test "the middle that a neighbor has to cover is that of all the examined part, across any gap" {
+  known = "examined 0..9000; crack 500..1100 600mm; crack 1000..3000 2000mm"
+  left = "examined 0..1500; crack 500..1300 800mm; crack 1000..1500 500mm;"
+  right = "examined 1600..9000; crack 1600..3000 1400mm"
+  expect track(beam_series([known, left + right]), 50)[0].doubts == []
+  expect track(beam_series([known, left]), 50)[0].doubts
+      .map(doubt => (doubt.defect, doubt.listed_as))
+    == [(2, 1)]
+}
