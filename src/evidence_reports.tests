@@ -186,3 +186,29 @@ test "a crack that runs across isn't in doubt when a neighbor grows past it" {
 
     """
 }
+
+test "unchanged cracks at one position keep their sizes, and are listed as ambiguous" {
+  expect report_on([
+    "examined 0..6000; crack 1000 100mm; crack 1000 500mm",
+    "examined 0..6000; crack 1000 500mm; crack 1000 100mm",
+  ]) == """
+    B: 2 inspections from 2019-06-01 to 2021-06-01, tolerance 50 mm
+    2 open defects (0 wholly or partly unseen), 0 merged into others, 0 presumed repaired, 2 ambiguous matches
+
+    AMBIGUOUS MATCHES
+      D1  Beam 1  2021-06-01  could equally be the crack at 1000 (500 mm), which is listed as D2
+      D2  Beam 1  2021-06-01  could equally be the crack at 1000 (100 mm), which is listed as D1
+
+    HISTORIES
+      D1  Beam 1, crack: open
+        2019-06-01  1000  100 mm    first seen
+        2021-06-01  1000  100 mm    0 mm since 2019-06-01 (0.0 mm/yr) [ambiguous]
+        overall 0 mm since 2019-06-01 (0.0 mm/yr)
+
+      D2  Beam 1, crack: open
+        2019-06-01  1000  500 mm    first seen
+        2021-06-01  1000  500 mm    0 mm since 2019-06-01 (0.0 mm/yr) [ambiguous]
+        overall 0 mm since 2019-06-01 (0.0 mm/yr)
+
+    """
+}
