@@ -690,3 +690,23 @@ test "every defect in a merger was seen whole, or for more than the tolerance" (
     }
   }
 }
+
+test "cracks that are recorded just as before haven't grown, however many share a position" (
+  seed: u64,
+) {
+  var rng = random.new(seed)
+  cracks = List.filled_by(rng.between(2, 12), _ => {
+    from = rng.below(3) * 40
+    Finding {
+      kind: :crack,
+      stretch: span(from, from + rng.below(2) * 200),
+      size: rng.between(1, 900),
+    }
+  })
+
+  beam = track(List.filled_by(3, index => inspection(index, runs(0xffff), cracks)), 50)[0]
+  expect beam.defects.size == cracks.size
+  for defect in beam.defects {
+    expect defect.trend?.latest.amount == 0 and defect.trend?.overall.amount == 0
+  }
+}
