@@ -26,6 +26,7 @@ REVIEWS.md has an example of each.
 7. Parts that are joined give the same growth as one finding with their total size, at that
    inspection and every later one.
 8. No merger rests on a partly examined defect of which at most the tolerance was seen.
+9. Sizes never make a lower-scoring pairing win, and never hide a tie from me.
 
 ## Other rules
 - Names of bridges and elements are compared without regard to case or extra spaces. A misspelled
@@ -54,6 +55,8 @@ REVIEWS.md has an example of each.
   another defect's piece at a gap, and is listed as ambiguous with that instead.
  before a line's other marks, wherever those are shown. It counts every
   recorded part, including pieces that were joined across a gap. Empty labels are left out.
+- Where sizes settle a tie, a match's change is from the size that the defect's growth counts from,
+  even if only part of it was examined. An unmatched defect or finding adds no change.
 - A defect that's measured smaller has negative growth. A merger that's smaller than its parts is
   marked.
 - A year is 365.25 days. The latest rate runs from the last full measurement, and for a merger from

@@ -95,7 +95,9 @@ wrong either way.
    middle.
 2. **Scores.** Both stretches are widened by the tolerance, and a candidate scores the percentage by
    which they overlap. A point and a stretch that's over twice the tolerance long score at most 50,
-   which is less than any two points do. The one-to-one pairing with the highest total wins.
+   which is less than any two points do. The one-to-one pairing with the highest total wins. If
+   several have exactly that total, it's one whose matches have the least total change in size,
+   ignoring sign. The others are still listed as ties.
 3. **Mergers.** A defect that's left over has merged into a finding that has spread over its middle.
    It has also merged if the finding comes within the tolerance of its middle, and is nearer in size
    to the two defects together than to the larger one. The oldest defect keeps its number, and fresh

@@ -566,7 +566,7 @@ pub fn match_in_view(
 
   (visible, links) = all_candidates(defects, findings, in_view, tolerance)
 
-  best = pairing.pair_up(links)
+  best = pairing.pair_up(links, link => findings[link.finding].size - defects[link.defect].size)
   var fates = List.filled(defects.size, Fate.unmatched)
   partners = pair_off(edit fates, best.pairs, visible)
 

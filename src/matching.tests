@@ -128,6 +128,13 @@ test "if any crack in a row could be the missing one, all of them are in doubt" 
     == [(0, 0), (1, 0), (1, 1), (2, 1)]
 }
 
+test "sizes settle an exact tie, and not one that's a point apart" {
+  expect fates([across(1000)], [across(980, size: 900), across(1020)]) == [:matched(1)]
+  expect fates([across(1000)], [across(980), across(1020, size: 10)]) == [:matched(0)]
+  expect tied([across(1000)], [across(980, size: 900), across(1020)]) == [(0, 0), (0, 1)]
+  expect fates([across(1000)], [across(980, size: 900), across(1021)]) == [:matched(0)]
+}
+
 test "an even merger isn't a tie" {
   expect tied([along(1000, 1200), along(1300, 1500)], [along(1000, 1500)]) == []
 }

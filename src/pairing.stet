@@ -1,6 +1,7 @@
 // Chooses among scored candidate matches. Taking the best match first would go wrong when a whole
 // inspection is offset a little, so this finds the best total.
 import graph
+import ./assignment { Offer }
 
 pub const max_score = 100
 pub type Score = Int where 1 <= it <= max_score
@@ -62,12 +63,12 @@ fn Cluster.best_cells(self) -> List<Bool> {
   @cells.map(cell => assigned[cell.row] is some(column) and Int(column) == cell.column)
 }
 
-// Returns the links that aren't in the best pairing, but are in one that ties with it.
+// Returns, for each cell, how far the best pairing that has it falls short of the highest total.
 //
 // Any other pairing differs from the best by cycles that take up and drop links in turn. So the
 // least that's lost by using a link is the cost of the cheapest such cycle through it. An extra
 // node, `unpaired`, closes the chains that free a defect or a finding, or take up a free one.
-fn Cluster.rivals(self, is_best: [Bool]) -> List<Link> {
+fn Cluster.losses(self, is_best: [Bool]) -> List<Int> {
   unpaired = @rows + @columns
   var edges = List<(Int, Int)>(), costs = List<i32>(), is_paired = List.filled(unpaired, false)
   for index, cell in @cells {
@@ -92,14 +93,47 @@ fn Cluster.rivals(self, is_best: [Bool]) -> List<Link> {
   network = graph.Network.from_edges(unpaired + 1, edges) else panic("every edge joins two nodes")
   paths = network.all_pairs_shortest_paths(costs) catch _ { panic("no pairing beats the best") }
 
-  var rivals = List<Link>()
-  for index, cell in @cells {
-    if is_best[index] { continue }
+  List.filled_by(@cells.size, index => {
+    if is_best[index] { return 0 }
+    cell = @cells[index]
     way_back = paths[@rows + cell.column].cost(cell.row) else panic("any link can be taken up")
-    if way_back - cell.link.score <= tie_margin { rivals.push(cell.link) }
+    way_back - cell.link.score
+  })
+}
+
+// Returns the flags of a pairing that has the highest total and, of those, the least change in
+// size. That's `is_best`, unless another does better.
+fn Cluster.steadiest_cells(
+  self,
+  is_best: [Bool],
+  losses: [Int],
+  size_change: pure fn(Link) -> Int,
+) -> List<Bool> {
+  before = @total_change(is_best, size_change)
+  has_exact_tie = losses.count(loss => loss == 0) > is_best.count(flag => flag)
+  if before == 0 or not has_exact_tie { return is_best }
+
+  // One point is worth more than all the change that could be saved.
+  point = before + 1
+  var offers = List.filled(@rows, List<Offer>())
+  for index, cell in @cells {
+    if losses[index] > 0 { continue }
+    gain = point * cell.link.score - size_change(cell.link).abs()
+    offers[cell.row].push(Offer { column: cell.column, gain })
   }
 
-  rivals
+  assigned = assignment.best(offers, @columns)
+  steadiest = @cells.map(cell => assigned[cell.row] == cell.column)
+  if @total_change(steadiest, size_change) < before { steadiest } else { is_best }
+}
+
+fn Cluster.total_change(self, is_paired: [Bool], size_change: pure fn(Link) -> Int) -> i128 {
+  var total: i128 = 0
+  for index, cell in @cells {
+    if is_paired[index] { total += size_change(cell.link).abs() }
+  }
+
+  total
 }
 
 pub data Pairing {
@@ -107,7 +141,7 @@ pub data Pairing {
   rivals: List<Link> = [],  // the other links that are in a pairing that's equally plausible
 }
 
-fn search(links: [Link]) -> Pairing {
+fn search(links: [Link], size_change: pure fn(Link) -> Int) -> Pairing {
   claim every pair in result.pairs { links.has(pair) }
 
   var pairing = Pairing {}
@@ -119,11 +153,15 @@ fn search(links: [Link]) -> Pairing {
     }
 
     is_best = cluster.best_cells()
+    losses = cluster.losses(is_best)
+    is_paired = cluster.steadiest_cells(is_best, losses, size_change)
     for index, cell in cluster.cells {
-      if is_best[index] { pairing.pairs.push(cell.link) }
+      if is_paired[index] {
+        pairing.pairs.push(cell.link)
+      } else if losses[index] <= tie_margin {
+        pairing.rivals.push(cell.link)
+      }
     }
-
-    pairing.rivals.append(cluster.rivals(is_best))
   }
 
   pairing
@@ -157,14 +195,16 @@ pub spec fn ties_directly(link: Link, pairs: [Link]) -> Bool {
       + (pairs.first_where(pair => pair.finding == link.finding)?.score else 0)
 }
 
-pub fn pair_up(links: [Link]) -> Pairing {
+// `size_change` gives how much a link's defect would have grown or shrunk. It only chooses among
+// the pairings that have exactly the highest total.
+pub fn pair_up(links: [Link], size_change: pure fn(Link) -> Int) -> Pairing {
   claim every pair in result.pairs { links.has(pair) }
   claim is_one_to_one(result.pairs)
   claim every link in links {
     if ties_directly(link, result.pairs) { result.pairs.has(link) or result.rivals.has(link) }
   }
 
-  Pairing { pairs, rivals } = search(links)
+  Pairing { pairs, rivals } = search(links, size_change)
   by_defect = index_by(pairs, pair => pair.defect)
   by_finding = index_by(pairs, pair => pair.finding)
 

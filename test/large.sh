@@ -51,3 +51,15 @@ awk 'BEGIN {
 expect_count 1 "1 open defect $nothing_else"
 expect_count 1 '+10 mm since 1990-01-01 (+10.0 mm/yr) [in 200000 parts]'
 expect_count 1 'overall +20 mm since 1990-01-01'
+
+# 300 cracks of different sizes share one position, so every pairing ties, and only sizes can choose.
+awk 'BEGIN {
+  for (year = 0; year < 2; year++) {
+    file = "tied" year ".txt"
+    printf "bridge B\ndate %d-01-01\nelement E\nexamined 0..9000\n", 1990 + year > file
+    for (crack = 1; crack <= 300; crack++) printf "crack 1000 %dmm\n", 10 * crack + year > file
+  }
+}'
+"$PROGRAM" --tolerance 50 tied*.txt > out
+expect_count 1 '0 presumed repaired, 89,700 ambiguous matches'
+expect_count 300 'overall +1 mm since 1990-01-01'
