@@ -382,6 +382,7 @@ fn mergers_in_doubt(
   visible: Map<Size, Outline>,
   partners: Map<Size, Outline>,
   tolerance: Millimetres,
+  is_sliver: pure fn(Size) -> Bool,
 ) -> List<Link> {
   losers = ties.group_by(tie => tie.finding)
   links.filter(link => {
@@ -400,9 +401,11 @@ fn mergers_in_doubt(
     }
 
     // The finding would have had another partner to be compared with.
+    is_absorbed = fates[link.defect] == :absorbed(link.finding)
     (losers.get(link.finding) else []).any(
       loser => loser.defect != link.defect
-        and has_absorbed(finding, visible[loser.defect], defect, tolerance) != is_merger_now
+        and (has_absorbed(finding, visible[loser.defect], defect, tolerance) != is_merger_now
+          or (is_absorbed and is_sliver(loser.defect)))
     )
   })
 }
@@ -627,7 +630,18 @@ pub fn match_in_view(
   var rivals = Set.of(host_ties)
   rivals.extend(withheld)
   rivals.extend(pair_ties)
-  rivals.extend(mergers_in_doubt(links, best.rivals, fates, findings, visible, partners, tolerance))
+  rivals.extend(
+    mergers_in_doubt(
+      links,
+      best.rivals,
+      fates,
+      findings,
+      visible,
+      partners,
+      tolerance,
+      index => defects[index].is_sliver(examined, tolerance),
+    )
+  )
   var matches = Matches { fates, rivals: rivals.keys() }
   prove every link in pair_ties { matches.lists(link.defect, link.finding) }
   prove every link in host_ties { matches.lists(link.defect, link.finding) }

@@ -220,6 +220,13 @@ test "a crack that a sliver would have absorbed stays open, and doesn't go to a 
   expect matches.rivals.map(link => (link.defect, link.finding)) == [(1, 1)]
 }
 
+test "a merger is in doubt if a sliver, which would have absorbed nothing, tied for the finding" {
+  defects = [along(900, 940), along(960, 980), along(1000, 3000)]
+  matches = match_up(defects, [along(900, 1040)], [span(0, 1040)], 50)
+  expect matches.fates == [:matched(0), :absorbed(0), :unmatched]
+  expect matches.rivals.map(link => link.defect).sorted() == [1, 2]
+}
+
 // Returns a few cracks on a coarse grid, so that their scores are often equal.
 fn crowded(edit rng: random.Rng) -> List<Outline> {
   List.filled_by(rng.between(1, 4), _ => {
