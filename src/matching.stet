@@ -673,6 +673,8 @@ pub fn match_in_view(
 // A match, with the visible part of the defect and the stretch of its finding.
 type Spread { defect: Size, finding: Size, was: Stretch, now: Stretch }
 
+fn Spread.twice_middle(self) -> Int { @was.from + @was.to }
+
 // Returns a link from each matched defect to each neighbor's finding that has spread over its
 // middle. The defect may have merged into that, and its own finding may be a new crack.
 fn overgrown(
@@ -690,11 +692,13 @@ fn overgrown(
   }
 
   // A point is a crack that runs across, which others grow past without merging.
-  along = spreads.filter(spread => spread.now.from < spread.now.to)
+  along = spreads.filter(own => own.was.from < own.was.to).sorted_by(own => own.twice_middle())
   var links = List<Link>()
-  for own in spreads {
-    if own.was.from == own.was.to { continue }
-    for neighbor in along {
+  for neighbor in spreads {
+    if neighbor.now.from == neighbor.now.to { continue }
+    first = along.partition_point(own => own.twice_middle() < 2 * neighbor.now.from)
+    for own in along[first..] {
+      if own.twice_middle() > 2 * neighbor.now.to { break }
       if not has_spread_over(neighbor.now, neighbor.was, own.was) { continue }
       links.push(Link {
         defect: own.defect,
