@@ -25,9 +25,27 @@ pub spec fn Matches.is_tied(self, defect: Int) -> Bool {
   any rival in @rivals { rival.defect == defect }
 }
 
+// Whether this is `before` with just these ties added. Each is listed once, unless that match was
+// made.
+pub spec fn Matches.adds_just(self, before: Matches, ties: [Link]) -> Bool {
+  @fates == before.fates
+    and before.rivals.is_prefix_of(@rivals)
+    and (every tie in ties { @has_made(tie) or @lists(tie.defect, tie.finding) })
+    and every at in before.rivals.size..@rivals.size {
+      added = @rivals[at]
+      ties.has(added) and not @has_made(added) and every earlier in 0..at {
+        @rivals[earlier].defect != added.defect or @rivals[earlier].finding != added.finding
+      }
+    }
+}
+
+spec fn Matches.has_made(self, link: Link) -> Bool {
+  @fates.get(link.defect)?.finding() == link.finding
+}
+
 // Lists each of these ties, unless that match was made or is listed already.
 pub fn Matches.add_ties(edit self, ties: [Link]) {
-  claim @fates == old @fates and (old @rivals).is_prefix_of(@rivals)
+  claim @adds_just(old self, ties)
   claim every rival in old @rivals { @lists(rival.defect, rival.finding) }
   claim every tie in ties {
     @fates[tie.defect].finding() == tie.finding or @lists(tie.defect, tie.finding)
@@ -36,6 +54,8 @@ pub fn Matches.add_ties(edit self, ties: [Link]) {
   var listed = Set.of(@rivals.map(rival => (rival.defect, rival.finding)))
   for index, tie in ties {
     invariant every pair in listed { @lists(pair.0, pair.1) }
+    invariant every rival in @rivals { listed.has((rival.defect, rival.finding)) }
+    invariant @adds_just(old self, ties[..index])
     invariant every done in ties[..index] {
       @fates[done.defect].finding() == done.finding or listed.has((done.defect, done.finding))
     }

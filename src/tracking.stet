@@ -3,6 +3,7 @@ import time
 import ./defects { Coverage, Defect, Id, Tally }
 import ./inspections { Element, Finding, Inspection, Kind }
 import ./matching { Matches, Outline }
+import ./pairing { Link }
 import ./pieces
 import ./remarks { Remark }
 import ./stretches { Millimetres, Stretch }
@@ -207,6 +208,12 @@ fn share_out(
   (sources, absent)
 }
 
+spec fn Doubt.reports(self, tie: Link, open: [Defect], visit: Visit) -> Bool {
+  @date == visit.date
+    and @defect == open.get(tie.defect)?.id
+    and @finding == visit.findings.get(tie.finding)
+}
+
 // Puts the open defects back, and adds the new ones, once matching has decided which is which.
 fn ElementHistory.apply(
   edit self,
@@ -240,14 +247,15 @@ fn ElementHistory.apply(
   claim every defect in old @defects { @defects.has(defect) }
   claim identical(@coverage, old @coverage)
 
-  // Every tie is added to the doubts, and no earlier one is dropped.
+  // Every tie is added to the doubts, nothing else is, and no earlier one is dropped.
   claim (old @doubts).is_prefix_of(@doubts)
+  claim @doubts.size == (old @doubts).size + matches.rivals.size
   claim every rival in matches.rivals {
-    any doubt in @doubts {
-      doubt.date == visit.date
-        and doubt.defect == (old open).get(rival.defect)?.id
-        and doubt.finding == visit.findings.get(rival.finding)
-    }
+    any doubt in @doubts { doubt.reports(rival, old open, visit) }
+  }
+
+  claim every at in (old @doubts).size..@doubts.size {
+    any rival in matches.rivals { @doubts[at].reports(rival, old open, visit) }
   }
 
   claim next_id >= old next_id
@@ -322,7 +330,7 @@ fn ElementHistory.add_visit(
   }
 
   // What's applied is matching's answer for just these defects and findings, so its claims on
-  // mergers and ties hold of the histories. Joining only adds ties.
+  // mergers and ties hold of the histories. The only other ties are those that joining found.
   claim before ElementHistory.apply(open: known, visit: joined, matches: applied) {
     answer = matching.match_up(
       known.map(defect => Outline { stretch: defect.stretch, size: defect.size }),
@@ -330,7 +338,18 @@ fn ElementHistory.add_visit(
       joined.examined,
       tolerance,
     )
-    applied.fates == answer.fates and answer.rivals.is_prefix_of(applied.rivals)
+    joining = pieces.join(
+      old visit.findings,
+      known.map(defect => defect.stretch),
+      old visit.examined,
+      tolerance,
+    )
+    joined.findings == joining.findings and applied.adds_just(answer, joining.ties)
+  }
+
+  // No doubt comes from anywhere else.
+  claim any ElementHistory.apply(matches: applied) returned _ {
+    @doubts.size == (old @doubts).size + applied.rivals.size
   }
 
   claim (old @doubts).is_prefix_of(@doubts)

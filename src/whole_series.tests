@@ -710,3 +710,18 @@ test "cracks that are recorded just as before haven't grown, however many share 
     expect defect.trend?.latest.amount == 0 and defect.trend?.overall.amount == 0
   }
 }
+
+test "a defect is only in doubt with a finding that's near it" (seed: u64) {
+  series = each(arbitrary_series(busy_visits(seed)), ragged_series(seed))
+  for count in 1..series.size {
+    before = track(series[..count], 50)[0]
+    doubts = track(series[..count + 1], 50)[0].doubts
+    for doubt in doubts[before.doubts.size..] {
+      defect = before.defects.first_where(known => known.id == doubt.defect)
+        else panic("only a known defect can be in doubt")
+      expect examined_points(defect.stretch, series[count].elements[0].examined).has(true)
+      expect doubt.finding.stretch.from - defect.stretch.to <= 50
+      expect defect.stretch.from - doubt.finding.stretch.to <= 50
+    }
+  }
+}
