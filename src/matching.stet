@@ -17,6 +17,14 @@ pub data Matches {
   rivals: List<Link>,  // matches that weren't made, but are as plausible as those that were
 }
 
+// A tie that's given more than once is listed once.
+fn Matches.new(take fates: List<Fate>, ties: [Link]) -> Matches {
+  claim result.fates == old fates
+  claim every tie in ties { result.lists(tie.defect, tie.finding) }
+
+  Matches { fates, rivals: Set.of(ties).keys() }
+}
+
 pub spec fn Matches.lists(self, defect: Int, finding: Int) -> Bool {
   any rival in @rivals { rival.defect == defect and rival.finding == finding }
 }
@@ -373,6 +381,17 @@ fn absorb(edit fates: List<Fate>, mergers: [Link]) -> List<Link> {
   rivals
 }
 
+spec fn has_barely_seen(
+  merger: Link,
+  pair: Link,
+  defects: [Outline],
+  examined: [Stretch],
+  tolerance: Int,
+) -> Bool {
+  (defects.get(merger.defect) is some(absorbed) and is_barely_seen(absorbed, examined, tolerance))
+    or (defects.get(pair.defect) is some(partner) and is_barely_seen(partner, examined, tolerance))
+}
+
 // Undoes each merger in which the absorbed defect or the finding's partner is a sliver, and returns
 // those mergers.
 fn withhold_mergers(
@@ -383,6 +402,29 @@ fn withhold_mergers(
   examined: [Stretch],
   tolerance: Millimetres,
 ) -> List<Link> {
+  proved require pairing.is_one_to_one(pairs)
+  claim fates.size == old fates.size
+  claim every index, fate in fates {
+    fate == (old fates)[index]
+      or (fate is :unmatched and any link in result { link.defect == index })
+  }
+
+  claim every link in result {
+    mergers.has(link)
+      and (old fates).get(link.defect) == :absorbed(link.finding)
+      and every pair in pairs {
+        pair.finding != link.finding or has_barely_seen(link, pair, defects, examined, tolerance)
+      }
+  }
+
+  claim every link in mergers {
+    every pair in pairs {
+      if fates.get(link.defect) == :absorbed(link.finding) and pair.finding == link.finding {
+        not has_barely_seen(link, pair, defects, examined, tolerance)
+      }
+    }
+  }
+
   partner_of = Map.of(pairs, pair => (pair.finding, pair.defect))
   withheld = mergers.filter(
     link => fates[link.defect] == :absorbed(link.finding)
@@ -647,24 +689,63 @@ pub fn match_in_view(
       )
   )
 
-  var rivals = Set.of(host_ties)
-  rivals.extend(withheld)
-  rivals.extend(pair_ties)
-  rivals.extend(
-    mergers_in_doubt(
-      links,
-      best.rivals,
-      fates,
-      findings,
-      visible,
-      partners,
-      tolerance,
-      index => defects[index].is_sliver(examined, tolerance),
-    )
+  doubtful_mergers = mergers_in_doubt(
+    links,
+    best.rivals,
+    fates,
+    findings,
+    visible,
+    partners,
+    tolerance,
+    index => defects[index].is_sliver(examined, tolerance),
   )
-  var matches = Matches { fates, rivals: rivals.keys() }
+
+  var ties = List<Link>()
+  ties.extend(host_ties)
+  ties.extend(withheld)
+  ties.extend(pair_ties)
+  ties.extend(doubtful_mergers)
+  var matches = Matches(fates, ties)
+  prove every link in withheld { matches.lists(link.defect, link.finding) }
+  prove every link in mergers {
+    if matches.fates[link.defect] is :unmatched {
+      any host in withheld { host.defect == link.defect }
+    }
+  }
+
+  prove every host in withheld {
+    any made in best.pairs {
+      made.finding == host.finding
+        and is_merger(findings[host.finding], visible[made.defect], visible[host.defect], tolerance)
+        and has_barely_seen(host, made, defects, examined, tolerance)
+    }
+  }
+
   prove every link in pair_ties { matches.lists(link.defect, link.finding) }
   prove every link in host_ties { matches.lists(link.defect, link.finding) }
+  prove every index, fate in matches.fates {
+    if fate is :matched(finding) {
+      any made in best.pairs { made.defect == index and made.finding == finding }
+    }
+  }
+
+  prove every link in links {
+    every made in best.pairs {
+      if matches.fates[link.defect] is not :matched(_)
+          and made.finding == link.finding
+          and link.score + 5 >= made.score {
+        matches.lists(link.defect, link.finding)
+          or (matches.fates[link.defect] == :absorbed(link.finding)
+            and is_merger(
+              findings[link.finding],
+              visible[link.defect],
+              visible[made.defect],
+              tolerance,
+            ))
+      }
+    }
+  }
+
   prove every link in links {
     every made in best.pairs {
       if made.defect == link.defect
