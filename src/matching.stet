@@ -776,6 +776,84 @@ type Spread { defect: Size, finding: Size, was: Stretch, now: Stretch }
 
 fn Spread.twice_middle(self) -> Int { @was.from + @was.to }
 
+fn spreads_of(
+  fates: [Fate],
+  defects: [Outline],
+  findings: [Outline],
+  examined: [Stretch],
+) -> List<Spread> {
+  claim every spread in result {
+    fates.get(spread.defect) == :matched(spread.finding)
+      and defects.get(spread.defect)?.visible(examined) is some(seen)
+      and seen.stretch == spread.was
+      and findings.get(spread.finding)?.stretch == spread.now
+  }
+
+  claim every index, fate in fates {
+    if fate is :matched(_) {
+      any spread in result { spread.defect == index }
+    }
+  }
+
+  var spreads = List<Spread>()
+  for defect, fate in fates {
+    :matched(finding) = fate else continue
+    seen = defects[defect].visible(examined) else panic("a matched defect was looked at")
+    spreads.push(Spread { defect, finding, was: seen.stretch, now: findings[finding].stretch })
+  }
+
+  spreads
+}
+
+// Returns a link to this finding from each of the `others` whose middle it has spread over.
+fn Spread.links_to_covered(self, others: [Spread], tolerance: Millimetres) -> List<Link> {
+  proved require every a in 0..others.size {
+    every b in a..others.size { others[a].twice_middle() <= others[b].twice_middle() }
+  }
+
+  claim every link in result {
+    link.finding == @finding and any other in others {
+      other.defect == link.defect and has_spread_over(@now, @was, other.was)
+    }
+  }
+
+  claim every other in others {
+    if has_spread_over(@now, @was, other.was) {
+      any link in result { link.defect == other.defect }
+    }
+  }
+
+  first = others.partition_point(other => other.twice_middle() < 2 * @now.from)
+  end = others.partition_point(other => other.twice_middle() <= 2 * @now.to)
+  others[first..end].filter(other => has_spread_over(@now, @was, other.was)).map(other => Link {
+    defect: other.defect,
+    finding: @finding,
+    score: score(other.was, @now, tolerance),
+  })
+}
+
+// README.md's rule on when a matched defect is listed with the finding of a `neighbor`.
+spec fn is_grown_over(
+  index: Int,
+  neighbor: Int,
+  finding: Int,
+  fates: [Fate],
+  defects: [Outline],
+  findings: [Outline],
+  examined: [Stretch],
+) -> Bool {
+  fates.get(index) is some(:matched(_))
+    and fates.get(neighbor) is some(:matched(theirs))
+    and theirs == finding
+    and defects.get(index)?.visible(examined) is some(defect)
+    and defects.get(neighbor)?.visible(examined) is some(partner)
+    and findings.get(finding) is some(found)
+    and defect.stretch.from < defect.stretch.to
+    and found.stretch.from < found.stretch.to
+    and is_on_middle(found.stretch, defect.stretch, 0)
+    and not is_on_middle(partner.stretch, defect.stretch, 0)
+}
+
 // Returns a link from each matched defect to each neighbor's finding that has spread over its
 // middle. The defect may have merged into that, and its own finding may be a new crack.
 fn overgrown(
@@ -785,28 +863,51 @@ fn overgrown(
   examined: [Stretch],
   tolerance: Millimetres,
 ) -> List<Link> {
-  var spreads = List<Spread>()
-  for defect, fate in fates {
-    :matched(finding) = fate else continue
-    seen = defects[defect].visible(examined) else panic("a matched defect was looked at")
-    spreads.push(Spread { defect, finding, was: seen.stretch, now: findings[finding].stretch })
+  claim every link in result {
+    any neighbor in 0..fates.size {
+      is_grown_over(link.defect, neighbor, link.finding, fates, defects, findings, examined)
+    }
   }
+
+  claim every index in 0..fates.size {
+    every neighbor, fate in fates {
+      if fate is :matched(finding)
+          and is_grown_over(index, neighbor, finding, fates, defects, findings, examined) {
+        any link in result { link.defect == index and link.finding == finding }
+      }
+    }
+  }
+
+  spreads = spreads_of(fates, defects, findings, examined)
 
   // A point is a crack that runs across, which others grow past without merging.
   along = spreads.filter(own => own.was.from < own.was.to).sorted_by(own => own.twice_middle())
+  prove every own in spreads { own.was.from == own.was.to or along.has(own) }
+  prove every own in along { spreads.has(own) and own.was.from < own.was.to }
+
   var links = List<Link>()
-  for neighbor in spreads {
-    if neighbor.now.from == neighbor.now.to { continue }
-    first = along.partition_point(own => own.twice_middle() < 2 * neighbor.now.from)
-    for own in along[first..] {
-      if own.twice_middle() > 2 * neighbor.now.to { break }
-      if not has_spread_over(neighbor.now, neighbor.was, own.was) { continue }
-      links.push(Link {
-        defect: own.defect,
-        finding: neighbor.finding,
-        score: score(own.was, neighbor.now, tolerance),
-      })
+  for at, neighbor in spreads {
+    invariant every link in links {
+      any other in 0..fates.size {
+        is_grown_over(link.defect, other, link.finding, fates, defects, findings, examined)
+      }
     }
+
+    invariant every done in spreads[..at] {
+      every own in along {
+        if done.now.from < done.now.to and has_spread_over(done.now, done.was, own.was) {
+          any link in links { link.defect == own.defect and link.finding == done.finding }
+        }
+      }
+    }
+
+    if neighbor.now.from == neighbor.now.to { continue }
+    added = neighbor.links_to_covered(along, tolerance)
+    prove every link in added {
+      is_grown_over(link.defect, neighbor.defect, link.finding, fates, defects, findings, examined)
+    }
+
+    links.append(added)
   }
 
   links
@@ -820,6 +921,26 @@ pub fn match_up(
   examined: [Stretch],
   tolerance: Millimetres,
 ) -> Matches {
+  // All that's claimed of `match_in_view` holds of this too.
+  spec in_view = match_in_view(defects, findings, examined, examined, tolerance)
+  claim result.fates == in_view.fates and in_view.rivals.is_prefix_of(result.rivals)
+
+  // The further ties are just the defects that a neighbor has grown over.
+  claim every tie in result.rivals[in_view.rivals.size..] {
+    any neighbor in 0..defects.size {
+      is_grown_over(tie.defect, neighbor, tie.finding, result.fates, defects, findings, examined)
+    }
+  }
+
+  claim every index in 0..defects.size {
+    every neighbor, fate in result.fates {
+      if fate is :matched(finding)
+          and is_grown_over(index, neighbor, finding, result.fates, defects, findings, examined) {
+        result.lists(index, finding)
+      }
+    }
+  }
+
   var matches = match_in_view(defects, findings, examined, examined, tolerance)
   matches.add_ties(overgrown(matches.fates, defects, findings, examined, tolerance))
   matches
