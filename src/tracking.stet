@@ -335,7 +335,7 @@ fn ElementHistory.add_visit(
     answer = matching.match_up(
       known.map(defect => Outline { stretch: defect.stretch, size: defect.size }),
       joined.findings.map(finding => Outline { stretch: finding.stretch, size: finding.size }),
-      joined.examined,
+      old visit.examined,
       tolerance,
     )
     joining = pieces.join(
@@ -469,6 +469,11 @@ fn add_to_all(
       and is_carried_on(now, was, inspection.date, examined_in(inspection.elements, key), tolerance)
   }
 
+  // What was examined is noted for a new element too, since closing its defects depends on that.
+  claim every key, now in histories {
+    now.coverage.get(inspection.date) == examined_in(inspection.elements, key)
+  }
+
   claim next_id >= old next_id
   claim every tally: Tally {
     in_histories(tally, histories.values())
@@ -529,6 +534,14 @@ fn add_to_all(
             tolerance,
           )
         }
+    }
+
+    invariant every name, now in histories {
+      if _rest.has(name) {
+        inspected.get(name) == listed.get(name)
+      } else {
+        now.coverage.get(inspection.date) == examined_in(inspection.elements, name)
+      }
     }
 
     invariant next_id >= old next_id
