@@ -1,18 +1,5 @@
 # Notes
 
-## Open questions
-REVIEWS.md has an example of each.
-- **Should a file have to end with an `end` line?** We ask for none. So a file that's cut short at
-  the end of a line is accepted, and defects that are lost from its last element are presumed
-  repaired. Requiring the line would refuse every file that's been written so far.
-- **Is the tolerance how far one record may be off, or how far two records may differ?** We take the
-  second. A crack that runs across, and is recorded off by the whole tolerance one way and then the
-  other, is presumed repaired and seen as new.
-- **Is a new defect partial if it was joined across an unexamined gap?** This happens only when
-  another finding is a better match for the known defect. We show it as first seen, like any new
-  defect, and count later growth from its recorded total. That growth is marked as partly where
-  nobody looked.
-
 ## Rules that must always hold
 1. A defect in a stretch nobody examined stays open and is marked as unseen. It's never reported as
    repaired unless all of its stretch was examined, and so was all the ground within my tolerance of
@@ -27,6 +14,7 @@ REVIEWS.md has an example of each.
    inspection and every later one.
 8. No merger rests on a partly examined defect of which at most the tolerance was seen.
 9. Sizes never make a lower-scoring pairing win, and never hide a tie from me.
+10. A match is only listed as ambiguous if matching or joining found that tie.
 
 ## Other rules
 - Names of bridges and elements are compared without regard to case or extra spaces. A misspelled
@@ -40,7 +28,8 @@ REVIEWS.md has an example of each.
 - A partial measurement counts as a defect's last record, for which ground has to be examined again.
 - A wholly examined defect that loses a tie is shown as ambiguous, and not as partly unseen, even if
   the ground around it was skipped.
-- An examined stretch that only touches one end of a defect doesn't show any of it.
+- An examined stretch that only touches one end of a defect doesn't show any of it. Likewise, one
+  that begins exactly the tolerance away isn't ground that has to be examined again.
 - A defect that's wholly unexamined isn't matched even to a finding within the tolerance. That
   finding is a new defect, marked as near the old one.
 - Defects are numbered as they're first seen, so adding a later inspection renumbers none.
@@ -49,11 +38,14 @@ REVIEWS.md has an example of each.
 - Each side of an unexamined gap is matched by itself, by position alone, and a tie for a piece is
   listed as ambiguous. A defect whose own finding doesn't reach the gap gets the unmatched one there
   that has most in common with it. Its joined parts on that side of the gap count as one finding.
+- A new defect that's joined across an unexamined gap is simply first seen. Later growth counts from
+  its recorded total, and is marked as partly where nobody looked.
 - A defect that a sliver would have absorbed stays open even if a finding with a lower score could
   have absorbed it too. A sliver doesn't stop other defects from merging with one another.
+- A merger is listed as ambiguous if a sliver tied for its finding, and so might have prevented it.
 - A sliver is judged by all that was examined of it, on both sides of any gap. It doesn't share
   another defect's piece at a gap, and is listed as ambiguous with that instead.
- before a line's other marks, wherever those are shown. It counts every
+- `[in 2 parts]` comes before a line's other marks, wherever those are shown. It counts every
   recorded part, including pieces that were joined across a gap. Empty labels are left out.
 - Where sizes settle a tie, a match's change is from the size that the defect's growth counts from,
   even if only part of it was examined. An unmatched defect or finding adds no change.

@@ -57,6 +57,9 @@ Each inspection is a UTF-8 text file, with its own date.
   that's left out, or has no `examined` line, wasn't examined.
 - A crack's size is its length in `mm`, and corrosion's is its area in `cm2`. The rest of the line
   is the inspector's label, which is only shown.
+- A file needs no `end` line. So **a file that's cut short can close defects**: if it stops at the end
+  of a line, it's accepted, and the defects that are lost from its last element may be presumed
+  repaired.
 
 ## A defect that's recorded in parts
 Inspectors may write one crack, or one patch of corrosion, down in lengths. These are joined before
@@ -84,6 +87,8 @@ wrong either way.
 - True parts stay apart if they overlap. So does one that's a point, or whose middle is beyond the
   last known stretch or near another defect, and so do the parts of a defect that's seen for the
   first time. The report may then show shrinkage and a new defect, and later a merger.
+- Cracks that run side by side, with inexact positions, can swap pieces across an unexamined gap,
+  and nothing is listed as ambiguous.
 
 ## How defects are matched
 1. **Candidates.** A finding may be a known defect if they're the same kind, on the same element,
@@ -130,9 +135,9 @@ finishes.
 **Proved, for every inspection of any series:**
 - Each open defect is found again, absorbed or recorded as absent, and keeps its history. A closed
   one is left alone (6).
-- A defect is only closed if the file lists all of its last known stretch as examined, and it isn't
-  listed as ambiguous. If none of it was examined, or its element is left out, it stays open as
-  unseen (1, 3).
+- A defect is only closed if it isn't listed as ambiguous, and the file lists as examined all of its
+  last known stretch, and all the ground within the tolerance that was examined when it was last
+  recorded. If none of it was examined, or its element is left out, it stays open as unseen (1, 3).
 - A defect is only matched or merged if somebody looked at some of it, and with a finding of its own
   kind that's within the tolerance (1, 4).
 - For each kind and date, the sizes in the histories add up to the sizes in the files, and no defect
@@ -145,8 +150,12 @@ finishes.
 **Proved of matching, once parts have been joined:**
 - A defect isn't closed while a finding within the tolerance of it is listed as new. That's listed
   as ambiguous instead (3).
-- A defect is only absorbed by the rule in step 3. Where that rule holds, the defect is absorbed
-  unless it was matched to some other finding (2).
+- A matched defect is listed with each neighbor's finding that has newly covered its middle, as in
+  step 4, and that rule lists nothing else (3).
+- No sliver absorbs or is absorbed (8).
+- A defect is only absorbed by the rule in step 3. Where that rule holds, the defect is absorbed,
+  unless it was matched to some other finding, or a merger with a sliver in it is listed as ambiguous
+  instead (2).
 - Ambiguity is listed if two defects score within 5 for one finding, or two findings for one defect,
   and the loser is left unmatched. So it is if two findings score within 5 to have absorbed one
   defect. Two defects that have merged whichever wins aren't listed (3).
@@ -158,12 +167,18 @@ stretches score 100, two points score over 50, and neither side is favored.
 **Proved of joining:** the possible parts are exactly those that the rule describes, and joining
 doesn't change the total size (6, 7). That the right findings are joined is only tested.
 
+**Proved of the step that applies their answers:** it adds a doubt for each tie that matching found,
+and for each of joining's unless that match was made, and it adds no others (10).
+
 **Checked on every call:** a finding has at most one matched defect, and a defect at most one
-matched finding. A library's solver gives the pairing, and the program stops if it breaks that.
+matched finding. The solvers that give the pairing have no proof, and the program stops if one breaks
+that.
 
 **Only tested:**
-- That the pairing is the best one, and the ties that run through a chain of matches, against a
-  search of every pairing. Mergers that depend on a tie, by matching the same cracks in both orders.
+- That the pairing is the best one, that sizes only settle exact ties and hide none (9), and the ties
+  that run through a chain of matches, against a search of every pairing. Mergers that depend on a
+  tie, by matching the same cracks in both orders.
+- That a defect is only in doubt with a finding that's within the tolerance of it (10).
 - That the rules for matching give the true growth and mergers, on a simulated cracking beam. It has
   positions that are off by up to half the tolerance, and cracks that run across it. Where stretches
   are skipped, the test is only that no crack is closed, shrinks or is new twice.

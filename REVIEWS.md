@@ -31,7 +31,8 @@ README.md and `--help` also described the tolerance wrongly (the second item bel
 corrected.
 
 ### For the owner to decide
-The program still does all of these. The first five are open questions in NOTES.md.
+The program did all of these at the time of the review. The owner has since decided each one, and
+README.md and NOTES.md have today's rules.
 - **A file that's cut short closes defects.** The first five lines of example/2025.txt, after
   2021.txt, report all three of Beam 1's defects as presumed repaired.
 - **The tolerance is between two records.** A crack across at 1000 that's recorded at 950 and then
