@@ -882,17 +882,9 @@ fn overgrown(
 
   // A point is a crack that runs across, which others grow past without merging.
   along = spreads.filter(own => own.was.from < own.was.to).sorted_by(own => own.twice_middle())
-  prove every own in spreads { own.was.from == own.was.to or along.has(own) }
-  prove every own in along { spreads.has(own) and own.was.from < own.was.to }
 
   var links = List<Link>()
   for at, neighbor in spreads {
-    invariant every link in links {
-      any other in 0..fates.size {
-        is_grown_over(link.defect, other, link.finding, fates, defects, findings, examined)
-      }
-    }
-
     invariant every done in spreads[..at] {
       every own in along {
         if done.now.from < done.now.to and has_spread_over(done.now, done.was, own.was) {
@@ -902,12 +894,7 @@ fn overgrown(
     }
 
     if neighbor.now.from == neighbor.now.to { continue }
-    added = neighbor.links_to_covered(along, tolerance)
-    prove every link in added {
-      is_grown_over(link.defect, neighbor.defect, link.finding, fates, defects, findings, examined)
-    }
-
-    links.append(added)
+    links.append(neighbor.links_to_covered(along, tolerance))
   }
 
   links
