@@ -15,6 +15,10 @@
 8. No merger rests on a partly examined defect of which at most the tolerance was seen.
 9. Sizes never make a lower-scoring pairing win, and never hide a tie from me.
 10. A match is only listed as ambiguous if matching or joining found that tie.
+11. Growth is never counted across a repair that covers the defect.
+12. No defect is reported as repaired until somebody has examined it since the repair.
+13. An overlooked defect that's found again keeps its history, and its earlier size is never fresh
+    growth.
 
 ## Other rules
 - Names of bridges and elements are compared without regard to case or extra spaces. A misspelled
@@ -24,7 +28,6 @@
   refused. Any mistake in a file stops the whole report.
 - Positions, sizes and the tolerance are whole numbers up to 1,000,000,000, and a size is above 0.
 - Crack width and section loss aren't tracked.
-- The files can't tell a repair from an oversight, so both are "presumed repaired".
 - A partial measurement counts as a defect's last record, for which ground has to be examined again.
 - A wholly examined defect that loses a tie is shown as ambiguous, and not as partly unseen, even if
   the ground around it was skipped.
@@ -33,7 +36,21 @@
 - A defect that's wholly unexamined isn't matched even to a finding within the tolerance. That
   finding is a new defect, marked as near the old one.
 - Defects are numbered as they're first seen, so adding a later inspection renumbers none.
-- A repaired defect stays closed. Damage that comes back is a new defect, marked as near the old one.
+- A presumed repaired defect that a tie reopened is still marked as overlooked when it's found. If
+  it was closed twice since it was last recorded, the mark has the later date.
+- Each overlooked defect in a merger has its own mark, lowest number first. Those marks come before
+  `[back after repair of D1]`. The growing list only shows them for the line of the latest rate.
+- A repair that's a point, or only touches a defect's end, shares no length with it, so it's never
+  partial.
+- A repair's "previous inspection" is the bridge's, even if that one left the element out.
+- Repairs are in order of position by their starts, and then their ends. If one is written twice, the
+  second finds its defects already covered. At one date and position, a row with no defect is last.
+- Damage can be back before its repair is checked. The REPAIRS row says so, but the covered defect is
+  open until it's checked, and only then counts as repaired, or as one that came back.
+- Whether damage is back goes by whole last known stretches, examined or not. Every return is marked,
+  and not just the earliest. It keeps the number that it had then, even if it's absorbed later.
+- An absorbed defect that's listed as growing has `[repair not checked]` if the defect that absorbed
+  it is covered. It only has `[partly repaired]` for its own past.
 - There are no splits. If a defect's parts aren't joined, one continues it and the others are new.
 - Each side of an unexamined gap is matched by itself, by position alone, and a tie for a piece is
   listed as ambiguous. A defect whose own finding doesn't reach the gap gets the unmatched one there
