@@ -18,8 +18,8 @@ pub type Event =
   | unseen  // Nobody looked at any of its stretch.
   // It wasn't recorded, but nobody looked at some of its stretch or surroundings.
   | partly_examined
-  | contested  // It lost a tie for a finding, so it may have been recorded.
-  | repaired   // It wasn't recorded, and its stretch and surroundings were examined.
+  | contested          // It lost a tie for a finding, so it may have been recorded.
+  | presumed_repaired  // It wasn't recorded, and its stretch and surroundings were examined.
 
 pub data Reading {
   finding: Finding,
@@ -68,7 +68,7 @@ spec fn Tally.of_entry(self, entry: Entry) -> Int {
     :first_seen(finding) => @of_finding(entry.date, finding)
     :found_again(reading) =>
       @of_finding(entry.date, reading.finding) + reading.absorbed.sum(part => @of_defect(part))
-    :unseen | :partly_examined | :contested | :repaired => 0
+    :unseen | :partly_examined | :contested | :presumed_repaired => 0
   }
 }
 
@@ -101,11 +101,11 @@ pub fn Defect.is_unseen(self) -> Bool {
   match @latest() {
     :unseen | :partly_examined => true
     :found_again(reading) => reading.is_partial
-    :first_seen(_) | :contested | :repaired => false
+    :first_seen(_) | :contested | :presumed_repaired => false
   }
 }
 
-pub fn Defect.is_open(self) -> Bool { @latest() is not :repaired }
+pub fn Defect.is_open(self) -> Bool { @latest() is not :presumed_repaired }
 
 // Whether this is `before`, with one more entry for `date`.
 pub spec fn Defect.continues(self, before: Defect, date: time.Date) -> Bool {
@@ -153,7 +153,7 @@ pub spec fn Defect.has_missed(
   seen_any = stretches.looked_at_any(examined, before.stretch)
   seen_around = before.has_surroundings_in(examined, earlier, tolerance)
   @continues(before, date) and @recorded_on == before.recorded_on and match @latest() {
-    :repaired => seen_all and seen_around and not lost_tie
+    :presumed_repaired => seen_all and seen_around and not lost_tie
     :contested => seen_all and lost_tie
     :partly_examined => if seen_all { not seen_around and not lost_tie } else { seen_any }
     :unseen => not seen_any
@@ -285,7 +285,7 @@ pub fn Defect.record_absence(
   tolerance: Millimetres,
   lost_tie: Bool,
 ) {
-  claim (@latest() is :repaired)
+  claim (@latest() is :presumed_repaired)
     == (stretches.looked_at_all(examined, @stretch)
       and @has_surroundings_in(examined, earlier, tolerance)
       and not lost_tie)
@@ -305,7 +305,7 @@ pub fn Defect.record_absence(
   } else if lost_tie {
     :contested
   } else if @stretch.is_reexamined_around(examined, earlier[@recorded_on], tolerance) {
-    :repaired
+    :presumed_repaired
   } else {
     :partly_examined
   }

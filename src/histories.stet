@@ -11,7 +11,7 @@ fn status(defect: Defect) -> Text {
     :unseen => "open, unseen"
     :partly_examined => "open, partly unseen"
     :contested => "open, ambiguous"
-    :repaired => "presumed repaired"
+    :presumed_repaired => "presumed repaired"
   }
 }
 
@@ -68,7 +68,7 @@ fn history_row(entry: Entry, notes: [Text]) -> List<Text> {
     :unseen => ["", "", "", "unseen: its stretch wasn't examined"]
     :partly_examined => ["", "", "", "not recorded, but its stretch was only partly examined"]
     :contested => ["", "", "", "not matched, but may have been recorded"]
-    :repaired => ["", "", "", "not recorded, though its stretch was examined"]
+    :presumed_repaired => ["", "", "", "not recorded, though its stretch was examined"]
   }
 
   cells[3].add(bracketed(notes))

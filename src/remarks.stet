@@ -66,7 +66,7 @@ pub fn on_latest(
       + [origin(finding.stretch, earlier)]
       + neighbors(defect, all, tolerance, other => other.latest() is not :first_seen(_))
     :found_again(reading) => parts_of(reading.finding) + on_growth(reading, earlier)
-    :repaired => neighbors(defect, all, tolerance, other => other.is_open())
+    :presumed_repaired => neighbors(defect, all, tolerance, other => other.is_open())
     :unseen | :partly_examined | :contested => []
   }
 }

@@ -12,7 +12,7 @@ fn summary(event: Event) -> Text {
     :unseen => "unseen"
     :partly_examined => "partly_examined"
     :contested => "contested"
-    :repaired => "repaired"
+    :presumed_repaired => "repaired"
   }
 }
 

@@ -665,7 +665,7 @@ test "a missing defect is closed just when the ground around it is examined agai
     now = series[count].elements[0].examined
     for defect in track(series[..count + 1], 50)[0].defects {
       if defect.updated_on() != series[count].date { continue }
-      if defect.latest() is not :repaired | :partly_examined { continue }
+      if defect.latest() is not :presumed_repaired | :partly_examined { continue }
       last = defect.history.last_where(entry => finding_in(entry.event) is not none)
         else panic("a history begins with a finding")
       then = series[last.date.year - 2000].elements[0].examined
