@@ -112,11 +112,11 @@ test "growth into a stretch that wasn't examined before is marked" {
   expect report.contains("(+100.0 mm/yr) [partly where nobody looked on 2000-01-01]\n")
 }
 
-test "a defect that vanishes beside another, or comes back, points to its neighbors" {
+test "a defect that vanishes or appears beside another points to its neighbors" {
   report = report_on([
     "examined 0..900; crack 100 50mm; crack 140 50mm; corrosion 100 5cm2",
     "examined 0..900; crack 100 50mm; corrosion 100 5cm2",
-    "examined 0..900; crack 100 50mm; crack 180 60mm; corrosion 100 5cm2",
+    "examined 0..900; crack 100 50mm; crack 140 50mm; crack 180 60mm; corrosion 100 5cm2",
   ])
   expect report.contains("though its stretch was examined [near D1]\n")
   expect report.contains("60 mm    first seen [not there on 2004-01-01] [near D2]\n")

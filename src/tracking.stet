@@ -34,20 +34,21 @@ fn Visit.of(date: time.Date, kind: Kind, element: Element) -> Visit {
   Visit { date, kind, examined: element.examined, findings }
 }
 
-// Removes the open defects of one kind, and returns them oldest first.
-fn ElementHistory.take_open(edit self, kind: Kind) -> List<Defect> {
-  claim result == (old @defects).filter(defect => defect.kind == kind and defect.is_open())
-  claim @defects == (old @defects).filter(defect => not (defect.kind == kind and defect.is_open()))
+// Removes the defects that a finding of this kind could be, and returns them oldest first. Those
+// that are presumed repaired are among them, since they may only have been overlooked.
+fn ElementHistory.take_tracked(edit self, kind: Kind) -> List<Defect> {
+  claim result == (old @defects).filter(defect => defect.kind == kind)
+  claim @defects == (old @defects).filter(defect => defect.kind != kind)
   claim every tally: Tally {
     tally.of_defects(@defects) + tally.of_defects(result) == tally.of_defects(old @defects)
   }
 
-  var open = List<Defect>()
+  var tracked = List<Defect>()
   for defect in replace(edit @defects, []) {
-    if defect.kind == kind and defect.is_open() { open.push(defect) } else { @defects.push(defect) }
+    if defect.kind == kind { tracked.push(defect) } else { @defects.push(defect) }
   }
 
-  open
+  tracked
 }
 
 // How many of the numbers in `first..next` a tally counts.
@@ -129,7 +130,22 @@ fn defects_for(visit: Visit, take sources: List<List<Defect>>, edit next_id: Id)
   found
 }
 
-// Whether the open defect at `index` is among its finding's sources, or else is marked as absent.
+// Whether `after` is `before` once no finding was matched to it. One that's presumed repaired stays
+// as it is, unless it lost a tie.
+spec fn is_left_over(
+  after: Defect,
+  before: Defect,
+  visit: Visit,
+  earlier: Coverage,
+  tolerance: Int,
+  lost_tie: Bool,
+) -> Bool {
+  if not before.is_open() and not lost_tie { return after == before }
+  after.has_missed(before, visit.date, visit.examined, earlier, tolerance, lost_tie)
+}
+
+// Whether the tracked defect at `index` is among its finding's sources, or else is marked as
+// absent.
 spec fn is_shared_out(
   defect: Defect,
   index: Int,
@@ -145,61 +161,58 @@ spec fn is_shared_out(
     :matched(finding) | :absorbed(finding) =>
       finding < sources.size and sources[finding].has(defect)
     :unmatched => any after in absent {
-      after.has_missed(
-        defect,
-        visit.date,
-        visit.examined,
-        earlier,
-        tolerance,
-        matches.is_tied(index),
-      )
+      is_left_over(after, defect, visit, earlier, tolerance, matches.is_tied(index))
     }
   }
 }
 
-// Returns the open defects that each finding continues, and the rest, with their absence recorded.
+// Returns the tracked defects that each finding continues, and the rest, with their absence
+// recorded.
 fn share_out(
-  take open: List<Defect>,
+  take tracked: List<Defect>,
   visit: Visit,
   matches: Matches,
   earlier: Coverage,
   tolerance: Millimetres,
 ) -> (List<List<Defect>>, List<Defect>) {
   claim result.0.size == visit.findings.size
-  claim every index, defect in old open {
+  claim every index, defect in old tracked {
     is_shared_out(defect, index, visit, matches, earlier, tolerance, result.0, result.1)
   }
 
   claim every known in result.0 {
-    every defect in known { (old open).has(defect) }
+    every defect in known { (old tracked).has(defect) }
   }
 
   claim every tally: Tally {
     result.0.sum(known => tally.of_defects(known)) + tally.of_defects(result.1)
-      == tally.of_defects(old open)
+      == tally.of_defects(old tracked)
   }
 
   tied = Set.of(matches.rivals.map(rival => rival.defect))
   var sources = List.filled(visit.findings.size, List<Defect>()), absent = List<Defect>()
-  for index, defect in take open {
+  for index, defect in take tracked {
     invariant every done in 0..index {
-      is_shared_out((old open)[done], done, visit, matches, earlier, tolerance, sources, absent)
+      is_shared_out((old tracked)[done], done, visit, matches, earlier, tolerance, sources, absent)
     }
 
     invariant every known in sources {
-      every source in known { (old open).has(source) }
+      every source in known { (old tracked).has(source) }
     }
 
     invariant every tally: Tally {
       sources.sum(known => tally.of_defects(known)) + tally.of_defects(absent)
-        == tally.of_defects((old open)[..index])
+        == tally.of_defects((old tracked)[..index])
     }
 
     match matches.fates[index] {
       :matched(finding) | :absorbed(finding) => sources[finding].push(defect)
       :unmatched => {
         var missing = defect
-        missing.record_absence(visit.date, visit.examined, earlier, tolerance, tied.has(index))
+        if missing.is_open() or tied.has(index) {
+          missing.record_absence(visit.date, visit.examined, earlier, tolerance, tied.has(index))
+        }
+
         absent.push(missing)
       }
     }
@@ -208,38 +221,32 @@ fn share_out(
   (sources, absent)
 }
 
-spec fn Doubt.reports(self, tie: Link, open: [Defect], visit: Visit) -> Bool {
+spec fn Doubt.reports(self, tie: Link, tracked: [Defect], visit: Visit) -> Bool {
   @date == visit.date
-    and @defect == open.get(tie.defect)?.id
+    and @defect == tracked.get(tie.defect)?.id
     and @finding == visit.findings.get(tie.finding)
 }
 
-// Puts the open defects back, and adds the new ones, once matching has decided which is which.
+// Puts the tracked defects back, and adds the new ones, once matching has decided which is which.
 fn ElementHistory.apply(
   edit self,
-  take open: List<Defect>,
+  take tracked: List<Defect>,
   visit: Visit,
   matches: Matches,
   tolerance: Millimetres,
   edit next_id: Id,
 ) {
-  proved require matches.fates.size == open.size
-  proved require every defect in open { defect.kind == visit.kind }
+  proved require matches.fates.size == tracked.size
+  proved require every defect in tracked { defect.kind == visit.kind }
 
-  // Each open defect meets the fate that matching gave it, and no other defect is touched.
-  claim every index, before in old open {
+  // Each tracked defect meets the fate that matching gave it, and no other defect is touched.
+  claim every index, before in old tracked {
     any after in @defects {
       after.kind == before.kind and match matches.fates[index] {
         :matched(finding) | :absorbed(finding) => finding < visit.findings.size
           and after.has_found(before, visit.date, visit.findings[finding])
-        :unmatched => after.has_missed(
-          before,
-          visit.date,
-          visit.examined,
-          old @coverage,
-          tolerance,
-          matches.is_tied(index),
-        )
+        :unmatched =>
+          is_left_over(after, before, visit, old @coverage, tolerance, matches.is_tied(index))
       }
     }
   }
@@ -251,29 +258,29 @@ fn ElementHistory.apply(
   claim (old @doubts).is_prefix_of(@doubts)
   claim @doubts.size == (old @doubts).size + matches.rivals.size
   claim every rival in matches.rivals {
-    any doubt in @doubts { doubt.reports(rival, old open, visit) }
+    any doubt in @doubts { doubt.reports(rival, old tracked, visit) }
   }
 
   claim every at in (old @doubts).size..@doubts.size {
-    any rival in matches.rivals { @doubts[at].reports(rival, old open, visit) }
+    any rival in matches.rivals { @doubts[at].reports(rival, old tracked, visit) }
   }
 
   claim next_id >= old next_id
   claim every tally: Tally {
     tally.of_defects(@defects)
       == tally.of_defects(old @defects)
-        + tally.of_defects(old open)
+        + tally.of_defects(old tracked)
         + numbered(tally, old next_id, next_id)
         + recorded(tally, visit.date, visit.findings)
   }
 
-  open_ids = open.map(defect => defect.id)
-  (sources, absent) = share_out(open, visit, matches, @coverage, tolerance)
+  tracked_ids = tracked.map(defect => defect.id)
+  (sources, absent) = share_out(tracked, visit, matches, @coverage, tolerance)
   found = defects_for(visit, sources, edit next_id)
   for rival in matches.rivals.sorted_by(rival => (rival.defect, rival.finding)) {
     @doubts.push(Doubt {
       date: visit.date,
-      defect: open_ids[rival.defect],
+      defect: tracked_ids[rival.defect],
       finding: visit.findings[rival.finding],
       listed_as: found[rival.finding].id,
       is_merged: matches.fates[rival.defect] == :absorbed(rival.finding),
@@ -285,9 +292,9 @@ fn ElementHistory.apply(
   @defects.sort_by(defect => defect.id)
 }
 
-// Whether `after` is what an inspection may make of the open defect `before`. It's only found if
+// Whether `after` is what an inspection may make of the tracked defect `before`. It's only found if
 // somebody looked at it, as a finding of its own kind within the tolerance, and is only closed if
-// all of it and its surroundings were examined.
+// all of it and its surroundings were examined. If it's presumed repaired, it may stay as it is.
 spec fn follows(
   after: Defect,
   before: Defect,
@@ -296,6 +303,7 @@ spec fn follows(
   earlier: Coverage,
   tolerance: Int,
 ) -> Bool {
+  if not before.is_open() and after == before { return true }
   after.kind == before.kind and match after.latest() {
     :found_again(reading) => after.has_found(before, date, reading.finding)
       and reading.finding.kind == before.kind
@@ -320,7 +328,7 @@ fn ElementHistory.add_visit(
 ) {
   proved require every finding in visit.findings { finding.kind == visit.kind }
   claim every before in old @defects {
-    if before.kind == visit.kind and before.is_open() {
+    if before.kind == visit.kind {
       any after in @defects {
         follows(after, before, visit.date, visit.examined, old @coverage, tolerance)
       }
@@ -331,7 +339,7 @@ fn ElementHistory.add_visit(
 
   // What's applied is matching's answer for just these defects and findings, so its claims on
   // mergers and ties hold of the histories. The only other ties are those that joining found.
-  claim before ElementHistory.apply(open: known, visit: joined, matches: applied) {
+  claim before ElementHistory.apply(tracked: known, visit: joined, matches: applied) {
     answer = matching.match_up(
       known.map(defect => Outline { stretch: defect.stretch, size: defect.size }),
       joined.findings.map(finding => Outline { stretch: finding.stretch, size: finding.size }),
@@ -362,27 +370,26 @@ fn ElementHistory.add_visit(
         + recorded(tally, old visit.date, old visit.findings)
   }
 
-  open = @take_open(visit.kind)
+  tracked = @take_tracked(visit.kind)
   pieces.Joined { findings, ties } =
-    pieces.join(visit.findings, open.map(defect => defect.stretch), visit.examined, tolerance)
+    pieces.join(visit.findings, tracked.map(defect => defect.stretch), visit.examined, tolerance)
   visit.findings = findings
   prove every tally: Tally {
     recorded(tally, visit.date, visit.findings) == recorded(tally, visit.date, old visit.findings)
   }
 
   var matches = matching.match_up(
-    open.map(defect => Outline { stretch: defect.stretch, size: defect.size }),
+    tracked.map(defect => Outline { stretch: defect.stretch, size: defect.size }),
     visit.findings.map(finding => Outline { stretch: finding.stretch, size: finding.size }),
     visit.examined,
     tolerance,
   )
 
   matches.add_ties(ties)
-  @apply(open, visit, matches, tolerance, edit next_id)
+  @apply(tracked, visit, matches, tolerance, edit next_id)
 }
 
-// Whether an inspection has followed every open defect, kept the closed ones and the doubts, and
-// noted what it examined.
+// Whether an inspection has followed every defect, kept the doubts, and noted what it examined.
 spec fn is_carried_on(
   now: ElementHistory,
   was: ElementHistory,
@@ -399,12 +406,8 @@ spec fn is_carried_on(
   }
 
   is_noted and was.doubts.is_prefix_of(now.doubts) and every before in was.defects {
-    if before.is_open() {
-      any after in now.defects {
-        follows(after, before, date, examined, was.coverage, tolerance)
-      }
-    } else {
-      now.defects.has(before)
+    any after in now.defects {
+      follows(after, before, date, examined, was.coverage, tolerance)
     }
   }
 }

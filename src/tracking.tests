@@ -54,13 +54,13 @@ test "a defect is unseen if its element is left out of the file" {
   expect stories_of(series) == ["new 100, unseen"]
 }
 
-test "a repaired defect stays closed" {
+test "a presumed repaired defect gets no more lines until it's found again" {
   expect stories([
     "examined 0..9000; crack 100..200 100mm",
     "examined 50..250",
     "",
     "examined 0..9000; crack 100..200 100mm",
-  ]) == ["new 100, repaired", "new 100"]
+  ]) == ["new 100, repaired, grew 0"]
 }
 
 test "a rate spans the inspections that missed the defect" {
@@ -162,12 +162,19 @@ test "a crack that's recorded in two parts keeps its growth" {
   ]) == ["new 600, grew 40, grew 110"]
 }
 
-test "only an open defect of the same kind keeps parts from being joined" {
+test "a defect of another kind doesn't keep parts from being joined" {
+  expect stories([
+    "examined 0..9000; crack 1000..2000 1000mm; corrosion 1700..1800 9cm2",
+    "examined 0..9000; crack 1000..1400 400mm; crack 1400..2100 700mm; corrosion 1700..1800 9cm2",
+  ]) == ["new 1000, grew 100", "new 9, grew 0"]
+}
+
+test "a presumed repaired defect keeps parts from being joined, as an open one does" {
   expect stories([
     "examined 0..9000; crack 1000..2000 1000mm; crack 1200 80mm; corrosion 1700..1800 9cm2",
     "examined 0..9000; crack 1000..2000 1000mm; corrosion 1700..1800 9cm2",
     "examined 0..9000; crack 1000..1400 400mm; crack 1400..2100 700mm; corrosion 1700..1800 9cm2",
-  ]) == ["new 1000, grew 0, grew 100", "new 80, repaired", "new 9, grew 0, grew 0"]
+  ]) == ["new 1000, grew 0, grew -300", "new 80, repaired, grew 320", "new 9, grew 0, grew 0"]
 }
 
 test "a defect that's unexamined between another's parts stays unseen" {
@@ -290,4 +297,30 @@ test "the middle that a neighbor has to cover is that of all the examined part, 
   expect track(beam_series([known, left]), 50)[0].doubts
       .map(doubt => (doubt.defect, doubt.listed_as))
     == [(2, 1)]
+}
+
+test "an overlooked crack's parts are joined, even across a gap" {
+  overlooked: List<Str> = ["examined 0..9000; crack 1000..2000 1000mm", "examined 0..9000"]
+  parts = "crack 1000..1500 500mm; crack 1600..2200 600mm"
+  expect stories(overlooked + ["examined 0..9000; {parts}"]) == ["new 1000, repaired, grew 100"]
+  expect stories(overlooked + [behind_pipe + parts]) == ["new 1000, repaired, grew 100 in part"]
+}
+
+test "an overlooked crack's length isn't growth, whether it absorbs or is absorbed" {
+  both = "examined 0..900; crack 100..200 100mm; crack 400..600 200mm"
+  merged = "examined 0..900; crack 100..600 500mm"
+  expect stories([both, "examined 0..900; crack 100..200 100mm", merged])
+    == ["new 100, grew 0, absorbed [new 200, repaired] grew 200"]
+  expect stories([both, "examined 0..900; crack 400..600 200mm", merged])
+    == ["new 100, repaired, absorbed [new 200, grew 0] grew 200"]
+}
+
+test "a presumed repaired defect that loses a tie is open again, and can close again" {
+  expect stories([
+    "examined 0..2000; crack 980 300mm; crack 1021 300mm",
+    "examined 0..2000; crack 980 300mm",
+    "examined 0..2000; crack 1000 300mm",
+    "",
+    "examined 0..2000; crack 1000 300mm",
+  ])[1] == "new 300, repaired, contested, unseen, repaired"
 }

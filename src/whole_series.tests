@@ -365,8 +365,7 @@ test "growth is the same in lengths too where stretches are skipped, and cracks 
   var cracked: u16 = 0, crossed: u16 = 0, rng = random.new(seed)
   offset = rng.below(100)
   for index in 0..6 {
-    open = track(whole, 30).flat_map(beam => beam.defects).filter(defect => defect.is_open())
-    known = open.map(defect => defect.stretch)
+    known = track(whole, 30).flat_map(beam => beam.defects).map(defect => defect.stretch)
     cracked |= some_cells(edit rng) | some_cells(edit rng)
     crossed |= some_cells(edit rng) & some_cells(edit rng)
     examined = ~some_cells(edit rng)
