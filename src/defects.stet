@@ -107,6 +107,15 @@ pub fn Defect.is_unseen(self) -> Bool {
 
 pub fn Defect.is_open(self) -> Bool { @latest() is not :presumed_repaired }
 
+// The date when the defect was last presumed repaired, if that was after the last finding in these
+// entries of its history.
+pub fn closed_on(entries: [Entry]) -> time.Date? {
+  last = try entries.last_where(
+    entry => entry.event is :first_seen(_) | :found_again(_) | :presumed_repaired
+  )
+  if last.event is :presumed_repaired { last.date } else { none }
+}
+
 // Whether this is `before`, with one more entry for `date`.
 pub spec fn Defect.continues(self, before: Defect, date: time.Date) -> Bool {
   @id == before.id

@@ -40,6 +40,7 @@ fn remark_text(remark: Remark) -> Text {
     :new_ground(date) => "partly where nobody looked on {date}"
     :below_parts => "smaller than its parts"
     :near(ids) => "near {ids.map(name_of).join(", ")}"
+    :overlooked(id, date) => "{name_of(id)} overlooked on {date}"
   }
 }
 

@@ -1,7 +1,7 @@
 // What the engineer should know before trusting a line of a history. A remark never changes a
 // match.
 import time
-import ./defects { Coverage, Defect, Id, Reading }
+import ./defects { Coverage, Defect, Entry, Id, Reading }
 import ./inspections { Finding }
 import ./stretches { Millimetres, Stretch }
 
@@ -12,6 +12,7 @@ pub type Remark =
   | new_ground(time.Date)  // It now reaches where nobody looked on the date its growth counts from.
   | below_parts  // A merger is smaller than its parts were, so one may have been repaired instead.
   | near(List<Id>)  // It appeared or vanished within the tolerance of these defects.
+  | overlooked(Id, time.Date)  // This defect is in the finding, but was closed on that date.
 
 fn neighbors(
   defect: Defect,
@@ -52,6 +53,11 @@ fn on_growth(reading: Reading, earlier: Coverage) -> List<Remark> {
   if is_new_ground { [:new_ground(growth.since)] } else { [] }
 }
 
+fn overlooked(id: Id, earlier: [Entry]) -> List<Remark> {
+  date = defects.closed_on(earlier) else return []
+  [:overlooked(id, date)]
+}
+
 // Returns the remarks on a defect's latest entry. `all` are the defects on its element, and
 // `earlier` covers the inspections before that entry.
 pub fn on_latest(
@@ -65,7 +71,10 @@ pub fn on_latest(
     :first_seen(finding) => parts_of(finding)
       + [origin(finding.stretch, earlier)]
       + neighbors(defect, all, tolerance, other => other.latest() is not :first_seen(_))
-    :found_again(reading) => parts_of(reading.finding) + on_growth(reading, earlier)
+    :found_again(reading) => parts_of(reading.finding)
+      + on_growth(reading, earlier)
+      + overlooked(defect.id, defect.history[..defect.history.size - 1])
+      + reading.absorbed.flat_map(part => overlooked(part.id, part.history))
     :presumed_repaired => neighbors(defect, all, tolerance, other => other.is_open())
     :unseen | :partly_examined | :contested => []
   }

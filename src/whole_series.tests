@@ -724,3 +724,28 @@ test "a defect is only in doubt with a finding that's near it" (seed: u64) {
     }
   }
 }
+
+test "whichever cracks are overlooked, no length that was recorded before is new or fresh growth" (
+  seed: u64,
+) {
+  var series = List<Inspection>(), cracked: u16 = 0, rng = random.new(seed)
+  var recorded: List<List<Stretch>> = [[]]
+  for index in 0..6 {
+    cracked |= some_cells(edit rng)
+    noticed = cracks_in(cracked).filter(_ => rng.chance(0.6))
+    series.push(inspection(index, runs(0xffff), noticed))
+    recorded.push(recorded[index] + noticed.map(crack => crack.stretch))
+  }
+
+  for defect in with_absorbed(track(series, 30)[0].defects) {
+    for entry in defect.history {
+      finding = finding_in(entry.event) else continue
+      earlier = examined_points(finding.stretch, recorded[entry.date.year - 2000]).count(was => was)
+      if entry.event is :found_again(reading) {
+        expect reading.growth?.amount == finding.size - earlier
+      } else {
+        expect earlier == 0
+      }
+    }
+  }
+}

@@ -1,0 +1,91 @@
+// Reports on defects that were presumed repaired, and then found again.
+import ./helpers { report_on }
+
+test "a crack that was overlooked and has tripled is listed as growing" {
+  expect report_on([
+    "examined 0..6000; crack 1000..1300 300mm; crack 4000 150mm",
+    "examined 0..6000",
+    "examined 0..6000; crack 900..1800 900mm",
+  ]) == """
+    B: 3 inspections from 2019-06-01 to 2023-06-01, tolerance 50 mm
+    1 open defect (0 wholly or partly unseen), 0 merged into others, 1 presumed repaired, 0 ambiguous matches
+
+    GROWING, FASTEST FIRST
+                                            latest       overall  measured
+      D1  Beam 1  crack at 900..1800  +150.0 mm/yr  +150.0 mm/yr  2023-06-01  [D1 overlooked on 2021-06-01]
+
+    HISTORIES
+      D1  Beam 1, crack: open
+        2019-06-01  1000..1300  300 mm    first seen
+        2021-06-01                        not recorded, though its stretch was examined
+        2023-06-01  900..1800   900 mm    +600 mm since 2019-06-01 (+150.0 mm/yr) [D1 overlooked on 2021-06-01]
+        overall +600 mm since 2019-06-01 (+150.0 mm/yr)
+
+      D2  Beam 1, crack: presumed repaired
+        2019-06-01  4000  150 mm    first seen
+        2021-06-01                  not recorded, though its stretch was examined
+
+    """
+}
+
+test "an overlooked crack that's absorbed isn't fresh growth" {
+  expect report_on([
+    "examined 0..6000; crack 1000..1300 300mm; crack 1400..1600 200mm",
+    "examined 0..6000; crack 1000..1320 320mm",
+    "examined 0..6000; crack 1000..1650 650mm",
+  ]) == """
+    B: 3 inspections from 2019-06-01 to 2023-06-01, tolerance 50 mm
+    1 open defect (0 wholly or partly unseen), 1 merged into others, 0 presumed repaired, 0 ambiguous matches
+
+    GROWING, FASTEST FIRST
+                                            latest      overall  measured
+      D1  Beam 1  crack at 1000..1650  +65.0 mm/yr  +37.5 mm/yr  2023-06-01  [D2 overlooked on 2021-06-01]
+
+    MERGERS
+      D1  Beam 1  2023-06-01  merged with D2 (200 mm); fresh growth +130 mm since 2021-06-01 (+65.0 mm/yr) [D2 overlooked on 2021-06-01]
+
+    HISTORIES
+      D1  Beam 1, crack: open
+        2019-06-01  1000..1300  300 mm    first seen
+        2021-06-01  1000..1320  320 mm    +20 mm since 2019-06-01 (+10.0 mm/yr)
+        2023-06-01  1000..1650  650 mm    merged with D2 (200 mm); fresh growth +130 mm since 2021-06-01 (+65.0 mm/yr) [D2 overlooked on 2021-06-01]
+        overall +150 mm since 2019-06-01 (+37.5 mm/yr)
+        D2  Beam 1, crack: merged into D1 by 2023-06-01
+          2019-06-01  1400..1600  200 mm    first seen
+          2021-06-01                        not recorded, though its stretch was examined
+
+    """
+}
+
+const whole = "examined 0..6000;"
+
+test "each overlooked defect in a merger is marked with its own date" {
+  expect report_on([
+    whole + "crack 1000..1300 300mm; crack 1400..1600 200mm",
+    whole + "crack 1000..1300 300mm",
+    whole,
+    whole + "crack 1000..1600 400mm",
+  ])
+    .contains(
+      "[smaller than its parts] [D1 overlooked on 2023-06-01] [D2 overlooked on 2021-06-01]\n"
+    )
+}
+
+test "only the line that finds an overlooked defect is marked" {
+  found = whole + "crack 1000 300mm"
+  report = report_on([found, whole, whole, found, found])
+  expect report.count("overlooked") == 1
+  expect report.contains("since 2019-06-01 (0.0 mm/yr) [D1 overlooked on 2021-06-01]\n")
+}
+
+test "the mark for an overlooked defect comes before the one for a tie" {
+  expect report_on([whole + "crack 1000 300mm", whole, whole + "crack 980 300mm; crack 1021 300mm"])
+    .contains("(0.0 mm/yr) [D1 overlooked on 2021-06-01] [ambiguous]\n")
+}
+
+test "a defect that a tie reopened is marked once it's found" {
+  both = whole + "crack 980 300mm; crack 1021 300mm"
+  report = report_on([both, whole + "crack 980 300mm", whole + "crack 1000 300mm", both])
+  expect report.contains("not matched, but may have been recorded [ambiguous]\n")
+  expect report.contains("since 2019-06-01 (0.0 mm/yr) [D2 overlooked on 2021-06-01]\n")
+}
