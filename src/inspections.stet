@@ -18,7 +18,22 @@ pub data Finding {
   part_count: Int = 1,  // how many lines of the file it was joined from
 }
 
-pub data Element { name: Text, examined: List<Stretch> = [], findings: List<Finding> = [] }
+// Work that was done since the previous inspection. The label is only ever shown.
+pub data Repair {
+  kind: Kind,
+  stretch: Stretch,
+  date: time.Date,
+  label: Text = "",
+  line_number: Int,
+}
+
+pub data Element {
+  name: Text,
+  examined: List<Stretch> = [],
+  findings: List<Finding> = [],
+  repairs: List<Repair> = [],
+}
+
 pub data Inspection { bridge: Text, date: time.Date, elements: List<Element> }
 
 pub table Problem  | message: Str {
@@ -27,13 +42,16 @@ pub table Problem  | message: Str {
   no_element       | "expected an element first, as in `element Beam 1`"
   no_name          | "the element needs a name"
   repeated_element | "this element is already in the file"
-  unknown_keyword  | "expected `element`, `examined`, `crack` or `corrosion`"
+  unknown_keyword  | "expected `element`, `examined`, `crack`, `corrosion` or `repair`"
   bad_examined     | "expected one stretch in whole mm, as in `examined 0..12000`"
   bad_position     | "expected a position in whole mm, as in `1200` or `1200..1450`"
   backward         | "the stretch ends before it starts"
   bad_size         | "expected a whole size above 0, such as `260mm` (crack) or `90cm2` (corrosion)"
   too_large        | "a number is above 1,000,000,000"
   not_examined     | "this defect isn't wholly inside the element's `examined` stretches"
+  bad_repair_kind  | "expected `crack` or `corrosion`, as in `repair crack 1000..1900 2020-09-15`"
+  bad_repair_date  | "expected the repair's date, as in `repair crack 1000..1900 2020-09-15`"
+  late_repair      | "the repair's date isn't before this inspection"
 }
 
 pub data Mistake { line_number: Int, problem: Problem }
@@ -95,24 +113,42 @@ fn Line.parse_finding(self, kind: Kind) -> Finding {
   Finding { kind, stretch, size, label: @values[2..].join(" ") }
 }
 
+fn Line.parse_repair(self, inspected_on: time.Date) -> Repair {
+  claim if succeeds { result.date < inspected_on }
+
+  kind_name = @values.get(0) else fail @mistake(:bad_repair_kind)
+  kind = Kind.from_name(kind_name) else fail @mistake(:bad_repair_kind)
+  position = @values.get(1) else fail @mistake(:bad_position)
+  stretch = @parse_stretch(position, :bad_position)
+  day = @values.get(2) else fail @mistake(:bad_repair_date)
+  date = time.Date.parse(day) else fail @mistake(:bad_repair_date)
+  if date >= inspected_on { fail @mistake(:late_repair) }
+  Repair { kind, stretch, date, label: @values[3..].join(" "), line_number: @number }
+}
+
 // Reads the lines below an `element` line, which may be in any order.
-fn parse_element(take name: Text, lines: [Line]) -> Element {
+fn parse_element(take name: Text, lines: [Line], date: time.Date) -> Element {
   claim if succeeds { result.name == old name }
 
   examined = lines.filter(line => line.keyword == "examined").map(line => line.parse_examined())
-  var findings = List<Finding>()
+  var findings = List<Finding>(), repairs = List<Repair>()
   for line in lines {
     if line.keyword == "examined" { continue }
+    if line.keyword == "repair" {
+      repairs.push(line.parse_repair(date))
+      continue
+    }
+
     kind = Kind.from_name(line.keyword) else fail line.mistake(:unknown_keyword)
     finding = line.parse_finding(kind)
     if not finding.stretch.is_wholly_in(examined) { fail line.mistake(:not_examined) }
     findings.push(finding)
   }
 
-  Element { name, examined, findings }
+  Element { name, examined, findings, repairs }
 }
 
-fn parse_elements(lines: [Line]) -> List<Element> {
+fn parse_elements(lines: [Line], date: time.Date) -> List<Element> {
   claim if succeeds { result.all_distinct(element => name_key(element.name)) }
 
   var elements = List<Element>(), keys = Set<Text>(), rest = lines
@@ -126,7 +162,7 @@ fn parse_elements(lines: [Line]) -> List<Element> {
 
     body = rest[1..]
     end = body.find_where(line => line.keyword == "element") else body.size
-    elements.push(parse_element(name, body[..end]))
+    elements.push(parse_element(name, body[..end], date))
     rest = body[end..]
   }
 
@@ -144,5 +180,5 @@ pub fn parse(text: Str) -> Inspection {
   if second.keyword != "date" { fail second.mistake(:no_date) }
   date = time.Date.parse(second.values.join(" ")) else fail second.mistake(:no_date)
 
-  Inspection { bridge: first.values.join(" "), date, elements: parse_elements(lines[2..]) }
+  Inspection { bridge: first.values.join(" "), date, elements: parse_elements(lines[2..], date) }
 }

@@ -1,4 +1,4 @@
-import ./helpers { span }
+import ./helpers { new_year, span }
 
 const sample = """
   # Taken from the north bank.
@@ -11,6 +11,7 @@ const sample = """
     examined 1300..6000
     corrosion 5000 90cm2
   element Pier 2
+    repair crack 1000..1900 2021-01-01 resin  injection
   """
 
 test "reads every part of the format" {
@@ -30,7 +31,18 @@ test "reads every part of the format" {
         Finding { kind: :corrosion, stretch: span(5000, 5000), size: 90 },
       ],
     },
-    Element { name: "Pier 2" },
+    Element {
+      name: "Pier 2",
+      repairs: [
+        Repair {
+          kind: :crack,
+          stretch: span(1000, 1900),
+          date: new_year(2021),
+          label: "resin injection",
+          line_number: 11,
+        },
+      ],
+    },
   ]
 }
 
@@ -75,6 +87,19 @@ test "a wrong line is refused, with its number" {
     == :too_large
   expect problem_with("crack 900..1001 5mm") == :not_examined
   expect problem_with("crack 0..1000 1000000000mm") is none
+}
+
+test "a repair needs a kind, a position and a date before the inspection" {
+  expect problem_with(each("repair", "repair spall 10 2020-01-01", "repair 10 2020-01-01"))
+    == :bad_repair_kind
+  expect problem_with(each("repair crack", "repair crack 2020-01-01")) == :bad_position
+  expect problem_with("repair crack 20..10 2020-01-01") == :backward
+  expect problem_with("repair crack 1000000001 2020-01-01") == :too_large
+  expect problem_with(each("repair crack 10", "repair crack 10 5mm", "repair crack 10 2021-02-30"))
+    == :bad_repair_date
+  expect problem_with(each("repair crack 10 2021-05-12", "repair crack 10 9999-12-31"))
+    == :late_repair
+  expect problem_with("repair corrosion 5000 2021-05-11") is none
 }
 
 test "a damaged file is read or refused, and never crashes" (position: u16, new_byte: u8?) {

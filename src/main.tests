@@ -14,6 +14,18 @@ fn with_tool(scene: fn()) {
         "b",
         "bridge MILL LANE\ndate 2022-01-01\nelement beam\nexamined 0..900\ncrack 100..260 160mm",
       ),
+      (
+        "mended",
+        "bridge Mill Lane\ndate 2023-01-01\nelement Pier\nexamined 0..9\nrepair crack 5 2020-01-01",
+      ),
+      (
+        "2019.txt",
+        "bridge B\ndate 2019-06-01\nelement Beam 1\nexamined 0..6000\ncrack 1000..1900 900mm",
+      ),
+      (
+        "2021.txt",
+        "bridge B\ndate 2021-06-01\nelement Beam 1\nexamined 0..6000\nrepair crack 1000..1900 2019-05-31",
+      ),
       ("other", "bridge High Street\ndate 2021-01-01"),
       ("wrong", "bridge Mill Lane\ndate 2021-01-01\nelement"),
     ],
@@ -40,6 +52,17 @@ test "a file that's wrong, or doesn't belong, stops the report" with scenarios {
     expect run_command("-t 50 a b a") == refusal(1, "a and a have the same date")
     expect run_command("-t 50 a other") == refusal(1, "a and other are for different bridges")
     expect run_command("-t 50 a x") == refusal(2, "x: no such file or folder")
+  })
+}
+
+test "a repair can't be older than the bridge's previous inspection" with scenarios {
+  with_tool(() => {
+    too_early = "the repair's date is before the previous inspection"
+    expect run_command("-t 50 2019.txt 2021.txt")
+      == refusal(1, "2021.txt:5: {too_early}, on 2019-06-01")
+    expect run_command("-t 50 mended b a") == refusal(1, "mended:5: {too_early}, on 2022-01-01")
+    expect run_command("-t 50 mended a").exit_code == 0
+    expect run_command("-t 50 mended").exit_code == 0
   })
 }
 

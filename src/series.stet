@@ -1,15 +1,32 @@
 // The inspections of one bridge, in order of date.
+import time
 import ./inspections { Inspection }
 
 pub data InspectionFile { name: Text, inspection: Inspection }
 
-pub type Conflict = same_date(Text, Text) | different_bridges(Text, Text)
+pub type Conflict =
+  | same_date(Text, Text)
+  | different_bridges(Text, Text)
+  | early_repair(file: Text, line_number: Int, previous: time.Date)
 
 pub fn Conflict.message(self) -> Text {
   match self {
     :same_date(first, second) => "{first} and {second} have the same date"
     :different_bridges(first, second) => "{first} and {second} are for different bridges"
+    :early_repair(file, line_number, previous) =>
+      "{file}:{line_number}: the repair's date is before the previous inspection, on {previous}"
   }
+}
+
+// Returns the line of the first repair that's dated before `previous`.
+fn first_early_repair(inspection: Inspection, previous: time.Date) -> Int? {
+  for element in inspection.elements {
+    for repair in element.repairs {
+      if repair.date < previous { return repair.line_number }
+    }
+  }
+
+  none
 }
 
 pub fn in_order(take files: List<InspectionFile>) -> List<Inspection> {
@@ -39,6 +56,10 @@ pub fn in_order(take files: List<InspectionFile>) -> List<Inspection> {
 
     if earlier.inspection.date == later.inspection.date {
       fail Conflict.same_date(earlier.name, later.name)
+    }
+
+    if first_early_repair(later.inspection, earlier.inspection.date) is some(line_number) {
+      fail Conflict.early_repair(later.name, line_number, earlier.inspection.date)
     }
   }
 
