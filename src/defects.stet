@@ -20,6 +20,7 @@ pub type Event =
   | partly_examined
   | contested          // It lost a tie for a finding, so it may have been recorded.
   | presumed_repaired  // It wasn't recorded, and its stretch and surroundings were examined.
+  | repair_checked     // A repair covers it, and its stretch and surroundings were examined since.
 
 pub data Reading {
   finding: Finding,
@@ -44,6 +45,7 @@ pub type Defect {
   pub readonly recorded_on: time.Date,  // when it was last recorded, even if only in part
   pub readonly first_size: Int,         // with the first sizes of all that it has absorbed
   pub readonly trend: Trend? = none,
+  pub readonly is_covered: Bool = false,  // by a recorded repair
   pub readonly history: List<Entry>,
 } where history.size > 0
 
@@ -68,7 +70,7 @@ spec fn Tally.of_entry(self, entry: Entry) -> Int {
     :first_seen(finding) => @of_finding(entry.date, finding)
     :found_again(reading) =>
       @of_finding(entry.date, reading.finding) + reading.absorbed.sum(part => @of_defect(part))
-    :unseen | :partly_examined | :contested | :presumed_repaired => 0
+    :unseen | :partly_examined | :contested | :presumed_repaired | :repair_checked => 0
   }
 }
 
@@ -101,11 +103,23 @@ pub fn Defect.is_unseen(self) -> Bool {
   match @latest() {
     :unseen | :partly_examined => true
     :found_again(reading) => reading.is_partial
-    :first_seen(_) | :contested | :presumed_repaired => false
+    :first_seen(_) | :contested | :presumed_repaired | :repair_checked => false
   }
 }
 
-pub fn Defect.is_open(self) -> Bool { @latest() is not :presumed_repaired }
+pub fn Defect.is_open(self) -> Bool { @latest() is not :presumed_repaired | :repair_checked }
+
+pub fn Defect.is_repaired(self) -> Bool { @latest() is :repair_checked }
+
+pub spec fn Defect.as_covered(self) -> Defect { Defect { ..self, is_covered: true } }
+
+// Notes that a repair covers the defect. No finding can be added to its history after that.
+pub fn Defect.cover(edit self) {
+  claim self == (old self).as_covered()
+  claim every tally: Tally { tally.of_defect(self) == tally.of_defect(old self) }
+
+  @is_covered = true
+}
 
 // The date when the defect was last presumed repaired, if that was after the last finding in these
 // entries of its history.
@@ -120,6 +134,7 @@ pub fn closed_on(entries: [Entry]) -> time.Date? {
 pub spec fn Defect.continues(self, before: Defect, date: time.Date) -> Bool {
   @id == before.id
     and @kind == before.kind
+    and @is_covered == before.is_covered
     and @history[..@history.size - 1] == before.history
     and @updated_on() == date
 }
@@ -161,8 +176,10 @@ pub spec fn Defect.has_missed(
   seen_all = stretches.looked_at_all(examined, before.stretch)
   seen_any = stretches.looked_at_any(examined, before.stretch)
   seen_around = before.has_surroundings_in(examined, earlier, tolerance)
-  @continues(before, date) and @recorded_on == before.recorded_on and match @latest() {
-    :presumed_repaired => seen_all and seen_around and not lost_tie
+  is_unmeasured = @recorded_on == before.recorded_on and @trend == before.trend
+  @continues(before, date) and is_unmeasured and match @latest() {
+    :presumed_repaired => seen_all and seen_around and not lost_tie and not @is_covered
+    :repair_checked => seen_all and seen_around and not lost_tie and @is_covered
     :contested => seen_all and lost_tie
     :partly_examined => if seen_all { not seen_around and not lost_tie } else { seen_any }
     :unseen => not seen_any
@@ -294,7 +311,7 @@ pub fn Defect.record_absence(
   tolerance: Millimetres,
   lost_tie: Bool,
 ) {
-  claim (@latest() is :presumed_repaired)
+  claim (not @is_open())
     == (stretches.looked_at_all(examined, @stretch)
       and @has_surroundings_in(examined, earlier, tolerance)
       and not lost_tie)
@@ -314,7 +331,7 @@ pub fn Defect.record_absence(
   } else if lost_tie {
     :contested
   } else if @stretch.is_reexamined_around(examined, earlier[@recorded_on], tolerance) {
-    :presumed_repaired
+    if @is_covered { :repair_checked } else { :presumed_repaired }
   } else {
     :partly_examined
   }

@@ -12,6 +12,7 @@ fn status(defect: Defect) -> Text {
     :partly_examined => "open, partly unseen"
     :contested => "open, ambiguous"
     :presumed_repaired => "presumed repaired"
+    :repair_checked => "repaired"
   }
 }
 
@@ -70,6 +71,7 @@ fn history_row(entry: Entry, notes: [Text]) -> List<Text> {
     :partly_examined => ["", "", "", "not recorded, but its stretch was only partly examined"]
     :contested => ["", "", "", "not matched, but may have been recorded"]
     :presumed_repaired => ["", "", "", "not recorded, though its stretch was examined"]
+    :repair_checked => ["", "", "", "examined after its repair"]
   }
 
   cells[3].add(bracketed(notes))

@@ -76,6 +76,6 @@ pub fn on_latest(
       + overlooked(defect.id, defect.history[..defect.history.size - 1])
       + reading.absorbed.flat_map(part => overlooked(part.id, part.history))
     :presumed_repaired => neighbors(defect, all, tolerance, other => other.is_open())
-    :unseen | :partly_examined | :contested => []
+    :unseen | :partly_examined | :contested | :repair_checked => []
   }
 }

@@ -67,7 +67,7 @@ pub fn render(series: [Inspection], tolerance: Millimetres, elements: [ElementHi
     all.map(listed => history(listed.defect, listed.element, status(listed.defect), notes))
   last_date = series[series.size - 1].date
   new_rows = if series.size > 1 { all.filter_map(listed => new_row(listed, notes)) } else { [] }
-  repaired_rows = all.filter_map(listed => repaired_row(listed, notes, last_date))
+  gone_rows = all.filter_map(listed => gone_row(listed, notes, last_date))
   mergers = all.flat_map(listed => merger_rows(listed.defect, listed.element, notes))
   [
     heading(series, tolerance),
@@ -75,7 +75,7 @@ pub fn render(series: [Inspection], tolerance: Millimetres, elements: [ElementHi
     section("GROWING, FASTEST FIRST", growing_table(all, notes, lasting_cautions(elements))),
     list_section("FIRST SEEN AT THE LAST INSPECTION", new_rows),
     list_section("UNSEEN AT THE LAST INSPECTION, STILL OPEN", all.filter_map(unseen_row)),
-    list_section("GONE AT THE LAST INSPECTION, PRESUMED REPAIRED", repaired_rows),
+    list_section("GONE AT THE LAST INSPECTION, PRESUMED REPAIRED", gone_rows),
     list_section("MERGERS", mergers),
     list_section("AMBIGUOUS MATCHES", doubt_rows),
     section("HISTORIES", histories.join("\n")),

@@ -31,10 +31,15 @@ pub fn Stretch.covers(self, other: Stretch, tolerance: Millimetres) -> Bool {
   @from <= other.from + tolerance and other.to <= @to + tolerance
 }
 
+// A point has no length, and nor has the place where two stretches touch.
+pub fn Stretch.shares_length_with(self, other: Stretch) -> Bool {
+  max(@from, other.from) < min(@to, other.to)
+}
+
 // Whether `examined` shows any of this stretch. Merely touching one end doesn't count.
 fn Stretch.is_shown_by(self, examined: Stretch) -> Bool {
   if @from == @to { return examined.from <= @from <= examined.to }
-  max(@from, examined.from) < min(@to, examined.to)
+  @shares_length_with(examined)
 }
 
 // Whether somebody looked at the millimetre from `position` to `position + 1`.

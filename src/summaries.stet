@@ -17,10 +17,11 @@ fn totals(all: [Listed], doubts: Int) -> Text {
   open = all.count(listed => listed.defect.is_open())
   unseen = all.count(listed => listed.defect.is_unseen())
   merged = all.sum(listed => family(listed.defect).size - 1)
+  gone = all.count(listed => listed.defect.latest() is :presumed_repaired)
   counts: List<Text> = [
     "{open.with_noun("open defect")} ({unseen} wholly or partly unseen)",
     "{merged} merged into others",
-    "{all.size - open} presumed repaired",
+    "{gone} presumed repaired",
     doubts.with_noun("ambiguous match", "ambiguous matches"),
   ]
   "{counts.join(", ")}\n"
@@ -116,9 +117,9 @@ fn unseen_row(listed: Listed) -> Row? {
   listed.cells() + ["{coverage}; last recorded {defect.recorded_on}"]
 }
 
-fn repaired_row(listed: Listed, notes: Notes, last_date: time.Date) -> Row? {
+fn gone_row(listed: Listed, notes: Notes, last_date: time.Date) -> Row? {
   defect = listed.defect
-  if defect.is_open() or defect.updated_on() != last_date { return none }
+  if defect.latest() is not :presumed_repaired or defect.updated_on() != last_date { return none }
   remarks = bracketed(notes_for(notes, defect.id, last_date))
   listed.cells() + ["was {size_text(defect.size, defect.kind)}{remarks}"]
 }

@@ -1,11 +1,12 @@
 // Follows every defect through a series of inspections.
 import time
 import ./defects { Coverage, Defect, Id, Tally }
-import ./inspections { Element, Finding, Inspection, Kind }
+import ./inspections { Element, Finding, Inspection, Kind, Repair }
 import ./matching { Matches, Outline }
 import ./pairing { Link }
 import ./pieces
 import ./remarks { Remark }
+import ./repairs
 import ./stretches { Millimetres, Stretch }
 
 // A match that the report doesn't use, though it's as plausible as what the report says.
@@ -22,6 +23,7 @@ pub data ElementHistory {
   // Oldest first. One that was absorbed is inside the history of the defect that absorbed it.
   defects: List<Defect> = [],
   doubts: List<Doubt> = [],
+  repairs: List<repairs.Applied> = [],  // in the order that they were applied
   remarks: Map<(Id, time.Date), List<Remark>> = Map(),
   coverage: Coverage = Map(),
 }
@@ -34,18 +36,21 @@ fn Visit.of(date: time.Date, kind: Kind, element: Element) -> Visit {
   Visit { date, kind, examined: element.examined, findings }
 }
 
-// Removes the defects that a finding of this kind could be, and returns them oldest first. Those
-// that are presumed repaired are among them, since they may only have been overlooked.
+// Whether a finding of this kind could be the defect. It could be one that's presumed repaired,
+// since that may only have been overlooked.
+fn is_tracked(defect: Defect, kind: Kind) -> Bool { defect.kind == kind and not defect.is_covered }
+
+// Removes the tracked defects of one kind, and returns them oldest first.
 fn ElementHistory.take_tracked(edit self, kind: Kind) -> List<Defect> {
-  claim result == (old @defects).filter(defect => defect.kind == kind)
-  claim @defects == (old @defects).filter(defect => defect.kind != kind)
+  claim result == (old @defects).filter(defect => is_tracked(defect, kind))
+  claim @defects == (old @defects).filter(defect => not is_tracked(defect, kind))
   claim every tally: Tally {
     tally.of_defects(@defects) + tally.of_defects(result) == tally.of_defects(old @defects)
   }
 
   var tracked = List<Defect>()
   for defect in replace(edit @defects, []) {
-    if defect.kind == kind { tracked.push(defect) } else { @defects.push(defect) }
+    if is_tracked(defect, kind) { tracked.push(defect) } else { @defects.push(defect) }
   }
 
   tracked
@@ -328,7 +333,7 @@ fn ElementHistory.add_visit(
 ) {
   proved require every finding in visit.findings { finding.kind == visit.kind }
   claim every before in old @defects {
-    if before.kind == visit.kind {
+    if before.kind == visit.kind and not before.is_covered {
       any after in @defects {
         follows(after, before, visit.date, visit.examined, old @coverage, tolerance)
       }
@@ -389,12 +394,54 @@ fn ElementHistory.add_visit(
   @apply(tracked, visit, matches, tolerance, edit next_id)
 }
 
-// Whether an inspection has followed every defect, kept the doubts, and noted what it examined.
+// Whether `after` is what an inspection makes of the covered defect `before`. It's never found or
+// absorbed, and is only repaired once all of it and its surroundings were examined.
+spec fn follows_repair(
+  after: Defect,
+  before: Defect,
+  date: time.Date,
+  examined: [Stretch],
+  earlier: Coverage,
+  tolerance: Int,
+) -> Bool {
+  if before.is_repaired() { return after == before }
+  after.has_missed(before, date, examined, earlier, tolerance, lost_tie: false)
+}
+
+// Adds an inspection to each covered defect whose repair hasn't been checked yet.
+fn check_repairs(
+  edit known: List<Defect>,
+  date: time.Date,
+  examined: [Stretch],
+  earlier: Coverage,
+  tolerance: Millimetres,
+) {
+  claim known.size == old known.size
+  claim every index, before in old known {
+    if before.is_covered {
+      follows_repair(known[index], before, date, examined, earlier, tolerance)
+    } else {
+      known[index] == before
+    }
+  }
+
+  claim every tally: Tally { tally.of_defects(known) == tally.of_defects(old known) }
+
+  for edit defect in known {
+    if defect.is_covered and not defect.is_repaired() {
+      defect.record_absence(date, examined, earlier, tolerance, lost_tie: false)
+    }
+  }
+}
+
+// Whether an inspection has applied its repairs and then followed every defect, kept the doubts,
+// and noted what it examined.
 spec fn is_carried_on(
   now: ElementHistory,
   was: ElementHistory,
   date: time.Date,
   examined: [Stretch],
+  repairs_done: [Repair],
   tolerance: Int,
 ) -> Bool {
   is_noted = every day: time.Date {
@@ -405,9 +452,14 @@ spec fn is_carried_on(
     }
   }
 
-  is_noted and was.doubts.is_prefix_of(now.doubts) and every before in was.defects {
+  is_noted and was.doubts.is_prefix_of(now.doubts) and every known in was.defects {
+    before = repairs.after(repairs_done, known, tolerance)
     any after in now.defects {
-      follows(after, before, date, examined, was.coverage, tolerance)
+      if before.is_covered {
+        follows_repair(after, before, date, examined, was.coverage, tolerance)
+      } else {
+        follows(after, before, date, examined, was.coverage, tolerance)
+      }
     }
   }
 }
@@ -419,7 +471,7 @@ fn ElementHistory.add_inspection(
   tolerance: Millimetres,
   edit next_id: Id,
 ) {
-  claim is_carried_on(self, old self, date, element.examined, tolerance)
+  claim is_carried_on(self, old self, date, element.examined, element.repairs, tolerance)
   claim next_id >= old next_id
   claim every tally: Tally {
     tally.of_defects(@defects)
@@ -428,6 +480,8 @@ fn ElementHistory.add_inspection(
         + recorded(tally, date, element.findings)
   }
 
+  @repairs.append(repairs.apply_all(element.repairs, edit @defects, tolerance))
+  check_repairs(edit @defects, date, element.examined, @coverage, tolerance)
   for kind in Kind.all {
     @add_visit(Visit.of(date, kind, element), tolerance, edit next_id)
   }
@@ -457,6 +511,10 @@ spec fn examined_in(elements: [Element], key: Str) -> [Stretch] {
   elements.first_where(element => inspections.name_key(element.name) == key)?.examined else []
 }
 
+spec fn repairs_in(elements: [Element], key: Str) -> [Repair] {
+  elements.first_where(element => inspections.name_key(element.name) == key)?.repairs else []
+}
+
 // Adds an inspection to the history of every element, whether or not it's in the file. `earlier`
 // are the inspections before it.
 fn add_to_all(
@@ -469,7 +527,14 @@ fn add_to_all(
   proved require inspection.has_distinct_elements()
   claim every key, was in old histories {
     histories.get(key) is some(now)
-      and is_carried_on(now, was, inspection.date, examined_in(inspection.elements, key), tolerance)
+      and is_carried_on(
+        now,
+        was,
+        inspection.date,
+        examined_in(inspection.elements, key),
+        repairs_in(inspection.elements, key),
+        tolerance,
+      )
   }
 
   // What was examined is noted for a new element too, since closing its defects depends on that.
@@ -521,6 +586,7 @@ fn add_to_all(
   spec listed = inspected
   prove every key, _ in histories {
     (listed.get(key)?.examined else []) == examined_in(inspection.elements, key)
+      and (listed.get(key)?.repairs else []) == repairs_in(inspection.elements, key)
   }
 
   for key, edit history in histories {
@@ -534,6 +600,7 @@ fn add_to_all(
             was,
             inspection.date,
             examined_in(inspection.elements, name),
+            repairs_in(inspection.elements, name),
             tolerance,
           )
         }
