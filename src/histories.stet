@@ -1,4 +1,4 @@
-// Each defect's history, with a line for each inspection.
+// Each defect's history, with a line for each inspection and repair.
 part of report
 
 // What's added in brackets to a defect's line for a date.
@@ -78,9 +78,22 @@ fn history_row(entry: Entry, notes: [Text]) -> List<Text> {
   ["{entry.date}"] + cells
 }
 
+fn repair_line(applied: Applied) -> Row {
+  repair = applied.repair
+  text = if applied.effect is :partial(_) { "partial repair recorded" } else { "repair recorded" }
+  ["{repair.date}", "{repair.stretch}", "", repair.label, text]
+}
+
 // The histories of the defects that this one absorbed follow its own, indented.
-fn history(defect: Defect, element: Str, state: Str, notes: Notes) -> Text {
-  rows = defect.history.map(entry => history_row(entry, notes_for(notes, defect.id, entry.date)))
+fn history(defect: Defect, element: Str, state: Str, notes: Notes, log: RepairLog) -> Text {
+  var rows =
+    defect.history.map(entry => history_row(entry, notes_for(notes, defect.id, entry.date)))
+  for index, applied in log.of_defect(defect.id) {
+    // A repair on the day of an inspection was done after it.
+    entries_before = defect.history.count(entry => entry.date <= applied.repair.date)
+    rows.insert(entries_before + index, repair_line(applied))
+  }
+
   var body = unicode.format_table(rows, [:left, :left, :right])
   if defect.trend is some(trend) {
     body.add("overall {growth_text(trend.overall, defect.kind)}\n")
@@ -89,7 +102,9 @@ fn history(defect: Defect, element: Str, state: Str, notes: Notes) -> Text {
   for entry in defect.history {
     :found_again(reading) = entry.event else continue
     for part in reading.absorbed {
-      body.add(history(part, element, "merged into {name_of(defect.id)} by {entry.date}", notes))
+      body.add(
+        history(part, element, "merged into {name_of(defect.id)} by {entry.date}", notes, log)
+      )
     }
   }
 

@@ -1,5 +1,5 @@
 // The text that the engineer reads: what needs attention first, and then every history.
-part histories, summaries
+part histories, repair_log, summaries
 
 import printf
 import time
@@ -8,6 +8,7 @@ import ./defects { Defect, Entry, Id, Reading }
 import ./growth { Growth }
 import ./inspections { Finding, Inspection, Kind }
 import ./remarks { Remark }
+import ./repairs { Applied }
 import ./stretches { Millimetres }
 import ./tracking { Doubt, ElementHistory }
 
@@ -63,8 +64,9 @@ pub fn render(series: [Inspection], tolerance: Millimetres, elements: [ElementHi
   }
 
   notes = notes_on(elements)
+  log = RepairLog(elements)
   histories =
-    all.map(listed => history(listed.defect, listed.element, status(listed.defect), notes))
+    all.map(listed => history(listed.defect, listed.element, status(listed.defect), notes, log))
   last_date = series[series.size - 1].date
   new_rows = if series.size > 1 { all.filter_map(listed => new_row(listed, notes)) } else { [] }
   gone_rows = all.filter_map(listed => gone_row(listed, notes, last_date))
@@ -72,7 +74,7 @@ pub fn render(series: [Inspection], tolerance: Millimetres, elements: [ElementHi
   [
     heading(series, tolerance),
     totals(all, doubt_rows.size),
-    section("GROWING, FASTEST FIRST", growing_table(all, notes, lasting_cautions(elements))),
+    section("GROWING, FASTEST FIRST", growing_table(all, notes, lasting_cautions(elements), log)),
     list_section("FIRST SEEN AT THE LAST INSPECTION", new_rows),
     list_section("UNSEEN AT THE LAST INSPECTION, STILL OPEN", all.filter_map(unseen_row)),
     list_section("GONE AT THE LAST INSPECTION, PRESUMED REPAIRED", gone_rows),

@@ -65,7 +65,12 @@ fn lasting_cautions(elements: [ElementHistory]) -> Map<Id, List<Text>> {
 }
 
 // Lengths and areas don't compare, so cracks come first and then corrosion.
-fn growing_table(all: [Listed], notes: Notes, lasting: Map<Id, List<Text>>) -> Text {
+fn growing_table(
+  all: [Listed],
+  notes: Notes,
+  lasting: Map<Id, List<Text>>,
+  log: RepairLog,
+) -> Text {
   var ranked = List<((Int, growth.Rate), Row)>()
   for listed in all {
     whole = listed.defect
@@ -81,6 +86,8 @@ fn growing_table(all: [Listed], notes: Notes, lasting: Map<Id, List<Text>>) -> T
 
       if defect.id != whole.id { cautions.push("merged into {name_of(whole.id)}") }
       if whole.is_unseen() { cautions.push("unseen") }
+      if log.is_partly_repaired(defect) { cautions.push("partly repaired") }
+      if whole.is_covered { cautions.push("repair not checked") }
 
       row = Listed { element: listed.element, defect }.cells() + [
         rate_text(trend.latest, defect.kind),
@@ -114,7 +121,8 @@ fn unseen_row(listed: Listed) -> Row? {
   defect = listed.defect
   if not defect.is_unseen() { return none }
   coverage = if defect.latest() is :unseen { "not examined" } else { "only partly examined" }
-  listed.cells() + ["{coverage}; last recorded {defect.recorded_on}"]
+  caution = if defect.is_covered { " [repair not checked]" } else { "" }
+  listed.cells() + ["{coverage}; last recorded {defect.recorded_on}{caution}"]
 }
 
 fn gone_row(listed: Listed, notes: Notes, last_date: time.Date) -> Row? {
