@@ -33,3 +33,26 @@ test "a defect that absorbs a partly repaired one is marked, before any unchecke
   expect report.contains("2021-06-01  [unseen] [partly repaired] [repair not checked]\n")
   expect report.contains("only partly examined; last recorded 2021-06-01 [repair not checked]\n")
 }
+
+fn repairs_section(report: Str) -> Text {
+  rest = report.cut_text("\nREPAIRS\n").1 else panic("no repairs in {report}")
+  rest.cut_text("\n\n").0
+}
+
+test "repairs are listed by element, date, position and defect" {
+  expect repairs_section(report_on([
+    whole
+      + "crack 1000..1900 900mm; crack 1200 80mm; corrosion 1100 9cm2; crack 5000 70mm;"
+      + "element Abutment; repair crack 5 1990-01-01",
+    "examined 0..3000; crack 1400..1900 500mm; repair crack 1000..1400 2020-09-15;"
+      + "repair corrosion 1000..1400 2020-09-15; repair crack 5000 2020-01-01;"
+      + "repair crack 5000 2020-01-01",
+  ])) == """
+      D3  Beam 1    2020-01-01  crack at 5000            not checked
+      -   Beam 1    2020-01-01  crack at 5000            covers no known defect
+      D1  Beam 1    2020-09-15  crack at 1000..1400      partial
+      D2  Beam 1    2020-09-15  crack at 1000..1400      checked 2021-06-01
+      D4  Beam 1    2020-09-15  corrosion at 1000..1400  checked 2021-06-01
+      -   Abutment  1990-01-01  crack at 5               covers no known defect
+    """
+}

@@ -70,6 +70,7 @@ pub fn render(series: [Inspection], tolerance: Millimetres, elements: [ElementHi
   last_date = series[series.size - 1].date
   new_rows = if series.size > 1 { all.filter_map(listed => new_row(listed, notes)) } else { [] }
   gone_rows = all.filter_map(listed => gone_row(listed, notes, last_date))
+  repair_rows = elements.flat_map(element => log.rows(element))
   mergers = all.flat_map(listed => merger_rows(listed.defect, listed.element, notes))
   [
     heading(series, tolerance),
@@ -78,6 +79,7 @@ pub fn render(series: [Inspection], tolerance: Millimetres, elements: [ElementHi
     list_section("FIRST SEEN AT THE LAST INSPECTION", new_rows),
     list_section("UNSEEN AT THE LAST INSPECTION, STILL OPEN", all.filter_map(unseen_row)),
     list_section("GONE AT THE LAST INSPECTION, PRESUMED REPAIRED", gone_rows),
+    list_section("REPAIRS", repair_rows),
     list_section("MERGERS", mergers),
     list_section("AMBIGUOUS MATCHES", doubt_rows),
     section("HISTORIES", histories.join("\n")),
