@@ -24,9 +24,10 @@ pub type Event =
 
 pub data Reading {
   finding: Finding,
-  is_partial: Bool,        // Nobody looked at some of the defect's stretch.
-  growth: Growth?,         // none if a partial reading is no larger than what was already known
-  absorbed: List<Defect>,  // the other defects in a merger, with their histories
+  stretch_before: Stretch,  // the defect's last known stretch until this reading
+  is_partial: Bool,         // Nobody looked at some of the defect's stretch.
+  growth: Growth?,          // none if a partial reading is no larger than what was already known
+  absorbed: List<Defect>,   // the other defects in a merger, with their histories
 }
 
 pub data Entry { date: time.Date, event: Event }
@@ -255,7 +256,7 @@ pub fn Defect.record_finding(
     stretch => not stretch.is_wholly_in(examined)
   )
   is_partial = not out_of_sight.is_empty()
-  @stretch = finding.stretch
+  stretch_before = replace(edit @stretch, finding.stretch)
   prove every part in [old self] + absorbed {
     stretches.looked_at_all(examined, part.stretch) or out_of_sight.has(part.stretch)
   }
@@ -297,7 +298,7 @@ pub fn Defect.record_finding(
   }
 
   @recorded_on = date
-  reading = Reading { finding, is_partial, growth, absorbed }
+  reading = Reading { finding, stretch_before, is_partial, growth, absorbed }
   @history.push(Entry { date, event: :found_again(reading) })
 }
 

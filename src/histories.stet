@@ -4,7 +4,7 @@ part of report
 // What's added in brackets to a defect's line for a date.
 type Notes = Map<(Id, time.Date), List<Text>>
 
-fn status(defect: Defect) -> Text {
+fn status(defect: Defect, log: RepairLog) -> Text {
   match defect.latest() {
     :found_again(reading) if reading.is_partial => "open, partly unseen"
     :first_seen(_) | :found_again(_) => "open"
@@ -12,6 +12,8 @@ fn status(defect: Defect) -> Text {
     :partly_examined => "open, partly unseen"
     :contested => "open, ambiguous"
     :presumed_repaired => "presumed repaired"
+    :repair_checked if log.returns.get(defect.id) is some(back) =>
+      "repaired, back as {name_of(back.id)}"
     :repair_checked => "repaired"
   }
 }
@@ -42,6 +44,7 @@ fn remark_text(remark: Remark) -> Text {
     :below_parts => "smaller than its parts"
     :near(ids) => "near {ids.map(name_of).join(", ")}"
     :overlooked(id, date) => "{name_of(id)} overlooked on {date}"
+    :back(ids, _) => "back after repair of {ids.map(name_of).join(", ")}"
   }
 }
 

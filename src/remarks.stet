@@ -2,7 +2,7 @@
 // match.
 import time
 import ./defects { Coverage, Defect, Entry, Id, Reading }
-import ./inspections { Finding }
+import ./inspections { Finding, Kind }
 import ./stretches { Millimetres, Stretch }
 
 pub type Remark =
@@ -13,6 +13,8 @@ pub type Remark =
   | below_parts  // A merger is smaller than its parts were, so one may have been repaired instead.
   | near(List<Id>)  // It appeared or vanished within the tolerance of these defects.
   | overlooked(Id, time.Date)  // This defect is in the finding, but was closed on that date.
+  // The damage of these covered defects is back. It has the finding's size if that's a new defect.
+  | back(List<Id>, new_size: Int?)
 
 fn neighbors(
   defect: Defect,
@@ -58,23 +60,62 @@ fn overlooked(id: Id, earlier: [Entry]) -> List<Remark> {
   [:overlooked(id, date)]
 }
 
-// Returns the remarks on a defect's latest entry. `all` are the defects on its element, and
-// `earlier` covers the inspections before that entry.
+// Where a defect that a repair covers was last known to be.
+pub data RepairSite { id: Id, kind: Kind, stretch: Stretch }
+
+pub fn repair_sites(all: [Defect]) -> List<RepairSite> {
+  var sites = List<RepairSite>()
+  for defect in all {
+    if not defect.is_covered { continue }
+    sites.push(RepairSite { id: defect.id, kind: defect.kind, stretch: defect.stretch })
+  }
+
+  sites
+}
+
+fn ids_at(sites: [RepairSite], kind: Kind, is_back: fn(Stretch) -> Bool) -> List<Id> {
+  sites.filter(site => site.kind == kind and is_back(site.stretch)).map(site => site.id)
+}
+
+// Whether a finding covers the middle of `site`, and none of the defects that it continues did. A
+// point is a crack that runs across, which others grow past.
+fn has_grown_over(reading: Reading, site: Stretch) -> Bool {
+  found = reading.finding.stretch
+  found.reaches_middle(site, 0)
+    and found.from < found.to
+    and site.from < site.to
+    and not reading.stretch_before.reaches_middle(site, 0)
+    and not reading.absorbed.any(part => part.stretch.reaches_middle(site, 0))
+}
+
+fn grown_back(reading: Reading, sites: [RepairSite]) -> List<Remark> {
+  ids = ids_at(sites, reading.finding.kind, site => has_grown_over(reading, site))
+  if ids.is_empty() { [] } else { [:back(ids, none)] }
+}
+
+// Returns the remarks on a defect's latest entry. `all` are the defects on its element, `sites` are
+// the covered ones among them, and `earlier` covers the inspections before that entry.
 pub fn on_latest(
   defect: Defect,
   all: [Defect],
+  sites: [RepairSite],
   earlier: Coverage,
   tolerance: Millimetres,
 ) -> List<Remark> {
   match defect.latest() {
     :first_seen(_) if earlier.is_empty() => []
-    :first_seen(finding) => parts_of(finding)
-      + [origin(finding.stretch, earlier)]
-      + neighbors(defect, all, tolerance, other => other.latest() is not :first_seen(_))
+    :first_seen(finding) => {
+      back = ids_at(sites, finding.kind, site => site.is_near(finding.stretch, tolerance))
+      if not back.is_empty() { return parts_of(finding) + [:back(back, finding.size)] }
+      parts_of(finding)
+        + [origin(finding.stretch, earlier)]
+        + neighbors(defect, all, tolerance, other => other.latest() is not :first_seen(_))
+    }
     :found_again(reading) => parts_of(reading.finding)
       + on_growth(reading, earlier)
       + overlooked(defect.id, defect.history[..defect.history.size - 1])
       + reading.absorbed.flat_map(part => overlooked(part.id, part.history))
+      + grown_back(reading, sites)
     :presumed_repaired => neighbors(defect, all, tolerance, other => other.is_open())
     :unseen | :partly_examined | :contested | :repair_checked => []
   }

@@ -1,7 +1,14 @@
 // What the report says of recorded repairs.
 part of report
 
-type RepairLog { by_defect: Map<Id, List<Applied>> = Map(), checked_on: Map<Id, time.Date> = Map() }
+// The defect as which repaired damage came back, with its size if it was a new one.
+type Return { id: Id, date: time.Date, new_size: Int? }
+
+type RepairLog {
+  by_defect: Map<Id, List<Applied>> = Map(),
+  checked_on: Map<Id, time.Date> = Map(),
+  returns: Map<Id, Return> = Map(),  // the earliest for each covered defect
+}
 
 fn RepairLog.new(elements: [ElementHistory]) -> RepairLog {
   var log = RepairLog {}
@@ -12,6 +19,16 @@ fn RepairLog.new(elements: [ElementHistory]) -> RepairLog {
 
     for defect in element.defects {
       if defect.is_repaired() { log.checked_on[defect.id] = defect.updated_on() }
+    }
+
+    // Remarks are in order of date, and then of number.
+    for (id, date), remarks in element.remarks {
+      for remark in remarks {
+        :back(covered, new_size) = remark else continue
+        for repaired in covered {
+          if not log.returns.has(repaired) { log.returns[repaired] = Return { id, date, new_size } }
+        }
+      }
     }
   }
 
@@ -26,9 +43,17 @@ fn RepairLog.is_partly_repaired(self, defect: Defect) -> Bool {
   family(defect).any(id => @of_defect(id).any(applied => applied.effect is :partial(_)))
 }
 
+fn return_text(back: Return, repair: Repair) -> Text {
+  text = "back as {name_of(back.id)} by {back.date}"
+  amount = back.new_size else return text
+  regrowth = Growth { amount, since: repair.date, until: back.date, is_at_least: true }
+  "{text} ({rate_text(regrowth, repair.kind)})"
+}
+
 fn RepairLog.outcome(self, applied: Applied) -> Text {
   id = applied.defect() else return "covers no known defect"
   if applied.effect is :partial(_) { return "partial" }
+  if @returns.get(id) is some(back) { return return_text(back, applied.repair) }
   if @checked_on.get(id) is some(date) { "checked {date}" } else { "not checked" }
 }
 
@@ -49,4 +74,9 @@ fn RepairLog.rows(self, element: ElementHistory) -> List<Row> {
   }
 
   rows
+}
+
+fn RepairLog.total(self) -> Text {
+  came_back = @checked_on.count((id, _) => @returns.has(id))
+  "{@checked_on.size} repaired ({came_back} came back)"
 }

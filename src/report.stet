@@ -6,7 +6,7 @@ import time
 import unicode
 import ./defects { Defect, Entry, Id, Reading }
 import ./growth { Growth }
-import ./inspections { Finding, Inspection, Kind }
+import ./inspections { Finding, Inspection, Kind, Repair }
 import ./remarks { Remark }
 import ./repairs { Applied }
 import ./stretches { Millimetres }
@@ -65,8 +65,9 @@ pub fn render(series: [Inspection], tolerance: Millimetres, elements: [ElementHi
 
   notes = notes_on(elements)
   log = RepairLog(elements)
-  histories =
-    all.map(listed => history(listed.defect, listed.element, status(listed.defect), notes, log))
+  histories = all.map(
+    listed => history(listed.defect, listed.element, status(listed.defect, log), notes, log)
+  )
   last_date = series[series.size - 1].date
   new_rows = if series.size > 1 { all.filter_map(listed => new_row(listed, notes)) } else { [] }
   gone_rows = all.filter_map(listed => gone_row(listed, notes, last_date))
@@ -74,7 +75,7 @@ pub fn render(series: [Inspection], tolerance: Millimetres, elements: [ElementHi
   mergers = all.flat_map(listed => merger_rows(listed.defect, listed.element, notes))
   [
     heading(series, tolerance),
-    totals(all, doubt_rows.size),
+    totals(all, if repair_rows.is_empty() { none } else { log.total() }, doubt_rows.size),
     section("GROWING, FASTEST FIRST", growing_table(all, notes, lasting_cautions(elements), log)),
     list_section("FIRST SEEN AT THE LAST INSPECTION", new_rows),
     list_section("UNSEEN AT THE LAST INSPECTION, STILL OPEN", all.filter_map(unseen_row)),

@@ -13,17 +13,18 @@ fn family(defect: Defect) -> List<Id> {
   ids
 }
 
-fn totals(all: [Listed], doubts: Int) -> Text {
+fn totals(all: [Listed], repaired: Text?, doubts: Int) -> Text {
   open = all.count(listed => listed.defect.is_open())
   unseen = all.count(listed => listed.defect.is_unseen())
   merged = all.sum(listed => family(listed.defect).size - 1)
   gone = all.count(listed => listed.defect.latest() is :presumed_repaired)
-  counts: List<Text> = [
+  var counts: List<Text> = [
     "{open.with_noun("open defect")} ({unseen} wholly or partly unseen)",
     "{merged} merged into others",
     "{gone} presumed repaired",
-    doubts.with_noun("ambiguous match", "ambiguous matches"),
   ]
+  if repaired is some(count) { counts.push(count) }
+  counts.push(doubts.with_noun("ambiguous match", "ambiguous matches"))
   "{counts.join(", ")}\n"
 }
 

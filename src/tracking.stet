@@ -486,9 +486,10 @@ fn ElementHistory.add_inspection(
     @add_visit(Visit.of(date, kind, element), tolerance, edit next_id)
   }
 
+  sites = remarks.repair_sites(@defects)
   for defect in @defects {
     if defect.updated_on() != date { continue }
-    @remarks[(defect.id, date)] = remarks.on_latest(defect, @defects, @coverage, tolerance)
+    @remarks[(defect.id, date)] = remarks.on_latest(defect, @defects, sites, @coverage, tolerance)
   }
 
   @coverage[date] = element.examined
