@@ -1,8 +1,10 @@
 // Checks the rules in NOTES.md on generated series of inspections.
 import random
+import time
 import ./defects { Defect, Event }
 import ./helpers { new_year, span }
-import ./inspections { Element, Finding, Inspection, Kind }
+import ./inspections { Element, Finding, Inspection, Kind, Repair }
+import ./repairs { Applied }
 import ./report
 import ./stretches { Stretch }
 import ./tracking { ElementHistory, track }
@@ -748,4 +750,124 @@ test "whichever cracks are overlooked, no length that was recorded before is new
       }
     }
   }
+}
+
+// Returns an arbitrary series with a few repairs before each inspection. Many share a date.
+fn mended_series(seed: u64) -> List<Inspection> {
+  var rng = random.new(seed)
+  var series = if rng.chance(0.5) {
+    arbitrary_series(busy_visits(seed))
+  } else {
+    ragged_series(seed)
+  }
+
+  for index, edit visit in series {
+    visit.elements[0].repairs = List.filled_by(rng.below(4), number => {
+      from = rng.below(20) * 30
+      Repair {
+        kind: if rng.chance(0.8) { :crack } else { :corrosion },
+        stretch: span(from, from + max(0, rng.between(-5, 40)) * 10),
+        date: time.Date.of(1999 + index, rng.between(1, 2), 1) else panic("that's a date"),
+        label: "R{index}.{number}",
+        line_number: number,
+      }
+    })
+  }
+
+  series
+}
+
+test "repairs cover, partly cover and close just the defects that a plain version does" (
+  seed: u64,
+) {
+  series = mended_series(seed)
+  var covered = Set<Int>()
+  for count in 1..series.size {
+    element = series[count].elements[0]
+    before = track(series[..count], 50)[0]
+    after = track(series[..count + 1], 50)[0]
+    var expected = copy before.repairs
+    for repair in element.repairs.sorted_by(
+      one => (one.date, one.stretch.from, one.stretch.to, Int(one.kind))
+    ) {
+      rows_before = expected.size
+      widened = span(max(0, repair.stretch.from - 50), repair.stretch.to + 50)
+      for defect in before.defects {
+        if defect.kind != repair.kind or covered.has(defect.id) { continue }
+        if not examined_points(defect.stretch, [widened]).has(false) {
+          _ = covered.add(defect.id)
+          expected.push(Applied { repair, effect: :covered(defect.id) })
+        } else if examined_points(defect.stretch, [repair.stretch]).has(true) {
+          expected.push(Applied { repair, effect: :partial(defect.id) })
+        }
+      }
+
+      if expected.size == rows_before { expected.push(Applied { repair, effect: :no_defect }) }
+    }
+
+    expect after.repairs == expected
+    expect after.defects.all(defect => covered.has(defect.id) or not defect.is_repaired())
+    expect not after.doubts[before.doubts.size..].any(doubt => covered.has(doubt.defect))
+    for was in before.defects.filter(defect => covered.has(defect.id)) {
+      now = after.defects.first_where(defect => defect.id == was.id) else panic("it was absorbed")
+      then = series[was.recorded_on.year - 2000].elements[0].examined
+      is_checked = not examined_points(was.stretch, element.examined).has(false)
+        and not skips_ground_near(was.stretch, then, element.examined)
+      expect now.trend == was.trend and finding_in(now.latest()) is none
+      expect now.is_repaired() == (was.is_repaired() or is_checked)
+      expect now.is_repaired() or (now.is_open() and now.is_unseen())
+    }
+  }
+}
+
+fn has_middle_of(stretch: Stretch, defect: Defect) -> Bool {
+  F64(stretch.from) <= F64(defect.stretch.from + defect.stretch.to) / 2.0 <= F64(stretch.to)
+}
+
+test "damage is marked as back just where a plain version of the rule says" (seed: u64) {
+  series = mended_series(seed)
+  for count in 1..series.size {
+    date = series[count].date
+    known = track(series[..count], 50)[0].defects
+    after = track(series[..count + 1], 50)[0]
+    for defect in after.defects {
+      finding = finding_in(defect.latest()) else continue
+      found = finding.stretch
+      sources = known.filter(was => with_absorbed([defect]).any(part => part.id == was.id))
+      back = after.defects.filter(mended => {
+        site = mended.stretch
+        if not mended.is_covered or mended.kind != finding.kind { return false }
+        if sources.is_empty() {
+          return max(site.from, found.from) - min(site.to, found.to) <= 50
+        }
+
+        if site.from == site.to or runs_across(finding) { return false }
+        has_middle_of(found, mended) and not sources.any(was => has_middle_of(was.stretch, mended))
+      })
+
+      var marked = List<Int>()
+      for remark in after.remarks[(defect.id, date)] {
+        if remark is :back(ids, _) { marked.extend(ids) }
+      }
+
+      expect marked == back.map(mended => mended.id)
+    }
+  }
+}
+
+test "the report shows each repair's rows and lines once, in any order of a file's lines" (
+  seed: u64,
+) {
+  var series = mended_series(seed)
+  text = report_with(series)
+  applied = track(series, 50)[0].repairs
+  histories = rows_under(text, "HISTORIES")
+  expect rows_under(text, "REPAIRS").size == applied.size
+  for label, effects in applied.group_by(one => one.repair.label) {
+    expect histories.count(row => row.has(label))
+      == effects.count(one => one.effect is not :no_defect)
+  }
+
+  for edit visit in series { visit.elements[0].repairs.reverse() }
+  expect report_with(series) == text
 }

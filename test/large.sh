@@ -63,3 +63,13 @@ awk 'BEGIN {
 "$PROGRAM" --tolerance 50 tied*.txt > out
 expect_count 1 '0 presumed repaired, 89,700 ambiguous matches'
 expect_count 300 'overall +1 mm since 1990-01-01'
+
+# All of the viaduct's cracks are overlooked, found again, repaired, and then back.
+generate mended 4 1000 20 500
+sed -i.bak '/^crack/d' mended/1.txt
+awk '{ print } /^crack/ { print "repair crack", $2, "1992-06-01" }' mended/3.txt > repaired
+mv repaired mended/3.txt
+"$PROGRAM" --tolerance 50 mended/*.txt > out
+expect_count 1 '0 presumed repaired, 20000 repaired (20000 came back), 0 ambiguous'
+expect_count 20000 'overlooked on 1991-01-01]'
+expect_count 20000 'repaired, back as D'
