@@ -196,6 +196,9 @@ pub fn Defect.record_finding(
   finding: Finding,
   take absorbed: List<Defect>,
 ) {
+  // Growth is never counted across a repair that covers a defect.
+  proved require not @is_covered and every part in absorbed { not part.is_covered }
+
   // The defect stays open, and no history is lost.
   claim @latest() is :found_again(reading)
     and reading.finding == finding

@@ -69,7 +69,11 @@ pub fn apply_all(
   )
 
   var applied = List<Applied>()
-  for repair in ordered {
+  for done, repair in ordered {
+    invariant every index, before in old known {
+      known[index] == after(ordered[..done], before, tolerance)
+    }
+
     effects = apply(repair, edit known, tolerance)
     applied.append(effects.map(effect => Applied { repair, effect }))
   }

@@ -84,6 +84,7 @@ fn defect_for(
   take sources: List<Defect>,
   edit next_id: Id,
 ) -> Defect {
+  proved require every known in sources { not known.is_covered }
   claim stands_for(result, finding, visit.date, old sources)
   claim next_id >= old next_id
   claim every tally: Tally {
@@ -106,6 +107,10 @@ fn defect_for(
 // Returns a defect for each of the visit's findings, given the known defects that each continues.
 fn defects_for(visit: Visit, take sources: List<List<Defect>>, edit next_id: Id) -> List<Defect> {
   require sources.size == visit.findings.size
+  proved require every known in sources {
+    every defect in known { not defect.is_covered }
+  }
+
   claim result.size == visit.findings.size
   claim every index, defect in result {
     stands_for(defect, visit.findings[index], visit.date, (old sources)[index])
@@ -242,7 +247,7 @@ fn ElementHistory.apply(
   edit next_id: Id,
 ) {
   proved require matches.fates.size == tracked.size
-  proved require every defect in tracked { defect.kind == visit.kind }
+  proved require every defect in tracked { defect.kind == visit.kind and not defect.is_covered }
 
   // Each tracked defect meets the fate that matching gave it, and no other defect is touched.
   claim every index, before in old tracked {
