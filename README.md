@@ -1,8 +1,8 @@
 # Defect Progression Tracker
 
 `defects` follows cracks and corrosion through a bridge's inspections. It matches them by element
-and position, never by the inspectors' labels, and reports growth, mergers, doubtful matches and
-damage that nobody went back to look at.
+and position, never by the inspectors' labels, and reports growth, mergers, repairs, doubtful
+matches and damage that nobody went back to look at.
 
     stet build -o tmp/defects
     tmp/defects --tolerance 50 example/*.txt
@@ -49,6 +49,7 @@ Each inspection is a UTF-8 text file, with its own date.
     crack 1180..1850 690mm B1-a
     crack 3000 240mm
     corrosion 11380..11900 560cm2 at the bearing plate
+    repair crack 5000..5900 2024-09-15 resin injection
 
 - A position is in whole mm from the start of the element. It's a stretch, `FROM..TO`, or one point,
   as for a crack that runs straight across. To keep an element's faces apart, give each its own
@@ -57,6 +58,9 @@ Each inspection is a UTF-8 text file, with its own date.
   that's left out, or has no `examined` line, wasn't examined.
 - A crack's size is its length in `mm`, and corrosion's is its area in `cm2`. The rest of the line
   is the inspector's label, which is only shown.
+- A `repair` has a kind, a position, a date and an optional label. The position may be a point, and
+  needn't have been examined. The date must be before this inspection, and not before the previous
+  one.
 - A file needs no `end` line. So **a file that's cut short can close defects**: if it stops at the end
   of a line, it's accepted, and the defects that are lost from its last element may be presumed
   repaired.
@@ -64,9 +68,10 @@ Each inspection is a UTF-8 text file, with its own date.
 ## A defect that's recorded in parts
 Inspectors may write one crack, or one patch of corrosion, down in lengths. These are joined before
 anything is matched.
-- A finding is a **possible part** of a known open defect of its kind if it's a stretch, not a point,
+- A finding is a **possible part** of a tracked defect of its kind if it's a stretch, not a point,
   and its middle lies in that defect's last known stretch, ends included. Its middle must also be
-  further than the tolerance from every other open defect of that kind on the element.
+  further than the tolerance from every other tracked defect of that kind on the element. A defect
+  is **tracked** if it's open or presumed repaired, and no repair covers it.
 - If a defect has two or more possible parts and no two overlap, they're one finding. They may touch,
   or be any distance apart. If any two overlap, this rule joins none of them.
 - Then, where a known defect runs right through an unexamined gap, its pieces that end within the
@@ -91,7 +96,7 @@ wrong either way.
   and nothing is listed as ambiguous.
 
 ## How defects are matched
-1. **Candidates.** A finding may be a known defect if they're the same kind, on the same element,
+1. **Candidates.** A finding may be a tracked defect if they're the same kind, on the same element,
    and no further apart than the tolerance. Only the examined part of the defect counts. A fragment
    is a finding under half the length of a defect that's over twice the tolerance long. If a
    candidate that isn't a fragment comes within the tolerance of the defect's middle, those that
@@ -127,24 +132,71 @@ Position can't always tell a new crack from a known one. If a crack is absorbed 
 that's at least half as long appears on its middle, the new one takes its history. The merger is then
 only listed as ambiguous, where step 4 says so.
 
+## Overlooked defects
+A presumed repaired defect takes part in later joining, matching, mergers and ties, just like an open
+one. If it's matched, merged or listed as ambiguous, it's open again. Otherwise it stays as it is,
+with no new line. The line that finds or absorbs it has the date when it was closed:
+
+    2023-06-01  900..1800   900 mm    +600 mm since 2019-06-01 (+150.0 mm/yr) [D1 overlooked on 2021-06-01]
+
+## Repairs
+A file's repairs apply before its findings, in order of date and then position. Each is judged alone,
+so two that each mend half of a crack are both partial.
+- A repair **covers** each tracked defect of its kind and element whose last known stretch lies inside
+  its own, widened by the tolerance, ends included. Later repairs, joining, matching, mergers and ties
+  all ignore that defect.
+- A covered defect closes as `repaired` once an inspection examines the ground in step 5. Until then
+  it's open and wholly or partly unseen, and its rows in the growing and unseen lists end
+  `[repair not checked]`.
+- A repair is **partial** if it shares some length with a tracked defect without covering it. The
+  defect is tracked as before, so it may seem to shrink. In the growing list it's marked
+  `[partly repaired]` from then on, and so is a defect that absorbs it.
+- Either way, the defect's history gets a line on the repair's date.
+- A covered defect's damage is **back** if a new defect of its kind appears within the tolerance of
+  it. That line is marked `[back after repair of D1]`, in place of "not there", "not fully examined"
+  and "near". It's also back if a finding covers its middle, none of the defects that the finding
+  continues did, and neither it nor the finding is a point. That line gains the same mark.
+
+The REPAIRS section has a row for each repair and each defect that it covers or partly covers:
+
+    D1  Beam 1  2020-09-15  crack at 1000..1900  back as D2 by 2021-06-01 (at least +564.1 mm/yr)
+
+A row gives the first of these that applies: `partial`, the earliest return, `checked` with its date,
+or `not checked`. If the return is a new defect, the rate is its size over the time since the repair.
+A repair that has no such defect gets one row, `covers no known defect`. If there's any repair line,
+the totals gain a count such as `1 repaired (0 came back)`. Those that came back have the status
+`repaired, back as D2`.
+
+**Two limits.**
+- A repair covers close neighbors too. Every defect of its kind that lies inside its widened stretch
+  is covered, even if nobody touched it. If that's recorded again, it shows as damage that's back.
+- An unrecorded repair looks like an oversight. Damage that returns there continues the old history,
+  so it may show as shrinking, and a neighbor that absorbs the old defect shows too little growth.
+
 ## What's proved, and what's tested
 The numbers are those of the rules in NOTES.md. The proofs start from the inspections as they were
 read, and end at the histories and doubts that the report is made from. They don't show that a run
 finishes.
 
 **Proved, for every inspection of any series:**
-- Each open defect is found again, absorbed or recorded as absent, and keeps its history. A closed
-  one is left alone (6).
+- Each open defect is found again, absorbed or recorded as absent, and keeps its history. So is a
+  presumed repaired one that's matched, merged, listed as ambiguous or covered. Any other closed
+  defect is left alone (6, 13).
+- A known defect becomes covered just when one of the file's repairs covers it. From then on it's
+  never found again or absorbed, and its rates don't change (11).
+- A known defect only closes as repaired if it's covered, at the inspection that lists its repair or
+  a later one. A repair line is only accepted if it's dated before its inspection (12).
 - A defect is only closed if it isn't listed as ambiguous, and the file lists as examined all of its
   last known stretch, and all the ground within the tolerance that was examined when it was last
-  recorded. If none of it was examined, or its element is left out, it stays open as unseen (1, 3).
+  recorded. If none of an open defect was examined, or its element is left out, it stays open as
+  unseen (1, 3, 12).
 - A defect is only matched or merged if somebody looked at some of it, and with a finding of its own
   kind that's within the tolerance (1, 4).
 - For each kind and date, the sizes in the histories add up to the sizes in the files, and no defect
   is in the histories twice (6).
 - Growth is the new size less the earlier sizes of all the defects that were found to have merged.
   A partial measurement of a known defect never becomes the size that later growth is counted
-  from (2).
+  from (2, 13).
 - The inspections are sorted into one order, by date, however the files are named (5).
 
 **Proved of matching, once parts have been joined:**
@@ -186,6 +238,10 @@ that.
   show the same growth whole or in parts, with and without unexamined stretches (7).
 - That cracks which run side by side through an unexamined gap keep their own pieces, or are listed
   as ambiguous (3). That test has exact positions and no growth.
+- That an overlooked crack is the one that's matched or merged, so that none of its length is new or
+  fresh growth, on a simulated beam that's fully examined, with exact positions (13).
+- Which repair is listed for which defect, which repairs are partial, and when damage is back, against
+  plain versions of the rules. That a repair isn't older than the previous inspection.
 - That labels, the order of a file's lines and the other elements change nothing (4, 5).
 - Reading the files, comparing names, the rates, the marks, which defects are listed as growing,
   and the report's text.

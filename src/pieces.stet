@@ -252,7 +252,7 @@ pub data Joined {
 }
 
 // Returns the findings, with those that are one defect joined. `known` has the last known stretch
-// of each open defect of their kind.
+// of each tracked defect of their kind.
 pub fn join(
   findings: [Finding],
   known: [Stretch],
