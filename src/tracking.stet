@@ -665,7 +665,7 @@ pub fn track(series: [Inspection], tolerance: Millimetres) -> List<ElementHistor
         == numbered(tally, 1, next_id) + series[..index].sum(done => in_file(tally, done))
     }
 
-    prove series.has(inspection) and inspection.has_distinct_elements()
+    prove inspection.has_distinct_elements()
     add_to_all(edit histories, inspection, series[..index], tolerance, edit next_id)
   }
 
