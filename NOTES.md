@@ -1,5 +1,13 @@
 # Notes
 
+## Open question
+**Should a replacement close a defect whose stretch nobody examined?** The ticket for `replaced` says
+that its inspection closes all of the element's defects. But SPEC.md and rules 1 and 12 say that an
+unexamined defect is never reported as repaired, and the ticket doesn't lift them. So they're kept:
+such a defect gets its `element replaced` line and is never matched again, but is open, unseen and
+`not checked` until its ground is examined, as after a repair. If the new element is shorter than the
+old one, a defect beyond its end stays open until a file lists that ground as examined.
+
 ## Rules that must always hold
 1. A defect in a stretch nobody examined stays open and is marked as unseen. It's never reported as
    repaired unless all of its stretch was examined, and so was all the ground within my tolerance of
@@ -19,6 +27,9 @@
 12. No defect is reported as repaired until somebody has examined it since the repair.
 13. An overlooked defect that's found again keeps its history, and its earlier size is never fresh
     growth.
+14. Growth is never counted across a replacement.
+15. A replacement changes no match on any other element, and the rules for replacements change
+    nothing in a series without one.
 
 ## Other rules
 - Names of bridges and elements are compared without regard to case or extra spaces. A misspelled
@@ -42,13 +53,20 @@
   `[back after repair of D1]`. The growing list only shows them for the line of the latest rate.
 - A repair that's a point, or only touches a defect's end, shares no length with it, so it's never
   partial.
-- A repair's "previous inspection" is the bridge's, even if that one left the element out.
+- A repair's or a replacement's "previous inspection" is the bridge's, even if that one left the
+  element out.
 - Repairs are in order of position by their starts, and then their ends. If one is written twice, the
   second finds its defects already covered. At one date and position, a row with no defect is last.
 - Damage can be back before its repair is checked. The REPAIRS row says so, but the covered defect is
   open until it's checked, and only then counts as repaired, or as one that came back.
 - Whether damage is back goes by whole last known stretches, examined or not. Every return is marked,
   and not just the earliest. It keeps the number that it had then, even if it's absorbed later.
+- A replacement on the day of an inspection came after it, so that inspection saw the old element.
+- A defect that's still unchecked after one replacement keeps that one, and gets no line or row for
+  the next.
+- Damage that came back before a replacement still counts as having come back.
+- Defects on the new element can be "near" one another, or "back after repair of" one another.
+  "Back" takes the place of "new since replacement", as it does of "not there".
 - An absorbed defect that's listed as growing has `[repair not checked]` if the defect that absorbed
   it is covered. It only has `[partly repaired]` for its own past.
 - There are no splits. If a defect's parts aren't joined, one continues it and the others are new.
