@@ -21,12 +21,12 @@ pub fn beam_series(visits: [Str]) -> List<Inspection> {
   })
 }
 
-// Beam 1 is inspected every two years from 2019. A visit's lines are separated by semicolons.
-pub fn report_on(visits: [Str]) -> Text {
+// An element is inspected every two years from 2019. A visit's lines are separated by semicolons.
+pub fn report_on(visits: [Str], element: Str = "Beam 1") -> Text {
   series = List.filled_by(visits.size, index => {
     lines = visits[index].replace(";", "\n")
     inspections.parse(
-      "bridge B\ndate {2019 + 2 * index}-06-01\nelement Beam 1\n{lines}"
+      "bridge B\ndate {2019 + 2 * index}-06-01\nelement {element}\n{lines}"
     ) catch mistake {
       panic("the test's input is wrong: {mistake}")
     }

@@ -83,8 +83,10 @@ fn history_row(entry: Entry, notes: [Text]) -> List<Text> {
 
 fn repair_line(applied: Applied) -> Row {
   repair = applied.repair
+  :mending(_, stretch) =
+    repair.work else return ["{repair.date}", "", "", repair.label, "element replaced"]
   text = if applied.effect is :partial(_) { "partial repair recorded" } else { "repair recorded" }
-  ["{repair.date}", "{repair.stretch}", "", repair.label, text]
+  ["{repair.date}", "{stretch}", "", repair.label, text]
 }
 
 // The histories of the defects that this one absorbed follow its own, indented.

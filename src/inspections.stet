@@ -18,13 +18,18 @@ pub data Finding {
   part_count: Int = 1,  // how many lines of the file it was joined from
 }
 
+// Either one kind of damage was mended in a stretch, or the whole element was replaced.
+pub type Work = mending(Kind, Stretch) | replacement
+
 // Work that was done since the previous inspection. The label is only ever shown.
-pub data Repair {
-  kind: Kind,
-  stretch: Stretch,
-  date: time.Date,
-  label: Text = "",
-  line_number: Int,
+pub data Repair { work: Work, date: time.Date, label: Text = "", line_number: Int }
+
+// Repairs are in order of date and then position, and a replacement is the last of its date.
+pub fn Repair.rank(self) -> (time.Date, Int, Int) {
+  match @work {
+    :mending(_, stretch) => (@date, stretch.from, stretch.to)
+    :replacement => (@date, Int.max_value(), Int.max_value())
+  }
 }
 
 pub data Element {
@@ -42,7 +47,7 @@ pub table Problem  | message: Str {
   no_element       | "expected an element first, as in `element Beam 1`"
   no_name          | "the element needs a name"
   repeated_element | "this element is already in the file"
-  unknown_keyword  | "expected `element`, `examined`, `crack`, `corrosion` or `repair`"
+  unknown_keyword  | "expected `element`, `examined`, `crack`, `corrosion`, `repair` or `replaced`"
   bad_examined     | "expected one stretch in whole mm, as in `examined 0..12000`"
   bad_position     | "expected a position in whole mm, as in `1200` or `1200..1450`"
   backward         | "the stretch ends before it starts"
@@ -52,6 +57,9 @@ pub table Problem  | message: Str {
   bad_repair_kind  | "expected `crack` or `corrosion`, as in `repair crack 1000..1900 2020-09-15`"
   bad_repair_date  | "expected the repair's date, as in `repair crack 1000..1900 2020-09-15`"
   late_repair      | "the repair's date isn't before this inspection"
+  bad_replacement  | "expected the replacement's date, as in `replaced 2020-09-15`"
+  late_replacement | "the replacement's date isn't before this inspection"
+  replaced_twice   | "this element already has a `replaced` line"
 }
 
 pub data Mistake { line_number: Int, problem: Problem }
@@ -123,7 +131,21 @@ fn Line.parse_repair(self, inspected_on: time.Date) -> Repair {
   day = @values.get(2) else fail @mistake(:bad_repair_date)
   date = time.Date.parse(day) else fail @mistake(:bad_repair_date)
   if date >= inspected_on { fail @mistake(:late_repair) }
-  Repair { kind, stretch, date, label: @values[3..].join(" "), line_number: @number }
+  Repair {
+    work: :mending(kind, stretch),
+    date,
+    label: @values[3..].join(" "),
+    line_number: @number,
+  }
+}
+
+fn Line.parse_replacement(self, inspected_on: time.Date) -> Repair {
+  claim if succeeds { result.date < inspected_on }
+
+  day = @values.get(0) else fail @mistake(:bad_replacement)
+  date = time.Date.parse(day) else fail @mistake(:bad_replacement)
+  if date >= inspected_on { fail @mistake(:late_replacement) }
+  Repair { work: :replacement, date, label: @values[1..].join(" "), line_number: @number }
 }
 
 // Reads the lines below an `element` line, which may be in any order.
@@ -136,6 +158,12 @@ fn parse_element(take name: Text, lines: [Line], date: time.Date) -> Element {
     if line.keyword == "examined" { continue }
     if line.keyword == "repair" {
       repairs.push(line.parse_repair(date))
+      continue
+    }
+
+    if line.keyword == "replaced" {
+      if repairs.any(repair => repair.work is :replacement) { fail line.mistake(:replaced_twice) }
+      repairs.push(line.parse_replacement(date))
       continue
     }
 

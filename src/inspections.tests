@@ -12,6 +12,7 @@ const sample = """
     corrosion 5000 90cm2
   element Pier 2
     repair crack 1000..1900 2021-01-01 resin  injection
+    replaced 2020-01-01 new  precast pier
   """
 
 test "reads every part of the format" {
@@ -35,11 +36,16 @@ test "reads every part of the format" {
       name: "Pier 2",
       repairs: [
         Repair {
-          kind: :crack,
-          stretch: span(1000, 1900),
+          work: :mending(:crack, span(1000, 1900)),
           date: new_year(2021),
           label: "resin injection",
           line_number: 11,
+        },
+        Repair {
+          work: :replacement,
+          date: new_year(2020),
+          label: "new precast pier",
+          line_number: 12,
         },
       ],
     },
@@ -100,6 +106,23 @@ test "a repair needs a kind, a position and a date before the inspection" {
   expect problem_with(each("repair crack 10 2021-05-12", "repair crack 10 9999-12-31"))
     == :late_repair
   expect problem_with("repair corrosion 5000 2021-05-11") is none
+}
+
+test "a replacement needs a date before the inspection" {
+  expect problem_with(each("replaced", "replaced panel 2020-01-01", "replaced 2021-02-30"))
+    == :bad_replacement
+  expect problem_with(each("replaced 2021-05-12", "replaced 9999-12-31")) == :late_replacement
+  expect problem_with("replaced 2021-05-11") is none
+}
+
+test "each element in a file may be replaced once" {
+  first = "bridge B\ndate 2021-05-12\nelement A\nreplaced 2020-01-01\nrepair crack 5 2020-01-01\n"
+  expect parse(first + "replaced 2020-01-01") fails Mistake {
+    line_number: 6,
+    problem: :replaced_twice,
+  }
+
+  expect parse(first + "element B\nreplaced 2020-01-01").elements.size == 2
 }
 
 test "a damaged file is read or refused, and never crashes" (position: u16, new_byte: u8?) {

@@ -1,5 +1,5 @@
 // These tests run the real main on a simulated machine.
-import server/scenarios { CommandResult, run_command, start_command }
+import server/scenarios { CommandResult, run_command, start_command, write_file }
 
 fn with_tool(scene: fn()) {
   scenarios.run(
@@ -63,6 +63,27 @@ test "a repair can't be older than the bridge's previous inspection" with scenar
     expect run_command("-t 50 mended b a") == refusal(1, "mended:5: {too_early}, on 2022-01-01")
     expect run_command("-t 50 mended a").exit_code == 0
     expect run_command("-t 50 mended").exit_code == 0
+  })
+}
+
+test "a replacement that's too early, or is an element's second, is refused" with scenarios {
+  with_tool(() => {
+    head = "bridge B\ndate 2021-06-01\nelement Panel 4\nexamined 0..6000\n"
+    write_file(
+      "2019.txt",
+      "bridge B\ndate 2019-06-01\nelement Panel 4\nexamined 0..6000\ncrack 1000..1900 900mm\n",
+    )
+
+    write_file("2021.txt", head + "replaced 2019-05-31\n")
+    too_early = "the replacement's date is before the previous inspection, on 2019-06-01"
+    expect run_command("--tolerance 50 2019.txt 2021.txt") == refusal(1, "2021.txt:5: {too_early}")
+
+    write_file("2021.txt", head + "replaced 2020-01-10\nreplaced 2020-09-15\n")
+    expect run_command("--tolerance 50 2019.txt 2021.txt")
+      == refusal(1, "2021.txt:6: this element already has a `replaced` line")
+
+    write_file("2021.txt", head + "replaced 2019-06-01\n")
+    expect run_command("--tolerance 50 2019.txt 2021.txt").exit_code == 0
   })
 }
 

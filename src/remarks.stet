@@ -93,8 +93,9 @@ fn grown_back(reading: Reading, sites: [RepairSite]) -> List<Remark> {
   if ids.is_empty() { [] } else { [:back(ids, none)] }
 }
 
-// Returns the remarks on a defect's latest entry. `all` are the defects on its element, `sites` are
-// the covered ones among them, and `earlier` covers the inspections before that entry.
+// Returns the remarks on a defect's latest entry. `all` are the defects on its element since any
+// replacement, `sites` are the covered ones among them, and `earlier` covers the inspections before
+// that entry.
 pub fn on_latest(
   defect: Defect,
   all: [Defect],

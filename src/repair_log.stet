@@ -1,4 +1,4 @@
-// What the report says of recorded repairs.
+// What the report says of recorded repairs and replacements.
 part of report
 
 // The defect as which repaired damage came back, with its size if it was a new one.
@@ -46,8 +46,9 @@ fn RepairLog.is_partly_repaired(self, defect: Defect) -> Bool {
 fn return_text(back: Return, repair: Repair) -> Text {
   text = "back as {name_of(back.id)} by {back.date}"
   amount = back.new_size else return text
+  :mending(kind, _) = repair.work else panic("no damage is back after a replacement")
   regrowth = Growth { amount, since: repair.date, until: back.date, is_at_least: true }
-  "{text} ({rate_text(regrowth, repair.kind)})"
+  "{text} ({rate_text(regrowth, kind)})"
 }
 
 fn RepairLog.outcome(self, applied: Applied) -> Text {
@@ -60,16 +61,19 @@ fn RepairLog.outcome(self, applied: Applied) -> Text {
 // Returns an element's rows for the REPAIRS section.
 fn RepairLog.rows(self, element: ElementHistory) -> List<Row> {
   name = printf.replace_control_chars(element.name)
-  ordered = element.repairs.sorted_by(applied => {
-    repair = applied.repair
-    (repair.date, repair.stretch.from, repair.stretch.to, applied.defect() else Int.max_value())
-  })
+  ordered = element.repairs.sorted_by(
+    applied => (applied.repair.rank(), applied.defect() else Int.max_value())
+  )
 
   var rows = List<Row>()
   for applied in ordered {
     repair = applied.repair
     defect = applied.defect().map(name_of) else "-"
-    place = "{repair.kind} at {repair.stretch}"
+    place = match repair.work {
+      :mending(kind, stretch) => "{kind} at {stretch}"
+      :replacement => "element replaced"
+    }
+
     rows.push([defect, name, "{repair.date}", place, @outcome(applied)])
   }
 

@@ -1,4 +1,4 @@
-// What the repairs in a file do to the defects that were known before it.
+// What the repairs and replacements in a file do to the defects that were known before it.
 import ./defects { Defect, Id, Tally }
 import ./inspections { Repair }
 import ./stretches { Millimetres }
@@ -12,11 +12,12 @@ pub fn Applied.defect(self) -> Id? {
   if @effect is :covered(id) | :partial(id) { id } else { none }
 }
 
-// README.md's rule on when a repair covers a defect.
+// README.md's rule on when a repair covers a defect. A replacement covers all of its element's.
 pub spec fn covers(repair: Repair, defect: Defect, tolerance: Int) -> Bool {
-  repair.kind == defect.kind
-    and repair.stretch.from - tolerance <= defect.stretch.from
-    and defect.stretch.to <= repair.stretch.to + tolerance
+  :mending(kind, stretch) = repair.work else return true
+  kind == defect.kind
+    and stretch.from - tolerance <= defect.stretch.from
+    and defect.stretch.to <= stretch.to + tolerance
 }
 
 // A defect is covered if one repair covers it alone, and repairs change nothing else about it.
@@ -35,19 +36,23 @@ fn apply(repair: Repair, edit known: List<Defect>, tolerance: Millimetres) -> Li
 
   var effects = List<Effect>()
   for edit defect in known {
-    if defect.kind != repair.kind or defect.is_covered { continue }
-    if repair.stretch.covers(defect.stretch, tolerance) {
-      defect.cover()
-      effects.push(:covered(defect.id))
-    } else if repair.stretch.shares_length_with(defect.stretch) {
-      effects.push(:partial(defect.id))
+    if defect.is_covered { continue }
+    if repair.work is :mending(kind, stretch) {
+      if defect.kind != kind { continue }
+      if not stretch.covers(defect.stretch, tolerance) {
+        if stretch.shares_length_with(defect.stretch) { effects.push(:partial(defect.id)) }
+        continue
+      }
     }
+
+    defect.cover()
+    effects.push(:covered(defect.id))
   }
 
   if effects.is_empty() { [:no_defect] } else { effects }
 }
 
-// Applies an element's repairs to its `known` defects, in order of date and then position.
+// Applies an element's repairs to its `known` defects, in order of rank.
 pub fn apply_all(
   repairs: [Repair],
   edit known: List<Defect>,
@@ -58,15 +63,10 @@ pub fn apply_all(
   claim every tally: Tally { tally.of_defects(known) == tally.of_defects(old known) }
 
   // The kind and the label only keep the order of a file's lines from showing in the report.
-  ordered = repairs.sorted_by(
-    repair => (
-      repair.date,
-      repair.stretch.from,
-      repair.stretch.to,
-      Int(repair.kind),
-      repair.label[..],
-    )
-  )
+  ordered = repairs.sorted_by(repair => {
+    kind_order = if repair.work is :mending(kind, _) { Int(kind) } else { 0 }
+    (repair.rank(), kind_order, repair.label[..])
+  })
 
   var applied = List<Applied>()
   for done, repair in ordered {

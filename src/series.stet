@@ -1,28 +1,31 @@
 // The inspections of one bridge, in order of date.
 import time
-import ./inspections { Inspection }
+import ./inspections { Inspection, Repair }
 
 pub data InspectionFile { name: Text, inspection: Inspection }
 
 pub type Conflict =
   | same_date(Text, Text)
   | different_bridges(Text, Text)
-  | early_repair(file: Text, line_number: Int, previous: time.Date)
+  | early_repair(file: Text, repair: Repair, previous: time.Date)
 
 pub fn Conflict.message(self) -> Text {
   match self {
     :same_date(first, second) => "{first} and {second} have the same date"
     :different_bridges(first, second) => "{first} and {second} are for different bridges"
-    :early_repair(file, line_number, previous) =>
-      "{file}:{line_number}: the repair's date is before the previous inspection, on {previous}"
+    :early_repair(file, repair, previous) => {
+      work = if repair.work is :replacement { "replacement" } else { "repair" }
+      problem = "the {work}'s date is before the previous inspection, on {previous}"
+      "{file}:{repair.line_number}: {problem}"
+    }
   }
 }
 
-// Returns the line of the first repair that's dated before `previous`.
-fn first_early_repair(inspection: Inspection, previous: time.Date) -> Int? {
+// Returns the first repair or replacement that's dated before `previous`.
+fn first_early_repair(inspection: Inspection, previous: time.Date) -> Repair? {
   for element in inspection.elements {
     for repair in element.repairs {
-      if repair.date < previous { return repair.line_number }
+      if repair.date < previous { return repair }
     }
   }
 
@@ -58,8 +61,8 @@ pub fn in_order(take files: List<InspectionFile>) -> List<Inspection> {
       fail Conflict.same_date(earlier.name, later.name)
     }
 
-    if first_early_repair(later.inspection, earlier.inspection.date) is some(line_number) {
-      fail Conflict.early_repair(later.name, line_number, earlier.inspection.date)
+    if first_early_repair(later.inspection, earlier.inspection.date) is some(repair) {
+      fail Conflict.early_repair(later.name, repair, earlier.inspection.date)
     }
   }
 

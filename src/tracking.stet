@@ -28,6 +28,18 @@ pub data ElementHistory {
   coverage: Coverage = Map(),
 }
 
+// The date of the element's latest replacement.
+fn ElementHistory.replaced_on(self) -> time.Date? {
+  @repairs.last_where(applied => applied.repair.work is :replacement)?.repair.date
+}
+
+// Leaves out the defects from before a replacement. They come first in `all`, which is oldest
+// first, and no later inspection has recorded them.
+fn found_since(replaced_on: time.Date?, all: [Defect]) -> [Defect] {
+  date = replaced_on else return all
+  all[all.partition_point(defect => defect.recorded_on <= date)..]
+}
+
 // What one inspection recorded of one kind of defect on one element.
 type Visit { date: time.Date, kind: Kind, examined: [Stretch], findings: List<Finding> }
 
@@ -491,10 +503,11 @@ fn ElementHistory.add_inspection(
     @add_visit(Visit.of(date, kind, element), tolerance, edit next_id)
   }
 
-  sites = remarks.repair_sites(@defects)
+  present = found_since(@replaced_on(), @defects)
+  sites = remarks.repair_sites(present)
   for defect in @defects {
     if defect.updated_on() != date { continue }
-    @remarks[(defect.id, date)] = remarks.on_latest(defect, @defects, sites, @coverage, tolerance)
+    @remarks[(defect.id, date)] = remarks.on_latest(defect, present, sites, @coverage, tolerance)
   }
 
   @coverage[date] = element.examined

@@ -764,9 +764,9 @@ fn mended_series(seed: u64) -> List<Inspection> {
   for index, edit visit in series {
     visit.elements[0].repairs = List.filled_by(rng.below(4), number => {
       from = rng.below(20) * 30
+      kind: Kind = if rng.chance(0.8) { :crack } else { :corrosion }
       Repair {
-        kind: if rng.chance(0.8) { :crack } else { :corrosion },
-        stretch: span(from, from + max(0, rng.between(-5, 40)) * 10),
+        work: :mending(kind, span(from, from + max(0, rng.between(-5, 40)) * 10)),
         date: time.Date.of(1999 + index, rng.between(1, 2), 1) else panic("that's a date"),
         label: "R{index}.{number}",
         line_number: number,
@@ -775,6 +775,13 @@ fn mended_series(seed: u64) -> List<Inspection> {
   }
 
   series
+}
+
+fn plain_order(repair: Repair) -> (time.Date, Bool, Int, Int, Int) {
+  match repair.work {
+    :mending(kind, stretch) => (repair.date, false, stretch.from, stretch.to, Int(kind))
+    :replacement => (repair.date, true, 0, 0, 0)
+  }
 }
 
 test "repairs cover, partly cover and close just the defects that a plain version does" (
@@ -787,17 +794,16 @@ test "repairs cover, partly cover and close just the defects that a plain versio
     before = track(series[..count], 50)[0]
     after = track(series[..count + 1], 50)[0]
     var expected = copy before.repairs
-    for repair in element.repairs.sorted_by(
-      one => (one.date, one.stretch.from, one.stretch.to, Int(one.kind))
-    ) {
+    for repair in element.repairs.sorted_by(plain_order) {
+      :mending(kind, stretch) = repair.work else panic("no element is replaced")
       rows_before = expected.size
-      widened = span(max(0, repair.stretch.from - 50), repair.stretch.to + 50)
+      widened = span(max(0, stretch.from - 50), stretch.to + 50)
       for defect in before.defects {
-        if defect.kind != repair.kind or covered.has(defect.id) { continue }
+        if defect.kind != kind or covered.has(defect.id) { continue }
         if not examined_points(defect.stretch, [widened]).has(false) {
           _ = covered.add(defect.id)
           expected.push(Applied { repair, effect: :covered(defect.id) })
-        } else if examined_points(defect.stretch, [repair.stretch]).has(true) {
+        } else if examined_points(defect.stretch, [stretch]).has(true) {
           expected.push(Applied { repair, effect: :partial(defect.id) })
         }
       }
