@@ -40,6 +40,7 @@ fn remark_text(remark: Remark) -> Text {
     :in_parts(count) => "in {count} parts"
     :absent_on(date) => "not there on {date}"
     :first_look => "stretch not fully examined before"
+    :replaced_on(date) => "new since replacement on {date}"
     :new_ground(date) => "partly where nobody looked on {date}"
     :below_parts => "smaller than its parts"
     :near(ids) => "near {ids.map(name_of).join(", ")}"

@@ -9,6 +9,7 @@ pub type Remark =
   | in_parts(Int)  // It was recorded in this many parts, which were joined.
   | absent_on(time.Date)  // It's new, and this is when its stretch was last examined.
   | first_look  // It may be old, since no earlier inspection examined all of its stretch.
+  | replaced_on(time.Date)  // It's new since its element was replaced on this date.
   | new_ground(time.Date)  // It now reaches where nobody looked on the date its growth counts from.
   | below_parts  // A merger is smaller than its parts were, so one may have been repaired instead.
   | near(List<Id>)  // It appeared or vanished within the tolerance of these defects.
@@ -34,9 +35,11 @@ fn neighbors(
   if ids.is_empty() { [] } else { [:near(ids)] }
 }
 
-fn origin(stretch: Stretch, earlier: Coverage) -> Remark {
-  var remark = Remark.first_look
+fn origin(stretch: Stretch, earlier: Coverage, replaced_on: time.Date?) -> Remark {
+  var remark: Remark = if replaced_on is some(day) { :replaced_on(day) } else { :first_look }
   for date, examined in earlier {
+    // An inspection on the day of a replacement saw the old element.
+    if replaced_on is some(day) and date <= day { continue }
     if stretch.is_wholly_in(examined) { remark = :absent_on(date) }
   }
 
@@ -101,6 +104,7 @@ pub fn on_latest(
   all: [Defect],
   sites: [RepairSite],
   earlier: Coverage,
+  replaced_on: time.Date?,
   tolerance: Millimetres,
 ) -> List<Remark> {
   match defect.latest() {
@@ -109,7 +113,7 @@ pub fn on_latest(
       back = ids_at(sites, finding.kind, site => site.is_near(finding.stretch, tolerance))
       if not back.is_empty() { return parts_of(finding) + [:back(back, finding.size)] }
       parts_of(finding)
-        + [origin(finding.stretch, earlier)]
+        + [origin(finding.stretch, earlier, replaced_on)]
         + neighbors(defect, all, tolerance, other => other.latest() is not :first_seen(_))
     }
     :found_again(reading) => parts_of(reading.finding)

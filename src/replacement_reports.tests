@@ -149,3 +149,126 @@ test "damage can come back before a replacement, and on the new element after it
   expect report.contains("100 mm    first seen [back after repair of D1]\n")
   expect report.contains("50 mm    first seen [back after repair of D3]\n")
 }
+
+test "a crack on the new element is new, and other elements are tracked as before" {
+  expect panel_report([
+    "examined 0..6000; crack 1000..1900 900mm;"
+      + "element Beam 1; examined 0..6000; crack 1000..1300 300mm",
+    "examined 0..6000; crack 1200..1600 400mm; replaced 2020-09-15;"
+      + "element Beam 1; examined 0..6000; crack 1000..1400 400mm",
+  ]) == """
+    B: 2 inspections from 2019-06-01 to 2021-06-01, tolerance 50 mm
+    2 open defects (0 wholly or partly unseen), 0 merged into others, 0 presumed repaired, 1 repaired (0 came back), 0 ambiguous matches
+
+    GROWING, FASTEST FIRST
+                                            latest      overall  measured
+      D2  Beam 1  crack at 1000..1400  +50.0 mm/yr  +50.0 mm/yr  2021-06-01
+
+    FIRST SEEN AT THE LAST INSPECTION
+      D3  Panel 4  crack at 1200..1600  400 mm [new since replacement on 2020-09-15]
+
+    REPAIRS
+      D1  Panel 4  2020-09-15  element replaced  checked 2021-06-01
+
+    HISTORIES
+      D1  Panel 4, crack: repaired
+        2019-06-01  1000..1900  900 mm    first seen
+        2020-09-15                        element replaced
+        2021-06-01                        examined after its repair
+
+      D3  Panel 4, crack: open
+        2021-06-01  1200..1600  400 mm    first seen [new since replacement on 2020-09-15]
+
+      D2  Beam 1, crack: open
+        2019-06-01  1000..1300  300 mm    first seen
+        2021-06-01  1000..1400  400 mm    +100 mm since 2019-06-01 (+50.0 mm/yr)
+        overall +100 mm since 2019-06-01 (+50.0 mm/yr)
+
+    """
+}
+
+test "a replacement closes a presumed repaired defect, and ends a repaired one's returns" {
+  expect panel_report([
+    "examined 0..6000; crack 1000..1300 300mm; crack 3000..3400 400mm",
+    "examined 0..6000; repair crack 3000..3400 2020-09-15",
+    "examined 0..6000; replaced 2022-04-01; crack 1000..1300 300mm; crack 3000..3200 200mm",
+  ]) == """
+    B: 3 inspections from 2019-06-01 to 2023-06-01, tolerance 50 mm
+    2 open defects (0 wholly or partly unseen), 0 merged into others, 0 presumed repaired, 2 repaired (0 came back), 0 ambiguous matches
+
+    FIRST SEEN AT THE LAST INSPECTION
+      D3  Panel 4  crack at 1000..1300  300 mm [new since replacement on 2022-04-01]
+      D4  Panel 4  crack at 3000..3200  200 mm [new since replacement on 2022-04-01]
+
+    REPAIRS
+      D2  Panel 4  2020-09-15  crack at 3000..3400  checked 2021-06-01
+      D1  Panel 4  2022-04-01  element replaced     checked 2023-06-01
+
+    HISTORIES
+      D1  Panel 4, crack: repaired
+        2019-06-01  1000..1300  300 mm    first seen
+        2021-06-01                        not recorded, though its stretch was examined
+        2022-04-01                        element replaced
+        2023-06-01                        examined after its repair
+
+      D2  Panel 4, crack: repaired
+        2019-06-01  3000..3400  400 mm    first seen
+        2020-09-15  3000..3400            repair recorded
+        2021-06-01                        examined after its repair
+
+      D3  Panel 4, crack: open
+        2023-06-01  1000..1300  300 mm    first seen [new since replacement on 2022-04-01]
+
+      D4  Panel 4, crack: open
+        2023-06-01  3000..3200  200 mm    first seen [new since replacement on 2022-04-01]
+
+    """
+}
+
+test "a replacement that covers no defect has a row, and still marks new ones" {
+  expect panel_report([
+    "examined 0..6000",
+    "examined 0..6000; replaced 2020-09-15; crack 500 120mm",
+  ]) == """
+    B: 2 inspections from 2019-06-01 to 2021-06-01, tolerance 50 mm
+    1 open defect (0 wholly or partly unseen), 0 merged into others, 0 presumed repaired, 0 repaired (0 came back), 0 ambiguous matches
+
+    FIRST SEEN AT THE LAST INSPECTION
+      D1  Panel 4  crack at 500  120 mm [new since replacement on 2020-09-15]
+
+    REPAIRS
+      -  Panel 4  2020-09-15  element replaced  covers no known defect
+
+    HISTORIES
+      D1  Panel 4, crack: open
+        2021-06-01  500  120 mm    first seen [new since replacement on 2020-09-15]
+
+    """
+}
+
+// Returns the marks on a crack at 1000..1200 that's first seen at the last visit.
+fn marks_after(visits: [Str], last: Str = "") -> Text {
+  final = "{whole} crack 1000..1200 200mm; {last}"
+  report = panel_report(visits + [final[..]])
+  rest =
+    report.cut_text("1000..1200  200 mm    first seen").1 else panic("it isn't new in {report}")
+  rest.lines()[0].trim()
+}
+
+test "a defect is new since the latest replacement, unless all of its stretch was examined since" {
+  since = "[new since replacement on 2020-09-15]"
+  expect marks_after([whole, each("", "examined 0..1199;") + "replaced 2020-09-15"]) == since
+  expect marks_after([whole, "replaced 2020-09-15", whole, ""]) == "[not there on 2023-06-01]"
+  expect marks_after([whole, whole + "replaced 2020-09-15"], "replaced 2021-06-01")
+    == "[new since replacement on 2021-06-01]"
+  expect marks_after(
+    ["", "replaced 2020-09-15; examined 1250..6000; crack 1250 9mm"],
+    "crack 1250 9mm",
+  ) == "{since} [near D1]"
+}
+
+test "a replacement in the first file marks only later defects" {
+  expect marks_after([], "replaced 1990-01-01") == ""
+  expect marks_after(["replaced 1990-01-01"]) == "[new since replacement on 1990-01-01]"
+  expect marks_after([whole + "replaced 1990-01-01"]) == "[not there on 2019-06-01]"
+}

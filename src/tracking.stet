@@ -503,11 +503,13 @@ fn ElementHistory.add_inspection(
     @add_visit(Visit.of(date, kind, element), tolerance, edit next_id)
   }
 
-  present = found_since(@replaced_on(), @defects)
+  replaced_on = @replaced_on()
+  present = found_since(replaced_on, @defects)
   sites = remarks.repair_sites(present)
   for defect in @defects {
     if defect.updated_on() != date { continue }
-    @remarks[(defect.id, date)] = remarks.on_latest(defect, present, sites, @coverage, tolerance)
+    @remarks[(defect.id, date)] =
+      remarks.on_latest(defect, present, sites, @coverage, replaced_on, tolerance)
   }
 
   @coverage[date] = element.examined
