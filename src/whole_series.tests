@@ -5,6 +5,7 @@ import ./defects { Defect, Event }
 import ./helpers { new_year, span }
 import ./inspections { Element, Finding, Inspection, Kind, Repair }
 import ./repairs { Applied }
+import ./remarks { Remark }
 import ./report
 import ./stretches { Stretch }
 import ./tracking { ElementHistory, track }
@@ -777,6 +778,31 @@ fn mended_series(seed: u64) -> List<Inspection> {
   series
 }
 
+// Returns a mended series in which the beam is often replaced, at times on the day of a repair or
+// of the previous inspection.
+fn replaced_series(seed: u64) -> List<Inspection> {
+  var series = mended_series(seed), rng = random.new(~seed)
+  for index, edit visit in series {
+    if not rng.chance(0.3) { continue }
+    date = time.Date.of(1999 + index, rng.between(1, 2), 1) else panic("that's a date")
+    replacement = Repair { work: :replacement, date, label: "N{index}", line_number: 9 }
+    visit.elements[0].repairs.insert(0, replacement)
+  }
+
+  series
+}
+
+// Returns the index of the latest inspection that lists a replacement, and that replacement's date.
+fn last_replacement(series: [Inspection]) -> (Int, time.Date)? {
+  for index, visit in reverse series {
+    for repair in visit.elements[0].repairs {
+      if repair.work is :replacement { return (index, repair.date) }
+    }
+  }
+
+  none
+}
+
 fn plain_order(repair: Repair) -> (time.Date, Bool, Int, Int, Int) {
   match repair.work {
     :mending(kind, stretch) => (repair.date, false, stretch.from, stretch.to, Int(kind))
@@ -787,7 +813,7 @@ fn plain_order(repair: Repair) -> (time.Date, Bool, Int, Int, Int) {
 test "repairs cover, partly cover and close just the defects that a plain version does" (
   seed: u64,
 ) {
-  series = mended_series(seed)
+  series = each(mended_series(seed), replaced_series(seed))
   var covered = Set<Int>()
   for count in 1..series.size {
     element = series[count].elements[0]
@@ -795,11 +821,17 @@ test "repairs cover, partly cover and close just the defects that a plain versio
     after = track(series[..count + 1], 50)[0]
     var expected = copy before.repairs
     for repair in element.repairs.sorted_by(plain_order) {
-      :mending(kind, stretch) = repair.work else panic("no element is replaced")
       rows_before = expected.size
-      widened = span(max(0, stretch.from - 50), stretch.to + 50)
       for defect in before.defects {
-        if defect.kind != kind or covered.has(defect.id) { continue }
+        if covered.has(defect.id) { continue }
+        :mending(kind, stretch) = repair.work else {
+          _ = covered.add(defect.id)
+          expected.push(Applied { repair, effect: :covered(defect.id) })
+          continue
+        }
+
+        if defect.kind != kind { continue }
+        widened = span(max(0, stretch.from - 50), stretch.to + 50)
         if not examined_points(defect.stretch, [widened]).has(false) {
           _ = covered.add(defect.id)
           expected.push(Applied { repair, effect: :covered(defect.id) })
@@ -831,9 +863,10 @@ fn has_middle_of(stretch: Stretch, defect: Defect) -> Bool {
 }
 
 test "damage is marked as back just where a plain version of the rule says" (seed: u64) {
-  series = mended_series(seed)
+  series = each(mended_series(seed), replaced_series(seed))
   for count in 1..series.size {
     date = series[count].date
+    new_from = series[last_replacement(series[..count + 1])?.0 else 0].date
     known = track(series[..count], 50)[0].defects
     after = track(series[..count + 1], 50)[0]
     for defect in after.defects {
@@ -843,6 +876,7 @@ test "damage is marked as back just where a plain version of the rule says" (see
       back = after.defects.filter(mended => {
         site = mended.stretch
         if not mended.is_covered or mended.kind != finding.kind { return false }
+        if mended.history[0].date < new_from { return false }
         if sources.is_empty() {
           return max(site.from, found.from) - min(site.to, found.to) <= 50
         }
@@ -864,7 +898,7 @@ test "damage is marked as back just where a plain version of the rule says" (see
 test "the report shows each repair's rows and lines once, in any order of a file's lines" (
   seed: u64,
 ) {
-  var series = mended_series(seed)
+  var series = each(mended_series(seed), replaced_series(seed))
   text = report_with(series)
   applied = track(series, 50)[0].repairs
   histories = rows_under(text, "HISTORIES")
@@ -876,4 +910,88 @@ test "the report shows each repair's rows and lines once, in any order of a file
 
   for edit visit in series { visit.elements[0].repairs.reverse() }
   expect report_with(series) == text
+}
+
+// Returns the remarks on the defects from number `first` on, renumbered so that it's D1.
+fn remarks_from(first: Int, beam: ElementHistory) -> List<(Int, time.Date, Remark)> {
+  var found = List<(Int, time.Date, Remark)>()
+  shift = first - 1
+  for (id, date), marks in beam.remarks {
+    if id < first { continue }
+    for mark in marks {
+      found.push(
+        (
+          id - shift,
+          date,
+          match mark {
+            :near(ids) => :near(ids.map(other => other - shift))
+            :back(ids, size) => :back(ids.map(other => other - shift), size)
+            :overlooked(other, closed_on) => :overlooked(other - shift, closed_on)
+            else => mark
+          },
+        )
+      )
+    }
+  }
+
+  found
+}
+
+test "a new element is matched, measured and marked as if the old one had had no defects" (
+  seed: u64,
+) {
+  series = replaced_series(seed)
+  (index, _) = last_replacement(series) else return
+  var spotless = copy series
+  for edit visit in spotless[..index] { visit.elements[0].findings.clear() }
+
+  beam = track(series, 50)[0]
+  fresh = track(spotless, 50)[0]
+  is_new = beam.defects.map(defect => defect.history[0].date >= series[index].date)
+  new_element = ElementHistory {
+    name: "Beam",
+    defects: beam.defects[is_new.find(true) else is_new.size..],
+    doubts: beam.doubts.filter(doubt => doubt.date >= series[index].date),
+  }
+
+  old_count = with_absorbed(beam.defects).size - with_absorbed(new_element.defects).size
+  expect decisions(new_element) == decisions(fresh)
+  expect remarks_from(old_count + 1, beam) == remarks_from(1, fresh)
+}
+
+test "a new defect's origin is marked as a plain version of the rule says" (seed: u64) {
+  series = replaced_series(seed)
+  beam = track(series, 50)[0]
+  for defect in with_absorbed(beam.defects) {
+    first = defect.history[0]
+    finding = finding_in(first.event) else panic("a history begins with a finding")
+    index = first.date.year - 2000
+    replacement = last_replacement(series[..index + 1])
+    looked = series[replacement?.0 else 0..index].last_where(
+      visit => not examined_points(finding.stretch, visit.elements[0].examined).has(false)
+    )
+
+    marks = beam.remarks[(defect.id, first.date)]
+    origins = marks.filter(mark => mark is :absent_on(_) | :replaced_on(_) | :first_look)
+    if index == 0 or marks.any(mark => mark is :back(_, _)) {
+      expect origins == []
+    } else if looked is some(visit) {
+      expect origins == [:absent_on(visit.date)]
+    } else if replacement is some((_, date)) {
+      expect origins == [:replaced_on(date)]
+    } else {
+      expect origins == [:first_look]
+    }
+  }
+}
+
+test "a replacement changes nothing on another element" (seed: u64, other_seed: u64) {
+  pier = mended_series(other_seed)
+  beam = replaced_series(seed)
+  together = List.filled_by(5, index => Inspection {
+    ..beam[index],
+    elements: [beam[index].elements[0], Element { ..pier[index].elements[0], name: "Pier" }],
+  })
+
+  expect decisions(track(together, 50)[1]) == decisions(track(pier[..5], 50)[0])
 }

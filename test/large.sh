@@ -73,3 +73,12 @@ mv repaired mended/3.txt
 expect_count 1 '0 presumed repaired, 20000 repaired (20000 came back), 0 ambiguous'
 expect_count 20000 'overlooked on 1991-01-01]'
 expect_count 20000 'repaired, back as D'
+
+# Every element of the viaduct is replaced, and the new ones crack in just the same places.
+generate renewed 4 1000 20 500
+awk '{ print } /^element/ { print "replaced 1991-06-01" }' renewed/2.txt > replaced
+mv replaced renewed/2.txt
+"$PROGRAM" --tolerance 50 renewed/*.txt > out
+expect_count 1 '0 presumed repaired, 20000 repaired (0 came back), 0 ambiguous'
+expect_count 20000 'first seen [new since replacement on 1991-06-01]'
+expect_count 20000 'overall +1 mm since 1992-01-01'
