@@ -481,6 +481,33 @@ spec fn is_carried_on(
   }
 }
 
+// Growth is never counted across a replacement. At the inspection that lists one, every known
+// defect is covered, and a covered one stays so, is never recorded again and keeps its rates. Even
+// then it isn't newly closed where nobody looked.
+pub proof fn replacement_ends_growth(
+  now: ElementHistory,
+  was: ElementHistory,
+  date: time.Date,
+  examined: [Stretch],
+  repairs_done: [Repair],
+  tolerance: Int,
+) {
+  require is_carried_on(now, was, date, examined, repairs_done, tolerance)
+  claim every known in was.defects {
+    if known.is_covered or any repair in repairs_done { repair.work is :replacement } {
+      any after in now.defects {
+        after.id == known.id
+          and after.is_covered
+          and after.recorded_on == known.recorded_on
+          and after.trend == known.trend
+          and (after.is_open()
+            or known.is_repaired()
+            or stretches.looked_at_all(examined, known.stretch))
+      }
+    }
+  }
+}
+
 fn ElementHistory.add_inspection(
   edit self,
   date: time.Date,
