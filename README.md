@@ -61,6 +61,8 @@ Each inspection is a UTF-8 text file, with its own date.
 - A `repair` has a kind, a position, a date and an optional label. The position may be a point, and
   needn't have been examined. The date must be before this inspection, and not before the previous
   one.
+- `replaced 2020-09-15 new precast panel` says that the whole element was replaced. Its date follows
+  the rules for a repair's, and its label is optional. An element has at most one in a file.
 - A file needs no `end` line. So **a file that's cut short can close defects**: if it stops at the end
   of a line, it's accepted, and the defects that are lost from its last element may be presumed
   repaired.
@@ -173,6 +175,24 @@ the totals gain a count such as `1 repaired (0 came back)`. Those that came back
 - An unrecorded repair looks like an oversight. Damage that returns there continues the old history,
   so it may show as shrinking, and a neighbor that absorbs the old defect shows too little growth.
 
+## Replaced elements
+A `replaced` line is a repair that covers every tracked defect on its element, of both kinds. It
+applies among the file's repairs by date, after any of the same date, so a defect that a repair
+already covers keeps that repair. The histories, the REPAIRS section and the totals show it like any
+other repair:
+
+    D1  Panel 4  2020-09-15  element replaced  checked 2021-06-01
+
+- The old defects close as `repaired` at that inspection, **if it examined their ground**, as in
+  step 5. So list the new element's `examined` stretches too. A defect whose ground was skipped is
+  open, unseen and `not checked` until a later inspection examines it.
+- Checked or not, an old defect is never matched again, and nothing on the new element is marked as
+  near it or as back after its repair.
+- A defect that's first seen afterward is marked `[new since replacement on 2020-09-15]`, with the
+  latest replacement's date, in place of "not there" or "not fully examined". It's still marked "not
+  there" if an earlier inspection examined all of its stretch on the new element. The first
+  inspection's lines have no marks.
+
 ## What's proved, and what's tested
 The numbers are those of the rules in NOTES.md. The proofs start from the inspections as they were
 read, and end at the histories and doubts that the report is made from. They don't show that a run
@@ -182,10 +202,10 @@ finishes.
 - Each open defect is found again, absorbed or recorded as absent, and keeps its history. So is a
   presumed repaired one that's matched, merged, listed as ambiguous or covered. Any other closed
   defect is left alone (6, 13).
-- A known defect becomes covered just when one of the file's repairs covers it. From then on it's
-  never found again or absorbed, and its rates don't change (11).
+- A known defect becomes covered just when one of the file's repairs covers it, or the file replaces
+  its element. From then on it's never found again or absorbed, and its rates don't change (11, 14).
 - A known defect only closes as repaired if it's covered, at the inspection that lists its repair or
-  a later one. A repair line is only accepted if it's dated before its inspection (12).
+  replacement, or a later one. Either line is only accepted if it's dated before its inspection (12).
 - A defect is only closed if it isn't listed as ambiguous, and the file lists as examined all of its
   last known stretch, and all the ground within the tolerance that was examined when it was last
   recorded. If none of an open defect was examined, or its element is left out, it stays open as
@@ -240,12 +260,16 @@ that.
   as ambiguous (3). That test has exact positions and no growth.
 - That an overlooked crack is the one that's matched or merged, so that none of its length is new or
   fresh growth, on a simulated beam that's fully examined, with exact positions (13).
-- Which repair is listed for which defect, which repairs are partial, and when damage is back, against
-  plain versions of the rules. That a repair isn't older than the previous inspection.
+- Which repair or replacement is listed for which defect, which repairs are partial, when damage is
+  back and when it's new since a replacement, against plain versions of the rules. That a repair or a
+  replacement isn't older than the previous inspection.
+- That a new element is matched, measured and marked as if the old one had had no defects, and that a
+  replacement changes nothing on another element (15).
 - That labels, the order of a file's lines and the other elements change nothing (4, 5).
 - Reading the files, comparing names, the rates, the marks, which defects are listed as growing,
   and the report's text.
 
-Thirty inspections of 20,000 defects take about 2 seconds and 600 MB. Memory grows with the square
-of the largest group of defects that are linked by being within the tolerance of one another, such
-as a long crack and all that cross it. 2,000 take 400 MB, and 5,000 take 2 GB.
+Thirty inspections of 20,000 defects take about 2 seconds and 600 MB, or 7 seconds and 1.4 GB if
+every element is replaced each time. Memory grows with the square of the largest group of defects
+that are linked by being within the tolerance of one another, such as a long crack and all that
+cross it. 2,000 take 400 MB, and 5,000 take 2 GB.
