@@ -51,3 +51,69 @@ README.md and NOTES.md have today's rules.
   +400 mm and -400 mm. Both are listed as ambiguous.
 - **A long crack that 5,000 others cross takes 2 GB and 7 to 11 seconds.** Memory grows with the
   square of their number.
+
+## 2027-01-06: second review, after repairs and replacements
+I read the spec, the code and its claims, and ran the built program on:
+- cases made by hand where partial measurements, mergers, repairs and replacements meet;
+- 20,000 generated series with known growth, and 6,000 arbitrary ones with repairs and replacements.
+  None crashed or counted growth across a replacement. In the 6,000, neither the order of a file's
+  lines nor an old element's defects changed a new element's histories;
+- wrong and boundary dates, control characters, a byte-order mark, other line ends and encodings, a
+  link, a pipe, the same file twice, and 4,000 cracks with 2,000 gaps (0.4 seconds).
+
+In the examples, the tolerance is 50 and inspections are on June 1. A crack's size is its length
+unless it's given, and 0..6000 is examined unless it says otherwise.
+
+### Bugs, worst first
+None is fixed yet.
+1. **An absorbed crack's recorded length counts as fresh growth.**
+   - Input: in 2019, 1000..1300 and 2000..2300. In 2021, with only 0..2290 examined, 1000..1300 and
+     1320..2290. In 2023, 1000..2290.
+   - Right: 1,270 mm was recorded in 2021 and 1,290 mm in 2023, so at most 20 mm is fresh since 2021
+     (SPEC.md, rule 2). "+690 mm since 2019" would also be true.
+   - Got: `merged with D2 (300 mm); fresh growth +690 mm since 2021-06-01 (+345.2 mm/yr)`, and that
+     rate in the growing list, with no mark. NOTES.md's rules give this size and this date, but
+     together they state something that the files rule out.
+2. **A partly repaired crack that merges is called repaired, and its remainder is fresh growth.**
+   - Input: in 2019, 1000..3000 and 3100..3300. In 2021, `repair crack 1000..2700 2020-01-01`, and a
+     crack at 2700..3300.
+   - Right: a merger with both histories, or at least a doubt (SPEC.md, rule 2). The unrepaired
+     2700..3000 is still recorded, and only 100 mm is new. With an inspection between the repair and
+     the merger, the program does show a merger and +100 mm.
+   - Got: D1 is `presumed repaired` and `[near D2]`, though its repair is listed as `partial`. D2 has
+     `+400 mm` (+199.9 mm/yr) with no mark. There's no merger and no ambiguous match. This follows
+     README.md's step 3, but isn't among its limits.
+3. **A second partial look wipes out growth that's already known.**
+   - Input: in 2019, 2000..2300. In 2021, with only 0..2290 examined, 1320..2290. In 2023, with only
+     1980..2290 examined, 1980..2290.
+   - Right: it has still grown by at least 670 mm since 2019, as its 2021 line says. Nothing in 2023
+     goes against that. If only 2000..2290 is examined and recorded then, the program keeps the 670.
+   - Got: `overall at least +10 mm since 2019-06-01`. Both rates in the growing list fall from at
+     least +334.8 to at least +2.5 mm/yr, so it ranks below a crack that grows by 5 mm a year.
+4. **A closed crack is listed with a size that's out of date.**
+   - Input: 2019 and 2021 as in bug 3. In 2023, nothing is recorded.
+   - Right: it was at least 970 mm when it was last seen.
+   - Got: `crack at 1320..2300  was 300 mm`, which is 2021's stretch with 2019's size.
+
+### For the owner to decide
+I ran each of these. All but the first are named in README.md or NOTES.md. The limits that were
+settled after the first review aren't repeated.
+- **A crack that grows up to unexamined ground counts as fully measured.** 680..830, and then 630..900
+  with only 0..900 examined, is +120 mm with no "at least" and no mark. It may run on much further.
+- **A partial repair can hide fast growth.** 1000..3000, a repair of 1000..2000, and then 2000..3900.
+  The tip has moved 900 mm, but it shows -100 mm and isn't listed as growing.
+- **Two repairs that together mend a crack hide its return.** 1000..2000, repairs of 1000..1500 and
+  1500..2000, and then 1000..1900 five months later. It shows -100 mm and `0 came back`.
+- **A crack that's gone can cancel a neighbor's growth.** 1000..3000 and one across at 2000 (300 mm),
+  which is gone next time. When the first then grows to 3200, it shows a merger with -100 mm, and
+  isn't listed as growing.
+- **Parts that overlap by 10 mm spoil the overall rate for good.** 1000..1600, then 980..1310 and
+  1300..1640, then 950..1700. It grew by 150 mm, but shows -190 mm overall, marked as ambiguous.
+- **An untouched neighbor makes a good repair look failed.** 1000..2000 and one across at 2040
+  (100 mm). The first is repaired a month before the second is recorded again. Both are `back`, at
+  "at least +1178.2 mm/yr".
+- **A replaced element's cracks can stay in the growing list** (NOTES.md's open question). If the new
+  element isn't examined, even a crack that was presumed repaired is open and listed again. One at
+  5500..5990 stays listed for good if the new element is 0..5995, though it lies inside that.
+- **A true replacement date can be refused.** If 2021 didn't examine the element, 2023's
+  `replaced 2020-01-01` exits with 1. The line has to be added to 2021's file.
