@@ -194,53 +194,59 @@ other repair:
   inspection's lines have no marks.
 
 ## What's proved, and what's tested
-The numbers are those of the rules in NOTES.md. The proofs start from the inspections as they were
-read, and end at the histories and doubts that the report is made from. They don't show that a run
-finishes.
+The numbers in parentheses are the rules in NOTES.md that a line bears on. It may prove only part of
+a rule. The proofs start from the inspections as they were read, and end at the histories and
+ambiguous matches that the report is made from. They don't show that a run finishes.
 
 **Proved, for every inspection of any series:**
-- Each open defect is found again, absorbed or recorded as absent, and keeps its history. So is a
-  presumed repaired one that's matched, merged, listed as ambiguous or covered. Any other closed
-  defect is left alone (6, 13).
+- Each open defect is found again, absorbed or recorded as absent, and keeps its history. The same
+  goes for a presumed repaired one that's matched, merged, listed as ambiguous or covered by a repair.
+  Any other closed defect is left alone (6, 13).
 - A known defect becomes covered just when one of the file's repairs covers it, or the file replaces
   its element. From then on it's never found again or absorbed, and its rates don't change (11, 14).
-- A known defect only closes as repaired if it's covered, at the inspection that lists its repair or
-  replacement, or a later one. Either line is only accepted if it's dated before its inspection (12).
-- A defect is only closed if it isn't listed as ambiguous, and the file lists as examined all of its
-  last known stretch, and all the ground within the tolerance that was examined when it was last
+- A known defect only closes as `repaired` if it's covered (12).
+- A defect is only closed if it isn't listed as ambiguous, and its ground was examined. That's all of
+  its last known stretch, and whatever was examined within the tolerance of it when it was last
   recorded. If none of an open defect was examined, or its element is left out, it stays open as
   unseen (1, 3, 12).
 - A defect is only matched or merged if somebody looked at some of it, and with a finding of its own
   kind that's within the tolerance (1, 4).
 - For each kind and date, the sizes in the histories add up to the sizes in the files, and no defect
   is in the histories twice (6).
-- Growth is the new size less the earlier sizes of all the defects that were found to have merged.
-  A partial measurement of a known defect never becomes the size that later growth is counted
-  from (2, 13).
+- Growth is the new size less the last fully measured sizes of the defect and of all that were found
+  to have merged with it (2, 13). The date that it's counted from isn't proved. **A merger's fresh
+  growth can be far too high** if one of its cracks was last measured only in part (REVIEWS.md, second
+  review, bug 1).
 - The inspections are sorted into one order, by date, however the files are named (5).
 
+These rely on two things that are only tested. One is that a new defect starts with its recorded
+position and size, and isn't covered. The other is that a measurement is judged full or partial by
+the stretches that its own file lists as examined. Once it's judged partial, it's proved that later
+growth isn't counted from it.
+
 **Proved of matching, once parts have been joined:**
-- A defect isn't closed while a finding within the tolerance of it is listed as new. That's listed
-  as ambiguous instead (3).
-- A matched defect is listed with each neighbor's finding that has newly covered its middle, as in
-  step 4, and that rule lists nothing else (3).
-- No sliver absorbs or is absorbed (8).
+- A defect doesn't become presumed repaired while a finding within the tolerance of it is listed as
+  new. That's listed as ambiguous instead (3).
+- A matched defect is listed as ambiguous with each neighbor's finding that has newly covered its
+  middle, as in step 4, and that rule lists nothing else (3).
+- No sliver (step 3) absorbs or is absorbed (8).
 - A defect is only absorbed by the rule in step 3. Where that rule holds, the defect is absorbed,
   unless it was matched to some other finding, or a merger with a sliver in it is listed as ambiguous
-  instead (2).
-- Ambiguity is listed if two defects score within 5 for one finding, or two findings for one defect,
-  and the loser is left unmatched. So it is if two findings score within 5 to have absorbed one
-  defect. Two defects that have merged whichever wins aren't listed (3).
+  instead (2). **That rule can miss a real merger** after a partial repair (REVIEWS.md, second review,
+  bug 2).
+- If two defects score within 5 points for one finding, or two findings for one defect, and the loser
+  is left unmatched, that's listed as ambiguous. So are two findings that score within 5 points to
+  have absorbed one defect. Two defects that would merge whichever of them won aren't listed (3).
 
-The last two don't cover a finding that's a fragment of the defect, or one that's at its tip while
-another is on its middle. They also take the scores as given. Of those, it's only proved that equal
-stretches score 100, two points score over 50, and neither side is favored.
+The last two don't promise a merger or a listing for a finding that's a fragment of the defect, or
+that's at its tip while another is on its middle. They also take the scores as given. Of the scores,
+it's only proved that equal stretches get 100, two points get over 50, and neither side is favored.
 
 **Proved of joining:** the possible parts are exactly those that the rule describes, and joining
 doesn't change the total size (6, 7). That the right findings are joined is only tested.
 
-**Proved of the step that applies their answers:** it adds a doubt for each tie that matching found,
-and for each of joining's unless that match was made, and it adds no others (10).
+**Proved of recording ties:** each tie that matching found is recorded as ambiguous. So is each that
+joining found, unless that match was made. That step records no others (10).
 
 **Checked on every call:** a finding has at most one matched defect, and a defect at most one
 matched finding. The solvers that give the pairing have no proof, and the program stops if one breaks
@@ -250,7 +256,7 @@ that.
 - That the pairing is the best one, that sizes only settle exact ties and hide none (9), and the ties
   that run through a chain of matches, against a search of every pairing. Mergers that depend on a
   tie, by matching the same cracks in both orders.
-- That a defect is only in doubt with a finding that's within the tolerance of it (10).
+- That a defect is only ambiguous with a finding that's within the tolerance of it (10).
 - That the rules for matching give the true growth and mergers, on a simulated cracking beam. It has
   positions that are off by up to half the tolerance, and cracks that run across it. Where stretches
   are skipped, the test is only that no crack is closed, shrinks or is new twice.
@@ -262,7 +268,8 @@ that.
   fresh growth, on a simulated beam that's fully examined, with exact positions (13).
 - Which repair or replacement is listed for which defect, which repairs are partial, when damage is
   back and when it's new since a replacement, against plain versions of the rules. That a repair or a
-  replacement isn't older than the previous inspection.
+  replacement is refused if it's older than the previous inspection. The code that reads its line is
+  proved to refuse a date that's too late.
 - That a new element is matched, measured and marked as if the old one had had no defects, and that a
   replacement changes nothing on another element (15).
 - That labels, the order of a file's lines and the other elements change nothing (4, 5).
