@@ -117,3 +117,69 @@ settled after the first review aren't repeated.
   5500..5990 stays listed for good if the new element is 0..5995, though it lies inside that.
 - **A true replacement date can be refused.** If 2021 didn't examine the element, 2023's
   `replaced 2020-01-01` exits with 1. The line has to be added to 2021's file.
+
+## 2027-01-06: third review, where the second didn't look
+The code is unchanged since the second review, so its four bugs stand and aren't repeated. I read the
+spec, the code and its claims, and ran the built program on:
+- cases made by hand where overlooked, long gone and new cracks meet, and where cracks overlap;
+- 15,000 arbitrary series, with tolerances of 0, 50 and 150. None crashed. Growth and counts stayed
+  the same when a series was moved to the largest positions, turned into corrosion, given an empty
+  inspection or had its `examined` lines cut up. Repeating the last inspection found bug 4;
+- 30,000 pairs of inspections measured from the other end, and 60,000 series of growing or merging
+  cracks with a stretch skipped, which found bug 3;
+- wrong tolerances, a full disk, comments and invisible characters in names, 1,000 overlapping cracks
+  (1 second) and 20,000 cracks on one element (1.4 seconds).
+
+In the examples, the tolerance is 50, and inspections are on June 1 of 2019, 2021 and 2023. A crack's
+size is its length unless it's given, and 0..6000 is examined unless it says otherwise.
+
+### Bugs, worst first
+None is fixed yet. Each follows README.md's steps, and in none is a match listed as ambiguous.
+1. **An overlooked crack loses its history to a small new one.**
+   - Input: in 2019, 1000..3000. In 2021, only a crack across at 2900 (80 mm). In 2023, that one and
+     1000..4000.
+   - Right: the long crack keeps its history, and has grown by 1,000 mm (rule 13), or at least there's
+     a doubt. If 2021 records nothing, the program does give +250.0 mm/yr.
+   - Got: D1 becomes the 80 mm crack, with `-1920 mm` and no mark. The 3,000 mm crack is `first seen`
+     in 2023, and nothing is listed as growing.
+   - Its earlier size can also be fresh growth. 1000..3000, then only 3020..3100, then 1000..3100
+     gives `+2020 mm since 2021-06-01`, and +1010.7 mm/yr in the growing list, with no mark.
+2. **Overlapping cracks that grow into one aren't merged, and one is called repaired.**
+   - Input: in 2019, 1000..3000 and 2400..3500, whose ends run side by side. In 2021, 1000..3500.
+   - Right: a merger with both histories and no fresh growth, or at least a doubt (SPEC.md, rule 2).
+     The one crack has just the ground that the two had. If the second starts at 2600, the program
+     does show a merger.
+   - Got: D2 is `presumed repaired` and `[near D1]`, though all of its stretch is still cracked. Its
+     last 500 mm is D1's growth, at +249.8 mm/yr with no mark.
+3. **A merger beside an unexamined gap is missed, and the absorbed length is fresh growth.**
+   - Input: in 2019, 1000..2000 and 2100..3320. In 2021, with 2600..3300 skipped, 1000..2600. The
+     second crack's far tip isn't seen, since 2019 put it 20 mm too far, which is within the tolerance.
+   - Right: a partly examined merger (SPEC.md, rule 2). 2100..2600 was already cracked, so only 100 mm
+     is new. If 2019 has 2100..3300, the program does show that merger.
+   - Got: D1 has `+600 mm` as a full measurement, and +299.8 mm/yr in the growing list, with no mark.
+     D2 is `not recorded, but its stretch was only partly examined`.
+4. **A crack is called "not there" on a date when it was recorded.**
+   - Input: in 2019, 1000..3000. In 2021, 1000..2400, 2400..3000 and one across at 2700 (100 mm). In
+     2023, the same three lines.
+   - Right: nothing changed. README.md warns that true parts can stay apart, but even then the report
+     shouldn't deny a line of 2021's file.
+   - Got: `crack at 2400..3000  600 mm [not there on 2021-06-01]` among the new defects, and
+     `-600 mm` for D1, whose 2021 line has both parts.
+
+### For the owner to decide
+I ran each of these. They follow from the rules in README.md or NOTES.md, but for the last.
+- **A crack can double and never be listed as growing.** 1000..2000, then 2000..3000 with only
+  2000..6000 examined, then 1000..3000. It shows a new defect, a merger and `overall 0 mm`. So it does
+  if 2021 examines everything, and writes the crack down as 1000..2000 and 2000..3000.
+- **A crack that's gone can take an unchanged neighbor's record.** Cracks across at 1000 (100 mm) and
+  1040 (900 mm). The first is gone in 2021, and 2023 adds one at 1080 (60 mm). The first is then
+  "overlooked" with +800 mm, and the second has -840 mm, with no doubt listed.
+- **A crack that's gone can hide a failed repair.** 1000..2000 and 2040..2200. The first has a repair,
+  and both are gone in 2021. In 2023, 1550..2000 lies wholly inside the repair, but is the second
+  crack, "overlooked". The repair stays `checked`, with `0 came back`.
+- **A quick second visit upsets the ranking.** If it's a week later, 5 mm of difference is
+  +260.9 mm/yr, and ranks above a crack that grew by 1,000 mm in the two years before.
+- **Names that look alike can be different elements.** `element Beam 1 # north`, or `Beam 1` with a
+  pasted zero-width space, isn't `Beam 1`. Its cracks are new, and the old ones are unseen.
+- **One odd line end can close a crack.** A lone carriage return, form feed or U+2028 after a crack
+  makes the next line part of its label. The crack on that line is presumed repaired.
