@@ -89,3 +89,65 @@ test "a defect that a tie reopened is marked once it's found" {
   expect report.contains("not matched, but may have been recorded [ambiguous]\n")
   expect report.contains("since 2019-06-01 (0.0 mm/yr) [D2 overlooked on 2021-06-01]\n")
 }
+
+test "an overlooked crack doesn't lose its history to a small new one across it" {
+  expect report_on([
+    "examined 0..6000; crack 1000..3000 2000mm",
+    "examined 0..6000; crack 2900 80mm",
+    "examined 0..6000; crack 2900 80mm; crack 1000..4000 3000mm",
+  ]) == """
+    B: 3 inspections from 2019-06-01 to 2023-06-01, tolerance 50 mm
+    2 open defects (0 wholly or partly unseen), 0 merged into others, 0 presumed repaired, 1 ambiguous match
+
+    GROWING, FASTEST FIRST
+                                             latest       overall  measured
+      D1  Beam 1  crack at 1000..4000  +250.0 mm/yr  +250.0 mm/yr  2023-06-01  [ambiguous]
+
+    AMBIGUOUS MATCHES
+      D1  Beam 1  2021-06-01  could equally be the crack at 2900 (80 mm), which is listed as D2
+
+    HISTORIES
+      D1  Beam 1, crack: open
+        2019-06-01  1000..3000  2000 mm    first seen
+        2021-06-01                         not matched, but may have been recorded [ambiguous]
+        2023-06-01  1000..4000  3000 mm    +1000 mm since 2019-06-01 (+250.0 mm/yr)
+        overall +1000 mm since 2019-06-01 (+250.0 mm/yr)
+
+      D2  Beam 1, crack: open
+        2021-06-01  2900  80 mm    first seen [not there on 2019-06-01] [near D1] [ambiguous]
+        2023-06-01  2900  80 mm    0 mm since 2021-06-01 (0.0 mm/yr)
+        overall 0 mm since 2021-06-01 (0.0 mm/yr)
+
+    """
+}
+
+test "an overlooked crack's length isn't the growth of a small new one at its tip" {
+  expect report_on([
+    "examined 0..6000; crack 1000..3000 2000mm",
+    "examined 0..6000; crack 3020..3100 80mm",
+    "examined 0..6000; crack 1000..3100 2100mm",
+  ]) == """
+    B: 3 inspections from 2019-06-01 to 2023-06-01, tolerance 50 mm
+    1 open defect (0 wholly or partly unseen), 1 merged into others, 0 presumed repaired, 1 ambiguous match
+
+    GROWING, FASTEST FIRST
+                                            latest     overall  measured
+      D1  Beam 1  crack at 1000..3100  +10.0 mm/yr  +5.0 mm/yr  2023-06-01  [ambiguous]
+
+    MERGERS
+      D1  Beam 1  2023-06-01  merged with D2 (80 mm); fresh growth +20 mm since 2021-06-01 (+10.0 mm/yr)
+
+    AMBIGUOUS MATCHES
+      D1  Beam 1  2021-06-01  could equally be the crack at 3020..3100 (80 mm), which is listed as D2
+
+    HISTORIES
+      D1  Beam 1, crack: open
+        2019-06-01  1000..3000  2000 mm    first seen
+        2021-06-01                         not matched, but may have been recorded [ambiguous]
+        2023-06-01  1000..3100  2100 mm    merged with D2 (80 mm); fresh growth +20 mm since 2021-06-01 (+10.0 mm/yr)
+        overall +20 mm since 2019-06-01 (+5.0 mm/yr)
+        D2  Beam 1, crack: merged into D1 by 2023-06-01
+          2021-06-01  3020..3100  80 mm    first seen [not there on 2019-06-01] [near D1] [ambiguous]
+
+    """
+}
