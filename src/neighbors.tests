@@ -1,0 +1,44 @@
+// Draws defects that lie on or beside one another, and checks their histories against what really
+// became of them. The tolerance is 50 mm.
+import random
+import ./helpers { beam_series, span }
+import ./inspections { Finding, Kind }
+import ./stretches { Millimetres }
+import ./tracking { ElementHistory, track }
+
+fn along(kind: Kind, from: Millimetres, to: Millimetres) -> Finding {
+  Finding { kind, stretch: span(from, to), size: to - from }
+}
+
+fn across(kind: Kind, at: Millimetres, size: Int) -> Finding {
+  Finding { kind, stretch: span(at, at), size }
+}
+
+// Tracks a beam that's fully examined at each visit.
+fn follow(visits: [List<Finding>]) -> ElementHistory {
+  var series = beam_series(visits.map(_ => "examined 0..20000"))
+  for index, edit visit in series { visit.elements[0].findings = visits[index] }
+  track(series, 50)[0]
+}
+
+test "an overlooked defect keeps its history, whatever small one appears across or beside it" (
+  kind: Kind,
+  seed: u64,
+) {
+  var rng = random.new(seed)
+  end = 5000 + rng.between(101, 3000)
+  long = along(kind, 5000, end)
+  size = rng.between(1, (long.size - 1) / 2)
+  space = rng.between(0, 50)
+  small = each(
+    across(kind, rng.between(4950, end + 50), size),
+    along(kind, end + space, end + space + size),
+    along(kind, 5000 - space - size, 5000 - space),
+  )
+
+  grown = along(kind, 5000 - rng.below(long.size / 2), end + rng.below(long.size / 2))
+  beam = follow([[long], [small], [small, grown]])
+  expect beam.defects.map(defect => defect.stretch) == [grown.stretch, small.stretch]
+  expect beam.defects[0].trend?.latest.amount == grown.size - long.size
+  expect beam.defects[1].trend?.latest.amount == 0
+}
