@@ -1,12 +1,11 @@
 # Notes
 
 ## Open question
-**Should a replacement close a defect whose stretch nobody examined?** The ticket for `replaced` says
-that its inspection closes all of the element's defects. But SPEC.md and rules 1 and 12 say that an
-unexamined defect is never reported as repaired, and the ticket doesn't lift them. So they're kept:
-such a defect gets its `element replaced` line and is never matched again, but is open, unseen and
-`not checked` until its ground is examined, as after a repair. If the new element is shorter than the
-old one, a defect beyond its end stays open until a file lists that ground as examined.
+**Should a fragment that's too small to be a candidate still be listed as a tie?** Rule 9 said that
+sizes never hide a tie, and the ticket on fragments only speaks of which pairing wins. I took "no
+candidate" to mean that it's in no pairing, so it can't tie. If 1000..3000 is followed by cracks
+across at 1100 (1500 mm) and 2900 (80 mm), the first is matched, and the second is new and
+`[near D1]`, but not ambiguous.
 
 ## Rules that must always hold
 1. A defect in a stretch nobody examined stays open and is marked as unseen. It's never reported as
@@ -21,7 +20,8 @@ old one, a defect beyond its end stays open until a file lists that ground as ex
 7. Parts that are joined give the same growth as one finding with their total size, at that
    inspection and every later one.
 8. No merger rests on a partly examined defect of which at most the tolerance was seen.
-9. Sizes never make a lower-scoring pairing win, and never hide a tie from me.
+9. A small fragment that shares no length with a defect is no candidate for it. Apart from that,
+   sizes never make a lower-scoring pairing win, and never hide a tie from me.
 10. A match is only listed as ambiguous if matching or joining found that tie.
 11. Growth is never counted across a repair that covers the defect.
 12. No defect is reported as repaired until somebody has examined it since the repair.
@@ -62,6 +62,8 @@ old one, a defect beyond its end stays open until a file lists that ground as ex
 - Whether damage is back goes by whole last known stretches, examined or not. Every return is marked,
   and not just the earliest. It keeps the number that it had then, even if it's absorbed later.
 - A replacement on the day of an inspection came after it, so that inspection saw the old element.
+- After a replacement too, a defect closes only once its ground is examined. If the new element is
+  shorter, a defect beyond its end stays open until a file lists that ground as examined.
 - A defect that's still unchecked after one replacement keeps that one, and gets no line or row for
   the next.
 - Damage that came back before a replacement still counts as having come back.
@@ -70,9 +72,10 @@ old one, a defect beyond its end stays open until a file lists that ground as ex
 - An absorbed defect that's listed as growing has `[repair not checked]` if the defect that absorbed
   it is covered. It only has `[partly repaired]` for its own past.
 - There are no splits. If a defect's parts aren't joined, one continues it and the others are new.
-- Each side of an unexamined gap is matched by itself, by position alone, and a tie for a piece is
-  listed as ambiguous. A defect whose own finding doesn't reach the gap gets the unmatched one there
-  that has most in common with it. Its joined parts on that side of the gap count as one finding.
+- Each side of an unexamined gap is matched by itself, by position alone, so no fragment is ruled
+  out there for its size. A tie for a piece is listed as ambiguous. A defect whose own finding
+  doesn't reach the gap gets the unmatched one there that has most in common with it. Its joined
+  parts on that side of the gap count as one finding.
 - A new defect that's joined across an unexamined gap is simply first seen. Later growth counts from
   its recorded total, and is marked as partly where nobody looked.
 - A defect that a sliver would have absorbed stays open even if a finding with a lower score could

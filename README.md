@@ -100,11 +100,12 @@ wrong either way.
 ## How defects are matched
 1. **Candidates.** A finding may be a tracked defect if they're the same kind, on the same element,
    and no further apart than the tolerance. Only the examined part of the defect counts. A fragment
-   is a finding under half the length of a defect that's over twice the tolerance long. If a
-   candidate that isn't a fragment comes within the tolerance of the defect's middle, those that
-   don't come that near are dropped. Fragments are dropped too if it covers the defect from end to
-   end, within the tolerance, unless another known defect that isn't a fragment already lay on the
-   middle.
+   is a finding under half the length of a defect that's over twice the tolerance long. It's no
+   candidate if it shares no length with the defect and has under half the size that the defect's
+   growth counts from. A point shares no length. If a candidate that isn't a fragment comes within
+   the tolerance of the defect's middle, those that don't come that near are dropped. Fragments are
+   dropped too if it covers the defect from end to end, within the tolerance, unless another known
+   defect that isn't a fragment already lay on the middle.
 2. **Scores.** Both stretches are widened by the tolerance, and a candidate scores the percentage by
    which they overlap. A point and a stretch that's over twice the tolerance long score at most 50,
    which is less than any two points do. The one-to-one pairing with the highest total wins. If
@@ -133,6 +134,12 @@ wrong either way.
 Position can't always tell a new crack from a known one. If a crack is absorbed just as a new one
 that's at least half as long appears on its middle, the new one takes its history. The merger is then
 only listed as ambiguous, where step 4 says so.
+
+**The limits of these rules.** The files can't always settle what happened.
+- **Small fragments (step 1).** A new defect can still take an overlooked one's history, with no
+  warning, if it shares any length with it, has half its size or isn't a fragment. And if all that's
+  left of a defect is written down as a small point, or just beyond its tip, that's listed as a new
+  defect, and as ambiguous with the old one.
 
 ## Overlooked defects
 A presumed repaired defect takes part in later joining, matching, mergers and ties, just like an open

@@ -116,17 +116,33 @@ spec fn is_on_middle(stretch: Stretch, defect: Stretch, tolerance: Int) -> Bool 
   max(2 * stretch.from - twice_middle, twice_middle - 2 * stretch.to) <= 2 * tolerance
 }
 
-// Whether a finding has to be considered for a defect: it's on the middle and isn't a fragment, or
-// it's at the tip and nothing is on the middle.
-spec fn is_contender(index: Int, defect: Stretch, findings: [Outline], tolerance: Int) -> Bool {
-  stretch = findings[index].stretch
+// Whether a defect is over twice as long as `stretch`, and over twice the tolerance too.
+spec fn dwarfs(defect: Stretch, stretch: Stretch, tolerance: Int) -> Bool {
   length = defect.to - defect.from
-  if is_on_middle(stretch, defect, tolerance) {
-    return length <= 2 * tolerance or length <= 2 * (stretch.to - stretch.from)
+  length > 2 * tolerance and length > 2 * (stretch.to - stretch.from)
+}
+
+// README.md's rule on when a fragment is no candidate for a defect.
+spec fn is_ruled_out(finding: Outline, defect: Outline, tolerance: Int) -> Bool {
+  found = finding.stretch
+  dwarfs(defect.stretch, found, tolerance)
+    and (found.from == found.to
+      or found.to <= defect.stretch.from
+      or defect.stretch.to <= found.from)
+    and 2 * finding.size < defect.size
+}
+
+// Whether a finding has to be considered for a defect: it's on the middle and isn't a fragment, or
+// it's at the tip, isn't ruled out, and nothing is on the middle.
+spec fn is_contender(index: Int, defect: Outline, findings: [Outline], tolerance: Int) -> Bool {
+  stretch = findings[index].stretch
+  if is_on_middle(stretch, defect.stretch, tolerance) {
+    return not dwarfs(defect.stretch, stretch, tolerance)
   }
 
-  within(defect, stretch, tolerance)
-    and every other in findings { not is_on_middle(other.stretch, defect, tolerance) }
+  within(defect.stretch, stretch, tolerance)
+    and not is_ruled_out(findings[index], defect, tolerance)
+    and every other in findings { not is_on_middle(other.stretch, defect.stretch, tolerance) }
 }
 
 // Returns a link to each finding that's within the tolerance of the defect's `stretch`.
@@ -158,10 +174,10 @@ fn near_links(
   links
 }
 
-// Returns the findings that could be the defect, whose visible part is `stretch`.
+// Returns the findings that could be the defect, whose visible part is `seen`.
 fn candidates(
   defect: Size,
-  stretch: Stretch,
+  seen: Outline,
   defects: [Outline],
   findings: [Outline],
   tolerance: Millimetres,
@@ -169,17 +185,20 @@ fn candidates(
   claim every link in result {
     link.defect == defect
       and link.finding < findings.size
-      and within(stretch, findings[link.finding].stretch, tolerance)
-      and link.score == score(stretch, findings[link.finding].stretch, tolerance)
+      and within(seen.stretch, findings[link.finding].stretch, tolerance)
+      and not is_ruled_out(findings[link.finding], seen, tolerance)
+      and link.score == score(seen.stretch, findings[link.finding].stretch, tolerance)
   }
 
   claim every index in 0..findings.size {
-    if is_contender(index, stretch, findings, tolerance) {
+    if is_contender(index, seen, findings, tolerance) {
       any link in result { link.finding == index }
     }
   }
 
+  stretch = seen.stretch
   links = near_links(defect, stretch, findings, tolerance)
+    .filter(link => not is_stray(findings[link.finding], seen, tolerance))
 
   // A finding at the defect's tip is a last resort. Otherwise a small new crack there could take
   // the history of one that has merged, and the merger would look like growth. A mere fragment on
@@ -199,6 +218,14 @@ fn candidates(
 // Whether `part` is far too short to be all of a defect. Positions can't show that of a short one.
 fn is_fragment(part: Stretch, defect: Stretch, tolerance: Millimetres) -> Bool {
   defect.to - defect.from > 2 * max(part.to - part.from, tolerance)
+}
+
+// Whether a finding is a small fragment that only crosses the defect or lies at its tip. That's
+// other damage, which would take the history of a defect that was overlooked.
+fn is_stray(finding: Outline, defect: Outline, tolerance: Millimetres) -> Bool {
+  is_fragment(finding.stretch, defect.stretch, tolerance)
+    and not finding.stretch.shares_length_with(defect.stretch)
+    and 2 * finding.size < defect.size
 }
 
 // Whether another known defect, and not just a fragment, lies on the middle of this one's
@@ -290,12 +317,13 @@ fn all_candidates(
       and may_be(defects[link.defect], link.finding, findings, examined, tolerance)
       and result.0.get(link.defect) is some(defect)
       and within(defect.stretch, findings[link.finding].stretch, tolerance)
+      and not is_ruled_out(findings[link.finding], defect, tolerance)
       and link.score == score(defect.stretch, findings[link.finding].stretch, tolerance)
   }
 
   claim every index, defect in result.0 {
     every finding in 0..findings.size {
-      if is_contender(finding, defect.stretch, findings, tolerance) {
+      if is_contender(finding, defect, findings, tolerance) {
         any link in result.1 { link.defect == index and link.finding == finding }
       }
     }
@@ -307,7 +335,7 @@ fn all_candidates(
 
     outline = defect.visible(examined) else continue
     visible[index] = outline
-    links.append(candidates(index, outline.stretch, defects, findings, tolerance))
+    links.append(candidates(index, outline, defects, findings, tolerance))
   }
 
   (visible, links)
@@ -521,6 +549,14 @@ pub fn match_in_view(
     }
   }
 
+  // No defect is matched to a fragment that's ruled out, or merged into one.
+  claim every index, fate in result.fates {
+    if fate is :matched(finding) | :absorbed(finding) {
+      defects[index].visible(in_view) is some(defect)
+        and not is_ruled_out(findings[finding], defect, tolerance)
+    }
+  }
+
   // A finding has at most one matched defect.
   claim every a, fate in result.fates {
     every b in 0..a { not (fate is :matched(_) and result.fates[b] == fate) }
@@ -554,7 +590,7 @@ pub fn match_in_view(
       if fate is :matched(finding)
           and defects[index].visible(in_view) is some(defect)
           and defects[other].visible(in_view) is some(partner)
-          and is_contender(finding, defect.stretch, findings, tolerance)
+          and is_contender(finding, defect, findings, tolerance)
           and is_merger(findings[finding], partner, defect, tolerance) {
         result.fates[index] is not :unmatched or any neighbor, theirs in result.fates {
           theirs is :matched(host)
@@ -588,7 +624,7 @@ pub fn match_in_view(
           and won is :matched(finding)
           and defects[index].visible(in_view) is some(loser)
           and defects[winner].visible(in_view) is some(partner)
-          and is_contender(finding, loser.stretch, findings, tolerance)
+          and is_contender(finding, loser, findings, tolerance)
           and score(loser.stretch, findings[finding].stretch, tolerance) + 5
             >= score(partner.stretch, findings[finding].stretch, tolerance) {
         result.lists(index, finding)
@@ -604,7 +640,7 @@ pub fn match_in_view(
       if fate is :matched(finding)
           and not result.fates.has(:matched(other))
           and defects[index].visible(in_view) is some(defect)
-          and is_contender(other, defect.stretch, findings, tolerance)
+          and is_contender(other, defect, findings, tolerance)
           and score(defect.stretch, findings[other].stretch, tolerance) + 5
             >= score(defect.stretch, findings[finding].stretch, tolerance) {
         result.lists(index, other)
@@ -620,7 +656,7 @@ pub fn match_in_view(
           and other != host
           and defects[index].visible(in_view) is some(defect)
           and defects[neighbor].visible(in_view) is some(partner)
-          and is_contender(other, defect.stretch, findings, tolerance)
+          and is_contender(other, defect, findings, tolerance)
           and is_merger(findings[other], partner, defect, tolerance)
           and score(defect.stretch, findings[other].stretch, tolerance) + 5
             >= score(defect.stretch, findings[host].stretch, tolerance) {

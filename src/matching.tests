@@ -108,6 +108,25 @@ test "a fragment is still matched if nothing covers the defect, or that may be a
     == [:matched(0), :matched(1)]
 }
 
+test "a fragment that shares no length with a defect needs half its size to be a candidate" {
+  crack = along(1000, 1400)
+  stretch = each(span(1200, 1200), span(1390, 1390), span(1400, 1599), span(900, 990))
+  expect fates([crack], [Outline { stretch, size: 199 }]) == [:unmatched]
+  expect fates([crack], [Outline { stretch, size: 200 }]) == [:matched(0)]
+}
+
+test "a small finding is still a candidate if it shares length, or isn't a fragment" {
+  stretch = each(span(1399, 1500), span(1400, 1600))
+  expect fates([along(1000, 1400)], [Outline { stretch, size: 1 }]) == [:matched(0)]
+  expect fates([along(1000, 1100)], [across(1050, size: 1)]) == [:matched(0)]
+}
+
+test "a fragment is judged by the examined part of a defect, and by all of its size" {
+  small = [across(1050, size: 900)]
+  expect match_up([along(1000, 3000)], small, [span(0, 1100)], 50).fates == [:matched(0)]
+  expect match_up([along(1000, 3000)], small, [span(0, 1101)], 50).fates == [:unmatched]
+}
+
 test "a crack that has shrunk to one end is still matched" {
   expect fates([along(1000, 2000)], [along(1000, 1200)]) == [:matched(0)]
 }
