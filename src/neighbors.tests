@@ -42,3 +42,23 @@ test "an overlooked defect keeps its history, whatever small one appears across 
   expect beam.defects[0].trend?.latest.amount == grown.size - long.size
   expect beam.defects[1].trend?.latest.amount == 0
 }
+
+// Returns two defects whose ends run side by side. Each has over 50 mm that the other doesn't.
+fn overlapping(kind: Kind, edit rng: random.Rng) -> List<Finding> {
+  second_from = 5000 + rng.between(51, 2000)
+  first_to = second_from + rng.between(1, 2000)
+  [along(kind, 5000, first_to), along(kind, second_from, first_to + rng.between(51, 2000))]
+}
+
+test "overlapping defects that grow into one are merged, and neither's size is fresh growth" (
+  kind: Kind,
+  seed: u64,
+) {
+  var rng = random.new(seed)
+  parts = overlapping(kind, edit rng)
+  growth = each(0, rng.below(1000))
+  whole = along(kind, 5000 - growth, parts[1].stretch.to + rng.below(growth + 1))
+  beam = follow([parts, [whole]])
+  expect beam.defects.size == 1 and beam.doubts == []
+  expect beam.defects[0].trend?.latest.amount == whole.size - parts[0].size - parts[1].size
+}
