@@ -113,11 +113,14 @@ wrong either way.
    ignoring sign. The others are still listed as ties.
 3. **Mergers.** A defect that's left over has merged into a finding that has spread over its middle.
    It has also merged if the finding comes within the tolerance of its middle, and is nearer in size
-   to the two defects together than to the larger one. The oldest defect keeps its number, and fresh
-   growth is the new size less all the earlier sizes. A sliver is a partly examined defect whose
-   examined lengths total at most the tolerance. It may be matched, but it neither absorbs nor is
-   absorbed at that inspection. The defect that would have been absorbed stays open, and that match
-   is listed as ambiguous.
+   to the two defects together than to the larger one. And it has merged into a candidate that has
+   spread onto it and covers its examined part from end to end, within the tolerance. A matched
+   finding has **spread onto** another defect if it covers more than the tolerance of that defect's
+   last known stretch, counting only examined ground outside the matched defect's. The oldest defect
+   keeps its number, and fresh growth is the new size less all the earlier sizes. A sliver is a
+   partly examined defect whose examined lengths total at most the tolerance. It may be matched, but
+   it neither absorbs nor is absorbed at that inspection. The defect that would have been absorbed
+   stays open, and that match is listed as ambiguous.
 4. **Ties.** If another pairing comes within 5 points, its matches are listed as ambiguous. So is
    a merger that only one of the two pairings would give, or that would be made if the defect weren't
    matched to a finding under half its length. So is a new finding within the tolerance of a defect
@@ -140,6 +143,11 @@ only listed as ambiguous, where step 4 says so.
   warning, if it shares any length with it, has half its size or isn't a fragment. And if all that's
   left of a defect is written down as a small point, or just beyond its tip, that's listed as a new
   defect, and as ambiguous with the old one.
+- **Overlapping defects (step 3).** If one is gone and its neighbor grows over all of its stretch,
+  that's shown as a merger, which hides the growth. Length that the two had side by side is
+  subtracted twice, so a real merger can be `[smaller than its parts]` and hide growth too. A defect
+  that reached no more than the tolerance beyond its neighbor merges only if the sizes show it, and
+  is otherwise presumed repaired.
 
 ## Overlooked defects
 A presumed repaired defect takes part in later joining, matching, mergers and ties, just like an open

@@ -249,18 +249,65 @@ fn has_spread_over(finding: Stretch, partner: Stretch, defect: Stretch) -> Bool 
   finding.reaches_middle(defect, 0) and not partner.reaches_middle(defect, 0)
 }
 
+// README.md's rule on when `finding`, which is matched to `partner`, has spread onto `defect`.
+spec fn is_spread_onto(
+  finding: Stretch,
+  partner: Stretch,
+  defect: Stretch,
+  examined: [Stretch],
+  tolerance: Int,
+) -> Bool {
+  from = max(finding.from, defect.from)
+  to = min(finding.to, defect.to)
+  stretches.length_looked_at(examined, from, min(to, partner.from))
+      + stretches.length_looked_at(examined, max(from, partner.to), to)
+    > tolerance
+}
+
+// Whether `finding` covers more than the tolerance of `defect`, on examined ground outside the
+// `partner` that it's matched to.
+fn has_spread_onto(
+  finding: Stretch,
+  partner: Stretch,
+  defect: Stretch,
+  examined: [Stretch],
+  tolerance: Millimetres,
+) -> Bool {
+  claim result == is_spread_onto(finding, partner, defect, examined, tolerance)
+
+  if not finding.shares_length_with(defect) { return false }
+  shared = Stretch { from: max(finding.from, defect.from), to: min(finding.to, defect.to) }
+  var length = 0
+  if shared.from < partner.from {
+    length += Stretch { ..shared, to: min(shared.to, partner.from) }.examined_length(examined)
+  }
+
+  if partner.to < shared.to {
+    length += Stretch { ..shared, from: max(shared.from, partner.to) }.examined_length(examined)
+  }
+
+  length > tolerance
+}
+
 // Whether `finding`, which is matched to `partner`, has taken in `defect` too. Being near isn't
 // enough, since a repaired neighbor would then cancel out real growth. The finding has to have
-// spread over the defect, or be nearer in size to the two together than to the larger alone.
+// spread over the defect's middle, be nearer in size to the two together than to the larger alone,
+// or have spread onto the defect and cover all of it.
 fn has_absorbed(
   finding: Outline,
   partner: Outline,
   defect: Outline,
+  examined: [Stretch],
   tolerance: Millimetres,
 ) -> Bool {
+  claim result == is_merger(finding, partner, defect, examined, tolerance)
+
   has_spread = has_spread_over(finding.stretch, partner.stretch, defect.stretch)
   has_grown = 2 * (finding.size - max(partner.size, defect.size)) >= min(partner.size, defect.size)
-  has_spread or (has_grown and finding.stretch.reaches_middle(defect.stretch, tolerance))
+  has_spread
+    or (has_grown and finding.stretch.reaches_middle(defect.stretch, tolerance))
+    or (finding.stretch.covers(defect.stretch, tolerance)
+      and has_spread_onto(finding.stretch, partner.stretch, defect.stretch, examined, tolerance))
 }
 
 spec fn may_be(
@@ -276,13 +323,22 @@ spec fn may_be(
 }
 
 // README.md's rule on when `finding`, which is matched to `partner`, has taken in `defect` too.
-spec fn is_merger(finding: Outline, partner: Outline, defect: Outline, tolerance: Int) -> Bool {
+spec fn is_merger(
+  finding: Outline,
+  partner: Outline,
+  defect: Outline,
+  examined: [Stretch],
+  tolerance: Int,
+) -> Bool {
   together = partner.size + defect.size
   larger = max(partner.size, defect.size)
   (is_on_middle(finding.stretch, defect.stretch, 0)
       and not is_on_middle(partner.stretch, defect.stretch, 0))
     or (is_on_middle(finding.stretch, defect.stretch, tolerance)
       and together - finding.size <= finding.size - larger)
+    or (finding.stretch.from - tolerance <= defect.stretch.from
+      and defect.stretch.to <= finding.stretch.to + tolerance
+      and is_spread_onto(finding.stretch, partner.stretch, defect.stretch, examined, tolerance))
 }
 
 // Whether some of a defect went unexamined, and no more of it than the tolerance was seen.
@@ -471,6 +527,7 @@ fn mergers_in_doubt(
   findings: [Outline],
   visible: Map<Size, Outline>,
   partners: Map<Size, Outline>,
+  in_view: [Stretch],
   tolerance: Millimetres,
   is_sliver: pure fn(Size) -> Bool,
 ) -> List<Link> {
@@ -480,7 +537,7 @@ fn mergers_in_doubt(
     defect = visible[link.defect]
     finding = findings[link.finding]
     partner = partners.get(link.finding) else return false
-    is_merger_now = has_absorbed(finding, partner, defect, tolerance)
+    is_merger_now = has_absorbed(finding, partner, defect, in_view, tolerance)
     if fates[link.defect] is :matched(own) {
       // Its own finding may be a new crack, if that's so much shorter. Or it may have lost that in
       // a tie, and then this one would be as good a host.
@@ -494,7 +551,8 @@ fn mergers_in_doubt(
     is_absorbed = fates[link.defect] == :absorbed(link.finding)
     (losers.get(link.finding) else []).any(
       loser => loser.defect != link.defect
-        and (has_absorbed(finding, visible[loser.defect], defect, tolerance) != is_merger_now
+        and (has_absorbed(finding, visible[loser.defect], defect, in_view, tolerance)
+            != is_merger_now
           or (is_absorbed and is_sliver(loser.defect)))
     )
   })
@@ -569,7 +627,7 @@ pub fn match_in_view(
         result.fates[other] == :matched(finding)
           and defects[index].visible(in_view) is some(defect)
           and defects[other].visible(in_view) is some(partner)
-          and is_merger(findings[finding], partner, defect, tolerance)
+          and is_merger(findings[finding], partner, defect, in_view, tolerance)
       }
     }
   }
@@ -591,12 +649,12 @@ pub fn match_in_view(
           and defects[index].visible(in_view) is some(defect)
           and defects[other].visible(in_view) is some(partner)
           and is_contender(finding, defect, findings, tolerance)
-          and is_merger(findings[finding], partner, defect, tolerance) {
+          and is_merger(findings[finding], partner, defect, in_view, tolerance) {
         result.fates[index] is not :unmatched or any neighbor, theirs in result.fates {
           theirs is :matched(host)
             and result.lists(index, host)
             and defects[neighbor].visible(in_view) is some(outline)
-            and is_merger(findings[host], outline, defect, tolerance)
+            and is_merger(findings[host], outline, defect, in_view, tolerance)
             and (is_barely_seen(defects[index], examined, tolerance)
               or is_barely_seen(defects[neighbor], examined, tolerance))
         }
@@ -629,7 +687,7 @@ pub fn match_in_view(
             >= score(partner.stretch, findings[finding].stretch, tolerance) {
         result.lists(index, finding)
           or (fate == :absorbed(finding)
-            and is_merger(findings[finding], loser, partner, tolerance))
+            and is_merger(findings[finding], loser, partner, in_view, tolerance))
       }
     }
   }
@@ -657,7 +715,7 @@ pub fn match_in_view(
           and defects[index].visible(in_view) is some(defect)
           and defects[neighbor].visible(in_view) is some(partner)
           and is_contender(other, defect, findings, tolerance)
-          and is_merger(findings[other], partner, defect, tolerance)
+          and is_merger(findings[other], partner, defect, in_view, tolerance)
           and score(defect.stretch, findings[other].stretch, tolerance) + 5
             >= score(defect.stretch, findings[host].stretch, tolerance) {
         result.lists(index, other)
@@ -698,6 +756,7 @@ pub fn match_in_view(
         findings[link.finding],
         partners[link.finding],
         visible[link.defect],
+        in_view,
         tolerance,
       )
   )
@@ -706,7 +765,13 @@ pub fn match_in_view(
   prove every link in mergers {
     any made in best.pairs {
       made.finding == link.finding
-        and is_merger(findings[link.finding], visible[made.defect], visible[link.defect], tolerance)
+        and is_merger(
+          findings[link.finding],
+          visible[made.defect],
+          visible[link.defect],
+          in_view,
+          tolerance,
+        )
     }
   }
 
@@ -721,6 +786,7 @@ pub fn match_in_view(
         findings[link.finding],
         visible[link.defect],
         partners[link.finding],
+        in_view,
         tolerance,
       )
   )
@@ -732,6 +798,7 @@ pub fn match_in_view(
     findings,
     visible,
     partners,
+    in_view,
     tolerance,
     index => defects[index].is_sliver(examined, tolerance),
   )
@@ -752,7 +819,13 @@ pub fn match_in_view(
   prove every host in withheld {
     any made in best.pairs {
       made.finding == host.finding
-        and is_merger(findings[host.finding], visible[made.defect], visible[host.defect], tolerance)
+        and is_merger(
+          findings[host.finding],
+          visible[made.defect],
+          visible[host.defect],
+          in_view,
+          tolerance,
+        )
         and has_barely_seen(host, made, defects, examined, tolerance)
     }
   }
@@ -776,6 +849,7 @@ pub fn match_in_view(
               findings[link.finding],
               visible[link.defect],
               visible[made.defect],
+              in_view,
               tolerance,
             ))
       }

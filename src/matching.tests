@@ -72,6 +72,24 @@ test "a neighbor that's gone hasn't merged" {
   expect fates([along(0, 5000), along(3000, 3200)], [along(0, 5050)]) == [:matched(0), :unmatched]
 }
 
+test "an overlapping defect has merged if a finding has spread onto it, and covers it" {
+  long = along(1000, 3000)
+  expect fates([long, along(2400, 3051)], [along(1000, 3051)]) == [:matched(0), :absorbed(0)]
+  expect fates([long, along(2400, 3050)], [along(1000, 3100)]) == [:matched(0), :unmatched]
+  expect fates([long, along(2400, 3500)], [along(1000, 3450)]) == [:matched(0), :absorbed(0)]
+  expect fates([long, along(2400, 3500)], [along(1000, 3449)]) == [:matched(0), :unmatched]
+}
+
+test "only examined ground counts toward spreading onto a defect, or has to be covered" {
+  defects = [along(1000, 3000), along(2400, 3500)]
+  expect match_up(defects, [along(1000, 3051)], [span(0, 3051)], 50).fates
+    == [:matched(0), :absorbed(0)]
+  expect match_up(defects, [along(1000, 3500)], [span(0, 3025), span(3474, 9000)], 50).fates
+    == [:matched(0), :absorbed(0)]
+  expect match_up(defects, [along(1000, 3500)], [span(0, 3025), span(3475, 9000)], 50).fates
+    == [:matched(0), :unmatched]
+}
+
 test "a small new crack at the tip doesn't hide a merger" {
   expect fates([along(1000, 1300), along(1400, 1600)], [along(1000, 1620), along(1630, 1650)])
     == [:matched(0), :absorbed(0)]

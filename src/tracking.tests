@@ -213,6 +213,13 @@ test "cracks that run side by side through a gap don't swap pieces" {
   ]) == ["new 800, grew 0, seen in part", "new 2000, seen in part"]
 }
 
+test "overlapping cracks that grow into one are merged, even if one runs on through a gap" {
+  expect stories([
+    "examined 0..9000; crack 0..1200 1200mm; crack 800..2000 1200mm",
+    behind_pipe + "crack 0..1500 1500mm; crack 1600..2000 400mm",
+  ]) == ["new 1200, absorbed [new 1200] seen in part"]
+}
+
 test "a tie for a piece at a gap is listed" {
   series = beam_series([
     "examined 0..9000; crack 1000..1490 900mm; crack 1010..3000 2000mm",
