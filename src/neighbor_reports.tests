@@ -22,3 +22,42 @@ test "overlapping cracks that grow into one are merged" {
 
     """
 }
+
+test "a partly repaired crack stays open when a neighbor's finding takes in what's left" {
+  expect report_on([
+    "examined 0..6000; crack 1000..3000 2000mm; crack 3100..3300 200mm",
+    "examined 0..6000; repair crack 1000..2700 2020-01-01; crack 2700..3300 600mm",
+  ]) == """
+    B: 2 inspections from 2019-06-01 to 2021-06-01, tolerance 50 mm
+    2 open defects (0 wholly or partly unseen), 0 merged into others, 0 presumed repaired, 0 repaired (0 came back), 1 ambiguous match
+
+    GROWING, FASTEST FIRST
+                                             latest       overall  measured
+      D2  Beam 1  crack at 2700..3300  +199.9 mm/yr  +199.9 mm/yr  2021-06-01  [ambiguous]
+
+    REPAIRS
+      D1  Beam 1  2020-01-01  crack at 1000..2700  partial
+
+    AMBIGUOUS MATCHES
+      D1  Beam 1  2021-06-01  could equally be the crack at 2700..3300 (600 mm), which is listed as D2
+
+    HISTORIES
+      D1  Beam 1, crack: open, ambiguous
+        2019-06-01  1000..3000  2000 mm    first seen
+        2020-01-01  1000..2700             partial repair recorded
+        2021-06-01                         not matched, but may have been recorded [ambiguous]
+
+      D2  Beam 1, crack: open
+        2019-06-01  3100..3300  200 mm    first seen
+        2021-06-01  2700..3300  600 mm    +400 mm since 2019-06-01 (+199.9 mm/yr) [ambiguous]
+        overall +400 mm since 2019-06-01 (+199.9 mm/yr)
+
+    """
+}
+
+test "a partly examined crack is in doubt when a neighbor spreads onto it without covering it" {
+  expect report_on([
+    "examined 0..6000; crack 1000..2000 1000mm; crack 2100..3320 1220mm",
+    "examined 0..2600; examined 3300..6000; crack 1000..2600 1600mm",
+  ]).contains("D2  Beam 1  2021-06-01  could equally be the crack at 1000..2600 (1600 mm)")
+}
