@@ -1038,6 +1038,23 @@ pub fn match_up(
     }
   }
 
+  // No defect is quietly left over, and so closed, when a finding has spread onto it.
+  claim every index, fate in result.fates {
+    every neighbor, theirs in result.fates {
+      if fate is :unmatched
+          and theirs is :matched(finding)
+          and is_spread_onto(
+            findings[finding].stretch,
+            defects[neighbor].stretch,
+            defects[index].stretch,
+            examined,
+            tolerance,
+          ) {
+        result.lists(index, finding)
+      }
+    }
+  }
+
   var matches = match_in_view(defects, findings, examined, examined, tolerance)
   matches.add_ties(overgrown(matches.fates, defects, findings, examined, tolerance))
   matches

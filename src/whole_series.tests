@@ -995,3 +995,32 @@ test "a replacement changes nothing on another element" (seed: u64, other_seed: 
 
   expect decisions(track(together, 50)[1]) == decisions(track(pier[..5], 50)[0])
 }
+
+// Returns how many examined millimetres of `stretch` are in `found`, and in none of its `sources`.
+fn newly_covered(stretch: Stretch, found: Stretch, sources: [Stretch], examined: [Stretch]) -> Int {
+  var length = 0
+  for at in max(stretch.from, found.from)..min(stretch.to, found.to) {
+    if examined.any(part => part.from <= at < part.to)
+        and not sources.any(part => part.from <= at < part.to) {
+      length += 1
+    }
+  }
+
+  length
+}
+
+test "no defect is presumed repaired when a neighbor has newly covered some of it" (seed: u64) {
+  series = each(arbitrary_series(busy_visits(seed)), ragged_series(seed), mended_series(seed))
+  for count in 1..series.size {
+    examined = series[count].elements[0].examined
+    after = track(series[..count + 1], 50)[0].defects
+    for neighbor in after {
+      :found_again(reading) = neighbor.latest() else continue
+      sources = [reading.stretch_before] + reading.absorbed.map(part => part.stretch)
+      for gone in after {
+        if gone.kind != neighbor.kind or gone.latest() is not :presumed_repaired { continue }
+        expect newly_covered(gone.stretch, reading.finding.stretch, sources, examined) <= 50
+      }
+    }
+  }
+}
