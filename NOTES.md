@@ -30,6 +30,7 @@ across at 1100 (1500 mm) and 2900 (80 mm), the first is matched, and the second 
 14. Growth is never counted across a replacement.
 15. A replacement changes no match on any other element, and the rules for replacements change
     nothing in a series without one.
+16. No defect is presumed repaired at an inspection where a finding has spread onto it.
 
 ## Other rules
 - Names of bridges and elements are compared without regard to case or extra spaces. A misspelled
@@ -78,6 +79,8 @@ across at 1100 (1500 mm) and 2900 (80 mm), the first is matched, and the second 
   parts on that side of the gap count as one finding.
 - A new defect that's joined across an unexamined gap is simply first seen. Later growth counts from
   its recorded total, and is marked as partly where nobody looked.
+- A finding that has spread onto a covered defect isn't listed as ambiguous with it. That defect
+  closes as `repaired`, and its damage may be marked as back.
 - A defect that a sliver would have absorbed stays open even if a finding with a lower score could
   have absorbed it too. A sliver doesn't stop other defects from merging with one another.
 - A merger is listed as ambiguous if a sliver tied for its finding, and so might have prevented it.

@@ -124,10 +124,12 @@ wrong either way.
 4. **Ties.** If another pairing comes within 5 points, its matches are listed as ambiguous. So is
    a merger that only one of the two pairings would give, or that would be made if the defect weren't
    matched to a finding under half its length. So is a new finding within the tolerance of a defect
-   that's left over. A matched defect is also listed with a neighbor's finding that covers its
-   middle, if the neighbor's last known stretch didn't. Ends count as covering, and only examined
-   parts count. That doesn't apply if the defect or that finding is a point. The histories follow the
-   best pairing and mark the lines in doubt, and a defect that lost stays open.
+   that's left over. A defect that's neither matched nor merged is listed with each finding that has
+   spread onto it, whether or not it was partly repaired. A matched defect is also listed with a
+   neighbor's finding that covers its middle, if the neighbor's last known stretch didn't. Ends
+   count as covering, and only examined parts count. That doesn't apply if the defect or that
+   finding is a point. The histories follow the best pairing and mark the lines in doubt, and a
+   defect that lost stays open.
 5. **The rest.** A defect that wasn't recorded is presumed repaired only if all of its stretch was
    examined, and so was the ground within the tolerance of it. Only ground that was examined when it
    was last recorded counts, so a defect at an element's end can still close. Otherwise it stays
@@ -148,6 +150,10 @@ only listed as ambiguous, where step 4 says so.
   subtracted twice, so a real merger can be `[smaller than its parts]` and hide growth too. A defect
   that reached no more than the tolerance beyond its neighbor merges only if the sizes show it, and
   is otherwise presumed repaired.
+- **Spreading onto a defect (step 4).** This is only a warning, so a remainder that the neighbor has
+  taken in still counts as the neighbor's growth. It's given once: if the next inspection records
+  the same, that ground is the neighbor's, and the defect is presumed repaired. A remainder of at
+  most the tolerance gives no warning, and a defect that's really gone may get one.
 
 ## Overlooked defects
 A presumed repaired defect takes part in later joining, matching, mergers and ties, just like an open

@@ -1010,8 +1010,104 @@ fn overgrown(
   links
 }
 
-// Matches all that was examined. Only this looks for defects that a neighbor has grown over, since
-// a narrower view would put their middles elsewhere.
+// README.md's rule on when a left-over defect is listed with the finding of a `neighbor`.
+spec fn is_encroached_on(
+  index: Int,
+  neighbor: Int,
+  finding: Int,
+  fates: [Fate],
+  defects: [Outline],
+  findings: [Outline],
+  examined: [Stretch],
+  tolerance: Int,
+) -> Bool {
+  fates.get(index) is some(:unmatched)
+    and fates.get(neighbor) is some(:matched(theirs))
+    and theirs == finding
+    and defects.get(index) is some(defect)
+    and defects.get(neighbor) is some(partner)
+    and findings.get(finding) is some(found)
+    and is_spread_onto(found.stretch, partner.stretch, defect.stretch, examined, tolerance)
+}
+
+// Returns a link from each defect that's left over to each finding that has spread onto it. Some of
+// that finding may be what's left of the defect.
+fn encroached(
+  fates: [Fate],
+  defects: [Outline],
+  findings: [Outline],
+  examined: [Stretch],
+  tolerance: Millimetres,
+) -> List<Link> {
+  claim every link in result {
+    any neighbor in 0..fates.size {
+      is_encroached_on(
+        link.defect, neighbor, link.finding, fates, defects, findings, examined, tolerance,
+      )
+    }
+  }
+
+  claim every index in 0..fates.size {
+    every neighbor, fate in fates {
+      if fate is :matched(finding)
+          and is_encroached_on(
+            index, neighbor, finding, fates, defects, findings, examined, tolerance,
+          ) {
+        any link in result { link.defect == index and link.finding == finding }
+      }
+    }
+  }
+
+  var left_over = List<Size>()
+  for index, fate in fates {
+    invariant every done in left_over { done < fates.size and fates[done] is :unmatched }
+    invariant every done in 0..index { fates[done] is not :unmatched or left_over.has(done) }
+
+    if fate is :unmatched { left_over.push(index) }
+  }
+
+  var links = List<Link>()
+  for neighbor, fate in fates {
+    invariant every link in links {
+      any done in 0..neighbor {
+        is_encroached_on(
+          link.defect, done, link.finding, fates, defects, findings, examined, tolerance,
+        )
+      }
+    }
+
+    invariant every index in left_over {
+      every done in 0..neighbor {
+        if fates[done] is :matched(theirs)
+            and is_encroached_on(
+              index, done, theirs, fates, defects, findings, examined, tolerance,
+            ) {
+          any link in links { link.defect == index and link.finding == theirs }
+        }
+      }
+    }
+
+    :matched(finding) = fate else continue
+    found = findings[finding].stretch
+    partner = defects[neighbor].stretch
+    links.append(
+      left_over
+        .filter(
+          index => has_spread_onto(found, partner, defects[index].stretch, examined, tolerance)
+        )
+        .map(defect => Link {
+          defect,
+          finding,
+          score: score(defects[defect].stretch, found, tolerance),
+        })
+    )
+  }
+
+  links
+}
+
+// Matches all that was examined. Only this looks for defects that a neighbor has grown over or
+// onto, since a narrower view would put their middles elsewhere, or leave over one that's matched.
 pub fn match_up(
   defects: [Outline],
   findings: [Outline],
@@ -1022,10 +1118,13 @@ pub fn match_up(
   spec in_view = match_in_view(defects, findings, examined, examined, tolerance)
   claim result.fates == in_view.fates and in_view.rivals.is_prefix_of(result.rivals)
 
-  // The further ties are just the defects that a neighbor has grown over.
+  // The further ties are just the defects that a neighbor has grown over or onto.
   claim every tie in result.rivals[in_view.rivals.size..] {
     any neighbor in 0..defects.size {
       is_grown_over(tie.defect, neighbor, tie.finding, result.fates, defects, findings, examined)
+        or is_encroached_on(
+          tie.defect, neighbor, tie.finding, result.fates, defects, findings, examined, tolerance,
+        )
     }
   }
 
@@ -1057,5 +1156,6 @@ pub fn match_up(
 
   var matches = match_in_view(defects, findings, examined, examined, tolerance)
   matches.add_ties(overgrown(matches.fates, defects, findings, examined, tolerance))
+  matches.add_ties(encroached(matches.fates, defects, findings, examined, tolerance))
   matches
 }

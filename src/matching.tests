@@ -90,6 +90,19 @@ test "only examined ground counts toward spreading onto a defect, or has to be c
     == [:matched(0), :unmatched]
 }
 
+test "a left-over defect is listed with each finding that covers over the tolerance of it" {
+  defects = [along(1000, 3000), along(3100, 3300), along(700, 900)]
+  expect tied(defects[..2], [along(2950, 3300)]) == []
+  expect tied(defects[..2], [along(2949, 3300)]) == [(0, 0), (1, 0)]
+  expect tied(defects, [along(2900, 3300), along(700, 1100)]) == [(0, 0), (0, 1), (1, 0), (2, 1)]
+}
+
+test "ground that a neighbor already had doesn't count toward spreading, and both its ends do" {
+  defects = [along(1000, 3000), along(1200, 1400)]
+  expect tied(defects, [along(1175, 1425)]) == []
+  expect tied(defects, [along(1175, 1426)]) == [(0, 0), (1, 0)]
+}
+
 test "a small new crack at the tip doesn't hide a merger" {
   expect fates([along(1000, 1300), along(1400, 1600)], [along(1000, 1620), along(1630, 1650)])
     == [:matched(0), :absorbed(0)]

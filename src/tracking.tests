@@ -333,6 +333,14 @@ test "a presumed repaired defect that loses a tie is open again, and can close a
   ])[1] == "new 300, repaired, contested, unseen, repaired"
 }
 
+test "a presumed repaired defect is open again when a finding spreads onto it" {
+  expect stories([
+    "examined 0..9000; crack 1000..3000 2000mm; crack 3100..3300 200mm",
+    "examined 0..9000; crack 3100..3300 200mm",
+    "examined 0..9000; crack 2700..3300 600mm",
+  ]) == ["new 2000, repaired, contested", "new 200, grew 0, grew 400"]
+}
+
 test "growth isn't counted across a repair that covers the defect" {
   expect stories([
     "examined 0..9000; crack 1000..1900 900mm",
