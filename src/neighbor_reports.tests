@@ -61,3 +61,41 @@ test "a partly examined crack is in doubt when a neighbor spreads onto it withou
     "examined 0..2600; examined 3300..6000; crack 1000..2600 1600mm",
   ]).contains("D2  Beam 1  2021-06-01  could equally be the crack at 1000..2600 (1600 mm)")
 }
+
+test "an absorbed crack's partly measured length isn't fresh growth" {
+  expect report_on([
+    "examined 0..6000; crack 1000..1300 300mm; crack 2000..2300 300mm",
+    "examined 0..2290; crack 1000..1300 300mm; crack 1320..2290 970mm",
+    "examined 0..6000; crack 1000..2290 1290mm",
+  ]) == """
+    B: 3 inspections from 2019-06-01 to 2023-06-01, tolerance 50 mm
+    1 open defect (0 wholly or partly unseen), 1 merged into others, 0 presumed repaired, 0 ambiguous matches
+
+    GROWING, FASTEST FIRST
+                                            latest       overall  measured
+      D1  Beam 1  crack at 1000..2290  +10.0 mm/yr  +172.5 mm/yr  2023-06-01
+
+    MERGERS
+      D1  Beam 1  2023-06-01  merged with D2 (970 mm); fresh growth +20 mm since 2021-06-01 (+10.0 mm/yr)
+
+    HISTORIES
+      D1  Beam 1, crack: open
+        2019-06-01  1000..1300   300 mm    first seen
+        2021-06-01  1000..1300   300 mm    0 mm since 2019-06-01 (0.0 mm/yr)
+        2023-06-01  1000..2290  1290 mm    merged with D2 (970 mm); fresh growth +20 mm since 2021-06-01 (+10.0 mm/yr)
+        overall +690 mm since 2019-06-01 (+172.5 mm/yr)
+        D2  Beam 1, crack: merged into D1 by 2023-06-01
+          2019-06-01  2000..2300  300 mm    first seen
+          2021-06-01  1320..2290  970 mm    only partly examined; at least +670 mm since 2019-06-01 (at least +334.8 mm/yr)
+          overall at least +670 mm since 2019-06-01 (at least +334.8 mm/yr)
+
+    """
+}
+
+test "nor is that of the crack that keeps its number" {
+  expect report_on([
+    "examined 0..6000; crack 1000..1300 300mm; crack 2000..2300 300mm",
+    "examined 1010..6000; crack 1010..1980 970mm; crack 2000..2300 300mm",
+    "examined 0..6000; crack 1010..2300 1290mm",
+  ]).contains("merged with D2 (300 mm); fresh growth +20 mm since 2021-06-01")
+}
