@@ -131,6 +131,18 @@ pub fn closed_on(entries: [Entry]) -> time.Date? {
   if last.event is :presumed_repaired { last.date } else { none }
 }
 
+// The largest size that a history has recorded at or since its last full measurement.
+spec fn most_recorded(history: [Entry]) -> Int {
+  last = history.last() else return 0
+  earlier = most_recorded(history[..history.size - 1])
+  match last.event {
+    :first_seen(finding) => finding.size
+    :found_again(reading) if reading.is_partial => max(reading.finding.size, earlier)
+    :found_again(reading) => reading.finding.size
+    :unseen | :partly_examined | :contested | :presumed_repaired | :repair_checked => earlier
+  }
+}
+
 // Whether this is `before`, with one more entry for `date`.
 pub spec fn Defect.continues(self, before: Defect, date: time.Date) -> Bool {
   @id == before.id
@@ -252,6 +264,16 @@ pub fn Defect.record_finding(
   // Whatever the matching decides, cracks that merely add up never show as having grown.
   claim if finding.size <= old @size + (old absorbed).sum(part => part.size) {
     @latest() is :found_again(reading) and (reading.growth?.amount else 0) <= 0
+  }
+
+  // A merger's fresh growth has none of the size that its defects were already recorded with.
+  claim if (old absorbed).size > 0
+      and @latest() is :found_again(reading)
+      and reading.growth is some(growth) {
+    growth.amount
+        + most_recorded(old @history)
+        + (old absorbed).sum(part => most_recorded(part.history))
+      <= finding.size
   }
 
   // Whatever ran out of sight may still be there, so it stays in the defect's stretch.

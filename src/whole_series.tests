@@ -1024,3 +1024,38 @@ test "no defect is presumed repaired when a neighbor has newly covered some of i
     }
   }
 }
+
+// Checks each growth in a defect's family. Returns the size and date that a merger would use for
+// it.
+fn expect_plain_growth(defect: Defect) -> (Int, time.Date) {
+  // What growth counts from, and then each partial measurement that has shown more since.
+  var records = List<(Int, time.Date)>()
+  for entry in defect.history {
+    finding = finding_in(entry.event) else continue
+    if entry.event is :found_again(reading) {
+      if not reading.absorbed.is_empty() {
+        parts = [records.sorted()[records.size - 1]] + reading.absorbed.map(expect_plain_growth)
+        latest = parts.map(part => part.1).max() else panic("a merger has parts")
+        records = [(parts.sum(part => part.0), latest)]
+      }
+
+      (size, date) = records[0]
+      if reading.is_partial and finding.size <= size {
+        expect reading.growth is none
+        continue
+      }
+
+      expect reading.growth?.amount == finding.size - size and reading.growth?.since == date
+      if not reading.is_partial { records.clear() }
+    }
+
+    records.push((finding.size, entry.date))
+  }
+
+  records.max() else panic("a history begins with a finding")
+}
+
+test "growth counts from the size and date that a plain version of the rules gives" (seed: u64) {
+  series = each(arbitrary_series(busy_visits(seed)), ragged_series(seed), patchy_series(seed))
+  for defect in track(series, 50)[0].defects { _ = expect_plain_growth(defect) }
+}
