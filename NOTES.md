@@ -31,6 +31,8 @@ across at 1100 (1500 mm) and 2900 (80 mm), the first is matched, and the second 
 15. A replacement changes no match on any other element, and the rules for replacements change
     nothing in a series without one.
 16. No defect is presumed repaired at an inspection where a finding has spread onto it.
+17. A merger's fresh growth never includes size that one of its defects was recorded with at or
+    since its last full measurement.
 
 ## Other rules
 - Names of bridges and elements are compared without regard to case or extra spaces. A misspelled
@@ -93,7 +95,10 @@ across at 1100 (1500 mm) and 2900 (80 mm), the first is matched, and the second 
 - A defect that's measured smaller has negative growth. A merger that's smaller than its parts is
   marked.
 - A year is 365.25 days. The latest rate runs from the last full measurement, and for a merger from
-  the most recent of its parts'. The overall rate runs from the first sighting.
+  the most recent of the dates that it uses for its parts. The overall rate runs from the first
+  sighting.
+- A larger partial measurement changes a merger's growth, but not whether there's a merger. If the
+  merger was only partly examined, later growth counts from the total and the date that it used.
 - A defect is listed as growing if it's open and its latest or overall growth is above 0. Cracks come
   before corrosion, and each is ranked by its latest rate. Until a merger's growth is known, each of
   its parts is listed by its own rates, and an absorbed one is marked as merged.

@@ -136,6 +136,11 @@ wrong either way.
    open, as wholly or partly unseen. If only part of a defect could be measured, its growth is given
    as "at least" or as unknown.
 
+A merger's earlier sizes are those that each defect's growth counts from. But if a partial
+measurement since a defect's last full one showed more, the merger uses that size and date for it:
+the largest, and of equal ones the latest. That goes for the defect that keeps its number too, and
+for the size after "merged with". Overall growth still counts from first sightings.
+
 Position can't always tell a new crack from a known one. If a crack is absorbed just as a new one
 that's at least half as long appears on its middle, the new one takes its history. The merger is then
 only listed as ambiguous, where step 4 says so.
@@ -154,6 +159,9 @@ only listed as ambiguous, where step 4 says so.
   taken in still counts as the neighbor's growth. It's given once: if the next inspection records
   the same, that ground is the neighbor's, and the defect is presumed repaired. A remainder of at
   most the tolerance gives no warning, and a defect that's really gone may get one.
+- **Partial measurements in a merger.** One is only a lower bound, and several aren't added up. So
+  what grew out of sight still counts as fresh, and may be older than the date that's shown. One
+  that was too large hides fresh growth.
 
 ## Overlooked defects
 A presumed repaired defect takes part in later joining, matching, mergers and ties, just like an open

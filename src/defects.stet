@@ -39,8 +39,8 @@ pub type Defect {
   pub readonly id: Id,
   pub readonly kind: Kind,
   pub readonly stretch: Stretch,
-  // What the next growth is counted from: the size when all of it was last measured, with the sizes
-  // of any that it has absorbed since.
+  // What the next growth is counted from: the size when all of it was last measured. After a partly
+  // examined merger, it's the total that the merger counted its defects as.
   pub readonly size: Int,
   pub readonly measured_on: time.Date,
   pub readonly recorded_on: time.Date,  // when it was last recorded, even if only in part
@@ -133,7 +133,7 @@ pub fn closed_on(entries: [Entry]) -> time.Date? {
 
 // The largest size that a history has recorded at or since its last full measurement.
 spec fn most_recorded(history: [Entry]) -> Int {
-  last = history.last() else return 0
+  last = history.last() else return Int.min_value()
   earlier = most_recorded(history[..history.size - 1])
   match last.event {
     :first_seen(finding) => finding.size
@@ -141,6 +141,39 @@ spec fn most_recorded(history: [Entry]) -> Int {
     :found_again(reading) => reading.finding.size
     :unseen | :partly_examined | :contested | :presumed_repaired | :repair_checked => earlier
   }
+}
+
+pub data Measurement { size: Int, date: time.Date }
+
+spec fn Defect.size_in_merger(self) -> Int { max(@size, most_recorded(@history)) }
+
+// What a merger counts the defect as. That's what its own growth counts from, unless a partial
+// measurement has shown more since. Of equal ones it's the latest.
+pub fn Defect.in_merger(self) -> Measurement {
+  claim result.size == @size_in_merger()
+
+  var largest = Measurement { size: @size, date: @measured_on }
+  for at, entry in reverse @history {
+    invariant largest.size >= @size
+    invariant max(largest.size, most_recorded(@history[..at])) == @size_in_merger()
+
+    (size, is_partial) = match entry.event {
+      :first_seen(finding) => (finding.size, false)
+      :found_again(reading) => (reading.finding.size, reading.is_partial)
+      :unseen | :partly_examined | :contested | :presumed_repaired | :repair_checked => continue
+    }
+
+    if size > largest.size { largest = Measurement { size, date: entry.date } }
+    if not is_partial { break }
+  }
+
+  largest
+}
+
+// The size that growth counts from when the defect is found again, having absorbed these.
+spec fn Defect.size_with(self, absorbed: [Defect]) -> Int {
+  if absorbed.size == 0 { return @size }
+  @size_in_merger() + absorbed.sum(part => part.size_in_merger())
 }
 
 // Whether this is `before`, with one more entry for `date`.
@@ -156,7 +189,7 @@ pub spec fn Defect.continues(self, before: Defect, date: time.Date) -> Bool {
 // continues it, with growth that leaves out every earlier size, or has absorbed it.
 pub spec fn Defect.has_found(self, before: Defect, date: time.Date, finding: Finding) -> Bool {
   :found_again(reading) = @latest() else return false
-  fresh = finding.size - before.size - reading.absorbed.sum(part => part.size)
+  fresh = finding.size - before.size_with(reading.absorbed)
   reading.finding == finding
     and @updated_on() == date
     and @recorded_on == date
@@ -227,7 +260,7 @@ pub fn Defect.record_finding(
 
   // Growth leaves out all that was there before, both since the last measurement and overall.
   claim if @latest() is :found_again(reading) and reading.growth is some(growth) {
-    growth.amount == finding.size - old @size - (old absorbed).sum(part => part.size)
+    growth.amount == finding.size - (old self).size_with(old absorbed)
       and @trend is some(trend)
       and trend.latest == growth
       and trend.overall.amount == finding.size - @first_size
@@ -245,7 +278,7 @@ pub fn Defect.record_finding(
 
   claim if @latest() is :found_again(reading) {
     if reading.is_partial {
-      @size == old @size + (old absorbed).sum(part => part.size)
+      @size == (old self).size_with(old absorbed)
     } else {
       @size == finding.size and reading.growth is not none
     }
@@ -294,12 +327,22 @@ pub fn Defect.record_finding(
     @stretch = @stretch.joined(stretch)
   }
 
-  for part in absorbed {
-    @size += part.size
+  if not absorbed.is_empty() {
+    own = @in_merger()
+    @size = own.size
+    @measured_on = own.date
+  }
+
+  spec own_size = @size
+  for index, part in absorbed {
+    invariant @size == own_size + absorbed[..index].sum(done => done.size_in_merger())
+
+    theirs = part.in_merger()
+    @size += theirs.size
     @first_size += part.first_size
 
     // If they were last measured on different dates, the latest errs toward a faster rate.
-    @measured_on = max(@measured_on, part.measured_on)
+    @measured_on = max(@measured_on, theirs.date)
   }
 
   var growth: Growth? = none

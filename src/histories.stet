@@ -26,7 +26,8 @@ fn reading_text(reading: Reading) -> Text {
   kind = reading.finding.kind
   var text = if reading.is_partial { "only partly examined; " } else { "" }
   if not reading.absorbed.is_empty() {
-    parts = reading.absorbed.map(part => "{name_of(part.id)} ({size_text(part.size, kind)})")
+    parts =
+      reading.absorbed.map(part => "{name_of(part.id)} ({size_text(part.in_merger().size, kind)})")
     text.add("merged with {parts.join(", ")}; ")
   }
 

@@ -131,6 +131,32 @@ test "a crack that merged while partly out of sight isn't counted as growth late
   ]) == ["new 200, absorbed [new 1700] seen in part, grew 100"]
 }
 
+// Returns the last growth of a crack that absorbs one at 2000..2300, which these visits partly see.
+fn growth_of_merger(visits: [Str]) -> (Int, Int) {
+  first: Str = "examined 0..9000; crack 1000..1300 300mm; crack 2000..2300 300mm"
+  merged: Str = "examined 0..9000; crack 1000..2300 1300mm"
+  trend = track(beam_series([first] + visits + [merged]), 50)[0].defects[0].trend
+    else panic("it was measured again")
+  expect trend.overall.amount == 700 and trend.overall.since.year == 2000
+  (trend.latest.amount, trend.latest.since.year)
+}
+
+test "a merger uses the largest partial measurement since the last full one, and its date" {
+  larger: Str = "examined 1400..2290; crack 1500..2290 790mm"
+  smaller: Str = "examined 1400..2290; crack 1600..2290 690mm"
+  expect growth_of_merger([larger, smaller]) == (210, 2004)
+  expect growth_of_merger([larger, larger]) == (210, 2008)
+  expect growth_of_merger([larger, "examined 1400..9000; crack 1600..2300 700mm"]) == (300, 2008)
+  expect growth_of_merger(["examined 1400..2290; crack 1990..2290 300mm"]) == (700, 2000)
+}
+
+test "a partly measured length isn't growth later, if the merger was only partly examined too" {
+  expect growth_of_merger([
+    "examined 1400..2290; crack 1500..2290 790mm",
+    "examined 0..1800; crack 1000..1800 800mm",
+  ]) == (210, 2004)
+}
+
 test "the pieces of a crack that runs behind obstacles are one defect" {
   expect stories([
     "examined 0..9000; crack 1000..3000 2000mm",
