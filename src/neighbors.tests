@@ -62,3 +62,22 @@ test "overlapping defects that grow into one are merged, and neither's size is f
   expect beam.defects.size == 1 and beam.doubts == []
   expect beam.defects[0].trend?.latest.amount == whole.size - parts[0].size - parts[1].size
 }
+
+test "a defect that's gone never takes a steady neighbor's record without a warning" (
+  kind: Kind,
+  seed: u64,
+) {
+  var rng = random.new(seed)
+  neighbor = across(kind, 5000, rng.between(100, 900))
+  gone_size = each(rng.between(40, neighbor.size - 40), neighbor.size + rng.between(40, 900))
+  gone = across(kind, rng.between(4950, 5050), gone_size)
+  again = across(kind, rng.between(4950, 5050), neighbor.size + rng.below(20))
+  new = across(kind, rng.between(4900, 5100), rng.between(1, 30))
+  beam = follow([[gone, neighbor], [neighbor], each([again], [again, new])])
+  taker = beam.defects.first_where(
+    defect => defect.history[0].event == :first_seen(gone) and defect.size == again.size
+  )
+  if taker is some(defect) {
+    expect beam.doubts.any(doubt => doubt.listed_as == defect.id and doubt.finding == again)
+  }
+}
