@@ -170,6 +170,16 @@ with no new line. The line that finds or absorbs it has the date when it was clo
 
     2023-06-01  900..1800   900 mm    +600 mm since 2019-06-01 (+150.0 mm/yr) [D1 overlooked on 2021-06-01]
 
+It may really be gone, and the finding a neighbor's. So when it's matched, each open defect that has
+that finding as a candidate, hasn't merged into it and is strictly nearer to it in size is listed as
+ambiguous with it. That goes by their states before this inspection, and the sizes that their growth
+counts from. The pairing doesn't change.
+
+**The rule's limit.** It's only a warning, so the histories and rates still follow the pairing.
+There's none if the neighbor is no nearer in size, as when it has grown a lot, or if both defects
+were open or both presumed repaired. One that's gone is still open if it lost a tie when it went
+missing. A defect that really was overlooked may get one.
+
 ## Repairs
 A file's repairs apply before its findings, in order of date and then position. Each is judged alone,
 so two that each mend half of a crack are both partial.

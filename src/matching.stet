@@ -3,7 +3,7 @@ import ./pairing { Link, Score }
 import ./stretches { Millimetres, Stretch }
 
 // All that matching knows of a defect or a finding. It has no label, so a label can't sway it.
-pub data Outline { stretch: Stretch, size: Int }
+pub data Outline { stretch: Stretch, size: Int, is_presumed_repaired: Bool = false }
 
 // What became of a defect. The number is a finding's index.
 pub type Fate = matched(Size) | absorbed(Size) | unmatched
@@ -357,7 +357,7 @@ fn Outline.is_sliver(self, examined: [Stretch], tolerance: Millimetres) -> Bool 
 
 // Returns a defect without its unexamined ends, or none if nobody looked at any of it.
 fn Outline.visible(self, examined: [Stretch]) -> Outline? {
-  Outline { stretch: try @stretch.visible_part(examined), size: @size }
+  Outline { ..self, stretch: try @stretch.visible_part(examined) }
 }
 
 // Returns the visible part of each defect that has one, and the candidates of them all.
@@ -558,6 +558,14 @@ fn mergers_in_doubt(
   })
 }
 
+// Whether `finding` is matched to a `partner` that was presumed repaired, though `defect` is open
+// and nearer to it in size.
+fn has_better_claim(defect: Outline, partner: Outline, finding: Outline) -> Bool {
+  partner.is_presumed_repaired
+    and not defect.is_presumed_repaired
+    and (finding.size - defect.size).abs() < (finding.size - partner.size).abs()
+}
+
 // Returns a link from each defect that's left over to each new finding that's near it. That finding
 // wasn't a candidate, but those that were turned out to be other defects.
 fn stranded(
@@ -723,6 +731,22 @@ pub fn match_in_view(
     }
   }
 
+  // Where a presumed repaired defect gets a finding, each open one that's nearer to it in size is
+  // listed, unless it has merged into that.
+  claim every index, open in defects {
+    every other, fate in result.fates {
+      if fate is :matched(finding)
+          and defects[other].is_presumed_repaired
+          and not open.is_presumed_repaired
+          and open.visible(in_view) is some(defect)
+          and is_contender(finding, defect, findings, tolerance)
+          and (open.size - findings[finding].size).abs()
+            < (defects[other].size - findings[finding].size).abs() {
+        result.fates[index] == :absorbed(finding) or result.lists(index, finding)
+      }
+    }
+  }
+
   (visible, links) = all_candidates(defects, findings, in_view, tolerance)
 
   best = pairing.pair_up(links, link => findings[link.finding].size - defects[link.defect].size)
@@ -803,11 +827,19 @@ pub fn match_in_view(
     index => defects[index].is_sliver(examined, tolerance),
   )
 
+  // A defect that seemed to be gone may really be, and this finding a neighbor's.
+  displaced = links.filter(
+    link => fates[link.defect] != :absorbed(link.finding)
+      and partners.get(link.finding) is some(partner)
+      and has_better_claim(defects[link.defect], partner, findings[link.finding])
+  )
+
   var ties = List<Link>()
   ties.extend(host_ties)
   ties.extend(withheld)
   ties.extend(pair_ties)
   ties.extend(doubtful_mergers)
+  ties.extend(displaced)
   var matches = Matches(fates, ties)
   prove every link in withheld { matches.lists(link.defect, link.finding) }
   prove every link in mergers {

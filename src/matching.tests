@@ -185,6 +185,27 @@ test "sizes settle an exact tie, and not one that's a point apart" {
   expect fates([across(1000)], [across(980, size: 900), across(1021)]) == [:matched(0)]
 }
 
+fn closed(defect: Outline) -> Outline { Outline { ..defect, is_presumed_repaired: true } }
+
+test "an open defect is listed with a closed one's finding if it's strictly nearer to it in size" {
+  gone = across(1000)
+  neighbor = across(1040, size: 100)
+  expect tied([closed(gone), neighbor], [across(1015, size: 199)]) == [(0, 0), (1, 0)]
+  expect fates([closed(gone), neighbor], [across(1015, size: 199)]) == [:matched(0), :unmatched]
+  expect tied([closed(gone), neighbor], [across(1015, size: 200)]) == []
+  expect tied([gone, each(neighbor, closed(neighbor))], [across(1015, size: 100)]) == []
+  expect tied([closed(gone), closed(neighbor)], [across(1015, size: 100)]) == []
+}
+
+test "it isn't listed if it has merged into that finding, or doesn't have it as a candidate" {
+  merging = [closed(along(1000, 1600)), Outline { stretch: span(1700, 1800), size: 790 }]
+  expect fates(merging, [along(1000, 1800)]) == [:matched(0), :absorbed(0)]
+  expect tied(merging, [along(1000, 1800)]) == []
+
+  long = along(1000, 2000)
+  expect tied([closed(across(2020)), long], [across(2020, size: 1000), long]) == []
+}
+
 test "an even merger isn't a tie" {
   expect tied([along(1000, 1200), along(1300, 1500)], [along(1000, 1500)]) == []
 }

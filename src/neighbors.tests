@@ -77,7 +77,12 @@ test "a defect that's gone never takes a steady neighbor's record without a warn
   taker = beam.defects.first_where(
     defect => defect.history[0].event == :first_seen(gone) and defect.size == again.size
   )
-  if taker is some(defect) {
+  defect = taker else return
+  if defect.history[1].event is :presumed_repaired {
     expect beam.doubts.any(doubt => doubt.listed_as == defect.id and doubt.finding == again)
+  } else {
+    // It was so near that it tied when it went missing, so it stayed open and the warning came
+    // then.
+    expect beam.doubts.any(doubt => doubt.defect == defect.id and doubt.finding == neighbor)
   }
 }

@@ -342,6 +342,14 @@ spec fn follows(
   }
 }
 
+fn outline_of(defect: Defect) -> Outline {
+  claim result.stretch == defect.stretch and result.size == defect.size
+  claim result.is_presumed_repaired == (defect.latest() is :presumed_repaired)
+
+  is_presumed_repaired = defect.latest() is :presumed_repaired
+  Outline { stretch: defect.stretch, size: defect.size, is_presumed_repaired }
+}
+
 fn ElementHistory.add_visit(
   edit self,
   take visit: Visit,
@@ -363,7 +371,7 @@ fn ElementHistory.add_visit(
   // mergers and ties hold of the histories. The only other ties are those that joining found.
   claim before ElementHistory.apply(tracked: known, visit: joined, matches: applied) {
     answer = matching.match_up(
-      known.map(defect => Outline { stretch: defect.stretch, size: defect.size }),
+      known.map(defect => outline_of(defect)),
       joined.findings.map(finding => Outline { stretch: finding.stretch, size: finding.size }),
       old visit.examined,
       tolerance,
@@ -401,7 +409,7 @@ fn ElementHistory.add_visit(
   }
 
   var matches = matching.match_up(
-    tracked.map(defect => Outline { stretch: defect.stretch, size: defect.size }),
+    tracked.map(defect => outline_of(defect)),
     visit.findings.map(finding => Outline { stretch: finding.stretch, size: finding.size }),
     visit.examined,
     tolerance,
