@@ -82,3 +82,19 @@ mv replaced renewed/2.txt
 expect_count 1 '0 presumed repaired, 20000 repaired (0 came back), 0 ambiguous'
 expect_count 20000 'first seen [new since replacement on 1991-06-01]'
 expect_count 20000 'overall +1 mm since 1992-01-01'
+
+# 20,000 cracks on one element overlap in pairs. Half of the pairs grow into one, and in the others
+# the first crack's start is gone, and its neighbor has spread onto the rest.
+awk 'BEGIN {
+  for (year = 0; year < 2; year++) {
+    file = "pairs" year ".txt"
+    printf "bridge B\ndate %d-01-01\nelement E\nexamined 0..50000000\n", 1990 + year > file
+    for (pair = 0; pair < 10000; pair++) {
+      at = 5000 * pair
+      if (year == 0) printf "crack %d..%d 1000mm\ncrack %d..%d 2000mm\n", at, at + 1000, at + 400, at + 2400 > file
+      else printf "crack %d..%d 2100mm\n", at + 300 * (pair % 2), at + 2400 > file
+    }
+  }
+}'
+"$PROGRAM" --tolerance 50 pairs*.txt > out
+expect_count 1 '5000 merged into others, 0 presumed repaired, 5,000 ambiguous matches'
