@@ -4,8 +4,8 @@
 **Should a fragment that's too small to be a candidate still be listed as a tie?** Rule 9 said that
 sizes never hide a tie, and the ticket on fragments only speaks of which pairing wins. I took "no
 candidate" to mean that it's in no pairing, so it can't tie. If 1000..3000 is followed by cracks
-across at 1100 (1500 mm) and 2900 (80 mm), the first is matched, and the second is new and
-`[near D1]`, but not ambiguous.
+across at 1100 (1500 mm) and 2900 (80 mm), the first is matched, and the second is new. They score
+the same, but neither is listed as ambiguous.
 
 ## Rules that must always hold
 1. A defect in a stretch nobody examined stays open and is marked as unseen. It's never reported as

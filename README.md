@@ -153,8 +153,8 @@ only listed as ambiguous, where step 4 says so.
 - **Overlapping defects (step 3).** If one is gone and its neighbor grows over all of its stretch,
   that's shown as a merger, which hides the growth. Length that the two had side by side is
   subtracted twice, so a real merger can be `[smaller than its parts]` and hide growth too. A defect
-  that reached no more than the tolerance beyond its neighbor merges only if the sizes show it, and
-  is otherwise presumed repaired.
+  whose middle lay on its neighbor, and that reached no more than the tolerance beyond it, merges
+  only if the sizes show it. Otherwise it can still be presumed repaired.
 - **Spreading onto a defect (step 4).** This is only a warning, so a remainder that the neighbor has
   taken in still counts as the neighbor's growth. It's given once: if the next inspection records
   the same, that ground is the neighbor's, and the defect is presumed repaired. A remainder of at
@@ -253,33 +253,41 @@ ambiguous matches that the report is made from. They don't show that a run finis
 - For each kind and date, the sizes in the histories add up to the sizes in the files, and no defect
   is in the histories twice (6).
 - Growth is the new size less the last fully measured sizes of the defect and of all that were found
-  to have merged with it (2, 13). The date that it's counted from isn't proved. **A merger's fresh
-  growth can be far too high** if one of its cracks was last measured only in part (REVIEWS.md, second
-  review, bug 1).
+  to have merged with it. In a merger, a larger partial measurement since then takes the place of
+  that size (2, 13). The date that growth is counted from is only tested.
+- A merger's fresh growth includes no size that one of its defects was recorded with at or since its
+  last full measurement (17).
 - The inspections are sorted into one order, by date, however the files are named (5).
 
 These rely on two things that are only tested. One is that a new defect starts with its recorded
 position and size, and isn't covered. The other is that a measurement is judged full or partial by
-the stretches that its own file lists as examined. Once it's judged partial, it's proved that later
-growth isn't counted from it.
+the stretches that its own file lists as examined. Once it's judged partial, it's proved that only a
+merger can make later growth count from it.
 
 **Proved of matching, once parts have been joined:**
 - A defect doesn't become presumed repaired while a finding within the tolerance of it is listed as
   new. That's listed as ambiguous instead (3).
+- A defect that's neither matched nor merged is listed as ambiguous with each finding that has
+  spread onto it, and so isn't presumed repaired (16).
+- No defect is matched to a small fragment that step 1 rules out, or merged into one (9, 13).
 - A matched defect is listed as ambiguous with each neighbor's finding that has newly covered its
   middle, as in step 4, and that rule lists nothing else (3).
 - No sliver (step 3) absorbs or is absorbed (8).
 - A defect is only absorbed by the rule in step 3. Where that rule holds, the defect is absorbed,
   unless it was matched to some other finding, or a merger with a sliver in it is listed as ambiguous
-  instead (2). **That rule can miss a real merger** after a partial repair (REVIEWS.md, second review,
-  bug 2).
+  instead (2). **That rule can miss a real merger**, as after a partial repair. That's then at most
+  listed as ambiguous.
 - If two defects score within 5 points for one finding, or two findings for one defect, and the loser
   is left unmatched, that's listed as ambiguous. So are two findings that score within 5 points to
   have absorbed one defect. Two defects that would merge whichever of them won aren't listed (3).
+- If a presumed repaired defect is matched, each open one that's strictly nearer to that finding in
+  size is listed as ambiguous with it, unless it has merged into it (3). That this rule lists
+  nothing else is only tested.
 
-The last two don't promise a merger or a listing for a finding that's a fragment of the defect, or
-that's at its tip while another is on its middle. They also take the scores as given. Of the scores,
-it's only proved that equal stretches get 100, two points get over 50, and neither side is favored.
+The last three don't promise a merger or a listing for a finding that's no candidate, that's a
+fragment of the defect, or that's at its tip while another is on its middle. They also take the
+scores as given. Of the scores, it's only proved that equal stretches get 100, two points get over
+50, and neither side is favored.
 
 **Proved of joining:** the possible parts are exactly those that the rule describes, and joining
 doesn't change the total size (6, 7). That the right findings are joined is only tested.
@@ -305,6 +313,10 @@ that.
   as ambiguous (3). That test has exact positions and no growth.
 - That an overlooked crack is the one that's matched or merged, so that none of its length is new or
   fresh growth, on a simulated beam that's fully examined, with exact positions (13).
+- That an overlooked defect keeps its history beside a small new one (13), that two overlapping
+  defects that grow into one are merged (2), and that one that's gone doesn't take a steady
+  neighbor's record without a warning (3), on drawn pairs of defects of both kinds.
+- The date that each growth counts from, against a plain version of the rules.
 - Which repair or replacement is listed for which defect, which repairs are partial, when damage is
   back and when it's new since a replacement, against plain versions of the rules. That a repair or a
   replacement is refused if it's older than the previous inspection. The code that reads its line is
@@ -318,4 +330,5 @@ that.
 Thirty inspections of 20,000 defects take about 2 seconds and 600 MB, or 7 seconds and 1.4 GB if
 every element is replaced each time. Memory grows with the square of the largest group of defects
 that are linked by being within the tolerance of one another, such as a long crack and all that
-cross it. 2,000 take 400 MB, and 5,000 take 2 GB.
+cross it. 2,000 take 400 MB, and 5,000 take 2 GB. Overlapping defects are slower if the element also
+has thousands of `examined` lines: 600 of them with 2,000 lines take about 8 seconds.

@@ -65,7 +65,8 @@ In the examples, the tolerance is 50 and inspections are on June 1. A crack's si
 unless it's given, and 0..6000 is examined unless it says otherwise.
 
 ### Bugs, worst first
-None is fixed yet.
+Bug 1 is fixed, and bug 2 is now listed as ambiguous. The owner asked for no change on the rest of
+this review.
 1. **An absorbed crack's recorded length counts as fresh growth.**
    - Input: in 2019, 1000..1300 and 2000..2300. In 2021, with only 0..2290 examined, 1000..1300 and
      1320..2290. In 2023, 1000..2290.
@@ -134,7 +135,9 @@ In the examples, the tolerance is 50, and inspections are on June 1 of 2019, 202
 size is its length unless it's given, and 0..6000 is examined unless it says otherwise.
 
 ### Bugs, worst first
-None is fixed yet. Each follows README.md's steps, and in none is a match listed as ambiguous.
+Bugs 1 and 2 are fixed. Bug 3 is now listed as ambiguous, and so is a crack that's gone and takes a
+neighbor's record, below. The owner asked for no change on the rest. At the time, each bug followed
+README.md's steps, and in none was a match listed as ambiguous.
 1. **An overlooked crack loses its history to a small new one.**
    - Input: in 2019, 1000..3000. In 2021, only a crack across at 2900 (80 mm). In 2023, that one and
      1000..4000.
