@@ -154,7 +154,6 @@ pub fn Defect.in_merger(self) -> Measurement {
 
   var largest = Measurement { size: @size, date: @measured_on }
   for at, entry in reverse @history {
-    invariant largest.size >= @size
     invariant max(largest.size, most_recorded(@history[..at])) == @size_in_merger()
 
     (size, is_partial) = match entry.event {

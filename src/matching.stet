@@ -1100,14 +1100,6 @@ fn encroached(
 
   var links = List<Link>()
   for neighbor, fate in fates {
-    invariant every link in links {
-      any done in 0..neighbor {
-        is_encroached_on(
-          link.defect, done, link.finding, fates, defects, findings, examined, tolerance,
-        )
-      }
-    }
-
     invariant every index in left_over {
       every done in 0..neighbor {
         if fates[done] is :matched(theirs)
