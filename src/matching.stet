@@ -560,7 +560,7 @@ fn mergers_in_doubt(
 
 // Whether `finding` is matched to a `partner` that was presumed repaired, though `defect` is open
 // and nearer to it in size.
-fn has_better_claim(defect: Outline, partner: Outline, finding: Outline) -> Bool {
+fn is_likelier_owner(defect: Outline, partner: Outline, finding: Outline) -> Bool {
   partner.is_presumed_repaired
     and not defect.is_presumed_repaired
     and (finding.size - defect.size).abs() < (finding.size - partner.size).abs()
@@ -831,7 +831,7 @@ pub fn match_in_view(
   displaced = links.filter(
     link => fates[link.defect] != :absorbed(link.finding)
       and partners.get(link.finding) is some(partner)
-      and has_better_claim(defects[link.defect], partner, findings[link.finding])
+      and is_likelier_owner(defects[link.defect], partner, findings[link.finding])
   )
 
   var ties = List<Link>()

@@ -197,7 +197,7 @@ test "an open defect is listed with a closed one's finding if it's strictly near
   expect tied([closed(gone), closed(neighbor)], [across(1015, size: 100)]) == []
 }
 
-test "it isn't listed if it has merged into that finding, or doesn't have it as a candidate" {
+test "an open defect isn't listed with a closed one's finding if it's merged, or no candidate" {
   merging = [closed(along(1000, 1600)), Outline { stretch: span(1700, 1800), size: 790 }]
   expect fates(merging, [along(1000, 1800)]) == [:matched(0), :absorbed(0)]
   expect tied(merging, [along(1000, 1800)]) == []

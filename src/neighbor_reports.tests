@@ -92,7 +92,7 @@ test "an absorbed crack's partly measured length isn't fresh growth" {
     """
 }
 
-test "nor is that of the crack that keeps its number" {
+test "the partly measured length of the crack that keeps its number isn't fresh growth" {
   expect report_on([
     "examined 0..6000; crack 1000..1300 300mm; crack 2000..2300 300mm",
     "examined 1010..6000; crack 1010..1980 970mm; crack 2000..2300 300mm",
@@ -128,7 +128,7 @@ test "a neighbor is in doubt when a crack that was gone takes a record that's ne
     """
 }
 
-test "that neighbor is in doubt even if it's matched to another finding" {
+test "a neighbor that's nearer in size is in doubt even if it's matched to another finding" {
   expect report_on([
     "examined 0..6000; crack 1000 100mm; crack 1040 900mm",
     "examined 0..6000; crack 1040 900mm",
