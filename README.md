@@ -57,7 +57,9 @@ Each inspection is a UTF-8 text file, with its own date.
 - `examined` lists what was actually looked at, and every defect has to lie inside that. An element
   that's left out, or has no `examined` line, wasn't examined.
 - A crack's size is its length in `mm`, and corrosion's is its area in `cm2`. The rest of the line
-  is the inspector's label, which is only shown.
+  is the inspector's label, which is only shown. Crack width and section loss aren't tracked.
+- A misspelled element, even `Pier1` for `Pier 1`, is a different one, so its old defects are unseen
+  and its findings are new.
 - A `repair` has a kind, a position, a date and an optional label. The position may be a point, and
   needn't have been examined. The date must be before this inspection, and not before the previous
   one.
@@ -224,7 +226,8 @@ other repair:
 
 - The old defects close as `repaired` at that inspection, **if it examined their ground**, as in
   step 5. So list the new element's `examined` stretches too. A defect whose ground was skipped is
-  open, unseen and `not checked` until a later inspection examines it.
+  open, unseen and `not checked` until a later inspection examines it. If the new element is
+  shorter, a defect beyond its end stays open until a file lists that ground as examined.
 - Checked or not, an old defect is never matched again, and nothing on the new element is marked as
   near it or as back after its repair.
 - A defect that's first seen afterward is marked `[new since replacement on 2020-09-15]`, with the
@@ -240,23 +243,23 @@ ambiguous matches that the report is made from. They don't show that a run finis
 **Proved, for every inspection of any series:**
 - Each open defect is found again, absorbed or recorded as absent, and keeps its history. The same
   goes for a presumed repaired one that's matched, merged, listed as ambiguous or covered by a repair.
-  Any other closed defect is left alone (6, 13).
+  Any other closed defect is left alone (6, 11).
 - A known defect becomes covered just when one of the file's repairs covers it, or the file replaces
-  its element. From then on it's never found again or absorbed, and its rates don't change (11, 14).
-- A known defect only closes as `repaired` if it's covered (12).
+  its element. From then on it's never found again or absorbed, and its rates don't change (10).
+- A known defect only closes as `repaired` if it's covered (1).
 - A defect is only closed if it isn't listed as ambiguous, and its ground was examined. That's all of
   its last known stretch, and whatever was examined within the tolerance of it when it was last
   recorded. If none of an open defect was examined, or its element is left out, it stays open as
-  unseen (1, 3, 12).
+  unseen (1, 3).
 - A defect is only matched or merged if somebody looked at some of it, and with a finding of its own
   kind that's within the tolerance (1, 4).
 - For each kind and date, the sizes in the histories add up to the sizes in the files, and no defect
   is in the histories twice (6).
 - Growth is the new size less the last fully measured sizes of the defect and of all that were found
   to have merged with it. In a merger, a larger partial measurement since then takes the place of
-  that size (2, 13). The date that growth is counted from is only tested.
+  that size (2, 11). The date that growth is counted from is only tested.
 - A merger's fresh growth includes no size that one of its defects was recorded with at or since its
-  last full measurement (17).
+  last full measurement (2).
 - The inspections are sorted into one order, by date, however the files are named (5).
 
 These rely on two things that are only tested. One is that a new defect starts with its recorded
@@ -268,8 +271,8 @@ merger can make later growth count from it.
 - A defect doesn't become presumed repaired while a finding within the tolerance of it is listed as
   new. That's listed as ambiguous instead (3).
 - A defect that's neither matched nor merged is listed as ambiguous with each finding that has
-  spread onto it, and so isn't presumed repaired (16).
-- No defect is matched to a small fragment that step 1 rules out, or merged into one (9, 13).
+  spread onto it, and so isn't presumed repaired (12).
+- No defect is matched to a small fragment that step 1 rules out, or merged into one (9, 11).
 - A matched defect is listed as ambiguous with each neighbor's finding that has newly covered its
   middle, as in step 4, and that rule lists nothing else (3).
 - No sliver (step 3) absorbs or is absorbed (8).
@@ -293,7 +296,7 @@ scores as given. Of the scores, it's only proved that equal stretches get 100, t
 doesn't change the total size (6, 7). That the right findings are joined is only tested.
 
 **Proved of recording ties:** each tie that matching found is recorded as ambiguous. So is each that
-joining found, unless that match was made. That step records no others (10).
+joining found, unless that match was made. That step records no others (3).
 
 **Checked on every call:** a finding has at most one matched defect, and a defect at most one
 matched finding. The solvers that give the pairing have no proof, and the program stops if one breaks
@@ -303,7 +306,7 @@ that.
 - That the pairing is the best one, that sizes only settle exact ties and hide none (9), and the ties
   that run through a chain of matches, against a search of every pairing. Mergers that depend on a
   tie, by matching the same cracks in both orders.
-- That a defect is only ambiguous with a finding that's within the tolerance of it (10).
+- That a defect is only ambiguous with a finding that's within the tolerance of it (3).
 - That the rules for matching give the true growth and mergers, on a simulated cracking beam. It has
   positions that are off by up to half the tolerance, and cracks that run across it. Where stretches
   are skipped, the test is only that no crack is closed, shrinks or is new twice.
@@ -312,8 +315,8 @@ that.
 - That cracks which run side by side through an unexamined gap keep their own pieces, or are listed
   as ambiguous (3). That test has exact positions and no growth.
 - That an overlooked crack is the one that's matched or merged, so that none of its length is new or
-  fresh growth, on a simulated beam that's fully examined, with exact positions (13).
-- That an overlooked defect keeps its history beside a small new one (13), that two overlapping
+  fresh growth, on a simulated beam that's fully examined, with exact positions (11).
+- That an overlooked defect keeps its history beside a small new one (11), that two overlapping
   defects that grow into one are merged (2), and that one that's gone doesn't take a steady
   neighbor's record without a warning (3), on drawn pairs of defects of both kinds.
 - The date that each growth counts from, against a plain version of the rules.
@@ -322,7 +325,7 @@ that.
   replacement is refused if it's older than the previous inspection. The code that reads its line is
   proved to refuse a date that's too late.
 - That a new element is matched, measured and marked as if the old one had had no defects, and that a
-  replacement changes nothing on another element (15).
+  replacement changes nothing on another element (4).
 - That labels, the order of a file's lines and the other elements change nothing (4, 5).
 - Reading the files, comparing names, the rates, the marks, which defects are listed as growing,
   and the report's text.
