@@ -1,7 +1,7 @@
 // Draws defects that lie on or beside one another, and checks their histories against what really
 // became of them. The tolerance is 50 mm.
 import random
-import ./helpers { beam_series, span }
+import ./helpers { series_of, span }
 import ./inspections { Finding, Kind }
 import ./stretches { Millimetres }
 import ./tracking { ElementHistory, track }
@@ -16,7 +16,7 @@ fn across(kind: Kind, at: Millimetres, size: Int) -> Finding {
 
 // Tracks a beam that's fully examined at each visit.
 fn follow(visits: [List<Finding>]) -> ElementHistory {
-  var series = beam_series(visits.map(_ => "examined 0..20000"))
+  var series = series_of(visits.map(_ => "examined 0..20000"))
   for index, edit visit in series { visit.elements[0].findings = visits[index] }
   track(series, 50)[0]
 }

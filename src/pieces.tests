@@ -1,8 +1,8 @@
-import ./helpers { beam_series, span }
+import ./helpers { series_of, span }
 
 // Returns what a visit's findings become, given the known defects, with a tolerance of 50 mm.
 fn joins(known: [Stretch], visit: Str) -> List<Text> {
-  beam = beam_series([visit])[0].elements[0]
+  beam = series_of([visit])[0].elements[0]
   join(beam.findings, known, beam.examined, 50).findings
     .map(finding => "{finding.stretch} {finding.size} {finding.label}")
 }

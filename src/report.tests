@@ -1,9 +1,4 @@
-import ./helpers { beam_series }
-
-fn report_on(visits: [Str]) -> Text {
-  series = beam_series(visits)
-  render(series, 50, tracking.track(series, 50))
-}
+import ./helpers { report_of, report_on, series_of }
 
 // Returns what's between a section's title and the next, without its indent.
 fn section_of(report: Str, title: Str) -> Text {
@@ -22,24 +17,24 @@ test "a history has a line for each inspection" {
     "examined 0..150",
   ])
   expect section_of(report, "HISTORIES") == """
-    D1  Beam, crack: open, partly unseen
-      2000-01-01  100..200  100 mm  C1  first seen
-      2004-01-01  100..240  140 mm  C7  +40 mm since 2000-01-01 (+10.0 mm/yr)
-      2008-01-01                        unseen: its stretch wasn't examined
-      2012-01-01  100..230  132 mm      -8 mm since 2004-01-01 (-1.0 mm/yr)
-      2016-01-01                        not recorded, but its stretch was only partly examined
-      overall +32 mm since 2000-01-01 (+2.7 mm/yr)
+    D1  Beam 1, crack: open, partly unseen
+      2019-06-01  100..200  100 mm  C1  first seen
+      2021-06-01  100..240  140 mm  C7  +40 mm since 2019-06-01 (+20.0 mm/yr)
+      2023-06-01                        unseen: its stretch wasn't examined
+      2025-06-01  100..230  132 mm      -8 mm since 2021-06-01 (-2.0 mm/yr)
+      2027-06-01                        not recorded, but its stretch was only partly examined
+      overall +32 mm since 2019-06-01 (+5.3 mm/yr)
 
-    D2  Beam, corrosion: presumed repaired
-      2000-01-01  700  90 cm2    first seen
-      2004-01-01                 not recorded, though its stretch was examined
+    D2  Beam 1, corrosion: presumed repaired
+      2019-06-01  700  90 cm2    first seen
+      2021-06-01                 not recorded, though its stretch was examined
     """
 }
 
 test "a file can't send control characters to the terminal" {
-  var series = beam_series(["element \u{1b}[2J; examined 0..9; crack 5 5mm \u{1b}[2J"])
+  var series = series_of(["element \u{1b}[2J; examined 0..9; crack 5 5mm \u{1b}[2J"])
   series[0].bridge = "\u{1b}[2J"
-  expect not render(series, 50, tracking.track(series, 50)).contains("\u{1b}")
+  expect not report_of(series).contains("\u{1b}")
 }
 
 test "a merger shows both histories" {
@@ -49,15 +44,15 @@ test "a merger shows both histories" {
     "examined 0..900; crack 100..500 400mm",
   ])
   expect section_of(report, "HISTORIES") == """
-    D1  Beam, crack: open
-      2000-01-01  100..200  100 mm    first seen
-      2004-01-01  100..220  120 mm    +20 mm since 2000-01-01 (+5.0 mm/yr)
-      2008-01-01  100..500  400 mm    merged with D2 (140 mm); fresh growth +140 mm since 2004-01-01 (+35.0 mm/yr)
-      overall +200 mm since 2000-01-01 (+25.0 mm/yr)
-      D2  Beam, crack: merged into D1 by 2008-01-01
-        2000-01-01  400..500  100 mm    first seen
-        2004-01-01  360..500  140 mm    +40 mm since 2000-01-01 (+10.0 mm/yr)
-        overall +40 mm since 2000-01-01 (+10.0 mm/yr)
+    D1  Beam 1, crack: open
+      2019-06-01  100..200  100 mm    first seen
+      2021-06-01  100..220  120 mm    +20 mm since 2019-06-01 (+10.0 mm/yr)
+      2023-06-01  100..500  400 mm    merged with D2 (140 mm); fresh growth +140 mm since 2021-06-01 (+70.0 mm/yr)
+      overall +200 mm since 2019-06-01 (+50.0 mm/yr)
+      D2  Beam 1, crack: merged into D1 by 2023-06-01
+        2019-06-01  400..500  100 mm    first seen
+        2021-06-01  360..500  140 mm    +40 mm since 2019-06-01 (+20.0 mm/yr)
+        overall +40 mm since 2019-06-01 (+20.0 mm/yr)
     """
 }
 
@@ -67,15 +62,15 @@ test "a tie is listed, and marked in the histories on both sides" {
     "examined 0..2000; crack 980 300mm A; crack 1021 340mm B",
   ])
   expect section_of(report, "AMBIGUOUS MATCHES")
-    == "D1  Beam  2004-01-01  could equally be the crack at 1021 (340 mm, B), which is listed as D2"
+    == "D1  Beam 1  2021-06-01  could equally be the crack at 1021 (340 mm, B), which is listed as D2"
   expect section_of(report, "HISTORIES") == """
-    D1  Beam, crack: open
-      2000-01-01  1000  300 mm     first seen
-      2004-01-01  980   300 mm  A  0 mm since 2000-01-01 (0.0 mm/yr) [ambiguous]
-      overall 0 mm since 2000-01-01 (0.0 mm/yr)
+    D1  Beam 1, crack: open
+      2019-06-01  1000  300 mm     first seen
+      2021-06-01  980   300 mm  A  0 mm since 2019-06-01 (0.0 mm/yr) [ambiguous]
+      overall 0 mm since 2019-06-01 (0.0 mm/yr)
 
-    D2  Beam, crack: open
-      2004-01-01  1021  340 mm  B  first seen [not there on 2000-01-01] [near D1] [ambiguous]
+    D2  Beam 1, crack: open
+      2021-06-01  1021  340 mm  B  first seen [not there on 2019-06-01] [near D1] [ambiguous]
     """
 }
 
@@ -86,11 +81,11 @@ test "a partial measurement gives at most a lower bound on growth" {
     "examined 0..700; crack 320..700 380mm",
   ])
   expect section_of(report, "HISTORIES") == """
-    D1  Beam, crack: open, partly unseen
-      2000-01-01  500..800  300 mm    first seen
-      2004-01-01  500..700  200 mm    only partly examined; growth unknown
-      2008-01-01  320..700  380 mm    only partly examined; at least +80 mm since 2000-01-01 (at least +10.0 mm/yr)
-      overall at least +80 mm since 2000-01-01 (at least +10.0 mm/yr)
+    D1  Beam 1, crack: open, partly unseen
+      2019-06-01  500..800  300 mm    first seen
+      2021-06-01  500..700  200 mm    only partly examined; growth unknown
+      2023-06-01  320..700  380 mm    only partly examined; at least +80 mm since 2019-06-01 (at least +20.0 mm/yr)
+      overall at least +80 mm since 2019-06-01 (at least +20.0 mm/yr)
     """
 }
 
@@ -100,7 +95,7 @@ test "a defect is only called new if its stretch was examined before" {
     "examined 2000..3000",
     "examined 0..3000; crack 500 10mm; crack 900..1100 200mm",
   ])
-  expect report.contains("10 mm    first seen [not there on 2000-01-01]\n")
+  expect report.contains("10 mm    first seen [not there on 2019-06-01]\n")
   expect report.contains("200 mm    first seen [stretch not fully examined before]\n")
 }
 
@@ -109,7 +104,7 @@ test "growth into a stretch that wasn't examined before is marked" {
     "examined 0..1000; crack 800..1000 200mm",
     "examined 0..3000; crack 800..1400 600mm",
   ])
-  expect report.contains("(+100.0 mm/yr) [partly where nobody looked on 2000-01-01]\n")
+  expect report.contains("(+199.9 mm/yr) [partly where nobody looked on 2019-06-01]\n")
 }
 
 test "a defect that vanishes or appears beside another points to its neighbors" {
@@ -119,7 +114,7 @@ test "a defect that vanishes or appears beside another points to its neighbors" 
     "examined 0..900; crack 100 50mm; crack 140 50mm; crack 180 60mm; corrosion 100 5cm2",
   ])
   expect report.contains("though its stretch was examined [near D1]\n")
-  expect report.contains("60 mm    first seen [not there on 2004-01-01] [near D2]\n")
+  expect report.contains("60 mm    first seen [not there on 2021-06-01] [near D2]\n")
 }
 
 test "only open defects that have grown are ranked, by their latest rate" {
@@ -129,8 +124,8 @@ test "only open defects that have grown are ranked, by their latest rate" {
     "examined 0..900; crack 100 90mm; crack 300 18mm; crack 500 10mm",
   ])
   expect section_of(report, "GROWING").lines()[1..] == [
-    "D2  Beam  crack at 300  +2.0 mm/yr   +1.0 mm/yr  2008-01-01",
-    "D1  Beam  crack at 100   0.0 mm/yr  +10.0 mm/yr  2008-01-01",
+    "D2  Beam 1  crack at 300  +4.0 mm/yr   +2.0 mm/yr  2023-06-01",
+    "D1  Beam 1  crack at 100   0.0 mm/yr  +20.0 mm/yr  2023-06-01",
   ]
 }
 
@@ -140,7 +135,7 @@ test "a rate stays marked after the inspection that had the tie" {
     "examined 0..900; crack 90 10mm; crack 111 10mm",
     "examined 0..900; crack 90 50mm; crack 111 10mm",
   ])
-  expect section_of(report, "GROWING").ends_with("+5.0 mm/yr  2008-01-01  [ambiguous]")
+  expect section_of(report, "GROWING").ends_with("+10.0 mm/yr  2023-06-01  [ambiguous]")
 }
 
 test "the unseen list has every defect that wasn't wholly examined" {
@@ -149,9 +144,9 @@ test "the unseen list has every defect that wasn't wholly examined" {
     "examined 1000..2000; crack 1900..2000 100mm; crack 1500 9mm",
   ])
   expect section_of(report, "UNSEEN") == """
-    D1  Beam  crack at 100         not examined; last recorded 2000-01-01
-    D2  Beam  crack at 900..1100   only partly examined; last recorded 2000-01-01
-    D4  Beam  crack at 1900..2100  only partly examined; last recorded 2004-01-01
+    D1  Beam 1  crack at 100         not examined; last recorded 2019-06-01
+    D2  Beam 1  crack at 900..1100   only partly examined; last recorded 2019-06-01
+    D4  Beam 1  crack at 1900..2100  only partly examined; last recorded 2021-06-01
     """
 }
 
@@ -163,14 +158,14 @@ test "a merger stays listed after its survivor is absorbed" {
   ])
   expect report.lines()[1].starts_with("1 open defect (0 wholly or partly unseen), 2 merged")
   expect section_of(report, "MERGERS") == """
-    D2  Beam  2004-01-01  merged with D3 (100 mm); fresh growth +100 mm since 2000-01-01 (+25.0 mm/yr)
-    D1  Beam  2008-01-01  merged with D2 (300 mm); fresh growth +200 mm since 2004-01-01 (+50.0 mm/yr)
+    D2  Beam 1  2021-06-01  merged with D3 (100 mm); fresh growth +100 mm since 2019-06-01 (+50.0 mm/yr)
+    D1  Beam 1  2023-06-01  merged with D2 (300 mm); fresh growth +200 mm since 2021-06-01 (+100.1 mm/yr)
     """
 }
 
 test "a sound bridge gets a short report" {
   expect report_on(["examined 0..900"]) == """
-    B: 1 inspection on 2000-01-01, tolerance 50 mm
+    B: 1 inspection on 2019-06-01, tolerance 50 mm
     0 open defects (0 wholly or partly unseen), 0 merged into others, 0 presumed repaired, 0 ambiguous matches
 
     """
@@ -182,7 +177,7 @@ test "a merger that's smaller than its parts is marked" {
     "examined 0..900; crack 100 330mm",
   ])
   expect section_of(report, "MERGERS")
-    .ends_with("fresh growth -20 mm since 2000-01-01 (-5.0 mm/yr) [smaller than its parts]")
+    .ends_with("fresh growth -20 mm since 2019-06-01 (-10.0 mm/yr) [smaller than its parts]")
 }
 
 test "the defects that the last inspection closed are listed" {
@@ -191,7 +186,7 @@ test "the defects that the last inspection closed are listed" {
     "examined 0..900; crack 100 300mm; crack 130 50mm; crack 800 20mm",
     "examined 0..700; crack 100 300mm",
   ])
-  expect section_of(report, "GONE") == "D2  Beam  crack at 130  was 50 mm [near D1]"
+  expect section_of(report, "GONE") == "D2  Beam 1  crack at 130  was 50 mm [near D1]"
 }
 
 test "a doubtful merger is listed as ambiguous" {
@@ -200,7 +195,7 @@ test "a doubtful merger is listed as ambiguous" {
     "examined 0..2000; crack 1000..1410 410mm",
   ])
   expect section_of(report, "AMBIGUOUS")
-    == "D2  Beam  2004-01-01  could equally be the crack at 1000..1410 (410 mm), which is listed as a merger"
+    == "D2  Beam 1  2021-06-01  could equally be the crack at 1000..1410 (410 mm), which is listed as a merger"
 }
 
 test "the mark for parts comes before any other" {
@@ -209,9 +204,9 @@ test "the mark for parts comes before any other" {
     "examined 0..9000; crack 1000..1500 500mm; crack 1600..2100 540mm",
     "",
   ])
-  marks = "[in 2 parts] [partly where nobody looked on 2000-01-01]"
-  expect section_of(report, "GROWING").ends_with("2004-01-01  {marks} [unseen]")
-  expect section_of(report, "HISTORIES").contains("(+10.0 mm/yr) {marks}\n")
+  marks = "[in 2 parts] [partly where nobody looked on 2019-06-01]"
+  expect section_of(report, "GROWING").ends_with("2021-06-01  {marks} [unseen]")
+  expect section_of(report, "HISTORIES").contains("(+20.0 mm/yr) {marks}\n")
 }
 
 test "parts that are joined and then not matched are one new defect" {
@@ -220,7 +215,7 @@ test "parts that are joined and then not matched are one new defect" {
     "examined 0..9000; crack 1000..3100 2100mm; crack 1100..1200 100mm; crack 1300..1400 100mm",
   ])
   expect section_of(report, "FIRST SEEN")
-    == "D2  Beam  crack at 1100..1400  200 mm [in 2 parts] [not there on 2000-01-01] [near D1]"
+    == "D2  Beam 1  crack at 1100..1400  200 mm [in 2 parts] [not there on 2019-06-01] [near D1]"
 }
 
 test "the mark counts every recorded part, on both sides of a gap" {
@@ -229,7 +224,7 @@ test "the mark counts every recorded part, on both sides of a gap" {
     "examined 0..1500; examined 1600..9000;"
       + "crack 1000..1300 300mm; crack 1300..1500 200mm; crack 1600..2000 400mm",
   ])
-  expect report.contains("at least +200 mm since 2000-01-01 (at least +50.0 mm/yr) [in 3 parts]\n")
+  expect report.contains("at least +200 mm since 2019-06-01 (at least +99.9 mm/yr) [in 3 parts]\n")
 }
 
 test "a growing crack stays listed until the merger that took it in has been measured" {
@@ -240,10 +235,10 @@ test "a growing crack stays listed until the merger that took it in has been mea
     "examined 0..9000; crack 1000..3100 2100mm",
   ]
   expect section_of(report_on(visits[..3]), "GROWING").lines()[1..] == [
-    "D2  Beam  crack at 1300..3000  +275.0 mm/yr  +275.0 mm/yr  2004-01-01  [merged into D1] [unseen]",
+    "D2  Beam 1  crack at 1300..3000  +549.6 mm/yr  +549.6 mm/yr  2021-06-01  [merged into D1] [unseen]",
   ]
   expect section_of(report_on(visits), "GROWING").lines()[1..]
-    == ["D1  Beam  crack at 1000..3100  +25.0 mm/yr  +108.3 mm/yr  2012-01-01"]
+    == ["D1  Beam 1  crack at 1000..3100  +50.0 mm/yr  +216.6 mm/yr  2025-06-01"]
 }
 
 test "a rate stays marked after the inspection that first saw the rest of the crack" {
@@ -253,7 +248,7 @@ test "a rate stays marked after the inspection that first saw the rest of the cr
     "examined 0..9000; crack 800..3000 2200mm",
   ])
   expect section_of(report, "GROWING")
-    .ends_with("0.0 mm/yr  +250.0 mm/yr  2008-01-01  [partly where nobody looked on 2000-01-01]")
+    .ends_with("0.0 mm/yr  +500.0 mm/yr  2023-06-01  [partly where nobody looked on 2019-06-01]")
 }
 
 test "a defect on an element that's inspected for the first time may be old" {

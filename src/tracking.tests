@@ -1,5 +1,5 @@
 import ./defects { Event }
-import ./helpers { beam_series }
+import ./helpers { series_of }
 
 fn summary(event: Event) -> Text {
   match event {
@@ -24,7 +24,7 @@ fn stories_of(series: [Inspection]) -> List<Text> {
   track(series, 50).flat_map(element => element.defects).map(story)
 }
 
-fn stories(visits: [Str]) -> List<Text> { stories_of(beam_series(visits)) }
+fn stories(visits: [Str]) -> List<Text> { stories_of(series_of(visits)) }
 
 test "position decides a match, even when the labels have been swapped" {
   expect stories([
@@ -50,7 +50,7 @@ test "a defect that nobody looked at stays open, and is matched later" {
 }
 
 test "a defect is unseen if its element is left out of the file" {
-  var series = beam_series(["examined 0..9000; crack 100 100mm", ""])
+  var series = series_of(["examined 0..9000; crack 100 100mm", ""])
   series[1].elements.clear()
   expect stories_of(series) == ["new 100, unseen"]
 }
@@ -65,14 +65,14 @@ test "a presumed repaired defect gets no more lines until it's found again" {
 }
 
 test "a rate spans the inspections that missed the defect" {
-  series = beam_series([
+  series = series_of([
     "examined 0..900; crack 100 100mm",
     "examined 0..900; crack 100 140mm",
     "",
     "examined 0..900; crack 100 340mm",
   ])
   trend = track(series, 50)[0].defects[0].trend else panic("it was measured again")
-  expect trend.latest.rate() == 25 and trend.overall.rate() == 20
+  expect trend.latest.rate() == 50 and trend.overall.rate() == 40
 }
 
 test "the older crack absorbs the younger, and only the gap between them is growth" {
@@ -85,7 +85,7 @@ test "the older crack absorbs the younger, and only the gap between them is grow
 }
 
 test "overall growth leaves out the first size of every crack in a merger of mergers" {
-  series = beam_series([
+  series = series_of([
     "examined 0..900; crack 0..100 100mm; crack 300..400 100mm; crack 500..600 100mm",
     "examined 200..900; crack 300..600 300mm",
     "examined 0..900; crack 0..600 600mm",
@@ -93,18 +93,18 @@ test "overall growth leaves out the first size of every crack in a merger of mer
   expect stories_of(series)
     == ["new 100, unseen, absorbed [new 100, absorbed [new 100] grew 100] grew 200"]
   trend = track(series, 50)[0].defects[0].trend else panic("it was measured again")
-  expect trend.overall.amount == 300 and trend.latest.rate() == 50
+  expect trend.overall.amount == 300 and trend.latest.rate().text() == "100.1"
 }
 
 test "a defect that loses a tie stays open until an inspection settles it" {
-  series = beam_series([
+  series = series_of([
     "examined 0..2000; crack 980 300mm; crack 1021 300mm",
     "examined 0..2000; crack 1000 300mm",
     "examined 0..2000; crack 1000 300mm; crack 1021 320mm",
   ])
   expect stories_of(series) == ["new 300, grew 0, grew 0", "new 300, contested, grew 20"]
   expect track(series, 50)[0].doubts.map(doubt => (doubt.date.year, doubt.defect, doubt.listed_as))
-    == [(2004, 2, 1)]
+    == [(2021, 2, 1)]
 }
 
 test "seeing part of a crack isn't shrinkage, and seeing the rest again isn't growth" {
@@ -135,26 +135,26 @@ test "a crack that merged while partly out of sight isn't counted as growth late
 fn growth_of_merger(visits: [Str]) -> (Int, Int) {
   first: Str = "examined 0..9000; crack 1000..1300 300mm; crack 2000..2300 300mm"
   merged: Str = "examined 0..9000; crack 1000..2300 1300mm"
-  trend = track(beam_series([first] + visits + [merged]), 50)[0].defects[0].trend
+  trend = track(series_of([first] + visits + [merged]), 50)[0].defects[0].trend
     else panic("it was measured again")
-  expect trend.overall.amount == 700 and trend.overall.since.year == 2000
+  expect trend.overall.amount == 700 and trend.overall.since.year == 2019
   (trend.latest.amount, trend.latest.since.year)
 }
 
 test "a merger uses the largest partial measurement since the last full one, and its date" {
   larger: Str = "examined 1400..2290; crack 1500..2290 790mm"
   smaller: Str = "examined 1400..2290; crack 1600..2290 690mm"
-  expect growth_of_merger([larger, smaller]) == (210, 2004)
-  expect growth_of_merger([larger, larger]) == (210, 2008)
-  expect growth_of_merger([larger, "examined 1400..9000; crack 1600..2300 700mm"]) == (300, 2008)
-  expect growth_of_merger(["examined 1400..2290; crack 1990..2290 300mm"]) == (700, 2000)
+  expect growth_of_merger([larger, smaller]) == (210, 2021)
+  expect growth_of_merger([larger, larger]) == (210, 2023)
+  expect growth_of_merger([larger, "examined 1400..9000; crack 1600..2300 700mm"]) == (300, 2023)
+  expect growth_of_merger(["examined 1400..2290; crack 1990..2290 300mm"]) == (700, 2019)
 }
 
 test "a partly measured length isn't growth later, if the merger was only partly examined too" {
   expect growth_of_merger([
     "examined 1400..2290; crack 1500..2290 790mm",
     "examined 0..1800; crack 1000..1800 800mm",
-  ]) == (210, 2004)
+  ]) == (210, 2021)
 }
 
 test "the pieces of a crack that runs behind obstacles are one defect" {
@@ -247,7 +247,7 @@ test "overlapping cracks that grow into one are merged, even if one runs on thro
 }
 
 test "a tie for a piece at a gap is listed" {
-  series = beam_series([
+  series = series_of([
     "examined 0..9000; crack 1000..1490 900mm; crack 1010..3000 2000mm",
     behind_pipe + "crack 1000..1500 500mm; crack 1010..1490 900mm; crack 1600..3000 1400mm",
   ])
@@ -307,7 +307,7 @@ test "a sliver doesn't absorb its neighbor" {
 }
 
 test "a sliver that runs through a gap doesn't merge the cracks on its two sides" {
-  series = beam_series([
+  series = series_of([
     "examined 0..9000; crack 1000..1470 470mm; crack 1490..1610 120mm; crack 1630..2000 370mm",
     behind_pipe + "crack 1000..1500 470mm; crack 1600..2000 370mm",
   ])
@@ -327,9 +327,8 @@ test "the middle that a neighbor has to cover is that of all the examined part, 
   known = "examined 0..9000; crack 500..1100 600mm; crack 1000..3000 2000mm"
   left = "examined 0..1500; crack 500..1300 800mm; crack 1000..1500 500mm;"
   right = "examined 1600..9000; crack 1600..3000 1400mm"
-  expect track(beam_series([known, left + right]), 50)[0].doubts == []
-  expect track(beam_series([known, left]), 50)[0].doubts
-      .map(doubt => (doubt.defect, doubt.listed_as))
+  expect track(series_of([known, left + right]), 50)[0].doubts == []
+  expect track(series_of([known, left]), 50)[0].doubts.map(doubt => (doubt.defect, doubt.listed_as))
     == [(2, 1)]
 }
 
@@ -370,7 +369,7 @@ test "a presumed repaired defect is open again when a finding spreads onto it" {
 test "growth isn't counted across a repair that covers the defect" {
   expect stories([
     "examined 0..9000; crack 1000..1900 900mm",
-    "examined 0..9000; crack 1200..1600 400mm; repair crack 1000..1900 2001-01-01",
+    "examined 0..9000; crack 1200..1600 400mm; repair crack 1000..1900 2020-01-01",
     "examined 0..9000; crack 1000..1900 900mm",
   ]) == ["new 900, checked", "new 400, grew 500"]
 }
@@ -378,7 +377,7 @@ test "growth isn't counted across a repair that covers the defect" {
 test "a covered defect stays open until it and the ground around it are examined" {
   expect stories([
     "examined 0..9000; crack 1000..1200 200mm",
-    "repair crack 1000..1200 2001-01-01",
+    "repair crack 1000..1200 2020-01-01",
     "examined 951..9000",
     "examined 950..1250",
     "",
@@ -389,18 +388,18 @@ test "a presumed repaired defect that's covered has to be examined again" {
   expect stories([
     "examined 0..9000; crack 1000 200mm",
     "examined 0..9000",
-    "repair crack 1000 2004-01-01",
+    "repair crack 1000 2021-06-01",
   ]) == ["new 200, repaired, unseen"]
 }
 
 // Returns what these repairs do to a crack at 1000..2000.
 fn effects_of(lines: Str) -> List<repairs.Effect> {
-  series = beam_series(["examined 0..9000; crack 1000..2000 1000mm", lines])
+  series = series_of(["examined 0..9000; crack 1000..2000 1000mm", lines])
   track(series, 50).flat_map(element => element.repairs).map(applied => applied.effect)
 }
 
 fn effects_at(position: Str) -> List<repairs.Effect> {
-  effects_of("repair crack {position} 2001-01-01")
+  effects_of("repair crack {position} 2020-01-01")
 }
 
 test "a repair covers as far as the tolerance, and is partial if it shares some length" {
@@ -410,15 +409,15 @@ test "a repair covers as far as the tolerance, and is partial if it shares some 
 }
 
 test "a repair leaves other kinds and other elements alone" {
-  expect effects_of("repair corrosion 0..9000 2001-01-01") == [:no_defect]
-  expect effects_of("element Pier; repair crack 0..9000 2001-01-01") == [:no_defect]
+  expect effects_of("repair corrosion 0..9000 2020-01-01") == [:no_defect]
+  expect effects_of("element Pier; repair crack 0..9000 2020-01-01") == [:no_defect]
 }
 
 test "repairs are judged alone, in order of date and then position" {
-  expect effects_of("repair crack 1000..1500 2001-01-01; repair crack 1500..2000 2001-01-01")
+  expect effects_of("repair crack 1000..1500 2020-01-01; repair crack 1500..2000 2020-01-01")
     == [:partial(1), :partial(1)]
-  expect effects_of("repair crack 1000..2000 2002-01-01; repair crack 1500..2000 2001-01-01")
+  expect effects_of("repair crack 1000..2000 2021-01-01; repair crack 1500..2000 2020-01-01")
     == [:partial(1), :covered(1)]
-  expect effects_of("repair crack 1500..2000 2001-01-01; repair crack 1000..2000 2001-01-01")
+  expect effects_of("repair crack 1500..2000 2020-01-01; repair crack 1000..2000 2020-01-01")
     == [:covered(1), :no_defect]
 }

@@ -2,11 +2,10 @@
 import random
 import time
 import ./defects { Defect, Event }
-import ./helpers { new_year, span }
+import ./helpers { new_year, report_of, span }
 import ./inspections { Element, Finding, Inspection, Kind, Repair }
 import ./repairs { Applied }
 import ./remarks { Remark }
-import ./report
 import ./stretches { Stretch }
 import ./tracking { ElementHistory, track }
 
@@ -479,21 +478,19 @@ test "each inspection closes only what it examined, and matches only what's near
   }
 }
 
-fn report_with(series: [Inspection]) -> Text { report.render(series, 50, track(series, 50)) }
-
 test "the order of a file's lines doesn't change the report" (visits: Visits, seed: u64) {
   var series = arbitrary_series(each(visits, busy_visits(seed)))
   for edit visit in series {
     for edit finding in visit.elements[0].findings { finding.label = "" }
   }
 
-  expected = report_with(series)
+  expected = report_of(series)
   for edit visit in series {
     visit.elements[0].findings.reverse()
     visit.elements[0].examined.reverse()
   }
 
-  expect report_with(series) == expected
+  expect report_of(series) == expected
 }
 
 // Returns all that's decided of each defect, with no labels or numbers.
@@ -549,7 +546,7 @@ test "the report shows every finding, unseen defect, merger and tie once" (
 ) {
   series = arbitrary_series(each(visits, busy_visits(seed)))
   beam = track(series, 50)[0]
-  text = report_with(series)
+  text = report_of(series)
   histories = rows_under(text, "HISTORIES")
   for visit in series {
     for finding in visit.elements[0].findings {
@@ -596,9 +593,7 @@ fn patchy_series(seed: u64) -> List<Inspection> {
   })
 }
 
-fn growing_in(series: [Inspection]) -> List<List<Text>> {
-  rows_under(report_with(series), "GROWING")
-}
+fn growing_in(series: [Inspection]) -> List<List<Text>> { rows_under(report_of(series), "GROWING") }
 
 test "a crack that has grown stays listed as growing, by itself or in a merger" (seed: u64) {
   series = patchy_series(seed)
@@ -632,7 +627,7 @@ test "leaving an element out gives the same report as examining none of it" (see
     left_out[index].elements.clear()
   }
 
-  expect report_with(left_out) == report_with(named)
+  expect report_of(left_out) == report_of(named)
 }
 
 // Returns arbitrary cracks, in examined stretches that may overlap and often end near one of them.
@@ -899,7 +894,7 @@ test "the report shows each repair's rows and lines once, in any order of a file
   seed: u64,
 ) {
   var series = each(mended_series(seed), replaced_series(seed))
-  text = report_with(series)
+  text = report_of(series)
   applied = track(series, 50)[0].repairs
   histories = rows_under(text, "HISTORIES")
   expect rows_under(text, "REPAIRS").size == applied.size
@@ -909,7 +904,7 @@ test "the report shows each repair's rows and lines once, in any order of a file
   }
 
   for edit visit in series { visit.elements[0].repairs.reverse() }
-  expect report_with(series) == text
+  expect report_of(series) == text
 }
 
 // Returns the remarks on the defects from number `first` on, renumbered so that it's D1.
