@@ -5,6 +5,10 @@ import ./report
 import ./stretches { Millimetres, Stretch }
 import ./tracking
 
+// How a visit begins if it examined all of a short beam, or all of a long one but for a drainpipe.
+pub const whole = "examined 0..6000;"
+pub const behind_pipe = "examined 0..1500; examined 1600..9000;"
+
 pub fn span(from: Millimetres, to: Millimetres) -> Stretch { Stretch { from, to } }
 
 pub fn new_year(year: Int) -> time.Date { time.Date.of(year, 1, 1) else panic("that's a date") }
@@ -28,4 +32,25 @@ pub fn report_of(series: [Inspection], tolerance: Millimetres = 50) -> Text {
 
 pub fn report_on(visits: [Str], element: Str = "Beam 1") -> Text {
   report_of(series_of(visits, element))
+}
+
+// Returns the lines under the title that starts with `title`, without their indent. It's empty if
+// the report has no such section.
+pub fn section_of(report: Str, title: Str) -> Text {
+  rest = report.cut_text("\n{title}").1 else return ""
+  lines = rest.lines()[1..]
+  end = lines.find_where(line => not line.is_empty() and not line.starts_with(" ")) else lines.size
+  lines[..end].map(line => line.trim_prefix("  ")).join("\n").trim_end()
+}
+
+// Returns the words of each line that has any.
+pub fn rows_in(section: Str) -> List<List<Text>> {
+  section.lines()
+    .filter(line => not line.is_empty())
+    .map(line => line.words().map(word => copy word))
+}
+
+// A plain version of `Stretch.reaches_middle`, with no tolerance.
+pub fn has_middle_of(stretch: Stretch, other: Stretch) -> Bool {
+  F64(stretch.from) <= F64(other.from + other.to) / 2.0 <= F64(stretch.to)
 }

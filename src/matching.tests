@@ -1,5 +1,5 @@
 import random
-import ./helpers { span }
+import ./helpers { has_middle_of, span }
 
 // A crack that runs along the element.
 fn along(from: Millimetres, to: Millimetres) -> Outline {
@@ -326,10 +326,6 @@ test "if the order of the cracks decides what becomes of one, a tie is listed" (
   }
 }
 
-fn covers_middle(stretch: Stretch, of: Stretch) -> Bool {
-  F64(stretch.from) <= F64(of.from + of.to) / 2.0 <= F64(stretch.to)
-}
-
 test "a matched crack is listed with each neighbor that has newly covered its middle" (seed: u64) {
   var rng = random.new(seed)
   for _ in 0..20 {
@@ -344,7 +340,7 @@ test "a matched crack is listed with each neighbor that has newly covered its mi
         was = defects[neighbor].stretch
         now = findings[finding].stretch
         if seen.from == seen.to or now.from == now.to { continue }
-        if covers_middle(now, seen) and not covers_middle(was, seen) {
+        if has_middle_of(now, seen) and not has_middle_of(was, seen) {
           expect matches.rivals.count(tie => tie.defect == index and tie.finding == finding) == 1
         }
       }

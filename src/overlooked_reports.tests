@@ -1,5 +1,5 @@
 // Reports on defects that were presumed repaired, and then found again.
-import ./helpers { report_on }
+import ./helpers { report_on, whole }
 
 test "a crack that was overlooked and has tripled is listed as growing" {
   expect report_on([
@@ -56,8 +56,6 @@ test "an overlooked crack that's absorbed isn't fresh growth" {
 
     """
 }
-
-const whole = "examined 0..6000;"
 
 test "each overlooked defect in a merger is marked with its own date" {
   expect report_on([

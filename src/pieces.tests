@@ -1,4 +1,4 @@
-import ./helpers { series_of, span }
+import ./helpers { behind_pipe, series_of, span }
 
 // Returns what a visit's findings become, given the known defects, with a tolerance of 50 mm.
 fn joins(known: [Stretch], visit: Str) -> List<Text> {
@@ -50,8 +50,6 @@ test "a finding that isn't a possible part doesn't keep the others apart" {
       + "crack 1900..2900 9mm beyond",
   ) == ["a + b", "point", "beyond"]
 }
-
-const behind_pipe = "examined 0..1500; examined 1600..9000;"
 
 test "the pieces at a gap are joined even if possible parts overlap" {
   expect labels(

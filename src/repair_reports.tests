@@ -1,7 +1,5 @@
 // Reports on series that have repair lines.
-import ./helpers { report_on }
-
-const whole = "examined 0..6000;"
+import ./helpers { report_on, section_of, whole }
 
 test "a repair's line follows that of an inspection on the same day, and has none of its marks" {
   report = report_on([
@@ -10,14 +8,13 @@ test "a repair's line follows that of an inspection on the same day, and has non
     "repair crack 1000..1900 2022-01-01 resin; repair crack 1500..1900 2021-06-01",
     whole,
   ])
-  expect report.cut_text("HISTORIES\n").1 == """
-      D1  Beam 1, crack: repaired
-        2021-06-01  1000..1900  900 mm         first seen [not there on 2019-06-01]
-        2021-06-01  1500..1900                 partial repair recorded
-        2022-01-01  1000..1900          resin  repair recorded
-        2023-06-01                             unseen: its stretch wasn't examined
-        2025-06-01                             examined after its repair
-
+  expect section_of(report, "HISTORIES") == """
+    D1  Beam 1, crack: repaired
+      2021-06-01  1000..1900  900 mm         first seen [not there on 2019-06-01]
+      2021-06-01  1500..1900                 partial repair recorded
+      2022-01-01  1000..1900          resin  repair recorded
+      2023-06-01                             unseen: its stretch wasn't examined
+      2025-06-01                             examined after its repair
     """
   expect not report.contains("GONE")
 }
@@ -34,26 +31,22 @@ test "a defect that absorbs a partly repaired one is marked, before any unchecke
   expect report.contains("only partly examined; last recorded 2021-06-01 [repair not checked]\n")
 }
 
-fn repairs_section(report: Str) -> Text {
-  rest = report.cut_text("\nREPAIRS\n").1 else panic("no repairs in {report}")
-  rest.cut_text("\n\n").0
-}
-
 test "repairs are listed by element, date, position and defect" {
-  expect repairs_section(report_on([
+  report = report_on([
     whole
       + "crack 1000..1900 900mm; crack 1200 80mm; corrosion 1100 9cm2; crack 5000 70mm;"
       + "element Abutment; repair crack 5 1990-01-01",
     "examined 0..3000; crack 1400..1900 500mm; repair crack 1000..1400 2020-09-15;"
       + "repair corrosion 1000..1400 2020-09-15; repair crack 5000 2020-01-01;"
       + "repair crack 5000 2020-01-01",
-  ])) == """
-      D3  Beam 1    2020-01-01  crack at 5000            not checked
-      -   Beam 1    2020-01-01  crack at 5000            covers no known defect
-      D1  Beam 1    2020-09-15  crack at 1000..1400      partial
-      D2  Beam 1    2020-09-15  crack at 1000..1400      checked 2021-06-01
-      D4  Beam 1    2020-09-15  corrosion at 1000..1400  checked 2021-06-01
-      -   Abutment  1990-01-01  crack at 5               covers no known defect
+  ])
+  expect section_of(report, "REPAIRS") == """
+    D3  Beam 1    2020-01-01  crack at 5000            not checked
+    -   Beam 1    2020-01-01  crack at 5000            covers no known defect
+    D1  Beam 1    2020-09-15  crack at 1000..1400      partial
+    D2  Beam 1    2020-09-15  crack at 1000..1400      checked 2021-06-01
+    D4  Beam 1    2020-09-15  corrosion at 1000..1400  checked 2021-06-01
+    -   Abutment  1990-01-01  crack at 5               covers no known defect
     """
 }
 
@@ -233,7 +226,8 @@ test "damage can be back before its repair is checked, and the defect is then st
   ])
   expect report.contains("0 repaired (0 came back)")
   expect report.contains("D1  Beam 1, crack: open, partly unseen\n")
-  expect repairs_section(report).ends_with("back as D2 by 2021-06-01 (at least +36525.0 mm/yr)")
+  expect section_of(report, "REPAIRS")
+    .ends_with("back as D2 by 2021-06-01 (at least +36525.0 mm/yr)")
 }
 
 test "a row has the earliest return, and a line names every repair that it's back after" {
@@ -243,8 +237,8 @@ test "a row has the earliest return, and a line names every repair that it's bac
     whole + "crack 1100 70mm; crack 1800 90mm; repair crack 1100 2022-06-01",
   ])
   expect report.contains("70 mm    first seen [back after repair of D1, D2]\n")
-  expect repairs_section(report) == """
-      D1  Beam 1  2020-06-01  crack at 1000..1900  back as D2 by 2021-06-01 (at least +50.0 mm/yr)
-      D2  Beam 1  2022-06-01  crack at 1100        back as D4 by 2023-06-01 (at least +70.0 mm/yr)
+  expect section_of(report, "REPAIRS") == """
+    D1  Beam 1  2020-06-01  crack at 1000..1900  back as D2 by 2021-06-01 (at least +50.0 mm/yr)
+    D2  Beam 1  2022-06-01  crack at 1100        back as D4 by 2023-06-01 (at least +70.0 mm/yr)
     """
 }

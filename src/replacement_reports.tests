@@ -1,7 +1,5 @@
 // Reports on series in which an element is replaced.
-import ./helpers { report_on }
-
-const whole = "examined 0..6000;"
+import ./helpers { report_on, section_of, whole }
 
 fn panel_report(visits: [Str]) -> Text { report_on(visits, "Panel 4") }
 
@@ -116,11 +114,11 @@ test "an unchecked defect keeps the repair or replacement that first covered it"
     "repair crack 1000..1300 2020-01-01; repair crack 3300..3400 2020-01-01; replaced 2020-09-15",
     whole + "replaced 2022-04-01",
   ])
-  expect report.cut_text("\nREPAIRS\n").1?.cut_text("\n\n").0 == """
-      D1  Panel 4  2020-01-01  crack at 1000..1300  checked 2023-06-01
-      D2  Panel 4  2020-01-01  crack at 3300..3400  partial
-      D2  Panel 4  2020-09-15  element replaced     checked 2023-06-01
-      -   Panel 4  2022-04-01  element replaced     covers no known defect
+  expect section_of(report, "REPAIRS") == """
+    D1  Panel 4  2020-01-01  crack at 1000..1300  checked 2023-06-01
+    D2  Panel 4  2020-01-01  crack at 3300..3400  partial
+    D2  Panel 4  2020-09-15  element replaced     checked 2023-06-01
+    -   Panel 4  2022-04-01  element replaced     covers no known defect
     """
 }
 

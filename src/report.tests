@@ -1,12 +1,4 @@
-import ./helpers { report_of, report_on, series_of }
-
-// Returns what's between a section's title and the next, without its indent.
-fn section_of(report: Str, title: Str) -> Text {
-  rest = report.cut_text("\n{title}").1 else panic("no {title} in {report}")
-  lines = rest.lines()[1..]
-  end = lines.find_where(line => not line.is_empty() and not line.starts_with(" ")) else lines.size
-  lines[..end].map(line => line.trim_prefix("  ")).join("\n").trim_end()
-}
+import ./helpers { report_of, report_on, section_of, series_of }
 
 test "a history has a line for each inspection" {
   report = report_on([

@@ -1,5 +1,5 @@
 import ./defects { Event }
-import ./helpers { series_of }
+import ./helpers { behind_pipe, series_of }
 
 fn summary(event: Event) -> Text {
   match event {
@@ -210,8 +210,6 @@ test "a defect that's unexamined between another's parts stays unseen" {
     "examined 0..1400; examined 1600..9000; crack 1000..1200 200mm; crack 1700..2000 300mm",
   ]) == ["new 1000, seen in part", "new 80, unseen"]
 }
-
-const behind_pipe = "examined 0..1500; examined 1600..9000;"
 
 test "a crack that runs across beside a gap isn't a piece of the one that runs through it" {
   pieces = behind_pipe + "crack 1000..1400 400mm; crack 1480 300mm; crack 1600..3000 1400mm"

@@ -2,7 +2,7 @@
 import random
 import time
 import ./defects { Defect, Event }
-import ./helpers { new_year, report_of, span }
+import ./helpers { has_middle_of, new_year, report_of, rows_in, section_of, span }
 import ./inspections { Element, Finding, Inspection, Kind, Repair }
 import ./repairs { Applied }
 import ./remarks { Remark }
@@ -547,7 +547,7 @@ test "the report shows every finding, unseen defect, merger and tie once" (
   series = arbitrary_series(each(visits, busy_visits(seed)))
   beam = track(series, 50)[0]
   text = report_of(series)
-  histories = rows_under(text, "HISTORIES")
+  histories = rows_in(section_of(text, "HISTORIES"))
   for visit in series {
     for finding in visit.elements[0].findings {
       rows = histories.filter(row => row.has(finding.label))
@@ -568,20 +568,12 @@ test "the report shows every finding, unseen defect, merger and tie once" (
 
   unseen = beam.defects.filter(defect => defect.is_unseen()).map(defect => "D{defect.id}")
   closed = beam.defects.filter(defect => not defect.is_open()).map(defect => "D{defect.id}")
-  expect rows_under(text, "MERGERS").map(row => row[0]).sorted() == mergers.sorted()
-  expect rows_under(text, "UNSEEN").map(row => row[0]) == unseen
+  expect rows_in(section_of(text, "MERGERS")).map(row => row[0]).sorted() == mergers.sorted()
+  expect rows_in(section_of(text, "UNSEEN")).map(row => row[0]) == unseen
   expect histories.filter(row => row.has("repaired")).map(row => row[0]) == closed
-  expect rows_under(text, "GONE").all(row => closed.has(row[0]))
-  expect rows_under(text, "AMBIGUOUS").map(row => row[0])
+  expect rows_in(section_of(text, "GONE")).all(row => closed.has(row[0]))
+  expect rows_in(section_of(text, "AMBIGUOUS")).map(row => row[0])
     == beam.doubts.map(doubt => "D{doubt.defect}")
-}
-
-// Returns the words of each line in the section whose title starts with `title`.
-fn rows_under(report: Str, title: Str) -> List<List<Text>> {
-  rest = report.cut_text("\n{title}").1 else return []
-  lines = rest.lines()[1..].filter(line => not line.is_empty())
-  end = lines.find_where(line => not line.starts_with(" ")) else lines.size
-  lines[..end].map(line => line.words().map(word => copy word))
 }
 
 // Returns a series in which cracks spread and merge, and some stretches are skipped each year.
@@ -593,7 +585,9 @@ fn patchy_series(seed: u64) -> List<Inspection> {
   })
 }
 
-fn growing_in(series: [Inspection]) -> List<List<Text>> { rows_under(report_of(series), "GROWING") }
+fn growing_in(series: [Inspection]) -> List<List<Text>> {
+  rows_in(section_of(report_of(series), "GROWING"))
+}
 
 test "a crack that has grown stays listed as growing, by itself or in a merger" (seed: u64) {
   series = patchy_series(seed)
@@ -853,10 +847,6 @@ test "repairs cover, partly cover and close just the defects that a plain versio
   }
 }
 
-fn has_middle_of(stretch: Stretch, defect: Defect) -> Bool {
-  F64(stretch.from) <= F64(defect.stretch.from + defect.stretch.to) / 2.0 <= F64(stretch.to)
-}
-
 test "damage is marked as back just where a plain version of the rule says" (seed: u64) {
   series = each(mended_series(seed), replaced_series(seed))
   for count in 1..series.size {
@@ -877,7 +867,7 @@ test "damage is marked as back just where a plain version of the rule says" (see
         }
 
         if site.from == site.to or runs_across(finding) { return false }
-        has_middle_of(found, mended) and not sources.any(was => has_middle_of(was.stretch, mended))
+        has_middle_of(found, site) and not sources.any(was => has_middle_of(was.stretch, site))
       })
 
       var marked = List<Int>()
@@ -896,8 +886,8 @@ test "the report shows each repair's rows and lines once, in any order of a file
   var series = each(mended_series(seed), replaced_series(seed))
   text = report_of(series)
   applied = track(series, 50)[0].repairs
-  histories = rows_under(text, "HISTORIES")
-  expect rows_under(text, "REPAIRS").size == applied.size
+  histories = rows_in(section_of(text, "HISTORIES"))
+  expect rows_in(section_of(text, "REPAIRS")).size == applied.size
   for label, effects in applied.group_by(one => one.repair.label) {
     expect histories.count(row => row.has(label))
       == effects.count(one => one.effect is not :no_defect)

@@ -1,5 +1,12 @@
 #!/bin/sh
-# Runs the built program, $PROGRAM, on a long viaduct, a densely cracked beam and a crack in parts.
+# Runs the built program, $PROGRAM, on seven large loads:
+# - a long viaduct, over thirty inspections
+# - a densely cracked beam
+# - one crack in 200,000 parts
+# - cracks that all tie, at one position
+# - a viaduct whose cracks are overlooked, repaired and back
+# - a viaduct whose elements are all replaced
+# - overlapping cracks that merge, or spread onto one another
 set -eu
 
 # Writes an inspection for each year. Every crack grows by 1 mm a year.
