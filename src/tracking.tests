@@ -1,30 +1,4 @@
-import ./defects { Event }
-import ./helpers { behind_pipe, series_of }
-
-fn summary(event: Event) -> Text {
-  match event {
-    :first_seen(finding) => "new {finding.size}"
-    :found_again(reading) => {
-      merged = reading.absorbed.map(part => "absorbed [{story(part)}] ").join("")
-      growth = reading.growth.map(growth => "grew {growth.amount}") else "seen"
-      "{merged}{growth}{if reading.is_partial { " in part" } else { "" }}"
-    }
-    :unseen => "unseen"
-    :partly_examined => "partly_examined"
-    :contested => "contested"
-    :presumed_repaired => "repaired"
-    :repair_checked => "checked"
-  }
-}
-
-fn story(defect: Defect) -> Text { defect.history.map(entry => summary(entry.event)).join(", ") }
-
-// Returns a line for each defect, with a tolerance of 50 mm.
-fn stories_of(series: [Inspection]) -> List<Text> {
-  track(series, 50).flat_map(element => element.defects).map(story)
-}
-
-fn stories(visits: [Str]) -> List<Text> { stories_of(series_of(visits)) }
+import ./helpers { behind_pipe, series_of, stories, stories_of }
 
 test "position decides a match, even when the labels have been swapped" {
   expect stories([

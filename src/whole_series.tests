@@ -1,77 +1,21 @@
 // Checks the rules in NOTES.md on generated series of inspections.
 import random
 import time
-import ./defects { Defect, Event }
-import ./helpers { has_middle_of, new_year, report_of, rows_in, section_of, span }
+import ./defects { Defect }
+import ./generators {
+  Visits, Year, Years, arbitrary_series, busy_visits, cracked_length, cracks_across, cracks_in,
+  examined_pieces, faithful_inspection, inspection, last_replacement, mended_series, misplaced,
+  overlapping_cracks, patchy_series, ragged_series, replaced_series, runs, runs_across, some_cells,
+}
+import ./helpers {
+  decisions, examined_points, finding_in, has_middle_of, measurements, report_of, rows_in,
+  section_of, skips_ground_near, span, with_absorbed,
+}
 import ./inspections { Element, Finding, Inspection, Kind, Repair }
-import ./repairs { Applied }
 import ./remarks { Remark }
+import ./repairs { Applied }
 import ./stretches { Stretch }
 import ./tracking { ElementHistory, track }
-
-fn inspection(
-  index: Int,
-  take examined: List<Stretch>,
-  take findings: List<Finding>,
-) -> Inspection {
-  Inspection {
-    bridge: "B",
-    date: new_year(2000 + index),
-    elements: [Element { name: "Beam", examined, findings }],
-  }
-}
-
-// Returns these defects and all that they've absorbed.
-fn with_absorbed(defects: [Defect]) -> List<Defect> {
-  var all = copy defects
-  for defect in defects {
-    for entry in defect.history {
-      if entry.event is :found_again(reading) { all.append(with_absorbed(reading.absorbed)) }
-    }
-  }
-
-  all
-}
-
-fn finding_in(event: Event) -> Finding? {
-  match event {
-    :first_seen(finding) => finding
-    :found_again(reading) => reading.finding
-    else => none
-  }
-}
-
-// A beam of 16 cells, each 100 mm long. Bit n of a mask stands for cell n.
-fn runs(mask: u16) -> List<Stretch> {
-  var runs = List<Stretch>()
-  for cell in 0..16 {
-    if ((mask >> cell) & 1) == 0 { continue }
-    if runs.last()?.to == cell * 100 {
-      runs[runs.size - 1] = span(runs[runs.size - 1].from, cell * 100 + 100)
-    } else {
-      runs.push(span(cell * 100, cell * 100 + 100))
-    }
-  }
-
-  runs
-}
-
-fn cracked_length(mask: u16, within: Stretch) -> Int {
-  runs(mask).sum(run => max(0, min(run.to, within.to) - max(run.from, within.from)))
-}
-
-fn cracks_in(mask: u16) -> List<Finding> {
-  runs(mask).map(run => Finding { kind: :crack, stretch: run, size: run.to - run.from })
-}
-
-// An inspector who records exactly the cracks in the cells that are examined.
-fn faithful_inspection(index: Int, cracked: u16, examined: u16) -> Inspection {
-  inspection(index, runs(examined), cracks_in(cracked & examined))
-}
-
-// Cells crack and never heal. Two masks are combined so that only about a quarter crack each year.
-type Year { cracks: u16, also: u16, examined: u16 }
-type Years = List<Year> where 1 <= it.size <= 6
 
 test "on a beam that's fully examined, growth is exactly the length that has newly cracked" (
   years: Years,
@@ -115,22 +59,6 @@ test "whatever goes unexamined, a crack that's still there is neither repaired n
     expect cracked_length(recorded[first.date.year - 2000], finding.stretch) == 0
   }
 }
-
-// Returns a finding as it's written down, with each end up to `error` mm off, and often by just
-// that much. Its label says where it really is.
-fn misplaced(finding: Finding, examined: [Stretch], error: Int, edit rng: random.Rng) -> Finding {
-  truth = finding.stretch
-  seen = examined.first_where(part => truth.is_wholly_in([part])) else panic("it was examined")
-  ends = [truth.from, truth.to].map(end => {
-    offset = rng.between(-2 * error, 2 * error).clamp(-error, error)
-    (end + offset).clamp(seen.from, seen.to)
-  })
-
-  stretch = span(ends[0], if runs_across(finding) { ends[0] } else { ends[1] })
-  Finding { ..finding, stretch, label: "{truth}" }
-}
-
-fn runs_across(crack: Finding) -> Bool { crack.stretch.from == crack.stretch.to }
 
 // Checks each line of every history against the real cracks, which `truth` has for each year.
 fn expect_true_growth(beam: ElementHistory, truth: [List<Finding>]) {
@@ -197,22 +125,6 @@ test "with positions off and stretches unexamined, no crack is closed or seems t
   }
 }
 
-// Returns about a quarter of the cells. Generated masks tend to be nearly empty or nearly full, and
-// then two things seldom happen to one crack in one year.
-fn some_cells(edit rng: random.Rng) -> u16 { u16.wrap(rng.next() & rng.next()) }
-
-// Returns a crack that runs straight across each of these cells, `offset` mm into it.
-fn cracks_across(mask: u16, offset: Int, size: Int) -> List<Finding> {
-  var cracks = List<Finding>()
-  for cell in 0..16 {
-    if ((mask >> cell) & 1) == 0 { continue }
-    at = cell * 100 + offset
-    cracks.push(Finding { kind: :crack, stretch: span(at, at), size: size + cell })
-  }
-
-  cracks
-}
-
 test "cracks that run across change no growth and no merger, and keep their own" (seed: u64) {
   var truth = List<List<Finding>>(), series = List<Inspection>()
   var cracked: u16 = 0, crossed: u16 = 0, rng = random.new(seed)
@@ -257,25 +169,6 @@ test "where stretches are skipped, cracks that run across and along are still ke
       }
     }
   }
-}
-
-// Returns a few cracks that may run side by side or across. Each has a label of its own.
-fn overlapping_cracks(edit rng: random.Rng) -> List<Finding> {
-  List.filled_by(rng.between(2, 4), number => {
-    from = rng.below(100) * 10
-    length = max(0, rng.between(-15, 60)) * 10
-    size = if length == 0 { 300 } else { length }
-    Finding { kind: :crack, stretch: span(from, from + length), size, label: "{number}" }
-  })
-}
-
-// Returns what an inspector sees of a crack.
-fn examined_pieces(crack: Finding, examined: [Stretch]) -> List<Finding> {
-  examined.filter_map(run => {
-    stretch = try crack.stretch.visible_part([run])
-    size = if runs_across(crack) { crack.size } else { stretch.to - stretch.from }
-    Finding { ..crack, stretch, size }
-  })
 }
 
 test "whatever is skipped, a crack gets all of its own pieces and no others, or is in doubt" (
@@ -328,17 +221,6 @@ fn in_lengths(whole: Finding, habit: Habit, known: [Stretch]) -> List<Finding> {
   if is_on_one and near == 1 { lengths } else { [whole] }
 }
 
-// Returns all that's reported of a defect's position, size and growth.
-fn measurements(defect: Defect) -> Text {
-  entries = defect.history.map(entry => {
-    finding = finding_in(entry.event)
-    growth = if entry.event is :found_again(reading) { reading.growth } else { none }
-    (entry.date, finding?.stretch, finding?.size, growth)
-  })
-
-  "{(entries, defect.trend)}"
-}
-
 fn progress(series: [Inspection]) -> List<Text> {
   with_absorbed(track(series, 30)[0].defects).map(defect => "{defect.id} {measurements(defect)}")
 }
@@ -381,45 +263,6 @@ test "growth is the same in lengths too where stretches are skipped, and cracks 
   expect progress(divided) == progress(whole)
 }
 
-// Arbitrary records on a short beam, which are crowded, overlap and contradict each other.
-type Step = Int where 0 <= it <= 12
-type Mark { is_crack: Bool, from: Step, length: Step, size: Step }
-type Marks = List<Mark> where it.size <= 8
-type Visits = List<(u16, Marks)> where 1 <= it.size <= 5
-
-// Generated visits tend to be quiet, so each test also gets five that are as crowded as can be.
-fn busy_visits(seed: u64) -> Visits {
-  var rng = random.new(seed)
-  List.filled_by(5, _ => {
-    marks = List.filled_by(8, _ => Mark {
-      is_crack: rng.chance(0.8),
-      from: rng.below(13),
-      length: max(0, rng.between(-4, 12)),
-      size: rng.below(13),
-    })
-
-    (some_cells(edit rng) & some_cells(edit rng), marks)
-  })
-}
-
-fn arbitrary_series(visits: Visits) -> List<Inspection> {
-  List.filled_by(visits.size, index => {
-    (skipped, marks) = visits[index]
-    examined = runs(~skipped)
-    findings = List.filled_by(marks.size, number => {
-      mark = marks[number]
-      Finding {
-        kind: if mark.is_crack { :crack } else { :corrosion },
-        stretch: span(mark.from * 40, mark.from * 40 + mark.length * 30),
-        size: 1 + mark.size * 50,
-        label: "F{index}.{number}",
-      }
-    })
-
-    inspection(index, examined, findings.filter(finding => finding.stretch.is_wholly_in(examined)))
-  })
-}
-
 test "every finding is in exactly one history, of its own kind" (visits: Visits, seed: u64) {
   series = arbitrary_series(each(visits, busy_visits(seed)))
   var labels = List<Text>()
@@ -437,18 +280,6 @@ test "every finding is in exactly one history, of its own kind" (visits: Visits,
     == series
       .flat_map(each_one => each_one.elements[0].findings.map(finding => finding.label))
       .sorted()
-}
-
-// Returns whether each millimetre of the stretch was examined.
-fn examined_points(stretch: Stretch, examined: [Stretch]) -> List<Bool> {
-  if stretch.from == stretch.to {
-    return [examined.any(part => part.from <= stretch.from <= part.to)]
-  }
-
-  List.filled_by(
-    stretch.to - stretch.from,
-    offset => examined.any(part => part.from <= stretch.from + offset < part.to),
-  )
 }
 
 test "each inspection closes only what it examined, and matches only what's near" (
@@ -491,17 +322,6 @@ test "the order of a file's lines doesn't change the report" (visits: Visits, se
   }
 
   expect report_of(series) == expected
-}
-
-// Returns all that's decided of each defect, with no labels or numbers.
-fn decisions(history: ElementHistory) -> List<Text> {
-  all = with_absorbed(history.defects)
-  places = Map.of_pairs(List.filled_by(all.size, index => (all[index].id, index)))
-  doubts = history.doubts.map(
-    doubt => "{(doubt.date, places[doubt.defect], doubt.finding.stretch, places[doubt.listed_as])}"
-  )
-
-  doubts + all.map(defect => "{(defect.kind, defect.is_open(), measurements(defect))}")
 }
 
 test "labels never change a match, even if they're reused for other defects" (
@@ -576,15 +396,6 @@ test "the report shows every finding, unseen defect, merger and tie once" (
     == beam.doubts.map(doubt => "D{doubt.defect}")
 }
 
-// Returns a series in which cracks spread and merge, and some stretches are skipped each year.
-fn patchy_series(seed: u64) -> List<Inspection> {
-  var cracked: u16 = 0, rng = random.new(seed)
-  List.filled_by(6, index => {
-    cracked |= some_cells(edit rng)
-    faithful_inspection(index, cracked, ~some_cells(edit rng))
-  })
-}
-
 fn growing_in(series: [Inspection]) -> List<List<Text>> {
   rows_in(section_of(report_of(series), "GROWING"))
 }
@@ -622,32 +433,6 @@ test "leaving an element out gives the same report as examining none of it" (see
   }
 
   expect report_of(left_out) == report_of(named)
-}
-
-// Returns arbitrary cracks, in examined stretches that may overlap and often end near one of them.
-fn ragged_series(seed: u64) -> List<Inspection> {
-  var rng = random.new(seed)
-  List.filled_by(8, index => {
-    examined = List.filled_by(rng.between(1, 6), _ => {
-      from = rng.below(80) * 10 + rng.below(2)
-      span(from, from + rng.between(1, 50) * 10)
-    })
-
-    cracks = overlapping_cracks(edit rng)
-    pieces = cracks.flat_map(crack => examined_pieces(crack, stretches.runs(examined)))
-    inspection(index, examined, pieces)
-  })
-}
-
-// Whether some millimetre within 50 mm of the stretch was examined `then`, and isn't `now`.
-fn skips_ground_near(stretch: Stretch, then: [Stretch], now: [Stretch]) -> Bool {
-  ground = span(max(0, stretch.from - 50), stretch.to + 50)
-  seen_now = examined_points(ground, now)
-  for index, was_seen in examined_points(ground, then) {
-    if was_seen and not seen_now[index] { return true }
-  }
-
-  false
 }
 
 test "a missing defect is closed just when the ground around it is examined again" (seed: u64) {
@@ -740,56 +525,6 @@ test "whichever cracks are overlooked, no length that was recorded before is new
       }
     }
   }
-}
-
-// Returns an arbitrary series with a few repairs before each inspection. Many share a date.
-fn mended_series(seed: u64) -> List<Inspection> {
-  var rng = random.new(seed)
-  var series = if rng.chance(0.5) {
-    arbitrary_series(busy_visits(seed))
-  } else {
-    ragged_series(seed)
-  }
-
-  for index, edit visit in series {
-    visit.elements[0].repairs = List.filled_by(rng.below(4), number => {
-      from = rng.below(20) * 30
-      kind: Kind = if rng.chance(0.8) { :crack } else { :corrosion }
-      Repair {
-        work: :mending(kind, span(from, from + max(0, rng.between(-5, 40)) * 10)),
-        date: time.Date.of(1999 + index, rng.between(1, 2), 1) else panic("that's a date"),
-        label: "R{index}.{number}",
-        line_number: number,
-      }
-    })
-  }
-
-  series
-}
-
-// Returns a mended series in which the beam is often replaced, at times on the day of a repair or
-// of the previous inspection.
-fn replaced_series(seed: u64) -> List<Inspection> {
-  var series = mended_series(seed), rng = random.new(~seed)
-  for index, edit visit in series {
-    if not rng.chance(0.3) { continue }
-    date = time.Date.of(1999 + index, rng.between(1, 2), 1) else panic("that's a date")
-    replacement = Repair { work: :replacement, date, label: "N{index}", line_number: 9 }
-    visit.elements[0].repairs.insert(0, replacement)
-  }
-
-  series
-}
-
-// Returns the index of the latest inspection that lists a replacement, and that replacement's date.
-fn last_replacement(series: [Inspection]) -> (Int, time.Date)? {
-  for index, visit in reverse series {
-    for repair in visit.elements[0].repairs {
-      if repair.work is :replacement { return (index, repair.date) }
-    }
-  }
-
-  none
 }
 
 fn plain_order(repair: Repair) -> (time.Date, Bool, Int, Int, Int) {
