@@ -149,3 +149,63 @@ test "an overlooked crack's length isn't the growth of a small new one at its ti
 
     """
 }
+
+test "a neighbor is in doubt when a crack that was gone takes a record that's nearer its size" {
+  expect report_on([
+    "examined 0..6000; crack 1000 300mm; crack 1040 100mm",
+    "examined 0..6000; crack 1040 100mm",
+    "examined 0..6000; crack 1015 110mm",
+  ]) == """
+    B: 3 inspections from 2019-06-01 to 2023-06-01, tolerance 50 mm
+    2 open defects (0 wholly or partly unseen), 0 merged into others, 0 presumed repaired, 1 ambiguous match
+
+    AMBIGUOUS MATCHES
+      D2  Beam 1  2023-06-01  could equally be the crack at 1015 (110 mm), which is listed as D1
+
+    HISTORIES
+      D1  Beam 1, crack: open
+        2019-06-01  1000  300 mm    first seen
+        2021-06-01                  not recorded, though its stretch was examined [near D2]
+        2023-06-01  1015  110 mm    -190 mm since 2019-06-01 (-47.5 mm/yr) [D1 overlooked on 2021-06-01] [ambiguous]
+        overall -190 mm since 2019-06-01 (-47.5 mm/yr)
+
+      D2  Beam 1, crack: open, ambiguous
+        2019-06-01  1040  100 mm    first seen
+        2021-06-01  1040  100 mm    0 mm since 2019-06-01 (0.0 mm/yr)
+        2023-06-01                  not matched, but may have been recorded [ambiguous]
+        overall 0 mm since 2019-06-01 (0.0 mm/yr)
+
+    """
+}
+
+test "a neighbor that's nearer in size is in doubt even if it's matched to another finding" {
+  expect report_on([
+    "examined 0..6000; crack 1000 100mm; crack 1040 900mm",
+    "examined 0..6000; crack 1040 900mm",
+    "examined 0..6000; crack 1040 900mm; crack 1080 60mm",
+  ]) == """
+    B: 3 inspections from 2019-06-01 to 2023-06-01, tolerance 50 mm
+    2 open defects (0 wholly or partly unseen), 0 merged into others, 0 presumed repaired, 1 ambiguous match
+
+    GROWING, FASTEST FIRST
+                                       latest       overall  measured
+      D1  Beam 1  crack at 1040  +200.0 mm/yr  +200.0 mm/yr  2023-06-01  [D1 overlooked on 2021-06-01] [ambiguous]
+
+    AMBIGUOUS MATCHES
+      D2  Beam 1  2023-06-01  could equally be the crack at 1040 (900 mm), which is listed as D1
+
+    HISTORIES
+      D1  Beam 1, crack: open
+        2019-06-01  1000  100 mm    first seen
+        2021-06-01                  not recorded, though its stretch was examined [near D2]
+        2023-06-01  1040  900 mm    +800 mm since 2019-06-01 (+200.0 mm/yr) [D1 overlooked on 2021-06-01] [ambiguous]
+        overall +800 mm since 2019-06-01 (+200.0 mm/yr)
+
+      D2  Beam 1, crack: open
+        2019-06-01  1040  900 mm    first seen
+        2021-06-01  1040  900 mm    0 mm since 2019-06-01 (0.0 mm/yr)
+        2023-06-01  1080   60 mm    -840 mm since 2021-06-01 (-420.3 mm/yr) [ambiguous]
+        overall -840 mm since 2019-06-01 (-210.0 mm/yr)
+
+    """
+}

@@ -191,3 +191,39 @@ test "a finding on another defect isn't a part" {
 
     """
 }
+
+test "a tie for a piece at a gap doesn't keep a distant crack open" {
+  expect report_on([
+    "examined 0..6000; crack 200..300 100mm; crack 1000..3000 2000mm",
+    "examined 0..1900; examined 2100..6000;"
+      + "crack 1000..1900 900mm; crack 1020..1900 880mm; crack 2100..3000 900mm",
+  ]) == """
+    B: 2 inspections from 2019-06-01 to 2021-06-01, tolerance 50 mm
+    2 open defects (1 wholly or partly unseen), 0 merged into others, 1 presumed repaired, 1 ambiguous match
+
+    FIRST SEEN AT THE LAST INSPECTION
+      D3  Beam 1  crack at 1020..1900  880 mm [not there on 2019-06-01] [near D2] [ambiguous]
+
+    UNSEEN AT THE LAST INSPECTION, STILL OPEN
+      D2  Beam 1  crack at 1000..3000  only partly examined; last recorded 2021-06-01
+
+    GONE AT THE LAST INSPECTION, PRESUMED REPAIRED
+      D1  Beam 1  crack at 200..300  was 100 mm
+
+    AMBIGUOUS MATCHES
+      D2  Beam 1  2021-06-01  could equally be the crack at 1020..1900 (880 mm), which is listed as D3
+
+    HISTORIES
+      D1  Beam 1, crack: presumed repaired
+        2019-06-01  200..300  100 mm    first seen
+        2021-06-01                      not recorded, though its stretch was examined
+
+      D2  Beam 1, crack: open, partly unseen
+        2019-06-01  1000..3000  2000 mm    first seen
+        2021-06-01  1000..3000  1800 mm    only partly examined; growth unknown [in 2 parts] [ambiguous]
+
+      D3  Beam 1, crack: open
+        2021-06-01  1020..1900  880 mm    first seen [not there on 2019-06-01] [near D2] [ambiguous]
+
+    """
+}
