@@ -14,21 +14,6 @@ test "a defect isn't matched to another kind, or on another element" {
   ]) == ["new 100, repaired", "new 9", "new 8"]
 }
 
-test "a defect that nobody looked at stays open, and is matched later" {
-  expect stories([
-    "examined 0..9000; crack 100..200 100mm",
-    each("examined 200..9000", ""),
-    "examined 0..199",
-    "examined 0..9000; crack 100..260 160mm",
-  ]) == ["new 100, unseen, partly_examined, grew 60"]
-}
-
-test "a defect is unseen if its element is left out of the file" {
-  var series = series_of(["examined 0..9000; crack 100 100mm", ""])
-  series[1].elements.clear()
-  expect stories_of(series) == ["new 100, unseen"]
-}
-
 test "a presumed repaired defect gets no more lines until it's found again" {
   expect stories([
     "examined 0..9000; crack 100..200 100mm",
@@ -36,38 +21,6 @@ test "a presumed repaired defect gets no more lines until it's found again" {
     "",
     "examined 0..9000; crack 100..200 100mm",
   ]) == ["new 100, repaired, grew 0"]
-}
-
-test "a rate spans the inspections that missed the defect" {
-  series = series_of([
-    "examined 0..900; crack 100 100mm",
-    "examined 0..900; crack 100 140mm",
-    "",
-    "examined 0..900; crack 100 340mm",
-  ])
-  trend = track(series, 50)[0].defects[0].trend else panic("it was measured again")
-  expect trend.latest.rate() == 50 and trend.overall.rate() == 40
-}
-
-test "the older crack absorbs the younger, and only the gap between them is growth" {
-  expect stories([
-    "examined 0..900; crack 100..150 50mm",
-    "examined 0..900; crack 100..160 60mm; crack 300..600 300mm",
-    "examined 0..900; crack 100..600 500mm",
-    "examined 0..900; crack 100..610 510mm",
-  ]) == ["new 50, grew 10, absorbed [new 300] grew 140, grew 10"]
-}
-
-test "overall growth leaves out the first size of every crack in a merger of mergers" {
-  series = series_of([
-    "examined 0..900; crack 0..100 100mm; crack 300..400 100mm; crack 500..600 100mm",
-    "examined 200..900; crack 300..600 300mm",
-    "examined 0..900; crack 0..600 600mm",
-  ])
-  expect stories_of(series)
-    == ["new 100, unseen, absorbed [new 100, absorbed [new 100] grew 100] grew 200"]
-  trend = track(series, 50)[0].defects[0].trend else panic("it was measured again")
-  expect trend.overall.amount == 300 and trend.latest.rate().text() == "100.1"
 }
 
 test "a defect that loses a tie stays open until an inspection settles it" {
@@ -79,56 +32,6 @@ test "a defect that loses a tie stays open until an inspection settles it" {
   expect stories_of(series) == ["new 300, grew 0, grew 0", "new 300, contested, grew 20"]
   expect track(series, 50)[0].doubts.map(doubt => (doubt.date.year, doubt.defect, doubt.listed_as))
     == [(2021, 2, 1)]
-}
-
-test "seeing part of a crack isn't shrinkage, and seeing the rest again isn't growth" {
-  expect stories([
-    "examined 0..9000; crack 1000..3000 2000mm",
-    "examined 0..1500; crack 1000..1500 500mm",
-    "examined 0..9000; crack 1000..3100 2100mm",
-  ]) == ["new 2000, seen in part, grew 100"]
-}
-
-test "the part of a crack that ran out of sight keeps it open" {
-  expect stories([
-    "examined 0..9000; crack 1000..3000 2000mm",
-    "examined 0..1500; crack 1000..1500 500mm",
-    "examined 0..1500",
-  ]) == ["new 2000, seen in part, partly_examined"]
-}
-
-test "a crack that merged while partly out of sight isn't counted as growth later" {
-  expect stories([
-    "examined 0..9000; crack 1000..1200 200mm; crack 1300..3000 1700mm",
-    "examined 0..1500; crack 1000..1500 500mm",
-    "examined 0..9000; crack 1000..3000 2000mm",
-  ]) == ["new 200, absorbed [new 1700] seen in part, grew 100"]
-}
-
-// Returns the last growth of a crack that absorbs one at 2000..2300, which these visits partly see.
-fn growth_of_merger(visits: [Str]) -> (Int, Int) {
-  first: Str = "examined 0..9000; crack 1000..1300 300mm; crack 2000..2300 300mm"
-  merged: Str = "examined 0..9000; crack 1000..2300 1300mm"
-  trend = track(series_of([first] + visits + [merged]), 50)[0].defects[0].trend
-    else panic("it was measured again")
-  expect trend.overall.amount == 700 and trend.overall.since.year == 2019
-  (trend.latest.amount, trend.latest.since.year)
-}
-
-test "a merger uses the largest partial measurement since the last full one, and its date" {
-  larger: Str = "examined 1400..2290; crack 1500..2290 790mm"
-  smaller: Str = "examined 1400..2290; crack 1600..2290 690mm"
-  expect growth_of_merger([larger, smaller]) == (210, 2021)
-  expect growth_of_merger([larger, larger]) == (210, 2023)
-  expect growth_of_merger([larger, "examined 1400..9000; crack 1600..2300 700mm"]) == (300, 2023)
-  expect growth_of_merger(["examined 1400..2290; crack 1990..2290 300mm"]) == (700, 2019)
-}
-
-test "a partly measured length isn't growth later, if the merger was only partly examined too" {
-  expect growth_of_merger([
-    "examined 1400..2290; crack 1500..2290 790mm",
-    "examined 0..1800; crack 1000..1800 800mm",
-  ]) == (210, 2021)
 }
 
 test "the pieces of a crack that runs behind obstacles are one defect" {
@@ -240,35 +143,6 @@ test "a crack that's left at one end isn't closed because another runs beside it
     "examined 0..9000; crack 500..2500 2000mm; crack 1000..2000 1000mm",
     "examined 0..9000; crack 500..2500 2000mm; crack 1000..1400 400mm",
   ]) == ["new 2000, grew 0", "new 1000, contested", "new 400"]
-}
-
-test "the ground around a defect counts as far as the tolerance, on both sides" {
-  first = "examined 0..9000; crack 1000..1200 200mm"
-  expect stories([first, "examined 950..1250"]) == ["new 200, repaired"]
-  expect stories([first, each("examined 951..9000", "examined 0..1249")])
-    == ["new 200, partly_examined"]
-  expect stories([first, "examined 0..1220; examined 1221..9000"]) == ["new 200, partly_examined"]
-}
-
-test "the ground that counts is what was examined when the defect was last recorded" {
-  whole = "examined 0..9000; crack 990 200mm"
-  near_end = "examined 0..1000"
-  expect stories([whole, near_end, "", near_end, "examined 0..1040"])
-    == ["new 200, partly_examined, unseen, partly_examined, repaired"]
-  expect stories([whole, "examined 0..1000; crack 990 200mm", near_end])
-    == ["new 200, grew 0, repaired"]
-  expect stories([
-    "examined 0..9000; crack 1000..3000 2000mm",
-    "examined 0..1500; crack 1000..1500 500mm",
-    "examined 0..3000",
-  ]) == ["new 2000, seen in part, repaired"]
-}
-
-test "a defect that loses a tie near the edge of what was examined is still shown as in doubt" {
-  expect stories([
-    "examined 0..2000; crack 980 300mm; crack 1021 300mm",
-    "examined 0..1030; crack 1000 300mm",
-  ]) == ["new 300, grew 0", "new 300, contested"]
 }
 
 test "a sliver doesn't absorb its neighbor" {

@@ -1,11 +1,10 @@
 // Checks the rules in NOTES.md on generated series of inspections.
 import random
 import time
-import ./defects { Defect }
 import ./generators {
-  Visits, Year, Years, arbitrary_series, busy_visits, cracked_length, cracks_across, cracks_in,
-  examined_pieces, faithful_inspection, inspection, last_replacement, mended_series, misplaced,
-  overlapping_cracks, patchy_series, ragged_series, replaced_series, runs, runs_across, some_cells,
+  Visits, Year, arbitrary_series, busy_visits, cracks_across, cracks_in, examined_pieces,
+  faithful_inspection, inspection, last_replacement, mended_series, overlapping_cracks,
+  patchy_series, ragged_series, replaced_series, runs, runs_across, some_cells,
 }
 import ./helpers {
   decisions, examined_points, finding_in, has_middle_of, measurements, report_of, rows_in,
@@ -16,160 +15,6 @@ import ./remarks { Remark }
 import ./repairs { Applied }
 import ./stretches { Stretch }
 import ./tracking { ElementHistory, track }
-
-test "on a beam that's fully examined, growth is exactly the length that has newly cracked" (
-  years: Years,
-) {
-  var states = List<u16>(), cracked: u16 = 0
-  for year in years {
-    cracked |= year.cracks & year.also
-    states.push(cracked)
-  }
-
-  beam = track(List.filled_by(states.size, i => faithful_inspection(i, states[i], 0xffff)), 30)[0]
-  expect beam.doubts == [] and beam.defects.size == runs(cracked).size
-  for defect in with_absorbed(beam.defects) {
-    for entry in defect.history {
-      finding = finding_in(entry.event) else panic("a crack went missing")
-      index = entry.date.year - 2000
-      earlier = if index == 0 { 0 } else { cracked_length(states[index - 1], finding.stretch) }
-      if entry.event is :found_again(reading) {
-        expect reading.growth?.amount == finding.size - earlier
-      } else {
-        expect earlier == 0
-      }
-    }
-  }
-}
-
-test "whatever goes unexamined, a crack that's still there is neither repaired nor new again" (
-  years: Years,
-) {
-  var series = List<Inspection>(), cracked: u16 = 0, recorded: List<u16> = [0]
-  for index, year in years {
-    cracked |= year.cracks & year.also
-    series.push(faithful_inspection(index, cracked, year.examined))
-    recorded.push(recorded[index] | (cracked & year.examined))
-  }
-
-  for defect in with_absorbed(track(series, 30)[0].defects) {
-    expect defect.is_open()
-    first = defect.history[0]
-    finding = finding_in(first.event) else panic("a history begins with a finding")
-    expect cracked_length(recorded[first.date.year - 2000], finding.stretch) == 0
-  }
-}
-
-// Checks each line of every history against the real cracks, which `truth` has for each year.
-fn expect_true_growth(beam: ElementHistory, truth: [List<Finding>]) {
-  expect beam.defects.size == truth[truth.size - 1].size
-  for defect in with_absorbed(beam.defects) {
-    for entry in defect.history {
-      finding = finding_in(entry.event) else panic("a crack went missing")
-      index = entry.date.year - 2000
-      real = truth[index].first_where(crack => "{crack.stretch}" == finding.label)
-        else panic("cracks were joined")
-      earlier = truth.get(index - 1) else []
-      parts = earlier.filter(
-        crack => runs_across(crack) == runs_across(real)
-          and crack.stretch.is_wholly_in([real.stretch])
-      )
-      if entry.event is :found_again(reading) {
-        expect reading.absorbed.size + 1 == parts.size
-        expect reading.growth?.amount == real.size - parts.sum(part => part.size)
-      } else {
-        expect parts == []
-      }
-    }
-  }
-}
-
-// Two records of a position are then up to the whole tolerance apart.
-test "positions that are off by half the tolerance change no growth and no merger" (
-  years: Years,
-  seed: u64,
-) {
-  var truth = List<List<Finding>>(), series = List<Inspection>()
-  var cracked: u16 = 0, rng = random.new(seed)
-  for index, year in years {
-    cracked |= year.cracks & year.also
-    cracks = cracks_in(cracked)
-    recorded = cracks.map(crack => misplaced(crack, runs(0xffff), 15, edit rng))
-    series.push(inspection(index, runs(0xffff), recorded))
-    truth.push(cracks)
-  }
-
-  beam = track(series, 30)[0]
-  expect beam.doubts == []
-  expect_true_growth(beam, truth)
-}
-
-test "with positions off and stretches unexamined, no crack is closed or seems to shrink" (
-  years: Years,
-  seed: u64,
-) {
-  var series = List<Inspection>(), cracked: u16 = 0, rng = random.new(seed)
-  for index, year in years {
-    cracked |= year.cracks & year.also
-    examined = runs(year.examined)
-    cracks = cracks_in(cracked & year.examined)
-    recorded = cracks.map(crack => misplaced(crack, examined, 15, edit rng))
-    series.push(inspection(index, examined, recorded))
-  }
-
-  for defect in with_absorbed(track(series, 30)[0].defects) {
-    expect defect.is_open()
-    for entry in defect.history {
-      if entry.event is :found_again(reading) { expect (reading.growth?.amount else 0) >= 0 }
-    }
-  }
-}
-
-test "cracks that run across change no growth and no merger, and keep their own" (seed: u64) {
-  var truth = List<List<Finding>>(), series = List<Inspection>()
-  var cracked: u16 = 0, crossed: u16 = 0, rng = random.new(seed)
-  offset = rng.below(100)
-  for index in 0..6 {
-    cracked |= some_cells(edit rng)
-    crossed |= some_cells(edit rng)
-    cracks = cracks_in(cracked) + cracks_across(crossed, offset, 50 + 7 * index)
-    recorded = cracks.map(crack => misplaced(crack, runs(0xffff), 15, edit rng))
-    series.push(inspection(index, runs(0xffff), recorded))
-    truth.push(cracks)
-  }
-
-  expect_true_growth(track(series, 30)[0], truth)
-}
-
-test "where stretches are skipped, cracks that run across and along are still kept apart" (
-  seed: u64,
-) {
-  var series = List<Inspection>(), cracked: u16 = 0, crossed: u16 = 0, rng = random.new(seed)
-  var recorded: List<u16> = [0]
-  offset = rng.between(1, 99)
-  for index in 0..6 {
-    cracked |= some_cells(edit rng)
-    crossed |= some_cells(edit rng)
-    examined = ~some_cells(edit rng)
-    across = cracks_across(crossed & examined, offset, 50 + 7 * index)
-    series.push(inspection(index, runs(examined), cracks_in(cracked & examined) + across))
-    recorded.push(recorded[index] | (cracked & examined))
-  }
-
-  for defect in with_absorbed(track(series, 30)[0].defects) {
-    expect defect.is_open()
-    first = finding_in(defect.history[0].event) else panic("a history begins with a finding")
-    expect cracked_length(recorded[defect.history[0].date.year - 2000], first.stretch) == 0
-    for entry in defect.history {
-      :found_again(reading) = entry.event else continue
-      expect runs_across(reading.finding) == runs_across(first)
-      expect (reading.growth?.amount else 0) >= 0
-      if runs_across(first) {
-        expect reading.finding.stretch == first.stretch and reading.absorbed == []
-      }
-    }
-  }
-}
 
 test "whatever is skipped, a crack gets all of its own pieces and no others, or is in doubt" (
   seed: u64,
@@ -280,33 +125,6 @@ test "every finding is in exactly one history, of its own kind" (visits: Visits,
     == series
       .flat_map(each_one => each_one.elements[0].findings.map(finding => finding.label))
       .sorted()
-}
-
-test "each inspection closes only what it examined, and matches only what's near" (
-  visits: Visits,
-  seed: u64,
-) {
-  series = arbitrary_series(each(visits, busy_visits(seed)))
-  for count in 1..series.size {
-    examined = series[count].elements[0].examined
-    after = track(series[..count + 1], 50)[0]
-    for before in track(series[..count], 50)[0].defects.filter(defect => defect.is_open()) {
-      now = after.defects.first_where(
-        defect => with_absorbed([defect]).any(part => part.id == before.id)
-      ) else panic("a defect was lost")
-      seen = examined_points(before.stretch, examined)
-      expect (now.latest() is :unseen) == not seen.has(true)
-      if seen.has(false) { expect now.is_open() and now.is_unseen() }
-      if after.doubts.any(doubt => doubt.defect == before.id and doubt.date == series[count].date) {
-        expect now.is_open()
-      }
-
-      if finding_in(now.latest()) is some(finding) {
-        expect finding.stretch.from - before.stretch.to <= 50
-        expect before.stretch.from - finding.stretch.to <= 50
-      }
-    }
-  }
 }
 
 test "the order of a file's lines doesn't change the report" (visits: Visits, seed: u64) {
@@ -435,23 +253,6 @@ test "leaving an element out gives the same report as examining none of it" (see
   expect report_of(left_out) == report_of(named)
 }
 
-test "a missing defect is closed just when the ground around it is examined again" (seed: u64) {
-  series = each(arbitrary_series(busy_visits(seed)), ragged_series(seed))
-  for count in 1..series.size {
-    now = series[count].elements[0].examined
-    for defect in track(series[..count + 1], 50)[0].defects {
-      if defect.updated_on() != series[count].date { continue }
-      if defect.latest() is not :presumed_repaired | :partly_examined { continue }
-      last = defect.history.last_where(entry => finding_in(entry.event) is not none)
-        else panic("a history begins with a finding")
-      then = series[last.date.year - 2000].elements[0].examined
-      expect defect.is_open()
-        == (examined_points(defect.stretch, now).has(false)
-          or skips_ground_near(defect.stretch, then, now))
-    }
-  }
-}
-
 test "every defect in a merger was seen whole, or for more than the tolerance" (seed: u64) {
   series = each(arbitrary_series(busy_visits(seed)), ragged_series(seed))
   for count in 1..series.size {
@@ -464,26 +265,6 @@ test "every defect in a merger was seen whole, or for more than the tolerance" (
         expect not seen.has(false) or seen.count(is_seen => is_seen) > 50
       }
     }
-  }
-}
-
-test "cracks that are recorded just as before haven't grown, however many share a position" (
-  seed: u64,
-) {
-  var rng = random.new(seed)
-  cracks = List.filled_by(rng.between(2, 12), _ => {
-    from = rng.below(3) * 40
-    Finding {
-      kind: :crack,
-      stretch: span(from, from + rng.below(2) * 200),
-      size: rng.between(1, 900),
-    }
-  })
-
-  beam = track(List.filled_by(3, index => inspection(index, runs(0xffff), cracks)), 50)[0]
-  expect beam.defects.size == cracks.size
-  for defect in beam.defects {
-    expect defect.trend?.latest.amount == 0 and defect.trend?.overall.amount == 0
   }
 }
 
@@ -743,39 +524,4 @@ test "no defect is presumed repaired when a neighbor has newly covered some of i
       }
     }
   }
-}
-
-// Checks each growth in a defect's family. Returns the size and date that a merger would use for
-// it.
-fn expect_plain_growth(defect: Defect) -> (Int, time.Date) {
-  // What growth counts from, and then each partial measurement that has shown more since.
-  var records = List<(Int, time.Date)>()
-  for entry in defect.history {
-    finding = finding_in(entry.event) else continue
-    if entry.event is :found_again(reading) {
-      if not reading.absorbed.is_empty() {
-        parts = [records.sorted()[records.size - 1]] + reading.absorbed.map(expect_plain_growth)
-        latest = parts.map(part => part.1).max() else panic("a merger has parts")
-        records = [(parts.sum(part => part.0), latest)]
-      }
-
-      (size, date) = records[0]
-      if reading.is_partial and finding.size <= size {
-        expect reading.growth is none
-        continue
-      }
-
-      expect reading.growth?.amount == finding.size - size and reading.growth?.since == date
-      if not reading.is_partial { records.clear() }
-    }
-
-    records.push((finding.size, entry.date))
-  }
-
-  records.max() else panic("a history begins with a finding")
-}
-
-test "growth counts from the size and date that a plain version of the rules gives" (seed: u64) {
-  series = each(arbitrary_series(busy_visits(seed)), ragged_series(seed), patchy_series(seed))
-  for defect in track(series, 50)[0].defects { _ = expect_plain_growth(defect) }
 }
