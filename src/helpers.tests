@@ -2,7 +2,7 @@
 // versions of what a stretch holds.
 import time
 import ./defects { Defect, Event }
-import ./inspections { Finding, Inspection }
+import ./inspections { Finding, Inspection, Kind }
 import ./report
 import ./stretches { Millimetres, Stretch }
 import ./tracking { ElementHistory, track }
@@ -145,4 +145,19 @@ pub fn skips_ground_near(stretch: Stretch, then: [Stretch], now: [Stretch]) -> B
 // A plain version of `Stretch.reaches_middle`, with no tolerance.
 pub fn has_middle_of(stretch: Stretch, other: Stretch) -> Bool {
   F64(stretch.from) <= F64(other.from + other.to) / 2.0 <= F64(stretch.to)
+}
+
+pub fn finding_along(kind: Kind, from: Millimetres, to: Millimetres) -> Finding {
+  Finding { kind, stretch: span(from, to), size: to - from }
+}
+
+pub fn finding_across(kind: Kind, at: Millimetres, size: Int) -> Finding {
+  Finding { kind, stretch: span(at, at), size }
+}
+
+// Tracks a beam that's fully examined at each visit, with a tolerance of 50 mm.
+pub fn follow(visits: [List<Finding>]) -> ElementHistory {
+  var series = series_of(visits.map(_ => "examined 0..20000"))
+  for index, edit visit in series { visit.elements[0].findings = visits[index] }
+  track(series, 50)[0]
 }

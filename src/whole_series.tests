@@ -2,111 +2,17 @@
 import random
 import time
 import ./generators {
-  Visits, Year, arbitrary_series, busy_visits, cracks_across, cracks_in, examined_pieces,
-  faithful_inspection, inspection, last_replacement, mended_series, overlapping_cracks,
-  patchy_series, ragged_series, replaced_series, runs, runs_across, some_cells,
+  Visits, arbitrary_series, busy_visits, faithful_inspection, inspection, last_replacement,
+  mended_series, patchy_series, replaced_series, runs_across, some_cells,
 }
 import ./helpers {
-  decisions, examined_points, finding_in, has_middle_of, measurements, report_of, rows_in,
-  section_of, skips_ground_near, span, with_absorbed,
+  decisions, examined_points, finding_in, has_middle_of, report_of, rows_in, section_of,
+  skips_ground_near, span, with_absorbed,
 }
-import ./inspections { Element, Finding, Inspection, Kind, Repair }
+import ./inspections { Element, Inspection, Repair }
 import ./remarks { Remark }
 import ./repairs { Applied }
-import ./stretches { Stretch }
 import ./tracking { ElementHistory, track }
-
-test "whatever is skipped, a crack gets all of its own pieces and no others, or is in doubt" (
-  seed: u64,
-) {
-  var rng = random.new(seed)
-  for _ in 0..20 {
-    cracks = overlapping_cracks(edit rng)
-    examined = runs(~some_cells(edit rng))
-    pieces = cracks.flat_map(crack => examined_pieces(crack, examined))
-    beam = track([inspection(0, runs(0xffff), cracks), inspection(1, examined, pieces)], 30)[0]
-    doubted = beam.doubts.flat_map(doubt => [doubt.defect, doubt.listed_as])
-    for defect in with_absorbed(beam.defects) {
-      if doubted.has(defect.id) { continue }
-      first = finding_in(defect.history[0].event) else panic("a history begins with a finding")
-      own = pieces.filter(piece => piece.label == first.label)
-      expect defect.history.size == 2 and defect.is_open()
-      expect (finding_in(defect.latest())?.label else "")
-        == own.map(piece => piece.label).join(" + ")
-    }
-  }
-}
-
-// An inspector who may start a new length in each cell of `cells`, after a space of `space` mm.
-type Space = Int where 0 <= it <= 90
-type Habit { cells: u16, space: Space }
-type YearsInLengths = List<(Year, Habit)> where 2 <= it.size <= 6
-
-// Writes a defect down in lengths that add up to its size. It's left whole unless they're all
-// centred on one of the `known` defects and clear of the rest, since the files couldn't tell them
-// from other damage.
-fn in_lengths(whole: Finding, habit: Habit, known: [Stretch]) -> List<Finding> {
-  var lengths = List<Finding>(), rest = whole
-  for cell in whole.stretch.from / 100..whole.stretch.to / 100 {
-    if ((habit.cells >> cell) & 1) == 0 { continue }
-    cut = cell * 100 + 5
-    size = cut - rest.stretch.from
-    lengths.push(Finding { ..rest, stretch: span(rest.stretch.from, cut), size })
-    rest = Finding {
-      ..rest,
-      stretch: span(cut + habit.space, rest.stretch.to),
-      size: rest.size - size,
-    }
-  }
-
-  lengths.push(rest)
-  middles = lengths.map(length => F64(length.stretch.from + length.stretch.to) / 2.0)
-  is_on_one = known.any(run => middles.all(middle => F64(run.from) <= middle <= F64(run.to)))
-  near = known.count(run => middles.any(middle => F64(run.from - 30) <= middle <= F64(run.to + 30)))
-  if is_on_one and near == 1 { lengths } else { [whole] }
-}
-
-fn progress(series: [Inspection]) -> List<Text> {
-  with_absorbed(track(series, 30)[0].defects).map(defect => "{defect.id} {measurements(defect)}")
-}
-
-test "a defect's growth is the same whether it's written down whole or in lengths" (
-  kind: Kind,
-  years: YearsInLengths,
-) {
-  var whole = List<Inspection>(), divided = List<Inspection>(), damaged: u16 = 0
-  for index, (year, habit) in years {
-    known = runs(damaged)
-    damaged |= year.cracks & year.also
-    findings = runs(damaged).map(run => Finding { kind, stretch: run, size: run.to - run.from })
-    lengths = findings.flat_map(finding => in_lengths(finding, habit, known))
-    whole.push(inspection(index, runs(0xffff), findings))
-    divided.push(inspection(index, runs(0xffff), lengths))
-  }
-
-  expect progress(divided) == progress(whole)
-}
-
-test "growth is the same in lengths too where stretches are skipped, and cracks run across" (
-  seed: u64,
-) {
-  var whole = List<Inspection>(), divided = List<Inspection>()
-  var cracked: u16 = 0, crossed: u16 = 0, rng = random.new(seed)
-  offset = rng.below(100)
-  for index in 0..6 {
-    known = track(whole, 30).flat_map(beam => beam.defects).map(defect => defect.stretch)
-    cracked |= some_cells(edit rng) | some_cells(edit rng)
-    crossed |= some_cells(edit rng) & some_cells(edit rng)
-    examined = ~some_cells(edit rng)
-    findings = cracks_in(cracked & examined) + cracks_across(crossed & examined, offset, 50)
-    habit = Habit { cells: u16.wrap(rng.next()), space: rng.below(91) }
-    lengths = findings.flat_map(finding => in_lengths(finding, habit, known))
-    whole.push(inspection(index, runs(examined), findings))
-    divided.push(inspection(index, runs(examined), lengths))
-  }
-
-  expect progress(divided) == progress(whole)
-}
 
 test "every finding is in exactly one history, of its own kind" (visits: Visits, seed: u64) {
   series = arbitrary_series(each(visits, busy_visits(seed)))
@@ -251,61 +157,6 @@ test "leaving an element out gives the same report as examining none of it" (see
   }
 
   expect report_of(left_out) == report_of(named)
-}
-
-test "every defect in a merger was seen whole, or for more than the tolerance" (seed: u64) {
-  series = each(arbitrary_series(busy_visits(seed)), ragged_series(seed))
-  for count in 1..series.size {
-    known = track(series[..count], 50)[0].defects
-    for defect in track(series[..count + 1], 50)[0].defects {
-      :found_again(reading) = defect.latest() else continue
-      if reading.absorbed.is_empty() { continue }
-      for part in known.filter(before => before.id == defect.id) + reading.absorbed {
-        seen = examined_points(part.stretch, series[count].elements[0].examined)
-        expect not seen.has(false) or seen.count(is_seen => is_seen) > 50
-      }
-    }
-  }
-}
-
-test "a defect is only in doubt with a finding that's near it" (seed: u64) {
-  series = each(arbitrary_series(busy_visits(seed)), ragged_series(seed))
-  for count in 1..series.size {
-    before = track(series[..count], 50)[0]
-    doubts = track(series[..count + 1], 50)[0].doubts
-    for doubt in doubts[before.doubts.size..] {
-      defect = before.defects.first_where(known => known.id == doubt.defect)
-        else panic("only a known defect can be in doubt")
-      expect examined_points(defect.stretch, series[count].elements[0].examined).has(true)
-      expect doubt.finding.stretch.from - defect.stretch.to <= 50
-      expect defect.stretch.from - doubt.finding.stretch.to <= 50
-    }
-  }
-}
-
-test "whichever cracks are overlooked, no length that was recorded before is new or fresh growth" (
-  seed: u64,
-) {
-  var series = List<Inspection>(), cracked: u16 = 0, rng = random.new(seed)
-  var recorded: List<List<Stretch>> = [[]]
-  for index in 0..6 {
-    cracked |= some_cells(edit rng)
-    noticed = cracks_in(cracked).filter(_ => rng.chance(0.6))
-    series.push(inspection(index, runs(0xffff), noticed))
-    recorded.push(recorded[index] + noticed.map(crack => crack.stretch))
-  }
-
-  for defect in with_absorbed(track(series, 30)[0].defects) {
-    for entry in defect.history {
-      finding = finding_in(entry.event) else continue
-      earlier = examined_points(finding.stretch, recorded[entry.date.year - 2000]).count(was => was)
-      if entry.event is :found_again(reading) {
-        expect reading.growth?.amount == finding.size - earlier
-      } else {
-        expect earlier == 0
-      }
-    }
-  }
 }
 
 fn plain_order(repair: Repair) -> (time.Date, Bool, Int, Int, Int) {
@@ -495,33 +346,4 @@ test "a replacement changes nothing on another element" (seed: u64, other_seed: 
   })
 
   expect decisions(track(together, 50)[1]) == decisions(track(pier[..5], 50)[0])
-}
-
-// Returns how many examined millimetres of `stretch` are in `found`, and in none of its `sources`.
-fn newly_covered(stretch: Stretch, found: Stretch, sources: [Stretch], examined: [Stretch]) -> Int {
-  var length = 0
-  for at in max(stretch.from, found.from)..min(stretch.to, found.to) {
-    if examined.any(part => part.from <= at < part.to)
-        and not sources.any(part => part.from <= at < part.to) {
-      length += 1
-    }
-  }
-
-  length
-}
-
-test "no defect is presumed repaired when a neighbor has newly covered some of it" (seed: u64) {
-  series = each(arbitrary_series(busy_visits(seed)), ragged_series(seed), mended_series(seed))
-  for count in 1..series.size {
-    examined = series[count].elements[0].examined
-    after = track(series[..count + 1], 50)[0].defects
-    for neighbor in after {
-      :found_again(reading) = neighbor.latest() else continue
-      sources = [reading.stretch_before] + reading.absorbed.map(part => part.stretch)
-      for gone in after {
-        if gone.kind != neighbor.kind or gone.latest() is not :presumed_repaired { continue }
-        expect newly_covered(gone.stretch, reading.finding.stretch, sources, examined) <= 50
-      }
-    }
-  }
 }
