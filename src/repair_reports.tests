@@ -1,5 +1,7 @@
 // Reports on series that have repair lines.
-import ./helpers { report_on, section_of, whole }
+import ./generators { mended_series, replaced_series }
+import ./helpers { report_of, report_on, rows_in, section_of, whole }
+import ./tracking { track }
 
 test "a repair's line follows that of an inspection on the same day, and has none of its marks" {
   report = report_on([
@@ -241,4 +243,21 @@ test "a row has the earliest return, and a line names every repair that it's bac
     D1  Beam 1  2020-06-01  crack at 1000..1900  back as D2 by 2021-06-01 (at least +50.0 mm/yr)
     D2  Beam 1  2022-06-01  crack at 1100        back as D4 by 2023-06-01 (at least +70.0 mm/yr)
     """
+}
+
+test "the report shows each repair's rows and lines once, in any order of a file's lines" (
+  seed: u64,
+) {
+  var series = each(mended_series(seed), replaced_series(seed))
+  text = report_of(series)
+  applied = track(series, 50)[0].repairs
+  histories = rows_in(section_of(text, "HISTORIES"))
+  expect rows_in(section_of(text, "REPAIRS")).size == applied.size
+  for label, effects in applied.group_by(one => one.repair.label) {
+    expect histories.count(row => row.has(label))
+      == effects.count(one => one.effect is not :no_defect)
+  }
+
+  for edit visit in series { visit.elements[0].repairs.reverse() }
+  expect report_of(series) == text
 }

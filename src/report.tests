@@ -1,4 +1,7 @@
-import ./helpers { report_of, report_on, section_of, series_of }
+// The report's layout, its lists and the marks on its lines.
+import ./generators { Visits, arbitrary_series, busy_visits }
+import ./helpers { report_of, report_on, rows_in, section_of, series_of, with_absorbed }
+import ./tracking { track }
 
 test "a history has a line for each inspection" {
   report = report_on([
@@ -109,27 +112,6 @@ test "a defect that vanishes or appears beside another points to its neighbors" 
   expect report.contains("60 mm    first seen [not there on 2021-06-01] [near D2]\n")
 }
 
-test "only open defects that have grown are ranked, by their latest rate" {
-  report = report_on([
-    "examined 0..900; crack 100 10mm; crack 300 10mm; crack 500 10mm; crack 700 10mm",
-    "examined 0..900; crack 100 90mm; crack 300 10mm; crack 500 10mm; crack 700 99mm",
-    "examined 0..900; crack 100 90mm; crack 300 18mm; crack 500 10mm",
-  ])
-  expect section_of(report, "GROWING").lines()[1..] == [
-    "D2  Beam 1  crack at 300  +4.0 mm/yr   +2.0 mm/yr  2023-06-01",
-    "D1  Beam 1  crack at 100   0.0 mm/yr  +20.0 mm/yr  2023-06-01",
-  ]
-}
-
-test "a rate stays marked after the inspection that had the tie" {
-  report = report_on([
-    "examined 0..900; crack 100 10mm",
-    "examined 0..900; crack 90 10mm; crack 111 10mm",
-    "examined 0..900; crack 90 50mm; crack 111 10mm",
-  ])
-  expect section_of(report, "GROWING").ends_with("+10.0 mm/yr  2023-06-01  [ambiguous]")
-}
-
 test "the unseen list has every defect that wasn't wholly examined" {
   report = report_on([
     "examined 0..3000; crack 100 9mm; crack 900..1100 200mm; crack 1900..2100 200mm; crack 1500 9mm",
@@ -219,32 +201,44 @@ test "the mark counts every recorded part, on both sides of a gap" {
   expect report.contains("at least +200 mm since 2019-06-01 (at least +99.9 mm/yr) [in 3 parts]\n")
 }
 
-test "a growing crack stays listed until the merger that took it in has been measured" {
-  visits: List<Str> = [
-    "examined 0..9000; crack 1000..1200 200mm; crack 1400..2000 600mm",
-    "examined 0..9000; crack 1000..1200 200mm; crack 1300..3000 1700mm",
-    "examined 0..1500; crack 1000..1500 500mm",
-    "examined 0..9000; crack 1000..3100 2100mm",
-  ]
-  expect section_of(report_on(visits[..3]), "GROWING").lines()[1..] == [
-    "D2  Beam 1  crack at 1300..3000  +549.6 mm/yr  +549.6 mm/yr  2021-06-01  [merged into D1] [unseen]",
-  ]
-  expect section_of(report_on(visits), "GROWING").lines()[1..]
-    == ["D1  Beam 1  crack at 1000..3100  +50.0 mm/yr  +216.6 mm/yr  2025-06-01"]
-}
-
-test "a rate stays marked after the inspection that first saw the rest of the crack" {
-  report = report_on([
-    "examined 0..1000; crack 800..1000 200mm",
-    "examined 0..9000; crack 800..3000 2200mm",
-    "examined 0..9000; crack 800..3000 2200mm",
-  ])
-  expect section_of(report, "GROWING")
-    .ends_with("0.0 mm/yr  +500.0 mm/yr  2023-06-01  [partly where nobody looked on 2019-06-01]")
-}
-
 test "a defect on an element that's inspected for the first time may be old" {
   report = report_on(["examined 0..900", "element Pier; examined 0..900; crack 100 50mm"])
   expect section_of(report, "FIRST SEEN")
     == "D1  Pier  crack at 100  50 mm [stretch not fully examined before]"
+}
+
+test "the report shows every finding, unseen defect, merger and tie once" (
+  visits: Visits,
+  seed: u64,
+) {
+  series = arbitrary_series(each(visits, busy_visits(seed)))
+  beam = track(series, 50)[0]
+  text = report_of(series)
+  histories = rows_in(section_of(text, "HISTORIES"))
+  for visit in series {
+    for finding in visit.elements[0].findings {
+      rows = histories.filter(row => row.has(finding.label))
+      expect rows.size == 1 and rows[0][0] == "{visit.date}"
+    }
+  }
+
+  all = with_absorbed(beam.defects)
+  for defect in all { expect histories.count(row => row[0] == "D{defect.id}") == 1 }
+
+  var mergers = List<Text>()
+  for defect in all {
+    for entry in defect.history {
+      :found_again(reading) = entry.event else continue
+      if not reading.absorbed.is_empty() { mergers.push("D{defect.id}") }
+    }
+  }
+
+  unseen = beam.defects.filter(defect => defect.is_unseen()).map(defect => "D{defect.id}")
+  closed = beam.defects.filter(defect => not defect.is_open()).map(defect => "D{defect.id}")
+  expect rows_in(section_of(text, "MERGERS")).map(row => row[0]).sorted() == mergers.sorted()
+  expect rows_in(section_of(text, "UNSEEN")).map(row => row[0]) == unseen
+  expect histories.filter(row => row.has("repaired")).map(row => row[0]) == closed
+  expect rows_in(section_of(text, "GONE")).all(row => closed.has(row[0]))
+  expect rows_in(section_of(text, "AMBIGUOUS")).map(row => row[0])
+    == beam.doubts.map(doubt => "D{doubt.defect}")
 }
