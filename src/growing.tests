@@ -76,3 +76,59 @@ test "a crack that never changes isn't listed as growing without a warning" (see
     }
   }
 }
+
+test "a crack that's absorbed in a partly examined merger is listed by its own rates" {
+  expect report_on([
+    "examined 0..6000; crack 1000..1200 200mm; crack 1400..2000 600mm",
+    "examined 0..6000; crack 1000..1200 200mm; crack 1300..3000 1700mm",
+    "examined 0..1500; crack 1000..1500 500mm",
+  ]) == """
+    B: 3 inspections from 2019-06-01 to 2023-06-01, tolerance 50 mm
+    1 open defect (1 wholly or partly unseen), 1 merged into others, 0 presumed repaired, 0 ambiguous matches
+
+    GROWING, FASTEST FIRST
+                                             latest       overall  measured
+      D2  Beam 1  crack at 1300..3000  +549.6 mm/yr  +549.6 mm/yr  2021-06-01  [merged into D1] [unseen]
+
+    UNSEEN AT THE LAST INSPECTION, STILL OPEN
+      D1  Beam 1  crack at 1000..3000  only partly examined; last recorded 2023-06-01
+
+    MERGERS
+      D1  Beam 1  2023-06-01  only partly examined; merged with D2 (1700 mm); growth unknown
+
+    HISTORIES
+      D1  Beam 1, crack: open, partly unseen
+        2019-06-01  1000..1200  200 mm    first seen
+        2021-06-01  1000..1200  200 mm    0 mm since 2019-06-01 (0.0 mm/yr)
+        2023-06-01  1000..1500  500 mm    only partly examined; merged with D2 (1700 mm); growth unknown
+        overall 0 mm since 2019-06-01 (0.0 mm/yr)
+        D2  Beam 1, crack: merged into D1 by 2023-06-01
+          2019-06-01  1400..2000   600 mm    first seen
+          2021-06-01  1300..3000  1700 mm    +1100 mm since 2019-06-01 (+549.6 mm/yr)
+          overall +1100 mm since 2019-06-01 (+549.6 mm/yr)
+
+    """
+}
+
+test "an overall rate keeps the mark for ground where nobody looked" {
+  expect report_on([
+    "examined 0..1000; crack 800..1000 200mm",
+    "examined 0..6000; crack 800..3000 2200mm",
+    "examined 0..6000; crack 800..3000 2200mm",
+  ]) == """
+    B: 3 inspections from 2019-06-01 to 2023-06-01, tolerance 50 mm
+    1 open defect (0 wholly or partly unseen), 0 merged into others, 0 presumed repaired, 0 ambiguous matches
+
+    GROWING, FASTEST FIRST
+                                         latest       overall  measured
+      D1  Beam 1  crack at 800..3000  0.0 mm/yr  +500.0 mm/yr  2023-06-01  [partly where nobody looked on 2019-06-01]
+
+    HISTORIES
+      D1  Beam 1, crack: open
+        2019-06-01  800..1000   200 mm    first seen
+        2021-06-01  800..3000  2200 mm    +2000 mm since 2019-06-01 (+999.3 mm/yr) [partly where nobody looked on 2019-06-01]
+        2023-06-01  800..3000  2200 mm    0 mm since 2021-06-01 (0.0 mm/yr)
+        overall +2000 mm since 2019-06-01 (+500.0 mm/yr)
+
+    """
+}

@@ -87,6 +87,98 @@ test "a replacement that's too early, or is an element's second, is refused" wit
   })
 }
 
+test "elements may be spelled differently, left out or added" with scenarios {
+  with_tool(() => {
+    write_file(
+      "2019.txt",
+      "bridge B\ndate 2019-06-01\n"
+        + "element Beam 1\nexamined 0..6000\ncrack 1000 100mm\n"
+        + "element Pier 2\nexamined 0..6000\ncrack 400..900 500mm\n",
+    )
+
+    write_file(
+      "2021.txt",
+      "bridge B\ndate 2021-06-01\n"
+        + "element Deck 3\nexamined 0..6000\ncrack 700 90mm\n"
+        + "element BEAM   1\nexamined 0..6000\ncrack 1050 140mm\n",
+    )
+
+    expected = """
+      B: 2 inspections from 2019-06-01 to 2021-06-01, tolerance 50 mm
+      3 open defects (1 wholly or partly unseen), 0 merged into others, 0 presumed repaired, 0 ambiguous matches
+
+      GROWING, FASTEST FIRST
+                                        latest      overall  measured
+        D1  Beam 1  crack at 1050  +20.0 mm/yr  +20.0 mm/yr  2021-06-01
+
+      FIRST SEEN AT THE LAST INSPECTION
+        D3  Deck 3  crack at 700  90 mm [stretch not fully examined before]
+
+      UNSEEN AT THE LAST INSPECTION, STILL OPEN
+        D2  Pier 2  crack at 400..900  not examined; last recorded 2019-06-01
+
+      HISTORIES
+        D1  Beam 1, crack: open
+          2019-06-01  1000  100 mm    first seen
+          2021-06-01  1050  140 mm    +40 mm since 2019-06-01 (+20.0 mm/yr)
+          overall +40 mm since 2019-06-01 (+20.0 mm/yr)
+
+        D2  Pier 2, crack: open, unseen
+          2019-06-01  400..900  500 mm    first seen
+          2021-06-01                      unseen: its stretch wasn't examined
+
+        D3  Deck 3, crack: open
+          2021-06-01  700  90 mm    first seen [stretch not fully examined before]
+
+      """
+    expect run_command("-t 50 2021.txt 2019.txt") == CommandResult { stdout: expected }
+  })
+}
+
+test "one inspection is enough, and the tolerance may be 0" with scenarios {
+  with_tool(() => {
+    write_file(
+      "2019.txt",
+      "bridge B\ndate 2019-06-01\nelement Beam 1\nexamined 0..6000\ncrack 1000 100mm\n",
+    )
+
+    expected = """
+      B: 1 inspection on 2019-06-01, tolerance 0 mm
+      1 open defect (0 wholly or partly unseen), 0 merged into others, 0 presumed repaired, 0 ambiguous matches
+
+      HISTORIES
+        D1  Beam 1, crack: open
+          2019-06-01  1000  100 mm    first seen
+
+      """
+    expect run_command("--tolerance 0 2019.txt") == CommandResult { stdout: expected }
+  })
+}
+
+test "two files with one date are refused, even for different elements" with scenarios {
+  with_tool(() => {
+    write_file("a.txt", "bridge B\ndate 2019-06-01\nelement Beam 1\nexamined 0..6000\n")
+    write_file("b.txt", "bridge B\ndate 2019-06-01\nelement Pier 2\nexamined 0..6000\n")
+
+    expect run_command("--tolerance 50 a.txt b.txt")
+      == refusal(1, "a.txt and b.txt have the same date")
+  })
+}
+
+test "a defect that runs a millimetre past what was examined is refused" with scenarios {
+  with_tool(() => {
+    write_file(
+      "2019.txt",
+      "bridge B\ndate 2019-06-01\nelement Beam 1\nexamined 0..1000\ncrack 900..1001 101mm\n",
+    )
+
+    expect run_command("--tolerance 50 2019.txt") == refusal(
+      1,
+      "2019.txt:5: this defect isn't wholly inside the element's `examined` stretches",
+    )
+  })
+}
+
 test "the command line needs a tolerance and a file" with scenarios {
   with_tool(() => {
     for arguments in ["a", "-t 50", "-t -1 a", "-t wide a"] {

@@ -134,3 +134,35 @@ test "the partly measured length of the crack that keeps its number isn't fresh 
     "examined 0..6000; crack 1010..2300 1290mm",
   ]).contains("merged with D2 (300 mm); fresh growth +20 mm since 2021-06-01")
 }
+
+test "overlapping corrosion merges too, and is listed after a crack that grows more slowly" {
+  expect report_on([
+    "examined 0..6000; corrosion 1000..3000 500cm2; corrosion 2400..3500 200cm2; crack 5000..5100 100mm",
+    "examined 0..6000; corrosion 1000..3500 760cm2; crack 5000..5110 110mm",
+  ]) == """
+    B: 2 inspections from 2019-06-01 to 2021-06-01, tolerance 50 mm
+    2 open defects (0 wholly or partly unseen), 1 merged into others, 0 presumed repaired, 0 ambiguous matches
+
+    GROWING, FASTEST FIRST
+                                                 latest       overall  measured
+      D1  Beam 1  crack at 5000..5110        +5.0 mm/yr    +5.0 mm/yr  2021-06-01
+      D2  Beam 1  corrosion at 1000..3500  +30.0 cm2/yr  +30.0 cm2/yr  2021-06-01
+
+    MERGERS
+      D2  Beam 1  2021-06-01  merged with D3 (200 cm2); fresh growth +60 cm2 since 2019-06-01 (+30.0 cm2/yr)
+
+    HISTORIES
+      D1  Beam 1, crack: open
+        2019-06-01  5000..5100  100 mm    first seen
+        2021-06-01  5000..5110  110 mm    +10 mm since 2019-06-01 (+5.0 mm/yr)
+        overall +10 mm since 2019-06-01 (+5.0 mm/yr)
+
+      D2  Beam 1, corrosion: open
+        2019-06-01  1000..3000  500 cm2    first seen
+        2021-06-01  1000..3500  760 cm2    merged with D3 (200 cm2); fresh growth +60 cm2 since 2019-06-01 (+30.0 cm2/yr)
+        overall +60 cm2 since 2019-06-01 (+30.0 cm2/yr)
+        D3  Beam 1, corrosion: merged into D2 by 2021-06-01
+          2019-06-01  2400..3500  200 cm2    first seen
+
+    """
+}

@@ -180,3 +180,26 @@ test "half the size, the tolerance's length and an equally near size all change 
 
     """
 }
+
+test "a fragment that's no candidate can't tie, even with the same score" {
+  expect report_on([
+    "examined 0..6000; crack 1000..3000 2000mm",
+    "examined 0..6000; crack 1100 1500mm; crack 2900 80mm",
+  ]) == """
+    B: 2 inspections from 2019-06-01 to 2021-06-01, tolerance 50 mm
+    2 open defects (0 wholly or partly unseen), 0 merged into others, 0 presumed repaired, 0 ambiguous matches
+
+    FIRST SEEN AT THE LAST INSPECTION
+      D2  Beam 1  crack at 2900  80 mm [not there on 2019-06-01]
+
+    HISTORIES
+      D1  Beam 1, crack: open
+        2019-06-01  1000..3000  2000 mm    first seen
+        2021-06-01  1100        1500 mm    -500 mm since 2019-06-01 (-249.8 mm/yr)
+        overall -500 mm since 2019-06-01 (-249.8 mm/yr)
+
+      D2  Beam 1, crack: open
+        2021-06-01  2900  80 mm    first seen [not there on 2019-06-01]
+
+    """
+}
