@@ -110,7 +110,7 @@ pub fn overlapping_cracks(edit rng: random.Rng) -> List<Finding> {
 // Returns what an inspector sees of a crack.
 pub fn examined_pieces(crack: Finding, examined: [Stretch]) -> List<Finding> {
   examined.filter_map(run => {
-    stretch = try crack.stretch.visible_part([run])
+    stretch = try crack.stretch.examined_part([run])
     size = if runs_across(crack) { crack.size } else { stretch.to - stretch.from }
     Finding { ..crack, stretch, size }
   })

@@ -13,8 +13,8 @@ pub fn Fate.finding(self) -> Size? {
 }
 
 pub data Matches {
-  fates: List<Fate>,   // one for each defect
-  rivals: List<Link>,  // matches that weren't made, but are as plausible as those that were
+  fates: List<Fate>,  // one for each defect
+  ties: List<Link>,   // matches that weren't made, but are as plausible as those that were
 }
 
 // A tie that's given more than once is listed once.
@@ -22,27 +22,27 @@ fn Matches.new(take fates: List<Fate>, ties: [Link]) -> Matches {
   claim result.fates == old fates
   claim every tie in ties { result.lists(tie.defect, tie.finding) }
 
-  Matches { fates, rivals: Set.of(ties).keys() }
+  Matches { fates, ties: Set.of(ties).keys() }
 }
 
 pub spec fn Matches.lists(self, defect: Int, finding: Int) -> Bool {
-  any rival in @rivals { rival.defect == defect and rival.finding == finding }
+  any tie in @ties { tie.defect == defect and tie.finding == finding }
 }
 
 pub spec fn Matches.is_tied(self, defect: Int) -> Bool {
-  any rival in @rivals { rival.defect == defect }
+  any tie in @ties { tie.defect == defect }
 }
 
 // Whether this is `before` with just these ties added. Each is listed once, unless that match was
 // made.
 pub spec fn Matches.adds_just(self, before: Matches, ties: [Link]) -> Bool {
   @fates == before.fates
-    and before.rivals.is_prefix_of(@rivals)
+    and before.ties.is_prefix_of(@ties)
     and (every tie in ties { @has_made(tie) or @lists(tie.defect, tie.finding) })
-    and every at in before.rivals.size..@rivals.size {
-      added = @rivals[at]
+    and every at in before.ties.size..@ties.size {
+      added = @ties[at]
       ties.has(added) and not @has_made(added) and every earlier in 0..at {
-        @rivals[earlier].defect != added.defect or @rivals[earlier].finding != added.finding
+        @ties[earlier].defect != added.defect or @ties[earlier].finding != added.finding
       }
     }
 }
@@ -54,22 +54,22 @@ spec fn Matches.has_made(self, link: Link) -> Bool {
 // Lists each of these ties, unless that match was made or is listed already.
 pub fn Matches.add_ties(edit self, ties: [Link]) {
   claim @adds_just(old self, ties)
-  claim every rival in old @rivals { @lists(rival.defect, rival.finding) }
+  claim every tie in old @ties { @lists(tie.defect, tie.finding) }
   claim every tie in ties {
     @fates[tie.defect].finding() == tie.finding or @lists(tie.defect, tie.finding)
   }
 
-  var listed = Set.of(@rivals.map(rival => (rival.defect, rival.finding)))
+  var listed = Set.of(@ties.map(tie => (tie.defect, tie.finding)))
   for index, tie in ties {
     invariant every pair in listed { @lists(pair.0, pair.1) }
-    invariant every rival in @rivals { listed.has((rival.defect, rival.finding)) }
+    invariant every tie in @ties { listed.has((tie.defect, tie.finding)) }
     invariant @adds_just(old self, ties[..index])
     invariant every done in ties[..index] {
       @fates[done.defect].finding() == done.finding or listed.has((done.defect, done.finding))
     }
 
     if @fates[tie.defect].finding() != tie.finding and listed.add((tie.defect, tie.finding)) {
-      @rivals.push(tie)
+      @ties.push(tie)
     }
   }
 }
@@ -99,33 +99,22 @@ pub proof fn mirrored_findings_tie(
   right: Stretch,
   tolerance: Millimetres,
 ) {
-  require within(defect, left, tolerance)
+  require defect.is_near_spec(left, tolerance)
   require defect.from - left.from == right.to - defect.to
   require defect.to - left.to == right.from - defect.from
   claim score(defect, left, tolerance) == score(defect, right, tolerance)
 }
 
-// Whether the gap between two stretches, if there is one, is no wider than the tolerance.
-pub spec fn within(a: Stretch, b: Stretch, tolerance: Int) -> Bool {
-  max(a.from, b.from) - min(a.to, b.to) <= tolerance
-}
-
-// Whether `stretch` comes within the tolerance of the middle of `defect`.
-spec fn is_on_middle(stretch: Stretch, defect: Stretch, tolerance: Int) -> Bool {
-  twice_middle = defect.from + defect.to
-  max(2 * stretch.from - twice_middle, twice_middle - 2 * stretch.to) <= 2 * tolerance
-}
-
-// Whether a defect is over twice as long as `stretch`, and over twice the tolerance too.
-spec fn dwarfs(defect: Stretch, stretch: Stretch, tolerance: Int) -> Bool {
+// Whether a defect is over twice as long as `part`, and over twice the tolerance too.
+spec fn is_fragment_spec(part: Stretch, defect: Stretch, tolerance: Int) -> Bool {
   length = defect.to - defect.from
-  length > 2 * tolerance and length > 2 * (stretch.to - stretch.from)
+  length > 2 * tolerance and length > 2 * (part.to - part.from)
 }
 
 // README.md's rule on when a fragment is no candidate for a defect.
-spec fn is_ruled_out(finding: Outline, defect: Outline, tolerance: Int) -> Bool {
+spec fn is_ruled_out_spec(finding: Outline, defect: Outline, tolerance: Int) -> Bool {
   found = finding.stretch
-  dwarfs(defect.stretch, found, tolerance)
+  is_fragment_spec(found, defect.stretch, tolerance)
     and (found.from == found.to
       or found.to <= defect.stretch.from
       or defect.stretch.to <= found.from)
@@ -134,15 +123,22 @@ spec fn is_ruled_out(finding: Outline, defect: Outline, tolerance: Int) -> Bool 
 
 // Whether a finding has to be considered for a defect: it's on the middle and isn't a fragment, or
 // it's at the tip, isn't ruled out, and nothing is on the middle.
-spec fn is_contender(index: Int, defect: Outline, findings: [Outline], tolerance: Int) -> Bool {
+spec fn must_be_candidate(
+  index: Int,
+  defect: Outline,
+  findings: [Outline],
+  tolerance: Int,
+) -> Bool {
   stretch = findings[index].stretch
-  if is_on_middle(stretch, defect.stretch, tolerance) {
-    return not dwarfs(defect.stretch, stretch, tolerance)
+  if stretch.reaches_middle_spec(defect.stretch, tolerance) {
+    return not is_fragment_spec(stretch, defect.stretch, tolerance)
   }
 
-  within(defect.stretch, stretch, tolerance)
-    and not is_ruled_out(findings[index], defect, tolerance)
-    and every other in findings { not is_on_middle(other.stretch, defect.stretch, tolerance) }
+  defect.stretch.is_near_spec(stretch, tolerance)
+    and not is_ruled_out_spec(findings[index], defect, tolerance)
+    and every other in findings {
+      not other.stretch.reaches_middle_spec(defect.stretch, tolerance)
+    }
 }
 
 // Returns a link to each finding that's within the tolerance of the defect's `stretch`.
@@ -155,12 +151,12 @@ fn near_links(
   claim every link in result {
     link.defect == defect
       and link.finding < findings.size
-      and within(stretch, findings[link.finding].stretch, tolerance)
+      and stretch.is_near_spec(findings[link.finding].stretch, tolerance)
       and link.score == score(stretch, findings[link.finding].stretch, tolerance)
   }
 
   claim every index, finding in findings {
-    if within(stretch, finding.stretch, tolerance) {
+    if stretch.is_near_spec(finding.stretch, tolerance) {
       any link in result { link.finding == index }
     }
   }
@@ -174,7 +170,7 @@ fn near_links(
   links
 }
 
-// Returns the findings that could be the defect, whose visible part is `seen`.
+// Returns the findings that could be the defect, whose examined part is `seen`.
 fn candidates(
   defect: Size,
   seen: Outline,
@@ -185,20 +181,20 @@ fn candidates(
   claim every link in result {
     link.defect == defect
       and link.finding < findings.size
-      and within(seen.stretch, findings[link.finding].stretch, tolerance)
-      and not is_ruled_out(findings[link.finding], seen, tolerance)
+      and seen.stretch.is_near_spec(findings[link.finding].stretch, tolerance)
+      and not is_ruled_out_spec(findings[link.finding], seen, tolerance)
       and link.score == score(seen.stretch, findings[link.finding].stretch, tolerance)
   }
 
   claim every index in 0..findings.size {
-    if is_contender(index, seen, findings, tolerance) {
+    if must_be_candidate(index, seen, findings, tolerance) {
       any link in result { link.finding == index }
     }
   }
 
   stretch = seen.stretch
   links = near_links(defect, stretch, findings, tolerance)
-    .filter(link => not is_stray(findings[link.finding], seen, tolerance))
+    .filter(link => not is_ruled_out(findings[link.finding], seen, tolerance))
 
   // A finding at the defect's tip is a last resort. Otherwise a small new crack there could take
   // the history of one that has merged, and the merger would look like growth. A mere fragment on
@@ -215,14 +211,18 @@ fn candidates(
   if has_neighbor_on_middle(defect, stretch, defects, tolerance) { central } else { whole }
 }
 
+fn is_under_half_length(part: Stretch, of: Stretch) -> Bool {
+  2 * (part.to - part.from) < of.to - of.from
+}
+
 // Whether `part` is far too short to be all of a defect. Positions can't show that of a short one.
 fn is_fragment(part: Stretch, defect: Stretch, tolerance: Millimetres) -> Bool {
-  defect.to - defect.from > 2 * max(part.to - part.from, tolerance)
+  is_under_half_length(part, defect) and defect.to - defect.from > 2 * tolerance
 }
 
 // Whether a finding is a small fragment that only crosses the defect or lies at its tip. That's
 // other damage, which would take the history of a defect that was overlooked.
-fn is_stray(finding: Outline, defect: Outline, tolerance: Millimetres) -> Bool {
+fn is_ruled_out(finding: Outline, defect: Outline, tolerance: Millimetres) -> Bool {
   is_fragment(finding.stretch, defect.stretch, tolerance)
     and not finding.stretch.shares_length_with(defect.stretch)
     and 2 * finding.size < defect.size
@@ -245,12 +245,12 @@ fn has_neighbor_on_middle(
 }
 
 // Whether `finding` covers the middle of `defect`, and the `partner` that it's matched to didn't.
-fn has_spread_over(finding: Stretch, partner: Stretch, defect: Stretch) -> Bool {
+fn newly_covers_middle(finding: Stretch, partner: Stretch, defect: Stretch) -> Bool {
   finding.reaches_middle(defect, 0) and not partner.reaches_middle(defect, 0)
 }
 
 // README.md's rule on when `finding`, which is matched to `partner`, has spread onto `defect`.
-spec fn is_spread_onto(
+spec fn has_spread_onto_spec(
   finding: Stretch,
   partner: Stretch,
   defect: Stretch,
@@ -273,7 +273,7 @@ fn has_spread_onto(
   examined: [Stretch],
   tolerance: Millimetres,
 ) -> Bool {
-  claim result == is_spread_onto(finding, partner, defect, examined, tolerance)
+  claim result == has_spread_onto_spec(finding, partner, defect, examined, tolerance)
 
   if not finding.shares_length_with(defect) { return false }
   shared = Stretch { from: max(finding.from, defect.from), to: min(finding.to, defect.to) }
@@ -290,22 +290,22 @@ fn has_spread_onto(
 }
 
 // Whether `finding`, which is matched to `partner`, has taken in `defect` too. Being near isn't
-// enough, since a repaired neighbor would then cancel out real growth. The finding has to have
-// spread over the defect's middle, be nearer in size to the two together than to the larger alone,
+// enough, since a repaired neighbor would then cancel out real growth. The finding has to newly
+// cover the defect's middle, be nearer in size to the two together than to the larger alone,
 // or have spread onto the defect and cover all of it.
-fn has_absorbed(
+fn is_merger(
   finding: Outline,
   partner: Outline,
   defect: Outline,
   examined: [Stretch],
   tolerance: Millimetres,
 ) -> Bool {
-  claim result == is_merger(finding, partner, defect, examined, tolerance)
+  claim result == is_merger_spec(finding, partner, defect, examined, tolerance)
 
-  has_spread = has_spread_over(finding.stretch, partner.stretch, defect.stretch)
-  has_grown = 2 * (finding.size - max(partner.size, defect.size)) >= min(partner.size, defect.size)
-  has_spread
-    or (has_grown and finding.stretch.reaches_middle(defect.stretch, tolerance))
+  has_both_sizes =
+    2 * (finding.size - max(partner.size, defect.size)) >= min(partner.size, defect.size)
+  newly_covers_middle(finding.stretch, partner.stretch, defect.stretch)
+    or (has_both_sizes and finding.stretch.reaches_middle(defect.stretch, tolerance))
     or (finding.stretch.covers(defect.stretch, tolerance)
       and has_spread_onto(finding.stretch, partner.stretch, defect.stretch, examined, tolerance))
 }
@@ -319,11 +319,11 @@ spec fn may_be(
 ) -> Bool {
   stretches.looked_at_any(examined, defect.stretch)
     and 0 <= finding < findings.size
-    and within(defect.stretch, findings[finding].stretch, tolerance)
+    and defect.stretch.is_near_spec(findings[finding].stretch, tolerance)
 }
 
 // README.md's rule on when `finding`, which is matched to `partner`, has taken in `defect` too.
-spec fn is_merger(
+spec fn is_merger_spec(
   finding: Outline,
   partner: Outline,
   defect: Outline,
@@ -332,76 +332,78 @@ spec fn is_merger(
 ) -> Bool {
   together = partner.size + defect.size
   larger = max(partner.size, defect.size)
-  (is_on_middle(finding.stretch, defect.stretch, 0)
-      and not is_on_middle(partner.stretch, defect.stretch, 0))
-    or (is_on_middle(finding.stretch, defect.stretch, tolerance)
+  (finding.stretch.reaches_middle_spec(defect.stretch, 0)
+      and not partner.stretch.reaches_middle_spec(defect.stretch, 0))
+    or (finding.stretch.reaches_middle_spec(defect.stretch, tolerance)
       and together - finding.size <= finding.size - larger)
     or (finding.stretch.from - tolerance <= defect.stretch.from
       and defect.stretch.to <= finding.stretch.to + tolerance
-      and is_spread_onto(finding.stretch, partner.stretch, defect.stretch, examined, tolerance))
+      and has_spread_onto_spec(
+        finding.stretch, partner.stretch, defect.stretch, examined, tolerance,
+      ))
 }
 
 // Whether some of a defect went unexamined, and no more of it than the tolerance was seen.
-spec fn is_barely_seen(defect: Outline, examined: [Stretch], tolerance: Int) -> Bool {
-  not stretches.looked_at_all(examined, defect.stretch)
-    and stretches.length_looked_at(examined, defect.stretch.from, defect.stretch.to) <= tolerance
+spec fn Outline.is_sliver_spec(self, examined: [Stretch], tolerance: Int) -> Bool {
+  not stretches.looked_at_all(examined, @stretch)
+    and stretches.length_looked_at(examined, @stretch.from, @stretch.to) <= tolerance
 }
 
 // Whether so little of a defect was examined that a neighbor that's recorded a little off could
 // seem to have grown over it.
 fn Outline.is_sliver(self, examined: [Stretch], tolerance: Millimetres) -> Bool {
-  claim result == is_barely_seen(self, examined, tolerance)
+  claim result == @is_sliver_spec(examined, tolerance)
 
   not @stretch.is_wholly_in(examined) and @stretch.examined_length(examined) <= tolerance
 }
 
 // Returns a defect without its unexamined ends, or none if nobody looked at any of it.
-fn Outline.visible(self, examined: [Stretch]) -> Outline? {
-  Outline { ..self, stretch: try @stretch.visible_part(examined) }
+fn Outline.examined_part(self, examined: [Stretch]) -> Outline? {
+  Outline { ..self, stretch: try @stretch.examined_part(examined) }
 }
 
-// Returns the visible part of each defect that has one, and the candidates of them all.
+// Returns the examined part of each defect that has one, and the candidates of them all.
 fn all_candidates(
   defects: [Outline],
   findings: [Outline],
   examined: [Stretch],
   tolerance: Millimetres,
 ) -> (Map<Size, Outline>, List<Link>) {
-  claim every index, defect in defects { result.0.get(index) == defect.visible(examined) }
+  claim every index, defect in defects { result.0.get(index) == defect.examined_part(examined) }
   claim every link in result.1 {
     link.defect < defects.size
       and may_be(defects[link.defect], link.finding, findings, examined, tolerance)
       and result.0.get(link.defect) is some(defect)
-      and within(defect.stretch, findings[link.finding].stretch, tolerance)
-      and not is_ruled_out(findings[link.finding], defect, tolerance)
+      and defect.stretch.is_near_spec(findings[link.finding].stretch, tolerance)
+      and not is_ruled_out_spec(findings[link.finding], defect, tolerance)
       and link.score == score(defect.stretch, findings[link.finding].stretch, tolerance)
   }
 
   claim every index, defect in result.0 {
     every finding in 0..findings.size {
-      if is_contender(finding, defect, findings, tolerance) {
+      if must_be_candidate(finding, defect, findings, tolerance) {
         any link in result.1 { link.defect == index and link.finding == finding }
       }
     }
   }
 
-  var visible = Map<Size, Outline>(), links = List<Link>()
+  var examined_parts = Map<Size, Outline>(), links = List<Link>()
   for index, defect in defects {
-    invariant every done, _ in visible { done < index }
+    invariant every done, _ in examined_parts { done < index }
 
-    outline = defect.visible(examined) else continue
-    visible[index] = outline
+    outline = defect.examined_part(examined) else continue
+    examined_parts[index] = outline
     links.append(candidates(index, outline, defects, findings, tolerance))
   }
 
-  (visible, links)
+  (examined_parts, links)
 }
 
 // Marks each pair's defect as matched. Returns the defect that each of their findings has.
 fn pair_off(
   edit fates: List<Fate>,
   pairs: [Link],
-  visible: Map<Size, Outline>,
+  examined_parts: Map<Size, Outline>,
 ) -> Map<Size, Outline> {
   proved require pairing.is_one_to_one(pairs)
   claim fates.size == old fates.size
@@ -412,7 +414,7 @@ fn pair_off(
 
   claim every pair in pairs {
     fates[pair.defect] == :matched(pair.finding)
-      and result.get(pair.finding) == visible[pair.defect]
+      and result.get(pair.finding) == examined_parts[pair.defect]
   }
 
   claim every finding, _ in result {
@@ -422,7 +424,7 @@ fn pair_off(
   var partners = Map<Size, Outline>()
   for pair in pairs {
     fates[pair.defect] = :matched(pair.finding)
-    partners[pair.finding] = visible[pair.defect]
+    partners[pair.finding] = examined_parts[pair.defect]
   }
 
   partners
@@ -448,32 +450,32 @@ fn absorb(edit fates: List<Fate>, mergers: [Link]) -> List<Link> {
 
   claim every link in mergers { is_settled(link, mergers, fates, result) }
 
-  var rivals = List<Link>()
+  var ties = List<Link>()
   by_defect = mergers.group_by(link => link.defect)
   for defect, hosts in by_defect {
     invariant every link in mergers {
-      _rest.has(link.defect) or is_settled(link, mergers, fates, rivals)
+      _rest.has(link.defect) or is_settled(link, mergers, fates, ties)
     }
 
     host = hosts.max_by(link => link.score) else panic("a group isn't empty")
     fates[defect] = :absorbed(host.finding)
-    rivals.extend(
+    ties.extend(
       hosts.filter(other => other != host and host.score - other.score <= pairing.tie_margin)
     )
   }
 
-  rivals
+  ties
 }
 
-spec fn has_barely_seen(
+spec fn has_sliver(
   merger: Link,
   pair: Link,
   defects: [Outline],
   examined: [Stretch],
   tolerance: Int,
 ) -> Bool {
-  (defects.get(merger.defect) is some(absorbed) and is_barely_seen(absorbed, examined, tolerance))
-    or (defects.get(pair.defect) is some(partner) and is_barely_seen(partner, examined, tolerance))
+  (defects.get(merger.defect) is some(absorbed) and absorbed.is_sliver_spec(examined, tolerance))
+    or (defects.get(pair.defect) is some(partner) and partner.is_sliver_spec(examined, tolerance))
 }
 
 // Undoes each merger in which the absorbed defect or the finding's partner is a sliver, and returns
@@ -497,14 +499,14 @@ fn withhold_mergers(
     mergers.has(link)
       and (old fates).get(link.defect) == :absorbed(link.finding)
       and every pair in pairs {
-        pair.finding != link.finding or has_barely_seen(link, pair, defects, examined, tolerance)
+        pair.finding != link.finding or has_sliver(link, pair, defects, examined, tolerance)
       }
   }
 
   claim every link in mergers {
     every pair in pairs {
       if fates.get(link.defect) == :absorbed(link.finding) and pair.finding == link.finding {
-        not has_barely_seen(link, pair, defects, examined, tolerance)
+        not has_sliver(link, pair, defects, examined, tolerance)
       }
     }
   }
@@ -525,7 +527,7 @@ fn mergers_in_doubt(
   ties: [Link],
   fates: [Fate],
   findings: [Outline],
-  visible: Map<Size, Outline>,
+  examined_parts: Map<Size, Outline>,
   partners: Map<Size, Outline>,
   in_view: [Stretch],
   tolerance: Millimetres,
@@ -534,24 +536,24 @@ fn mergers_in_doubt(
   losers = ties.group_by(tie => tie.finding)
   links.filter(link => {
     if fates[link.defect] == :matched(link.finding) { return false }
-    defect = visible[link.defect]
+    defect = examined_parts[link.defect]
     finding = findings[link.finding]
     partner = partners.get(link.finding) else return false
-    is_merger_now = has_absorbed(finding, partner, defect, in_view, tolerance)
+    is_merger_now = is_merger(finding, partner, defect, in_view, tolerance)
     if fates[link.defect] is :matched(own) {
       // Its own finding may be a new crack, if that's so much shorter. Or it may have lost that in
       // a tie, and then this one would be as good a host.
       matched = findings[own].stretch
       is_as_good = link.score + pairing.tie_margin >= score(defect.stretch, matched, tolerance)
       return is_merger_now
-        and (is_fragment(matched, defect.stretch, 0) or (losers.has(own) and is_as_good))
+        and (is_under_half_length(matched, defect.stretch) or (losers.has(own) and is_as_good))
     }
 
     // The finding would have had another partner to be compared with.
     is_absorbed = fates[link.defect] == :absorbed(link.finding)
     (losers.get(link.finding) else []).any(
       loser => loser.defect != link.defect
-        and (has_absorbed(finding, visible[loser.defect], defect, in_view, tolerance)
+        and (is_merger(finding, examined_parts[loser.defect], defect, in_view, tolerance)
             != is_merger_now
           or (is_absorbed and is_sliver(loser.defect)))
     )
@@ -560,7 +562,7 @@ fn mergers_in_doubt(
 
 // Whether `finding` is matched to a `partner` that was presumed repaired, though `defect` is open
 // and nearer to it in size.
-fn is_likelier_owner(defect: Outline, partner: Outline, finding: Outline) -> Bool {
+fn is_overlooked_tie(defect: Outline, partner: Outline, finding: Outline) -> Bool {
   partner.is_presumed_repaired
     and not defect.is_presumed_repaired
     and (finding.size - defect.size).abs() < (finding.size - partner.size).abs()
@@ -568,18 +570,18 @@ fn is_likelier_owner(defect: Outline, partner: Outline, finding: Outline) -> Boo
 
 // Returns a link from each defect that's left over to each new finding that's near it. That finding
 // wasn't a candidate, but those that were turned out to be other defects.
-fn stranded(
+fn new_finding_ties(
   fates: [Fate],
   findings: [Outline],
-  visible: Map<Size, Outline>,
+  examined_parts: Map<Size, Outline>,
   tolerance: Millimetres,
 ) -> List<Link> {
   claim every index, fate in fates {
     every other, finding in findings {
       if fate is :unmatched
           and not fates.has(:matched(other))
-          and visible.get(index) is some(defect)
-          and within(defect.stretch, finding.stretch, tolerance) {
+          and examined_parts.get(index) is some(defect)
+          and defect.stretch.is_near_spec(finding.stretch, tolerance) {
         any link in result { link.defect == index and link.finding == other }
       }
     }
@@ -588,7 +590,7 @@ fn stranded(
   var links = List<Link>()
   for index, fate in fates {
     if fate is not :unmatched { continue }
-    defect = visible.get(index) else continue
+    defect = examined_parts.get(index) else continue
     links.append(
       near_links(index, defect.stretch, findings, tolerance)
         .filter(link => not fates.has(:matched(link.finding)))
@@ -618,8 +620,8 @@ pub fn match_in_view(
   // No defect is matched to a fragment that's ruled out, or merged into one.
   claim every index, fate in result.fates {
     if fate is :matched(finding) | :absorbed(finding) {
-      defects[index].visible(in_view) is some(defect)
-        and not is_ruled_out(findings[finding], defect, tolerance)
+      defects[index].examined_part(in_view) is some(defect)
+        and not is_ruled_out_spec(findings[finding], defect, tolerance)
     }
   }
 
@@ -633,38 +635,38 @@ pub fn match_in_view(
     if fate is :absorbed(finding) {
       any other in 0..defects.size {
         result.fates[other] == :matched(finding)
-          and defects[index].visible(in_view) is some(defect)
-          and defects[other].visible(in_view) is some(partner)
-          and is_merger(findings[finding], partner, defect, in_view, tolerance)
+          and defects[index].examined_part(in_view) is some(defect)
+          and defects[other].examined_part(in_view) is some(partner)
+          and is_merger_spec(findings[finding], partner, defect, in_view, tolerance)
       }
     }
   }
 
-  // No merger has a defect in it that was barely seen.
+  // No merger has a sliver in it.
   claim every index, fate in result.fates {
     every other, theirs in result.fates {
       if fate is :absorbed(finding) and theirs == :matched(finding) {
-        not is_barely_seen(defects[index], examined, tolerance)
-          and not is_barely_seen(defects[other], examined, tolerance)
+        not defects[index].is_sliver_spec(examined, tolerance)
+          and not defects[other].is_sliver_spec(examined, tolerance)
       }
     }
   }
 
-  // No merger is missed, unless one with a barely seen defect is listed in its place.
+  // No merger is missed, unless one with a sliver is listed in its place.
   claim every index in 0..defects.size {
     every other, fate in result.fates {
       if fate is :matched(finding)
-          and defects[index].visible(in_view) is some(defect)
-          and defects[other].visible(in_view) is some(partner)
-          and is_contender(finding, defect, findings, tolerance)
-          and is_merger(findings[finding], partner, defect, in_view, tolerance) {
+          and defects[index].examined_part(in_view) is some(defect)
+          and defects[other].examined_part(in_view) is some(partner)
+          and must_be_candidate(finding, defect, findings, tolerance)
+          and is_merger_spec(findings[finding], partner, defect, in_view, tolerance) {
         result.fates[index] is not :unmatched or any neighbor, theirs in result.fates {
           theirs is :matched(host)
             and result.lists(index, host)
-            and defects[neighbor].visible(in_view) is some(outline)
-            and is_merger(findings[host], outline, defect, in_view, tolerance)
-            and (is_barely_seen(defects[index], examined, tolerance)
-              or is_barely_seen(defects[neighbor], examined, tolerance))
+            and defects[neighbor].examined_part(in_view) is some(outline)
+            and is_merger_spec(findings[host], outline, defect, in_view, tolerance)
+            and (defects[index].is_sliver_spec(examined, tolerance)
+              or defects[neighbor].is_sliver_spec(examined, tolerance))
         }
       }
     }
@@ -675,8 +677,8 @@ pub fn match_in_view(
     every other, finding in findings {
       if fate is :unmatched
           and not result.fates.has(:matched(other))
-          and defects[index].visible(in_view) is some(defect)
-          and within(defect.stretch, finding.stretch, tolerance) {
+          and defects[index].examined_part(in_view) is some(defect)
+          and defect.stretch.is_near_spec(finding.stretch, tolerance) {
         result.lists(index, other)
       }
     }
@@ -688,14 +690,14 @@ pub fn match_in_view(
     every winner, won in result.fates {
       if fate is not :matched(_)
           and won is :matched(finding)
-          and defects[index].visible(in_view) is some(loser)
-          and defects[winner].visible(in_view) is some(partner)
-          and is_contender(finding, loser, findings, tolerance)
+          and defects[index].examined_part(in_view) is some(loser)
+          and defects[winner].examined_part(in_view) is some(partner)
+          and must_be_candidate(finding, loser, findings, tolerance)
           and score(loser.stretch, findings[finding].stretch, tolerance) + 5
             >= score(partner.stretch, findings[finding].stretch, tolerance) {
         result.lists(index, finding)
           or (fate == :absorbed(finding)
-            and is_merger(findings[finding], loser, partner, in_view, tolerance))
+            and is_merger_spec(findings[finding], loser, partner, in_view, tolerance))
       }
     }
   }
@@ -705,8 +707,8 @@ pub fn match_in_view(
     every other in 0..findings.size {
       if fate is :matched(finding)
           and not result.fates.has(:matched(other))
-          and defects[index].visible(in_view) is some(defect)
-          and is_contender(other, defect, findings, tolerance)
+          and defects[index].examined_part(in_view) is some(defect)
+          and must_be_candidate(other, defect, findings, tolerance)
           and score(defect.stretch, findings[other].stretch, tolerance) + 5
             >= score(defect.stretch, findings[finding].stretch, tolerance) {
         result.lists(index, other)
@@ -720,10 +722,10 @@ pub fn match_in_view(
       if fate is :absorbed(host)
           and theirs is :matched(other)
           and other != host
-          and defects[index].visible(in_view) is some(defect)
-          and defects[neighbor].visible(in_view) is some(partner)
-          and is_contender(other, defect, findings, tolerance)
-          and is_merger(findings[other], partner, defect, in_view, tolerance)
+          and defects[index].examined_part(in_view) is some(defect)
+          and defects[neighbor].examined_part(in_view) is some(partner)
+          and must_be_candidate(other, defect, findings, tolerance)
+          and is_merger_spec(findings[other], partner, defect, in_view, tolerance)
           and score(defect.stretch, findings[other].stretch, tolerance) + 5
             >= score(defect.stretch, findings[host].stretch, tolerance) {
         result.lists(index, other)
@@ -738,8 +740,8 @@ pub fn match_in_view(
       if fate is :matched(finding)
           and defects[other].is_presumed_repaired
           and not open.is_presumed_repaired
-          and open.visible(in_view) is some(defect)
-          and is_contender(finding, defect, findings, tolerance)
+          and open.examined_part(in_view) is some(defect)
+          and must_be_candidate(finding, defect, findings, tolerance)
           and (open.size - findings[finding].size).abs()
             < (defects[other].size - findings[finding].size).abs() {
         result.fates[index] == :absorbed(finding) or result.lists(index, finding)
@@ -747,18 +749,18 @@ pub fn match_in_view(
     }
   }
 
-  (visible, links) = all_candidates(defects, findings, in_view, tolerance)
+  (examined_parts, links) = all_candidates(defects, findings, in_view, tolerance)
 
   best = pairing.pair_up(links, link => findings[link.finding].size - defects[link.defect].size)
   var fates = List.filled(defects.size, Fate.unmatched)
-  partners = pair_off(edit fates, best.pairs, visible)
+  partners = pair_off(edit fates, best.pairs, examined_parts)
 
   prove every link in links {
     every made in best.pairs {
       if fates[link.defect] is :unmatched
           and made.finding == link.finding
           and link.score + 5 >= made.score {
-        pairing.ties_directly(link, best.pairs) and best.rivals.has(link)
+        pairing.ties_directly(link, best.pairs) and best.ties.has(link)
       }
     }
   }
@@ -768,7 +770,7 @@ pub fn match_in_view(
       if made.defect == link.defect
           and not partners.has(link.finding)
           and link.score + 5 >= made.score {
-        pairing.ties_directly(link, best.pairs) and best.rivals.has(link)
+        pairing.ties_directly(link, best.pairs) and best.ties.has(link)
       }
     }
   }
@@ -776,10 +778,10 @@ pub fn match_in_view(
   // Each of these links has a partner, or the pairing would have used it.
   mergers = links.filter(
     link => fates[link.defect] is :unmatched
-      and has_absorbed(
+      and is_merger(
         findings[link.finding],
         partners[link.finding],
-        visible[link.defect],
+        examined_parts[link.defect],
         in_view,
         tolerance,
       )
@@ -789,10 +791,10 @@ pub fn match_in_view(
   prove every link in mergers {
     any made in best.pairs {
       made.finding == link.finding
-        and is_merger(
+        and is_merger_spec(
           findings[link.finding],
-          visible[made.defect],
-          visible[link.defect],
+          examined_parts[made.defect],
+          examined_parts[link.defect],
           in_view,
           tolerance,
         )
@@ -804,11 +806,11 @@ pub fn match_in_view(
   prove every made in best.pairs { fates[made.defect] == :matched(made.finding) }
 
   // Which part of a merger was paired doesn't matter, if it's a merger either way round.
-  pair_ties = best.rivals.filter(
+  pair_ties = best.ties.filter(
     link => fates[link.defect] != :absorbed(link.finding)
-      or not has_absorbed(
+      or not is_merger(
         findings[link.finding],
-        visible[link.defect],
+        examined_parts[link.defect],
         partners[link.finding],
         in_view,
         tolerance,
@@ -817,10 +819,10 @@ pub fn match_in_view(
 
   doubtful_mergers = mergers_in_doubt(
     links,
-    best.rivals,
+    best.ties,
     fates,
     findings,
-    visible,
+    examined_parts,
     partners,
     in_view,
     tolerance,
@@ -828,10 +830,10 @@ pub fn match_in_view(
   )
 
   // A defect that seemed to be gone may really be, and this finding a neighbor's.
-  displaced = links.filter(
+  overlooked_ties = links.filter(
     link => fates[link.defect] != :absorbed(link.finding)
       and partners.get(link.finding) is some(partner)
-      and is_likelier_owner(defects[link.defect], partner, findings[link.finding])
+      and is_overlooked_tie(defects[link.defect], partner, findings[link.finding])
   )
 
   var ties = List<Link>()
@@ -839,7 +841,7 @@ pub fn match_in_view(
   ties.extend(withheld)
   ties.extend(pair_ties)
   ties.extend(doubtful_mergers)
-  ties.extend(displaced)
+  ties.extend(overlooked_ties)
   var matches = Matches(fates, ties)
   prove every link in withheld { matches.lists(link.defect, link.finding) }
   prove every link in mergers {
@@ -851,14 +853,14 @@ pub fn match_in_view(
   prove every host in withheld {
     any made in best.pairs {
       made.finding == host.finding
-        and is_merger(
+        and is_merger_spec(
           findings[host.finding],
-          visible[made.defect],
-          visible[host.defect],
+          examined_parts[made.defect],
+          examined_parts[host.defect],
           in_view,
           tolerance,
         )
-        and has_barely_seen(host, made, defects, examined, tolerance)
+        and has_sliver(host, made, defects, examined, tolerance)
     }
   }
 
@@ -877,10 +879,10 @@ pub fn match_in_view(
           and link.score + 5 >= made.score {
         matches.lists(link.defect, link.finding)
           or (matches.fates[link.defect] == :absorbed(link.finding)
-            and is_merger(
+            and is_merger_spec(
               findings[link.finding],
-              visible[link.defect],
-              visible[made.defect],
+              examined_parts[link.defect],
+              examined_parts[made.defect],
               in_view,
               tolerance,
             ))
@@ -909,65 +911,65 @@ pub fn match_in_view(
     }
   }
 
-  matches.add_ties(stranded(matches.fates, findings, visible, tolerance))
+  matches.add_ties(new_finding_ties(matches.fates, findings, examined_parts, tolerance))
   matches
 }
 
-// A match, with the visible part of the defect and the stretch of its finding.
-type Spread { defect: Size, finding: Size, was: Stretch, now: Stretch }
+// A match, with the examined part of the defect and the stretch of its finding.
+type Match { defect: Size, finding: Size, was: Stretch, now: Stretch }
 
-fn Spread.twice_middle(self) -> Int { @was.from + @was.to }
+fn Match.twice_middle(self) -> Int { @was.from + @was.to }
 
-fn spreads_of(
+fn matches_in(
   fates: [Fate],
   defects: [Outline],
   findings: [Outline],
   examined: [Stretch],
-) -> List<Spread> {
-  claim every spread in result {
-    fates.get(spread.defect) == :matched(spread.finding)
-      and defects.get(spread.defect)?.visible(examined) is some(seen)
-      and seen.stretch == spread.was
-      and findings.get(spread.finding)?.stretch == spread.now
+) -> List<Match> {
+  claim every made in result {
+    fates.get(made.defect) == :matched(made.finding)
+      and defects.get(made.defect)?.examined_part(examined) is some(seen)
+      and seen.stretch == made.was
+      and findings.get(made.finding)?.stretch == made.now
   }
 
   claim every index, fate in fates {
     if fate is :matched(_) {
-      any spread in result { spread.defect == index }
+      any made in result { made.defect == index }
     }
   }
 
-  var spreads = List<Spread>()
+  var all = List<Match>()
   for defect, fate in fates {
     :matched(finding) = fate else continue
-    seen = defects[defect].visible(examined) else panic("a matched defect was looked at")
-    spreads.push(Spread { defect, finding, was: seen.stretch, now: findings[finding].stretch })
+    seen = defects[defect].examined_part(examined) else panic("a matched defect was looked at")
+    all.push(Match { defect, finding, was: seen.stretch, now: findings[finding].stretch })
   }
 
-  spreads
+  all
 }
 
-// Returns a link to this finding from each of the `others` whose middle it has spread over.
-fn Spread.links_to_covered(self, others: [Spread], tolerance: Millimetres) -> List<Link> {
+// Returns a link to this finding from each of the `others` whose middle it newly covers.
+fn Match.ties_for_middles(self, others: [Match], tolerance: Millimetres) -> List<Link> {
   proved require every a in 0..others.size {
     every b in a..others.size { others[a].twice_middle() <= others[b].twice_middle() }
   }
 
   claim every link in result {
     link.finding == @finding and any other in others {
-      other.defect == link.defect and has_spread_over(@now, @was, other.was)
+      other.defect == link.defect and newly_covers_middle(@now, @was, other.was)
     }
   }
 
   claim every other in others {
-    if has_spread_over(@now, @was, other.was) {
+    if newly_covers_middle(@now, @was, other.was) {
       any link in result { link.defect == other.defect }
     }
   }
 
   first = others.partition_point(other => other.twice_middle() < 2 * @now.from)
   end = others.partition_point(other => other.twice_middle() <= 2 * @now.to)
-  others[first..end].filter(other => has_spread_over(@now, @was, other.was)).map(other => Link {
+  others[first..end].filter(other => newly_covers_middle(@now, @was, other.was)).map(other => Link {
     defect: other.defect,
     finding: @finding,
     score: score(other.was, @now, tolerance),
@@ -975,7 +977,7 @@ fn Spread.links_to_covered(self, others: [Spread], tolerance: Millimetres) -> Li
 }
 
 // README.md's rule on when a matched defect is listed with the finding of a `neighbor`.
-spec fn is_grown_over(
+spec fn is_covered_middle_tie(
   index: Int,
   neighbor: Int,
   finding: Int,
@@ -987,18 +989,18 @@ spec fn is_grown_over(
   fates.get(index) is some(:matched(_))
     and fates.get(neighbor) is some(:matched(theirs))
     and theirs == finding
-    and defects.get(index)?.visible(examined) is some(defect)
-    and defects.get(neighbor)?.visible(examined) is some(partner)
+    and defects.get(index)?.examined_part(examined) is some(defect)
+    and defects.get(neighbor)?.examined_part(examined) is some(partner)
     and findings.get(finding) is some(found)
     and defect.stretch.from < defect.stretch.to
     and found.stretch.from < found.stretch.to
-    and is_on_middle(found.stretch, defect.stretch, 0)
-    and not is_on_middle(partner.stretch, defect.stretch, 0)
+    and found.stretch.reaches_middle_spec(defect.stretch, 0)
+    and not partner.stretch.reaches_middle_spec(defect.stretch, 0)
 }
 
-// Returns a link from each matched defect to each neighbor's finding that has spread over its
+// Returns a link from each matched defect to each neighbor's finding that newly covers its
 // middle. The defect may have merged into that, and its own finding may be a new crack.
-fn overgrown(
+fn covered_middle_ties(
   fates: [Fate],
   defects: [Outline],
   findings: [Outline],
@@ -1007,43 +1009,43 @@ fn overgrown(
 ) -> List<Link> {
   claim every link in result {
     any neighbor in 0..fates.size {
-      is_grown_over(link.defect, neighbor, link.finding, fates, defects, findings, examined)
+      is_covered_middle_tie(link.defect, neighbor, link.finding, fates, defects, findings, examined)
     }
   }
 
   claim every index in 0..fates.size {
     every neighbor, fate in fates {
       if fate is :matched(finding)
-          and is_grown_over(index, neighbor, finding, fates, defects, findings, examined) {
+          and is_covered_middle_tie(index, neighbor, finding, fates, defects, findings, examined) {
         any link in result { link.defect == index and link.finding == finding }
       }
     }
   }
 
-  spreads = spreads_of(fates, defects, findings, examined)
+  all = matches_in(fates, defects, findings, examined)
 
   // A point is a crack that runs across, which others grow past without merging.
-  along = spreads.filter(own => own.was.from < own.was.to).sorted_by(own => own.twice_middle())
+  along = all.filter(own => own.was.from < own.was.to).sorted_by(own => own.twice_middle())
 
   var links = List<Link>()
-  for at, neighbor in spreads {
-    invariant every done in spreads[..at] {
+  for at, neighbor in all {
+    invariant every done in all[..at] {
       every own in along {
-        if done.now.from < done.now.to and has_spread_over(done.now, done.was, own.was) {
+        if done.now.from < done.now.to and newly_covers_middle(done.now, done.was, own.was) {
           any link in links { link.defect == own.defect and link.finding == done.finding }
         }
       }
     }
 
     if neighbor.now.from == neighbor.now.to { continue }
-    links.append(neighbor.links_to_covered(along, tolerance))
+    links.append(neighbor.ties_for_middles(along, tolerance))
   }
 
   links
 }
 
 // README.md's rule on when a left-over defect is listed with the finding of a `neighbor`.
-spec fn is_encroached_on(
+spec fn is_spread_onto_tie(
   index: Int,
   neighbor: Int,
   finding: Int,
@@ -1059,12 +1061,12 @@ spec fn is_encroached_on(
     and defects.get(index) is some(defect)
     and defects.get(neighbor) is some(partner)
     and findings.get(finding) is some(found)
-    and is_spread_onto(found.stretch, partner.stretch, defect.stretch, examined, tolerance)
+    and has_spread_onto_spec(found.stretch, partner.stretch, defect.stretch, examined, tolerance)
 }
 
 // Returns a link from each defect that's left over to each finding that has spread onto it. Some of
 // that finding may be what's left of the defect.
-fn encroached(
+fn spread_onto_ties(
   fates: [Fate],
   defects: [Outline],
   findings: [Outline],
@@ -1073,7 +1075,7 @@ fn encroached(
 ) -> List<Link> {
   claim every link in result {
     any neighbor in 0..fates.size {
-      is_encroached_on(
+      is_spread_onto_tie(
         link.defect, neighbor, link.finding, fates, defects, findings, examined, tolerance,
       )
     }
@@ -1082,7 +1084,7 @@ fn encroached(
   claim every index in 0..fates.size {
     every neighbor, fate in fates {
       if fate is :matched(finding)
-          and is_encroached_on(
+          and is_spread_onto_tie(
             index, neighbor, finding, fates, defects, findings, examined, tolerance,
           ) {
         any link in result { link.defect == index and link.finding == finding }
@@ -1103,7 +1105,7 @@ fn encroached(
     invariant every index in left_over {
       every done in 0..neighbor {
         if fates[done] is :matched(theirs)
-            and is_encroached_on(
+            and is_spread_onto_tie(
               index, done, theirs, fates, defects, findings, examined, tolerance,
             ) {
           any link in links { link.defect == index and link.finding == theirs }
@@ -1130,8 +1132,9 @@ fn encroached(
   links
 }
 
-// Matches all that was examined. Only this looks for defects that a neighbor has grown over or
-// onto, since a narrower view would put their middles elsewhere, or leave over one that's matched.
+// Matches all that was examined. Only this looks for defects that a neighbor has newly covered or
+// spread onto, since a narrower view would put their middles elsewhere, or leave over one that's
+// matched.
 pub fn match_up(
   defects: [Outline],
   findings: [Outline],
@@ -1139,14 +1142,16 @@ pub fn match_up(
   tolerance: Millimetres,
 ) -> Matches {
   // All that's claimed of `match_in_view` holds of this too.
-  spec in_view = match_in_view(defects, findings, examined, examined, tolerance)
-  claim result.fates == in_view.fates and in_view.rivals.is_prefix_of(result.rivals)
+  spec before = match_in_view(defects, findings, examined, examined, tolerance)
+  claim result.fates == before.fates and before.ties.is_prefix_of(result.ties)
 
-  // The further ties are just the defects that a neighbor has grown over or onto.
-  claim every tie in result.rivals[in_view.rivals.size..] {
+  // The further ties are just the defects that a neighbor has newly covered or spread onto.
+  claim every tie in result.ties[before.ties.size..] {
     any neighbor in 0..defects.size {
-      is_grown_over(tie.defect, neighbor, tie.finding, result.fates, defects, findings, examined)
-        or is_encroached_on(
+      is_covered_middle_tie(
+        tie.defect, neighbor, tie.finding, result.fates, defects, findings, examined,
+      )
+        or is_spread_onto_tie(
           tie.defect, neighbor, tie.finding, result.fates, defects, findings, examined, tolerance,
         )
     }
@@ -1155,7 +1160,9 @@ pub fn match_up(
   claim every index in 0..defects.size {
     every neighbor, fate in result.fates {
       if fate is :matched(finding)
-          and is_grown_over(index, neighbor, finding, result.fates, defects, findings, examined) {
+          and is_covered_middle_tie(
+            index, neighbor, finding, result.fates, defects, findings, examined,
+          ) {
         result.lists(index, finding)
       }
     }
@@ -1166,7 +1173,7 @@ pub fn match_up(
     every neighbor, theirs in result.fates {
       if fate is :unmatched
           and theirs is :matched(finding)
-          and is_spread_onto(
+          and has_spread_onto_spec(
             findings[finding].stretch,
             defects[neighbor].stretch,
             defects[index].stretch,
@@ -1179,7 +1186,7 @@ pub fn match_up(
   }
 
   var matches = match_in_view(defects, findings, examined, examined, tolerance)
-  matches.add_ties(overgrown(matches.fates, defects, findings, examined, tolerance))
-  matches.add_ties(encroached(matches.fates, defects, findings, examined, tolerance))
+  matches.add_ties(covered_middle_ties(matches.fates, defects, findings, examined, tolerance))
+  matches.add_ties(spread_onto_ties(matches.fates, defects, findings, examined, tolerance))
   matches
 }

@@ -16,12 +16,12 @@ fn fates(defects: [Outline], findings: [Outline], tolerance: Millimetres = 50) -
 // Returns every plausible match of a defect and a finding, or nothing if there's no tie.
 fn tied(defects: [Outline], findings: [Outline]) -> List<(Int, Int)> {
   matches = match_up(defects, findings, [span(0, 10_000)], 50)
-  var pairs: List<(Int, Int)> = matches.rivals.map(link => (link.defect, link.finding))
+  var pairs: List<(Int, Int)> = matches.ties.map(link => (link.defect, link.finding))
   for defect, fate in matches.fates {
     if fate is :matched(finding) | :absorbed(finding) { pairs.push((defect, finding)) }
   }
 
-  if matches.rivals.is_empty() { [] } else { pairs.sorted() }
+  if matches.ties.is_empty() { [] } else { pairs.sorted() }
 }
 
 expect score(span(100, 200), span(100, 200), 50) == 100
@@ -228,7 +228,7 @@ test "a merger that depends on how a tie was broken is in doubt" {
   matches =
     match_up([along(1000, 1220), along(1000, 1720)], [along(1000, 1410)], [span(0, 9000)], 50)
   expect matches.fates == [:matched(0), :absorbed(0)]
-  expect matches.rivals.map(link => (link.defect, link.finding)) == [(1, 0)]
+  expect matches.ties.map(link => (link.defect, link.finding)) == [(1, 0)]
 }
 
 test "a crack is in doubt if its merger depends on which of two others won a tie" {
@@ -236,7 +236,7 @@ test "a crack is in doubt if its merger depends on which of two others won a tie
     each((along(1000, 1200), along(1300, 1500)), (along(1300, 1500), along(1000, 1200)))
   matches =
     match_up([first, second, across(1100, size: 450)], [along(1000, 1500)], [span(0, 9000)], 50)
-  expect matches.rivals.map(link => (link.defect, link.finding)) == [(2, 0)]
+  expect matches.ties.map(link => (link.defect, link.finding)) == [(2, 0)]
 }
 
 test "the winner of a tie is in doubt if it would otherwise have merged elsewhere" {
@@ -281,21 +281,21 @@ test "a sliver doesn't stop two other cracks from merging" {
   defects = [along(0, 700), along(800, 980), along(1000, 3000)]
   matches = match_up(defects, [along(0, 1010)], [span(0, 1010)], 50)
   expect matches.fates == [:matched(0), :absorbed(0), :unmatched]
-  expect matches.rivals.map(link => (link.defect, link.finding)) == [(2, 0)]
+  expect matches.ties.map(link => (link.defect, link.finding)) == [(2, 0)]
 }
 
 test "a crack that a sliver would have absorbed stays open, and doesn't go to a worse host" {
   defects = [along(0, 900), along(960, 980), along(1000, 3000)]
   matches = match_up(defects, [along(0, 975), along(965, 1050)], [span(0, 1050)], 50)
   expect matches.fates == [:matched(0), :unmatched, :matched(1)]
-  expect matches.rivals.map(link => (link.defect, link.finding)) == [(1, 1)]
+  expect matches.ties.map(link => (link.defect, link.finding)) == [(1, 1)]
 }
 
 test "a merger is in doubt if a sliver, which would have absorbed nothing, tied for the finding" {
   defects = [along(900, 940), along(960, 980), along(1000, 3000)]
   matches = match_up(defects, [along(900, 1040)], [span(0, 1040)], 50)
   expect matches.fates == [:matched(0), :absorbed(0), :unmatched]
-  expect matches.rivals.map(link => link.defect).sorted() == [1, 2]
+  expect matches.ties.map(link => link.defect).sorted() == [1, 2]
 }
 
 // Returns a few cracks on a coarse grid, so that their scores are often equal.
@@ -318,10 +318,10 @@ test "if the order of the cracks decides what becomes of one, a tie is listed" (
     for index, fate in forward.fates {
       other = backward.fates[defects.size - 1 - index].finding().map(at => findings.size - 1 - at)
       if fate.finding() == other { continue }
-      expect not forward.rivals.is_empty()
+      expect not forward.ties.is_empty()
 
       // It would otherwise be closed.
-      if fate is :unmatched { expect forward.rivals.any(rival => rival.defect == index) }
+      if fate is :unmatched { expect forward.ties.any(tie => tie.defect == index) }
     }
   }
 }
@@ -336,12 +336,12 @@ test "a matched crack is listed with each neighbor that has newly covered its mi
     for index, fate in matches.fates {
       for neighbor, theirs in matches.fates {
         (:matched(_), :matched(finding)) = (fate, theirs) else continue
-        seen = defects[index].stretch.visible_part(examined) else panic("it was matched")
+        seen = defects[index].stretch.examined_part(examined) else panic("it was matched")
         was = defects[neighbor].stretch
         now = findings[finding].stretch
         if seen.from == seen.to or now.from == now.to { continue }
         if has_middle_of(now, seen) and not has_middle_of(was, seen) {
-          expect matches.rivals.count(tie => tie.defect == index and tie.finding == finding) == 1
+          expect matches.ties.count(tie => tie.defect == index and tie.finding == finding) == 1
         }
       }
     }

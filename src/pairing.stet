@@ -137,8 +137,8 @@ fn Cluster.total_change(self, is_paired: [Bool], size_change: pure fn(Link) -> I
 }
 
 pub data Pairing {
-  pairs: List<Link> = [],   // the links with the highest total that use no defect or finding twice
-  rivals: List<Link> = [],  // the other links that are in a pairing that's equally plausible
+  pairs: List<Link> = [],  // the links with the highest total that use no defect or finding twice
+  ties: List<Link> = [],   // the other links that are in a pairing that's equally plausible
 }
 
 fn search(links: [Link], size_change: pure fn(Link) -> Int) -> Pairing {
@@ -159,7 +159,7 @@ fn search(links: [Link], size_change: pure fn(Link) -> Int) -> Pairing {
       if is_paired[index] {
         pairing.pairs.push(cell.link)
       } else if losses[index] <= tie_margin {
-        pairing.rivals.push(cell.link)
+        pairing.ties.push(cell.link)
       }
     }
   }
@@ -201,19 +201,19 @@ pub fn pair_up(links: [Link], size_change: pure fn(Link) -> Int) -> Pairing {
   claim every pair in result.pairs { links.has(pair) }
   claim is_one_to_one(result.pairs)
   claim every link in links {
-    if ties_directly(link, result.pairs) { result.pairs.has(link) or result.rivals.has(link) }
+    if ties_directly(link, result.pairs) { result.pairs.has(link) or result.ties.has(link) }
   }
 
-  Pairing { pairs, rivals } = search(links, size_change)
+  Pairing { pairs, ties } = search(links, size_change)
   by_defect = index_by(pairs, pair => pair.defect)
   by_finding = index_by(pairs, pair => pair.finding)
 
   // The search finds these too, but a direct tie is then reported whatever the search does.
   direct = links.filter(link => {
-    displaced =
+    given_up =
       (by_defect.get(link.defect)?.score else 0) + (by_finding.get(link.finding)?.score else 0)
-    link.score + tie_margin >= displaced and by_defect.get(link.defect) != link
+    link.score + tie_margin >= given_up and by_defect.get(link.defect) != link
   })
 
-  Pairing { pairs, rivals: Set.of(rivals + direct).keys() }
+  Pairing { pairs, ties: Set.of(ties + direct).keys() }
 }

@@ -49,20 +49,20 @@ test "two fair matches beat one good one, and one exact match beats two poor one
     == links_of([(1, 0, :exact)])
 }
 
-test "a link is a rival just when some pairing with it comes within 5 of the best" (
+test "a link is a tie just when some pairing with it comes within 5 of the best" (
   cells: List<(Index, Index, Grade)>,
 ) {
   links = links_of(cells)
   pairing = by_score(links)
   for link in links {
     is_plausible = link.score + best_total(compatible_with(link, links)) >= best_total(links) - 5
-    expect pairing.rivals.has(link) == (is_plausible and not pairing.pairs.has(link))
+    expect pairing.ties.has(link) == (is_plausible and not pairing.pairs.has(link))
   }
 }
 
 test "the margin for a tie is exact" {
-  expect by_score(links_of([(0, 0, :half), (0, 1, :fair)])).rivals == links_of([(0, 0, :half)])
-  expect by_score(links_of([(0, 0, :half), (0, 1, :good)])).rivals == []
+  expect by_score(links_of([(0, 0, :half), (0, 1, :fair)])).ties == links_of([(0, 0, :half)])
+  expect by_score(links_of([(0, 0, :half), (0, 1, :good)])).ties == []
 }
 
 // Tries every pairing. Returns the highest total, and the least change that gives it, negated.
@@ -89,11 +89,11 @@ test "sizes choose among the pairings with the highest total, and hide no tie" (
   }
 
   changes = Map.of(links, link => (link, rng.between(-largest, largest)))
-  Pairing { pairs, rivals } = pair_up(links, link => changes[link])
+  Pairing { pairs, ties } = pair_up(links, link => changes[link])
   expect (pairs.sum(pair => Int(pair.score)), -pairs.sum(pair => changes[pair].abs()))
     == best_outcome(links, changes)
 
   plain = by_score(links)
-  expect Set.of(pairs + rivals) == Set.of(plain.pairs + plain.rivals)
-  expect not rivals.any(rival => pairs.has(rival))
+  expect Set.of(pairs + ties) == Set.of(plain.pairs + plain.ties)
+  expect not ties.any(tie => pairs.has(tie))
 }

@@ -167,7 +167,7 @@ fn Side.of(
 
   // A tie matters here if either of the defect's choices reaches the gap.
   var ties = List<Link>()
-  for tie in matches.rivals {
+  for tie in matches.ties {
     other = pieces[tie.finding]
     if other.reaches(gap, tolerance)
         or (matches.fates[tie.defect].finding() is some(own)

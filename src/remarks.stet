@@ -82,7 +82,7 @@ fn ids_at(sites: [RepairSite], kind: Kind, is_back: fn(Stretch) -> Bool) -> List
 
 // Whether a finding covers the middle of `site`, and none of the defects that it continues did. A
 // point is a crack that runs across, which others grow past.
-fn has_grown_over(reading: Reading, site: Stretch) -> Bool {
+fn is_back_in(reading: Reading, site: Stretch) -> Bool {
   found = reading.finding.stretch
   found.reaches_middle(site, 0)
     and found.from < found.to
@@ -92,7 +92,7 @@ fn has_grown_over(reading: Reading, site: Stretch) -> Bool {
 }
 
 fn grown_back(reading: Reading, sites: [RepairSite]) -> List<Remark> {
-  ids = ids_at(sites, reading.finding.kind, site => has_grown_over(reading, site))
+  ids = ids_at(sites, reading.finding.kind, site => is_back_in(reading, site))
   if ids.is_empty() { [] } else { [:back(ids, none)] }
 }
 

@@ -18,8 +18,19 @@ pub fn Stretch.joined(self, other: Stretch) -> Stretch {
   Stretch { from: min(@from, other.from), to: max(@to, other.to) }
 }
 
+// Whether the gap between two stretches, if there is one, is no wider than the tolerance.
+pub spec fn Stretch.is_near_spec(self, other: Stretch, tolerance: Int) -> Bool {
+  max(@from, other.from) - min(@to, other.to) <= tolerance
+}
+
 pub fn Stretch.is_near(self, other: Stretch, tolerance: Millimetres) -> Bool {
   @from <= other.to + tolerance and other.from <= @to + tolerance
+}
+
+// Whether this stretch comes within the tolerance of the other's middle.
+pub spec fn Stretch.reaches_middle_spec(self, of: Stretch, tolerance: Int) -> Bool {
+  twice_middle = of.from + of.to
+  max(2 * @from - twice_middle, twice_middle - 2 * @to) <= 2 * tolerance
 }
 
 pub fn Stretch.reaches_middle(self, of: Stretch, tolerance: Millimetres) -> Bool {
@@ -157,7 +168,7 @@ pub fn Stretch.is_reexamined_around(
 }
 
 // Returns this stretch without its unexamined ends, or none if nobody looked at any of it.
-pub fn Stretch.visible_part(self, examined: [Stretch]) -> Stretch? {
+pub fn Stretch.examined_part(self, examined: [Stretch]) -> Stretch? {
   claim (result is not none) == looked_at_any(examined, self)
   claim if result is some(part) { @from <= part.from and part.to <= @to }
 

@@ -13,11 +13,11 @@ test "a point at the end of an examined stretch was seen, but a crack that start
   expect span(99, 200).is_partly_in([span(0, 100)])
 }
 
-test "the visible part leaves out only the unexamined ends" {
+test "the examined part leaves out only the unexamined ends" {
   examined = [span(300, 400), span(0, 10), span(100, 200)]
-  expect span(50, 500).visible_part(examined) == span(100, 400)
-  expect span(120, 130).visible_part(examined) == span(120, 130)
-  expect span(200, 300).visible_part(examined) is none
+  expect span(50, 500).examined_part(examined) == span(100, 400)
+  expect span(120, 130).examined_part(examined) == span(120, 130)
+  expect span(200, 300).examined_part(examined) is none
 }
 
 test "the tolerance is the widest gap that's still near" {

@@ -211,7 +211,7 @@ fn share_out(
       == tally.of_defects(old tracked)
   }
 
-  tied = Set.of(matches.rivals.map(rival => rival.defect))
+  tied = Set.of(matches.ties.map(tie => tie.defect))
   var sources = List.filled(visit.findings.size, List<Defect>()), absent = List<Defect>()
   for index, defect in take tracked {
     invariant every done in 0..index {
@@ -278,13 +278,13 @@ fn ElementHistory.apply(
 
   // Every tie is added to the doubts, nothing else is, and no earlier one is dropped.
   claim (old @doubts).is_prefix_of(@doubts)
-  claim @doubts.size == (old @doubts).size + matches.rivals.size
-  claim every rival in matches.rivals {
-    any doubt in @doubts { doubt.reports(rival, old tracked, visit) }
+  claim @doubts.size == (old @doubts).size + matches.ties.size
+  claim every tie in matches.ties {
+    any doubt in @doubts { doubt.reports(tie, old tracked, visit) }
   }
 
   claim every at in (old @doubts).size..@doubts.size {
-    any rival in matches.rivals { @doubts[at].reports(rival, old tracked, visit) }
+    any tie in matches.ties { @doubts[at].reports(tie, old tracked, visit) }
   }
 
   claim next_id >= old next_id
@@ -299,13 +299,13 @@ fn ElementHistory.apply(
   tracked_ids = tracked.map(defect => defect.id)
   (sources, absent) = share_out(tracked, visit, matches, @coverage, tolerance)
   found = defects_for(visit, sources, edit next_id)
-  for rival in matches.rivals.sorted_by(rival => (rival.defect, rival.finding)) {
+  for tie in matches.ties.sorted_by(tie => (tie.defect, tie.finding)) {
     @doubts.push(Doubt {
       date: visit.date,
-      defect: tracked_ids[rival.defect],
-      finding: visit.findings[rival.finding],
-      listed_as: found[rival.finding].id,
-      is_merged: matches.fates[rival.defect] == :absorbed(rival.finding),
+      defect: tracked_ids[tie.defect],
+      finding: visit.findings[tie.finding],
+      listed_as: found[tie.finding].id,
+      is_merged: matches.fates[tie.defect] == :absorbed(tie.finding),
     })
   }
 
@@ -330,7 +330,7 @@ spec fn follows(
     :found_again(reading) => after.has_found(before, date, reading.finding)
       and reading.finding.kind == before.kind
       and stretches.looked_at_any(examined, before.stretch)
-      and matching.within(before.stretch, reading.finding.stretch, tolerance)
+      and before.stretch.is_near_spec(reading.finding.stretch, tolerance)
     else => after.has_missed(
       before,
       date,
@@ -387,7 +387,7 @@ fn ElementHistory.add_visit(
 
   // No doubt comes from anywhere else.
   claim any ElementHistory.apply(matches: applied) returned _ {
-    @doubts.size == (old @doubts).size + applied.rivals.size
+    @doubts.size == (old @doubts).size + applied.ties.size
   }
 
   claim (old @doubts).is_prefix_of(@doubts)
