@@ -2,8 +2,12 @@
 import ./pairing { Link, Score }
 import ./stretches { Millimetres, Stretch }
 
-// All that matching knows of a defect or a finding. It has no label, so a label can't sway it.
-pub data Outline { stretch: Stretch, size: Int, is_presumed_repaired: Bool = false }
+// All that matching knows of a finding, or of the examined part of a defect. It has no label, so a
+// label can't sway a match.
+pub data Outline { stretch: Stretch, size: Int }
+
+// A tracked defect, with its last known stretch and the size that its growth counts from.
+pub data Known { stretch: Stretch, size: Int, is_presumed_repaired: Bool = false }
 
 // What became of a defect. The number is a finding's index.
 pub type Fate = matched(Size) | absorbed(Size) | unmatched
@@ -174,7 +178,7 @@ fn near_links(
 fn candidates(
   defect: Size,
   seen: Outline,
-  defects: [Outline],
+  defects: [Known],
   findings: [Outline],
   tolerance: Millimetres,
 ) -> List<Link> {
@@ -233,7 +237,7 @@ fn is_ruled_out(finding: Outline, defect: Outline, tolerance: Millimetres) -> Bo
 fn has_neighbor_on_middle(
   defect: Size,
   stretch: Stretch,
-  defects: [Outline],
+  defects: [Known],
   tolerance: Millimetres,
 ) -> Bool {
   for index, other in defects {
@@ -311,7 +315,7 @@ fn is_merger(
 }
 
 spec fn may_be(
-  defect: Outline,
+  defect: Known,
   finding: Int,
   findings: [Outline],
   examined: [Stretch],
@@ -344,27 +348,27 @@ spec fn is_merger_spec(
 }
 
 // Whether some of a defect went unexamined, and no more of it than the tolerance was seen.
-spec fn Outline.is_sliver_spec(self, examined: [Stretch], tolerance: Int) -> Bool {
+spec fn Known.is_sliver_spec(self, examined: [Stretch], tolerance: Int) -> Bool {
   not stretches.looked_at_all(examined, @stretch)
     and stretches.length_looked_at(examined, @stretch.from, @stretch.to) <= tolerance
 }
 
 // Whether so little of a defect was examined that a neighbor that's recorded a little off could
 // seem to have grown over it.
-fn Outline.is_sliver(self, examined: [Stretch], tolerance: Millimetres) -> Bool {
+fn Known.is_sliver(self, examined: [Stretch], tolerance: Millimetres) -> Bool {
   claim result == @is_sliver_spec(examined, tolerance)
 
   not @stretch.is_wholly_in(examined) and @stretch.examined_length(examined) <= tolerance
 }
 
 // Returns a defect without its unexamined ends, or none if nobody looked at any of it.
-fn Outline.examined_part(self, examined: [Stretch]) -> Outline? {
-  Outline { ..self, stretch: try @stretch.examined_part(examined) }
+fn Known.examined_part(self, examined: [Stretch]) -> Outline? {
+  Outline { stretch: try @stretch.examined_part(examined), size: @size }
 }
 
 // Returns the examined part of each defect that has one, and the candidates of them all.
 fn all_candidates(
-  defects: [Outline],
+  defects: [Known],
   findings: [Outline],
   examined: [Stretch],
   tolerance: Millimetres,
@@ -470,7 +474,7 @@ fn absorb(edit fates: List<Fate>, mergers: [Link]) -> List<Link> {
 spec fn has_sliver(
   merger: Link,
   pair: Link,
-  defects: [Outline],
+  defects: [Known],
   examined: [Stretch],
   tolerance: Int,
 ) -> Bool {
@@ -484,7 +488,7 @@ fn withhold_mergers(
   edit fates: List<Fate>,
   mergers: [Link],
   pairs: [Link],
-  defects: [Outline],
+  defects: [Known],
   examined: [Stretch],
   tolerance: Millimetres,
 ) -> List<Link> {
@@ -562,7 +566,7 @@ fn mergers_in_doubt(
 
 // Whether `finding` is matched to a `partner` that was presumed repaired, though `defect` is open
 // and nearer to it in size.
-fn is_overlooked_tie(defect: Outline, partner: Outline, finding: Outline) -> Bool {
+fn is_overlooked_tie(defect: Known, partner: Known, finding: Outline) -> Bool {
   partner.is_presumed_repaired
     and not defect.is_presumed_repaired
     and (finding.size - defect.size).abs() < (finding.size - partner.size).abs()
@@ -602,7 +606,7 @@ fn new_finding_ties(
 
 // Matches what's `in_view`, which is all or some of what was `examined`.
 pub fn match_in_view(
-  defects: [Outline],
+  defects: [Known],
   findings: [Outline],
   in_view: [Stretch],
   examined: [Stretch],
@@ -830,10 +834,11 @@ pub fn match_in_view(
   )
 
   // A defect that seemed to be gone may really be, and this finding a neighbor's.
+  partner_of = Map.of(best.pairs, pair => (pair.finding, pair.defect))
   overlooked_ties = links.filter(
     link => fates[link.defect] != :absorbed(link.finding)
-      and partners.get(link.finding) is some(partner)
-      and is_overlooked_tie(defects[link.defect], partner, findings[link.finding])
+      and partner_of.get(link.finding) is some(partner)
+      and is_overlooked_tie(defects[link.defect], defects[partner], findings[link.finding])
   )
 
   var ties = List<Link>()
@@ -922,7 +927,7 @@ fn Match.twice_middle(self) -> Int { @was.from + @was.to }
 
 fn matches_in(
   fates: [Fate],
-  defects: [Outline],
+  defects: [Known],
   findings: [Outline],
   examined: [Stretch],
 ) -> List<Match> {
@@ -982,7 +987,7 @@ spec fn is_covered_middle_tie(
   neighbor: Int,
   finding: Int,
   fates: [Fate],
-  defects: [Outline],
+  defects: [Known],
   findings: [Outline],
   examined: [Stretch],
 ) -> Bool {
@@ -1002,7 +1007,7 @@ spec fn is_covered_middle_tie(
 // middle. The defect may have merged into that, and its own finding may be a new crack.
 fn covered_middle_ties(
   fates: [Fate],
-  defects: [Outline],
+  defects: [Known],
   findings: [Outline],
   examined: [Stretch],
   tolerance: Millimetres,
@@ -1050,7 +1055,7 @@ spec fn is_spread_onto_tie(
   neighbor: Int,
   finding: Int,
   fates: [Fate],
-  defects: [Outline],
+  defects: [Known],
   findings: [Outline],
   examined: [Stretch],
   tolerance: Int,
@@ -1068,7 +1073,7 @@ spec fn is_spread_onto_tie(
 // that finding may be what's left of the defect.
 fn spread_onto_ties(
   fates: [Fate],
-  defects: [Outline],
+  defects: [Known],
   findings: [Outline],
   examined: [Stretch],
   tolerance: Millimetres,
@@ -1136,7 +1141,7 @@ fn spread_onto_ties(
 // spread onto, since a narrower view would put their middles elsewhere, or leave over one that's
 // matched.
 pub fn match_up(
-  defects: [Outline],
+  defects: [Known],
   findings: [Outline],
   examined: [Stretch],
   tolerance: Millimetres,

@@ -9,19 +9,34 @@ fn along(from: Millimetres, to: Millimetres) -> Outline {
 // A crack that runs straight across it.
 fn across(at: Millimetres, size: Int = 300) -> Outline { Outline { stretch: span(at, at), size } }
 
+fn open(defect: Outline) -> Known { Known { stretch: defect.stretch, size: defect.size } }
+
+// Matches defects that are all open.
+fn match_open(
+  defects: [Outline],
+  findings: [Outline],
+  examined: [Stretch],
+  tolerance: Millimetres = 50,
+) -> Matches {
+  match_up(defects.map(open), findings, examined, tolerance)
+}
+
 fn fates(defects: [Outline], findings: [Outline], tolerance: Millimetres = 50) -> List<Fate> {
-  match_up(defects, findings, [span(0, 10_000)], tolerance).fates
+  match_open(defects, findings, [span(0, 10_000)], tolerance).fates
 }
 
 // Returns every plausible match of a defect and a finding, or nothing if there's no tie.
-fn tied(defects: [Outline], findings: [Outline]) -> List<(Int, Int)> {
-  matches = match_up(defects, findings, [span(0, 10_000)], 50)
+fn plausible(matches: Matches) -> List<(Int, Int)> {
   var pairs: List<(Int, Int)> = matches.ties.map(link => (link.defect, link.finding))
   for defect, fate in matches.fates {
     if fate is :matched(finding) | :absorbed(finding) { pairs.push((defect, finding)) }
   }
 
   if matches.ties.is_empty() { [] } else { pairs.sorted() }
+}
+
+fn tied(defects: [Outline], findings: [Outline]) -> List<(Int, Int)> {
+  plausible(match_open(defects, findings, [span(0, 10_000)]))
 }
 
 expect score(span(100, 200), span(100, 200), 50) == 100
@@ -52,7 +67,7 @@ test "a short crack beside a long one keeps its own history" {
 }
 
 test "a defect that nobody looked at isn't matched, even within the tolerance" {
-  expect match_up([across(1020)], [across(990)], [span(0, 1000)], 50).fates == [:unmatched]
+  expect match_open([across(1020)], [across(990)], [span(0, 1000)]).fates == [:unmatched]
 }
 
 test "cracks that have grown together have merged" {
@@ -82,11 +97,11 @@ test "an overlapping defect has merged if a finding has spread onto it, and cove
 
 test "only examined ground counts toward spreading onto a defect, or has to be covered" {
   defects = [along(1000, 3000), along(2400, 3500)]
-  expect match_up(defects, [along(1000, 3051)], [span(0, 3051)], 50).fates
+  expect match_open(defects, [along(1000, 3051)], [span(0, 3051)]).fates
     == [:matched(0), :absorbed(0)]
-  expect match_up(defects, [along(1000, 3500)], [span(0, 3025), span(3474, 9000)], 50).fates
+  expect match_open(defects, [along(1000, 3500)], [span(0, 3025), span(3474, 9000)]).fates
     == [:matched(0), :absorbed(0)]
-  expect match_up(defects, [along(1000, 3500)], [span(0, 3025), span(3475, 9000)], 50).fates
+  expect match_open(defects, [along(1000, 3500)], [span(0, 3025), span(3475, 9000)]).fates
     == [:matched(0), :unmatched]
 }
 
@@ -154,8 +169,8 @@ test "a small finding is still a candidate if it shares length, or isn't a fragm
 
 test "a fragment is judged by the examined part of a defect, and by all of its size" {
   small = [across(1050, size: 900)]
-  expect match_up([along(1000, 3000)], small, [span(0, 1100)], 50).fates == [:matched(0)]
-  expect match_up([along(1000, 3000)], small, [span(0, 1101)], 50).fates == [:unmatched]
+  expect match_open([along(1000, 3000)], small, [span(0, 1100)]).fates == [:matched(0)]
+  expect match_open([along(1000, 3000)], small, [span(0, 1101)]).fates == [:unmatched]
 }
 
 test "a crack that has shrunk to one end is still matched" {
@@ -163,7 +178,7 @@ test "a crack that has shrunk to one end is still matched" {
 }
 
 test "a defect that nobody looked at isn't absorbed" {
-  expect match_up([across(980), across(1020)], [across(990, size: 900)], [span(0, 1000)], 50).fates
+  expect match_open([across(980), across(1020)], [across(990, size: 900)], [span(0, 1000)]).fates
     == [:matched(0), :unmatched]
 }
 
@@ -185,25 +200,32 @@ test "sizes settle an exact tie, and not one that's a point apart" {
   expect fates([across(1000)], [across(980, size: 900), across(1021)]) == [:matched(0)]
 }
 
-fn closed(defect: Outline) -> Outline { Outline { ..defect, is_presumed_repaired: true } }
+fn closed(defect: Outline) -> Known { Known { ..open(defect), is_presumed_repaired: true } }
+
+fn match_known(defects: [Known], findings: [Outline]) -> Matches {
+  match_up(defects, findings, [span(0, 10_000)], 50)
+}
 
 test "an open defect is listed with a closed one's finding if it's strictly nearer to it in size" {
   gone = across(1000)
   neighbor = across(1040, size: 100)
-  expect tied([closed(gone), neighbor], [across(1015, size: 199)]) == [(0, 0), (1, 0)]
-  expect fates([closed(gone), neighbor], [across(1015, size: 199)]) == [:matched(0), :unmatched]
-  expect tied([closed(gone), neighbor], [across(1015, size: 200)]) == []
-  expect tied([gone, each(neighbor, closed(neighbor))], [across(1015, size: 100)]) == []
-  expect tied([closed(gone), closed(neighbor)], [across(1015, size: 100)]) == []
+  nearer = match_known([closed(gone), open(neighbor)], [across(1015, size: 199)])
+  expect plausible(nearer) == [(0, 0), (1, 0)] and nearer.fates == [:matched(0), :unmatched]
+  expect match_known([closed(gone), open(neighbor)], [across(1015, size: 200)]).ties == []
+
+  same_size = [across(1015, size: 100)]
+  expect match_known([open(gone), each(open(neighbor), closed(neighbor))], same_size).ties == []
+  expect match_known([closed(gone), closed(neighbor)], same_size).ties == []
 }
 
 test "an open defect isn't listed with a closed one's finding if it's merged, or no candidate" {
-  merging = [closed(along(1000, 1600)), Outline { stretch: span(1700, 1800), size: 790 }]
-  expect fates(merging, [along(1000, 1800)]) == [:matched(0), :absorbed(0)]
-  expect tied(merging, [along(1000, 1800)]) == []
+  merging = [closed(along(1000, 1600)), Known { stretch: span(1700, 1800), size: 790 }]
+  merged = match_known(merging, [along(1000, 1800)])
+  expect merged.fates == [:matched(0), :absorbed(0)] and merged.ties == []
 
   long = along(1000, 2000)
-  expect tied([closed(across(2020)), long], [across(2020, size: 1000), long]) == []
+  expect match_known([closed(across(2020)), open(long)], [across(2020, size: 1000), long]).ties
+    == []
 }
 
 test "an even merger isn't a tie" {
@@ -225,8 +247,7 @@ test "a tie between a short crack and a long one isn't mistaken for a merger" {
 }
 
 test "a merger that depends on how a tie was broken is in doubt" {
-  matches =
-    match_up([along(1000, 1220), along(1000, 1720)], [along(1000, 1410)], [span(0, 9000)], 50)
+  matches = match_open([along(1000, 1220), along(1000, 1720)], [along(1000, 1410)], [span(0, 9000)])
   expect matches.fates == [:matched(0), :absorbed(0)]
   expect matches.ties.map(link => (link.defect, link.finding)) == [(1, 0)]
 }
@@ -235,7 +256,7 @@ test "a crack is in doubt if its merger depends on which of two others won a tie
   (first, second) =
     each((along(1000, 1200), along(1300, 1500)), (along(1300, 1500), along(1000, 1200)))
   matches =
-    match_up([first, second, across(1100, size: 450)], [along(1000, 1500)], [span(0, 9000)], 50)
+    match_open([first, second, across(1100, size: 450)], [along(1000, 1500)], [span(0, 9000)])
   expect matches.ties.map(link => (link.defect, link.finding)) == [(2, 0)]
 }
 
@@ -266,34 +287,34 @@ test "a crack isn't in doubt because one that runs across is now recorded on its
 test "a sliver's examined lengths are added up, and ground that's listed twice counts once" {
   defects = [along(0, 980), along(1000, 1200)]
   findings = [along(0, 1200)]
-  expect match_up(defects, findings, [span(0, 1025), span(1174, 9000)], 50).fates
+  expect match_open(defects, findings, [span(0, 1025), span(1174, 9000)]).fates
     == [:matched(0), :absorbed(0)]
-  expect match_up(defects, findings, [span(0, 1025), span(1175, 9000), span(900, 1020)], 50).fates
+  expect match_open(defects, findings, [span(0, 1025), span(1175, 9000), span(900, 1020)]).fates
     == [:matched(0), :unmatched]
 }
 
 test "a short crack that's wholly examined isn't a sliver" {
-  expect match_up([along(0, 980), along(1000, 1010)], [along(0, 1010)], [span(0, 1010)], 50).fates
+  expect match_open([along(0, 980), along(1000, 1010)], [along(0, 1010)], [span(0, 1010)]).fates
     == [:matched(0), :absorbed(0)]
 }
 
 test "a sliver doesn't stop two other cracks from merging" {
   defects = [along(0, 700), along(800, 980), along(1000, 3000)]
-  matches = match_up(defects, [along(0, 1010)], [span(0, 1010)], 50)
+  matches = match_open(defects, [along(0, 1010)], [span(0, 1010)])
   expect matches.fates == [:matched(0), :absorbed(0), :unmatched]
   expect matches.ties.map(link => (link.defect, link.finding)) == [(2, 0)]
 }
 
 test "a crack that a sliver would have absorbed stays open, and doesn't go to a worse host" {
   defects = [along(0, 900), along(960, 980), along(1000, 3000)]
-  matches = match_up(defects, [along(0, 975), along(965, 1050)], [span(0, 1050)], 50)
+  matches = match_open(defects, [along(0, 975), along(965, 1050)], [span(0, 1050)])
   expect matches.fates == [:matched(0), :unmatched, :matched(1)]
   expect matches.ties.map(link => (link.defect, link.finding)) == [(1, 1)]
 }
 
 test "a merger is in doubt if a sliver, which would have absorbed nothing, tied for the finding" {
   defects = [along(900, 940), along(960, 980), along(1000, 3000)]
-  matches = match_up(defects, [along(900, 1040)], [span(0, 1040)], 50)
+  matches = match_open(defects, [along(900, 1040)], [span(0, 1040)])
   expect matches.fates == [:matched(0), :absorbed(0), :unmatched]
   expect matches.ties.map(link => link.defect).sorted() == [1, 2]
 }
@@ -313,8 +334,8 @@ test "if the order of the cracks decides what becomes of one, a tie is listed" (
   for _ in 0..20 {
     defects = crowded(edit rng)
     findings = crowded(edit rng)
-    forward = match_up(defects, findings, [span(0, 10_000)], 50)
-    backward = match_up(defects.reversed(), findings.reversed(), [span(0, 10_000)], 50)
+    forward = match_open(defects, findings, [span(0, 10_000)])
+    backward = match_open(defects.reversed(), findings.reversed(), [span(0, 10_000)])
     for index, fate in forward.fates {
       other = backward.fates[defects.size - 1 - index].finding().map(at => findings.size - 1 - at)
       if fate.finding() == other { continue }
@@ -332,7 +353,7 @@ test "a matched crack is listed with each neighbor that has newly covered its mi
     examined = [span(0, rng.between(6, 14) * 40)]
     defects = crowded(edit rng)
     findings = crowded(edit rng).filter(finding => finding.stretch.is_wholly_in(examined))
-    matches = match_up(defects, findings, examined, 50)
+    matches = match_open(defects, findings, examined)
     for index, fate in matches.fates {
       for neighbor, theirs in matches.fates {
         (:matched(_), :matched(finding)) = (fate, theirs) else continue

@@ -4,7 +4,7 @@
 // again.
 import graph
 import ./inspections { Finding }
-import ./matching { Fate, Outline }
+import ./matching { Fate, Known, Outline }
 import ./pairing { Link }
 import ./stretches { Millimetres, Stretch }
 
@@ -151,7 +151,7 @@ fn Side.of(
 
   // The files don't say how much of a defect's size is on this side, so only position counts.
   matches = matching.match_in_view(
-    known.map(stretch => Outline { stretch, size: 1 }),
+    known.map(stretch => Known { stretch, size: 1 }),
     pieces.map(piece => Outline { stretch: piece.stretch, size: 1 }),
     [run],
     examined,

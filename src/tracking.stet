@@ -2,7 +2,7 @@
 import time
 import ./defects { Coverage, Defect, Id, Tally }
 import ./inspections { Element, Finding, Inspection, Kind, Repair }
-import ./matching { Matches, Outline }
+import ./matching { Known, Matches, Outline }
 import ./pairing { Link }
 import ./pieces
 import ./remarks { Remark }
@@ -342,12 +342,12 @@ spec fn follows(
   }
 }
 
-fn outline_of(defect: Defect) -> Outline {
+fn as_known(defect: Defect) -> Known {
   claim result.stretch == defect.stretch and result.size == defect.size
   claim result.is_presumed_repaired == (defect.latest() is :presumed_repaired)
 
   is_presumed_repaired = defect.latest() is :presumed_repaired
-  Outline { stretch: defect.stretch, size: defect.size, is_presumed_repaired }
+  Known { stretch: defect.stretch, size: defect.size, is_presumed_repaired }
 }
 
 fn ElementHistory.add_visit(
@@ -371,7 +371,7 @@ fn ElementHistory.add_visit(
   // mergers and ties hold of the histories. The only other ties are those that joining found.
   claim before ElementHistory.apply(tracked: known, visit: joined, matches: applied) {
     answer = matching.match_up(
-      known.map(defect => outline_of(defect)),
+      known.map(defect => as_known(defect)),
       joined.findings.map(finding => Outline { stretch: finding.stretch, size: finding.size }),
       old visit.examined,
       tolerance,
@@ -409,7 +409,7 @@ fn ElementHistory.add_visit(
   }
 
   var matches = matching.match_up(
-    tracked.map(defect => outline_of(defect)),
+    tracked.map(defect => as_known(defect)),
     visit.findings.map(finding => Outline { stretch: finding.stretch, size: finding.size }),
     visit.examined,
     tolerance,
