@@ -2,10 +2,78 @@
 import random
 import ./generators { arbitrary_series, busy_visits, ragged_series }
 import ./helpers {
-  behind_pipe, examined_points, finding_along, follow, series_of, stories, stories_of,
+  behind_pipe, examined_points, finding_along, follow, series_of, span, stories, stories_of,
 }
 import ./inspections { Finding, Kind }
 import ./tracking { track }
+
+test "cracks that have grown together have merged" {
+  expect fates([along(1000, 1300), along(1400, 1500), along(1700, 1800)], [along(990, 1790)])
+    == [:matched(0), :absorbed(0), :absorbed(0)]
+}
+
+test "cracks across the element have merged if the size shows it" {
+  expect fates([across(1000), across(1040)], [across(1005, size: 450)])
+    == [:matched(0), :absorbed(0)]
+  expect fates([across(1000), across(1040)], [across(1005, size: 449)]) == [:matched(0), :unmatched]
+}
+
+test "a neighbor that's gone hasn't merged" {
+  expect fates([along(1000, 1200), along(1240, 1500)], [along(800, 1210)])
+    == [:matched(0), :unmatched]
+  expect fates([along(0, 5000), along(3000, 3200)], [along(0, 5050)]) == [:matched(0), :unmatched]
+}
+
+test "an overlapping defect has merged if a finding has spread onto it, and covers it" {
+  long = along(1000, 3000)
+  expect fates([long, along(2400, 3051)], [along(1000, 3051)]) == [:matched(0), :absorbed(0)]
+  expect fates([long, along(2400, 3050)], [along(1000, 3100)]) == [:matched(0), :unmatched]
+  expect fates([long, along(2400, 3500)], [along(1000, 3450)]) == [:matched(0), :absorbed(0)]
+  expect fates([long, along(2400, 3500)], [along(1000, 3449)]) == [:matched(0), :unmatched]
+}
+
+test "only examined ground counts toward spreading onto a defect, or has to be covered" {
+  defects = [along(1000, 3000), along(2400, 3500)]
+  expect match_open(defects, [along(1000, 3051)], [span(0, 3051)]).fates
+    == [:matched(0), :absorbed(0)]
+  expect match_open(defects, [along(1000, 3500)], [span(0, 3025), span(3474, 9000)]).fates
+    == [:matched(0), :absorbed(0)]
+  expect match_open(defects, [along(1000, 3500)], [span(0, 3025), span(3475, 9000)]).fates
+    == [:matched(0), :unmatched]
+}
+
+test "a defect that nobody looked at isn't absorbed" {
+  expect match_open([across(980), across(1020)], [across(990, size: 900)], [span(0, 1000)]).fates
+    == [:matched(0), :unmatched]
+}
+
+test "a sliver's examined lengths are added up, and ground that's listed twice counts once" {
+  defects = [along(0, 980), along(1000, 1200)]
+  findings = [along(0, 1200)]
+  expect match_open(defects, findings, [span(0, 1025), span(1174, 9000)]).fates
+    == [:matched(0), :absorbed(0)]
+  expect match_open(defects, findings, [span(0, 1025), span(1175, 9000), span(900, 1020)]).fates
+    == [:matched(0), :unmatched]
+}
+
+test "a short crack that's wholly examined isn't a sliver" {
+  expect match_open([along(0, 980), along(1000, 1010)], [along(0, 1010)], [span(0, 1010)]).fates
+    == [:matched(0), :absorbed(0)]
+}
+
+test "a sliver doesn't stop two other cracks from merging" {
+  defects = [along(0, 700), along(800, 980), along(1000, 3000)]
+  matches = match_open(defects, [along(0, 1010)], [span(0, 1010)])
+  expect matches.fates == [:matched(0), :absorbed(0), :unmatched]
+  expect matches.ties.map(link => (link.defect, link.finding)) == [(2, 0)]
+}
+
+test "a crack that a sliver would have absorbed stays open, and doesn't go to a worse host" {
+  defects = [along(0, 900), along(960, 980), along(1000, 3000)]
+  matches = match_open(defects, [along(0, 975), along(965, 1050)], [span(0, 1050)])
+  expect matches.fates == [:matched(0), :unmatched, :matched(1)]
+  expect matches.ties.map(link => (link.defect, link.finding)) == [(1, 1)]
+}
 
 test "overlapping cracks that grow into one are merged, even if one runs on through a gap" {
   expect stories([
