@@ -150,13 +150,13 @@ fn Side.of(
   }
 
   // The files don't say how much of a defect's size is on this side, so only position counts.
-  matches = matching.match_in_view(
-    known.map(stretch => Known { stretch, size: 1 }),
-    pieces.map(piece => Outline { stretch: piece.stretch, size: 1 }),
-    [run],
+  matches = matching.match_in_view(matching.View {
+    defects: known.map(stretch => Known { stretch, size: 1 }),
+    findings: pieces.map(piece => Outline { stretch: piece.stretch, size: 1 }),
+    in_view: [run],
     examined,
     tolerance,
-  )
+  })
 
   var spare = List<Piece>()
   for index, piece in pieces {

@@ -1,6 +1,35 @@
 // Step 2 of matching: how well each candidate fits, and which are paired.
 part of matching
 
+type Pairs {
+  fates: List<Fate>,          // No defect is absorbed yet.
+  partners: Map<Size, Size>,  // the defect that each matched finding has
+  ties: List<Link>,           // the other candidates that are in a pairing that's nearly as good
+}
+
+fn View.pair_off(self, candidates: Candidates) -> Pairs {
+  proved require @has_candidates(candidates)
+  claim @has_pairs(candidates, result)
+  claim result.has_direct_ties(candidates.links)
+
+  best = pairing.pair_up(
+    candidates.links,
+    link => @findings[link.finding].size - @defects[link.defect].size,
+  )
+
+  var fates = List.filled(@defects.size, Fate.unmatched), partners = Map<Size, Size>()
+  for at, pair in best.pairs {
+    invariant @has_pairs(candidates, Pairs { fates, partners, ties: [] })
+    invariant every done in best.pairs[..at] { partners.get(done.finding) == done.defect }
+    invariant every finding, defect in partners { has_link(best.pairs[..at], defect, finding) }
+
+    fates[pair.defect] = :matched(pair.finding)
+    partners[pair.finding] = pair.defect
+  }
+
+  Pairs { fates, partners, ties: best.ties }
+}
+
 // How much two stretches overlap once each is widened by the tolerance, as a percentage of their
 // mean length, rounded up. Both ends count, so that a point has a length.
 fn score(a: Stretch, b: Stretch, tolerance: Millimetres) -> Score {
@@ -19,6 +48,8 @@ fn score(a: Stretch, b: Stretch, tolerance: Millimetres) -> Score {
   if is_crossing { min(percentage, pairing.max_score / 2) } else { percentage }
 }
 
+// The rules, for the claims.
+
 // Neither side is favored, so findings that are equally far to each side of a defect do tie.
 pub proof fn mirrored_findings_tie(
   defect: Stretch,
@@ -32,33 +63,38 @@ pub proof fn mirrored_findings_tie(
   claim score(defect, left, tolerance) == score(defect, right, tolerance)
 }
 
-// Marks each pair's defect as matched. Returns the defect that each of their findings has.
-fn pair_off(
-  edit fates: List<Fate>,
-  pairs: [Link],
-  examined_parts: Map<Size, Outline>,
-) -> Map<Size, Outline> {
-  proved require pairing.is_one_to_one(pairs)
-  claim fates.size == old fates.size
-  claim every index, fate in fates {
-    fate == (old fates)[index]
-      or any pair in pairs { pair.defect == index and fate == :matched(pair.finding) }
-  }
+// Whether every match is a candidate, and `partners` has just the same matches.
+spec fn View.has_pairs(self, candidates: Candidates, pairs: Pairs) -> Bool {
+  pairs.fates.size == @defects.size
+    and (every index, fate in pairs.fates {
+      match fate {
+        :matched(finding) =>
+          pairs.partners.get(finding) == index and has_link(candidates.links, index, finding)
+        :absorbed(_) => false
+        :unmatched => true
+      }
+    })
+    and every finding, defect in pairs.partners { pairs.fates.get(defect) == :matched(finding) }
+}
 
-  claim every pair in pairs {
-    fates[pair.defect] == :matched(pair.finding)
-      and result.get(pair.finding) == examined_parts[pair.defect]
+// Whether each link is a tie if it scores within 5 points of a match that has one of its ends, and
+// its other end is free.
+spec fn Pairs.has_direct_ties(self, links: [Link]) -> Bool {
+  every link in links {
+    every made in links {
+      if @fates.get(made.defect) == :matched(made.finding)
+          and link.score + 5 >= made.score
+          and ((link.finding == made.finding and @fates.get(link.defect) == :unmatched)
+            or (link.defect == made.defect and not @partners.has(link.finding))) {
+        @ties.has(link)
+      }
+    }
   }
+}
 
-  claim every finding, _ in result {
-    any pair in pairs { pair.finding == finding }
+// A finding has at most one matched defect.
+spec fn matches_each_finding_once(fates: [Fate]) -> Bool {
+  every a, fate in fates {
+    every b in 0..a { not (fate is :matched(_) and fates[b] == fate) }
   }
-
-  var partners = Map<Size, Outline>()
-  for pair in pairs {
-    fates[pair.defect] = :matched(pair.finding)
-    partners[pair.finding] = examined_parts[pair.defect]
-  }
-
-  partners
 }
