@@ -32,6 +32,8 @@ pub data Reading {
 
 pub data Entry { date: time.Date, event: Event }
 
+pub data Measurement { size: Int, date: time.Date }
+
 // Growth up to the latest measurement, from the one before it and from the first.
 pub data Trend { latest: Growth, overall: Growth }
 
@@ -39,10 +41,9 @@ pub type Defect {
   pub readonly id: Id,
   pub readonly kind: Kind,
   pub readonly stretch: Stretch,
-  // What the next growth is counted from: the size when all of it was last measured. After a partly
+  // What the next growth is counted from, which is the last full measurement. After a partly
   // examined merger, it's the total that the merger counted its defects as.
-  pub readonly size: Int,
-  pub readonly measured_on: time.Date,
+  pub readonly baseline: Measurement,
   pub readonly recorded_on: time.Date,  // when it was last recorded, even if only in part
   pub readonly first_size: Int,         // with the first sizes of all that it has absorbed
   pub readonly trend: Trend? = none,
@@ -86,8 +87,7 @@ pub fn Defect.new(id: Id, date: time.Date, finding: Finding) -> Defect {
     id,
     kind: finding.kind,
     stretch: finding.stretch,
-    size: finding.size,
-    measured_on: date,
+    baseline: Measurement { size: finding.size, date },
     recorded_on: date,
     first_size: finding.size,
     history: [Entry { date, event: :first_seen(finding) }],
@@ -143,16 +143,14 @@ spec fn most_recorded(history: [Entry]) -> Int {
   }
 }
 
-pub data Measurement { size: Int, date: time.Date }
+spec fn Defect.size_in_merger(self) -> Int { max(@baseline.size, most_recorded(@history)) }
 
-spec fn Defect.size_in_merger(self) -> Int { max(@size, most_recorded(@history)) }
-
-// What a merger counts the defect as. That's what its own growth counts from, unless a partial
+// What a merger counts the defect as. That's its baseline, unless a partial
 // measurement has shown more since. Of equal ones it's the latest.
 pub fn Defect.in_merger(self) -> Measurement {
   claim result.size == @size_in_merger()
 
-  var largest = Measurement { size: @size, date: @measured_on }
+  var largest = @baseline
   for at, entry in reverse @history {
     invariant max(largest.size, most_recorded(@history[..at])) == @size_in_merger()
 
@@ -171,7 +169,7 @@ pub fn Defect.in_merger(self) -> Measurement {
 
 // The size that growth counts from when the defect is found again, having absorbed these.
 spec fn Defect.size_with(self, absorbed: [Defect]) -> Int {
-  if absorbed.size == 0 { return @size }
+  if absorbed.size == 0 { return @baseline.size }
   @size_in_merger() + absorbed.sum(part => part.size_in_merger())
 }
 
@@ -277,9 +275,9 @@ pub fn Defect.record_finding(
 
   claim if @latest() is :found_again(reading) {
     if reading.is_partial {
-      @size == (old self).size_with(old absorbed)
+      @baseline.size == (old self).size_with(old absorbed)
     } else {
-      @size == finding.size and reading.growth is not none
+      @baseline.size == finding.size and reading.growth is not none
     }
   }
 
@@ -291,10 +289,10 @@ pub fn Defect.record_finding(
   }
 
   claim @stretch.from <= finding.stretch.from and finding.stretch.to <= @stretch.to
-  claim @is_unseen() or (@stretch == finding.stretch and @measured_on == date)
+  claim @is_unseen() or (@stretch == finding.stretch and @baseline.date == date)
 
   // Whatever the matching decides, cracks that merely add up never show as having grown.
-  claim if finding.size <= old @size + (old absorbed).sum(part => part.size) {
+  claim if finding.size <= old @baseline.size + (old absorbed).sum(part => part.baseline.size) {
     @latest() is :found_again(reading) and (reading.growth?.amount else 0) <= 0
   }
 
@@ -308,65 +306,99 @@ pub fn Defect.record_finding(
       <= finding.size
   }
 
-  // Whatever ran out of sight may still be there, so it stays in the defect's stretch.
+  (stretch, is_partial) = @extent_with(finding, absorbed, examined)
+  earlier = @baseline_with(absorbed)
+  first = Measurement {
+    size: @first_size + absorbed.sum(part => part.first_size),
+    date: @history[0].date,
+  }
+
+  now = Measurement { size: finding.size, date }
+  trend = Trend.of(first, earlier, now, is_partial)
+  reading = Reading {
+    finding,
+    stretch_before: @stretch,
+    is_partial,
+    growth: trend?.latest,
+    absorbed,
+  }
+
+  @stretch = stretch
+
+  // Counting from a partial size would make the rest of the defect look like growth next time.
+  @baseline = if is_partial { earlier } else { now }
+  @first_size = first.size
+  @trend = trend else @trend
+  @recorded_on = date
+  @history.push(Entry { date, event: :found_again(reading) })
+}
+
+// Returns the defect's stretch once it's recorded as `finding`, and whether some of that is out of
+// sight. What ran out of sight may still be there, so it stays in the stretch.
+fn Defect.extent_with(
+  self,
+  finding: Finding,
+  absorbed: [Defect],
+  examined: [Stretch],
+) -> (Stretch, Bool) {
+  claim result.1
+    == not (stretches.looked_at_all(examined, finding.stretch)
+      and stretches.looked_at_all(examined, @stretch)
+      and every part in absorbed { stretches.looked_at_all(examined, part.stretch) })
+  claim result.1 or result.0 == finding.stretch
+  claim result.0.covers(finding.stretch, 0)
+  claim every part in [self] + absorbed {
+    stretches.looked_at_all(examined, part.stretch) or result.0.covers(part.stretch, 0)
+  }
+
   out_of_sight = ([finding.stretch, @stretch] + absorbed.map(part => part.stretch)).filter(
     stretch => not stretch.is_wholly_in(examined)
   )
-  is_partial = not out_of_sight.is_empty()
-  stretch_before = replace(edit @stretch, finding.stretch)
-  prove every part in [old self] + absorbed {
+  prove every part in [self] + absorbed {
     stretches.looked_at_all(examined, part.stretch) or out_of_sight.has(part.stretch)
   }
 
+  var extent = finding.stretch
   for index, stretch in out_of_sight {
-    invariant every done in out_of_sight[..index] {
-      @stretch.from <= done.from and done.to <= @stretch.to
-    }
+    invariant every done in out_of_sight[..index] { extent.covers(done, 0) }
 
-    @stretch = @stretch.joined(stretch)
+    extent = extent.joined(stretch)
   }
 
-  if not absorbed.is_empty() {
-    own = @in_merger()
-    @size = own.size
-    @measured_on = own.date
-  }
+  (extent, not out_of_sight.is_empty())
+}
 
-  spec own_size = @size
+// Returns what growth counts from when the defect is found again, having absorbed these.
+fn Defect.baseline_with(self, absorbed: [Defect]) -> Measurement {
+  claim result.size == @size_with(absorbed)
+
+  if absorbed.is_empty() { return @baseline }
+
+  var total = @in_merger()
   for index, part in absorbed {
-    invariant @size == own_size + absorbed[..index].sum(done => done.size_in_merger())
-
-    theirs = part.in_merger()
-    @size += theirs.size
-    @first_size += part.first_size
+    invariant total.size == @size_in_merger() + absorbed[..index].sum(done => done.size_in_merger())
 
     // If they were last measured on different dates, the latest errs toward a faster rate.
-    @measured_on = max(@measured_on, theirs.date)
+    theirs = part.in_merger()
+    total = Measurement { size: total.size + theirs.size, date: max(total.date, theirs.date) }
   }
 
-  var growth: Growth? = none
-  if not is_partial or finding.size > @size {
-    latest = Growth {
-      amount: finding.size - @size,
-      since: @measured_on,
-      until: date,
-      is_at_least: is_partial,
-    }
+  total
+}
 
-    overall = Growth { ..latest, amount: finding.size - @first_size, since: @history[0].date }
-    @trend = Trend { latest, overall }
-    growth = latest
-  }
+// Returns none if a partial measurement is no larger than what was already known.
+fn Trend.of(
+  first: Measurement,
+  earlier: Measurement,
+  now: Measurement,
+  is_partial: Bool,
+) -> Trend? {
+  if is_partial and now.size <= earlier.size { return none }
+  Trend { latest: earlier.growth_to(now, is_partial), overall: first.growth_to(now, is_partial) }
+}
 
-  // Counting from a partial size would make the rest of the defect look like growth next time.
-  if not is_partial {
-    @size = finding.size
-    @measured_on = date
-  }
-
-  @recorded_on = date
-  reading = Reading { finding, stretch_before, is_partial, growth, absorbed }
-  @history.push(Entry { date, event: :found_again(reading) })
+fn Measurement.growth_to(self, now: Measurement, is_at_least: Bool) -> Growth {
+  Growth { amount: now.size - @size, since: @date, until: now.date, is_at_least }
 }
 
 // Adds an inspection in which no finding was matched to the defect. `earlier` covers the

@@ -111,7 +111,7 @@ test "a defect that's gone never takes a steady neighbor's record without a warn
   new = finding_across(kind, rng.between(4900, 5100), rng.between(1, 30))
   beam = follow([[gone, neighbor], [neighbor], each([again], [again, new])])
   taker = beam.defects.first_where(
-    defect => defect.history[0].event == :first_seen(gone) and defect.size == again.size
+    defect => defect.history[0].event == :first_seen(gone) and defect.baseline.size == again.size
   )
   defect = taker else return
   if defect.history[1].event is :presumed_repaired {

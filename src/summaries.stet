@@ -130,7 +130,7 @@ fn gone_row(listed: Listed, notes: Notes, last_date: time.Date) -> Row? {
   defect = listed.defect
   if defect.latest() is not :presumed_repaired or defect.updated_on() != last_date { return none }
   remarks = bracketed(notes_for(notes, defect.id, last_date))
-  listed.cells() + ["was {size_text(defect.size, defect.kind)}{remarks}"]
+  listed.cells() + ["was {size_text(defect.baseline.size, defect.kind)}{remarks}"]
 }
 
 // Returns a row for each merger in a defect's family, each after those that led up to it.

@@ -343,11 +343,11 @@ spec fn follows(
 }
 
 fn as_known(defect: Defect) -> Known {
-  claim result.stretch == defect.stretch and result.size == defect.size
+  claim result.stretch == defect.stretch and result.size == defect.baseline.size
   claim result.is_presumed_repaired == (defect.latest() is :presumed_repaired)
 
   is_presumed_repaired = defect.latest() is :presumed_repaired
-  Known { stretch: defect.stretch, size: defect.size, is_presumed_repaired }
+  Known { stretch: defect.stretch, size: defect.baseline.size, is_presumed_repaired }
 }
 
 fn ElementHistory.add_visit(
