@@ -46,7 +46,7 @@ fn remark_text(remark: Remark) -> Text {
     :below_parts => "smaller than its parts"
     :near(ids) => "near {ids.map(name_of).join(", ")}"
     :overlooked(id, date) => "{name_of(id)} overlooked on {date}"
-    :back(ids, _) => "back after repair of {ids.map(name_of).join(", ")}"
+    :back(ids) => "back after repair of {ids.map(name_of).join(", ")}"
   }
 }
 

@@ -2,7 +2,7 @@
 // match.
 import time
 import ./defects { Coverage, Defect, Entry, Id, Reading }
-import ./inspections { Finding, Kind }
+import ./inspections { Finding }
 import ./stretches { Millimetres, Stretch }
 
 pub type Remark =
@@ -14,8 +14,7 @@ pub type Remark =
   | below_parts  // A merger is smaller than its parts were, so one may have been repaired instead.
   | near(List<Id>)  // It appeared or vanished within the tolerance of these defects.
   | overlooked(Id, time.Date)  // This defect is in the finding, but was closed on that date.
-  // The damage of these covered defects is back. It has the finding's size if that's a new defect.
-  | back(List<Id>, new_size: Int?)
+  | back(List<Id>)  // The damage of these covered defects is back.
 
 fn neighbors(
   defect: Defect,
@@ -63,64 +62,32 @@ fn overlooked(id: Id, earlier: [Entry]) -> List<Remark> {
   [:overlooked(id, date)]
 }
 
-// Where a defect that a repair covers was last known to be.
-pub data RepairSite { id: Id, kind: Kind, stretch: Stretch }
-
-pub fn repair_sites(all: [Defect]) -> List<RepairSite> {
-  var sites = List<RepairSite>()
-  for defect in all {
-    if not defect.is_covered { continue }
-    sites.push(RepairSite { id: defect.id, kind: defect.kind, stretch: defect.stretch })
-  }
-
-  sites
-}
-
-fn ids_at(sites: [RepairSite], kind: Kind, is_back: fn(Stretch) -> Bool) -> List<Id> {
-  sites.filter(site => site.kind == kind and is_back(site.stretch)).map(site => site.id)
-}
-
-// Whether a finding covers the middle of `site`, and none of the defects that it continues did. A
-// point is a crack that runs across, which others grow past.
-fn is_back_in(reading: Reading, site: Stretch) -> Bool {
-  found = reading.finding.stretch
-  found.reaches_middle(site, 0)
-    and found.from < found.to
-    and site.from < site.to
-    and not reading.stretch_before.reaches_middle(site, 0)
-    and not reading.absorbed.any(part => part.stretch.reaches_middle(site, 0))
-}
-
-fn grown_back(reading: Reading, sites: [RepairSite]) -> List<Remark> {
-  ids = ids_at(sites, reading.finding.kind, site => is_back_in(reading, site))
-  if ids.is_empty() { [] } else { [:back(ids, none)] }
+fn back_after(take covered: List<Id>) -> List<Remark> {
+  if covered.is_empty() { [] } else { [:back(covered)] }
 }
 
 // Returns the remarks on a defect's latest entry. `all` are the defects on its element since any
-// replacement, `sites` are the covered ones among them, and `earlier` covers the inspections before
-// that entry.
+// replacement, `back` are those whose damage is back in that entry, and `earlier` covers the
+// inspections before it.
 pub fn on_latest(
   defect: Defect,
   all: [Defect],
-  sites: [RepairSite],
+  take back: List<Id>,
   earlier: Coverage,
   replaced_on: time.Date?,
   tolerance: Millimetres,
 ) -> List<Remark> {
   match defect.latest() {
     :first_seen(_) if earlier.is_empty() => []
-    :first_seen(finding) => {
-      back = ids_at(sites, finding.kind, site => site.is_near(finding.stretch, tolerance))
-      if not back.is_empty() { return parts_of(finding) + [:back(back, finding.size)] }
-      parts_of(finding)
-        + [origin(finding.stretch, earlier, replaced_on)]
-        + neighbors(defect, all, tolerance, other => other.latest() is not :first_seen(_))
-    }
+    :first_seen(finding) if not back.is_empty() => parts_of(finding) + [:back(back)]
+    :first_seen(finding) => parts_of(finding)
+      + [origin(finding.stretch, earlier, replaced_on)]
+      + neighbors(defect, all, tolerance, other => other.latest() is not :first_seen(_))
     :found_again(reading) => parts_of(reading.finding)
       + on_growth(reading, earlier)
       + overlooked(defect.id, defect.history[..defect.history.size - 1])
       + reading.absorbed.flat_map(part => overlooked(part.id, part.history))
-      + grown_back(reading, sites)
+      + back_after(back)
     :presumed_repaired => neighbors(defect, all, tolerance, other => other.is_open())
     :unseen | :partly_examined | :contested | :repair_checked => []
   }

@@ -1,13 +1,10 @@
 // What the report says of recorded repairs and replacements.
 part of report
 
-// The defect as which repaired damage came back, with its size if it was a new one.
-type Return { id: Id, date: time.Date, new_size: Int? }
-
 type RepairLog {
   by_defect: Map<Id, List<Applied>> = Map(),
   checked_on: Map<Id, time.Date> = Map(),
-  returns: Map<Id, Return> = Map(),  // the earliest for each covered defect
+  returns: Returns = Map(),
 }
 
 fn RepairLog.new(elements: [ElementHistory]) -> RepairLog {
@@ -21,15 +18,7 @@ fn RepairLog.new(elements: [ElementHistory]) -> RepairLog {
       if defect.is_repaired() { log.checked_on[defect.id] = defect.updated_on() }
     }
 
-    // Remarks are in order of date, and then of number.
-    for (id, date), remarks in element.remarks {
-      for remark in remarks {
-        :back(covered, new_size) = remark else continue
-        for repaired in covered {
-          if not log.returns.has(repaired) { log.returns[repaired] = Return { id, date, new_size } }
-        }
-      }
-    }
+    for id, back in element.returns { log.returns[id] = back }
   }
 
   log
@@ -46,9 +35,8 @@ fn RepairLog.is_partly_repaired(self, defect: Defect) -> Bool {
 fn return_text(back: Return, repair: Repair) -> Text {
   text = "back as {name_of(back.id)} by {back.date}"
   amount = back.new_size else return text
-  :mending(kind, _) = repair.work else panic("no damage is back after a replacement")
   regrowth = Growth { amount, since: repair.date, until: back.date, is_at_least: true }
-  "{text} ({rate_text(regrowth, kind)})"
+  "{text} ({rate_text(regrowth, back.kind)})"
 }
 
 fn RepairLog.outcome(self, applied: Applied) -> Text {

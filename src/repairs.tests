@@ -5,6 +5,7 @@ import ./helpers {
   examined_points, finding_in, has_middle_of, series_of, skips_ground_near, span, stories,
   with_absorbed,
 }
+import ./returned_damage { Return }
 import ./tracking { track }
 
 test "growth isn't counted across a repair that covers the defect" {
@@ -118,6 +119,7 @@ test "repairs cover, partly cover and close just the defects that a plain versio
 
 test "damage is marked as back just where a plain version of the rule says" (seed: u64) {
   series = each(mended_series(seed), replaced_series(seed))
+  var earliest = Map<Int, Return>()
   for count in 1..series.size {
     date = series[count].date
     new_from = series[last_replacement(series[..count + 1])?.0 else 0].date
@@ -141,10 +143,17 @@ test "damage is marked as back just where a plain version of the rule says" (see
 
       var marked = List<Int>()
       for remark in after.remarks[(defect.id, date)] {
-        if remark is :back(ids, _) { marked.extend(ids) }
+        if remark is :back(ids) { marked.extend(ids) }
       }
 
       expect marked == back.map(mended => mended.id)
+      new_size: Int? = if sources.is_empty() { finding.size } else { none }
+      for id in marked {
+        if earliest.has(id) { continue }
+        earliest[id] = Return { id: defect.id, date, kind: finding.kind, new_size }
+      }
     }
+
+    expect after.returns == earliest
   }
 }

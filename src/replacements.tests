@@ -4,6 +4,7 @@ import ./generators { last_replacement, mended_series, replaced_series }
 import ./helpers { decisions, examined_points, finding_in, with_absorbed }
 import ./inspections { Element, Inspection }
 import ./remarks { Remark }
+import ./returned_damage { Return }
 import ./tracking { ElementHistory, track }
 
 // Returns the remarks on the defects from number `first` on, renumbered so that it's D1.
@@ -19,7 +20,7 @@ fn remarks_from(first: Int, beam: ElementHistory) -> List<(Int, time.Date, Remar
           date,
           match mark {
             :near(ids) => :near(ids.map(other => other - shift))
-            :back(ids, size) => :back(ids.map(other => other - shift), size)
+            :back(ids) => :back(ids.map(other => other - shift))
             :overlooked(other, closed_on) => :overlooked(other - shift, closed_on)
             else => mark
           },
@@ -29,6 +30,16 @@ fn remarks_from(first: Int, beam: ElementHistory) -> List<(Int, time.Date, Remar
   }
 
   found
+}
+
+// Returns the earliest returns of those defects, renumbered in the same way.
+fn returns_from(first: Int, beam: ElementHistory) -> List<(Int, Return)> {
+  shift = first - 1
+  beam.returns.filter_map((id, back) => if id < first {
+    none
+  } else {
+    (id - shift, Return { ..back, id: back.id - shift })
+  })
 }
 
 test "a new element is matched, measured and marked as if the old one had had no defects" (
@@ -51,6 +62,7 @@ test "a new element is matched, measured and marked as if the old one had had no
   old_count = with_absorbed(beam.defects).size - with_absorbed(new_element.defects).size
   expect decisions(new_element) == decisions(fresh)
   expect remarks_from(old_count + 1, beam) == remarks_from(1, fresh)
+  expect returns_from(old_count + 1, beam) == returns_from(1, fresh)
 }
 
 test "a new defect's origin is marked as a plain version of the rule says" (seed: u64) {
@@ -67,7 +79,7 @@ test "a new defect's origin is marked as a plain version of the rule says" (seed
 
     marks = beam.remarks[(defect.id, first.date)]
     origins = marks.filter(mark => mark is :absent_on(_) | :replaced_on(_) | :first_look)
-    if index == 0 or marks.any(mark => mark is :back(_, _)) {
+    if index == 0 or marks.any(mark => mark is :back(_)) {
       expect origins == []
     } else if looked is some(visit) {
       expect origins == [:absent_on(visit.date)]

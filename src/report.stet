@@ -9,6 +9,7 @@ import ./growth { Growth }
 import ./inspections { Finding, Inspection, Kind, Repair }
 import ./remarks { Remark }
 import ./repairs { Applied }
+import ./returned_damage { Return, Returns }
 import ./stretches { Millimetres }
 import ./tracking { Doubt, ElementHistory }
 

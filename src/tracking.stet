@@ -7,6 +7,7 @@ import ./pairing { Link }
 import ./pieces
 import ./remarks { Remark }
 import ./repairs
+import ./returned_damage { Returns }
 import ./stretches { Millimetres, Stretch }
 
 // A match that the report doesn't use, though it's as plausible as what the report says.
@@ -24,6 +25,7 @@ pub data ElementHistory {
   defects: List<Defect> = [],
   doubts: List<Doubt> = [],
   repairs: List<repairs.Applied> = [],  // in the order that they were applied
+  returns: Returns = Map(),
   remarks: Map<(Id, time.Date), List<Remark>> = Map(),
   coverage: Coverage = Map(),
 }
@@ -516,6 +518,20 @@ pub proof fn replacement_ends_growth(
   }
 }
 
+// Goes through the entries that the inspection on `date` has just added.
+fn ElementHistory.note_returns_and_marks(edit self, date: time.Date, tolerance: Millimetres) {
+  replaced_on = @replaced_on()
+  present = found_since(replaced_on, @defects)
+  sites = returned_damage.repair_sites(present)
+  for defect in @defects {
+    if defect.updated_on() != date { continue }
+    back = returned_damage.back_in(defect, sites, tolerance)
+    for covered in back { returned_damage.record(edit @returns, covered, defect) }
+    @remarks[(defect.id, date)] =
+      remarks.on_latest(defect, present, back, @coverage, replaced_on, tolerance)
+  }
+}
+
 fn ElementHistory.add_inspection(
   edit self,
   date: time.Date,
@@ -538,15 +554,7 @@ fn ElementHistory.add_inspection(
     @add_visit(Visit.of(date, kind, element), tolerance, edit next_id)
   }
 
-  replaced_on = @replaced_on()
-  present = found_since(replaced_on, @defects)
-  sites = remarks.repair_sites(present)
-  for defect in @defects {
-    if defect.updated_on() != date { continue }
-    @remarks[(defect.id, date)] =
-      remarks.on_latest(defect, present, sites, @coverage, replaced_on, tolerance)
-  }
-
+  @note_returns_and_marks(date, tolerance)
   @coverage[date] = element.examined
 }
 
