@@ -142,8 +142,8 @@ test "damage is marked as back just where a plain version of the rule says" (see
       })
 
       var marked = List<Int>()
-      for remark in after.remarks[(defect.id, date)] {
-        if remark is :back(ids) { marked.extend(ids) }
+      for mark in after.marks[(defect.id, date)] {
+        if mark is :back(ids) { marked.extend(ids) }
       }
 
       expect marked == back.map(mended => mended.id)

@@ -3,17 +3,17 @@ import time
 import ./generators { last_replacement, mended_series, replaced_series }
 import ./helpers { decisions, examined_points, finding_in, with_absorbed }
 import ./inspections { Element, Inspection }
-import ./remarks { Remark }
+import ./marks { Mark }
 import ./returned_damage { Return }
 import ./tracking { ElementHistory, track }
 
-// Returns the remarks on the defects from number `first` on, renumbered so that it's D1.
-fn remarks_from(first: Int, beam: ElementHistory) -> List<(Int, time.Date, Remark)> {
-  var found = List<(Int, time.Date, Remark)>()
+// Returns the marks on the defects from number `first` on, renumbered so that it's D1.
+fn marks_from(first: Int, beam: ElementHistory) -> List<(Int, time.Date, Mark)> {
+  var found = List<(Int, time.Date, Mark)>()
   shift = first - 1
-  for (id, date), marks in beam.remarks {
+  for (id, date), on_line in beam.marks {
     if id < first { continue }
-    for mark in marks {
+    for mark in on_line {
       found.push(
         (
           id - shift,
@@ -61,7 +61,7 @@ test "a new element is matched, measured and marked as if the old one had had no
 
   old_count = with_absorbed(beam.defects).size - with_absorbed(new_element.defects).size
   expect decisions(new_element) == decisions(fresh)
-  expect remarks_from(old_count + 1, beam) == remarks_from(1, fresh)
+  expect marks_from(old_count + 1, beam) == marks_from(1, fresh)
   expect returns_from(old_count + 1, beam) == returns_from(1, fresh)
 }
 
@@ -77,9 +77,9 @@ test "a new defect's origin is marked as a plain version of the rule says" (seed
       visit => not examined_points(finding.stretch, visit.elements[0].examined).has(false)
     )
 
-    marks = beam.remarks[(defect.id, first.date)]
-    origins = marks.filter(mark => mark is :absent_on(_) | :replaced_on(_) | :first_look)
-    if index == 0 or marks.any(mark => mark is :back(_)) {
+    on_line = beam.marks[(defect.id, first.date)]
+    origins = on_line.filter(mark => mark is :absent_on(_) | :replaced_on(_) | :first_look)
+    if index == 0 or on_line.any(mark => mark is :back(_)) {
       expect origins == []
     } else if looked is some(visit) {
       expect origins == [:absent_on(visit.date)]

@@ -1,5 +1,5 @@
 // The text that the engineer reads: what needs attention first, and then every history.
-part histories, repair_log, summaries
+part histories, mark_log, repair_log, summaries
 
 import printf
 import time
@@ -7,7 +7,7 @@ import unicode
 import ./defects { Defect, Entry, Id, Reading }
 import ./growth { Growth }
 import ./inspections { Finding, Inspection, Kind, Repair }
-import ./remarks { Remark }
+import ./marks { Mark }
 import ./repairs { Applied }
 import ./returned_damage { Return, Returns }
 import ./stretches { Millimetres }
@@ -64,20 +64,26 @@ pub fn render(series: [Inspection], tolerance: Millimetres, elements: [ElementHi
     for doubt in element.doubts { doubt_rows.push(doubt_row(name, doubt)) }
   }
 
-  notes = notes_on(elements)
-  log = RepairLog(elements)
+  mark_log = MarkLog(elements)
+  repair_log = RepairLog(elements)
   histories = all.map(
-    listed => history(listed.defect, listed.element, status(listed.defect, log), notes, log)
+    listed => history(
+      listed.defect,
+      listed.element,
+      status(listed.defect, repair_log),
+      mark_log,
+      repair_log,
+    )
   )
   last_date = series[series.size - 1].date
-  new_rows = if series.size > 1 { all.filter_map(listed => new_row(listed, notes)) } else { [] }
-  gone_rows = all.filter_map(listed => gone_row(listed, notes, last_date))
-  repair_rows = elements.flat_map(element => log.rows(element))
-  mergers = all.flat_map(listed => merger_rows(listed.defect, listed.element, notes))
+  new_rows = if series.size > 1 { all.filter_map(listed => new_row(listed, mark_log)) } else { [] }
+  gone_rows = all.filter_map(listed => gone_row(listed, mark_log, last_date))
+  repair_rows = elements.flat_map(element => repair_log.rows(element))
+  mergers = all.flat_map(listed => merger_rows(listed.defect, listed.element, mark_log))
   [
     heading(series, tolerance),
-    totals(all, if repair_rows.is_empty() { none } else { log.total() }, doubt_rows.size),
-    section("GROWING, FASTEST FIRST", growing_table(all, notes, lasting_cautions(elements), log)),
+    totals(all, if repair_rows.is_empty() { none } else { repair_log.total() }, doubt_rows.size),
+    section("GROWING, FASTEST FIRST", growing_table(all, mark_log, repair_log)),
     list_section("FIRST SEEN AT THE LAST INSPECTION", new_rows),
     list_section("UNSEEN AT THE LAST INSPECTION, STILL OPEN", all.filter_map(unseen_row)),
     list_section("GONE AT THE LAST INSPECTION, PRESUMED REPAIRED", gone_rows),

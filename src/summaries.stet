@@ -45,33 +45,8 @@ fn with_unmeasured_parts(defect: Defect) -> List<read Defect> {
   found
 }
 
-// Returns the marks from anywhere in each defect's past that still bear on its overall rate.
-fn lasting_cautions(elements: [ElementHistory]) -> Map<Id, List<Text>> {
-  var lasting = Map<Id, List<Text>>()
-  for element in elements {
-    for (id, _), remarks in element.remarks {
-      for remark in remarks {
-        if remark is :new_ground(_) { lasting.get_or_insert(id, []).push(remark_text(remark)) }
-      }
-    }
-
-    for doubt in element.doubts {
-      for id in [doubt.defect, doubt.listed_as] {
-        lasting.get_or_insert(id, []).push_unique("ambiguous")
-      }
-    }
-  }
-
-  lasting
-}
-
 // Lengths and areas don't compare, so cracks come first and then corrosion.
-fn growing_table(
-  all: [Listed],
-  notes: Notes,
-  lasting: Map<Id, List<Text>>,
-  log: RepairLog,
-) -> Text {
+fn growing_table(all: [Listed], mark_log: MarkLog, repair_log: RepairLog) -> Text {
   var ranked = List<((Int, growth.Rate), Row)>()
   for listed in all {
     whole = listed.defect
@@ -80,15 +55,15 @@ fn growing_table(
       trend = defect.trend else continue
       if max(trend.latest.amount, trend.overall.amount) <= 0 { continue }
 
-      var cautions = copy notes_for(notes, defect.id, trend.latest.until)
+      var cautions = copy mark_log.on_line(defect.id, trend.latest.until)
       for id in family(defect) {
-        for caution in lasting.get(id) else [] { cautions.push_unique(caution) }
+        for caution in mark_log.lasting_on(id) { cautions.push_unique(caution) }
       }
 
-      if defect.id != whole.id { cautions.push("merged into {name_of(whole.id)}") }
-      if whole.is_unseen() { cautions.push("unseen") }
-      if log.is_partly_repaired(defect) { cautions.push("partly repaired") }
-      if whole.is_covered { cautions.push("repair not checked") }
+      if defect.id != whole.id { cautions.push(:merged_into(whole.id)) }
+      if whole.is_unseen() { cautions.push(:unseen) }
+      if repair_log.is_partly_repaired(defect) { cautions.push(:partly_repaired) }
+      if whole.is_covered { cautions.push(:repair_not_checked) }
 
       row = Listed { element: listed.element, defect }.cells() + [
         rate_text(trend.latest, defect.kind),
@@ -112,35 +87,35 @@ fn growing_table(
   ])
 }
 
-fn new_row(listed: Listed, notes: Notes) -> Row? {
+fn new_row(listed: Listed, mark_log: MarkLog) -> Row? {
   :first_seen(finding) = listed.defect.latest() else return none
-  remarks = bracketed(notes_for(notes, listed.defect.id, listed.defect.updated_on()))
-  listed.cells() + [size_text(finding.size, finding.kind) + remarks]
+  shown = bracketed(mark_log.on_line(listed.defect.id, listed.defect.updated_on()))
+  listed.cells() + [size_text(finding.size, finding.kind) + shown]
 }
 
 fn unseen_row(listed: Listed) -> Row? {
   defect = listed.defect
   if not defect.is_unseen() { return none }
   coverage = if defect.latest() is :unseen { "not examined" } else { "only partly examined" }
-  caution = if defect.is_covered { " [repair not checked]" } else { "" }
-  listed.cells() + ["{coverage}; last recorded {defect.recorded_on}{caution}"]
+  shown = if defect.is_covered { bracketed([:repair_not_checked]) } else { "" }
+  listed.cells() + ["{coverage}; last recorded {defect.recorded_on}{shown}"]
 }
 
-fn gone_row(listed: Listed, notes: Notes, last_date: time.Date) -> Row? {
+fn gone_row(listed: Listed, mark_log: MarkLog, last_date: time.Date) -> Row? {
   defect = listed.defect
   if defect.latest() is not :presumed_repaired or defect.updated_on() != last_date { return none }
-  remarks = bracketed(notes_for(notes, defect.id, last_date))
-  listed.cells() + ["was {size_text(defect.baseline.size, defect.kind)}{remarks}"]
+  shown = bracketed(mark_log.on_line(defect.id, last_date))
+  listed.cells() + ["was {size_text(defect.baseline.size, defect.kind)}{shown}"]
 }
 
 // Returns a row for each merger in a defect's family, each after those that led up to it.
-fn merger_rows(defect: Defect, element: Str, notes: Notes) -> List<Row> {
+fn merger_rows(defect: Defect, element: Str, mark_log: MarkLog) -> List<Row> {
   var rows = List<Row>()
   for entry in defect.history {
     :found_again(reading) = entry.event else continue
     if reading.absorbed.is_empty() { continue }
-    for part in reading.absorbed { rows.append(merger_rows(part, element, notes)) }
-    text = reading_text(reading) + bracketed(notes_for(notes, defect.id, entry.date))
+    for part in reading.absorbed { rows.append(merger_rows(part, element, mark_log)) }
+    text = reading_text(reading) + bracketed(mark_log.on_line(defect.id, entry.date))
     rows.push([name_of(defect.id), element, "{entry.date}", text])
   }
 

@@ -5,7 +5,7 @@ import ./inspections { Element, Finding, Inspection, Kind, Repair }
 import ./matching { Known, Matches, Outline }
 import ./pairing { Link }
 import ./pieces
-import ./remarks { Remark }
+import ./marks { Mark }
 import ./repairs
 import ./returned_damage { Returns }
 import ./stretches { Millimetres, Stretch }
@@ -26,7 +26,7 @@ pub data ElementHistory {
   doubts: List<Doubt> = [],
   repairs: List<repairs.Applied> = [],  // in the order that they were applied
   returns: Returns = Map(),
-  remarks: Map<(Id, time.Date), List<Remark>> = Map(),
+  marks: Map<(Id, time.Date), List<Mark>> = Map(),
   coverage: Coverage = Map(),
 }
 
@@ -527,8 +527,15 @@ fn ElementHistory.note_returns_and_marks(edit self, date: time.Date, tolerance: 
     if defect.updated_on() != date { continue }
     back = returned_damage.back_in(defect, sites, tolerance)
     for covered in back { returned_damage.record(edit @returns, covered, defect) }
-    @remarks[(defect.id, date)] =
-      remarks.on_latest(defect, present, back, @coverage, replaced_on, tolerance)
+    @marks[(defect.id, date)] =
+      marks.on_latest(defect, present, back, @coverage, replaced_on, tolerance)
+  }
+
+  // An absorbed defect has no entry for this date, but its mark still bears on the merger's rates.
+  for doubt in @doubts[@doubts.partition_point(doubt => doubt.date < date)..] {
+    for id in [doubt.defect, doubt.listed_as] {
+      @marks.get_or_insert((id, date), []).push_unique(:ambiguous)
+    }
   }
 }
 

@@ -1,11 +1,10 @@
-// What the engineer should know before trusting a line of a history. A remark never changes a
-// match.
+// What the engineer should know before trusting a line of the report. A mark never changes a match.
 import time
 import ./defects { Coverage, Defect, Entry, Id, Reading }
 import ./inspections { Finding }
 import ./stretches { Millimetres, Stretch }
 
-pub type Remark =
+pub type Mark =
   | in_parts(Int)  // It was recorded in this many parts, which were joined.
   | absent_on(time.Date)  // It's new, and this is when its stretch was last examined.
   | first_look  // It may be old, since no earlier inspection examined all of its stretch.
@@ -15,13 +14,19 @@ pub type Remark =
   | near(List<Id>)  // It appeared or vanished within the tolerance of these defects.
   | overlooked(Id, time.Date)  // This defect is in the finding, but was closed on that date.
   | back(List<Id>)  // The damage of these covered defects is back.
+  | ambiguous  // It's on one side of a tie.
+  // The rest are about the defect as it is now, so they're only in the lists at the report's top.
+  | merged_into(Id)
+  | unseen
+  | partly_repaired
+  | repair_not_checked
 
 fn neighbors(
   defect: Defect,
   others: [Defect],
   tolerance: Millimetres,
   qualifies: fn(Defect) -> Bool,
-) -> List<Remark> {
+) -> List<Mark> {
   var ids = List<Id>()
   for other in others {
     if other.kind == defect.kind
@@ -34,22 +39,22 @@ fn neighbors(
   if ids.is_empty() { [] } else { [:near(ids)] }
 }
 
-fn origin(stretch: Stretch, earlier: Coverage, replaced_on: time.Date?) -> Remark {
-  var remark: Remark = if replaced_on is some(day) { :replaced_on(day) } else { :first_look }
+fn origin(stretch: Stretch, earlier: Coverage, replaced_on: time.Date?) -> Mark {
+  var mark: Mark = if replaced_on is some(day) { :replaced_on(day) } else { :first_look }
   for date, examined in earlier {
     // An inspection on the day of a replacement saw the old element.
     if replaced_on is some(day) and date <= day { continue }
-    if stretch.is_wholly_in(examined) { remark = :absent_on(date) }
+    if stretch.is_wholly_in(examined) { mark = :absent_on(date) }
   }
 
-  remark
+  mark
 }
 
-fn parts_of(finding: Finding) -> List<Remark> {
+fn parts_of(finding: Finding) -> List<Mark> {
   if finding.part_count > 1 { [:in_parts(finding.part_count)] } else { [] }
 }
 
-fn on_growth(reading: Reading, earlier: Coverage) -> List<Remark> {
+fn on_growth(reading: Reading, earlier: Coverage) -> List<Mark> {
   growth = reading.growth else return []
   if growth.amount < 0 and not reading.absorbed.is_empty() { return [:below_parts] }
   is_new_ground =
@@ -57,18 +62,18 @@ fn on_growth(reading: Reading, earlier: Coverage) -> List<Remark> {
   if is_new_ground { [:new_ground(growth.since)] } else { [] }
 }
 
-fn overlooked(id: Id, earlier: [Entry]) -> List<Remark> {
+fn overlooked(id: Id, earlier: [Entry]) -> List<Mark> {
   date = defects.closed_on(earlier) else return []
   [:overlooked(id, date)]
 }
 
-fn back_after(take covered: List<Id>) -> List<Remark> {
+fn back_after(take covered: List<Id>) -> List<Mark> {
   if covered.is_empty() { [] } else { [:back(covered)] }
 }
 
-// Returns the remarks on a defect's latest entry. `all` are the defects on its element since any
-// replacement, `back` are those whose damage is back in that entry, and `earlier` covers the
-// inspections before it.
+// Returns the marks on a defect's latest entry, but for `ambiguous`. `all` are the defects on its
+// element since any replacement, `back` are those whose damage is back in that entry, and `earlier`
+// covers the inspections before it.
 pub fn on_latest(
   defect: Defect,
   all: [Defect],
@@ -76,7 +81,7 @@ pub fn on_latest(
   earlier: Coverage,
   replaced_on: time.Date?,
   tolerance: Millimetres,
-) -> List<Remark> {
+) -> List<Mark> {
   match defect.latest() {
     :first_seen(_) if earlier.is_empty() => []
     :first_seen(finding) if not back.is_empty() => parts_of(finding) + [:back(back)]
