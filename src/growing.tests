@@ -2,7 +2,6 @@
 import random
 import ./generators { faithful_inspection, patchy_series, some_cells }
 import ./helpers { report_of, report_on, rows_in, section_of, with_absorbed }
-import ./inspections { Inspection }
 import ./tracking { track }
 
 test "only open defects that have grown are ranked, by their latest rate" {

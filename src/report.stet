@@ -1,10 +1,10 @@
 // The text that the engineer reads: what needs attention first, and then every history.
-part histories, mark_log, repair_log, summaries
+part growing, histories, mark_log, repair_log, summaries
 
 import printf
 import time
 import unicode
-import ./defects { Defect, Entry, Id, Reading }
+import ./defects { Defect, Entry, Id, Reading, Trend }
 import ./growth { Growth }
 import ./inspections { Finding, Inspection, Kind, Repair }
 import ./marks { Mark }

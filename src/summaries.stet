@@ -1,4 +1,4 @@
-// The lists at the top of the report.
+// The totals, and the short lists at the top of the report.
 part of report
 
 type Row = List<Text>
@@ -30,61 +30,6 @@ fn totals(all: [Listed], repaired: Text?, doubts: Int) -> Text {
 
 fn Listed.cells(self) -> Row {
   [name_of(@defect.id), @element, "{@defect.kind} at {@defect.stretch}"]
-}
-
-// Returns the defects whose rates stand for this one: itself, and any that it has absorbed since
-// its growth was last known, which its own rates leave out.
-fn with_unmeasured_parts(defect: Defect) -> List<read Defect> {
-  var found: List<read Defect> = [defect]
-  for entry in reverse defect.history {
-    :found_again(reading) = entry.event else continue
-    if reading.growth is not none { break }
-    for part in reading.absorbed { found.append(with_unmeasured_parts(part)) }
-  }
-
-  found
-}
-
-// Lengths and areas don't compare, so cracks come first and then corrosion.
-fn growing_table(all: [Listed], mark_log: MarkLog, repair_log: RepairLog) -> Text {
-  var ranked = List<((Int, growth.Rate), Row)>()
-  for listed in all {
-    whole = listed.defect
-    if not whole.is_open() { continue }
-    for defect in with_unmeasured_parts(whole) {
-      trend = defect.trend else continue
-      if max(trend.latest.amount, trend.overall.amount) <= 0 { continue }
-
-      var cautions = copy mark_log.on_line(defect.id, trend.latest.until)
-      for id in family(defect) {
-        for caution in mark_log.lasting_on(id) { cautions.push_unique(caution) }
-      }
-
-      if defect.id != whole.id { cautions.push(:merged_into(whole.id)) }
-      if whole.is_unseen() { cautions.push(:unseen) }
-      if repair_log.is_partly_repaired(defect) { cautions.push(:partly_repaired) }
-      if whole.is_covered { cautions.push(:repair_not_checked) }
-
-      row = Listed { element: listed.element, defect }.cells() + [
-        rate_text(trend.latest, defect.kind),
-        rate_text(trend.overall, defect.kind),
-        "{trend.latest.until}",
-        bracketed(cautions).trim_start(),
-      ]
-      ranked.push(((Int(defect.kind), -trend.latest.rate()), row))
-    }
-  }
-
-  if ranked.is_empty() { return "" }
-  ranked.sort_by(((rank, _)) => rank)
-  header: Row = ["", "", "", "latest", "overall", "measured"]
-  unicode.format_table([header] + ranked.map(((_, row)) => row), [
-    :left,
-    :left,
-    :left,
-    :right,
-    :right,
-  ])
 }
 
 fn new_row(listed: Listed, mark_log: MarkLog) -> Row? {
