@@ -99,6 +99,7 @@ pub fn Matches.add_ties(edit self, ties: [Link]) {
   }
 }
 
+// Takes the four steps. Each rule that's claimed here is spelled out in its step's part.
 pub fn match_in_view(view: View) -> Matches {
   claim result.fates.size == view.defects.size
   claim view.matches_only_what_is_near(result.fates)

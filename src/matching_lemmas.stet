@@ -25,7 +25,58 @@ proof fn View.candidates_are_links(self, candidates: Candidates, pairs: Pairs, f
   }
 }
 
-// `possible` has every merger that the rule allows, and `ties` those that tie with one that's made.
+// Whether these are just the mergers that the rule allows, of the defects that are left over.
+spec fn View.are_possible_mergers(
+  self,
+  links: [Link],
+  candidates: Candidates,
+  pairs: Pairs,
+) -> Bool {
+  parts = candidates.examined_parts
+  (every link in links {
+    candidates.links.has(link) and pairs.partners.has(link.finding)
+  })
+    and every link in candidates.links {
+      if pairs.partners.get(link.finding) is some(partner) {
+        links.has(link)
+          == (pairs.fates[link.defect] is :unmatched
+            and @is_merger_spec(@findings[link.finding], parts[partner], parts[link.defect]))
+      }
+    }
+}
+
+// Each defect that has a possible merger is absorbed, or has one that's withheld for a sliver.
+proof fn View.possible_mergers_are_made(
+  self,
+  candidates: Candidates,
+  pairs: Pairs,
+  possible: [Link],
+  fates: [Fate],
+  withheld: [Link],
+) {
+  require @has_candidates(candidates) and @has_pairs(candidates, pairs)
+  require pairs.lead_to(fates, candidates)
+  require @are_possible_mergers(possible, candidates, pairs)
+  require every link in withheld { possible.has(link) and @has_sliver(link, pairs.partners) }
+  require every link in possible {
+    fates[link.defect] is not :unmatched or any other in withheld { other.defect == link.defect }
+  }
+
+  claim @misses_no_merger(fates, withheld)
+
+  @candidates_are_links(candidates, pairs, fates)
+  prove every link in withheld {
+    neighbor = pairs.partners[link.finding]
+    fates[neighbor] == :matched(link.finding)
+      and has_link(withheld, link.defect, link.finding)
+      and @defects[link.defect].examined_part(@in_view) is some(defect)
+      and @defects[neighbor].examined_part(@in_view) is some(partner)
+      and @is_merger_spec(@findings[link.finding], partner, defect)
+      and (@is_sliver_spec(@defects[link.defect]) or @is_sliver_spec(@defects[neighbor]))
+  }
+}
+
+// `ties` has each possible merger that ties with one that's made.
 proof fn View.tied_mergers_are_listed(
   self,
   candidates: Candidates,
@@ -36,18 +87,7 @@ proof fn View.tied_mergers_are_listed(
 ) {
   require @has_candidates(candidates) and @has_pairs(candidates, pairs)
   require pairs.lead_to(fates, candidates)
-  require every link in candidates.links {
-    if pairs.fates[link.defect] is :unmatched
-        and pairs.partners.get(link.finding) is some(partner)
-        and @is_merger_spec(
-          @findings[link.finding],
-          candidates.examined_parts[partner],
-          candidates.examined_parts[link.defect],
-        ) {
-      possible.has(link)
-    }
-  }
-
+  require @are_possible_mergers(possible, candidates, pairs)
   require every link in possible {
     candidates.links.has(link)
       and (fates[link.defect] is :unmatched or is_settled(link, possible, fates, ties))

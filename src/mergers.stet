@@ -29,6 +29,7 @@ fn View.find_mergers(self, candidates: Candidates, pairs: Pairs) -> Mergers {
   var fates = copy pairs.fates
   ties = absorb(edit fates, possible)
   withheld = @withhold_slivers(edit fates, possible, pairs.partners)
+  proof @possible_mergers_are_made(candidates, pairs, possible, fates, withheld)
   proof @tied_mergers_are_listed(candidates, pairs, possible, fates, ties)
   Mergers { fates, ties, withheld }
 }

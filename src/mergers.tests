@@ -68,7 +68,7 @@ test "a sliver doesn't stop two other cracks from merging" {
   expect matches.ties.map(link => (link.defect, link.finding)) == [(2, 0)]
 }
 
-test "a crack that a sliver would have absorbed stays open, and doesn't go to a worse host" {
+test "a crack that a sliver would have absorbed stays open, and doesn't go to a worse finding" {
   defects = [along(0, 900), along(960, 980), along(1000, 3000)]
   matches = match_open(defects, [along(0, 975), along(965, 1050)], [span(0, 1050)])
   expect matches.fates == [:matched(0), :unmatched, :matched(1)]

@@ -16,13 +16,26 @@ fn View.pair_off(self, candidates: Candidates) -> Pairs {
     candidates.links,
     link => @findings[link.finding].size - @defects[link.defect].size,
   )
+  Pairs.of(best, @defects.size)
+}
 
-  var fates = List.filled(@defects.size, Fate.unmatched), partners = Map<Size, Size>()
-  for at, pair in best.pairs {
-    invariant @has_pairs(candidates, Pairs { fates, partners, ties: [] })
-    invariant every done in best.pairs[..at] { partners.get(done.finding) == done.defect }
-    invariant every finding, defect in partners { has_link(best.pairs[..at], defect, finding) }
+fn Pairs.of(best: pairing.Pairing, defect_count: Size) -> Pairs {
+  proved require pairing.is_one_to_one(best.pairs)
+  claim result.fates.size == defect_count and result.ties == best.ties
+  claim every index, fate in result.fates {
+    fate is :unmatched
+      or any pair in best.pairs { pair.defect == index and fate == :matched(pair.finding) }
+  }
 
+  claim every pair in best.pairs {
+    result.fates[pair.defect] == :matched(pair.finding)
+      and result.partners.get(pair.finding) == pair.defect
+  }
+
+  claim every finding, defect in result.partners { has_link(best.pairs, defect, finding) }
+
+  var fates = List.filled(defect_count, Fate.unmatched), partners = Map<Size, Size>()
+  for pair in best.pairs {
     fates[pair.defect] = :matched(pair.finding)
     partners[pair.finding] = pair.defect
   }
