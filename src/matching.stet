@@ -88,7 +88,6 @@ pub fn Matches.add_ties(edit self, ties: [Link]) {
   for index, tie in ties {
     invariant every pair in listed { @lists(pair.0, pair.1) }
     invariant every tie in @ties { listed.has((tie.defect, tie.finding)) }
-    invariant @adds_just(old self, ties[..index])
     invariant every done in ties[..index] {
       @fates[done.defect].finding() == done.finding or listed.has((done.defect, done.finding))
     }

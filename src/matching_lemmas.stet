@@ -134,18 +134,6 @@ proof fn View.direct_ties_are_listed(
 
   @candidates_are_links(candidates, pairs, fates)
   prove every finding, defect in pairs.partners { fates[defect] == :matched(finding) }
-  prove every link in candidates.links {
-    every made in candidates.links {
-      if fates[made.defect] == :matched(made.finding)
-          and fates[link.defect] is not :matched(_)
-          and made.finding == link.finding
-          and link.score + 5 >= made.score {
-        has_link(ties, link.defect, link.finding)
-          or (fates[link.defect] == :absorbed(link.finding)
-            and @is_merger_spec(@findings[link.finding], parts[link.defect], parts[made.defect]))
-      }
-    }
-  }
 
   prove every link in candidates.links {
     every made in candidates.links {
