@@ -36,6 +36,9 @@ fn read_inspection(file: cli.File) -> InspectionFile {
 
 fn run(options: Options) {
   files = options.files.map(read_inspection)
+
+  // Without this step, the proof that `track` may be called needs a long search.
+  prove every file in files { file.inspection.has_distinct_elements() }
   ordered = series.in_order(files) catch conflict { fail Failure.invalid_input(conflict.message()) }
   output = report.render(ordered, options.tolerance, tracking.track(ordered, options.tolerance))
   io.with_stdout(add => add(output)) catch e {
